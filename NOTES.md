@@ -1,0 +1,20 @@
+# Notes
+
+## Open questions about the spec
+- **Where does a record end?** The spec doesn't say, and a record of unknown type has to be stepped
+  over. So all of a file's records have one length, with nothing between them. Files whose records
+  start with their own length (RECFM=V) aren't read.
+- **What does "in either direction" ask for?** It's read as a second command, `pack`, which turns
+  the readable records back into packed ones, with its own rejects and totals.
+- **Must packing give back the very same bytes?** It gives back the same values. Where a sign has
+  several codes it writes the first, and it writes filler as blanks.
+
+## Rules that must always hold
+1. Every record that I put in comes out exactly once, as converted or as rejected.
+2. A record with a bad digit, an unknown sign or an unknown type is never converted, and I'm told
+   where it is and why. A sound record is never set aside.
+3. Every amount keeps its exact digits, sign and decimal point. Nothing is rounded or cut to fit.
+4. Each control total is the exact sum of the converted records' amounts, however large it gets.
+   A rejected record adds nothing to it.
+5. Packing what was unpacked gives me the same records and the same totals.
+6. A run never replaces a file of mine, and a run that didn't finish never looks as if it had.
