@@ -1,0 +1,60 @@
+import codec
+
+test "spreading gives the bytes in hex" (packed: List<u8>) {
+  var digits = List.filled(2 * packed.size, u8(0))
+  spread(packed, edit digits)
+  expect digits == codec.hex(packed).upper_ascii().bytes
+}
+
+test "repacking accepts only digits, and puts each in its own nibble" {
+  for at in [0, 1, 30, 63, 64, 127] {
+    for character in 0..256 {
+      var digits = [u8('0'); 128], packed = [u8(0); 64]
+      digits[at] = u8(character)
+      is_digit = u8(character).is_digit()
+      expect repack(digits, edit packed) == is_digit
+      if is_digit { expect codec.hex(packed).bytes == digits[..] }
+    }
+  }
+}
+
+test "repacking keeps the signs and text that are already there" {
+  var packed = [u8(0); 32]
+  packed[..4].copy_from([0xc1, 0x00, 0x00, 0x0d])
+  expect repack("00123450".pad_end(64, '0'), edit packed)
+  expect packed[..4] == [0xc1, 0x12, 0x34, 0x5d]
+}
+
+fn plain_allows(expected: Expected, value: Nibble) -> Bool {
+  match expected {
+    :anything => true
+    :digit => value <= 9
+    :zero => value == 0
+    :signed_code => value is 0xc | 0xd
+    :unsigned_code => value == 0xf
+  }
+}
+
+fn first_fault_in(nibbles: [(Expected, Nibble)]) -> Size? {
+  checker = Checker.new(nibbles.map(nibble => nibble.0), [0xc, 0xd], [0xf])
+  var bytes = List.filled_by(nibbles.size / 2, i => nibbles[2 * i].1 * 16 + nibbles[2 * i + 1].1)
+  bytes.grow_by(block_size, 0xee)  // What follows a record mustn't count against it.
+  checker.first_fault(bytes)
+}
+
+test "every value is checked against every expectation, in either half of any block" {
+  at = each(0, 1, 63, 64, 69)
+  for expected in Expected.all {
+    for value in 0..16 {
+      var nibbles = List<(Expected, Nibble)>.filled(70, (:digit, 9))
+      nibbles[at] = (expected, u8(value))
+      expect first_fault_in(nibbles) == if plain_allows(expected, u8(value)) { none } else { at }
+    }
+  }
+}
+
+test "the first of several faults is found" (drawn: List<(Expected, Nibble)>) {
+  nibbles = drawn[..drawn.size / 2 * 2]
+  expect first_fault_in(nibbles)
+    == nibbles.find_where(((expected, value)) => not plain_allows(expected, value))
+}
