@@ -1,0 +1,27 @@
+// Writing at a cursor, into a buffer that's already large enough. Each function returns the
+// position after what it wrote.
+
+const copy_size = 16
+
+// The spare bytes that a buffer needs at its end, since vectors read and write past the data.
+pub const slack = 32
+
+pub inline fn put_byte(edit out: [u8], at: Size, byte: u8) -> Size {
+  out[at] = byte
+  at + 1
+}
+
+pub inline fn put(edit out: [u8], at: Size, bytes: [u8]) -> Size {
+  out[at..at + bytes.size].copy_from(bytes)
+  at + bytes.size
+}
+
+// Writes `source[from..to]` a whole vector at a time, which is much quicker than `put` for a few
+// bytes. Both buffers need slack, and the bytes just past the result are overwritten.
+pub inline fn put_padded(edit out: [u8], at: Size, source: [u8], from: Size, to: Size) -> Size {
+  for done in 0..to - from by copy_size {
+    out[at + done..at + done + copy_size].copy_from(source[from + done..from + done + copy_size])
+  }
+
+  at + (to - from)
+}
