@@ -1,0 +1,193 @@
+// Reads a layout file, whose syntax is in README.md. It guesses nothing, since a wrong layout can
+// make wrong amounts look right.
+import codec
+import ./amounts { Picture }
+import ./code_page { CodePage, Encoding }
+import ./layout { Field, Kind, Layout, RecordType, SignCodes, fixed_columns }
+import ./nibbles { Nibble }
+
+const max_length = 65_535  // Twice what a mainframe allows for a record of fixed length.
+const name_characters = ascii_set_where(c => c is 'a'..='z' | 'A'..='Z' | '0'..='9' | '-' | '_')
+
+pub data LayoutError { line: Size, message: Text }
+
+// A record type whose lines are still being read. `size` is that of its fields so far.
+type Draft { line: Size, record: RecordType, size: Size = 0, type_at: Size = 0 }
+
+type Parser {
+  line: Size = 0,
+  settings_seen: List<Text> = [],
+  length: Size? = none,
+  page: CodePage? = none,
+  signs: SignCodes = SignCodes {},
+  drafts: List<Draft> = [],
+  columns: List<Text> = fixed_columns,
+}
+
+pub fn parse(text: Str) -> Layout {
+  var parser = Parser {}
+  for line in text.trim_prefix("\u{feff}").lines() {
+    parser.line += 1
+    parser.add_line(line.cut('#').0.words().list())
+  }
+
+  parser.finish()
+}
+
+fn Parser.error(self, message: Str) -> LayoutError { LayoutError { line: max(@line, 1), message } }
+
+fn Parser.add_line(edit self, words: [Str]) {
+  match words {
+    [] => {}
+    ["length" | "encoding" | "positive" | "negative" | "unsigned", ..] => @add_setting(words)
+    ["record", name] => @add_record(name)
+    ["type", "text", code] => @add_type_field(@encode(code))
+    ["type", "hex", code] =>
+      @add_type_field(codec.from_hex(code) else fail @error("{code} isn't whole bytes in hex"))
+    ["text", name, size] => @add_field(name, @read_size(size), :text)
+    ["hex", name, size] => @add_field(name, @read_size(size), :hex)
+    ["amount" | "number", name, text] => {
+      picture = Picture.parse(text) else fail @error("{text} isn't a picture such as S9(7)V99")
+      @check_sign_codes(picture)
+      @add_field(name, picture.packed_size(), :packed(picture), is_totaled: words[0] == "amount")
+    }
+    ["filler", size] => {
+      bytes = @read_size(size)
+      @drafts[@current()].size += bytes
+    }
+    [keyword, ..] => fail @error("expected {usage(keyword)}")
+  }
+}
+
+table usage(keyword: Str) -> Str {
+  "length"                               => "length BYTES"
+  "encoding"                             => "encoding NAME"
+  "positive" or "negative" or "unsigned" => "one or more sign codes"
+  "record"                               => "record NAME"
+  "type"                                 => "type text CODE, or type hex CODE"
+  "text" or "hex"                        => "a name and a count of bytes"
+  "amount" or "number"                   => "a name and a picture"
+  "filler"                               => "filler BYTES"
+  else                                   => "a setting, a record or a field"
+}
+
+fn Parser.add_setting(edit self, words: [Str]) {
+  keyword = words[0]
+  if not @drafts.is_empty() { fail @error("{keyword} has to come before the first record") }
+  if @settings_seen.has(keyword) { fail @error("{keyword} is given twice") }
+  @settings_seen.push(keyword)
+
+  match words {
+    ["length", size] => @length = @read_size(size)
+    ["encoding", name] => {
+      known = Encoding.all.map(encoding => encoding.name).join(", ")
+      @page = CodePage(Encoding.from_name(name) else fail @error("the encodings are {known}"))
+    }
+    ["positive", _, ..] => @signs.positive = @read_sign_codes(words[1..])
+    ["negative", _, ..] => @signs.negative = @read_sign_codes(words[1..])
+    ["unsigned", _, ..] => @signs.unsigned = @read_sign_codes(words[1..])
+    else => fail @error("expected {usage(keyword)}")
+  }
+
+  if @signs.negative.any(code => @signs.positive.has(code) or @signs.unsigned.has(code)) {
+    fail @error("a negative code can't also be positive or unsigned")
+  }
+}
+
+fn Parser.read_sign_codes(self, words: [Str]) -> List<Nibble> {
+  words.map(word => {
+    if word.size == 1 and word[0].to_digit(16) is some(code) { return Nibble(code) }
+    fail @error("{word} isn't one hex digit")
+  })
+}
+
+fn Parser.read_size(self, word: Str) -> Size {
+  if word.parse_digits(10) is some(size) and 1 <= size <= max_length { return size }
+  fail @error("{word} isn't a count of bytes from 1 to {max_length}")
+}
+
+fn Parser.encode(self, code: Str) -> List<u8> {
+  page = @page else fail @error("the encoding has to come first")
+  code.char_list().map(character => {
+    page.byte_for(character) else fail @error("the encoding has no {character}")
+  })
+}
+
+fn Parser.check_name(self, name: Str) {
+  if name.skip(0, name_characters) < name.size {
+    fail @error("a name can only have letters, digits, - and _")
+  }
+}
+
+fn Parser.check_sign_codes(self, picture: Picture) {
+  if picture.is_signed and (@signs.positive.is_empty() or @signs.negative.is_empty()) {
+    fail @error("a picture with an S needs the positive and negative codes")
+  }
+
+  if not picture.is_signed and @signs.unsigned.is_empty() {
+    fail @error("a picture with no S needs the unsigned codes")
+  }
+}
+
+fn Parser.current(self) -> Size {
+  Size.of(@drafts.size - 1) else fail @error("a field has to come after a record line")
+}
+
+fn Parser.add_record(edit self, name: Str) {
+  @check_name(name)
+  if @drafts.any(draft => draft.record.name == name) { fail @error("{name} is given twice") }
+  @drafts.push(Draft { line: @line, record: RecordType { name, code: [], fields: [] } })
+}
+
+fn Parser.add_type_field(edit self, code: [u8]) {
+  index = @current()
+  if not @drafts[index].record.code.is_empty() { fail @error("a record has only one type field") }
+  if @drafts.first_where(draft => draft.record.code == code) is some(other) {
+    fail @error("{other.record.name} has the same type code")
+  }
+
+  edit draft = @drafts[index]
+  draft.record.code = code
+  draft.type_at = draft.size
+  draft.size += code.size
+}
+
+fn Parser.add_field(edit self, name: Str, size: Size, kind: Kind, is_totaled: Bool = false) {
+  index = @current()
+  @check_name(name)
+  if fixed_columns.has(name) or @drafts[index].record.fields.any(field => field.name == name) {
+    fail @error("the name {name} is taken")
+  }
+
+  column = @columns.find(name) else @columns.size
+  if column == @columns.size { @columns.push(name) }
+
+  edit draft = @drafts[index]
+  draft.record.fields.push(Field { name, at: draft.size, size, kind, is_totaled, column })
+  draft.size += size
+}
+
+fn Parser.finish(self) -> Layout {
+  length = @length else fail @error("the layout has no length")
+  page = @page else fail @error("the layout has no encoding")
+  first = @drafts.first() else fail @error("the layout has no record")
+  (type_at, type_size) = (first.type_at, first.record.code.size)
+
+  for draft in @drafts {
+    if draft.size != length {
+      fail draft.error("adds up to {draft.size}, but the length is {length}")
+    }
+
+    if @drafts.size > 1 and draft.record.code.is_empty() { fail draft.error("needs a type field") }
+    if (draft.type_at, draft.record.code.size) != (type_at, type_size) {
+      fail draft.error("needs its type field in the same bytes as {first.record.name}")
+    }
+  }
+
+  types = @drafts.map(draft => draft.record)
+  Layout { length, page, signs: @signs, type_at, type_size, types, columns: @columns }
+}
+
+fn Draft.error(self, problem: Str) -> LayoutError {
+  LayoutError { line: @line, message: "{@record.name} {problem}" }
+}

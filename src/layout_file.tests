@@ -1,0 +1,69 @@
+const billing: Str = embed "../example/billing.layout"
+
+test "fields follow each other, and those of one name share a column" {
+  parsed = parse(billing)
+  expect parsed.header() == "record,type,customer,date,net,tax,flags,paid\n"
+  expect (parsed.length, parsed.type_at, parsed.type_size) == (32, 0, 1)
+  expect parsed.signs == SignCodes { positive: [0xc, 0xf], negative: [0xd], unsigned: [0xf] }
+  expect parsed.types.map(record => codec.hex(record.code)) == ["c9", "d7"]
+  expect parsed.types[1].fields.map(field => (field.at, field.size, field.column, field.is_totaled))
+    == [(1, 12, 2, false), (13, 5, 3, false), (18, 6, 7, true)]
+}
+
+test "a type field can be anywhere, and in hex" {
+  parsed = parse("length 3\r\nencoding ascii\r\nrecord a # one\r\nfiller 1\r\ntype hex 001C")
+  expect (parsed.type_at, parsed.type_size) == (1, 2)
+  expect parsed.types[0].code == [0x00, 0x1c]
+}
+
+// Takes lines that are divided by semicolons.
+fn refusal(lines: Str) -> Text {
+  _ = parse(lines.replace(";", "\n")) catch e { return "{e.line}: {e.message}" }
+  "accepted"
+}
+
+test "wrong settings are refused" {
+  expect refusal("") == "1: the layout has no length"
+  expect refusal("length 1") == "1: the layout has no encoding"
+  expect refusal("length 1;encoding ascii") == "2: the layout has no record"
+  expect refusal("length 0") == "1: 0 isn't a count of bytes from 1 to 65535"
+  expect refusal("length 65536") == "1: 65536 isn't a count of bytes from 1 to 65535"
+  expect refusal("length 1;length 1") == "2: length is given twice"
+  expect refusal("length") == "1: expected length BYTES"
+  expect refusal("size 1") == "1: expected a setting, a record or a field"
+  expect refusal("record a;length 1") == "2: length has to come before the first record"
+  expect refusal("encoding utf8")
+    == "1: the encodings are ascii, latin1, cp037, cp273, cp500, cp1140"
+}
+
+test "sign codes are never guessed, and have one meaning each" {
+  expect refusal("positive") == "1: expected one or more sign codes"
+  expect refusal("positive CF") == "1: CF isn't one hex digit"
+  expect refusal(each("positive C d;negative D", "negative F;unsigned F"))
+    == "2: a negative code can't also be positive or unsigned"
+  expect refusal("positive C;record a;amount n S9")
+    == "3: a picture with an S needs the positive and negative codes"
+  expect refusal("record a;number n 9") == "2: a picture with no S needs the unsigned codes"
+}
+
+test "wrong fields are refused" {
+  expect refusal("text n 1") == "1: a field has to come after a record line"
+  expect refusal("record a;text n 1;hex n 1") == "3: the name n is taken"
+  expect refusal("record a;text type 1") == "2: the name type is taken"
+  expect refusal("record a;text a,b 1") == "2: a name can only have letters, digits, - and _"
+  expect refusal("record a;amount n 5") == "2: 5 isn't a picture such as S9(7)V99"
+  expect refusal("record a;type hex 1") == "2: 1 isn't whole bytes in hex"
+  expect refusal("encoding ascii;record a;type text é") == "3: the encoding has no é"
+}
+
+test "records have to fill the length, and be told apart by one type field" {
+  start = "length 2;encoding ascii;record a"
+  expect refusal("{start};filler 1") == "3: a adds up to 1, but the length is 2"
+  expect refusal("{start};filler 3") == "3: a adds up to 3, but the length is 2"
+  expect refusal("{start};record a") == "4: a is given twice"
+  expect refusal("{start};type text A;type text B") == "5: a record has only one type field"
+  expect refusal("{start};type text AA;record b;type hex 4141") == "6: a has the same type code"
+  expect refusal("{start};type text AA;record b;filler 2") == "5: b needs a type field"
+  expect refusal("{start};type text A;filler 1;record b;filler 1;type text B")
+    == "6: b needs its type field in the same bytes as a"
+}
