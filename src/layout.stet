@@ -10,6 +10,13 @@ pub data SignCodes {
   unsigned: List<Nibble> = [],
 }
 
+// For each nibble, whether it's a negative sign.
+pub fn SignCodes.negative_table(self) -> [Bool; 16] {
+  var is_negative = [false; 16]
+  for code in @negative { is_negative[Int(code)] = true }
+  is_negative
+}
+
 pub type Kind = text | hex | packed(Picture)
 
 // `column` is the field's position in a row of the readable file, counting from 0.
