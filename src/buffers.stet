@@ -1,10 +1,16 @@
-// Writing at a cursor, into a buffer that's already large enough. Each function returns the
+// Writing at a cursor, into a buffer that's already large enough. Each `put` returns the
 // position after what it wrote.
 
 const copy_size = 16
 
 // The spare bytes that a buffer needs at its end, since vectors read and write past the data.
 pub const slack = 32
+
+// Makes sure that `size` bytes can be written at `at`. It adds a few pages at a time, so that
+// they're still in the cache when they're written.
+pub inline fn make_room(edit out: List<u8>, at: Size, size: Size) {
+  if out.size < at + size + slack { out.grow_to(at + size + slack + 8192, 0) }
+}
 
 pub inline fn put_byte(edit out: [u8], at: Size, byte: u8) -> Size {
   out[at] = byte

@@ -1,0 +1,18 @@
+// Records of the example layout, written out by hand.
+import codec
+import ./layout { Layout }
+import ./layout_file
+
+pub const billing_text: Str = embed "../example/billing.layout"
+
+pub fn billing() -> Layout { layout_file.parse(billing_text) }
+
+pub const invoice = "C9 C1C3D4C54040404040404040 019991231F 000123450C 0024690C 80 40404040"
+pub const invoice_row = "invoice,ACME,19991231,1234.50,246.90,80,"
+
+pub const payment = "D7 D3C5C56B40D1404040404040 020000105F 00000000005D 4040404040404040"
+pub const payment_row = `payment,"LEE, J",20000105,,,,-0.05`
+
+pub fn from_hex(text: Str) -> List<u8> {
+  codec.from_hex(text.replace(" ", "")) else panic("the test's hex is valid")
+}
