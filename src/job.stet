@@ -1,0 +1,74 @@
+// Runs a conversion on all cores, and saves its three files.
+import cores
+import file_changes { Writer }
+import io
+import ./batches { Batch, Outcome }
+import ./inputs { Records }
+import ./layout { Layout }
+import ./totals { Adder, Totals }
+import ./unpack { Unpacker }
+
+const rejects_name = "rejects.csv"
+const totals_name = "totals.csv"
+
+pub data Counts { converted: Size = 0, rejected: Size = 0 }
+
+// What differs between the two directions' files.
+type Outputs { folder: Path, records_name: Text, records_header: Text, rejects_header: Text }
+
+pub fn unpack_file(layout: Layout, take input: io.Reader, folder: Path) -> Counts {
+  unpacker = Unpacker(layout)
+  outputs = Outputs {
+    folder,
+    records_name: "records.csv",
+    records_header: layout.header(),
+    rejects_header: batches.rejects_header("record"),
+  }
+
+  source = Records(input, layout.length)
+  run(outputs, unpacker.adder, source, Records.next, (take batch) => unpacker.convert(batch))
+}
+
+fn run<Source: Owned>(
+  outputs: Outputs,
+  adder: Adder,
+  take source: Source,
+  next: concurrent fn(edit Source) -> Batch? fails io.Error,
+  convert: concurrent fn(take Batch) -> Outcome,
+) -> Counts {
+  folder = outputs.folder
+  io.make_folders(folder)
+  _lock = io.lock("{folder}/")
+  for name in [totals_name, rejects_name, outputs.records_name] {
+    path: Path = "{folder}/{name}"
+    if io.exists(path) { fail io.error(path, :exists) }
+  }
+
+  var counts = Counts {}, report = "", unread: Source? = source
+  file_changes.save_by_writer("{folder}/{rejects_name}", (edit rejects) => {
+    file_changes.save_by_writer("{folder}/{outputs.records_name}", (edit records) => {
+      records.add(outputs.records_header)
+      rejects.add(outputs.rejects_header)
+      empty = Sink { records: records.take(), rejects: rejects.take(), totals: adder.zero() }
+      input = unread.take() else panic("a save fills its file only once")
+      (sink, _) = cores.fold_stream(input, next, :in_order, empty, convert, Sink.add)
+      (counts, report) = (sink.counts, adder.report(sink.totals))
+      records = take sink.records
+      rejects = take sink.rejects
+    })
+  })
+
+  // The totals come last, since they're the sign that a run finished.
+  io.save_new("{folder}/{totals_name}", report)
+  counts
+}
+
+type Sink { records: Writer, rejects: Writer, totals: Totals, counts: Counts = Counts {} }
+
+fn Sink.add(edit self, take outcome: Outcome) {
+  @records.add(outcome.records)
+  @rejects.add(outcome.rejects)
+  @totals.merge(outcome.totals)
+  @counts.converted += outcome.converted
+  @counts.rejected += outcome.rejected
+}
