@@ -89,6 +89,13 @@ fn CodePage.write_spelled(self, edit out: [u8], start: Size, field: [u8]) -> Siz
   if is_quoted { put_byte(edit out, at, '"') } else { at }
 }
 
+// Returns a cell that spells all the bytes, even trailing blanks.
+pub fn CodePage.spell(self, bytes: [u8]) -> Text {
+  var out = List.filled(max_cell_size(bytes.size), u8(0))
+  size = @write_spelled(edit out, 0, bytes)
+  out[..size].utf8() else panic("every spelling is UTF-8")
+}
+
 pub type TextFault = bad_character | too_long
 
 // Fills a field from a cell, and pads it with blanks. The cell has lost any quotes around it, but
