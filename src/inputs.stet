@@ -29,3 +29,36 @@ pub fn Records.next(edit self) -> Batch? {
   @next_at.offset += size
   batch
 }
+
+pub type Lines { reader: io.Reader, target_bytes: Size, next_number: Size }
+
+// `reader` has already read the header.
+pub fn Lines.new(take reader: io.Reader, target_bytes: Size = batch_bytes) -> Lines {
+  require target_bytes > 0
+
+  Lines { reader, target_bytes, next_number: 2 }
+}
+
+pub fn Lines.next(edit self) -> Batch? {
+  size = @fill_whole_lines()
+  if size == 0 { return none }
+
+  start = Position { number: @next_number, offset: @reader.position() }
+  batch = Batch { start, bytes: @reader.buffered()[..size] }
+  @reader.skip(size)
+  @next_number += count_newlines(batch.bytes)
+  batch
+}
+
+// Buffers the next batch, and returns its size. It looks further ahead until a line ends.
+fn Lines.fill_whole_lines(edit self) -> Size {
+  var wanted = @target_bytes
+  loop {
+    available = @reader.fill(wanted)
+    if available < wanted { return available }
+    if @reader.buffered()[..wanted].find_last('\n') is some(newline) { return newline + 1 }
+    wanted *= 2
+  }
+}
+
+simd fn count_newlines(bytes: [u8]) -> Size { bytes.count(byte => byte == '\n') }

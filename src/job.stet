@@ -1,10 +1,12 @@
 // Runs a conversion on all cores, and saves its three files.
 import cores
+import csv
 import file_changes { Writer }
 import io
 import ./batches { Batch, Outcome }
-import ./inputs { Records }
+import ./inputs { Lines, Records }
 import ./layout { Layout }
+import ./pack { Packer }
 import ./totals { Adder, Totals }
 import ./unpack { Unpacker }
 
@@ -27,6 +29,30 @@ pub fn unpack_file(layout: Layout, take input: io.Reader, folder: Path) -> Count
 
   source = Records(input, layout.length)
   run(outputs, unpacker.adder, source, Records.next, (take batch) => unpacker.convert(batch))
+}
+
+pub data WrongHeader { expected: Text }
+
+pub fn pack_file(layout: Layout, take input: io.Reader, folder: Path) -> Counts {
+  // Columns in another order would put amounts in the wrong fields.
+  if not (input.read_line() is some(line) and is_header(line, layout)) {
+    fail WrongHeader { expected: layout.header().trim_end() }
+  }
+
+  packer = Packer(layout)
+  outputs = Outputs {
+    folder,
+    records_name: "records.dat",
+    records_header: "",
+    rejects_header: batches.rejects_header("line"),
+  }
+
+  run(outputs, packer.adder, Lines(input), Lines.next, (take batch) => packer.convert(batch))
+}
+
+fn is_header(line: [u8], layout: Layout) -> Bool {
+  rows = csv.rows(line.utf8_lossy(), ',') catch _ { return false }
+  rows == [layout.columns]
 }
 
 fn run<Source: Owned>(

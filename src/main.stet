@@ -2,12 +2,13 @@
 import cli
 import io
 import system
-import ./job { Counts }
+import ./job { Counts, WrongHeader }
 import ./layout_file { LayoutError }
 
 // Converts packed decimal records, and sets aside those that can't be trusted.
 type Command =
   | unpack(Files)  // turn packed records into records.csv, rejects.csv and totals.csv
+  | pack(Files)    // turn a records.csv into records.dat, rejects.csv and totals.csv
 
 data Files {
   layout: cli.File,       // describes the records
@@ -21,16 +22,25 @@ Files is cli.Cli { layout as "LAYOUT", input as "INPUT", folder as "FOLDER" }
 const exit_rejects = 1
 const exit_failed = 2
 
-fn convert(files: Files) -> Counts {
+fn convert(command: Command) -> Counts {
+  files = match command {
+    :unpack(named) | :pack(named) => named
+  }
+
   layout = layout_file.parse(io.read_text(files.layout.path()))
-  job.unpack_file(layout, io.reader_or_stdin(files.input.path()), files.folder.path())
+  input = io.reader_or_stdin(files.input.path())
+  match command {
+    :unpack(_) => job.unpack_file(layout, input, files.folder.path())
+    :pack(_) => job.pack_file(layout, input, files.folder.path())
+  }
 }
 
 fn main() -> u8 {
-  :unpack(files) = cli.read<Command>("packdec") catch e { return cli.report(e) }
-  Counts { converted, rejected } = convert(files) catch failure {
+  command = cli.read<Command>("packdec") catch e { return cli.report(e) }
+  Counts { converted, rejected } = convert(command) catch failure {
     message = match failure {
       LayoutError(e) => "line {e.line} of the layout: {e.message}"
+      WrongHeader(e) => "the input's first line has to be {e.expected}"
       io.Error(e) => "{e}"
     }
 

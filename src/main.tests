@@ -1,5 +1,5 @@
 // These tests run the real main on a simulated machine.
-import server/scenarios { CommandResult, read_file, run_command, write_file }
+import server/scenarios { CommandResult, read_file, read_file_bytes, run_command, write_file }
 import ./samples { billing_text, from_hex, invoice, invoice_row, payment, payment_row }
 
 const header = "record,type,customer,date,net,tax,flags,paid\n"
@@ -64,5 +64,34 @@ test "a wrong layout or a missing input stops the run" with scenarios {
       == failed("line 8 of the layout: invoice adds up to 33, but the length is 32")
     expect run_command("unpack layout lost out") == failed(`"lost": no such file or folder`)
     expect read_file("out/totals.csv") is none
+  })
+}
+
+test "pack gives back the converted records, with the same totals" with scenarios {
+  with_tool(() => {
+    write_file("rows", each("", "\u{feff}") + rows.replace("\n", each("\n", "\r\n")))
+    expect run_command("pack layout rows out")
+      == CommandResult { stdout: "2 converted, 0 rejected\n" }
+    expect read_file_bytes("out/records.dat") == from_hex(invoice + payment)
+    expect read_file("out/totals.csv") == totals
+  })
+}
+
+test "pack gives a reject's line and offset, counting the header" with scenarios {
+  start = each("", "\u{feff}") + rows
+  with_tool(() => {
+    expect run_command("pack layout - out", input: "{start}4,refund,,,,,,\n")
+      == CommandResult { exit_code: 1, stdout: "2 converted, 1 rejected\n" }
+    expect read_file("out/rejects.csv")
+      == "line,offset,reason,field,detail,raw\n"
+        + "4,{start.size},unknown_type,,the layout has no record of that name,\"4,refund,,,,,,\"\n"
+  })
+}
+
+test "pack refuses a file whose columns aren't the layout's" with scenarios {
+  input = each("", "\"", rows.replace("net,tax", "tax,net"), "1,{invoice_row}\n")
+  with_tool(() => {
+    expect run_command("pack layout - out", input: input)
+      == failed("the input's first line has to be {header.trim_end()}")
   })
 }

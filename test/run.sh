@@ -37,3 +37,9 @@ diff -r readable piped
 
 expect_exit 2 "$PROGRAM" unpack "$example/billing.layout" "$example/billing.dat" readable
 grep -q 'exists' err
+
+expect_exit 0 "$PROGRAM" pack "$example/billing.layout" readable/records.csv packed
+diff readable/totals.csv packed/totals.csv
+for record in 0 1 3; do
+  dd if="$example/billing.dat" bs=32 skip=$record count=1 2> /dev/null
+done | cmp - packed/records.dat
