@@ -1,0 +1,111 @@
+#!/usr/bin/env python3
+"""Checks the built program, with its real vectors and threads, on files of many batches.
+
+The expected results come from Python's own integers, code pages and CSV reader.
+"""
+import csv
+import os
+import random
+import subprocess
+import unicodedata
+from pathlib import Path
+
+csv.field_size_limit(1 << 20)
+rng = random.Random(1)
+
+
+def run(command, layout, source, folder, exit_code):
+    done = subprocess.run([os.environ["PROGRAM"], command, layout, source, folder])
+    assert done.returncode == exit_code, (command, folder, done.returncode)
+
+
+def rows(path):
+    with open(path, newline="", encoding="utf-8") as file:
+        return list(csv.reader(file))[1:]
+
+
+def there_and_back(name, layout, records, sound):
+    """Unpacks the records into the folder `name`. Packing has to give back the sound ones."""
+    Path("layout").write_text(layout)
+    Path("input").write_bytes(b"".join(records))
+    run("unpack", "layout", "input", name, 0 if sound == records else 1)
+    run("pack", "layout", f"{name}/records.csv", f"{name}-back", 0)
+    assert Path(f"{name}-back/records.dat").read_bytes() == b"".join(sound)
+    assert rows(f"{name}-back/totals.csv") == rows(f"{name}/totals.csv")
+
+
+def shown(units, places):
+    whole, fraction = divmod(abs(units), 10**places)
+    return f"{'-' if units < 0 else ''}{whole}" + (f".{fraction:0{places}}" if places else "")
+
+
+def packed(units, digits):
+    return f"{abs(units):0{digits | 1}}{'D' if units < 0 else 'C'}"
+
+
+def check_many_records():
+    pictures = [(1, 0), (8, 2), (17, 17), (31, 2), (45, 20)]
+    length = 1 + sum(digits // 2 + 1 for digits, _ in pictures)
+    layout = f"length {length}\nencoding cp037\npositive C\nnegative D\nrecord r\ntype text R\n"
+    for i, (digits, places) in enumerate(pictures):
+        layout += f"amount f{i} S9({digits - places})V9({places})\n"
+
+    records, sound, readable, rejects, amounts = [], [], [], [], []
+    for index in range(120_000):
+        values = [
+            rng.choice([1, -1]) * rng.randrange(10 ** rng.randint(0, digits))
+            for digits, _ in pictures
+        ]
+        text = "D9" + "".join(packed(v, digits) for v, (digits, _) in zip(values, pictures))
+        if rng.random() < 0.05:
+            text, reason, field = rng.choice([
+                ("C1" + text[2:], "unknown_type", ""),
+                (text[:-2] + "E" + text[-1], "bad_digit", "f4"),
+                (text[:3] + "F" + text[4:], "unknown_sign", "f0"),
+            ])
+            rejects.append([str(index + 1), str(index * length), reason, field, text])
+        else:
+            sound.append(bytes.fromhex(text))
+            amounts.append(values)
+            cells = [shown(v, places) for v, (_, places) in zip(values, pictures)]
+            readable.append([str(index + 1), "r"] + cells)
+        records.append(bytes.fromhex(text))
+
+    totals = []
+    for i, column in enumerate(zip(*amounts)):
+        sums = [sum(v for v in column if v > 0), sum(v for v in column if v < 0), sum(column)]
+        totals.append(["r", f"f{i}", str(len(sound))] + [shown(s, pictures[i][1]) for s in sums])
+
+    there_and_back("many", layout, records, sound)
+    assert rows("many/records.csv") == readable
+    assert [row[:4] + row[5:] for row in rows("many/rejects.csv")] == rejects
+    assert rows("many/totals.csv") == totals
+
+
+def check_widest_amount():
+    layout = "length 65535\nencoding ascii\npositive C\nnegative D\n"
+    layout += "record r\namount a S9(65535)\namount b S9(65533)\n"
+    records = [bytes.fromhex("9" * 65535 + "C" + "9" * 65533 + "C")] * 100
+    there_and_back("widest", layout, records, records)
+    assert rows("widest/totals.csv")[0][5] == "9" * 65535 + "00"
+
+
+def spelled(byte, encoding):
+    character = bytes([byte]).decode(encoding, "ignore")
+    if not character or unicodedata.category(character) == "Cc":
+        return f"\\x{byte:02X}"
+    return character.replace("\\", "\\\\")
+
+
+def check_code_page(encoding):
+    records = [bytes(range(256))]
+    layout = f"length 256\nencoding {encoding}\nrecord r\ntext all 256\n"
+    there_and_back(encoding, layout, records, records)
+    expected = "".join(spelled(byte, encoding) for byte in range(256))
+    assert rows(f"{encoding}/records.csv") == [["1", "r", expected]]
+
+
+check_many_records()
+check_widest_amount()
+for name in ["ascii", "latin1", "cp037", "cp273", "cp500", "cp1140"]:
+    check_code_page(name)
