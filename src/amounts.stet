@@ -66,13 +66,13 @@ pub inline fn Picture.write_cell(
 
 // Searches `bytes[from..to]` a vector at a time, and returns `to` if nothing there matches.
 inline fn find_or_end(bytes: [u8], from: Size, to: Size, matches: fn(u8) -> Bool) -> Size {
-  for at in from..to by 16 {
+  var at = from
+  loop {
     block = bytes[at..at + 16]
-    found = masks.bitmask_x16(k => matches(block[k]))
-    if found != 0 { return min(at + found.trailing_zeros(), to) }
+    found = min(at + masks.bitmask_x16(k => matches(block[k])).trailing_zeros(), to)
+    if found < at + 16 { return found }
+    at += 16
   }
-
-  to
 }
 
 pub type AmountFault = not_a_number | too_large | too_precise | negative
@@ -116,7 +116,8 @@ fn check_digits(text: [u8]) {
 
 // Copies `text[from..to]` a vector at a time, and fills the rest of the last vector with '0'.
 inline fn put_digits(edit spread: [u8], at: Size, text: [u8], from: Size, to: Size) {
-  for done in 0..to - from by 16 {
+  var done: Size = 0
+  while done < to - from {
     source = text[from + done..from + done + 16]
     edit target = spread[at + done..at + done + 16]
     wanted = u8(min(to - from - done, 16))
@@ -124,5 +125,7 @@ inline fn put_digits(edit spread: [u8], at: Size, text: [u8], from: Size, to: Si
       character = source[k]
       target[k] = if u8(k) < wanted { character } else { '0' }
     }
+
+    done += 16
   }
 }

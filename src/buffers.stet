@@ -1,5 +1,6 @@
 // Writing at a cursor, into a buffer that's already large enough. Each `put` returns the
 // position after what it wrote.
+import hint
 
 const copy_size = 16
 
@@ -17,17 +18,19 @@ pub inline fn put_byte(edit out: [u8], at: Size, byte: u8) -> Size {
   at + 1
 }
 
-pub inline fn put(edit out: [u8], at: Size, bytes: [u8]) -> Size {
+fn put(edit out: [u8], at: Size, bytes: [u8]) -> Size {
   out[at..at + bytes.size].copy_from(bytes)
   at + bytes.size
 }
 
-// Writes `source[from..to]` a whole vector at a time, which is much quicker than `put` for a few
-// bytes. Both buffers need slack, and the bytes just past the result are overwritten.
+// Writes `source[from..to]` as one whole vector if it fits, which is much quicker than
+// `put`. Both buffers need slack, and the bytes just past the result are overwritten.
 pub inline fn put_padded(edit out: [u8], at: Size, source: [u8], from: Size, to: Size) -> Size {
-  for done in 0..to - from by copy_size {
-    out[at + done..at + done + copy_size].copy_from(source[from + done..from + done + copy_size])
+  if to - from > copy_size {
+    hint.cold_path()
+    return put(edit out, at, source[from..to])
   }
 
+  out[at..at + copy_size].copy_from(source[from..from + copy_size])
   at + (to - from)
 }

@@ -1,7 +1,7 @@
 // Text fields: from a one-byte code page to a CSV cell in UTF-8, and back, with nothing lost.
 //
 // A byte that has no printable character is spelled \xNN, so a row never takes more than one line.
-import ./buffers { put, put_byte }
+import ./buffers { put_byte }
 
 pub type Encoding = ascii | latin1 | cp037 | cp273 | cp500 | cp1140
 
@@ -72,7 +72,7 @@ pub inline fn CodePage.write_cell(self, edit out: [u8], at: Size, field: [u8]) -
     plain = @to_plain[Int(byte)]
     cell[i] = plain
     smallest = min(smallest, plain)
-    size = max(size, (i + 1) * Int(plain != ' '))  // A branch here would be hard to predict.
+    size = if plain == ' ' { size } else { i + 1 }
   }
 
   if smallest > 0 { at + size } else { @write_spelled(edit out, at, field[..size]) }

@@ -52,7 +52,15 @@ fn limbs_of(field: Field, first_slot: Size) -> List<Limb> {
 }
 
 pub fn Adder.zero(self) -> Totals {
-  Totals { records_by_type: List.filled(@limbs_by_type.size, 0), sums: List.filled(@slot_count, 0) }
+  var totals = Totals {
+    records_by_type: List.filled(@limbs_by_type.size, 0),
+    sums: List.filled(@slot_count, 0),
+  }
+
+  // The spare room keeps two cores' totals out of the same cache line.
+  totals.records_by_type.reserve(32)
+  totals.sums.reserve(16)
+  totals
 }
 
 // Adds a packed record whose digits and signs have been checked. `record` needs slack after it.
