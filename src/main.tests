@@ -1,5 +1,7 @@
 // These tests run the real main on a simulated machine.
-import server/scenarios { CommandResult, read_file, read_file_bytes, run_command, write_file }
+import server/scenarios {
+  CommandResult, check_concurrent, read_file, read_file_bytes, run_command, write_file,
+}
 import ./samples { billing_text, from_hex, invoice, invoice_row, payment, payment_row }
 
 const header = "record,type,customer,date,net,tax,flags,paid\n"
@@ -93,5 +95,12 @@ test "pack refuses a file whose columns aren't the layout's" with scenarios {
   with_tool(() => {
     expect run_command("pack layout - out", input: input)
       == failed("the input's first line has to be {header.trim_end()}")
+  })
+}
+
+test "two runs into one folder don't mix their files" with scenarios {
+  with_tool(() => {
+    write_file("rows", rows)
+    check_concurrent("unpack layout in out", "pack layout rows out")
   })
 }

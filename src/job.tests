@@ -1,0 +1,40 @@
+import sim
+import system { FakeDisk }
+import ./samples { billing, from_hex, invoice, payment }
+
+with Fs, Disk, FileInfo, FileControl = FakeDisk.new()
+
+fn saved_in(folder: Str) -> List<List<u8>?> {
+  ["records.csv", "rejects.csv", "totals.csv"].map(name => copy Fs.files.get("{folder}/{name}"))
+}
+
+// Returns what a run saves when nothing goes wrong.
+fn undisturbed_run() -> List<List<u8>?> {
+  io.save("in", from_hex(invoice + "00".repeat(32) + payment))
+  _ = unpack_file(billing(), io.reader("in"), "whole")
+  saved_in("whole")
+}
+
+fn try_run() -> Bool {
+  _ = unpack_file(billing(), io.reader("in"), "out") catch _ { return false }
+  true
+}
+
+test "whatever the disk does, there are totals only beside whole results" {
+  whole = undisturbed_run()
+  var succeeded = false
+  simulate(() => { succeeded = try_run() })
+  if succeeded or Fs.files.has("out/totals.csv") { expect saved_in("out") == whole }
+}
+
+test "whenever the power fails, there are totals only beside whole results" {
+  whole = undisturbed_run()
+  changes = each(0..=30)
+  Disk.power_loss_after = changes
+  succeeded = try_run()
+  Disk.restart(each(0..4))
+  if succeeded or Fs.files.has("out/totals.csv") { expect saved_in("out") == whole }
+
+  // The cuts span the whole run.
+  if changes is 0 | 30 { expect succeeded == (changes == 30) }
+}
