@@ -18,6 +18,8 @@ pub data Counts { converted: Size = 0, rejected: Size = 0 }
 // What differs between the two directions' files.
 type Outputs { folder: Path, records_name: Text, records_header: Text, rejects_header: Text }
 
+fn Outputs.path(self, name: Str) -> Path { "{@folder}/{name}" }
+
 pub fn unpack_file(layout: Layout, take input: io.Reader, folder: Path) -> Counts {
   unpacker = Unpacker(layout)
   outputs = Outputs {
@@ -62,17 +64,22 @@ fn run<Source: Owned>(
   next: concurrent fn(edit Source) -> Batch? fails io.Error,
   convert: concurrent fn(take Batch) -> Outcome,
 ) -> Counts {
-  folder = outputs.folder
-  io.make_folders(folder)
-  _lock = io.lock("{folder}/")
+  // The totals come last, since they're the sign that a run finished.
+  claim before io.save_new(_, _, _) {
+    file_changes.save_by_writer(path: outputs.path(rejects_name)) returned _
+      and file_changes.save_by_writer(path: outputs.path(outputs.records_name)) returned _
+  }
+
+  io.make_folders(outputs.folder)
+  _lock = io.lock("{outputs.folder}/")
   for name in [totals_name, rejects_name, outputs.records_name] {
-    path: Path = "{folder}/{name}"
+    path = outputs.path(name)
     if io.exists(path) { fail io.error(path, :exists) }
   }
 
   var counts = Counts {}, report = "", unread: Source? = source
-  file_changes.save_by_writer("{folder}/{rejects_name}", (edit rejects) => {
-    file_changes.save_by_writer("{folder}/{outputs.records_name}", (edit records) => {
+  file_changes.save_by_writer(outputs.path(rejects_name), (edit rejects) => {
+    file_changes.save_by_writer(outputs.path(outputs.records_name), (edit records) => {
       records.add(outputs.records_header)
       rejects.add(outputs.rejects_header)
       empty = Sink { records: records.take(), rejects: rejects.take(), totals: adder.zero() }
@@ -84,8 +91,7 @@ fn run<Source: Owned>(
     })
   })
 
-  // The totals come last, since they're the sign that a run finished.
-  io.save_new("{folder}/{totals_name}", report)
+  io.save_new(outputs.path(totals_name), report)
   counts
 }
 

@@ -12,9 +12,16 @@ pub fn hex_digit(nibble: Nibble) -> u8 {
   if nibble < 10 { '0' + nibble } else { 'A' - 10 + nibble }
 }
 
+spec fn stands_for(character: u8, nibble: Int) -> Bool {
+  "0123456789ABCDEF".get(nibble) == character
+}
+
 // Writes each byte as two hex digits. Where the bytes are packed decimal, those are its digits.
 pub simd fn spread(packed: [u8], edit digits: [u8]) {
   require digits.size == 2 * packed.size
+  claim every i in 0..packed.size {
+    stands_for(digits[2 * i], packed[i] / 16) and stands_for(digits[2 * i + 1], packed[i] % 16)
+  }
 
   for i, byte in packed {
     digits[2 * i] = hex_digit(byte >> 4)
@@ -27,19 +34,29 @@ pub simd fn spread(packed: [u8], edit digits: [u8]) {
 // digit, and then `packed` is spoiled.
 pub simd fn repack(digits: [u8], edit packed: [u8]) -> Bool {
   require digits.size == 2 * packed.size, packed.size % block_size == 0
+  claim result == every i in 0..packed.size { is_digit_pair(digits, i) }
 
-  var largest = [u8(0); block_size]
   for at in 0..packed.size by block_size {
+    invariant every i in 0..at { is_digit_pair(digits, i) }
+
+    var largest = [u8(0); block_size]
     for k in 0..block_size {
       // Subtracting wraps, so that a character below '0' is above 9 too.
       high = digits[2 * (at + k)] -% '0'
       low = digits[2 * (at + k) + 1] -% '0'
-      largest[k] = max(largest[k], max(high, low))
+      largest[k] = max(high, low)
       packed[at + k] |= (high <<% 4) | low
     }
+
+    prove every i in at..at + block_size { is_digit_pair(digits, i) == (largest[i - at] <= 9) }
+    if masks.bitmask_x32(k => largest[k] > 9) != 0 { return false }
   }
 
-  masks.bitmask_x32(k => largest[k] > 9) == 0
+  true
+}
+
+spec fn is_digit_pair(digits: [u8], i: Int) -> Bool {
+  digits[2 * i].is_digit() and digits[2 * i + 1].is_digit()
 }
 
 // What a layout expects of one nibble. Each has a bit, so that one table lookup tests them all.

@@ -68,6 +68,9 @@ fn max_cell_size(field: Field) -> Int {
 }
 
 pub simd fn Unpacker.convert(self, take batch: Batch) -> Outcome {
+  // Every record is counted once, even a last one that's cut short.
+  claim result.converted + result.rejected == (old batch).bytes.size.ceil_div(@layout.length)
+
   size = batch.bytes.size
   length = @layout.length
   var packed = take batch.bytes
@@ -78,6 +81,8 @@ pub simd fn Unpacker.convert(self, take batch: Batch) -> Outcome {
   var outcome = Outcome { totals: @adder.zero() }, rows = List<u8>(), written: Size = 0
   var counter = Counter(batch.start.number)
   for index in 0..size.ceil_div(length) {
+    invariant outcome.converted + outcome.rejected == index
+
     at = index * length
     end = min(at + length, size)
     position = Position { number: batch.start.number + index, offset: batch.start.offset + at }
