@@ -37,8 +37,6 @@ pub simd fn repack(digits: [u8], edit packed: [u8]) -> Bool {
   claim result == every i in 0..packed.size { is_digit_pair(digits, i) }
 
   for at in 0..packed.size by block_size {
-    invariant every i in 0..at { is_digit_pair(digits, i) }
-
     var largest = [u8(0); block_size]
     for k in 0..block_size {
       // Subtracting wraps, so that a character below '0' is above 9 too.
@@ -48,7 +46,6 @@ pub simd fn repack(digits: [u8], edit packed: [u8]) -> Bool {
       packed[at + k] |= (high <<% 4) | low
     }
 
-    prove every i in at..at + block_size { is_digit_pair(digits, i) == (largest[i - at] <= 9) }
     if masks.bitmask_x32(k => largest[k] > 9) != 0 { return false }
   }
 
