@@ -18,3 +18,18 @@
    A rejected record adds nothing to it.
 5. Packing what was unpacked gives me the same records and the same totals.
 6. A run never replaces a file of mine, and a run that didn't finish never looks as if it had.
+
+## Other rules
+- A negative zero is written as `-0.00`, and is packed with a negative sign again. A total of zero
+  has no sign.
+- A packed field that's all blanks or all zero bytes has no known sign, so its record is rejected.
+  It's never taken for zero, and nor is an empty cell in `pack`.
+- Text is written as it is, even if a spreadsheet would take it for a formula.
+- Names have only ASCII letters, digits, `-` and `_`. No field may be called `record` or `type`.
+- `pack` stops with exit code 2 unless the header has the layout's columns in the layout's order.
+- `pack` writes records in the order of their lines, and ignores the `record` column.
+- `pack` accepts CR LF, a byte-order mark, quotes around any cell, a `+`, and extra or missing zeros
+  at either end of an amount. A point needs a digit on both sides.
+- To `pack`, each line is one record. So a blank line is a reject, and no cell can span lines.
+- `pack` sets no limit on a line. It holds each one whole, which can take 20 times its size in memory.
+- A second run into the same folder waits for the first, and then refuses to replace its files.
