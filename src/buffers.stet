@@ -1,6 +1,5 @@
 // Writing at a cursor, into a buffer that's already large enough. Each `put` returns the
 // position after what it wrote.
-import hint
 
 const copy_size = 16
 
@@ -26,10 +25,7 @@ fn put(edit out: [u8], at: Size, bytes: [u8]) -> Size {
 // Writes `source[from..to]` as one whole vector if it fits, which is much quicker than
 // `put`. Both buffers need slack, and the bytes just past the result are overwritten.
 pub inline fn put_padded(edit out: [u8], at: Size, source: [u8], from: Size, to: Size) -> Size {
-  if to - from > copy_size {
-    hint.cold_path()
-    return put(edit out, at, source[from..to])
-  }
+  if to - from > copy_size { return put(edit out, at, source[from..to]) }
 
   out[at..at + copy_size].copy_from(source[from..from + copy_size])
   at + (to - from)
