@@ -10,6 +10,8 @@ import subprocess
 import unicodedata
 from pathlib import Path
 
+import extract
+
 csv.field_size_limit(1 << 20)
 rng = random.Random(1)
 
@@ -82,6 +84,14 @@ def check_many_records():
     assert rows("many/totals.csv") == totals
 
 
+def check_extract():
+    drawn = extract.any_records(20_000) * 15
+    sound = [record for record, is_sound in drawn if is_sound]
+    there_and_back("extract", extract.LAYOUT.read_text(), [record for record, _ in drawn], sound)
+    rejected = [str(index + 1) for index, (_, is_sound) in enumerate(drawn) if not is_sound]
+    assert [row[0] for row in rows("extract/rejects.csv")] == rejected
+
+
 def check_widest_amount():
     layout = "length 65535\nencoding ascii\npositive C\nnegative D\n"
     layout += "record r\namount a S9(65535)\namount b S9(65533)\n"
@@ -106,6 +116,7 @@ def check_code_page(encoding):
 
 
 check_many_records()
+check_extract()
 check_widest_amount()
 for name in ["ascii", "latin1", "cp037", "cp273", "cp500", "cp1140"]:
     check_code_page(name)
