@@ -3,8 +3,18 @@
 
 const copy_size = 16
 
+pub const vector_size = 64
+pub type Vector = [u8; vector_size]
+
 // The spare bytes that a buffer needs at its end, since vectors read and write past the data.
-pub const slack = 32
+pub const slack = vector_size
+
+pub inline fn load(bytes: [u8], at: Int) -> Vector {
+  source = bytes[at..at + vector_size]
+  var vector: Vector = [0; vector_size]
+  for k in 0..vector_size { vector[k] = source[k] }
+  vector
+}
 
 // Makes sure that `size` bytes can be written at `at`. It adds a few pages at a time, so that
 // they're still in the cache when they're written.

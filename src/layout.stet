@@ -10,11 +10,11 @@ pub data SignCodes {
   unsigned: List<Nibble> = [],
 }
 
-// For each nibble, whether it's a negative sign.
-pub fn SignCodes.negative_table(self) -> [Bool; 16] {
-  var is_negative = [false; 16]
-  for code in @negative { is_negative[Int(code)] = true }
-  is_negative
+// For each nibble, all ones if it's a negative sign, and otherwise 0.
+pub fn SignCodes.negative_table(self) -> [u8; 16] {
+  var masks = [u8(0); 16]
+  for code in @negative { masks[Int(code)] = 0xff }
+  masks
 }
 
 pub type Kind = text | hex | packed(Picture)

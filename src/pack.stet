@@ -52,6 +52,7 @@ pub simd fn Packer.convert(self, take batch: Batch) -> Outcome {
   var scratch = Scratch { cells: [], spread: List.filled(2 * padded_length + slack, u8(0)) }
 
   var outcome = Outcome { totals: @adder.zero() }, records = List<u8>()
+  var starts_by_type = List.filled(@plans.size, List<Size>())
   var number = batch.start.number, from: Size = 0
   while from < size {
     newline = from + text[from..size].find_or_end('\n')
@@ -65,7 +66,7 @@ pub simd fn Packer.convert(self, take batch: Batch) -> Outcome {
       }
 
       type_index = @pack_row(text, line, edit scratch, edit records[at..at + padded_length])
-      @adder.add(edit outcome.totals, type_index, records[at..])
+      starts_by_type[type_index].push(at)
       outcome.converted += 1
     } catch fault {
       position = Position { number, offset: batch.start.offset + from }
@@ -76,6 +77,7 @@ pub simd fn Packer.convert(self, take batch: Batch) -> Outcome {
     from = newline + 1
   }
 
+  outcome.totals = @adder.add_up(records, starts_by_type)
   records.truncate(outcome.converted * @layout.length)
   outcome.records = records
   outcome

@@ -1,44 +1,62 @@
 // Exact control totals, for amounts of any width.
 //
-// An amount is cut into limbs of up to 16 digits, and each limb has a sum for each sign. A limb is
-// below 2^54, so an i128 holds the sum of 2^73 of them, and no carry is needed until the report.
+// Records of one type are added up as on paper, in columns: each byte's two digits go in a vector
+// lane of their own. Every few hundred records, the columns are joined into limbs of up to 16
+// digits, which have a sum for each sign. A limb is below 2^54, so an i128 holds the sum of 2^73 of
+// them, and no carry is needed until the report.
 import big
+import ./buffers { Vector, load, vector_size }
 import ./layout { Field, Layout }
+
+// So few records can't overflow a column's 16 bits.
+const group_size = 384
 
 // `at` and `sign_byte` are positions in a record. The limb's positive sum is `sums[slot]`, and its
 // negative sum is the next.
 type Limb { at: u16, digits: LimbDigits, sign_byte: u16, slot: Size }
 type LimbDigits = Int where 1 <= it <= 16
 
+fn Limb.size(self) -> Size { (@digits + 1) / 2 }
+
+// Limbs that are in one vector of a record, and whose signs are in another.
+type Window {
+  at: u16,
+  signs_at: u16,
+  limbs: List<Limb> = [],
+  // For each lane, the bits that are digits, and which lane of the signs' vector has their sign.
+  digit_bits: Vector = [0; vector_size],
+  sign_lanes: Vector = [0; vector_size],
+}
+
 type AmountField { type_index: Size, label: Text, places: Size, limbs: List<Limb> }
 
 // Where a layout's amounts are.
 pub type Adder {
-  limbs_by_type: List<List<Limb>>,
+  windows_by_type: List<List<Window>>,
   fields: List<AmountField>,
   slot_count: Size,
-  is_negative: [Bool; 16],
+  negative_signs: [u8; 16],
 }
 
 // Only the Adder that made these can add to them or report them.
 pub type Totals { records_by_type: List<Size>, sums: List<i128> }
 
 pub fn Adder.new(layout: Layout) -> Adder {
-  var limbs_by_type = List.filled(layout.types.size, List<Limb>())
+  var windows_by_type = List.filled(layout.types.size, List<Window>())
   var fields = List<AmountField>(), slot_count: Size = 0
   for type_index, record in layout.types {
     for field in record.fields {
       if field.is_totaled and field.kind is :packed(picture) {
         limbs = limbs_of(field, slot_count)
         slot_count += 2 * limbs.size
-        limbs_by_type[type_index].extend(limbs)
+        for limb in limbs { place(limb, edit windows_by_type[type_index]) }
         label = "{record.name},{field.name}"
         fields.push(AmountField { type_index, label, places: picture.places, limbs })
       }
     }
   }
 
-  Adder { limbs_by_type, fields, slot_count, is_negative: layout.signs.negative_table() }
+  Adder { windows_by_type, fields, slot_count, negative_signs: layout.signs.negative_table() }
 }
 
 fn limbs_of(field: Field, first_slot: Size) -> List<Limb> {
@@ -51,49 +69,99 @@ fn limbs_of(field: Field, first_slot: Size) -> List<Limb> {
   })
 }
 
-pub fn Adder.zero(self) -> Totals {
-  var totals = Totals {
-    records_by_type: List.filled(@limbs_by_type.size, 0),
-    sums: List.filled(@slot_count, 0),
+// Limbs come in the order of their bytes.
+fn place(limb: Limb, edit windows: List<Window>) {
+  if not (windows.last() is some(last) and last.has_room_for(limb)) {
+    windows.push(Window { at: limb.at, signs_at: limb.sign_byte })
   }
 
-  // The spare room keeps two cores' totals out of the same cache line.
-  totals.records_by_type.reserve(32)
-  totals.sums.reserve(16)
+  edit window = windows[windows.size - 1]
+  window.limbs.push(limb)
+  for at in Int(limb.at)..limb.at + limb.size() {
+    window.digit_bits[at - window.at] = if at == limb.sign_byte { 0xf0 } else { 0xff }
+    window.sign_lanes[at - window.at] = u8(limb.sign_byte - window.signs_at)
+  }
+}
+
+fn Window.has_room_for(self, limb: Limb) -> Bool {
+  limb.at + limb.size() - @at <= vector_size and limb.sign_byte - @signs_at < vector_size
+}
+
+pub fn Adder.zero(self) -> Totals {
+  Totals {
+    records_by_type: List.filled(@windows_by_type.size, 0),
+    sums: List.filled(@slot_count, 0),
+  }
+}
+
+// Adds up packed records whose digits and signs have been checked. `starts_by_type` says where each
+// type's are in `records`, which needs slack.
+pub fn Adder.add_up(self, records: [u8], starts_by_type: [List<Size>]) -> Totals {
+  var totals = @zero()
+  for type_index, starts in starts_by_type {
+    totals.records_by_type[type_index] = starts.size
+    for group in starts.chunks(group_size) {
+      for window in @windows_by_type[type_index] {
+        window.carry(window.add_columns(records, group, @negative_signs), edit totals.sums)
+      }
+    }
+  }
+
   totals
 }
 
-// Adds a packed record whose digits and signs have been checked. `record` needs slack after it.
-pub inline fn Adder.add(self, edit totals: Totals, type_index: Size, record: [u8]) {
-  totals.records_by_type[type_index] += 1
-  for limb in @limbs_by_type[type_index] {
-    is_negative = @is_negative[Int(record[limb.sign_byte] & 15)]
-    word = record.load_be64(limb.at) >> (64 - 4 * limb.digits)
-    totals.sums[limb.slot + Int(is_negative)] += decimal_value(word)
+// `all` adds up the digits of both signs.
+type Columns { all: [u16; vector_size], negative: [u16; vector_size] }
+
+simd fn Window.add_columns(
+  self,
+  records: [u8],
+  starts: [Size],
+  negative_signs: [u8; 16],
+) -> Columns {
+  require starts.size <= group_size
+
+  var all = [u16(0); vector_size], negative = [u16(0); vector_size]
+  (digit_bits, sign_lanes, is_negative) = (@digit_bits, @sign_lanes, negative_signs)
+  for i, start in starts {
+    invariant every k in 0..vector_size { negative[k] <= all[k] <= 165 * i }
+
+    (bytes, signs) = (load(records, start + @at), load(records, start + @signs_at))
+    var pairs: Vector = [0; vector_size], negatives: Vector = [0; vector_size]
+    for k in 0..vector_size {
+      pairs[k] = pair_value(bytes[k] & digit_bits[k])
+      negatives[k] = pairs[k] & is_negative[Int(signs[Int(sign_lanes[k] & 63)] & 15)]
+    }
+
+    for k in 0..vector_size {
+      all[k] += u16(pairs[k])
+      negative[k] += u16(negatives[k])
+    }
   }
+
+  Columns { all, negative }
 }
 
-// Returns the number whose 16 digits are the word's nibbles. Each step joins neighbors, in all
-// parts of the word at once.
-inline fn decimal_value(word: u64) -> u64 {
-  claim result == 100_000_000 * eight_digits(word, 32) + eight_digits(word, 0)
+// Vectors can't multiply bytes, so ten is eight and two.
+inline fn pair_value(byte: u8) -> u8 {
+  claim result == 10 * (byte / 16) + byte % 16
 
-  twos = ((word >> 4) & 0x0f0f_0f0f_0f0f_0f0f) * 10 + (word & 0x0f0f_0f0f_0f0f_0f0f)
-  fours = ((twos >> 8) & 0x00ff_00ff_00ff_00ff) * 100 + (twos & 0x00ff_00ff_00ff_00ff)
-  eights = ((fours >> 16) & 0x0000_ffff_0000_ffff) * 10_000 + (fours & 0x0000_ffff_0000_ffff)
-  (eights >> 32) * 100_000_000 + (eights & 0xffff_ffff)
+  ((byte & 0xf0) >> 1) + ((byte & 0xf0) >> 3) + (byte & 15)
 }
 
-spec fn eight_digits(word: u64, bit: Int) -> Int {
-  10_000 * four_digits(word, bit + 16) + four_digits(word, bit)
-}
+fn Window.carry(self, columns: Columns, edit sums: [i128]) {
+  for limb in @limbs {
+    var all = 0, negative = 0
+    for lane in Int(limb.at - @at)..limb.at - @at + limb.size() {
+      all = 100 * all + columns.all[lane]
+      negative = 100 * negative + columns.negative[lane]
+    }
 
-spec fn four_digits(word: u64, bit: Int) -> Int {
-  100 * two_digits(word, bit + 8) + two_digits(word, bit)
-}
-
-spec fn two_digits(word: u64, bit: Int) -> Int {
-  10 * Int((word >> (bit + 4)) & 15) + Int((word >> bit) & 15)
+    // The sign's half of a byte was added as a zero.
+    if limb.digits % 2 == 1 { (all, negative) = (all / 10, negative / 10) }
+    sums[limb.slot] += all - negative
+    sums[limb.slot + 1] += negative
+  }
 }
 
 pub fn Totals.merge(edit self, other: Totals) {

@@ -2,16 +2,17 @@ import codec
 import ./buffers
 import ./layout_file
 
-// Totals one field, with each record in a batch of its own, and returns the figures of its row.
+// Totals one field, in one batch and with each record in its own, and returns the figures of its
+// row.
 fn total(picture: Str, records: [Text]) -> Text {
-  start = "length {records[0].size / 2}\nencoding ascii\npositive C F\nnegative D B"
+  length = records[0].size / 2
+  start = "length {length}\nencoding ascii\npositive C F\nnegative D B"
   adder = Adder(layout_file.parse("{start}\nrecord a\namount n {picture}"))
+  bytes = codec.from_hex(records.join("") + "99".repeat(buffers.slack)) else panic("hex")
+  starts = List<Size>.filled_by(records.size, i => i * length)
   var totals = adder.zero()
-  for record in records {
-    var batch = adder.zero()
-    adder.add(edit batch, 0, codec.from_hex(record + "99".repeat(buffers.slack)) else panic("hex"))
-    totals.merge(batch)
-  }
+  for at in starts { totals.merge(adder.add_up(bytes, [[at]])) }
+  expect adder.add_up(bytes, [starts]) == totals
 
   adder.report(totals).lines()[1].trim_prefix("a,n,")
 }
@@ -23,8 +24,8 @@ test "each sign has its own total" {
 }
 
 test "every digit of a wide amount has its own weight" {
-  digits = "123456789012345678909876543210987654321"
-  count = each(1, 15, 17, 31, 33, 39)
+  digits = "123456789012345678909876543210987654321".repeat(7)
+  count = each(1, 15, 17, 31, 33, 39, 127, 129, 273)
   expect total("S9({count})", ["{digits[..count]}C"]) == "1,{digits[..count]},0,{digits[..count]}"
 }
 

@@ -11,7 +11,7 @@ pub type Unpacker {
   layout: Layout,
   pub readonly adder: Adder,
   plans: List<RowPlan>,
-  is_negative: [Bool; 16],
+  is_negative: [u8; 16],
 }
 
 // All that can be worked out ahead for one record type. `fixed_text` is the row without its number
@@ -79,6 +79,7 @@ pub simd fn Unpacker.convert(self, take batch: Batch) -> Outcome {
   nibbles.spread(packed, edit spread)
 
   var outcome = Outcome { totals: @adder.zero() }, rows = List<u8>(), written: Size = 0
+  var starts_by_type = List.filled(@plans.size, List<Size>())
   var counter = Counter(batch.start.number)
   for index in 0..size.ceil_div(length) {
     invariant outcome.converted + outcome.rejected == index
@@ -92,7 +93,7 @@ pub simd fn Unpacker.convert(self, take batch: Batch) -> Outcome {
         buffers.make_room(edit rows, written, plan.max_row_size)
         written = counter.write(edit rows, written)
         written = @write_row(edit rows, written, plan, packed[at..], spread[2 * at..])
-        @adder.add(edit outcome.totals, type_index, packed[at..])
+        starts_by_type[type_index].push(at)
         outcome.converted += 1
       }
       :faulty(fault) => outcome.reject(position, fault, spread[2 * at..2 * end].utf8_lossy())
@@ -101,6 +102,7 @@ pub simd fn Unpacker.convert(self, take batch: Batch) -> Outcome {
     counter.advance()
   }
 
+  outcome.totals = @adder.add_up(packed, starts_by_type)
   rows.truncate(written)
   outcome.records = rows
   outcome
@@ -160,7 +162,7 @@ inline fn Unpacker.write_row(
       :text => @layout.page.write_cell(edit out, at, packed[field.at..end])
       :hex => put_padded(edit out, at, spread, 2 * field.at, 2 * end)
       :packed(picture) => {
-        is_negative = @is_negative[Int(packed[end - 1] & 15)]
+        is_negative = @is_negative[Int(packed[end - 1] & 15)] != 0
         picture.write_cell(edit out, at, spread, field.sign_at(), is_negative)
       }
     }
