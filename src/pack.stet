@@ -5,12 +5,14 @@ import ./buffers { slack }
 import ./cells { Span }
 import ./code_page { CodePage, TextFault }
 import ./layout { Field, Layout, RecordType, fixed_columns, type_column }
+import ./lookup { Lookup }
 import ./nibbles
 import ./totals { Adder }
 
 pub type Packer {
   layout: Layout,
   pub readonly adder: Adder,
+  names: Lookup,
   plans: List<RecordPlan>,
   // Spells out a rejected line, which may not be UTF-8.
   ascii: CodePage,
@@ -26,7 +28,8 @@ type BadHex {}
 
 pub fn Packer.new(layout: Layout) -> Packer {
   plans = layout.types.map(record => RecordPlan(layout, record))
-  Packer { layout, adder: Adder(layout), plans, ascii: CodePage(:ascii) }
+  names = Lookup(layout.types.map(record => copy record.name.bytes))
+  Packer { layout, adder: Adder(layout), names, plans, ascii: CodePage(:ascii) }
 }
 
 fn RecordPlan.new(layout: Layout, record: RecordType) -> RecordPlan {
@@ -127,8 +130,8 @@ inline fn Packer.check_row(self, text: [u8], row: [Span]) -> Size {
     fail Fault { reason: :bad_row, detail }
   }
 
-  name = text[row[type_column].from..row[type_column].to]
-  type_index = @layout.types.find_where(record => record.name.bytes == name)
+  name = row[type_column]
+  type_index = @names.find(text, name.from, name.to - name.from)
     else fail Fault { reason: :unknown_type, detail: "the layout has no record of that name" }
 
   for column in @plans[type_index].unused_columns {

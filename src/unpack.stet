@@ -4,12 +4,14 @@ import ./batches { Batch, Fault, Outcome, Position }
 import ./buffers { put_padded, slack }
 import ./code_page
 import ./layout { Field, Layout, RecordType, type_column }
+import ./lookup { Lookup }
 import ./nibbles { Checker, Expected }
 import ./totals { Adder }
 
 pub type Unpacker {
   layout: Layout,
   pub readonly adder: Adder,
+  codes: Lookup,
   plans: List<RowPlan>,
   is_negative: [u8; 16],
 }
@@ -29,7 +31,14 @@ type Cell { fixed_at: Size, field: Field }
 
 pub fn Unpacker.new(layout: Layout) -> Unpacker {
   plans = layout.types.map(record => RowPlan(layout, record))
-  Unpacker { layout, adder: Adder(layout), plans, is_negative: layout.signs.negative_table() }
+  codes = Lookup(layout.types.map(record => record.code))
+  Unpacker {
+    layout,
+    adder: Adder(layout),
+    codes,
+    plans,
+    is_negative: layout.signs.negative_table(),
+  }
 }
 
 fn RowPlan.new(layout: Layout, record: RecordType) -> RowPlan {
@@ -116,8 +125,8 @@ inline fn Unpacker.judge(self, bytes: [u8], size: Size, offset: Size) -> Verdict
     return :faulty(Fault { reason: :incomplete, detail: "only {size} of {@layout.length} bytes" })
   }
 
-  code = bytes[@layout.type_at..@layout.type_at + @layout.type_size]
-  type_index = @layout.types.find_where(record => record.code == code) else {
+  type_index = @codes.find(bytes, @layout.type_at, @layout.type_size) else {
+    code = bytes[@layout.type_at..@layout.type_at + @layout.type_size]
     detail = "the type field holds {codec.hex(code).upper_ascii()} in hex"
     return :faulty(Fault { reason: :unknown_type, detail })
   }
