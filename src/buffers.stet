@@ -16,6 +16,16 @@ pub inline fn load(bytes: [u8], at: Int) -> Vector {
   vector
 }
 
+pub inline fn store(edit bytes: [u8], at: Int, vector: Vector) {
+  edit target = bytes[at..at + vector_size]
+  for k in 0..vector_size { target[k] = vector[k] }
+}
+
+// A mask of a vector's first lanes.
+pub inline fn first_lanes(count: Size) -> u64 {
+  if count < vector_size { (u64(1) << count) - 1 } else { u64.max_value() }
+}
+
 // Makes sure that `size` bytes can be written at `at`. It adds a few pages at a time, so that
 // they're still in the cache when they're written.
 pub inline fn make_room(edit out: List<u8>, at: Size, size: Size) {

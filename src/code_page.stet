@@ -1,7 +1,8 @@
 // Text fields: from a one-byte code page to a CSV cell in UTF-8, and back, with nothing lost.
 //
 // A byte that has no printable character is spelled \xNN, so a row never takes more than one line.
-import ./buffers { put_byte }
+import masks
+import ./buffers { Vector, first_lanes, load, store, vector_size }
 
 pub type Encoding = ascii | latin1 | cp037 | cp273 | cp500 | cp1140
 
@@ -31,29 +32,37 @@ fn Encoding.printable(self, byte: u8) -> Char? {
 
 fn ebcdic(characters: Str, byte: u8) -> Char? { characters.char_list().get(Int(byte) - 0x40) }
 
+// How a byte is written inside a cell. It's the first `size` of `bytes`.
+type Spelling { bytes: [u8; 4], size: u8, needs_quotes: Bool }
+
+fn Spelling.new(text: Str) -> Spelling {
+  var bytes = [u8(0); 4]
+  bytes[..text.size].copy_from(text)
+  Spelling { bytes, size: u8(text.size), needs_quotes: text[0] is ',' | '"' }
+}
+
 pub type CodePage {
   pub readonly blank: u8,
-  // How each byte is written inside a cell.
-  spellings: List<Text>,
+  spellings: [Spelling; 256],
   // The fast paths, for the ASCII characters that need no quotes and no escape. Others have 0.
-  to_plain: [u8; 256],
+  to_plain: [Vector; 4],
   from_plain: [u8; 256],
   bytes_by_character: Map<Char, u8>,
 }
 
 pub fn CodePage.new(encoding: Encoding) -> CodePage {
-  var spellings = List<Text>(), bytes_by_character = Map<Char, u8>()
-  var to_plain = [u8(0); 256], from_plain = [u8(0); 256]
+  var spellings = [Spelling(" "); 256], bytes_by_character = Map<Char, u8>()
+  var to_plain = [[u8(0); vector_size]; 4], from_plain = [u8(0); 256]
   for byte in 0..256 {
     character = encoding.printable(u8(byte)) else {
-      spellings.push("\\x{byte.hex(2).upper_ascii()}")
+      spellings[byte] = Spelling("\\x{byte.hex(2).upper_ascii()}")
       continue
     }
 
-    spellings.push(if character is '"' | '\\' { "{character}{character}" } else { "{character}" })
+    spellings[byte] = Spelling("{character}".repeat(if character is '"' | '\\' { 2 } else { 1 }))
     bytes_by_character[character] = u8(byte)
     if Int(character) < 128 and character is not '"' | '\\' | ',' {
-      to_plain[byte] = u8(Int(character))
+      to_plain[byte / vector_size][byte % vector_size] = u8(Int(character))
       from_plain[Int(character)] = u8(byte)
     }
   }
@@ -64,29 +73,67 @@ pub fn CodePage.new(encoding: Encoding) -> CodePage {
 // The most that `write_cell` writes for a field of this size: an escape for each byte, and quotes.
 pub fn max_cell_size(field_size: Size) -> Size { 4 * field_size + 2 }
 
-// Writes a field as a CSV cell, without its trailing blanks.
-pub inline fn CodePage.write_cell(self, edit out: [u8], at: Size, field: [u8]) -> Size {
-  edit cell = out[at..at + field.size]
-  var size: Size = 0, smallest: u8 = 255
-  for i, byte in field {
-    plain = @to_plain[Int(byte)]
-    cell[i] = plain
-    smallest = min(smallest, plain)
-    size = if plain == ' ' { size } else { i + 1 }
+// Writes the field of `size` bytes at `from` as a CSV cell, without its trailing blanks. Both
+// buffers need slack.
+pub simd fn CodePage.write_cell(
+  self,
+  edit out: [u8],
+  at: Size,
+  record: [u8],
+  from: Size,
+  size: Size,
+) -> Size {
+  var used: Size = 0, is_plain = true
+  for done in 0..size by vector_size {
+    piece = @decode(load(record, from + done), first_lanes(size - done))
+    store(edit out, at + done, piece.text)
+    is_plain &= piece.is_plain
+    if piece.used > 0 { used = done + piece.used }
   }
 
-  if smallest > 0 { at + size } else { @write_spelled(edit out, at, field[..size]) }
+  if is_plain { at + used } else { @write_spelled(edit out, at, record[from..from + used]) }
+}
+
+// Only blanks come after the first `used` lanes. `text` is only right if it `is_plain`.
+pub data Decoded { text: Vector, used: Int where 0 <= it <= vector_size, is_plain: Bool }
+
+// `in_field` is a mask of the lanes that count.
+pub inline fn CodePage.decode(self, bytes: Vector, in_field: u64) -> Decoded {
+  var text: Vector = [0; vector_size]
+  for k in 0..vector_size {
+    low = look_up(@to_plain[0], @to_plain[1], bytes[k])
+    high = look_up(@to_plain[2], @to_plain[3], bytes[k])
+    text[k] = if bytes[k] >= 128 { high } else { low }
+  }
+
+  Decoded {
+    text,
+    used: (masks.bitmask_x64(k => bytes[k] != @blank) & in_field).bit_width(),
+    is_plain: masks.bitmask_x64(k => text[k] == 0) & in_field == 0,
+  }
+}
+
+// Reads a table of 128 bytes by the low seven bits of `byte`, in a way that becomes a shuffle.
+inline fn look_up(first: Vector, second: Vector, byte: u8) -> u8 {
+  (low, high) = (first[Int(byte & 63)], second[Int(byte & 63)])
+  if byte & 64 != 0 { high } else { low }
 }
 
 fn CodePage.write_spelled(self, edit out: [u8], start: Size, field: [u8]) -> Size {
-  is_quoted = field.any(byte => @spellings[Int(byte)][0] is ',' | '"')
-  var at = start
-  if is_quoted { at = put_byte(edit out, at, '"') }
+  var is_quoted = false
+  for byte in field { is_quoted |= @spellings[Int(byte)].needs_quotes }
+
+  // A quote that isn't wanted is overwritten, or is past the end.
+  out[start] = '"'
+  var at: Size = start + Int(is_quoted)
   for byte in field {
-    for part in @spellings[Int(byte)].bytes { at = put_byte(edit out, at, part) }
+    spelling = @spellings[Int(byte)]
+    out[at..at + 4].copy_from(spelling.bytes)
+    at += spelling.size
   }
 
-  if is_quoted { put_byte(edit out, at, '"') } else { at }
+  out[at] = '"'
+  at + Int(is_quoted)
 }
 
 // Returns a cell that spells all the bytes, even trailing blanks.

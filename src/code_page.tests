@@ -1,8 +1,10 @@
 import csv
+import ./buffers { slack }
 
+// The bytes around the field are there to be ignored.
 fn CodePage.cell(self, field: [u8]) -> Text {
-  var out = List.filled(max_cell_size(field.size), u8(0))
-  size = @write_cell(edit out, 0, field)
+  var out = List.filled(max_cell_size(field.size) + slack, u8(0))
+  size = @write_cell(edit out, 0, concat([",", field, ",".repeat(slack)]), 1, field.size)
   out[..size].utf8() else panic("a cell is UTF-8")
 }
 
@@ -16,6 +18,15 @@ test "text is decoded, and loses only its trailing blanks" {
   page = CodePage(:cp037)
   expect page.cell([0x40, 0xc1, 0x40, 0x82, 0xf3, 0x40, 0x40]) == " A b3"
   expect page.cell([0x40, 0x40]) == ""
+}
+
+test "text may end anywhere in a field of several vectors" {
+  page = CodePage(:ascii)
+  size = each(0, 1, 63, 64, 65, 128, 129, 130)
+  for last in ["b", "\\"] {
+    text = ("a".pad_end(129) + last).last_bytes(size)
+    expect page.cell(text.pad_end(130)) == text.replace("\\", "\\\\")
+  }
 }
 
 test "each code page has its own characters" {

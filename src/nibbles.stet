@@ -3,6 +3,8 @@
 // They work on whole blocks, so that a short record needs no scalar tail. Callers pad their buffers
 // to allow for that.
 import masks
+import ./buffers { Vector, load, vector_size }
+import ./groups { Members, Records }
 
 pub const block_size = 32
 
@@ -69,9 +71,12 @@ pub table Expected | bit: Nibble {
 pub type Checker {
   // For each value of a nibble, the bits of the expectations that it breaks, in both halves.
   broken_by: [u8; 16],
-  // For each byte of a record, the bits of what its two nibbles have to be.
-  rules: List<u8>,
-} where rules.size % block_size == 0
+  // Only the parts of a record that have rules are looked at.
+  parts: List<Part>,
+}
+
+// For each byte from `at` on, the bits of what its two nibbles have to be.
+type Part { rules: Vector, at: u16 }
 
 pub fn Checker.new(
   expected: [Expected],
@@ -90,32 +95,48 @@ pub fn Checker.new(
     broken_by[value] = (broken << 4) | broken
   }
 
-  var rules = List<u8>()
-  for at in 0..expected.size by 2 { rules.push((expected[at].bit << 4) | expected[at + 1].bit) }
-  rules.grow_to(rules.size.round_up(block_size), 0)
-  Checker { broken_by, rules }
+  var parts = List<Part>()
+  for at in 0..expected.size / 2 {
+    rule = (expected[2 * at].bit << 4) | expected[2 * at + 1].bit
+    if rule == 0 { continue }
+    if not (parts.last() is some(last) and at < last.at + vector_size) {
+      parts.push(Part { rules: [0; vector_size], at: u16(at) })
+    }
+
+    edit part = parts[parts.size - 1]
+    part.rules[at - part.at] = rule
+  }
+
+  Checker { broken_by, parts }
 }
 
-// Returns the position of the first nibble that isn't as expected. `bytes` starts with the record,
-// and goes on at least to the end of its last block.
-pub simd fn Checker.first_fault(self, bytes: [u8]) -> Size? {
-  require bytes.size >= @rules.size
+// Removes the members that have a nibble that isn't as expected.
+pub simd fn Checker.keep_sound(self, records: Records, edit members: Members) {
+  for part in @parts {
+    members.retain(member => {
+      broken = @broken_rules(part, load(records.bytes, records.offset(member, part.at)))
+      masks.bitmask_x64(k => broken[k] != 0) == 0
+    })
+  }
+}
 
-  broken_by = @broken_by
-  for at in 0..@rules.size by block_size {
-    var high = [u8(0); block_size], low = [u8(0); block_size]
-    for k in 0..block_size {
-      high[k] = broken_by[Int(bytes[at + k] >> 4)] & @rules[at + k] & 0xf0
-      low[k] = broken_by[Int(bytes[at + k] & 15)] & @rules[at + k] & 0x0f
-    }
-
-    faults = masks.bitmask_x32(k => (high[k] | low[k]) != 0)
-    if faults != 0 {
-      lane = faults.trailing_zeros()
-      is_high = masks.bitmask_x32(k => high[k] != 0).trailing_zeros() == lane
-      return 2 * (at + lane) + Int(not is_high)
-    }
+// Returns the position of the first nibble that isn't as expected. `record` needs slack.
+pub simd fn Checker.first_fault(self, record: [u8]) -> Size? {
+  for part in @parts {
+    broken = @broken_rules(part, load(record, part.at))
+    lane = masks.bitmask_x64(k => broken[k] != 0).trailing_zeros()
+    if lane < vector_size { return 2 * (part.at + lane) + Int(broken[lane] <= 0x0f) }
   }
 
   none
+}
+
+inline fn Checker.broken_rules(self, part: Part, bytes: Vector) -> Vector {
+  var broken: Vector = [0; vector_size]
+  for k in 0..vector_size {
+    (high, low) = (@broken_by[Int(bytes[k] >> 4)], @broken_by[Int(bytes[k] & 15)])
+    broken[k] = ((high & 0xf0) | (low & 0x0f)) & part.rules[k]
+  }
+
+  broken
 }

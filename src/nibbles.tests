@@ -38,15 +38,21 @@ fn plain_allows(expected: Expected, value: Nibble) -> Bool {
 fn first_fault_in(nibbles: [(Expected, Nibble)]) -> Size? {
   checker = Checker.new(nibbles.map(nibble => nibble.0), [0xc, 0xd], [0xf])
   var bytes = List.filled_by(nibbles.size / 2, i => nibbles[2 * i].1 * 16 + nibbles[2 * i + 1].1)
-  bytes.grow_by(block_size, 0xee)  // What follows a record mustn't count against it.
-  checker.first_fault(bytes)
+  bytes.grow_by(vector_size, 0xee)  // What follows a record mustn't count against it.
+  fault = checker.first_fault(bytes)
+
+  var members = Members()
+  members.add(0)
+  checker.keep_sound(Records { bytes, length: u16(nibbles.size / 2) }, edit members)
+  expect members.all().is_empty() == (fault is not none)
+  fault
 }
 
 test "every value is checked against every expectation, in either half of any block" {
-  at = each(0, 1, 63, 64, 69)
+  at = each(0, 1, 63, 64, 69, 127, 128, 133)
   for expected in Expected.all {
     for value in 0..16 {
-      var nibbles = List<(Expected, Nibble)>.filled(70, (:digit, 9))
+      var nibbles = List<(Expected, Nibble)>.filled(134, (:digit, 9))
       nibbles[at] = (expected, u8(value))
       expect first_fault_in(nibbles) == if plain_allows(expected, u8(value)) { none } else { at }
     }

@@ -4,6 +4,7 @@ import ./batches { Batch, Fault, Outcome, Position, Reason }
 import ./buffers { slack }
 import ./cells { Span }
 import ./code_page { CodePage, TextFault }
+import ./groups { Members, Records, group_size }
 import ./layout { Field, Layout, RecordType, fixed_columns, type_column }
 import ./lookup { Lookup }
 import ./nibbles
@@ -55,7 +56,7 @@ pub simd fn Packer.convert(self, take batch: Batch) -> Outcome {
   var scratch = Scratch { cells: [], spread: List.filled(2 * padded_length + slack, u8(0)) }
 
   var outcome = Outcome { totals: @adder.zero() }, records = List<u8>()
-  var starts_by_type = List.filled(@plans.size, List<Size>())
+  var type_indexes = List<Size>()
   var number = batch.start.number, from: Size = 0
   while from < size {
     newline = from + text[from..size].find_or_end('\n')
@@ -69,7 +70,7 @@ pub simd fn Packer.convert(self, take batch: Batch) -> Outcome {
       }
 
       type_index = @pack_row(text, line, edit scratch, edit records[at..at + padded_length])
-      starts_by_type[type_index].push(at)
+      type_indexes.push(type_index)
       outcome.converted += 1
     } catch fault {
       position = Position { number, offset: batch.start.offset + from }
@@ -80,7 +81,18 @@ pub simd fn Packer.convert(self, take batch: Batch) -> Outcome {
     from = newline + 1
   }
 
-  outcome.totals = @adder.add_up(records, starts_by_type)
+  for first in 0..type_indexes.size by group_size {
+    var members_by_type = List.filled(@plans.size, Members())
+    for position, type_index in type_indexes[first..].first_items(group_size) {
+      members_by_type[type_index].add(u8(position))
+    }
+
+    group = Records { bytes: records[first * @layout.length..], length: u16(@layout.length) }
+    for type_index, members in members_by_type {
+      @adder.add(edit outcome.totals, type_index, group, members)
+    }
+  }
+
   records.truncate(outcome.converted * @layout.length)
   outcome.records = records
   outcome

@@ -1,15 +1,13 @@
 // Exact control totals, for amounts of any width.
 //
 // Records of one type are added up as on paper, in columns: each byte's two digits go in a vector
-// lane of their own. Every few hundred records, the columns are joined into limbs of up to 16
+// lane of their own. After each group of records, the columns are joined into limbs of up to 16
 // digits, which have a sum for each sign. A limb is below 2^54, so an i128 holds the sum of 2^73 of
 // them, and no carry is needed until the report.
 import big
 import ./buffers { Vector, load, vector_size }
+import ./groups { Member, Members, Records, group_size }
 import ./layout { Field, Layout }
-
-// So few records can't overflow a column's 16 bits.
-const group_size = 384
 
 // `at` and `sign_byte` are positions in a record. The limb's positive sum is `sums[slot]`, and its
 // negative sum is the next.
@@ -94,20 +92,12 @@ pub fn Adder.zero(self) -> Totals {
   }
 }
 
-// Adds up packed records whose digits and signs have been checked. `starts_by_type` says where each
-// type's are in `records`, which needs slack.
-pub fn Adder.add_up(self, records: [u8], starts_by_type: [List<Size>]) -> Totals {
-  var totals = @zero()
-  for type_index, starts in starts_by_type {
-    totals.records_by_type[type_index] = starts.size
-    for group in starts.chunks(group_size) {
-      for window in @windows_by_type[type_index] {
-        window.carry(window.add_columns(records, group, @negative_signs), edit totals.sums)
-      }
-    }
+// Adds records of one type, whose digits and signs have been checked.
+pub fn Adder.add(self, edit totals: Totals, type_index: Size, records: Records, members: Members) {
+  totals.records_by_type[type_index] += members.all().size
+  for window in @windows_by_type[type_index] {
+    window.carry(window.add_columns(records, members.all(), @negative_signs), edit totals.sums)
   }
-
-  totals
 }
 
 // `all` adds up the digits of both signs.
@@ -115,18 +105,19 @@ type Columns { all: [u16; vector_size], negative: [u16; vector_size] }
 
 simd fn Window.add_columns(
   self,
-  records: [u8],
-  starts: [Size],
+  records: Records,
+  members: [Member],
   negative_signs: [u8; 16],
 ) -> Columns {
-  require starts.size <= group_size
+  require members.size <= group_size
 
   var all = [u16(0); vector_size], negative = [u16(0); vector_size]
   (digit_bits, sign_lanes, is_negative) = (@digit_bits, @sign_lanes, negative_signs)
-  for i, start in starts {
+  for i, member in members {
     invariant every k in 0..vector_size { negative[k] <= all[k] <= 165 * i }
 
-    (bytes, signs) = (load(records, start + @at), load(records, start + @signs_at))
+    bytes = load(records.bytes, records.offset(member, @at))
+    signs = load(records.bytes, records.offset(member, @signs_at))
     var pairs: Vector = [0; vector_size], negatives: Vector = [0; vector_size]
     for k in 0..vector_size {
       pairs[k] = pair_value(bytes[k] & digit_bits[k])

@@ -2,17 +2,19 @@ import codec
 import ./buffers
 import ./layout_file
 
-// Totals one field, in one batch and with each record in its own, and returns the figures of its
-// row.
+// Totals one field, with each group in a batch of its own, and returns the figures of its row.
 fn total(picture: Str, records: [Text]) -> Text {
   length = records[0].size / 2
   start = "length {length}\nencoding ascii\npositive C F\nnegative D B"
   adder = Adder(layout_file.parse("{start}\nrecord a\namount n {picture}"))
-  bytes = codec.from_hex(records.join("") + "99".repeat(buffers.slack)) else panic("hex")
-  starts = List<Size>.filled_by(records.size, i => i * length)
   var totals = adder.zero()
-  for at in starts { totals.merge(adder.add_up(bytes, [[at]])) }
-  expect adder.add_up(bytes, [starts]) == totals
+  for group in records.chunks(each(1, group_size)) {
+    bytes = codec.from_hex(group.join("") + "99".repeat(buffers.slack)) else panic("hex")
+    var batch = adder.zero(), members = Members()
+    for position in 0..group.size { members.add(u8(position)) }
+    adder.add(edit batch, 0, Records { bytes, length: u16(length) }, members)
+    totals.merge(batch)
+  }
 
   adder.report(totals).lines()[1].trim_prefix("a,n,")
 }

@@ -1,58 +1,37 @@
 // From packed records to rows of CSV.
 import codec
 import ./batches { Batch, Fault, Outcome, Position }
-import ./buffers { put_padded, slack }
-import ./code_page
-import ./layout { Field, Layout, RecordType, type_column }
+import ./buffers { slack }
+import ./groups { Members, Records, group_size }
+import ./layout { Layout, RecordType }
 import ./lookup { Lookup }
 import ./nibbles { Checker, Expected }
-import ./totals { Adder }
+import ./rows { Drafts, RowPlan }
+import ./totals { Adder, Totals }
 
 pub type Unpacker {
   layout: Layout,
   pub readonly adder: Adder,
   codes: Lookup,
-  plans: List<RowPlan>,
-  is_negative: [u8; 16],
-}
-
-// All that can be worked out ahead for one record type. `fixed_text` is the row without its number
-// and its fields' cells, which leaves the type's name, the commas and the newline.
-type RowPlan {
-  checker: Checker,
-  cells: List<Cell>,
-  fixed_text: List<u8>,
-  fixed_size: Size,
+  plans: List<Plan>,
+  negative_signs: [u8; 16],
   max_row_size: Size,
 }
 
-// The field's cell goes at `fixed_at` in the fixed text.
-type Cell { fixed_at: Size, field: Field }
+// All that can be worked out ahead for one record type.
+type Plan { checker: Checker, row: RowPlan }
 
 pub fn Unpacker.new(layout: Layout) -> Unpacker {
-  plans = layout.types.map(record => RowPlan(layout, record))
-  codes = Lookup(layout.types.map(record => record.code))
-  Unpacker {
-    layout,
-    adder: Adder(layout),
-    codes,
-    plans,
-    is_negative: layout.signs.negative_table(),
-  }
-}
-
-fn RowPlan.new(layout: Layout, record: RecordType) -> RowPlan {
-  start = ",{record.name}"
-  fixed = "{start}{",".repeat(layout.columns.size - 1 - type_column)}\n"
-  fields = record.fields.sorted_by(field => field.column)
   signed_codes = layout.signs.positive + layout.signs.negative
-  RowPlan {
+  plans = layout.types.map(record => Plan {
     checker: Checker(expected_nibbles(record, layout.length), signed_codes, layout.signs.unsigned),
-    cells: fields.map(field => Cell { fixed_at: start.size + field.column - type_column, field }),
-    fixed_text: concat([fixed, " ".repeat(slack)]),
-    fixed_size: fixed.size,
-    max_row_size: counter_digits + fixed.size + fields.sum(max_cell_size),
-  }
+    row: RowPlan(layout, record),
+  })
+
+  codes = Lookup(layout.types.map(record => record.code))
+  negative_signs = layout.signs.negative_table()
+  max_row_size = plans.map(plan => plan.row.max_size).max() else panic("a layout has a record")
+  Unpacker { layout, adder: Adder(layout), codes, plans, negative_signs, max_row_size }
 }
 
 fn expected_nibbles(record: RecordType, length: Size) -> List<Expected> {
@@ -68,71 +47,148 @@ fn expected_nibbles(record: RecordType, length: Size) -> List<Expected> {
   expected
 }
 
-fn max_cell_size(field: Field) -> Int {
-  match field.kind {
-    :text => code_page.max_cell_size(field.size)
-    :hex => 2 * field.size
-    :packed(picture) => picture.max_cell_size()
-  }
-}
+// Buffers that each group uses in turn.
+type Scratch { members_by_type: List<Members>, drafts: Drafts }
 
-pub simd fn Unpacker.convert(self, take batch: Batch) -> Outcome {
+pub fn Unpacker.convert(self, take batch: Batch) -> Outcome {
   // Every record is counted once, even a last one that's cut short.
-  claim result.converted + result.rejected == (old batch).bytes.size.ceil_div(@layout.length)
+  tested claim result.converted + result.rejected == (old batch).bytes.size.ceil_div(@layout.length)
 
   size = batch.bytes.size
   length = @layout.length
+  whole = size / length
   var packed = take batch.bytes
   packed.grow_by(slack, 0)
-  var spread = List.filled(2 * packed.size, u8(0))
-  nibbles.spread(packed, edit spread)
-
-  var outcome = Outcome { totals: @adder.zero() }, rows = List<u8>(), written: Size = 0
-  var starts_by_type = List.filled(@plans.size, List<Size>())
-  var counter = Counter(batch.start.number)
-  for index in 0..size.ceil_div(length) {
-    invariant outcome.converted + outcome.rejected == index
-
-    at = index * length
-    end = min(at + length, size)
-    position = Position { number: batch.start.number + index, offset: batch.start.offset + at }
-    match @judge(packed[at..], end - at, position.offset) {
-      :sound(type_index) => {
-        plan = @plans[type_index]
-        buffers.make_room(edit rows, written, plan.max_row_size)
-        written = counter.write(edit rows, written)
-        written = @write_row(edit rows, written, plan, packed[at..], spread[2 * at..])
-        starts_by_type[type_index].push(at)
-        outcome.converted += 1
-      }
-      :faulty(fault) => outcome.reject(position, fault, spread[2 * at..2 * end].utf8_lossy())
-    }
-
-    counter.advance()
+  var scratch = Scratch {
+    members_by_type: List.filled(@plans.size, Members()),
+    drafts: Drafts(min(whole, group_size), @max_row_size),
   }
 
-  outcome.totals = @adder.add_up(packed, starts_by_type)
-  rows.truncate(written)
-  outcome.records = rows
+  var outcome = Outcome { totals: @adder.zero() }, written: Size = 0
+  for first in 0..whole by group_size {
+    count = min(whole - first, group_size)
+    records = Records { bytes: packed[first * length..], length: u16(length) }
+    @draft_rows(edit scratch, edit outcome.totals, records, count)
+
+    var done: Size = 0
+    while done < count {
+      number = batch.start.number + first + done
+      sound = @copy_rows(edit outcome.records, edit written, scratch.drafts, done, count, number)
+      outcome.converted += sound
+      done += sound
+      if done < count {
+        @reject(edit outcome, batch.start, packed, first + done, length)
+        done += 1
+      }
+    }
+  }
+
+  if size % length > 0 {
+    @reject(edit outcome, batch.start, packed, whole, size % length)
+  }
+
+  outcome.records.truncate(written)
   outcome
 }
 
-type Verdict = sound(type_index: Size) | faulty(Fault)
+// Drafts and adds up the sound records of a group, and leaves the others' rows empty.
+fn Unpacker.draft_rows(
+  self,
+  edit scratch: Scratch,
+  edit totals: Totals,
+  records: Records,
+  count: Size,
+) {
+  @sort_by_type(edit scratch.members_by_type, edit scratch.drafts, records, count)
+  for type_index, plan in @plans {
+    edit members = scratch.members_by_type[type_index]
+    if members.all().is_empty() { continue }
+    plan.checker.keep_sound(records, edit members)
+    plan.row.write(edit scratch.drafts, records, members.all(), @layout.page, @negative_signs)
+    @adder.add(edit totals, type_index, records, members)
+    members.clear()
+  }
+}
+
+simd fn Unpacker.sort_by_type(
+  self,
+  edit members_by_type: [Members],
+  edit drafts: Drafts,
+  records: Records,
+  count: Size,
+) {
+  require count <= group_size
+
+  (type_at, type_size) = (u16(@layout.type_at), @layout.type_size)
+  for position in 0..count {
+    drafts.start(u8(position))
+    type_index =
+      @codes.find(records.bytes, records.offset(u8(position), type_at), type_size) else continue
+    members_by_type[type_index].add(u8(position))
+  }
+}
+
+// Numbers the drafts `from..to` and adds them to `rows[..written]`, but stops at one that's empty.
+// Returns how many it added.
+simd fn Unpacker.copy_rows(
+  self,
+  edit rows: List<u8>,
+  edit written: Size,
+  drafts: Drafts,
+  from: Size,
+  to: Size,
+  number: Size,
+) -> Size {
+  require from <= to <= group_size
+
+  var counter = Counter(number), at = written
+  for position in from..to {
+    buffers.make_room(edit rows, at, counter_digits + @max_row_size + slack)
+    row_at = at + counter.write(edit rows[at..])
+    size = drafts.copy_row(u8(position), edit rows[row_at..])
+    if size == 0 {
+      written = at
+      return position - from
+    }
+
+    at = row_at + size
+    counter.advance()
+  }
+
+  written = at
+  to - from
+}
+
+// Sets aside the batch's record `index`, which has `size` bytes.
+fn Unpacker.reject(
+  self,
+  edit outcome: Outcome,
+  start: Position,
+  packed: [u8],
+  index: Size,
+  size: Size,
+) {
+  at = index * @layout.length
+  position = Position { number: start.number + index, offset: start.offset + at }
+  var raw = List.filled(2 * size, u8(0))
+  nibbles.spread(packed[at..at + size], edit raw)
+  outcome.reject(position, @fault_of(packed[at..], size, position.offset), raw.utf8_lossy())
+}
 
 // The record is the first `size` of `bytes`, and is at `offset` in its file.
-inline fn Unpacker.judge(self, bytes: [u8], size: Size, offset: Size) -> Verdict {
+fn Unpacker.fault_of(self, bytes: [u8], size: Size, offset: Size) -> Fault {
   if size < @layout.length {
-    return :faulty(Fault { reason: :incomplete, detail: "only {size} of {@layout.length} bytes" })
+    return Fault { reason: :incomplete, detail: "only {size} of {@layout.length} bytes" }
   }
 
   type_index = @codes.find(bytes, @layout.type_at, @layout.type_size) else {
     code = bytes[@layout.type_at..@layout.type_at + @layout.type_size]
     detail = "the type field holds {codec.hex(code).upper_ascii()} in hex"
-    return :faulty(Fault { reason: :unknown_type, detail })
+    return Fault { reason: :unknown_type, detail }
   }
 
-  nibble_at = @plans[type_index].checker.first_fault(bytes) else return :sound(type_index)
-  :faulty(nibble_fault(@layout.types[type_index], bytes, nibble_at, offset))
+  nibble_at = @plans[type_index].checker.first_fault(bytes) else panic("a reject has a fault")
+  nibble_fault(@layout.types[type_index], bytes, nibble_at, offset)
 }
 
 fn nibble_fault(record: RecordType, bytes: [u8], nibble_at: Size, offset: Size) -> Fault {
@@ -151,57 +207,37 @@ fn nibble_fault(record: RecordType, bytes: [u8], nibble_at: Size, offset: Size) 
   }
 }
 
-// Writes all of a row but its number.
-inline fn Unpacker.write_row(
-  self,
-  edit out: [u8],
-  start: Size,
-  plan: RowPlan,
-  packed: [u8],
-  spread: [u8],
-) -> Size {
-  var at = start, fixed_at: Size = 0
-  for cell in plan.cells {
-    at = put_padded(edit out, at, plan.fixed_text, fixed_at, cell.fixed_at)
-    fixed_at = cell.fixed_at
-
-    field = cell.field
-    end = field.at + field.size
-    at = match field.kind {
-      :text => @layout.page.write_cell(edit out, at, packed[field.at..end])
-      :hex => put_padded(edit out, at, spread, 2 * field.at, 2 * end)
-      :packed(picture) => {
-        is_negative = @is_negative[Int(packed[end - 1] & 15)] != 0
-        picture.write_cell(edit out, at, spread, field.sign_at(), is_negative)
-      }
-    }
-  }
-
-  put_padded(edit out, at, plan.fixed_text, fixed_at, plan.fixed_size)
-}
-
 const counter_digits = 20  // Enough for any Size.
 
-// The record's number, kept as text so that no row needs a division. It's in
-// `digits[first..counter_digits]`, after zeros and before slack.
-type Counter { digits: List<u8>, first: Size }
+// A record's number. All but its last two digits are kept as text, which seldom changes.
+type Counter { hundreds: Size, text: [u8; 32], size: u8, rest: Int where 0 <= it < 100 }
 
 fn Counter.new(number: Size) -> Counter {
-  digits = concat([number.zero_pad(counter_digits), " ".repeat(slack)])
-  Counter { digits, first: counter_digits - "{number}".size }
+  hundreds = number / 100
+  size = if hundreds == 0 { 0 } else { hundreds.ilog10() + 1 }
+  var text = [u8(0); 32], unwritten = hundreds
+  for at in reverse 0..size {
+    text[at] = '0' + u8(unwritten % 10)
+    unwritten /= 10
+  }
+
+  Counter { hundreds, text, size: u8(size), rest: number % 100 }
 }
 
-inline fn Counter.write(self, edit out: [u8], at: Size) -> Size {
-  put_padded(edit out, at, @digits, @first, counter_digits)
+const digit_pairs: [u8] = List.filled_by(100, i => i.zero_pad(2)).join("").into_bytes()
+
+// Returns the size of what it wrote. `out` needs slack.
+inline fn Counter.write(self, edit out: [u8]) -> Size {
+  if @size == 0 and @rest < 10 {
+    out[0] = '0' + u8(@rest)
+    return 1
+  }
+
+  out[..32].copy_from(@text)
+  out.store_le16(@size, digit_pairs.load_le16(2 * @rest))
+  Int(@size) + 2
 }
 
 inline fn Counter.advance(edit self) {
-  var at = counter_digits - 1
-  while @digits[at] == '9' {
-    @digits[at] = '0'
-    at -= 1
-  }
-
-  @digits[at] += 1
-  @first = min(@first, at)
+  if @rest < 99 { @rest += 1 } else { self = Counter(100 * (@hundreds + 1)) }
 }

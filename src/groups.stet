@@ -1,0 +1,49 @@
+// A batch is converted in groups of records, which are sorted by type. Each step of a type's plan
+// is then one short loop over that type's records, with its constants in registers and no branch on
+// the type.
+
+// A group and what's made from it should stay in a core's first cache.
+pub const group_size = 128
+
+pub type Member = u8 where it < group_size
+
+// The positions in their group of one type's records, in order.
+pub type Members { positions: [Member; group_size] = [0; group_size], count: Int = 0 }
+  where 0 <= count <= group_size
+
+pub fn Members.new() -> Members { Members {} }
+
+pub inline fn Members.all(self) -> [Member] {
+  claim result.size <= group_size
+
+  @positions[..@count]
+}
+
+pub inline fn Members.add(edit self, position: Member) {
+  @positions[@count] = position
+  @count += 1
+}
+
+pub fn Members.clear(edit self) { @count = 0 }
+
+pub inline fn Members.retain(edit self, is_kept: fn(Member) -> Bool) {
+  var kept = 0
+  for i in 0..@count {
+    invariant 0 <= kept <= i
+
+    // With no branch here, each pass would wait to learn where the one before had stored.
+    position = @positions[i]
+    if not is_kept(position) { continue }
+    @positions[kept] = position
+    kept += 1
+  }
+
+  @count = kept
+}
+
+// A group's packed records, one after another and with slack after the last.
+pub data Records { bytes: [u8], length: u16 }
+
+pub inline fn Records.offset(self, position: Member, at: u16) -> Size {
+  Int(position) * @length + at
+}
