@@ -35,8 +35,10 @@ fn count_nines(text: Str) -> u16? {
 // The bytes that the digits and the sign take. An even count of digits gets a zero in front.
 pub fn Picture.packed_size(self) -> Size { Int(@digits) / 2 + 1 }
 
-// The longest cell has "-0." before its digits.
-pub fn Picture.max_cell_size(self) -> Size { Int(@digits) + 3 }
+// The size of the longest cell, with a minus. There's always a digit before the point.
+pub fn Picture.max_cell_size(self) -> Size {
+  1 + max(Int(@digits - @places), 1) + Int(@places > 0) + @places
+}
 
 // Writes the amount whose digits end at `spread[sign_at]`. Both buffers need slack.
 pub inline fn Picture.write_cell(

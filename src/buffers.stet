@@ -21,6 +21,14 @@ pub inline fn store(edit bytes: [u8], at: Int, vector: Vector) {
   for k in 0..vector_size { target[k] = vector[k] }
 }
 
+// Stores only the lanes that are in the mask.
+pub inline fn store_lanes(edit bytes: [u8], at: Int, vector: Vector, lanes: u64) {
+  edit target = bytes[at..at + vector_size]
+  for k in 0..vector_size {
+    target[k] = if (lanes >> k) & 1 != 0 { vector[k] } else { target[k] }
+  }
+}
+
 // A mask of a vector's first lanes.
 pub inline fn first_lanes(count: Size) -> u64 {
   if count < vector_size { (u64(1) << count) - 1 } else { u64.max_value() }

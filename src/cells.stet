@@ -39,3 +39,20 @@ inline fn unquoted(text: [u8], from: Size, to: Size) -> Span {
   quotes = Int((from < to) & (text[from] == '"'))
   Span { from: from + quotes, to: to - quotes }
 }
+
+// Returns the first cell of `text[from..to]` and where it ends, or none if one of its quotes is out
+// of place.
+pub fn first(text: [u8], from: Size, to: Size) -> (Span, Size)? {
+  if from == to or text[from] != '"' {
+    end = from + text[from..to].find_or_end(',')
+    return if text[from..end].has('"') { none } else { (Span { from, to: end }, end) }
+  }
+
+  var at = from + 1
+  loop {
+    end = at + (try text[at..to].find('"')) + 1
+    if end == to or text[end] == ',' { return (Span { from: from + 1, to: end - 1 }, end) }
+    if text[end] != '"' { return none }
+    at = end + 1
+  }
+}

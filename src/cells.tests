@@ -1,11 +1,24 @@
 import csv
 import ./buffers
 
+fn one_by_one(text: [u8], from: Size, to: Size) -> List<Span>? {
+  var spans = List<Span>(), at = from
+  while at <= to {
+    (span, end) = try first(text, at, to)
+    spans.push(span)
+    at = end + 1
+  }
+
+  spans
+}
+
 // The text around the line is there to be ignored.
 fn cells_of(line: Str) -> List<Text>? {
   text = `",` + line + `",`.repeat(buffers.slack)
   var spans = List<Span>()
-  if not split(text, 2, 2 + line.size, edit spans) { return none }
+  is_sound = split(text, 2, 2 + line.size, edit spans)
+  expect one_by_one(text, 2, 2 + line.size) == if is_sound { spans } else { none }
+  if not is_sound { return none }
   spans.map(span => text[span.from..span.to].replace(`""`, `"`))
 }
 

@@ -46,13 +46,13 @@ pub type CodePage {
   spellings: [Spelling; 256],
   // The fast paths, for the ASCII characters that need no quotes and no escape. Others have 0.
   to_plain: [Vector; 4],
-  from_plain: [u8; 256],
+  from_plain: [Vector; 2],
   bytes_by_character: Map<Char, u8>,
 }
 
 pub fn CodePage.new(encoding: Encoding) -> CodePage {
   var spellings = [Spelling(" "); 256], bytes_by_character = Map<Char, u8>()
-  var to_plain = [[u8(0); vector_size]; 4], from_plain = [u8(0); 256]
+  var to_plain = [[u8(0); vector_size]; 4], from_plain = [[u8(0); vector_size]; 2]
   for byte in 0..256 {
     character = encoding.printable(u8(byte)) else {
       spellings[byte] = Spelling("\\x{byte.hex(2).upper_ascii()}")
@@ -63,11 +63,11 @@ pub fn CodePage.new(encoding: Encoding) -> CodePage {
     bytes_by_character[character] = u8(byte)
     if Int(character) < 128 and character is not '"' | '\\' | ',' {
       to_plain[byte / vector_size][byte % vector_size] = u8(Int(character))
-      from_plain[Int(character)] = u8(byte)
+      from_plain[Int(character) / vector_size][Int(character) % vector_size] = u8(byte)
     }
   }
 
-  CodePage { blank: from_plain[0x20], spellings, to_plain, from_plain, bytes_by_character }
+  CodePage { blank: from_plain[0][0x20], spellings, to_plain, from_plain, bytes_by_character }
 }
 
 // The most that `write_cell` writes for a field of this size: an escape for each byte, and quotes.
@@ -143,6 +143,18 @@ pub fn CodePage.spell(self, bytes: [u8]) -> Text {
   out[..size].utf8() else panic("every spelling is UTF-8")
 }
 
+// Returns each character's byte, or 0 if it isn't plain. A comma isn't.
+pub inline fn CodePage.encode_plain(self, text: Vector) -> Vector {
+  var bytes: Vector = [0; vector_size]
+  for k in 0..vector_size { bytes[k] = @plain_byte(text[k]) }
+  bytes
+}
+
+inline fn CodePage.plain_byte(self, character: u8) -> u8 {
+  byte = look_up(@from_plain[0], @from_plain[1], character)
+  if character < 128 { byte } else { 0 }
+}
+
 pub type TextFault = bad_character | too_long
 
 // Fills a field from a cell, and pads it with blanks. The cell has lost any quotes around it, but
@@ -150,7 +162,7 @@ pub type TextFault = bad_character | too_long
 pub inline fn CodePage.read_cell(self, cell: [u8], edit field: [u8]) {
   var at: Size = 0, filled: Size = 0
   while at < cell.size {
-    plain = @from_plain[Int(cell[at])]
+    plain = @plain_byte(cell[at])
     (byte, size) = if plain != 0 {
       (plain, Size(1))
     } else {

@@ -11,8 +11,8 @@ import ./totals { Adder }
 import ./unpack { Unpacker }
 
 fn any_shape() -> Shape {
-  size = 1 + Sim.below(20)
-  count = 1 + Sim.below(sim.one_of([4, 18, 40]))
+  size = 1 + Sim.below(sim.one_of([20, 20, 140]))
+  count = 1 + Sim.below(sim.one_of([4, 4, 18, 18, 40, 70]))
   places = Sim.below(count + 1)
   digits = Digits {
     whole: count - places,
@@ -30,11 +30,12 @@ fn any_shape() -> Shape {
 }
 
 // Types share some names, and have them in different orders.
-fn any_layout() -> PlainLayout {
+pub fn any_layout() -> PlainLayout {
+  names = sim.one_of([6, 6, 30])
   var types = List.filled_by(1 + Sim.below(3), _ => {
-    first = Sim.below(6)
-    List.filled_by(1 + Sim.below(5), i => PlainField {
-      name: "f{(first + i) % 6}",
+    first = Sim.below(names)
+    List.filled_by(1 + Sim.below(names - 1), i => PlainField {
+      name: "f{(first + i) % names}",
       shape: any_shape(),
     })
   })
@@ -50,7 +51,7 @@ fn any_layout() -> PlainLayout {
   PlainLayout { length: longest + 1, types }
 }
 
-fn parsed(model: PlainLayout) -> Layout {
+pub fn parsed(model: PlainLayout) -> Layout {
   var text = "length {model.length}\nencoding ascii\npositive C F\nnegative D 1\nunsigned F A\n"
   for index, fields in model.types {
     text.add("record t{index}\n{fields.map(layout_line).join("\n")}\ntype hex 0{index}\n")
@@ -73,7 +74,7 @@ fn layout_line(field: PlainField) -> Text {
 }
 
 // Sound records, with the filler and the sign codes that packing writes.
-fn any_records(model: PlainLayout, count: Int) -> List<u8> {
+pub fn any_records(model: PlainLayout, count: Int) -> List<u8> {
   var bytes = List<u8>()
   for _ in 0..count {
     index = Sim.below(model.types.size)
@@ -100,7 +101,7 @@ fn any_value(shape: Shape) -> List<u8> {
   }
 }
 
-fn batch_of(bytes: [u8]) -> Batch { Batch { start: Position { number: 1, offset: 0 }, bytes } }
+pub fn batch_of(bytes: [u8]) -> Batch { Batch { start: Position { number: 1, offset: 0 }, bytes } }
 
 fn totals_of(layout: Layout, outcome: Outcome) -> List<List<Text>> {
   csv.rows(Adder(layout).report(outcome.totals), ',')[1..]

@@ -7,7 +7,7 @@ pub const group_size = 128
 
 pub type Member = u8 where it < group_size
 
-// The positions in their group of one type's records, in order.
+// The positions in their group of one type's records.
 pub type Members { positions: [Member; group_size] = [0; group_size], count: Int = 0 }
   where 0 <= count <= group_size
 

@@ -58,6 +58,18 @@ spec fn is_digit_pair(digits: [u8], i: Int) -> Bool {
   digits[2 * i].is_digit() and digits[2 * i + 1].is_digit()
 }
 
+// Undoes `spread`, for hex digits of either case. Returns false if they aren't two for each byte.
+pub inline fn from_hex(digits: [u8], edit packed: [u8]) -> Bool {
+  if digits.size != 2 * packed.size { return false }
+  for i in 0..packed.size {
+    high = digits[2 * i].to_digit(16) else return false
+    low = digits[2 * i + 1].to_digit(16) else return false
+    packed[i] = u8(16 * high + low)
+  }
+
+  true
+}
+
 // What a layout expects of one nibble. Each has a bit, so that one table lookup tests them all.
 pub table Expected | bit: Nibble {
   anything         | 0

@@ -1,14 +1,17 @@
-// From rows of CSV to packed records.
+// From rows of CSV to packed records. Most rows are packed by src/usual_rows.stet, and the ones
+// that it gives up on are read cell by cell here.
+import masks
 import ./amounts { AmountFault }
 import ./batches { Batch, Fault, Outcome, Position, Reason }
-import ./buffers { slack }
+import ./buffers { first_lanes, load, slack, vector_size }
 import ./cells { Span }
 import ./code_page { CodePage, TextFault }
-import ./groups { Members, Records, group_size }
+import ./groups { Member, Members, Records, group_size }
 import ./layout { Field, Layout, RecordType, fixed_columns, type_column }
 import ./lookup { Lookup }
 import ./nibbles
 import ./totals { Adder }
+import ./usual_rows { Cursors, Lines, ReadingPlan }
 
 pub type Packer {
   layout: Layout,
@@ -20,10 +23,19 @@ pub type Packer {
 }
 
 // `template` has the type code, blanks in the filler and zeros elsewhere, up to a whole block.
-type RecordPlan { template: List<u8>, unused_columns: List<Size> }
+type RecordPlan { template: List<u8>, unused_columns: List<Size>, usual: ReadingPlan? }
 
 // Buffers that each row uses in turn.
 type Scratch { cells: List<Span>, spread: List<u8> }
+
+// Up to `group_size` lines, with where each starts and ends. `starts` also has the next line's.
+type Group {
+  count: Int where 0 <= it <= group_size = 0,
+  starts: [Size; group_size + vector_size + 1] = [0; group_size + vector_size + 1],
+  ends: [Size; group_size] = [0; group_size],
+  cursors: Cursors = Cursors(),
+  members_by_type: List<Members>,
+}
 
 type BadHex {}
 
@@ -45,61 +57,166 @@ fn RecordPlan.new(layout: Layout, record: RecordType) -> RecordPlan {
     if not used.has(column) { unused_columns.push(column) }
   }
 
-  RecordPlan { template, unused_columns }
+  RecordPlan { template, unused_columns, usual: ReadingPlan(layout, record) }
 }
 
-pub simd fn Packer.convert(self, take batch: Batch) -> Outcome {
+pub fn Packer.convert(self, take batch: Batch) -> Outcome {
   size = batch.bytes.size
+  length = @layout.length
   var text = take batch.bytes
   text.grow_by(slack, 0)
-  padded_length = @layout.length.round_up(nibbles.block_size)
+  padded_length = length.round_up(nibbles.block_size)
   var scratch = Scratch { cells: [], spread: List.filled(2 * padded_length + slack, u8(0)) }
+  var record = List.filled(padded_length, u8(0))
+  var group = Group { members_by_type: List.filled(@plans.size, Members()) }
 
   var outcome = Outcome { totals: @adder.zero() }, records = List<u8>()
-  var type_indexes = List<Size>()
   var number = batch.start.number, from: Size = 0
-  while from < size {
-    newline = from + text[from..size].find_or_end('\n')
-    line = Span { from, to: newline - Int(newline > from and text[newline - 1] == '\r') }
-    at = outcome.converted * @layout.length
-    buffers.make_room(edit records, at, padded_length)
-    {
-      // What's left of "12.34" in a file that was cut off would look like a sound amount.
-      if newline == size {
-        fail Fault { reason: :incomplete, detail: "the line has no ending" }
+  loop {
+    // Room is made for every line of a group, so one of long records has fewer.
+    group.find_lines(text, from, size, ((1 << 17) / length).clamp(1, group_size))
+    if group.count == 0 { break }
+    buffers.make_room(edit records, outcome.converted * length, group.count * length)
+    edit out = records[outcome.converted * length..]
+    @sort_by_type(edit group, edit text)
+    left = @pack_usual_rows(edit group, text, edit out)
+
+    var rejects = List<Member>()
+    for member in left.all() {
+      line = Span { from: group.starts[member], to: group.ends[member] }
+      type_index = @pack_row(text, line, edit scratch, edit record) catch fault {
+        position = Position { number: number + member, offset: batch.start.offset + line.from }
+        outcome.reject(position, fault, @ascii.spell(text[line.from..line.to]))
+        rejects.push(member)
+        continue
       }
 
-      type_index = @pack_row(text, line, edit scratch, edit records[at..at + padded_length])
-      type_indexes.push(type_index)
-      outcome.converted += 1
-    } catch fault {
-      position = Position { number, offset: batch.start.offset + from }
-      outcome.reject(position, fault, @ascii.spell(text[line.from..line.to]))
+      out.chunk(member, length).copy_from(record[..length])
+      group.members_by_type[type_index].add(member)
     }
 
-    number += 1
-    from = newline + 1
+    for type_index, edit members in group.members_by_type {
+      if members.all().is_empty() { continue }
+      @adder.add(
+        edit outcome.totals,
+        type_index,
+        Records { bytes: out, length: u16(length) },
+        members,
+      )
+      members.clear()
+    }
+
+    close_gaps(edit out[..group.count * length], length, rejects)
+    outcome.converted += group.count - rejects.size
+    number += group.count
+    from = group.starts[group.count]
   }
 
-  for first in 0..type_indexes.size by group_size {
-    var members_by_type = List.filled(@plans.size, Members())
-    for position, type_index in type_indexes[first..].first_items(group_size) {
-      members_by_type[type_index].add(u8(position))
-    }
-
-    group = Records { bytes: records[first * @layout.length..], length: u16(@layout.length) }
-    for type_index, members in members_by_type {
-      @adder.add(edit outcome.totals, type_index, group, members)
-    }
+  // What's left of "12.34" in a file that was cut off would look like a sound amount.
+  if from < size {
+    fault = Fault { reason: :incomplete, detail: "the line has no ending" }
+    line = text[from..size - Int(text[size - 1] == '\r')]
+    outcome.reject(
+      Position { number, offset: batch.start.offset + from },
+      fault,
+      @ascii.spell(line),
+    )
   }
 
-  records.truncate(outcome.converted * @layout.length)
+  records.truncate(outcome.converted * length)
   outcome.records = records
   outcome
 }
 
+// Finds where up to `most` whole lines of `text[from..to]` start.
+simd fn Group.find_lines(edit self, text: [u8], from: Size, to: Size, most: Size) {
+  require most <= group_size
+
+  var at = from, count = 0
+  @starts[0] = from
+  while at < to and count < most {
+    block = load(text, at)
+    var newlines = masks.bitmask_x64(k => block[k] == '\n') & first_lanes(to - at)
+
+    // A start is stored even if there's none, since a branch would be hard to predict.
+    loop {
+      @starts[count + 1] = at + masks.first_set_bit(newlines) + 1
+      count += Int(newlines != 0)
+      newlines = masks.clear_first_set_bit(newlines)
+      if newlines == 0 { break }
+    }
+
+    at += vector_size
+  }
+
+  @count = min(count, most)
+}
+
+// Puts a comma in place of each line's ending, and sorts the lines whose first two cells are plain.
+simd fn Packer.sort_by_type(self, edit group: Group, edit text: [u8]) {
+  for member in 0..group.count {
+    (start, newline) = (group.starts[member], group.starts[member + 1] - 1)
+    end = newline - Int(newline > start and text[newline - 1] == '\r')
+    group.ends[member] = end
+    text[end] = ','
+  }
+
+  for member in 0..group.count {
+    start = group.starts[member]
+    block = text[start..start + vector_size]
+    marks = masks.bitmask_x64(k => (block[k] == ',') | (block[k] == '"'))
+    number_end = masks.first_set_bit(marks)
+    name_end = masks.first_set_bit(masks.clear_first_set_bit(marks))
+    if name_end >= vector_size or start + name_end > group.ends[member] { continue }
+    if block[number_end] != ',' { continue }
+
+    type_index = @names.find(text, start + number_end + 1, name_end - number_end - 1) else continue
+    group.cursors.at[member] = start + name_end
+    group.members_by_type[type_index].add(u8(member))
+  }
+}
+
+// Returns the lines that are still to be read, in order.
+fn Packer.pack_usual_rows(self, edit group: Group, text: [u8], edit out: [u8]) -> Members {
+  var packed = 0
+  lines = Lines { text, ends: group.ends }
+  for type_index, edit members in group.members_by_type {
+    if members.all().is_empty() { continue }
+    if @plans[type_index].usual is some(plan) {
+      plan.read(lines, edit group.cursors, edit members, edit out, @layout.page)
+    } else {
+      members.clear()
+    }
+
+    packed += members.all().size
+  }
+
+  var left = Members()
+  if packed == group.count { return left }
+
+  var is_packed = [false; group_size]
+  for members in group.members_by_type {
+    for member in members.all() { is_packed[member] = true }
+  }
+
+  for member in 0..group.count {
+    if not is_packed[member] { left.add(u8(member)) }
+  }
+
+  left
+}
+
+// Moves records down, over the places of the rejects, which are in order.
+fn close_gaps(edit records: [u8], length: Size, rejects: [Member]) {
+  for i, member in rejects {
+    from = (Int(member) + 1) * length
+    to = if i + 1 < rejects.size { rejects[i + 1] * length } else { records.size }
+    records.copy_items(from, (member - i) * length, to - from)
+  }
+}
+
 // Fills `record`, and returns the index of its type.
-inline fn Packer.pack_row(
+simd fn Packer.pack_row(
   self,
   text: [u8],
   line: Span,
@@ -168,7 +285,9 @@ inline fn Packer.read_cell(
   end = field.at + field.size
   match field.kind {
     :text => @layout.page.read_cell(text[cell.from..cell.to], edit record[field.at..end])
-    :hex => read_hex(text[cell.from..cell.to], edit record[field.at..end])
+    :hex => if not nibbles.from_hex(text[cell.from..cell.to], edit record[field.at..end]) {
+      fail BadHex {}
+    }
     :packed(picture) => {
       is_negative = picture.read_cell(text, cell.from, cell.to, edit spread, field.sign_at())
       signs = @layout.signs
@@ -178,15 +297,6 @@ inline fn Packer.read_cell(
         signs.unsigned[0]
       }
     }
-  }
-}
-
-inline fn read_hex(cell: [u8], edit field: [u8]) {
-  if cell.size != 2 * field.size { fail BadHex {} }
-  for i in 0..field.size {
-    high = cell[2 * i].to_digit(16) else fail BadHex {}
-    low = cell[2 * i + 1].to_digit(16) else fail BadHex {}
-    field[i] = u8(16 * high + low)
   }
 }
 

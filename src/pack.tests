@@ -1,5 +1,8 @@
 import csv
+import sim
+import ./generated { any_layout, any_records, batch_of, parsed }
 import ./samples { billing, from_hex, invoice, invoice_row, payment, payment_row }
+import ./unpack { Unpacker }
 
 fn packed(text: [u8]) -> Outcome {
   Packer(billing()).convert(Batch { start: Position { number: 2, offset: 45 }, bytes: text })
@@ -51,4 +54,64 @@ test "a blank line, a line that isn't UTF-8 and a last line with no ending are a
     `3,46,bad_row,,it has 1 cell and not 8,\xFF `,
     `4,49,incomplete,,the line has no ending,"1,payment,,1,,,,12.3"`,
   ]
+}
+
+// Reads every row cell by cell.
+fn Packer.without_plans(self) -> Packer {
+  Packer { ..self, plans: @plans.map(plan => RecordPlan { ..plan, usual: none }) }
+}
+
+test "the plans change nothing, however the rows are edited" (edits: u8) {
+  model = any_layout()
+  layout = parsed(model)
+  var text = Unpacker(layout).convert(batch_of(any_records(model, 6))).records
+  for _ in 0..edits % 12 {
+    at = Sim.below(text.size)
+    inserted = List.filled_by(Sim.below(3), _ => sim.one_of("009.-+,,,\"\\ /:\r\né".bytes))
+    text.replace_range(at, at + Sim.below(2), inserted)
+  }
+
+  packer = Packer(layout)
+  expect packer.convert(batch_of(text)) == packer.without_plans().convert(batch_of(text))
+}
+
+test "the plans change nothing, whatever one character of a row becomes" {
+  packer = Packer(billing())
+  row = "1,{each(invoice_row, payment_row)}"
+  change = each("", ",", ",,", "-", ".", "0", "\"", "\r")
+  var text = List<u8>()
+  for at in 0..row.size {
+    for rest in [at, at + 1] { text.extend("{row[..at]}{change}{row[rest..]}\n") }
+  }
+
+  expect packer.convert(batch_of(text)) == packer.without_plans().convert(batch_of(text))
+}
+
+test "the plans take every row that unpack writes" (count: u8) {
+  model = any_layout()
+  layout = parsed(model)
+  packer = Packer(layout)
+  if packer.plans.any(plan => plan.usual is none) { return }
+  var text = Unpacker(layout).convert(batch_of(any_records(model, count % 12))).records
+  size = text.size
+  text.grow_by(slack, 0)
+
+  var group = Group { members_by_type: List.filled(layout.types.size, Members()) }
+  var out = List.filled(12 * layout.length + slack, u8(0))
+  group.find_lines(text, 0, size, group_size)
+  packer.sort_by_type(edit group, edit text)
+  expect packer.pack_usual_rows(edit group, text, edit out).all().is_empty()
+}
+
+test "rejects anywhere in a group leave no gaps" {
+  rejects = [0, 5, 6, 7, group_size - 1, group_size, 2 * group_size]
+  var text = "", sound = ""
+  for index in 0..=2 * group_size {
+    text.add(if rejects.has(index) { "1,payment\n" } else { "1,payment,,{index},,,,0.00\n" })
+    if not rejects.has(index) { sound.add("1,payment,,{index},,,,0.00\n") }
+  }
+
+  outcome = packed(text)
+  expect outcome.records == packed(sound).records
+  expect outcome.rejects.lines().map(line => "{line.cut(',').0}") == rejects.map(i => "{i + 2}")
 }

@@ -107,7 +107,7 @@ fn Planner.add_hex(edit self, field: Field) {
 }
 
 fn Planner.add_amount(edit self, field: Field, picture: Picture) {
-  lanes = 1 + max(picture.digits - picture.places, 1) + Int(picture.places > 0) + picture.places
+  lanes = picture.max_cell_size()
   if lanes > max_strip_size {
     @end_strip()
     @steps.push(:wide_amount(picture, u16(field.at)))
