@@ -30,6 +30,8 @@ pub data Outcome {
   totals: Totals,
 }
 
+pub spec fn Outcome.count(self) -> Int { @converted + @rejected }
+
 // `unit` is what the input is counted in.
 pub fn rejects_header(unit: Str) -> Text { "{unit},offset,reason,field,detail,raw\n" }
 

@@ -6,7 +6,7 @@ import ./layout { Layout }
 import ./layout_file
 import ./pack { Packer }
 import ./plain { Digits, PlainField, PlainLayout, Results, Shape }
-import ./samples { from_hex }
+import ./samples { from_hex, pack_batch, unpack_batch }
 import ./totals { Adder }
 import ./unpack { Unpacker }
 
@@ -114,7 +114,7 @@ test "unpacking matches the plain version" (count: u8, damage: List<u8>, is_cut:
   for byte in damage { input[Sim.below(input.size)] = byte }
   if is_cut { input.truncate(Sim.below(input.size)) }
 
-  outcome = Unpacker(layout).convert(batch_of(input))
+  outcome = unpack_batch(Unpacker(layout), batch_of(input))
   rows = csv.rows(outcome.records.utf8_lossy(), ',')
   rejects = csv.rows(outcome.rejects, ',').map(row => copy row[..4])
   expect Results { rows, rejects, totals: totals_of(layout, outcome) } == model.unpack(input)
@@ -125,8 +125,8 @@ test "packing undoes unpacking" (count: u8) {
   model = any_layout()
   layout = parsed(model)
   input = any_records(model, count % 12)
-  readable = Unpacker(layout).convert(batch_of(input))
-  expect Packer(layout).convert(batch_of(readable.records))
+  readable = unpack_batch(Unpacker(layout), batch_of(input))
+  expect pack_batch(Packer(layout), batch_of(readable.records))
     == Outcome { ..readable, records: input }
 }
 
@@ -140,13 +140,13 @@ fn without_padding(amount: Str) -> Text {
 test "an edited line is either rejected, or packed with the amounts that it shows" (edits: u8) {
   model = any_layout()
   layout = parsed(model)
-  var text = Unpacker(layout).convert(batch_of(any_records(model, 6))).records
+  var text = unpack_batch(Unpacker(layout), batch_of(any_records(model, 6))).records
   for _ in 0..edits % 12 {
     at = Sim.below(text.size)
     text.replace_range(at, at + Sim.below(2), [sim.one_of("00099.-+,\" e\n".bytes)])
   }
 
-  outcome = Packer(layout).convert(batch_of(text))
+  outcome = pack_batch(Packer(layout), batch_of(text))
   var accepted = text.lines()
   for reject in reverse csv.rows(outcome.rejects, ',') {
     accepted.remove((reject[0].to_int() else panic("a line's number")) - 1)

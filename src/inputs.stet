@@ -1,63 +1,134 @@
 // Cuts an input into batches, so that a file of any size takes little memory.
 import io
 import ./batches { Batch, Position }
+import ./buffers { slack }
 
-// A batch, its spread digits and its output should stay in a core's cache.
+// A batch and its output should stay in a core's cache.
 const batch_bytes = 1 << 17
 
-pub type Records { reader: io.Reader, length: Size, per_batch: Size, next_at: Position }
+// A large file is read straight into each batch. Anything else goes through a reader's buffer.
+pub type Input = file(io.File, at: Size, end: Size) | stream(io.Reader)
 
-pub fn Records.new(
-  take reader: io.Reader,
-  length: Size,
-  target_bytes: Size = batch_bytes,
-) -> Records {
+// Opens standard input if there's no path.
+pub fn open(path: Path?) -> Input {
+  file = match path {
+    some(named) => io.open(named)
+    none => io.open_stdin() else return :stream(io.stdin())
+  }
+
+  // A small size may be a wrong one, as in /proc.
+  stat = file.stat()
+  if stat.kind is :file and stat.size > batch_bytes {
+    :file(file, 0, stat.size)
+  } else {
+    :stream(file.into_reader())
+  }
+}
+
+// Drops the line's ending, and a byte-order mark.
+pub fn Input.read_first_line(edit self) -> List<u8>? {
+  match edit self {
+    :stream(reader) => reader.read_line()
+    :file(file, at, _) => {
+      var reader = file.reader()
+      line = reader.read_line()
+      at = reader.position()
+      line
+    }
+  }
+}
+
+fn Input.position(self) -> Size {
+  match self {
+    :stream(reader) => reader.position()
+    :file(_, at, _) => at
+  }
+}
+
+// Reads into `bytes[from..wanted]`, and cuts the list off after what it read. That's only short
+// at the input's end.
+fn Input.fill(edit self, edit bytes: List<u8>, from: Size, wanted: Size) {
+  match edit self {
+    :stream(reader) => {
+      bytes.truncate(from)
+      while bytes.size < wanted and reader.fill(1) > 0 {
+        piece = reader.buffered().first_items(wanted - bytes.size)
+        bytes.extend(piece)
+        reader.skip(piece.size)
+      }
+    }
+    :file(file, at, end) => {
+      size = min(wanted - from, max(end - at, 0))
+      bytes.reserve(max(from + size + slack - bytes.size, 0))
+      bytes.grow_to(from + size, 0)
+      bytes.truncate(from + size)
+
+      // A file that has shrunk mustn't pass for a shorter one.
+      if file.read_at(at, edit bytes[from..]) < size { fail file.error(:busy) }
+      at += size
+    }
+  }
+}
+
+// `rest` is the start of a line that the last batch had no room for.
+type Unit = record(length: Size) | line(rest: List<u8>)
+
+pub type Source { input: Input, unit: Unit, target_bytes: Size, next_at: Position }
+
+pub fn records(take input: Input, length: Size, target_bytes: Size = batch_bytes) -> Source {
   require length > 0, target_bytes > 0
 
   next_at = Position { number: 1, offset: 0 }
-  Records { reader, length, per_batch: target_bytes.ceil_div(length), next_at }
+  Source { input, unit: :record(length), target_bytes: target_bytes.round_up(length), next_at }
 }
 
-pub fn Records.next(edit self) -> Batch? {
-  wanted = @per_batch * @length
-  size = min(@reader.fill(wanted), wanted)
-  if size == 0 { return none }
-
-  batch = Batch { start: @next_at, bytes: @reader.buffered()[..size] }
-  @reader.skip(size)
-  @next_at.number += size.ceil_div(@length)
-  @next_at.offset += size
-  batch
-}
-
-pub type Lines { reader: io.Reader, target_bytes: Size, next_number: Size }
-
-// `reader` has already read the header.
-pub fn Lines.new(take reader: io.Reader, target_bytes: Size = batch_bytes) -> Lines {
+// The header has already been read.
+pub fn lines(take input: Input, target_bytes: Size = batch_bytes) -> Source {
   require target_bytes > 0
 
-  Lines { reader, target_bytes, next_number: 2 }
+  next_at = Position { number: 2, offset: input.position() }
+  Source { input, unit: :line([]), target_bytes, next_at }
 }
 
-pub fn Lines.next(edit self) -> Batch? {
-  size = @fill_whole_lines()
-  if size == 0 { return none }
+// Puts the next batch in place of the one before. It's empty at the input's end.
+pub fn Source.read(edit self, edit batch: Batch) {
+  batch.start = @next_at
+  match edit @unit {
+    :record(length) => {
+      @input.fill(edit batch.bytes, 0, @target_bytes)
+      @next_at.number += batch.bytes.size.ceil_div(length)
+    }
+    :line(rest) => {
+      @input.fill_whole_lines(edit batch.bytes, edit rest, @target_bytes)
+      @next_at.number += count_newlines(batch.bytes)
+    }
+  }
 
-  start = Position { number: @next_number, offset: @reader.position() }
-  batch = Batch { start, bytes: @reader.buffered()[..size] }
-  @reader.skip(size)
-  @next_number += count_newlines(batch.bytes)
-  batch
+  @next_at.offset += batch.bytes.size
 }
 
-// Buffers the next batch, and returns its size. It looks further ahead until a line ends.
-fn Lines.fill_whole_lines(edit self) -> Size {
-  var wanted = @target_bytes
+// It reads on until a line ends.
+fn Input.fill_whole_lines(
+  edit self,
+  edit bytes: List<u8>,
+  edit rest: List<u8>,
+  target_bytes: Size,
+) {
+  var from = rest.size
+  bytes.grow_to(from, 0)
+  bytes[..from].copy_from(rest)
+  rest.clear()
   loop {
-    available = @reader.fill(wanted)
-    if available < wanted { return available }
-    if @reader.buffered()[..wanted].find_last('\n') is some(newline) { return newline + 1 }
-    wanted *= 2
+    wanted = from + target_bytes
+    @fill(edit bytes, from, wanted)
+    if bytes.size < wanted { return }
+    if bytes[from..].find_last('\n') is some(newline) {
+      rest.extend(bytes[from + newline + 1..])
+      bytes.truncate(from + newline + 1)
+      return
+    }
+
+    from = wanted
   }
 }
 

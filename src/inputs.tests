@@ -4,14 +4,30 @@ with Fs, Disk, FileInfo, FileControl = FakeDisk.new()
 
 type Small = Int where 1 <= it <= 9
 
+fn input_of(bytes: [u8], is_stream: Bool) -> Input {
+  Fs.files["in"] = bytes
+  if is_stream { :stream(io.reader("in")) } else { :file(io.open("in"), 0, bytes.size) }
+}
+
+// Each batch is read over the one before, after a conversion has added to it.
+fn Source.all(take self) -> List<Batch> {
+  var batches = List<Batch>(), batch = Batch { start: Position { number: 0, offset: 0 }, bytes: [] }
+  loop {
+    @read(edit batch)
+    if batch.bytes.is_empty() { return batches }
+    batches.push(batch)
+    batch.bytes.extend("\n\n")
+  }
+}
+
 test "batches of records cover the input once, and cut none" (
   input: List<u8>,
   length: Small,
   target_bytes: Small,
+  is_stream: Bool,
 ) {
-  Fs.files["in"] = input
-  var records = Records(io.reader("in"), length, target_bytes), seen = List<u8>()
-  while records.next() is some(batch) {
+  var seen = List<u8>()
+  for batch in records(input_of(input, is_stream), length, target_bytes).all() {
     expect seen.size % length == 0
     expect batch.start == Position { number: 1 + seen.size / length, offset: seen.size }
     seen.extend(batch.bytes)
@@ -20,17 +36,25 @@ test "batches of records cover the input once, and cut none" (
   expect seen == input
 }
 
-test "batches of lines cover the input once, and cut none" (sizes: List<u8>, target_bytes: Small) {
-  input = "header\n" + sizes.map(size => "a".repeat(size % 20)).join("\n")
-  Fs.files["in"] = input.bytes
-  var reader = io.reader("in")
-  _ = reader.read_line()
-  var lines = Lines(reader, target_bytes), seen = "header\n"
-  while lines.next() is some(batch) {
+test "batches of lines cover the input once, and cut none" (
+  sizes: List<u8>,
+  target_bytes: Small,
+  is_stream: Bool,
+) {
+  text = "header\n" + sizes.map(size => "a".repeat(size % 20)).join("\n")
+  var input = input_of(text, is_stream), seen = "header\n"
+  expect input.read_first_line() == "header".bytes
+  for batch in lines(input, target_bytes).all() {
     expect seen.ends_with("\n")
     expect batch.start == Position { number: 1 + seen.count("\n"), offset: seen.size }
     seen.add(batch.bytes.utf8_lossy())
   }
 
-  expect seen == input
+  expect seen == text
+}
+
+test "a file that shrinks while it's read fails the run" {
+  input = input_of("abcdef", is_stream: each(false, true))
+  io.open_to_write("in").resize(4)
+  expect records(input, 2, 2).all() fails io.Error { reason: :busy, .. }
 }

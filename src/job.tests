@@ -11,12 +11,12 @@ fn saved_in(folder: Str) -> List<List<u8>?> {
 // Returns what a run saves when nothing goes wrong.
 fn undisturbed_run() -> List<List<u8>?> {
   io.save("in", from_hex(invoice + "00".repeat(32) + payment))
-  _ = unpack_file(billing(), io.reader("in"), "whole")
+  _ = unpack_file(billing(), inputs.open("in"), "whole")
   saved_in("whole")
 }
 
 fn try_run() -> Bool {
-  _ = unpack_file(billing(), io.reader("in"), "out") catch _ { return false }
+  _ = unpack_file(billing(), inputs.open("in"), "out") catch _ { return false }
   true
 }
 

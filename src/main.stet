@@ -2,6 +2,7 @@
 import cli
 import io
 import system
+import ./inputs
 import ./job { Counts, WrongHeader }
 import ./layout_file { LayoutError }
 
@@ -28,7 +29,7 @@ fn convert(command: Command) -> Counts {
   }
 
   layout = layout_file.parse(io.read_text(files.layout.path()))
-  input = io.reader_or_stdin(files.input.path())
+  input = inputs.open(files.input.path())
   match command {
     :unpack(_) => job.unpack_file(layout, input, files.folder.path())
     :pack(_) => job.pack_file(layout, input, files.folder.path())

@@ -26,7 +26,9 @@ pub type Packer {
 type RecordPlan { template: List<u8>, unused_columns: List<Size>, usual: ReadingPlan? }
 
 // Buffers that each row uses in turn.
-type Scratch { cells: List<Span>, spread: List<u8> }
+type RowScratch { cells: List<Span>, spread: List<u8> }
+
+pub type Scratch { group: Group, row: RowScratch, record: List<u8> }
 
 // Up to `group_size` lines, with where each starts and ends. `starts` also has the next line's.
 type Group {
@@ -60,38 +62,44 @@ fn RecordPlan.new(layout: Layout, record: RecordType) -> RecordPlan {
   RecordPlan { template, unused_columns, usual: ReadingPlan(layout, record) }
 }
 
-pub fn Packer.convert(self, take batch: Batch) -> Outcome {
+pub fn Packer.new_scratch(self) -> Scratch {
+  padded_length = @layout.length.round_up(nibbles.block_size)
+  Scratch {
+    group: Group { members_by_type: List.filled(@plans.size, Members()) },
+    row: RowScratch { cells: [], spread: List.filled(2 * padded_length + slack, 0) },
+    record: List.filled(padded_length, 0),
+  }
+}
+
+// Adds the batch's results to `outcome`. The batch is spoiled.
+pub fn Packer.convert(self, edit batch: Batch, edit scratch: Scratch, edit outcome: Outcome) {
   size = batch.bytes.size
   length = @layout.length
-  var text = take batch.bytes
-  text.grow_by(slack, 0)
-  padded_length = length.round_up(nibbles.block_size)
-  var scratch = Scratch { cells: [], spread: List.filled(2 * padded_length + slack, u8(0)) }
-  var record = List.filled(padded_length, u8(0))
-  var group = Group { members_by_type: List.filled(@plans.size, Members()) }
-
-  var outcome = Outcome { totals: @adder.zero() }, records = List<u8>()
+  batch.bytes.grow_by(slack, 0)
+  edit text = batch.bytes[..]
+  edit group = scratch.group
+  var written = outcome.records.size, records = replace(edit outcome.records, [])
   var number = batch.start.number, from: Size = 0
   loop {
     // Room is made for every line of a group, so one of long records has fewer.
     group.find_lines(text, from, size, ((1 << 17) / length).clamp(1, group_size))
     if group.count == 0 { break }
-    buffers.make_room(edit records, outcome.converted * length, group.count * length)
-    edit out = records[outcome.converted * length..]
+    buffers.make_room(edit records, written, group.count * length)
+    edit out = records[written..]
     @sort_by_type(edit group, edit text)
     left = @pack_usual_rows(edit group, text, edit out)
 
     var rejects = List<Member>()
     for member in left.all() {
       line = Span { from: group.starts[member], to: group.ends[member] }
-      type_index = @pack_row(text, line, edit scratch, edit record) catch fault {
+      type_index = @pack_row(text, line, edit scratch.row, edit scratch.record) catch fault {
         position = Position { number: number + member, offset: batch.start.offset + line.from }
         outcome.reject(position, fault, @ascii.spell(text[line.from..line.to]))
         rejects.push(member)
         continue
       }
 
-      out.chunk(member, length).copy_from(record[..length])
+      out.chunk(member, length).copy_from(scratch.record[..length])
       group.members_by_type[type_index].add(member)
     }
 
@@ -108,6 +116,7 @@ pub fn Packer.convert(self, take batch: Batch) -> Outcome {
 
     close_gaps(edit out[..group.count * length], length, rejects)
     outcome.converted += group.count - rejects.size
+    written += (group.count - rejects.size) * length
     number += group.count
     from = group.starts[group.count]
   }
@@ -123,9 +132,8 @@ pub fn Packer.convert(self, take batch: Batch) -> Outcome {
     )
   }
 
-  records.truncate(outcome.converted * length)
+  records.truncate(written)
   outcome.records = records
-  outcome
 }
 
 // Finds where up to `most` whole lines of `text[from..to]` start.
@@ -220,7 +228,7 @@ simd fn Packer.pack_row(
   self,
   text: [u8],
   line: Span,
-  edit scratch: Scratch,
+  edit scratch: RowScratch,
   edit record: [u8],
 ) -> Size {
   if not cells.split(text, line.from, line.to, edit scratch.cells) {

@@ -1,11 +1,13 @@
 import csv
 import sim
 import ./generated { any_layout, any_records, batch_of, parsed }
-import ./samples { billing, from_hex, invoice, invoice_row, payment, payment_row }
+import ./samples {
+  billing, from_hex, invoice, invoice_row, payment, payment_row, pack_batch, unpack_batch,
+}
 import ./unpack { Unpacker }
 
 fn packed(text: [u8]) -> Outcome {
-  Packer(billing()).convert(Batch { start: Position { number: 2, offset: 45 }, bytes: text })
+  pack_batch(Packer(billing()), Batch { start: Position { number: 2, offset: 45 }, bytes: text })
 }
 
 test "rows are packed in order, whatever their numbers say" {
@@ -64,7 +66,7 @@ fn Packer.without_plans(self) -> Packer {
 test "the plans change nothing, however the rows are edited" (edits: u8) {
   model = any_layout()
   layout = parsed(model)
-  var text = Unpacker(layout).convert(batch_of(any_records(model, 6))).records
+  var text = unpack_batch(Unpacker(layout), batch_of(any_records(model, 6))).records
   for _ in 0..edits % 12 {
     at = Sim.below(text.size)
     inserted = List.filled_by(Sim.below(3), _ => sim.one_of("009.-+,,,\"\\ /:\r\né".bytes))
@@ -72,7 +74,7 @@ test "the plans change nothing, however the rows are edited" (edits: u8) {
   }
 
   packer = Packer(layout)
-  expect packer.convert(batch_of(text)) == packer.without_plans().convert(batch_of(text))
+  expect pack_batch(packer, batch_of(text)) == pack_batch(packer.without_plans(), batch_of(text))
 }
 
 test "the plans change nothing, whatever one character of a row becomes" {
@@ -84,7 +86,7 @@ test "the plans change nothing, whatever one character of a row becomes" {
     for rest in [at, at + 1] { text.extend("{row[..at]}{change}{row[rest..]}\n") }
   }
 
-  expect packer.convert(batch_of(text)) == packer.without_plans().convert(batch_of(text))
+  expect pack_batch(packer, batch_of(text)) == pack_batch(packer.without_plans(), batch_of(text))
 }
 
 test "the plans take every row that unpack writes" (count: u8) {
@@ -92,7 +94,7 @@ test "the plans take every row that unpack writes" (count: u8) {
   layout = parsed(model)
   packer = Packer(layout)
   if packer.plans.any(plan => plan.usual is none) { return }
-  var text = Unpacker(layout).convert(batch_of(any_records(model, count % 12))).records
+  var text = unpack_batch(Unpacker(layout), batch_of(any_records(model, count % 12))).records
   size = text.size
   text.grow_by(slack, 0)
 

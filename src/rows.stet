@@ -151,12 +151,14 @@ pub type Drafts { text: List<u8>, room: Size, ends: [Size; group_size], strips: 
 // One strip of each member, with a mask of the lanes where its runs start. `texts` has slack.
 type Strips { texts: [u8; (group_size + 1) * vector_size], run_starts: [u64; group_size] }
 
-pub fn Drafts.new(count: Size, max_row_size: Size) -> Drafts {
+pub fn Drafts.new(max_row_size: Size) -> Drafts {
   // With an odd count of cache lines, the rows don't compete for the same places in the cache.
   room = ((max_row_size + 2 * slack).ceil_div(vector_size) | 1) * vector_size
   strips = Strips { texts: [0; (group_size + 1) * vector_size], run_starts: [0; group_size] }
-  Drafts { text: List.filled(count * room, 0), room, ends: [0; group_size], strips }
+  Drafts { text: [], room, ends: [0; group_size], strips }
 }
+
+pub fn Drafts.make_room(edit self, rows: Size) { @text.grow_to(rows * @room, 0) }
 
 pub inline fn Drafts.start(edit self, position: Member) { @ends[position] = position * @room }
 

@@ -1,7 +1,10 @@
 // Records of the example layout, written out by hand.
 import codec
+import ./batches { Batch, Outcome }
 import ./layout { Layout }
 import ./layout_file
+import ./pack { Packer }
+import ./unpack { Unpacker }
 
 pub const billing_text: Str = embed "../example/billing.layout"
 
@@ -15,4 +18,16 @@ pub const payment_row = `payment,"LEE, J",20000105,,,,-0.05`
 
 pub fn from_hex(text: Str) -> List<u8> {
   codec.from_hex(text.replace(" ", "")) else panic("the test's hex is valid")
+}
+
+pub fn unpack_batch(unpacker: Unpacker, take batch: Batch) -> Outcome {
+  var scratch = unpacker.new_scratch(), outcome = Outcome { totals: unpacker.adder.zero() }
+  unpacker.convert(edit batch, edit scratch, edit outcome)
+  outcome
+}
+
+pub fn pack_batch(packer: Packer, take batch: Batch) -> Outcome {
+  var scratch = packer.new_scratch(), outcome = Outcome { totals: packer.adder.zero() }
+  packer.convert(edit batch, edit scratch, edit outcome)
+  outcome
 }

@@ -48,23 +48,26 @@ fn expected_nibbles(record: RecordType, length: Size) -> List<Expected> {
 }
 
 // Buffers that each group uses in turn.
-type Scratch { members_by_type: List<Members>, drafts: Drafts }
+pub type Scratch { members_by_type: List<Members>, drafts: Drafts }
 
-pub fn Unpacker.convert(self, take batch: Batch) -> Outcome {
+pub fn Unpacker.new_scratch(self) -> Scratch {
+  Scratch { members_by_type: List.filled(@plans.size, Members()), drafts: Drafts(@max_row_size) }
+}
+
+// Adds the batch's results to `outcome`. The batch is spoiled.
+pub fn Unpacker.convert(self, edit batch: Batch, edit scratch: Scratch, edit outcome: Outcome) {
   // Every record is counted once, even a last one that's cut short.
-  tested claim result.converted + result.rejected == (old batch).bytes.size.ceil_div(@layout.length)
+  tested claim outcome.count()
+    == old outcome.count() + (old batch.bytes.size).ceil_div(@layout.length)
 
   size = batch.bytes.size
   length = @layout.length
   whole = size / length
-  var packed = take batch.bytes
-  packed.grow_by(slack, 0)
-  var scratch = Scratch {
-    members_by_type: List.filled(@plans.size, Members()),
-    drafts: Drafts(min(whole, group_size), @max_row_size),
-  }
+  batch.bytes.grow_by(slack, 0)
+  packed = batch.bytes[..]
+  scratch.drafts.make_room(min(whole, group_size))
 
-  var outcome = Outcome { totals: @adder.zero() }, written: Size = 0
+  var written: Size = outcome.records.size
   for first in 0..whole by group_size {
     count = min(whole - first, group_size)
     records = Records { bytes: packed[first * length..], length: u16(length) }
@@ -88,7 +91,6 @@ pub fn Unpacker.convert(self, take batch: Batch) -> Outcome {
   }
 
   outcome.records.truncate(written)
-  outcome
 }
 
 // Drafts and adds up the sound records of a group, and leaves the others' rows empty.

@@ -1,7 +1,7 @@
-import ./samples { billing, from_hex, invoice, invoice_row, payment, payment_row }
+import ./samples { billing, from_hex, invoice, invoice_row, payment, payment_row, unpack_batch }
 
 fn unpacked(hex: Str, start: Position = Position { number: 1, offset: 0 }) -> Outcome {
-  Unpacker(billing()).convert(Batch { start, bytes: from_hex(hex) })
+  unpack_batch(Unpacker(billing()), Batch { start, bytes: from_hex(hex) })
 }
 
 test "the type field selects each record's layout" {

@@ -1,0 +1,73 @@
+// Saves a file that's written from start to end, in the way that costs the system least.
+import file_changes { PendingFile, SaveOptions }
+import io
+import system { FileId, FsError }
+
+// The system keeps a write in a few large pages if it starts and ends at multiples of this.
+const block_bytes = 1 << 17
+
+// A file that doesn't have its name yet. Any core may use it.
+pub type Draft { file: FileId, name: Text }
+
+// The file only gets its name once `fill` has returned and it's all on the disk.
+pub fn save<T: Owned>(folder: Path, name: Str, fill: fn(Draft) -> T fails io.Error) -> T {
+  claim if succeeds { PendingFile.commit returned _ }
+
+  opened = io.Folder.open_to_edit(folder)
+  file_changes.with_uncommitted_file_in(opened, name, SaveOptions { mode: 0o666 }, pending => {
+    filled = fill(Draft { file: pending.file, name: opened.error(name, :other).path })
+    pending.commit()
+    filled
+  })
+}
+
+pub fn Draft.error(self, reason: FsError) -> io.Error { io.Error { path: @name, reason } }
+
+// Returns once what has been written so far is on the disk.
+pub fn Draft.sync(self) {
+  if Disk.sync(@file, false) is :failed(reason) { fail @error(reason) }
+}
+
+// `written` is a whole number of blocks, and `rest` is less than one.
+pub type Writer {
+  pub readonly draft: Draft,
+  pub readonly written: Size = 0,
+  block_size: Size,
+  rest: List<u8> = [],
+} where block_size > 0
+
+pub fn Writer.new(draft: Draft, block_size: Size = block_bytes) -> Writer {
+  require block_size > 0
+
+  Writer { draft, block_size }
+}
+
+pub fn Writer.add(edit self, bytes: [u8]) {
+  var unused = bytes
+  if not @rest.is_empty() {
+    unused = bytes[min(@block_size - @rest.size, bytes.size)..]
+    @rest.extend(bytes[..bytes.size - unused.size])
+    if @rest.size < @block_size { return }
+    @write_rest()
+  }
+
+  whole = unused.size.round_down(@block_size)
+  @write(unused[..whole])
+  @rest.extend(unused[whole..])
+}
+
+// Nothing can be added after this.
+pub fn Writer.finish(take self) { @write_rest() }
+
+fn Writer.write_rest(edit self) {
+  var bytes = replace(edit @rest, [])
+  @write(bytes)
+  bytes.clear()
+  @rest = bytes
+}
+
+fn Writer.write(edit self, bytes: [u8]) {
+  if bytes.is_empty() { return }
+  if Disk.write_at(@draft.file, @written, bytes) is :failed(reason) { fail @draft.error(reason) }
+  @written += bytes.size
+}
