@@ -130,6 +130,19 @@ test "packing undoes unpacking" (count: u8) {
     == Outcome { ..readable, records: input }
 }
 
+test "fields may be at the very end of the longest record" {
+  money = Shape.packed(Digits { whole: 5, places: 2, is_signed: true, is_totaled: true })
+  shapes: List<Shape> = [:filler(65_519), money, money, :text(2), :hex(1), money]
+  fields = List.filled_by(shapes.size, i => PlainField { name: "f{i}", shape: shapes[i] })
+  layout = parsed(PlainLayout { length: 65_535, types: [fields] })
+  input = concat([" ".repeat(65_519), from_hex("0000001C 0012345D 4120 FF 9999999C 00")])
+
+  readable = unpack_batch(Unpacker(layout), batch_of(input))
+  expect readable.records == "1,t0,0.01,-123.45,A,FF,99999.99\n".bytes
+  expect pack_batch(Packer(layout), batch_of(readable.records))
+    == Outcome { ..readable, records: input }
+}
+
 // Spells equal amounts alike, and leaves anything else unlike any amount.
 fn without_padding(amount: Str) -> Text {
   sign = if amount.starts_with("-") { "-" } else { "+" }

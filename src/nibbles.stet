@@ -111,7 +111,7 @@ pub fn Checker.new(
   for at in 0..expected.size / 2 {
     rule = (expected[2 * at].bit << 4) | expected[2 * at + 1].bit
     if rule == 0 { continue }
-    if not (parts.last() is some(last) and at < last.at + vector_size) {
+    if not (parts.last() is some(last) and at - last.at < vector_size) {
       parts.push(Part { rules: [0; vector_size], at: u16(at) })
     }
 

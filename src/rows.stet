@@ -75,7 +75,7 @@ fn Planner.end_strip(edit self) {
 
 // Makes sure that the strip has `lanes` to spare, and can reach the record's bytes `from..to`.
 fn Planner.make_room(edit self, lanes: Size, from: Size, to: Size) {
-  is_in_reach = @strip.at is not some(at) or (at <= from and to <= at + vector_size)
+  is_in_reach = @strip.at is not some(at) or (at <= from and to - at <= vector_size)
   if @strip.size + lanes > max_strip_size or not is_in_reach { @end_strip() }
   if @strip.at is none { @strip.at = u16(from) }
 }
