@@ -5,6 +5,8 @@ const copy_size = 16
 
 pub const vector_size = 64
 pub type Vector = [u8; vector_size]
+pub type Lane = u8 where it < vector_size
+pub type Lanes = [Lane; vector_size]
 
 // The spare bytes that a buffer needs at its end, since vectors read and write past the data.
 pub const slack = vector_size

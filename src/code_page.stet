@@ -46,13 +46,13 @@ pub type CodePage {
   spellings: [Spelling; 256],
   // The fast paths, for the ASCII characters that need no quotes and no escape. Others have 0.
   to_plain: [Vector; 4],
-  from_plain: [Vector; 2],
+  from_plain: [Vector; 4],
   bytes_by_character: Map<Char, u8>,
 }
 
 pub fn CodePage.new(encoding: Encoding) -> CodePage {
   var spellings = [Spelling(" "); 256], bytes_by_character = Map<Char, u8>()
-  var to_plain = [[u8(0); vector_size]; 4], from_plain = [[u8(0); vector_size]; 2]
+  var to_plain = [[u8(0); vector_size]; 4], from_plain = [[u8(0); vector_size]; 4]
   for byte in 0..256 {
     character = encoding.printable(u8(byte)) else {
       spellings[byte] = Spelling("\\x{byte.hex(2).upper_ascii()}")
@@ -146,13 +146,12 @@ pub fn CodePage.spell(self, bytes: [u8]) -> Text {
 // Returns each character's byte, or 0 if it isn't plain. A comma isn't.
 pub inline fn CodePage.encode_plain(self, text: Vector) -> Vector {
   var bytes: Vector = [0; vector_size]
-  for k in 0..vector_size { bytes[k] = @plain_byte(text[k]) }
-  bytes
-}
+  for k in 0..vector_size {
+    byte = look_up(@from_plain[0], @from_plain[1], text[k])
+    bytes[k] = if text[k] < 128 { byte } else { 0 }
+  }
 
-inline fn CodePage.plain_byte(self, character: u8) -> u8 {
-  byte = look_up(@from_plain[0], @from_plain[1], character)
-  if character < 128 { byte } else { 0 }
+  bytes
 }
 
 pub type TextFault = bad_character | too_long
@@ -162,7 +161,7 @@ pub type TextFault = bad_character | too_long
 pub inline fn CodePage.read_cell(self, cell: [u8], edit field: [u8]) {
   var at: Size = 0, filled: Size = 0
   while at < cell.size {
-    plain = @plain_byte(cell[at])
+    plain = @from_plain[cell[at] / vector_size][cell[at] % vector_size]
     (byte, size) = if plain != 0 {
       (plain, Size(1))
     } else {

@@ -5,7 +5,7 @@
 // runs between the leading zeros are copied out. No branch depends on an amount's size or sign.
 import masks
 import ./amounts { Picture }
-import ./buffers { Vector, first_lanes, load, slack, store, vector_size }
+import ./buffers { Lane, Lanes, Vector, first_lanes, load, slack, store, vector_size }
 import ./code_page { CodePage }
 import ./groups { Member, Members, Records, group_size }
 import ./layout { Field, Layout, RecordType, type_column }
@@ -27,8 +27,8 @@ type Strip {
   // The character in each lane, or 0 if it shows a nibble.
   fixed: Vector = [0; vector_size],
   // For each lane, the bytes that have its nibble and its amount's sign, counting from `at`.
-  sources: Vector = [0; vector_size],
-  signs: Vector = [0; vector_size],
+  sources: Lanes = [0; vector_size],
+  signs: Lanes = [0; vector_size],
   // Where in the record the strip's bytes start, once it has any.
   at: u16? = none,
   size: StripSize = 0,
@@ -129,7 +129,7 @@ fn Planner.add_amount(edit self, field: Field, picture: Picture) {
   for nibble_at in point..sign_at { strip.push_nibble(nibble_at) }
 }
 
-fn Strip.source_of(self, nibble_at: Size) -> u8 {
+fn Strip.source_of(self, nibble_at: Size) -> Lane {
   u8(nibble_at / 2 - (@at else panic("making room sets where a strip starts")))
 }
 
@@ -246,7 +246,7 @@ simd fn Strip.fill(
     bytes = load(records.bytes, records.offset(member, from))
     var text: Vector = [0; vector_size]
     for k in 0..vector_size {
-      byte = bytes[Int(@sources[k] & 63)]
+      byte = bytes[@sources[k]]
       nibble = if (@high_halves >> k) & 1 != 0 { byte >> 4 } else { byte & 15 }
       (digit, fixed) = (hex_digits[Int(nibble)], @fixed[k])
       text[k] = if fixed == 0 { digit } else { fixed }
@@ -254,15 +254,15 @@ simd fn Strip.fill(
 
     // A bit that's subtracted at an amount's start borrows from its first digit that's shown.
     shown = masks.bitmask_x64(k => text[k] != '0') | @units
-    firsts = shown & ~(shown -% (@minuses <<% 1))
-    negatives = masks.bitmask_x64(k => negative_signs[Int(bytes[Int(@signs[k] & 63)] & 15)] != 0)
+    firsts = shown & ~(shown - (@minuses << 1))
+    negatives = masks.bitmask_x64(k => negative_signs[Int(bytes[@signs[k]] & 15)] != 0)
     minuses = (firsts & negatives) >> 1
     for k in 0..vector_size {
       text[k] = if (minuses >> k) & 1 != 0 { '-' } else { text[k] }
     }
 
     store(edit strips.texts, Int(member) * vector_size, text)
-    strips.run_starts[member] = firsts -% minuses
+    strips.run_starts[member] = (firsts & ~negatives) | minuses
   }
 }
 

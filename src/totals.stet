@@ -5,7 +5,7 @@
 // digits, which have a sum for each sign. A limb is below 2^54, so an i128 holds the sum of 2^73 of
 // them, and no carry is needed until the report.
 import big
-import ./buffers { Vector, load, vector_size }
+import ./buffers { Lanes, Vector, load, vector_size }
 import ./groups { Member, Members, Records, group_size }
 import ./layout { Field, Layout }
 
@@ -23,7 +23,7 @@ type Window {
   limbs: List<Limb> = [],
   // For each lane, the bits that are digits, and which lane of the signs' vector has their sign.
   digit_bits: Vector = [0; vector_size],
-  sign_lanes: Vector = [0; vector_size],
+  sign_lanes: Lanes = [0; vector_size],
 }
 
 type AmountField { type_index: Size, label: Text, places: Size, limbs: List<Limb> }
@@ -121,7 +121,7 @@ simd fn Window.add_columns(
     var pairs: Vector = [0; vector_size], negatives: Vector = [0; vector_size]
     for k in 0..vector_size {
       pairs[k] = pair_value(bytes[k] & digit_bits[k])
-      negatives[k] = pairs[k] & is_negative[Int(signs[Int(sign_lanes[k] & 63)] & 15)]
+      negatives[k] = pairs[k] & is_negative[Int(signs[sign_lanes[k]] & 15)]
     }
 
     for k in 0..vector_size {

@@ -5,7 +5,7 @@
 // they're checked together, and two more put their digits in the record.
 import masks
 import ./amounts { Picture }
-import ./buffers { Vector, first_lanes, load, store_lanes, vector_size }
+import ./buffers { Lanes, Vector, first_lanes, load, store_lanes, vector_size }
 import ./cells
 import ./code_page { CodePage }
 import ./groups { Member, Members, group_size }
@@ -17,6 +17,7 @@ const max_strip_size = vector_size - 1
 
 // The ends of a strip's cells have to fit in a word, after a 0.
 const max_amounts = 7
+type LaterAmounts = u8 where it < max_amounts
 
 const max_commas = 16
 type Commas = Int where 0 <= it <= max_commas
@@ -32,9 +33,9 @@ type Cell { commas: Commas, at: u16, size: u16 }
 type Strip {
   // For each lane: how many amounts come after its own, how many commas come before that, and how
   // far the lane's character is from the cell's end.
-  later_amounts: Vector = [0; vector_size],
-  commas_before: Vector = [0; vector_size],
-  distance: Vector = [vector_size; vector_size],
+  later_amounts: [LaterAmounts; vector_size] = [0; vector_size],
+  commas_before: Lanes = [0; vector_size],
+  distance: [Distance; vector_size] = [vector_size; vector_size],
   // A lane's value is its character less `lowest`, and mustn't be above `highest`.
   lowest: Vector = [0; vector_size],
   highest: Vector = [0; vector_size],
@@ -42,13 +43,13 @@ type Strip {
   if_absent: Vector = [0; vector_size],
   if_present: Vector = [0; vector_size],
   // The size of a minus, which is 0 in an unsigned amount.
-  minus_size: Vector = [0; vector_size],
+  minus_size: [MinusSize; vector_size] = [0; vector_size],
   // The sign codes, in their amounts' first lanes.
   positive: Vector = [0; vector_size],
   negative: Vector = [0; vector_size],
   // For each of the record's bytes from `at` on, the lanes that have its halves.
-  high_halves: Vector = [max_strip_size; vector_size],
-  low_halves: Vector = [max_strip_size; vector_size],
+  high_halves: Lanes = [max_strip_size; vector_size],
+  low_halves: Lanes = [max_strip_size; vector_size],
   // A mask of the bytes that it fills.
   filled: u64 = 0,
   at: u16 = 0,
@@ -56,6 +57,11 @@ type Strip {
   amounts: Int where 0 <= it <= max_amounts = 0,
   commas: Size = 0,
 }
+
+// A lane that no amount uses is too far away to get a character.
+type Distance = u8 where it <= vector_size
+
+type MinusSize = u8 where it <= 1
 
 const spoiled = 0xff
 
@@ -235,10 +241,10 @@ simd fn Strip.read(
     text = load(lines, cursors.at[member] - ends[0])
     var values: Vector = [0; vector_size], signs: Vector = [0; vector_size]
     for k in 0..vector_size {
-      start = ends[Int((@later_amounts[k] +% 1) & 7)] +% @commas_before[k]
-      end = ends[Int(@later_amounts[k] & 7)]
+      start = (ends[@later_amounts[k] + 1] & 63) + @commas_before[k]
+      end = ends[@later_amounts[k]]
       minus_size = if text[Int(start & 63)] == '-' { @minus_size[k] } else { 0 }
-      is_present = start +% minus_size +% @distance[k] <= end
+      is_present = start + minus_size + @distance[k] <= end
 
       // Subtracting wraps, so that a character below the lowest is above the highest too.
       value = (text[Int((end -% @distance[k]) & 63)] -% @lowest[k]) | @if_present[k]
@@ -251,7 +257,7 @@ simd fn Strip.read(
     var halves: Vector = [0; vector_size], bytes: Vector = [0; vector_size]
     for k in 0..vector_size { halves[k] = values[k] | signs[k] }
     for k in 0..vector_size {
-      bytes[k] = (halves[Int(@high_halves[k] & 63)] <<% 4) | halves[Int(@low_halves[k] & 63)]
+      bytes[k] = (halves[@high_halves[k]] <<% 4) | halves[@low_halves[k]]
     }
 
     store_lanes(edit records, Int(member) * length + @at, bytes, @filled)
