@@ -4,7 +4,7 @@ import ./batches { Batch, Position }
 import ./buffers { slack }
 
 // A batch and its output should stay in a core's cache.
-const batch_bytes = 1 << 17
+const batch_bytes = 1 << 16
 
 // A large file is read straight into each batch. Anything else goes through a reader's buffer.
 pub type Input = file(io.File, at: Size, end: Size) | stream(io.Reader)

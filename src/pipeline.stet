@@ -11,7 +11,7 @@ import ./inputs { Source }
 import ./outputs { Draft, Writer }
 
 // How many batches may have been read and not yet written, for each core. This bounds the memory.
-const batches_per_core = 2
+const batches_per_core = 4
 
 // Without syncs along the way, the disk would only start on the records once they were all written.
 const sync_bytes = 8 << 20
