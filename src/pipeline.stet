@@ -14,7 +14,7 @@ import ./outputs { Draft, Writer }
 const batches_per_core = 4
 
 // Without syncs along the way, the disk would only start on the records once they were all written.
-const sync_bytes = 8 << 20
+const usual_sync_bytes = 8 << 20
 
 const may_read = tasks.Notify.new()
 const may_sync = tasks.Notify.new()
@@ -39,6 +39,7 @@ type State {
   source: Source?,
   sink: Sink?,
   most_ahead: Size,
+  sync_bytes: Size,
   working: Size,
   outcome: Outcome,
   is_all_read: Bool = false,
@@ -100,7 +101,7 @@ fn State.leave(edit self, outcome: Outcome) {
   may_sync.wake_all()
 }
 
-fn State.is_sync_due(self) -> Bool { @bytes_written - @bytes_synced >= sync_bytes }
+fn State.is_sync_due(self) -> Bool { @bytes_written - @bytes_synced >= @sync_bytes }
 
 // Returns false once all the cores have left, and none if it's too soon to say.
 fn State.should_sync(edit self) -> Bool? {
@@ -123,13 +124,14 @@ pub fn run<Scratch: Owned>(
   empty: Outcome,
   new_scratch: concurrent fn() -> Scratch,
   convert: concurrent fn(edit Batch, edit Scratch, edit Outcome),
+  sync_bytes: Size = usual_sync_bytes,
 ) -> Outcome {
-  require core_count > 0
+  require core_count > 0, sync_bytes > 0
 
   working = min(core_count, cores.most_threads)
   records = copy sink.records.draft
   most_ahead = batches_per_core * working
-  with Turns = State { source, sink, most_ahead, working, outcome: empty } {
+  with Turns = State { source, sink, most_ahead, sync_bytes, working, outcome: empty } {
     cores.each(working + 1, core => if core < working {
       var scratch = new_scratch()
       work(
