@@ -57,8 +57,7 @@ pub fn Unpacker.new_scratch(self) -> Scratch {
 // Adds the batch's results to `outcome`. The batch is spoiled.
 pub fn Unpacker.convert(self, edit batch: Batch, edit scratch: Scratch, edit outcome: Outcome) {
   // Every record is counted once, even a last one that's cut short.
-  tested claim outcome.count()
-    == old outcome.count() + (old batch.bytes.size).ceil_div(@layout.length)
+  claim outcome.count() == old outcome.count() + (old batch.bytes.size).ceil_div(@layout.length)
 
   size = batch.bytes.size
   length = @layout.length
@@ -69,12 +68,16 @@ pub fn Unpacker.convert(self, edit batch: Batch, edit scratch: Scratch, edit out
 
   var written: Size = outcome.records.size
   for first in 0..whole by group_size {
+    invariant outcome.count() == old outcome.count() + min(first, whole)
+
     count = min(whole - first, group_size)
     records = Records { bytes: packed[first * length..], length: u16(length) }
     @draft_rows(edit scratch, edit outcome.totals, records, count)
 
     var done: Size = 0
     while done < count {
+      invariant done <= count, outcome.count() == old outcome.count() + first + done
+
       number = batch.start.number + first + done
       sound = @copy_rows(edit outcome.records, edit written, scratch.drafts, done, count, number)
       outcome.converted += sound
@@ -142,6 +145,7 @@ simd fn Unpacker.copy_rows(
   number: Size,
 ) -> Size {
   require from <= to <= group_size
+  claim result <= to - from
 
   var counter = Counter(number), at = written
   for position in from..to {
@@ -170,6 +174,8 @@ fn Unpacker.reject(
   index: Size,
   size: Size,
 ) {
+  claim outcome.count() == old outcome.count() + 1
+
   at = index * @layout.length
   position = Position { number: start.number + index, offset: start.offset + at }
   var raw = List.filled(2 * size, u8(0))
