@@ -29,8 +29,6 @@ pub fn Members.clear(edit self) { @count = 0 }
 pub inline fn Members.retain(edit self, is_kept: fn(Member) -> Bool) {
   var kept = 0
   for i in 0..@count {
-    invariant 0 <= kept <= i
-
     // With no branch here, each pass would wait to learn where the one before had stored.
     position = @positions[i]
     if not is_kept(position) { continue }

@@ -114,6 +114,7 @@ simd fn Window.add_columns(
   var all = [u16(0); vector_size], negative = [u16(0); vector_size]
   (digit_bits, sign_lanes, is_negative) = (@digit_bits, @sign_lanes, negative_signs)
   for i, member in members {
+    // This takes the overflow guards off the sums.
     invariant every k in 0..vector_size { negative[k] <= all[k] <= 165 * i }
 
     bytes = load(records.bytes, records.offset(member, @at))
