@@ -1,5 +1,5 @@
-// Writing at a cursor, into a buffer that's already large enough. Each `put` returns the
-// position after what it wrote.
+// Loading and storing vectors, and writing at a cursor, in a buffer that's already large enough.
+// Each `put` returns the position after what it wrote.
 
 const copy_size = 16
 

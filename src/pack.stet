@@ -13,6 +13,9 @@ import ./nibbles
 import ./totals { Adder }
 import ./usual_rows { Cursors, Lines, ReadingPlan }
 
+// Room is made for a record for every line of a group, so a group of long records has fewer lines.
+const max_group_bytes = 1 << 17
+
 pub type Packer {
   layout: Layout,
   pub readonly adder: Adder,
@@ -30,7 +33,8 @@ type RowScratch { cells: List<Span>, spread: List<u8> }
 
 pub type Scratch { group: Group, row: RowScratch, record: List<u8> }
 
-// Up to `group_size` lines, with where each starts and ends. `starts` also has the next line's.
+// Up to `group_size` lines, with where each starts and ends. `starts` also has the next line's,
+// and room for those of a whole vector of newlines.
 type Group {
   count: Int where 0 <= it <= group_size = 0,
   starts: [Size; group_size + vector_size + 1] = [0; group_size + vector_size + 1],
@@ -77,63 +81,71 @@ pub fn Packer.convert(self, edit batch: Batch, edit scratch: Scratch, edit outco
   length = @layout.length
   batch.bytes.grow_by(slack, 0)
   edit text = batch.bytes[..]
-  edit group = scratch.group
   var written = outcome.records.size, records = replace(edit outcome.records, [])
   var number = batch.start.number, from: Size = 0
   loop {
-    // Room is made for every line of a group, so one of long records has fewer.
-    group.find_lines(text, from, size, ((1 << 17) / length).clamp(1, group_size))
-    if group.count == 0 { break }
-    buffers.make_room(edit records, written, group.count * length)
-    edit out = records[written..]
-    @sort_by_type(edit group, edit text)
-    left = @pack_usual_rows(edit group, text, edit out)
+    scratch.group.find_lines(text, from, size, (max_group_bytes / length).clamp(1, group_size))
+    count = scratch.group.count
+    if count == 0 { break }
 
-    var rejects = List<Member>()
-    for member in left.all() {
-      line = Span { from: group.starts[member], to: group.ends[member] }
-      type_index = @pack_row(text, line, edit scratch.row, edit scratch.record) catch fault {
-        position = Position { number: number + member, offset: batch.start.offset + line.from }
-        outcome.reject(position, fault, @ascii.spell(text[line.from..line.to]))
-        rejects.push(member)
-        continue
-      }
-
-      out.chunk(member, length).copy_from(scratch.record[..length])
-      group.members_by_type[type_index].add(member)
-    }
-
-    for type_index, edit members in group.members_by_type {
-      if members.all().is_empty() { continue }
-      @adder.add(
-        edit outcome.totals,
-        type_index,
-        Records { bytes: out, length: u16(length) },
-        members,
-      )
-      members.clear()
-    }
-
-    close_gaps(edit out[..group.count * length], length, rejects)
-    outcome.converted += group.count - rejects.size
-    written += (group.count - rejects.size) * length
-    number += group.count
-    from = group.starts[group.count]
+    buffers.make_room(edit records, written, count * length)
+    start = Position { number, offset: batch.start.offset }
+    converted = @pack_group(edit text, start, edit scratch, edit records[written..], edit outcome)
+    outcome.converted += converted
+    written += converted * length
+    number += count
+    from = scratch.group.starts[count]
   }
 
   // What's left of "12.34" in a file that was cut off would look like a sound amount.
   if from < size {
+    position = Position { number, offset: batch.start.offset + from }
     fault = Fault { reason: :incomplete, detail: "the line has no ending" }
-    line = text[from..size - Int(text[size - 1] == '\r')]
-    outcome.reject(
-      Position { number, offset: batch.start.offset + from },
-      fault,
-      @ascii.spell(line),
-    )
+    outcome.reject(position, fault, @ascii.spell(text[from..size - Int(text[size - 1] == '\r')]))
   }
 
   records.truncate(written)
   outcome.records = records
+}
+
+// Puts the group's records at the start of `out`, and returns how many there are. `start` has the
+// number of its first line, and the offset of `text`.
+fn Packer.pack_group(
+  self,
+  edit text: [u8],
+  start: Position,
+  edit scratch: Scratch,
+  edit out: [u8],
+  edit outcome: Outcome,
+) -> Size {
+  length = @layout.length
+  edit group = scratch.group
+  @sort_by_type(edit group, edit text)
+  left = @pack_usual_rows(edit group, text, edit out)
+
+  var rejects = List<Member>()
+  for member in left.all() {
+    line = Span { from: group.starts[member], to: group.ends[member] }
+    type_index = @pack_row(text, line, edit scratch.row, edit scratch.record) catch fault {
+      position = Position { number: start.number + member, offset: start.offset + line.from }
+      outcome.reject(position, fault, @ascii.spell(text[line.from..line.to]))
+      rejects.push(member)
+      continue
+    }
+
+    out.chunk(member, length).copy_from(scratch.record[..length])
+    group.members_by_type[type_index].add(member)
+  }
+
+  records = Records { bytes: out, length: u16(length) }
+  for type_index, edit members in group.members_by_type {
+    if members.all().is_empty() { continue }
+    @adder.add(edit outcome.totals, type_index, records, members)
+    members.clear()
+  }
+
+  close_gaps(edit out[..group.count * length], length, rejects)
+  group.count - rejects.size
 }
 
 // Finds where up to `most` whole lines of `text[from..to]` start.

@@ -1,5 +1,4 @@
-// Converts an input on all cores, while one more thread keeps the disk busy with the results so
-// far.
+// Converts an input on all cores, while one more thread syncs the results so far.
 //
 // Each core reads a batch and converts it, in buffers that it uses again. The source and the sink
 // are passed from core to core. Results wait for their turn to be written, and the core that holds
