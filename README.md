@@ -34,8 +34,15 @@ code is 0 if every record was converted, 1 if some were rejected, and 2 if the r
     $ tmp/packdec pack example/billing.layout tmp/readable/records.csv tmp/packed
     3 converted, 0 rejected
 
-On four cores, a gigabyte of such records (32 million) takes about two seconds in either
-direction, and about 20 MB of memory.
+## Speed
+
+On four cores with AVX-512, ten million records of 200 bytes (2 GB) take about 1.2 seconds to unpack
+and 1.5 to pack, including the wait for the disk, in under 6 MB of memory. With only AVX2 they take
+about half as long again. [slow/load.sh](slow/load.sh) times that load.
+
+`pack` is quickest on rows as `unpack` writes them. A row with an amount in another form, such as
+`+5` or a quoted one, takes about three times the work, and so does one whose picture has more than
+about 60 digits.
 
 ## Layouts
 
@@ -89,15 +96,18 @@ its first fault. The last column has the whole record in hex, or the whole line 
 Proved, for every input:
 - In each batch that `unpack` converts, the counts of converted and rejected records add up to the
   number of records. That each also gets its line in a file is only tested.
-- Spreading gives each half byte's own digit.
-- Repacking accepts its characters exactly when they're all digits. The bytes that it makes are only
-  tested.
-- Each group of 16 packed digits is turned into its exact value for the totals. Finding the groups,
-  adding them up and printing the sums are only tested.
-- totals.csv is saved only after the records and the rejects have been.
+- Each byte of two packed digits is turned into its exact value for the totals. Finding the bytes
+  and their signs, adding them up and printing the sums are only tested.
+- totals.csv is saved only after the records and the rejects have been synced and given their
+  names. That they're whole by then is only tested.
+- In a reject's hex, and in an amount of more than about 60 digits, spreading gives each half byte's
+  own digit. Other amounts are spread by vector code that's only tested.
+- In a row that `pack` reads cell by cell, repacking accepts its characters exactly when they're all
+  digits. The bytes that it makes are only tested, and so is the check of rows in the usual form.
 
 All the rest is tested, including which records are rejected, the readable amounts and the round
 trip. The tests compare both commands with a plain version on generated layouts and damaged records,
-and the built program with Python's integers and code pages. They also simulate failing disks, power
-cuts and two runs at once. No file from a real mainframe has been tried. An index or a sum that
-isn't proved safe is checked at run time, and would stop the run rather than give a wrong amount.
+`pack`'s two ways of reading a row with each other, and the built program with Python's integers and
+code pages. They also simulate failing disks, power cuts, cores that overtake each other and two
+runs at once. No file from a real mainframe has been tried. An index or a sum that isn't proved safe
+is checked at run time, and would stop the run rather than give a wrong amount.
