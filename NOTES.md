@@ -33,3 +33,5 @@
 - To `pack`, each line is one record. So a blank line is a reject, and no cell can span lines.
 - `pack` sets no limit on a line. It holds each one whole, which can take 20 times its size in memory.
 - A second run into the same folder waits for the first, and then refuses to replace its files.
+- A run fails with exit code 2, and saves nothing, if its input file's size or modification time
+  changes between its being opened and its last record being read.

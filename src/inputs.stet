@@ -7,30 +7,38 @@ import ./buffers { slack }
 const batch_bytes = 1 << 16
 
 // A large file is read straight into each batch. Anything else goes through a reader's buffer.
-pub type Input = file(io.File, at: Size, end: Size) | stream(io.Reader)
+pub type Input = file(Opened, at: Size) | stream(io.Reader, Opened?)
+
+// A regular file, and how it was when it was opened. It's only read as far as the size it had then.
+type Opened { file: io.File, stat: io.Stat }
+
+fn Opened.check_unchanged(self) {
+  now = @file.stat()
+  if (now.size, now.modified) != (@stat.size, @stat.modified) { fail @file.error(:changed) }
+}
 
 // Opens standard input if there's no path.
 pub fn open(path: Path?) -> Input {
   file = match path {
     some(named) => io.open(named)
-    none => io.open_stdin() else return :stream(io.stdin())
+    none => io.open_stdin() else return :stream(io.stdin(), none)
   }
 
-  // A small size may be a wrong one, as in /proc.
   stat = file.stat()
-  if stat.kind is :file and stat.size > batch_bytes {
-    :file(file, 0, stat.size)
-  } else {
-    :stream(file.into_reader())
-  }
+  if stat.kind is not :file { return :stream(file.into_reader(), none) }
+  if stat.size > batch_bytes { return :file(Opened { file, stat }, 0) }
+
+  // A small size may be a wrong one, as in /proc.
+  reader = file.reader()
+  :stream(reader, Opened { file, stat })
 }
 
 // Drops the line's ending, and a byte-order mark.
 pub fn Input.read_first_line(edit self) -> List<u8>? {
   match edit self {
-    :stream(reader) => reader.read_line()
-    :file(file, at, _) => {
-      var reader = file.reader()
+    :stream(reader, _) => reader.read_line()
+    :file(opened, at) => {
+      var reader = opened.file.reader()
       line = reader.read_line()
       at = reader.position()
       line
@@ -40,32 +48,35 @@ pub fn Input.read_first_line(edit self) -> List<u8>? {
 
 fn Input.position(self) -> Size {
   match self {
-    :stream(reader) => reader.position()
-    :file(_, at, _) => at
+    :stream(reader, _) => reader.position()
+    :file(_, at) => at
   }
 }
 
 // Reads into `bytes[from..wanted]`, and cuts the list off after what it read. That's only short
-// at the input's end.
+// at the input's end, where it fails if the file has changed since it was opened.
 fn Input.fill(edit self, edit bytes: List<u8>, from: Size, wanted: Size) {
   match edit self {
-    :stream(reader) => {
+    :stream(reader, origin) => {
       bytes.truncate(from)
       while bytes.size < wanted and reader.fill(1) > 0 {
         piece = reader.buffered().first_items(wanted - bytes.size)
         bytes.extend(piece)
         reader.skip(piece.size)
       }
+
+      if bytes.size < wanted and origin is some(opened) { opened.check_unchanged() }
     }
-    :file(file, at, end) => {
-      size = min(wanted - from, max(end - at, 0))
+    :file(opened, at) => {
+      size = min(wanted - from, max(opened.stat.size - at, 0))
       bytes.reserve(max(from + size + slack - bytes.size, 0))
       bytes.grow_to(from + size, 0)
       bytes.truncate(from + size)
 
       // A file that has shrunk mustn't pass for a shorter one.
-      if file.read_at(at, edit bytes[from..]) < size { fail file.error(:busy) }
+      if opened.file.read_at(at, edit bytes[from..]) < size { fail opened.file.error(:busy) }
       at += size
+      if bytes.size < wanted { opened.check_unchanged() }
     }
   }
 }

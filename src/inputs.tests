@@ -1,4 +1,5 @@
 import system { FakeDisk }
+import tasks
 
 with Fs, Disk, FileInfo, FileControl = FakeDisk.new()
 
@@ -6,7 +7,10 @@ type Small = Int where 1 <= it <= 9
 
 fn input_of(bytes: [u8], is_stream: Bool) -> Input {
   Fs.files["in"] = bytes
-  if is_stream { :stream(io.reader("in")) } else { :file(io.open("in"), 0, bytes.size) }
+  if is_stream { return open("in") }
+  file = io.open("in")
+  stat = file.stat()
+  :file(Opened { file, stat }, 0)
 }
 
 // Each batch is read over the one before, after a conversion has added to it.
@@ -57,4 +61,26 @@ test "a file that shrinks while it's read fails the run" {
   input = input_of("abcdef", is_stream: each(false, true))
   io.open_to_write("in").resize(4)
   expect records(input, 2, 2).all() fails io.Error { reason: :busy, .. }
+}
+
+test "a file that grows while it's read fails the run" {
+  input = input_of("a\nb\nc\n", is_stream: each(false, true))
+  target_bytes = each(2, 4)
+  var source = if each(false, true) {
+    lines(input, target_bytes)
+  } else {
+    records(input, 2, target_bytes)
+  }
+
+  var batch = Batch { start: Position { number: 0, offset: 0 }, bytes: [] }
+  if each(false, true) { source.read(edit batch) }
+  io.open_to_write("in").add("d\n")
+  expect source.all() fails io.Error { reason: :changed, .. }
+}
+
+test "a file that's overwritten while it's read fails the run" {
+  input = input_of("abcdef", is_stream: each(false, true))
+  _ = tasks.sleep(1s)
+  io.open_to_write("in").write_at(4, "gh")
+  expect records(input, 2, 2).all() fails io.Error { reason: :changed, .. }
 }

@@ -1,6 +1,6 @@
 import sim
 import system { FakeDisk }
-import ./samples { billing, from_hex, invoice, payment }
+import ./samples { billing, from_hex, invoice, invoice_row, payment }
 
 with Fs, Disk, FileInfo, FileControl = FakeDisk.new()
 
@@ -37,4 +37,20 @@ test "whenever the power fails, there are totals only beside whole results" {
 
   // The cuts span the whole run.
   if changes is 0 | 30 { expect succeeded == (changes == 30) }
+}
+
+test "records that are added during a run aren't passed over in silence" {
+  io.save("in", from_hex(invoice.repeat(each(1, 3000))))
+  input = inputs.open("in")
+  io.open_to_write("in").add(from_hex(payment.repeat(10)))
+  expect unpack_file(billing(), input, "out") fails io.Error { reason: :changed, .. }
+  expect io.list_names("out").is_empty()
+}
+
+test "rows that are added during a run aren't passed over in silence" {
+  io.save("in", billing().header() + "1,{invoice_row}\n".repeat(each(1, 2000)))
+  input = inputs.open("in")
+  io.open_to_write("in").add("2,{invoice_row}\n")
+  expect pack_file(billing(), input, "out") fails io.Error { reason: :changed, .. }
+  expect io.list_names("out").is_empty()
 }
