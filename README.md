@@ -42,7 +42,7 @@ about half as long again. [slow/load.sh](slow/load.sh) times that load.
 
 `pack` is quickest on rows as `unpack` writes them. A row with an amount in another form, such as
 `+5` or a quoted one, takes about three times the work, and so does one whose picture has more than
-about 60 digits.
+about 60 digits, or whose type has a name of more than about 50 letters.
 
 ## Layouts
 

@@ -1,11 +1,13 @@
 // Compares both directions with the plain version, on generated layouts and records.
+import codec
 import csv
 import sim
 import ./batches { Batch, Outcome, Position }
+import ./groups { group_size }
 import ./layout { Layout }
 import ./layout_file
 import ./pack { Packer }
-import ./plain { Digits, PlainField, PlainLayout, Results, Shape }
+import ./plain { Digits, PlainField, PlainLayout, PlainType, Results, Shape, Signs }
 import ./samples { from_hex, pack_batch, unpack_batch }
 import ./totals { Adder }
 import ./unpack { Unpacker }
@@ -29,42 +31,107 @@ fn any_shape() -> Shape {
   }
 }
 
-// Types share some names, and have them in different orders.
-pub fn any_layout() -> PlainLayout {
-  names = sim.one_of([6, 6, 30])
-  var types = List.filled_by(1 + Sim.below(3), _ => {
-    first = Sim.below(names)
-    List.filled_by(1 + Sim.below(names - 1), i => PlainField {
-      name: "f{(first + i) % names}",
-      shape: any_shape(),
-    })
-  })
+// Any nibble may be a sign, and the unsigned codes may be positive ones too.
+fn any_signs() -> Signs {
+  var codes = copy "0123456789ABCDEF".bytes
+  negative = List.filled_by(1 + Sim.below(3), _ => codes.remove(Sim.below(codes.size)))
+  Signs { positive: some_of(codes), negative: negative.utf8_lossy(), unsigned: some_of(codes) }
+}
 
-  sizes = types.map(fields => fields.sum(field => field.shape.size()))
+fn some_of(codes: [u8]) -> Text {
+  List.filled_by(1 + Sim.below(4), _ => sim.one_of(codes)).utf8_lossy()
+}
+
+// Codes that differ in only one byte. They're printable, or else may be any bytes.
+fn any_codes(count: Int, page: [Char]) -> List<List<u8>> {
+  if count == 1 and Sim.below(2) == 0 { return [[]] }
+  var alphabet = List.filled_by(256, byte => u8(byte))
+  if Sim.below(2) == 0 { alphabet.retain(byte => is_code_character(page[byte])) }
+  common = List.filled_by(sim.one_of([1, 1, 2, 9, 16, 17, 20]), _ => sim.one_of(alphabet))
+  at = Sim.below(common.size)
+  List.filled_by(count, _ => {
+    var code = copy common
+    code[at] = alphabet.remove(Sim.below(alphabet.size))
+    code
+  })
+}
+
+fn is_code_character(character: Char) -> Bool { character is '$'..='~' | 'À'..='ÿ' }
+
+// Fills each list up to the size of the longest, and returns that.
+fn fill_up(edit lists: [List<PlainField>]) -> Int {
+  sizes = lists.map(fields => fields.sum(field => field.shape.size()))
   longest = sizes.max() else panic("there's a type")
   for i, size in sizes {
     if size < longest {
-      types[i].push(PlainField { name: "", shape: :filler(longest - size) })
+      filler = PlainField { name: "", shape: :filler(longest - size) }
+      lists[i].insert(Sim.below(lists[i].size + 1), filler)
     }
   }
 
-  PlainLayout { length: longest + 1, types }
+  longest
+}
+
+// Types share some names, and have them in different orders.
+pub fn any_layout() -> PlainLayout {
+  encoding = sim.one_of(["ascii", "latin1", "cp037", "cp273", "cp500", "cp1140"])
+  count = 1 + Sim.below(sim.one_of([1, 3, 3, 3, 40]))
+  names = if count > 3 { 4 } else { sim.one_of([6, 6, 30]) }
+  codes = any_codes(count, plain.characters_of(encoding))
+
+  // The fields of each type that come before its type field, and those that come after it.
+  var before = List.filled(count, List<PlainField>()), after = copy before
+  for index in 0..count {
+    var unused = List.filled_by(names, i => "f{i}")
+    reach = sim.one_of([1, names])
+    for _ in 0..1 + Sim.below(names - 1) {
+      name = unused.remove(Sim.below(min(reach, unused.size)))
+      edit fields = if Sim.below(2) == 0 { before[index] } else { after[index] }
+      fields.push(PlainField { name, shape: any_shape() })
+    }
+  }
+
+  type_at = fill_up(edit before)
+  length = type_at + codes[0].size + fill_up(edit after)
+  stem = "t".repeat(sim.one_of([1, 1, 1, 15, 50, 70]))
+  type_field = PlainField { name: "", shape: :code(codes[0].size) }
+  types = List.filled_by(count, i => PlainType {
+    name: "{stem}{i}",
+    code: codes[i],
+    fields: before[i] + [type_field] + after[i],
+  })
+
+  PlainLayout { length, encoding, signs: any_signs(), type_at, types }
 }
 
 pub fn parsed(model: PlainLayout) -> Layout {
-  var text = "length {model.length}\nencoding ascii\npositive C F\nnegative D 1\nunsigned F A\n"
-  for index, fields in model.types {
-    text.add("record t{index}\n{fields.map(layout_line).join("\n")}\ntype hex 0{index}\n")
+  Signs { positive, negative, unsigned } = model.signs
+  var text = "length {model.length}\nencoding {model.encoding}\n"
+  text.add(
+    "positive {spaced(positive)}\nnegative {spaced(negative)}\nunsigned {spaced(unsigned)}\n"
+  )
+  page = plain.characters_of(model.encoding)
+  for kind in model.types {
+    text.add("record {kind.name}\n")
+    for field in kind.fields { text.add("{layout_line(field, kind.code, page)}\n") }
   }
 
   layout_file.parse(text)
 }
 
-fn layout_line(field: PlainField) -> Text {
+fn spaced(codes: Str) -> Text { codes.char_list().map(code => "{code}").join(" ") }
+
+fn layout_line(field: PlainField, code: [u8], page: [Char]) -> Text {
   match field.shape {
     :text(size) => "text {field.name} {size}"
     :hex(size) => "hex {field.name} {size}"
     :filler(size) => "filler {size}"
+    :code(0) => ""
+    :code(_) => if code.all(byte => is_code_character(page[byte])) {
+      "type text {code.map(byte => "{page[byte]}").join("")}"
+    } else {
+      "type hex {codec.hex(code)}"
+    }
     :packed(digits) => {
       keyword = if digits.is_totaled { "amount" } else { "number" }
       sign = if digits.is_signed { "S" } else { "" }
@@ -73,38 +140,56 @@ fn layout_line(field: PlainField) -> Text {
   }
 }
 
-// Sound records, with the filler and the sign codes that packing writes.
+// Sound records, with blank filler.
 pub fn any_records(model: PlainLayout, count: Int) -> List<u8> {
+  page = plain.characters_of(model.encoding)
   var bytes = List<u8>()
   for _ in 0..count {
-    index = Sim.below(model.types.size)
-    for field in model.types[index] { bytes.extend(any_value(field.shape)) }
-    bytes.push(u8(index))
+    kind = model.types[Sim.below(model.types.size)]
+    for field in kind.fields {
+      bytes.append(match field.shape {
+        :text(size) => any_text(size, page)
+        :hex(size) => List.filled_by(size, _ => u8(Sim.below(256)))
+        :filler(size) => List.filled(size, plain.blank_of(page))
+        :code(_) => copy kind.code
+        :packed(digits) => any_amount(digits, model.signs)
+      })
+    }
   }
 
   bytes
 }
 
-fn any_value(shape: Shape) -> List<u8> {
-  match shape {
-    :text(size) => {
-      alphabet = sim.one_of(["a ", "ax4 ,\"\\\n\ré"])
-      List.filled_by(size, _ => sim.one_of(alphabet.bytes))
-    }
-    :hex(size) => List.filled_by(size, _ => u8(Sim.below(256)))
-    :filler(size) => List.filled(size, u8(' '))
-    :packed(digits) => {
-      used = List.filled_by(Sim.below(digits.whole + digits.places + 1), _ => "{Sim.below(10)}")
-      sign = if digits.is_signed { sim.one_of(["C", "D"]) } else { "F" }
-      from_hex("{used.join("")}{sign}".pad_start(2 * shape.size(), '0'))
-    }
-  }
+fn any_text(size: Int, page: [Char]) -> List<u8> {
+  alphabet = sim.one_of(["a ", "ax4 ,\"\\\né€"]).char_list()
+  List.filled_by(size, _ => plain.byte_of(page, sim.one_of(alphabet)) else u8(Sim.below(256)))
+}
+
+fn any_amount(digits: Digits, signs: Signs) -> List<u8> {
+  used = List.filled_by(Sim.below(digits.whole + digits.places + 1), _ => "{Sim.below(10)}")
+  codes = if digits.is_signed { signs.positive + signs.negative } else { copy signs.unsigned }
+  hex = "{used.join("")}{Char(sim.one_of(codes.bytes))}"
+  from_hex(hex.pad_start(2 * Shape.packed(digits).size(), '0'))
+}
+
+// The same layout, with only the sign codes that packing writes.
+fn with_first_signs(model: PlainLayout) -> PlainLayout {
+  Signs { positive, negative, unsigned } = model.signs
+  signs = Signs { positive: positive[..1], negative: negative[..1], unsigned: unsigned[..1] }
+  PlainLayout { ..model, signs }
 }
 
 pub fn batch_of(bytes: [u8]) -> Batch { Batch { start: Position { number: 1, offset: 0 }, bytes } }
 
 fn totals_of(layout: Layout, outcome: Outcome) -> List<List<Text>> {
   csv.rows(Adder(layout).report(outcome.totals), ',')[1..]
+}
+
+fn results_of(layout: Layout, outcome: Outcome) -> Results {
+  rows = csv.rows(outcome.records.utf8_lossy(), ',')
+  rejects = csv.rows(outcome.rejects, ',').map(row => copy row[..4])
+  expect (outcome.converted, outcome.rejected) == (rows.size, rejects.size)
+  Results { rows, rejects, totals: totals_of(layout, outcome) }
 }
 
 test "unpacking matches the plain version" (count: u8, damage: List<u8>, is_cut: Bool) {
@@ -114,17 +199,35 @@ test "unpacking matches the plain version" (count: u8, damage: List<u8>, is_cut:
   for byte in damage { input[Sim.below(input.size)] = byte }
   if is_cut { input.truncate(Sim.below(input.size)) }
 
-  outcome = unpack_batch(Unpacker(layout), batch_of(input))
-  rows = csv.rows(outcome.records.utf8_lossy(), ',')
-  rejects = csv.rows(outcome.rejects, ',').map(row => copy row[..4])
-  expect Results { rows, rejects, totals: totals_of(layout, outcome) } == model.unpack(input)
-  expect (outcome.converted, outcome.rejected) == (rows.size, rejects.size)
+  expect results_of(layout, unpack_batch(Unpacker(layout), batch_of(input))) == model.unpack(input)
+}
+
+test "batches of several groups that share their buffers match the plain version" (
+  damage: List<u8>,
+) {
+  set_time_limit(120s)
+  model = any_layout()
+  layout = parsed(model)
+  count = 2 * group_size + 20
+  var input = List.filled(count / 6, any_records(model, 6)).flatten()
+  for byte in damage { input[Sim.below(input.size)] = byte }
+
+  unpacker = Unpacker(layout)
+  var scratch = unpacker.new_scratch(), outcome = Outcome { totals: unpacker.adder.zero() }
+  cut = Sim.below(count)
+  for (from, to) in [(0, cut), (cut, count)] {
+    start = Position { number: 1 + from, offset: from * model.length }
+    var batch = Batch { start, bytes: input[start.offset..to * model.length] }
+    unpacker.convert(edit batch, edit scratch, edit outcome)
+  }
+
+  expect results_of(layout, outcome) == model.unpack(input)
 }
 
 test "packing undoes unpacking" (count: u8) {
   model = any_layout()
   layout = parsed(model)
-  input = any_records(model, count % 12)
+  input = any_records(with_first_signs(model), count % 12)
   readable = unpack_batch(Unpacker(layout), batch_of(input))
   expect pack_batch(Packer(layout), batch_of(readable.records))
     == Outcome { ..readable, records: input }
@@ -132,9 +235,16 @@ test "packing undoes unpacking" (count: u8) {
 
 test "fields may be at the very end of the longest record" {
   money = Shape.packed(Digits { whole: 5, places: 2, is_signed: true, is_totaled: true })
-  shapes: List<Shape> = [:filler(65_519), money, money, :text(2), :hex(1), money]
+  shapes: List<Shape> = [:filler(65_519), money, money, :text(2), :hex(1), money, :code(1)]
   fields = List.filled_by(shapes.size, i => PlainField { name: "f{i}", shape: shapes[i] })
-  layout = parsed(PlainLayout { length: 65_535, types: [fields] })
+  layout = parsed(PlainLayout {
+    length: 65_535,
+    encoding: "ascii",
+    signs: Signs { positive: "C", negative: "D", unsigned: "F" },
+    type_at: 65_534,
+    types: [PlainType { name: "t0", code: [0], fields }],
+  })
+
   input = concat([" ".repeat(65_519), from_hex("0000001C 0012345D 4120 FF 9999999C 00")])
 
   readable = unpack_batch(Unpacker(layout), batch_of(input))
@@ -171,7 +281,8 @@ test "an edited line is either rejected, or packed with the amounts that it show
   for i, row in read_back.rows {
     shown = csv.rows(accepted[i].utf8_lossy(), ',')[0]
     expect row[1] == shown[1]
-    for field in model.types[Int(row[1][1] - '0')] {
+    kind = model.types.first_where(kind => kind.name == row[1]) else panic("a row has a type")
+    for field in kind.fields {
       if field.shape is :packed(_) and layout.columns.find(field.name) is some(column) {
         expect without_padding(row[column]) == without_padding(shown[column])
       }

@@ -3,38 +3,62 @@ import big { Integer }
 import codec
 
 pub data PlainField { name: Text, shape: Shape }
-pub type Shape = text(Int) | hex(Int) | filler(Int) | packed(Digits)
+pub type Shape = text(Int) | hex(Int) | filler(Int) | code(Int) | packed(Digits)
 pub data Digits { whole: Int, places: Int, is_signed: Bool, is_totaled: Bool }
 
-// Type i is called "t{i}", and its code is the byte i, which comes after its fields.
-pub data PlainLayout { length: Int, types: List<List<PlainField>> }
+pub data PlainType { name: Text, code: List<u8>, fields: List<PlainField> }
+
+// Sign codes, as hex digits.
+pub data Signs { positive: Text, negative: Text, unsigned: Text }
+
+pub data PlainLayout {
+  length: Int,
+  encoding: Text,
+  signs: Signs,
+  type_at: Int,
+  types: List<PlainType>,
+}
 
 // The rows of each file, without headers. A reject has its number, offset, reason and field.
 pub data Results { rows: List<List<Text>>, rejects: List<List<Text>>, totals: List<List<Text>> }
 
-// One code is a digit, as in some systems.
-const positive_codes = "CF"
-const negative_codes = "D1"
-const unsigned_codes = "FA"
+const code_pages: Str = embed "../test/code_pages.txt"
+pub const unprintable = '\u{fffd}'
+
+// The character of each byte.
+pub fn characters_of(encoding: Str) -> List<Char> {
+  code_pages.lines().filter_map(line => line.strip_prefix("{encoding} "))[0].char_list()
+}
+
+pub fn byte_of(page: [Char], character: Char) -> u8? {
+  if character == unprintable { none } else { u8(try page.find(character)) }
+}
+
+pub fn blank_of(page: [Char]) -> u8 { byte_of(page, ' ') else panic("every encoding has a blank") }
 
 pub fn Shape.size(self) -> Int {
   match self {
-    :text(size) | :hex(size) | :filler(size) => size
+    :text(size) | :hex(size) | :filler(size) | :code(size) => size
     :packed(digits) => (digits.whole + digits.places + 1).ceil_div(2)
   }
 }
 
 data Untrusted { reason: Text, field: Text = "" }
 
-pub fn PlainLayout.unpack(self, input: [u8]) -> Results {
+fn PlainLayout.columns(self) -> List<Text> {
   var columns: List<Text> = ["record", "type"]
-  for field in @types.flatten() {
-    if field.shape is not :filler(_) { columns.push_unique(field.name) }
+  for field in @types.flat_map(kind => kind.fields) {
+    if field.shape is not :filler(_) | :code(_) { columns.push_unique(field.name) }
   }
 
+  columns
+}
+
+pub fn PlainLayout.unpack(self, input: [u8]) -> Results {
+  (columns, page) = (@columns(), characters_of(@encoding))
   var converted = List<Map<Text, Text>>(), rejects = List<List<Text>>()
   for index, record in input.chunks(@length).list() {
-    var cells = @read_record(record) catch e {
+    var cells = @read_record(record, page) catch e {
       rejects.push(["{index + 1}", "{index * @length}", e.reason, e.field])
       continue
     }
@@ -47,41 +71,41 @@ pub fn PlainLayout.unpack(self, input: [u8]) -> Results {
   Results { rows, rejects, totals: @add_up(converted) }
 }
 
-fn PlainLayout.read_record(self, record: [u8]) -> Map<Text, Text> {
+fn PlainLayout.read_record(self, record: [u8], page: [Char]) -> Map<Text, Text> {
   if record.size < @length { fail Untrusted { reason: "incomplete" } }
-  code = record[@length - 1]
-  fields = @types.get(code) else fail Untrusted { reason: "unknown_type" }
+  kind = @types.first_where(kind => record[@type_at..].starts_with(kind.code))
+    else fail Untrusted { reason: "unknown_type" }
   var cells = Map<Text, Text>(), at = 0
-  cells["type"] = "t{code}"
-  for field in fields {
+  cells["type"] = kind.name
+  for field in kind.fields {
     bytes = record[at..at + field.shape.size()]
     at += bytes.size
     cells[field.name] = match field.shape {
-      :filler(_) => continue
-      :text(_) => bytes.trim_end_chars(" ").map(spelled).join("")
+      :filler(_) | :code(_) => continue
+      :text(_) => bytes.map(byte => spelled(byte, page[byte])).join("").trim_end_chars(" ")
       :hex(_) => codec.hex(bytes).upper_ascii()
-      :packed(digits) => read_amount(codec.hex(bytes).upper_ascii(), digits, field.name)
+      :packed(digits) => @signs.read_amount(codec.hex(bytes).upper_ascii(), digits, field.name)
     }
   }
 
   cells
 }
 
-fn spelled(byte: u8) -> Text {
-  if byte == '\\' { return `\\` }
-  if byte is ' '..='~' { "{Char(byte)}" } else { `\x` + codec.hex([byte]).upper_ascii() }
+fn spelled(byte: u8, character: Char) -> Text {
+  if character == '\\' { return `\\` }
+  if character == unprintable { `\x` + codec.hex([byte]).upper_ascii() } else { "{character}" }
 }
 
-fn read_amount(hex: Str, shape: Digits, field: Str) -> Text {
+fn Signs.read_amount(self, hex: Str, shape: Digits, field: Str) -> Text {
   (digits, sign) = (hex[..hex.size - 1], hex[hex.size - 1..])
   is_too_long = digits.trim_start_chars("0").size > shape.whole + shape.places
   if is_too_long or not digits.bytes.all(digit => digit.is_digit()) {
     fail Untrusted { reason: "bad_digit", field }
   }
 
-  codes = if shape.is_signed { positive_codes + negative_codes } else { "{unsigned_codes}" }
+  codes = if shape.is_signed { @positive + @negative } else { copy @unsigned }
   if not codes.contains(sign) { fail Untrusted { reason: "unknown_sign", field } }
-  show(negative_codes.contains(sign), digits, shape.places)
+  show(@negative.contains(sign), digits, shape.places)
 }
 
 fn show(is_negative: Bool, digits: Str, places: Int) -> Text {
@@ -93,9 +117,9 @@ fn show(is_negative: Bool, digits: Str, places: Int) -> Text {
 // Adds up the readable amounts, as an auditor would.
 fn PlainLayout.add_up(self, converted: [Map<Text, Text>]) -> List<List<Text>> {
   var totals = List<List<Text>>()
-  for index, fields in @types {
-    records = converted.filter(cells => cells.get("type") == "t{index}")
-    for field in fields {
+  for kind in @types {
+    records = converted.filter(cells => cells.get("type") == kind.name)
+    for field in kind.fields {
       :packed(digits) = field.shape else continue
       if not digits.is_totaled { continue }
       var positive = Integer.from_int(0), negative = Integer.from_int(0)
@@ -109,7 +133,7 @@ fn PlainLayout.add_up(self, converted: [Map<Text, Text>]) -> List<List<Text>> {
         }
       }
 
-      var row: List<Text> = ["t{index}", field.name, "{records.size}"]
+      var row: List<Text> = [kind.name, field.name, "{records.size}"]
       for sum in [positive, negative, positive.add(negative)] {
         row.push(show(sum.negative, sum.magnitude.decimal(), digits.places))
       }
