@@ -289,3 +289,27 @@ test "an edited line is either rejected, or packed with the amounts that it show
     }
   }
 }
+
+test "packing matches the plain version, however the rows are edited" (edits: u8, is_long: Bool) {
+  set_time_limit(120s)
+  model = any_layout()
+  layout = parsed(model)
+  rows = unpack_batch(Unpacker(layout), batch_of(any_records(model, 6))).records
+  var text = copy rows
+  for _ in 0..edits % 12 {
+    at = Sim.below(text.size)
+    inserted = List.filled_by(Sim.below(3), _ => sim.one_of("0009.-+,\"\\x /:\né".bytes))
+    text.replace_range(at, at + Sim.below(2), inserted)
+  }
+
+  // The edited rows then lie on both sides of a group's end.
+  if is_long { text = List.filled(group_size / 6, rows).flatten() + text }
+  if Sim.below(4) == 0 { text = text.replace("\n", "\r\n") }
+
+  outcome = pack_batch(Packer(layout), batch_of(text))
+  (records, rejects) = model.pack(text)
+  expect csv.rows(outcome.rejects, ',').map(row => copy row[..4]) == rejects
+  expect outcome.records == records
+  expect (outcome.converted, outcome.rejected) == (records.size / model.length, rejects.size)
+  expect totals_of(layout, outcome) == model.unpack(records).totals
+}

@@ -1,6 +1,8 @@
-// A slow, plain version of unpacking, written from README.md. It calls none of the program's code.
+// Slow, plain versions of both commands, written from README.md and NOTES.md. They call none of the
+// program's code.
 import big { Integer }
 import codec
+import csv
 
 pub data PlainField { name: Text, shape: Shape }
 pub type Shape = text(Int) | hex(Int) | filler(Int) | code(Int) | packed(Digits)
@@ -143,4 +145,104 @@ fn PlainLayout.add_up(self, converted: [Map<Text, Text>]) -> List<List<Text>> {
   }
 
   totals
+}
+
+// Returns the records and the rejects. `text` has no header.
+pub fn PlainLayout.pack(self, text: [u8]) -> (List<u8>, List<List<Text>>) {
+  (columns, page) = (@columns(), characters_of(@encoding))
+  var records = List<u8>(), rejects = List<List<Text>>(), number = 1, offset = 0
+  while offset < text.size {
+    (line, rest) = text[offset..].cut('\n')
+    records.append(@pack_line(line, rest is not none, columns, page) catch e {
+      rejects.push(["{number}", "{offset}", e.reason, e.field])
+      []
+    })
+
+    number += 1
+    offset += line.size + 1
+  }
+
+  (records, rejects)
+}
+
+fn PlainLayout.pack_line(
+  self,
+  line: [u8],
+  has_ending: Bool,
+  columns: [Text],
+  page: [Char],
+) -> List<u8> {
+  if not has_ending { fail Untrusted { reason: "incomplete" } }
+  rows = csv.rows(line.utf8_lossy().trim_suffix("\r"), ',') catch _ { [] }
+  if rows.size != 1 or rows[0].size != columns.size { fail Untrusted { reason: "bad_row" } }
+  cells = rows[0]
+  kind = @types.first_where(kind => kind.name == cells[1])
+    else fail Untrusted { reason: "unknown_type" }
+  for i in 2..columns.size {
+    if cells[i] != ""
+        and kind.fields.all(field => field.name != columns[i] or field.shape is :filler(_)) {
+      fail Untrusted { reason: "bad_row", field: columns[i] }
+    }
+  }
+
+  var record = List<u8>()
+  for field in kind.fields {
+    cell: Str = if columns.find(field.name) is some(column) { cells[column] } else { "" }
+    record.append(match field.shape {
+      :filler(size) => List.filled(size, blank_of(page))
+      :code(_) => copy kind.code
+      :text(size) => pack_text(cell, size, page, field.name)
+      :hex(size) => pack_hex(cell, size, field.name)
+      :packed(digits) => @signs.pack_amount(cell, digits, field.name)
+    })
+  }
+
+  record
+}
+
+fn pack_text(cell: Str, size: Int, page: [Char], field: Str) -> List<u8> {
+  wrong = Untrusted { reason: "bad_character", field }
+  var bytes = List<u8>(), at = 0
+  while cell.bytes.decode_char(at) is some((character, width)) {
+    rest = cell.bytes[at..]
+    if rest.starts_with(`\x`) and rest.size >= 4 {
+      bytes.append(codec.from_hex(rest[2..4].utf8_lossy()) else fail wrong)
+      at += 4
+    } else {
+      if character == '\\' and not rest.starts_with(`\\`) { fail wrong }
+      bytes.push(byte_of(page, character) else fail wrong)
+      at += if character == '\\' { 2 } else { width }
+    }
+
+    if bytes.size > size { fail Untrusted { reason: "does_not_fit", field } }
+  }
+
+  bytes.grow_to(size, blank_of(page))
+  bytes
+}
+
+fn pack_hex(cell: Str, size: Int, field: Str) -> List<u8> {
+  if codec.from_hex(cell) is some(bytes) and bytes.size == size { return bytes }
+  fail Untrusted { reason: "bad_digit", field }
+}
+
+fn Signs.pack_amount(self, cell: Str, shape: Digits, field: Str) -> List<u8> {
+  is_negative = cell.starts_with("-")
+  (before, after) = cell.trim_prefix(if is_negative { "-" } else { "+" }).cut('.')
+  for part in [before, after else "0"] {
+    if part.is_empty() or not part.bytes.all(digit => digit.is_digit()) {
+      fail Untrusted { reason: "bad_digit", field }
+    }
+  }
+
+  (whole, fraction) = (before.trim_start_chars("0"), (after else "").trim_end_chars("0"))
+  if whole.size > shape.whole or fraction.size > shape.places {
+    fail Untrusted { reason: "does_not_fit", field }
+  }
+
+  if is_negative and not shape.is_signed { fail Untrusted { reason: "unknown_sign", field } }
+  codes = if is_negative { @negative } else if shape.is_signed { @positive } else { @unsigned }
+  size = Shape.packed(shape).size()
+  hex = "{whole}{fraction.pad_end(shape.places, '0')}{codes[..1]}"
+  pack_hex(hex.pad_start(2 * size, '0'), size, field)
 }
