@@ -12,6 +12,9 @@ pub type Lanes = [Lane; vector_size]
 pub const slack = vector_size
 
 pub inline fn load(bytes: [u8], at: Int) -> Vector {
+  claim 0 <= at <= bytes.size - vector_size
+  claim every k in 0..vector_size { result[k] == bytes[at + k] }
+
   source = bytes[at..at + vector_size]
   var vector: Vector = [0; vector_size]
   for k in 0..vector_size { vector[k] = source[k] }

@@ -27,11 +27,19 @@ pub inline fn Members.add(edit self, position: Member) {
 pub fn Members.clear(edit self) { @count = 0 }
 
 pub inline fn Members.retain(edit self, is_kept: fn(Member) -> Bool) {
+  claim @all() == (old self).all().filter(is_kept)
+  claim every member in (old self).all() { asks(is_kept, member) returns _ }
+
   var kept = 0
   for i in 0..@count {
+    invariant 0 <= kept <= i, @count == old @count
+    invariant @positions[..kept] == (old @positions)[..i].filter(is_kept)
+    invariant every earlier in 0..i { asks(is_kept, (old @positions)[earlier]) returns _ }
+    invariant every later in i..group_size { @positions[later] == (old @positions)[later] }
+
     // With no branch here, each pass would wait to learn where the one before had stored.
     position = @positions[i]
-    if not is_kept(position) { continue }
+    if not asks(is_kept, position) { continue }
     @positions[kept] = position
     kept += 1
   }
@@ -39,8 +47,13 @@ pub inline fn Members.retain(edit self, is_kept: fn(Member) -> Bool) {
   @count = kept
 }
 
+// A claim can only say that a closure returned by way of a function.
+inline fn asks(is_kept: fn(Member) -> Bool, member: Member) -> Bool { is_kept(member) }
+
 // A group's packed records, one after another and with slack after the last.
 pub data Records { bytes: [u8], length: u16 }
+
+pub spec fn Records.start(self, position: Int) -> Int { position * @length }
 
 pub inline fn Records.offset(self, position: Member, at: u16) -> Size {
   Int(position) * @length + at

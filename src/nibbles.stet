@@ -2,6 +2,8 @@
 //
 // They work on whole blocks, so that a short record needs no scalar tail. Callers pad their buffers
 // to allow for that.
+part proofs/nibbles
+
 import masks
 import ./buffers { Vector, load, vector_size }
 import ./groups { Members, Records }
@@ -9,6 +11,16 @@ import ./groups { Members, Records }
 pub const block_size = 32
 
 pub type Nibble = u8 where it < 16
+
+// A byte's high half comes first, and has the even position.
+pub spec fn half_of(byte: u8, position: Int) -> Nibble {
+  if position % 2 == 0 { byte / 16 } else { byte % 16 }
+}
+
+// The nibble at `position` of the record that starts at `bytes[start]`.
+pub spec fn nibble_of(bytes: [u8], start: Int, position: Int) -> Nibble {
+  half_of(bytes.get(start + position / 2) else 0, position)
+}
 
 pub fn hex_digit(nibble: Nibble) -> u8 {
   if nibble < 10 { '0' + nibble } else { 'A' - 10 + nibble }
@@ -79,13 +91,41 @@ pub table Expected | bit: Nibble {
   unsigned_code    | 8
 }
 
+// What each nibble of a record has to be.
+pub spec data Rules {
+  expected: List<Expected>,
+  signed_codes: List<Nibble>,
+  unsigned_codes: List<Nibble>,
+}
+
+pub spec fn Rules.allows(self, expected: Expected, value: Nibble) -> Bool {
+  match expected {
+    :anything => true
+    :digit => value <= 9
+    :zero => value == 0
+    :signed_code => @signed_codes.has(value)
+    :unsigned_code => @unsigned_codes.has(value)
+  }
+}
+
+pub spec fn Rules.holds_at(self, bytes: [u8], start: Int, position: Int) -> Bool {
+  @allows(@expected.get(position) else :anything, nibble_of(bytes, start, position))
+}
+
+pub spec fn Rules.is_sound(self, bytes: [u8], start: Int) -> Bool {
+  every position in 0..@expected.size { @holds_at(bytes, start, position) }
+}
+
 // Checks all the nibbles of a record at once.
 pub type Checker {
   // For each value of a nibble, the bits of the expectations that it breaks, in both halves.
   broken_by: [u8; 16],
   // Only the parts of a record that have rules are looked at.
   parts: List<Part>,
+  pub readonly rules: ProofOnly<Rules>,
 }
+  claim every value in 0..16 { @broken_by[value] == 17 * @rules.broken_bits(u8(value)) }
+  claim @rules.expected.size % 2 == 0, @rules.are_in(@parts, @rules.expected.size / 2)
 
 // For each byte from `at` on, the bits of what its two nibbles have to be.
 type Part { rules: Vector, at: u16 }
@@ -95,10 +135,14 @@ pub fn Checker.new(
   signed_codes: [Nibble],
   unsigned_codes: [Nibble],
 ) -> Checker {
+  spec rules = Rules { expected, signed_codes, unsigned_codes }
   require expected.size % 2 == 0
+  claim result.rules == rules
 
   var broken_by = [u8(0); 16]
   for value in 0..16 {
+    invariant every done in 0..value { broken_by[done] == 17 * rules.broken_bits(u8(done)) }
+
     var broken: u8 = 0
     if value > 9 { broken |= Expected.digit.bit }
     if value > 0 { broken |= Expected.zero.bit }
@@ -109,7 +153,10 @@ pub fn Checker.new(
 
   var parts = List<Part>()
   for at in 0..expected.size / 2 {
+    invariant rules.are_in(parts, at)
+
     rule = (expected[2 * at].bit << 4) | expected[2 * at + 1].bit
+    prove rule == rules.bits_at(at)
     if rule == 0 { continue }
     if not (parts.last() is some(last) and at - last.at < vector_size) {
       parts.push(Part { rules: [0; vector_size], at: u16(at) })
@@ -119,23 +166,64 @@ pub fn Checker.new(
     part.rules[at - part.at] = rule
   }
 
-  Checker { broken_by, parts }
+  Checker { broken_by, parts, rules: proof_only(rules) }
 }
 
 // Removes the members that have a nibble that isn't as expected.
 pub simd fn Checker.keep_sound(self, records: Records, edit members: Members) {
-  for part in @parts {
-    members.retain(member => {
-      broken = @broken_rules(part, load(records.bytes, records.offset(member, part.at)))
-      masks.bitmask_x64(k => broken[k] != 0) == 0
-    })
+  claim members.all()
+    == (old members).all().filter(member => @rules.is_sound(records.bytes, records.start(member)))
+
+  for done, part in @parts {
+    invariant members.all()
+      == (old members).all().filter(member => @passes(done, records.bytes, records.start(member)))
+
+    spec before = members.all()
+    members.retain(member => @is_part_sound(part, records.bytes, records.offset(member, 0)))
+    prove every member in before {
+      @is_part_sound(part, records.bytes, records.offset(member, 0)) returns _
+    }
+
+    proof filter_twice(
+      (old members).all(),
+      member => @passes(done, records.bytes, records.start(member)),
+      member => @rules.holds_in(part, records.bytes, records.start(member)),
+      member => @passes(done + 1, records.bytes, records.start(member)),
+    )
+    proof filter_same(
+      before,
+      member => @is_part_sound(part, records.bytes, records.offset(member, 0)),
+      member => @rules.holds_in(part, records.bytes, records.start(member)),
+    )
   }
+
+  prove every member in (old members).all() {
+    @passes(@parts.size, records.bytes, records.start(member))
+      == @rules.is_sound(records.bytes, records.start(member))
+  } by {
+    parts_cover_the_rules(self, records.bytes, records.start(member))
+  }
+}
+
+inline fn Checker.is_part_sound(self, part: Part, bytes: [u8], start: Size) -> Bool {
+  claim if @parts.has(part) { result == @rules.holds_in(part, bytes, start) }
+
+  broken = @broken_rules(part, bytes, start)
+  masks.bitmask_x64(k => broken[k] != 0) == 0
 }
 
 // Returns the position of the first nibble that isn't as expected. `record` needs slack.
 pub simd fn Checker.first_fault(self, record: [u8]) -> Size? {
-  for part in @parts {
-    broken = @broken_rules(part, load(record, part.at))
+  claim (result is none) == @rules.is_sound(record, 0)
+  claim if result is some(fault) {
+    not @rules.holds_at(record, 0, fault)
+      and every earlier in 0..fault { @rules.holds_at(record, 0, earlier) }
+  }
+
+  for done, part in @parts {
+    invariant @passes(done, record, 0)
+
+    broken = @broken_rules(part, record, 0)
     lane = masks.bitmask_x64(k => broken[k] != 0).trailing_zeros()
     if lane < vector_size { return 2 * (part.at + lane) + Int(broken[lane] <= 0x0f) }
   }
@@ -143,12 +231,30 @@ pub simd fn Checker.first_fault(self, record: [u8]) -> Size? {
   none
 }
 
-inline fn Checker.broken_rules(self, part: Part, bytes: Vector) -> Vector {
+// Each half of a lane is 0 if that nibble is as expected. The record starts at `record[start]`.
+inline fn Checker.broken_rules(self, part: Part, record: [u8], start: Size) -> Vector {
+  claim if @parts.has(part) {
+    every k in 0..vector_size { @rules.is_verdict(result[k], record, start, part.at + k) }
+  }
+
+  bytes = load(record, start + part.at)
   var broken: Vector = [0; vector_size]
   for k in 0..vector_size {
-    (high, low) = (@broken_by[Int(bytes[k] >> 4)], @broken_by[Int(bytes[k] & 15)])
-    broken[k] = ((high & 0xf0) | (low & 0x0f)) & part.rules[k]
+    invariant every j in 0..k { broken[j] == broken_in(@broken_by, bytes[j], part.rules[j]) }
+
+    broken[k] = broken_in(@broken_by, bytes[k], part.rules[k])
+  }
+
+  prove every k in 0..vector_size {
+    if @parts.has(part) { @rules.is_verdict(broken[k], record, start, part.at + k) }
+  } by {
+    lane_is_checked(self, record, start, part.at + k, bytes[k])
   }
 
   broken
+}
+
+inline fn broken_in(broken_by: [u8; 16], byte: u8, rules: u8) -> u8 {
+  (high, low) = (broken_by[Int(byte >> 4)], broken_by[Int(byte & 15)])
+  ((high & 0xf0) | (low & 0x0f)) & rules
 }
