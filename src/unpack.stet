@@ -1,11 +1,13 @@
 // From packed records to rows of CSV.
+part proofs/unpack
+
 import codec
 import ./batches { Batch, Fault, Outcome, Position }
 import ./buffers { slack }
 import ./groups { Members, Records, group_size }
-import ./layout { Layout, RecordType }
+import ./layout { Field, Layout, RecordType, SignCodes }
 import ./lookup { Lookup }
-import ./nibbles { Checker, Expected }
+import ./nibbles { Checker, Expected, Rules }
 import ./rows { Drafts, RowPlan }
 import ./totals { Adder, Totals }
 
@@ -17,17 +19,42 @@ pub type Unpacker {
   negative_signs: [u8; 16],
   max_row_size: Size,
 }
+  claim @plans.size == @layout.types.size
+  claim every i in 0..min(@plans.size, @layout.types.size) {
+    are_rules_of(@plans[i].checker.rules, @layout.types[i], @layout.signs)
+  }
 
 // All that can be worked out ahead for one record type.
 type Plan { checker: Checker, row: RowPlan }
 
-pub fn Unpacker.new(layout: Layout) -> Unpacker {
+fn Plan.new(layout: Layout, record: RecordType) -> Plan {
+  claim are_rules_of(result.checker.rules, record, layout.signs)
+
   signed_codes = layout.signs.positive + layout.signs.negative
-  plans = layout.types.map(record => Plan {
+  Plan {
     checker: Checker(expected_nibbles(record, layout.length), signed_codes, layout.signs.unsigned),
     row: RowPlan(layout, record),
-  })
+  }
+}
 
+// A type's checker passes just the records whose fields have the digits and signs of their
+// pictures.
+pub proof fn Unpacker.checks_the_layout(self, type_index: Size, bytes: [u8], start: Int) {
+  require type_index < @layout.types.size
+  claim @plans[type_index].checker.rules.is_sound(bytes, start)
+    == @layout.types[type_index].is_sound(@layout.signs, bytes, start)
+
+  rules_agree(
+    @plans[type_index].checker.rules,
+    @layout.types[type_index],
+    @layout.signs,
+    bytes,
+    start,
+  )
+}
+
+pub fn Unpacker.new(layout: Layout) -> Unpacker {
+  plans = layout.types.map(record => Plan(layout, record))
   codes = Lookup(layout.types.map(record => record.code))
   negative_signs = layout.signs.negative_table()
   max_row_size = plans.map(plan => plan.row.max_size).max() else panic("a layout has a record")
@@ -35,8 +62,13 @@ pub fn Unpacker.new(layout: Layout) -> Unpacker {
 }
 
 fn expected_nibbles(record: RecordType, length: Size) -> List<Expected> {
+  claim is_expected_by(result, record.fields, record.fields.size)
+
+  proof record.fields_are_apart()
   var expected = List.filled(2 * length, Expected.anything)
-  for field in record.fields {
+  for done, field in record.fields {
+    invariant is_expected_by(expected, record.fields, done)
+
     :packed(picture) = field.kind else continue
     sign_at = field.sign_at()
     expected[2 * field.at..sign_at - picture.digits].fill(:zero)

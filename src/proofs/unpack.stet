@@ -1,0 +1,66 @@
+// How a type's rules for its nibbles stand for its fields.
+part of unpack
+
+spec fn is_packed_in(field: Field, position: Int) -> Bool {
+  field.kind is :packed(_) and 2 * field.at <= position < 2 * (field.at + field.size)
+}
+
+spec fn expected_in(field: Field, position: Int) -> Expected {
+  :packed(picture) = field.kind else return :anything
+  sign_at = 2 * (field.at + field.size) - 1
+  if position < sign_at - picture.digits { return :zero }
+  if position < sign_at { return :digit }
+  if picture.is_signed { :signed_code } else { :unsigned_code }
+}
+
+// The list has what the first `count` fields expect, and no more.
+spec fn is_expected_by(expected: [Expected], fields: [Field], count: Int) -> Bool {
+  count <= fields.size
+    and (every i in 0..count {
+      every position in 2 * fields[i].at..2 * (fields[i].at + fields[i].size) {
+        fields[i].kind is not :packed(_)
+          or expected.get(position) == expected_in(fields[i], position)
+      }
+    })
+    and every position in 0..expected.size {
+      expected[position] is :anything or any i in 0..count { is_packed_in(fields[i], position) }
+    }
+}
+
+spec fn are_rules_of(rules: Rules, record: RecordType, signs: SignCodes) -> Bool {
+  is_expected_by(rules.expected, record.fields, record.fields.size)
+    and rules.signed_codes == signs.positive + signs.negative
+    and rules.unsigned_codes == signs.unsigned
+}
+
+proof fn rules_agree(rules: Rules, record: RecordType, signs: SignCodes, bytes: [u8], start: Int) {
+  require are_rules_of(rules, record, signs)
+  claim rules.is_sound(bytes, start) == record.is_sound(signs, bytes, start)
+
+  prove every field in record.fields {
+    field.is_sound(signs, bytes, start) == holds_in_field(rules, field, bytes, start)
+  } by {
+    field_agrees(rules, field, signs, bytes, start)
+  }
+}
+
+spec fn holds_in_field(rules: Rules, field: Field, bytes: [u8], start: Int) -> Bool {
+  field.kind is not :packed(_) or every position in 2 * field.at..2 * (field.at + field.size) {
+    rules.holds_at(bytes, start, position)
+  }
+}
+
+proof fn field_agrees(rules: Rules, field: Field, signs: SignCodes, bytes: [u8], start: Int) {
+  require rules.signed_codes == signs.positive + signs.negative,
+    rules.unsigned_codes == signs.unsigned
+  require every position in 2 * field.at..2 * (field.at + field.size) {
+    field.kind is not :packed(_) or rules.expected.get(position) == expected_in(field, position)
+  }
+
+  claim field.is_sound(signs, bytes, start) == holds_in_field(rules, field, bytes, start)
+
+  sign_at = 2 * (field.at + field.size) - 1
+  prove if field.kind is :packed(_) and holds_in_field(rules, field, bytes, start) {
+    rules.holds_at(bytes, start, sign_at)
+  }
+}
