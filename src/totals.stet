@@ -7,96 +7,138 @@
 import big
 import ./buffers { Lanes, Vector, load, vector_size }
 import ./groups { Member, Members, Records, group_size }
-import ./layout { Field, Layout }
+import ./layout { Field, Layout, RecordType }
 
-// `at` and `sign_byte` are positions in a record. The limb's positive sum is `sums[slot]`, and its
-// negative sum is the next.
-type Limb { at: u16, digits: LimbDigits, sign_byte: u16, slot: Size }
+// `at` and `sign_byte` are positions in a record.
+type Limb { at: u16, digits: LimbDigits, sign_byte: u16 }
 type LimbDigits = Int where 1 <= it <= 16
+
+fn Limb.new(field: Field, index: Size) -> Limb {
+  Limb {
+    at: u16(field.at + 8 * index),
+    digits: min(2 * field.size - 1 - 16 * index, 16),
+    sign_byte: u16(field.at + field.size - 1),
+  }
+}
 
 fn Limb.size(self) -> Size { (@digits + 1) / 2 }
 
-// Limbs that are in one vector of a record, and whose signs are in another.
+// The limbs `from..to`, which are in one vector of a record, and whose signs are in another.
 type Window {
   at: u16,
   signs_at: u16,
-  limbs: List<Limb> = [],
+  from: Size,
+  to: Size,
   // For each lane, the bits that are digits, and which lane of the signs' vector has their sign.
   digit_bits: Vector = [0; vector_size],
   sign_lanes: Lanes = [0; vector_size],
 }
 
-type AmountField { type_index: Size, label: Text, places: Size, limbs: List<Limb> }
+type Amount { field: Field, places: Size, first_limb: Size }
 
-// Where a layout's amounts are.
-pub type Adder {
-  windows_by_type: List<List<Window>>,
-  fields: List<AmountField>,
-  slot_count: Size,
-  negative_signs: [u8; 16],
-}
+fn Amount.limb_count(self) -> Size { @field.size.ceil_div(8) }
+
+// Where one type's amounts are.
+type Plan { name: Text, amounts: List<Amount>, limbs: List<Limb>, windows: List<Window> }
+
+pub type Adder { plans: List<Plan>, negative_signs: [u8; 16] }
 
 // Only the Adder that made these can add to them or report them.
-pub type Totals { records_by_type: List<Size>, sums: List<i128> }
+pub type Totals { tallies: List<Tally> }
+
+// One type's count of records, and the sums of each of its limbs.
+type Tally { records: Size, sums: List<Sums> }
+type Sums { positive: i128 = 0, negative: i128 = 0 }
+
+fn Sums.of_sign(self, is_negative: Bool) -> i128 {
+  if is_negative { @negative } else { @positive }
+}
+
+fn Sums.add(edit self, other: Sums) {
+  @positive += other.positive
+  @negative += other.negative
+}
 
 pub fn Adder.new(layout: Layout) -> Adder {
-  var windows_by_type = List.filled(layout.types.size, List<Window>())
-  var fields = List<AmountField>(), slot_count: Size = 0
-  for type_index, record in layout.types {
-    for field in record.fields {
-      if field.is_totaled and field.kind is :packed(picture) {
-        limbs = limbs_of(field, slot_count)
-        slot_count += 2 * limbs.size
-        for limb in limbs { place(limb, edit windows_by_type[type_index]) }
-        label = "{record.name},{field.name}"
-        fields.push(AmountField { type_index, label, places: picture.places, limbs })
-      }
+  Adder {
+    plans: layout.types.map(record => Plan(record)),
+    negative_signs: layout.signs.negative_table(),
+  }
+}
+
+fn Plan.new(record: RecordType) -> Plan {
+  var amounts = List<Amount>(), limbs = List<Limb>()
+  for field in record.fields {
+    if field.is_totaled and field.kind is :packed(picture) {
+      amount = Amount { field, places: picture.places, first_limb: limbs.size }
+      for index in 0..amount.limb_count() { limbs.push(Limb(field, index)) }
+      amounts.push(amount)
     }
   }
 
-  Adder { windows_by_type, fields, slot_count, negative_signs: layout.signs.negative_table() }
-}
-
-fn limbs_of(field: Field, first_slot: Size) -> List<Limb> {
-  digits = 2 * field.size - 1
-  List.filled_by(digits.ceil_div(16), i => Limb {
-    at: u16(field.at + 8 * i),
-    digits: min(digits - 16 * i, 16),
-    sign_byte: u16(field.at + field.size - 1),
-    slot: first_slot + 2 * i,
-  })
+  Plan { name: record.name, amounts, limbs, windows: windows_for(limbs) }
 }
 
 // Limbs come in the order of their bytes.
-fn place(limb: Limb, edit windows: List<Window>) {
-  if not (windows.last() is some(last) and last.has_room_for(limb)) {
-    windows.push(Window { at: limb.at, signs_at: limb.sign_byte })
+fn windows_for(limbs: [Limb]) -> List<Window> {
+  var windows = List<Window>(), from: Size = 0
+  while from < limbs.size {
+    window = Window(limbs, from)
+    from = window.to
+    windows.push(window)
   }
 
-  edit window = windows[windows.size - 1]
-  window.limbs.push(limb)
-  for at in Int(limb.at)..limb.at + limb.size() {
-    window.digit_bits[at - window.at] = if at == limb.sign_byte { 0xf0 } else { 0xff }
-    window.sign_lanes[at - window.at] = u8(limb.sign_byte - window.signs_at)
+  windows
+}
+
+// Takes as many limbs as there's room for.
+fn Window.new(limbs: [Limb], from: Size) -> Window {
+  var window = Window { at: limbs[from].at, signs_at: limbs[from].sign_byte, from, to: from }
+  while window.to < limbs.size and window.has_room_for(limbs[window.to]) {
+    window.push(limbs[window.to])
   }
+
+  window
 }
 
 fn Window.has_room_for(self, limb: Limb) -> Bool {
   limb.at + limb.size() - @at <= vector_size and limb.sign_byte - @signs_at < vector_size
 }
 
+fn Window.push(edit self, limb: Limb) {
+  for at in Int(limb.at)..limb.at + limb.size() {
+    @digit_bits[at - @at] = if at == limb.sign_byte { 0xf0 } else { 0xff }
+    @sign_lanes[at - @at] = u8(limb.sign_byte - @signs_at)
+  }
+
+  @to += 1
+}
+
 pub fn Adder.zero(self) -> Totals {
   Totals {
-    records_by_type: List.filled(@windows_by_type.size, 0),
-    sums: List.filled(@slot_count, 0),
+    tallies: @plans.map(plan => Tally { records: 0, sums: List.filled(plan.limbs.size, Sums {}) }),
   }
 }
 
 // Adds records of one type, whose digits and signs have been checked.
 pub fn Adder.add(self, edit totals: Totals, type_index: Size, records: Records, members: Members) {
-  totals.records_by_type[type_index] += members.all().size
-  for window in @windows_by_type[type_index] {
-    window.carry(window.add_columns(records, members.all(), @negative_signs), edit totals.sums)
+  edit tally = totals.tallies[type_index]
+  tally.records += members.all().size
+  @plans[type_index].add(edit tally.sums, records, members.all(), @negative_signs)
+}
+
+fn Plan.add(
+  self,
+  edit sums: [Sums],
+  records: Records,
+  members: [Member],
+  negative_signs: [u8; 16],
+) {
+  for window in @windows {
+    columns = window.add_columns(records, members, negative_signs)
+    for i in window.from..window.to {
+      sums[i].add(columns.join(Int(@limbs[i].at - window.at), @limbs[i].digits))
+    }
   }
 }
 
@@ -141,44 +183,53 @@ inline fn pair_value(byte: u8) -> u8 {
   ((byte & 0xf0) >> 1) + ((byte & 0xf0) >> 3) + (byte & 15)
 }
 
-fn Window.carry(self, columns: Columns, edit sums: [i128]) {
-  for limb in @limbs {
-    var all = 0, negative = 0
-    for lane in Int(limb.at - @at)..limb.at - @at + limb.size() {
-      all = 100 * all + columns.all[lane]
-      negative = 100 * negative + columns.negative[lane]
-    }
-
-    // The sign's half of a byte was added as a zero.
-    if limb.digits % 2 == 1 { (all, negative) = (all / 10, negative / 10) }
-    sums[limb.slot] += all - negative
-    sums[limb.slot + 1] += negative
+// Joins the columns of a limb that starts in lane `first`.
+inline fn Columns.join(self, first: Size, digits: LimbDigits) -> Sums {
+  var all = 0, negative = 0
+  for lane in first..first + (digits + 1) / 2 {
+    all = 100 * all + @all[lane]
+    negative = 100 * negative + @negative[lane]
   }
+
+  // The sign's half of a byte was added as a zero.
+  if digits % 2 == 1 { (all, negative) = (all / 10, negative / 10) }
+  Sums { positive: all - negative, negative }
 }
 
 pub fn Totals.merge(edit self, other: Totals) {
-  for i, count in other.records_by_type { @records_by_type[i] += count }
-  for i, sum in other.sums { @sums[i] += sum }
+  for i, tally in other.tallies { @tallies[i].merge(tally) }
+}
+
+fn Tally.merge(edit self, other: Tally) {
+  @records += other.records
+  for i, sums in other.sums { @sums[i].add(sums) }
 }
 
 // The contents of totals.csv.
 pub fn Adder.report(self, totals: Totals) -> Text {
   var report = "type,field,records,positive,negative,net\n"
-  for field in @fields {
-    positive = field.magnitude(totals, is_negative: false)
-    negative = field.magnitude(totals, is_negative: true).neg()
-    cells = [positive, negative, positive.add(negative)].map(sum => with_point(sum, field.places))
-    report.add("{field.label},{totals.records_by_type[field.type_index]},{cells.join(",")}\n")
+  for i, plan in @plans {
+    tally = totals.tallies[i]
+    for amount in plan.amounts {
+      report.add("{plan.name},{amount.field.name},{tally.records},{amount.figures(tally.sums)}\n")
+    }
   }
 
   report
 }
 
-fn AmountField.magnitude(self, totals: Totals, is_negative: Bool) -> big.Integer {
+fn Amount.figures(self, sums: [Sums]) -> Text {
+  positive = @magnitude(sums, is_negative: false)
+  negative = @magnitude(sums, is_negative: true).neg()
+  net = positive.add(negative)
+  "{with_point(positive, @places)},{with_point(negative, @places)},{with_point(net, @places)}"
+}
+
+fn Amount.magnitude(self, sums: [Sums], is_negative: Bool) -> big.Integer {
   var total = big.Integer.from_int(0)
-  for limb in @limbs {
-    sum = big.Integer.from_i128(totals.sums[limb.slot + Int(is_negative)])
-    total = total.mul_int(10.pow(limb.digits)).add(sum)
+  for index in 0..@limb_count() {
+    sum = big.Integer.from_i128(sums[@first_limb + index].of_sign(is_negative))
+    total = total.mul_int(10.pow(Limb(@field, index).digits)).add(sum)
   }
 
   total
