@@ -22,6 +22,14 @@ pub spec fn nibble_of(bytes: [u8], start: Int, position: Int) -> Nibble {
   half_of(bytes.get(start + position / 2) else 0, position)
 }
 
+// The number whose decimal digits are the record's nibbles `from..to`.
+pub spec fn decimal_value(bytes: [u8], start: Int, from: Int, to: Int) -> Int {
+  decreases max(to - from, 0)
+
+  if to <= from { return 0 }
+  10 * decimal_value(bytes, start, from, to - 1) + nibble_of(bytes, start, to - 1)
+}
+
 pub fn hex_digit(nibble: Nibble) -> u8 {
   if nibble < 10 { '0' + nibble } else { 'A' - 10 + nibble }
 }

@@ -4,13 +4,44 @@
 // lane of their own. After each group of records, the columns are joined into limbs of up to 16
 // digits, which have a sum for each sign. A limb is below 2^54, so an i128 holds the sum of 2^73 of
 // them, and no carry is needed until the report.
+part proofs/totals
+
 import big
 import ./buffers { Lanes, Vector, load, vector_size }
 import ./groups { Member, Members, Records, group_size }
 import ./layout { Field, Layout, RecordType }
+import ./nibbles { decimal_value, nibble_of }
+
+// Some records of one type, which are to be added up.
+spec data Addends { bytes: List<u8>, length: Int, members: List<Member>, negative_signs: [u8; 16] }
+
+spec fn addends(records: Records, members: [Member], negative_signs: [u8; 16]) -> Addends {
+  Addends { bytes: records.bytes, length: records.length, members, negative_signs }
+}
+
+// The number in a record's nibbles `from..to`, or 0 if the record has the other sign.
+spec fn Addends.term(
+  self,
+  member: Int,
+  from: Int,
+  to: Int,
+  sign_byte: Int,
+  is_negative: Bool,
+) -> Int {
+  sign = nibble_of(@bytes, member * @length, 2 * sign_byte + 1)
+  if (@negative_signs[Int(sign)] != 0) != is_negative { return 0 }
+  decimal_value(@bytes, member * @length, from, to)
+}
+
+spec fn Addends.sum(self, from: Int, to: Int, sign_byte: Int, is_negative: Bool) -> Int {
+  opaque
+  @members.sum(member => @term(member, from, to, sign_byte, is_negative))
+}
 
 // `at` and `sign_byte` are positions in a record.
 type Limb { at: u16, digits: LimbDigits, sign_byte: u16 }
+  where if digits % 2 == 1 { at + digits / 2 == sign_byte } else { at + digits / 2 <= sign_byte }
+
 type LimbDigits = Int where 1 <= it <= 16
 
 fn Limb.new(field: Field, index: Size) -> Limb {
@@ -40,8 +71,10 @@ fn Amount.limb_count(self) -> Size { @field.size.ceil_div(8) }
 
 // Where one type's amounts are.
 type Plan { name: Text, amounts: List<Amount>, limbs: List<Limb>, windows: List<Window> }
+  claim are_windows_of(@windows, @limbs, @limbs.size)
 
 pub type Adder { plans: List<Plan>, negative_signs: [u8; 16] }
+  claim are_masks(@negative_signs)
 
 // Only the Adder that made these can add to them or report them.
 pub type Totals { tallies: List<Tally> }
@@ -52,6 +85,33 @@ type Sums { positive: i128 = 0, negative: i128 = 0 }
 
 fn Sums.of_sign(self, is_negative: Bool) -> i128 {
   if is_negative { @negative } else { @positive }
+}
+
+// Each of the limbs `from..to` has had its exact value in every record added to the sum for that
+// record's sign, and no other sum has changed.
+spec fn Addends.went_to(
+  self,
+  before: [Sums],
+  after: [Sums],
+  limbs: [Limb],
+  from: Int,
+  to: Int,
+) -> Bool {
+  after.size == before.size
+    and to <= limbs.size
+    and (to <= from or to <= after.size)
+    and every i in 0..after.size {
+      if from <= i < to {
+        after[i].positive == before[i].positive + @sum_of(limbs[i], false)
+          and after[i].negative == before[i].negative + @sum_of(limbs[i], true)
+      } else {
+        after[i] == before[i]
+      }
+    }
+}
+
+spec fn Addends.sum_of(self, limb: Limb, is_negative: Bool) -> Int {
+  @sum(2 * limb.at, 2 * limb.at + limb.digits, limb.sign_byte, is_negative)
 }
 
 fn Sums.add(edit self, other: Sums) {
@@ -68,10 +128,14 @@ pub fn Adder.new(layout: Layout) -> Adder {
 
 fn Plan.new(record: RecordType) -> Plan {
   var amounts = List<Amount>(), limbs = List<Limb>()
-  for field in record.fields {
+  for done, field in record.fields {
+    spec end = if done == 0 { 0 } else { record.fields[done - 1].at + record.fields[done - 1].size }
+
+    invariant are_in_order(limbs), every limb in limbs { limb.end() <= end }
+
     if field.is_totaled and field.kind is :packed(picture) {
       amount = Amount { field, places: picture.places, first_limb: limbs.size }
-      for index in 0..amount.limb_count() { limbs.push(Limb(field, index)) }
+      amount.push_limbs(edit limbs)
       amounts.push(amount)
     }
   }
@@ -79,10 +143,26 @@ fn Plan.new(record: RecordType) -> Plan {
   Plan { name: record.name, amounts, limbs, windows: windows_for(limbs) }
 }
 
-// Limbs come in the order of their bytes.
+fn Amount.push_limbs(self, edit limbs: List<Limb>) {
+  proved require are_in_order(limbs), every limb in limbs { limb.end() <= @field.at }
+  claim are_in_order(limbs), every limb in limbs { limb.end() <= @field.at + @field.size }
+
+  for index in 0..@limb_count() {
+    invariant are_in_order(limbs),
+      every limb in limbs { limb.end() <= @field.at + min(8 * index, @field.size) }
+
+    limbs.push(Limb(@field, index))
+  }
+}
+
 fn windows_for(limbs: [Limb]) -> List<Window> {
+  proved require are_in_order(limbs)
+  claim are_windows_of(result, limbs, limbs.size)
+
   var windows = List<Window>(), from: Size = 0
   while from < limbs.size {
+    invariant from <= limbs.size, are_windows_of(windows, limbs, from)
+
     window = Window(limbs, from)
     from = window.to
     windows.push(window)
@@ -93,8 +173,13 @@ fn windows_for(limbs: [Limb]) -> List<Window> {
 
 // Takes as many limbs as there's room for.
 fn Window.new(limbs: [Limb], from: Size) -> Window {
+  proved require are_in_order(limbs)
+  claim result.from == from, result.has_its(limbs)
+
   var window = Window { at: limbs[from].at, signs_at: limbs[from].sign_byte, from, to: from }
   while window.to < limbs.size and window.has_room_for(limbs[window.to]) {
+    invariant window.from == from, window.has_its(limbs)
+
     window.push(limbs[window.to])
   }
 
@@ -106,7 +191,17 @@ fn Window.has_room_for(self, limb: Limb) -> Bool {
 }
 
 fn Window.push(edit self, limb: Limb) {
+  claim @has(limb), @from == old @from, @to == old @to + 1
+  claim every earlier: Limb {
+    if (old self).has(earlier) and earlier.end() <= limb.at { @has(earlier) }
+  }
+
   for at in Int(limb.at)..limb.at + limb.size() {
+    invariant every done in Int(limb.at)..at { @has_byte(done, limb.sign_byte) }
+    invariant every k in 0..min(limb.at - @at, vector_size) {
+      @digit_bits[k] == (old @digit_bits)[k] and @sign_lanes[k] == (old @sign_lanes)[k]
+    }
+
     @digit_bits[at - @at] = if at == limb.sign_byte { 0xf0 } else { 0xff }
     @sign_lanes[at - @at] = u8(limb.sign_byte - @signs_at)
   }
@@ -134,11 +229,35 @@ fn Plan.add(
   members: [Member],
   negative_signs: [u8; 16],
 ) {
-  for window in @windows {
-    columns = window.add_columns(records, members, negative_signs)
-    for i in window.from..window.to {
-      sums[i].add(columns.join(Int(@limbs[i].at - window.at), @limbs[i].digits))
-    }
+  spec added = addends(records, members, negative_signs)
+  proved require are_masks(negative_signs)
+  claim added.went_to(old sums, sums, @limbs, 0, @limbs.size)
+
+  for done, window in @windows {
+    invariant added.went_to(old sums, sums, @limbs, 0, limbs_in(@windows, done))
+
+    window.add(edit sums, @limbs, records, members, negative_signs)
+  }
+}
+
+inline fn Window.add(
+  self,
+  edit sums: [Sums],
+  limbs: [Limb],
+  records: Records,
+  members: [Member],
+  negative_signs: [u8; 16],
+) {
+  spec added = addends(records, members, negative_signs)
+  proved require are_masks(negative_signs), @has_its(limbs)
+  claim added.went_to(old sums, sums, limbs, @from, @to)
+
+  columns = @add_columns(records, members, negative_signs)
+  for i in @from..@to {
+    invariant added.went_to(old sums, sums, limbs, @from, i)
+
+    proof columns_join_up(self, added, columns, limbs[i])
+    sums[i].add(columns.join(Int(limbs[i].at - @at), limbs[i].digits))
   }
 }
 
@@ -151,20 +270,36 @@ simd fn Window.add_columns(
   members: [Member],
   negative_signs: [u8; 16],
 ) -> Columns {
+  spec added = addends(records, members, negative_signs)
   require members.size <= group_size
+  proved require are_masks(negative_signs)
+  claim @has_added(added, members.size, result.all, result.negative)
 
   var all = [u16(0); vector_size], negative = [u16(0); vector_size]
   (digit_bits, sign_lanes, is_negative) = (@digit_bits, @sign_lanes, negative_signs)
   for i, member in members {
     // This takes the overflow guards off the sums.
     invariant every k in 0..vector_size { negative[k] <= all[k] <= 165 * i }
+    invariant @has_added(added, i, all, negative)
 
     bytes = load(records.bytes, records.offset(member, @at))
     signs = load(records.bytes, records.offset(member, @signs_at))
     var pairs: Vector = [0; vector_size], negatives: Vector = [0; vector_size]
     for k in 0..vector_size {
+      invariant every j in 0..k {
+        pairs[j] == pair_value(bytes[j] & digit_bits[j])
+          and negatives[j] == pairs[j] & is_negative[Int(signs[sign_lanes[j]] & 15)]
+      }
+
       pairs[k] = pair_value(bytes[k] & digit_bits[k])
       negatives[k] = pairs[k] & is_negative[Int(signs[sign_lanes[k]] & 15)]
+    }
+
+    prove every k in 0..vector_size {
+      negatives[k] == @term(added, member, k, true)
+        and pairs[k] - negatives[k] == @term(added, member, k, false)
+    } by {
+      lane_has_its_term(self, added, member, k, bytes[k], signs[sign_lanes[k]])
     }
 
     for k in 0..vector_size {
@@ -185,8 +320,13 @@ inline fn pair_value(byte: u8) -> u8 {
 
 // Joins the columns of a limb that starts in lane `first`.
 inline fn Columns.join(self, first: Size, digits: LimbDigits) -> Sums {
+  claim result.negative == joined(@negative, first, digits)
+  claim result.positive == joined(@all, first, digits) - result.negative
+
   var all = 0, negative = 0
   for lane in first..first + (digits + 1) / 2 {
+    invariant all == in_hundreds(@all, first, lane), negative == in_hundreds(@negative, first, lane)
+
     all = 100 * all + @all[lane]
     negative = 100 * negative + @negative[lane]
   }

@@ -1,0 +1,249 @@
+// Why adding up in columns gives each limb's exact sums.
+part of totals
+
+spec fn are_masks(negative_signs: [u8; 16]) -> Bool {
+  every code in 0..16 { negative_signs[code] is 0 | 0xff }
+}
+
+spec fn Limb.end(self) -> Int { @at + (@digits + 1) / 2 }
+
+spec fn are_in_order(limbs: [Limb]) -> Bool {
+  every j in 0..limbs.size {
+    every i in 0..j { limbs[i].end() <= limbs[j].at }
+  }
+}
+
+// The window has a lane for the record's byte `at`, with its digits and its sign.
+spec fn Window.has_byte(self, at: Int, sign_byte: Int) -> Bool {
+  0 <= at - @at < vector_size
+    and @digit_bits[at - @at] == (if at == sign_byte { 0xf0 } else { 0xff })
+    and @signs_at + @sign_lanes[at - @at] == sign_byte
+}
+
+spec fn Window.has(self, limb: Limb) -> Bool {
+  every at in Int(limb.at)..limb.end() { @has_byte(at, limb.sign_byte) }
+}
+
+spec fn Window.has_its(self, limbs: [Limb]) -> Bool {
+  @from <= @to <= limbs.size and every i in @from..@to { @has(limbs[i]) }
+}
+
+spec fn limbs_in(windows: [Window], count: Int) -> Int {
+  if 0 < count <= windows.size { windows[count - 1].to } else { 0 }
+}
+
+// Each of the first `count` limbs is in one window.
+spec fn are_windows_of(windows: [Window], limbs: [Limb], count: Int) -> Bool {
+  limbs_in(windows, windows.size) == count and every i in 0..windows.size {
+    windows[i].from == limbs_in(windows, i) and windows[i].has_its(limbs)
+  }
+}
+
+// What a record adds to a lane's column.
+spec fn Window.term(self, added: Addends, member: Int, lane: Int, is_negative: Bool) -> Int {
+  opaque
+  if not 0 <= lane < vector_size { return 0 }
+  start = member * added.length
+  sign = nibble_of(added.bytes, start, 2 * (@signs_at + @sign_lanes[lane]) + 1)
+  if (added.negative_signs[Int(sign)] != 0) != is_negative { return 0 }
+  digits = (added.bytes.get(start + @at + lane) else 0) & @digit_bits[lane]
+  10 * (digits / 16) + digits % 16
+}
+
+spec fn Window.column(self, added: Addends, count: Int, lane: Int, is_negative: Bool) -> Int {
+  decreases max(count, 0)
+
+  if not 0 < count <= added.members.size { return 0 }
+  @column(added, count - 1, lane, is_negative)
+    + @term(added, added.members[count - 1], lane, is_negative)
+}
+
+spec fn Window.has_added(
+  self,
+  added: Addends,
+  count: Int,
+  all: [u16; vector_size],
+  negative: [u16; vector_size],
+) -> Bool {
+  every k in 0..vector_size {
+    negative[k] == @column(added, count, k, true)
+      and all[k] == negative[k] + @column(added, count, k, false)
+  }
+}
+
+proof fn lane_has_its_term(
+  window: Window,
+  added: Addends,
+  member: Int,
+  lane: Int,
+  byte: u8,
+  sign_byte: u8,
+) {
+  spec pair = pair_value(byte & window.digit_bits[lane])
+  spec negative = pair & added.negative_signs[Int(sign_byte & 15)]
+
+  require 0 <= lane < vector_size, are_masks(added.negative_signs)
+  require added.bytes.get(member * added.length + window.at + lane) == byte
+  require added.bytes.get(member * added.length + window.signs_at + window.sign_lanes[lane])
+    == sign_byte
+
+  claim negative == window.term(added, member, lane, true)
+  claim pair - negative == window.term(added, member, lane, false)
+
+  prove nibble_of(
+    added.bytes,
+    member * added.length,
+    2 * (window.signs_at + window.sign_lanes[lane]) + 1,
+  ) == sign_byte & 15
+  unfold window.term(added, member, lane, true)
+  unfold window.term(added, member, lane, false)
+}
+
+spec fn in_hundreds(columns: [u16], from: Int, to: Int) -> Int {
+  decreases max(to - from, 0)
+
+  if to <= from {
+    0
+  } else {
+    100 * in_hundreds(columns, from, to - 1) + (columns.get(to - 1) else 0)
+  }
+}
+
+spec fn joined(columns: [u16], first: Int, digits: Int) -> Int {
+  whole = in_hundreds(columns, first, first + (digits + 1) / 2)
+  if digits % 2 == 1 { whole / 10 } else { whole }
+}
+
+proof fn value_splits(bytes: [u8], start: Int, from: Int, middle: Int, to: Int) {
+  require from <= middle <= to
+  decreases to - middle
+  claim decimal_value(bytes, start, from, to)
+    == decimal_value(bytes, start, from, middle) * 10.power(to - middle)
+      + decimal_value(bytes, start, middle, to)
+
+  if middle < to { value_splits(bytes, start, from, middle, to - 1) }
+}
+
+proof fn sum_is_linear<T: Exact>(
+  items: [T],
+  factor: Int,
+  high: fn(T) -> Int,
+  low: fn(T) -> Int,
+  whole: fn(T) -> Int,
+) {
+  require every item in items { whole(item) == high(item) * factor + low(item) }
+  claim items.sum(whole) == items.sum(high) * factor + items.sum(low)
+}
+
+proof fn sum_splits(
+  added: Addends,
+  from: Int,
+  middle: Int,
+  to: Int,
+  sign_byte: Int,
+  is_negative: Bool,
+) {
+  spec weight = 10.power(to - middle)
+
+  require from <= middle <= to
+
+  claim added.sum(from, to, sign_byte, is_negative)
+    == added.sum(from, middle, sign_byte, is_negative) * weight
+      + added.sum(middle, to, sign_byte, is_negative)
+
+  prove every member in added.members {
+    added.term(member, from, to, sign_byte, is_negative)
+      == added.term(member, from, middle, sign_byte, is_negative) * weight
+        + added.term(member, middle, to, sign_byte, is_negative)
+  } by {
+    value_splits(added.bytes, member * added.length, from, middle, to)
+  }
+
+  sum_is_linear(
+    added.members,
+    weight,
+    member => added.term(member, from, middle, sign_byte, is_negative),
+    member => added.term(member, middle, to, sign_byte, is_negative),
+    member => added.term(member, from, to, sign_byte, is_negative),
+  )
+}
+
+// A column has the sum of its byte's two digits, or of the digit before the sign and a zero.
+proof fn column_is_a_sum(
+  window: Window,
+  added: Addends,
+  at: Int,
+  sign_byte: Int,
+  is_negative: Bool,
+) {
+  spec (lane, count) = (at - window.at, added.members.size)
+  spec factor = if at == sign_byte { 10 } else { 1 }
+  spec to = if at == sign_byte { 2 * at + 1 } else { 2 * at + 2 }
+
+  require window.has_byte(at, sign_byte)
+
+  claim window.column(added, count, lane, is_negative)
+    == factor * added.sum(2 * at, to, sign_byte, is_negative)
+
+  prove every member in added.members {
+    window.term(added, member, lane, is_negative)
+      == factor * added.term(member, 2 * at, to, sign_byte, is_negative)
+  } by {
+    unfold window.term(added, member, lane, is_negative)
+    unfold decimal_value(added.bytes, member * added.length, 2 * at, to) 3
+  }
+
+  prove every n in 0..=count {
+    window.column(added, n, lane, is_negative)
+      == added.members[..n].sum(member => window.term(added, member, lane, is_negative))
+  }
+
+  sum_scaled(
+    added.members,
+    factor,
+    member => added.term(member, 2 * at, to, sign_byte, is_negative),
+    member => window.term(added, member, lane, is_negative),
+  )
+}
+
+// The columns of a limb's bytes before `end`, which is at most its sign's byte.
+proof fn whole_bytes_join_up(
+  window: Window,
+  added: Addends,
+  columns: Columns,
+  limb: Limb,
+  end: Int,
+) {
+  spec negative = added.sum(2 * limb.at, 2 * end, limb.sign_byte, true)
+
+  require window.has(limb), limb.at <= end <= limb.at + limb.digits / 2
+  require window.has_added(added, added.members.size, columns.all, columns.negative)
+  decreases end
+
+  claim in_hundreds(columns.negative, limb.at - window.at, end - window.at) == negative
+  claim in_hundreds(columns.all, limb.at - window.at, end - window.at)
+    == negative + added.sum(2 * limb.at, 2 * end, limb.sign_byte, false)
+
+  if end == limb.at { return }
+  whole_bytes_join_up(window, added, columns, limb, end - 1)
+  column_is_a_sum(window, added, end - 1, limb.sign_byte, true)
+  column_is_a_sum(window, added, end - 1, limb.sign_byte, false)
+  sum_splits(added, 2 * limb.at, 2 * end - 2, 2 * end, limb.sign_byte, true)
+  sum_splits(added, 2 * limb.at, 2 * end - 2, 2 * end, limb.sign_byte, false)
+}
+
+proof fn columns_join_up(window: Window, added: Addends, columns: Columns, limb: Limb) {
+  require window.has(limb),
+    window.has_added(added, added.members.size, columns.all, columns.negative)
+  claim joined(columns.negative, limb.at - window.at, limb.digits) == added.sum_of(limb, true)
+  claim joined(columns.all, limb.at - window.at, limb.digits)
+    == added.sum_of(limb, true) + added.sum_of(limb, false)
+
+  end = limb.at + limb.digits / 2
+  whole_bytes_join_up(window, added, columns, limb, end)
+  if limb.digits % 2 == 0 { return }
+  column_is_a_sum(window, added, end, limb.sign_byte, true)
+  column_is_a_sum(window, added, end, limb.sign_byte, false)
+  sum_splits(added, 2 * limb.at, 2 * end, 2 * end + 1, limb.sign_byte, true)
+  sum_splits(added, 2 * limb.at, 2 * end, 2 * end + 1, limb.sign_byte, false)
+}
