@@ -72,6 +72,7 @@ fn Amount.limb_count(self) -> Size { @field.size.ceil_div(8) }
 // Where one type's amounts are.
 type Plan { name: Text, amounts: List<Amount>, limbs: List<Limb>, windows: List<Window> }
   claim are_windows_of(@windows, @limbs, @limbs.size)
+  claim every amount in @amounts { amount.has_its(@limbs, amount.limb_count()) }
 
 pub type Adder { plans: List<Plan>, negative_signs: [u8; 16] }
   claim are_masks(@negative_signs)
@@ -119,7 +120,29 @@ fn Sums.add(edit self, other: Sums) {
   @negative += other.negative
 }
 
+// An amount's total for one sign, in units of its last digit.
+spec fn Amount.total(self, sums: [Sums], is_negative: Bool) -> Int {
+  @total_of_limbs(sums, @limb_count(), is_negative)
+}
+
+// The total has grown by the whole amount of each record that has that sign.
+spec fn Amount.has_grown(
+  self,
+  before: [Sums],
+  after: [Sums],
+  added: Addends,
+  is_negative: Bool,
+) -> Bool {
+  last = @field.at + @field.size - 1
+  @total(after, is_negative)
+    == @total(before, is_negative) + added.sum(2 * @field.at, 2 * last + 1, last, is_negative)
+}
+
 pub fn Adder.new(layout: Layout) -> Adder {
+  claim every code in 0..16 {
+    (result.negative_signs[code] != 0) == layout.signs.negative.has(u8(code))
+  }
+
   Adder {
     plans: layout.types.map(record => Plan(record)),
     negative_signs: layout.signs.negative_table(),
@@ -132,6 +155,7 @@ fn Plan.new(record: RecordType) -> Plan {
     spec end = if done == 0 { 0 } else { record.fields[done - 1].at + record.fields[done - 1].size }
 
     invariant are_in_order(limbs), every limb in limbs { limb.end() <= end }
+    invariant every amount in amounts { amount.has_its(limbs, amount.limb_count()) }
 
     if field.is_totaled and field.kind is :packed(picture) {
       amount = Amount { field, places: picture.places, first_limb: limbs.size }
@@ -145,11 +169,16 @@ fn Plan.new(record: RecordType) -> Plan {
 
 fn Amount.push_limbs(self, edit limbs: List<Limb>) {
   proved require are_in_order(limbs), every limb in limbs { limb.end() <= @field.at }
+  proved require @first_limb == limbs.size
+  claim (old limbs).is_prefix_of(limbs), @has_its(limbs, @limb_count())
   claim are_in_order(limbs), every limb in limbs { limb.end() <= @field.at + @field.size }
 
   for index in 0..@limb_count() {
     invariant are_in_order(limbs),
       every limb in limbs { limb.end() <= @field.at + min(8 * index, @field.size) }
+    invariant (old limbs).is_prefix_of(limbs),
+      limbs.size == @first_limb + index,
+      @has_its(limbs, index)
 
     limbs.push(Limb(@field, index))
   }
@@ -217,6 +246,20 @@ pub fn Adder.zero(self) -> Totals {
 
 // Adds records of one type, whose digits and signs have been checked.
 pub fn Adder.add(self, edit totals: Totals, type_index: Size, records: Records, members: Members) {
+  spec added = addends(records, members.all(), @negative_signs)
+  spec before = old totals.tallies
+  claim totals.tallies.size == before.size, type_index < min(before.size, @plans.size)
+  claim every other in 0..before.size {
+    other == type_index or totals.tallies[other] == before[other]
+  }
+
+  claim totals.tallies[type_index].records == before[type_index].records + members.all().size
+  claim every amount in @plans[type_index].amounts {
+    every is_negative: Bool {
+      amount.has_grown(before[type_index].sums, totals.tallies[type_index].sums, added, is_negative)
+    }
+  }
+
   edit tally = totals.tallies[type_index]
   tally.records += members.all().size
   @plans[type_index].add(edit tally.sums, records, members.all(), @negative_signs)
@@ -232,11 +275,21 @@ fn Plan.add(
   spec added = addends(records, members, negative_signs)
   proved require are_masks(negative_signs)
   claim added.went_to(old sums, sums, @limbs, 0, @limbs.size)
+  claim every amount in @amounts {
+    every is_negative: Bool { amount.has_grown(old sums, sums, added, is_negative) }
+  }
 
   for done, window in @windows {
     invariant added.went_to(old sums, sums, @limbs, 0, limbs_in(@windows, done))
 
     window.add(edit sums, @limbs, records, members, negative_signs)
+  }
+
+  prove every amount in @amounts {
+    amount.has_grown(old sums, sums, added, false) and amount.has_grown(old sums, sums, added, true)
+  } by {
+    limbs_join_up(amount, @limbs, old sums, sums, added, amount.limb_count(), false)
+    limbs_join_up(amount, @limbs, old sums, sums, added, amount.limb_count(), true)
   }
 }
 
@@ -337,10 +390,34 @@ inline fn Columns.join(self, first: Size, digits: LimbDigits) -> Sums {
 }
 
 pub fn Totals.merge(edit self, other: Totals) {
-  for i, tally in other.tallies { @tallies[i].merge(tally) }
+  claim @tallies.size == old @tallies.size, other.tallies.size <= @tallies.size
+  claim every i, tally in other.tallies { @tallies[i].is_sum_of((old @tallies)[i], tally) }
+
+  for i, tally in other.tallies {
+    invariant @tallies.size == old @tallies.size, i <= @tallies.size
+    invariant every done in 0..i {
+      @tallies[done].is_sum_of((old @tallies)[done], other.tallies[done])
+    }
+
+    invariant every later in i..@tallies.size { @tallies[later] == (old @tallies)[later] }
+
+    @tallies[i].merge(tally)
+  }
+}
+
+spec fn Tally.is_sum_of(self, first: Tally, second: Tally) -> Bool {
+  @records == first.records + second.records
+    and @sums.size == first.sums.size
+    and second.sums.size <= @sums.size
+    and every i, sums in second.sums {
+      @sums[i].positive == first.sums[i].positive + sums.positive
+        and @sums[i].negative == first.sums[i].negative + sums.negative
+    }
 }
 
 fn Tally.merge(edit self, other: Tally) {
+  claim @is_sum_of(old self, other)
+
   @records += other.records
   for i, sums in other.sums { @sums[i].add(sums) }
 }
@@ -358,7 +435,24 @@ pub fn Adder.report(self, totals: Totals) -> Text {
   report
 }
 
+// A number of units, with all its digits and at least one before the point.
+spec fn figure(units: Int, places: Size) -> [u8] {
+  digits = zero_padded(units.abs(), places + 1)
+  point = max(digits.size - places, 0)
+  number = if places == 0 { digits } else { digits[..point] + "." + digits[point..] }
+  if units < 0 { "-" + number } else { number }
+}
+
 fn Amount.figures(self, sums: [Sums]) -> Text {
+  spec gains = @total(sums, false)
+  spec losses = @total(sums, true)
+  claim result
+    == figure(gains, @places)
+      + ","
+      + figure(-losses, @places)
+      + ","
+      + figure(gains - losses, @places)
+
   positive = @magnitude(sums, is_negative: false)
   negative = @magnitude(sums, is_negative: true).neg()
   net = positive.add(negative)
@@ -366,8 +460,12 @@ fn Amount.figures(self, sums: [Sums]) -> Text {
 }
 
 fn Amount.magnitude(self, sums: [Sums], is_negative: Bool) -> big.Integer {
+  claim result.value() == @total(sums, is_negative)
+
   var total = big.Integer.from_int(0)
   for index in 0..@limb_count() {
+    invariant total.value() == @total_of_limbs(sums, index, is_negative)
+
     sum = big.Integer.from_i128(sums[@first_limb + index].of_sign(is_negative))
     total = total.mul_int(10.pow(Limb(@field, index).digits)).add(sum)
   }
@@ -376,7 +474,13 @@ fn Amount.magnitude(self, sums: [Sums], is_negative: Bool) -> big.Integer {
 }
 
 fn with_point(units: big.Integer, places: Size) -> Text {
-  var text = units.magnitude.decimal().pad_start(places + 1, '0')
-  if places > 0 { text.insert(text.size - places, ".") }
+  claim result == figure(units.value(), places)
+
+  unpadded = units.magnitude.decimal()
+  digits = "0".repeat(max(places + 1 - unpadded.size, 0)) + unpadded
+  prove units.magnitude.value() == units.value().abs(), units.negative == (units.value() < 0)
+  prove digits == zero_padded(units.value().abs(), places + 1)
+  point = digits.size - places
+  text = if places > 0 { "{digits[..point]}.{digits[point..]}" } else { digits }
   if units.negative { "-{text}" } else { text }
 }

@@ -247,3 +247,63 @@ proof fn columns_join_up(window: Window, added: Addends, columns: Columns, limb:
   sum_splits(added, 2 * limb.at, 2 * end, 2 * end + 1, limb.sign_byte, true)
   sum_splits(added, 2 * limb.at, 2 * end, 2 * end + 1, limb.sign_byte, false)
 }
+
+// The digits in the amount's first `count` limbs.
+spec fn Amount.digits_in(self, count: Int) -> Int { max(min(16 * count, 2 * @field.size - 1), 0) }
+
+spec fn Amount.has_its(self, limbs: [Limb], count: Int) -> Bool {
+  @first_limb + count <= limbs.size and every index in 0..count {
+    limb = limbs[@first_limb + index]
+    limb.at == @field.at + 8 * index
+      and limb.digits == @digits_in(index + 1) - 16 * index
+      and limb.sign_byte == @field.at + @field.size - 1
+  }
+}
+
+spec fn Amount.total_of_limbs(self, sums: [Sums], count: Int, is_negative: Bool) -> Int {
+  decreases max(count, 0)
+
+  if count <= 0 { return 0 }
+  weight = 10.power(@digits_in(count) - @digits_in(count - 1))
+  @total_of_limbs(sums, count - 1, is_negative) * weight
+    + sum_at(sums, @first_limb + count - 1, is_negative)
+}
+
+spec fn sum_at(sums: [Sums], at: Int, is_negative: Bool) -> Int {
+  if 0 <= at < sums.size { sums[at].of_sign(is_negative) } else { 0 }
+}
+
+proof fn limbs_join_up(
+  amount: Amount,
+  limbs: [Limb],
+  before: [Sums],
+  after: [Sums],
+  added: Addends,
+  count: Int,
+  is_negative: Bool,
+) {
+  spec (from, sign_byte) = (2 * amount.field.at, amount.field.at + amount.field.size - 1)
+
+  require count >= 0,
+    amount.has_its(limbs, count),
+    added.went_to(before, after, limbs, 0, limbs.size)
+  decreases count
+
+  claim amount.total_of_limbs(after, count, is_negative)
+    == amount.total_of_limbs(before, count, is_negative)
+      + added.sum(from, from + amount.digits_in(count), sign_byte, is_negative)
+
+  if count == 0 { return }
+  limbs_join_up(amount, limbs, before, after, added, count - 1, is_negative)
+  (at, middle, to) = (
+    amount.first_limb + count - 1,
+    from + amount.digits_in(count - 1),
+    from + amount.digits_in(count),
+  )
+  prove 2 * limbs[at].at == middle,
+    middle + limbs[at].digits == to,
+    limbs[at].sign_byte == sign_byte
+  prove sum_at(after, at, is_negative)
+    == sum_at(before, at, is_negative) + added.sum(middle, to, sign_byte, is_negative)
+  sum_splits(added, from, middle, to, sign_byte, is_negative)
+}
