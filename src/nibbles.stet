@@ -31,6 +31,8 @@ pub spec fn decimal_value(bytes: [u8], start: Int, from: Int, to: Int) -> Int {
 }
 
 pub fn hex_digit(nibble: Nibble) -> u8 {
+  claim stands_for(result, nibble)
+
   if nibble < 10 { '0' + nibble } else { 'A' - 10 + nibble }
 }
 

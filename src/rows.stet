@@ -3,13 +3,15 @@
 // Most of a row is made in strips. A strip is a vector with some of the row's commas, hex digits
 // and amounts, each amount at its full width. One shuffle spreads all their digits, and then the
 // runs between the leading zeros are copied out. No branch depends on an amount's size or sign.
+part proofs/rows
+
 import masks
 import ./amounts { Picture }
 import ./buffers { Lane, Lanes, Vector, first_lanes, load, slack, store, vector_size }
 import ./code_page { CodePage }
 import ./groups { Member, Members, Records, group_size }
 import ./layout { Field, Layout, RecordType, type_column }
-import ./nibbles
+import ./nibbles { Nibble, hex_digit, nibble_of }
 
 // The last lane is left empty, so that a mask can mark where the strip ends.
 const max_strip_size = vector_size - 1
@@ -23,6 +25,59 @@ type Step = strip(Strip) | text(TextCell) | wide_amount(Picture, at: u16)
 type TextCell { commas: Int where 0 <= it <= max_commas, at: u16, size: u16 }
 const max_commas = 16
 
+// What a lane of a strip shows. `at` and `sign_at` are positions among a record's nibbles. An
+// amount starts with a `minus`, and then has a `leading` digit for each one before its units.
+type Glyph =
+  | fixed(Character)
+  | nibble(at: Size)
+  | minus(sign_at: Size)
+  | leading(at: Size, sign_at: Size)
+
+type Character = u8 where it != 0
+
+// The record that starts at `bytes[start]`.
+spec data Record { bytes: List<u8>, start: Int, negative_signs: [u8; 16] }
+
+spec fn record_of(records: Records, member: Int, negative_signs: [u8; 16]) -> Record {
+  Record { bytes: records.bytes, start: records.start(member), negative_signs }
+}
+
+spec fn Record.nibble(self, at: Int) -> Nibble { nibble_of(@bytes, @start, at) }
+
+// A lane is padding if it comes before its amount's first digit that isn't a leading zero.
+spec fn Record.is_padding(self, glyphs: [Glyph], lane: Int) -> Bool {
+  decreases max(lane + 1, 0)
+
+  match glyphs.get(lane) {
+    some(:minus(_)) => true
+    some(:leading(at, _)) => @nibble(at) == 0 and @is_padding(glyphs, lane - 1)
+    else => false
+  }
+}
+
+spec fn Record.is_negative(self, glyph: Glyph) -> Bool {
+  match glyph {
+    :minus(sign_at) | :leading(_, sign_at) => @negative_signs[Int(@nibble(sign_at))] != 0
+    :fixed(_) | :nibble(_) => false
+  }
+}
+
+// The last lane of a negative amount's padding has its minus.
+spec fn Record.has_minus(self, glyphs: [Glyph], lane: Int) -> Bool {
+  glyphs.get(lane) is some(glyph)
+    and @is_negative(glyph)
+    and @is_padding(glyphs, lane)
+    and not @is_padding(glyphs, lane + 1)
+}
+
+spec fn Record.character(self, glyph: Glyph) -> u8 {
+  match glyph {
+    :fixed(character) => character
+    :nibble(at) | :leading(at, _) => hex_digit(@nibble(at))
+    :minus(_) => '-'
+  }
+}
+
 type Strip {
   // The character in each lane, or 0 if it shows a nibble.
   fixed: Vector = [0; vector_size],
@@ -32,12 +87,24 @@ type Strip {
   // Where in the record the strip's bytes start, once it has any.
   at: u16? = none,
   size: StripSize = 0,
-  // Masks of the lanes that show a high half, and of those that have each amount's room for a minus
-  // and its last digit before the point.
+  // Masks of the lanes that show a high half, and of those with a minus and a leading digit.
   high_halves: u64 = 0,
   minuses: u64 = 0,
-  units: u64 = 0,
-}
+  leading: u64 = 0,
+  glyphs: ProofOnly<List<Glyph>> = proof_only([]),
+} where minuses & ((minuses | leading) <<% 1) == 0
+  claim @glyphs.size == @size
+  claim every k in 0..vector_size {
+    are_masks_of(
+      @glyphs.get(k),
+      has_bit(@high_halves, k),
+      has_bit(@minuses, k),
+      has_bit(@leading, k),
+    )
+  }
+  claim every k in 0..min(@glyphs.size, vector_size) {
+    is_lane_of(@glyphs[k], @at, @fixed[k], @sources[k], @signs[k])
+  }
 
 // `strip` is the one that's being filled.
 type Planner { steps: List<Step> = [], strip: Strip = Strip {} }
@@ -83,7 +150,7 @@ fn Planner.make_room(edit self, lanes: Size, from: Size, to: Size) {
 fn Planner.add_fixed(edit self, text: Str) {
   for character in text.bytes {
     if @strip.size == max_strip_size { @end_strip() }
-    @strip.push_fixed(character)
+    @strip.push(:fixed(character))
   }
 }
 
@@ -101,8 +168,8 @@ fn Planner.add_text(edit self, field: Field) {
 fn Planner.add_hex(edit self, field: Field) {
   for at in field.at..field.at + field.size {
     @make_room(2, at, at + 1)
-    @strip.push_nibble(2 * at)
-    @strip.push_nibble(2 * at + 1)
+    @strip.push(:nibble(2 * at))
+    @strip.push(:nibble(2 * at + 1))
   }
 }
 
@@ -115,33 +182,55 @@ fn Planner.add_amount(edit self, field: Field, picture: Picture) {
   }
 
   @make_room(lanes, field.at, field.at + field.size)
-  edit strip = @strip
-  sign_at = field.sign_at()
-  strip.signs[strip.size..strip.size + lanes].fill(strip.source_of(sign_at))
-  strip.minuses |= u64(1) << strip.size
-  strip.push_fixed('-')
-
-  point = sign_at - picture.places
-  if picture.digits == picture.places { strip.push_fixed('0') }
-  for nibble_at in sign_at - picture.digits..point { strip.push_nibble(nibble_at) }
-  strip.units |= u64(1) << (strip.size - 1)
-  if picture.places > 0 { strip.push_fixed('.') }
-  for nibble_at in point..sign_at { strip.push_nibble(nibble_at) }
+  for glyph in glyphs_of(picture, field.sign_at()) { @strip.push(glyph) }
 }
 
-fn Strip.source_of(self, nibble_at: Size) -> Lane {
-  u8(nibble_at / 2 - (@at else panic("making room sets where a strip starts")))
+fn glyphs_of(picture: Picture, sign_at: Size) -> List<Glyph> {
+  (first, point) = (sign_at - picture.digits, sign_at - picture.places)
+  var glyphs: List<Glyph> = [:minus(sign_at)]
+  for at in first..point - 1 { glyphs.push(:leading(at, sign_at)) }
+  glyphs.push(if first == point { :fixed('0') } else { :nibble(point - 1) })
+  if picture.places > 0 { glyphs.push(:fixed('.')) }
+  for at in point..sign_at { glyphs.push(:nibble(at)) }
+  glyphs
 }
 
-fn Strip.push_fixed(edit self, character: u8) {
-  @fixed[@size] = character
+fn source_of(nibble_at: Size, strip_at: u16?) -> Lane {
+  u8(nibble_at / 2 - (strip_at else panic("making room sets where a strip starts")))
+}
+
+fn Strip.push(edit self, glyph: Glyph) {
+  claim @glyphs == old @glyphs + [glyph]
+
+  lane = @size
+  @fixed[lane] = match glyph {
+    :fixed(character) => character
+    :minus(_) => '-'
+    :nibble(_) | :leading(_, _) => 0
+  }
+
+  if glyph is :nibble(at) | :leading(at, _) { @sources[lane] = source_of(at, @at) }
+  if glyph is :minus(sign_at) | :leading(_, sign_at) {
+    if sign_at % 2 == 0 { panic("a sign is in the low half of its byte") }
+    @signs[lane] = source_of(sign_at, @at)
+  }
+
+  @high_halves = with_lane(@high_halves, lane, glyph.is_high_half())
+  @minuses = with_lane(@minuses, lane, glyph is :minus(_))
+  @leading = with_lane(@leading, lane, glyph is :leading(_, _))
+  @glyphs = proof_only(@glyphs + [glyph])
   @size += 1
 }
 
-fn Strip.push_nibble(edit self, nibble_at: Size) {
-  @sources[@size] = @source_of(nibble_at)
-  if nibble_at % 2 == 0 { @high_halves |= u64(1) << @size }
-  @size += 1
+fn Glyph.is_high_half(self) -> Bool { self is :nibble(at) | :leading(at, _) and at % 2 == 0 }
+
+fn with_lane(mask: u64, lane: StripSize, is_set: Bool) -> u64 {
+  claim every k in 0..64 {
+    has_bit(result, k) == (has_bit(mask, k) or is_set and k == lane)
+  }
+
+  proof set_bit_if(mask, lane, is_set)
+  mask | (if is_set { u64(1) <<% lane } else { 0 })
 }
 
 // Where a group's rows are drafted, all but their numbers. Each has `room` bytes of `text`, which
@@ -241,29 +330,69 @@ simd fn Strip.fill(
   members: [Member],
   negative_signs: [u8; 16],
 ) {
-  from = @at else 0
   for member in members {
-    bytes = load(records.bytes, records.offset(member, from))
-    var text: Vector = [0; vector_size]
-    for k in 0..vector_size {
-      byte = bytes[@sources[k]]
-      nibble = if (@high_halves >> k) & 1 != 0 { byte >> 4 } else { byte & 15 }
-      (digit, fixed) = (hex_digits[Int(nibble)], @fixed[k])
-      text[k] = if fixed == 0 { digit } else { fixed }
-    }
-
-    // A bit that's subtracted at an amount's start borrows from its first digit that's shown.
-    shown = masks.bitmask_x64(k => text[k] != '0') | @units
-    firsts = shown & ~(shown - (@minuses << 1))
-    negatives = masks.bitmask_x64(k => negative_signs[Int(bytes[@signs[k]] & 15)] != 0)
-    minuses = (firsts & negatives) >> 1
-    for k in 0..vector_size {
-      text[k] = if (minuses >> k) & 1 != 0 { '-' } else { text[k] }
-    }
-
+    (text, run_starts) = @show(records, member, negative_signs)
     store(edit strips.texts, Int(member) * vector_size, text)
-    strips.run_starts[member] = (firsts & ~negatives) | minuses
+    strips.run_starts[member] = run_starts
   }
+}
+
+// Returns each lane's character, and a mask of the lanes where a run starts.
+inline fn Strip.show(
+  self,
+  records: Records,
+  member: Member,
+  negative_signs: [u8; 16],
+) -> (Vector, u64) {
+  spec record = record_of(records, member, negative_signs)
+  claim record.is_shown(@glyphs, result.0, result.1)
+
+  bytes = load(records.bytes, records.offset(member, @at else 0))
+  spread = @spread(bytes)
+  prove every k in 0..@size { spread[k] == record.character(@glyphs[k]) } by {
+    lane_is_its_own(self, record, bytes, k)
+  }
+
+  not_zeros = masks.bitmask_x64(k => spread[k] != '0')
+  negatives = masks.bitmask_x64(k => negative_signs[Int(bytes[@signs[k]] & 15)] != 0)
+
+  // A bit that's subtracted at an amount's start borrows from its first digit that's shown.
+  shown = not_zeros | ~@leading
+  firsts = shown & ~(shown -% (@minuses <<% 1))
+  minuses = (firsts >> 1) & negatives
+  run_starts = (firsts & ~(minuses <<% 1)) | minuses
+  proof masks_find_the_padding(self, record, bytes, spread, not_zeros, negatives)
+
+  (with_minuses(spread, minuses), run_starts)
+}
+
+inline fn Strip.spread(self, bytes: Vector) -> Vector {
+  claim every k in 0..vector_size { result[k] == @character_in(bytes, k) }
+
+  var text: Vector = [0; vector_size]
+  for k in 0..vector_size { text[k] = @character_in(bytes, k) }
+  text
+}
+
+inline fn Strip.character_in(self, bytes: Vector, k: masks.Lane64) -> u8 {
+  byte = bytes[@sources[k]]
+  nibble = if (@high_halves >> k) & 1 != 0 { byte >> 4 } else { byte & 15 }
+  (digit, fixed) = (hex_digits[Int(nibble)], @fixed[k])
+  if fixed == 0 { digit } else { fixed }
+}
+
+inline fn with_minuses(text: Vector, minuses: u64) -> Vector {
+  claim every k in 0..vector_size {
+    result[k] == if has_bit(minuses, k) { '-' } else { text[k] }
+  }
+
+  var signed: Vector = [0; vector_size]
+  for k in 0..vector_size {
+    character = text[k]
+    signed[k] = if (minuses >> k) & 1 != 0 { '-' } else { character }
+  }
+
+  signed
 }
 
 simd fn Strip.copy_runs(
