@@ -22,6 +22,11 @@ pub inline fn load(bytes: [u8], at: Int) -> Vector {
 }
 
 pub inline fn store(edit bytes: [u8], at: Int, vector: Vector) {
+  claim 0 <= at <= bytes.size - vector_size
+  claim every i in 0..bytes.size {
+    bytes[i] == if at <= i < at + vector_size { vector[i - at] } else { (old bytes)[i] }
+  }
+
   edit target = bytes[at..at + vector_size]
   for k in 0..vector_size { target[k] = vector[k] }
 }

@@ -78,6 +78,16 @@ spec fn Record.character(self, glyph: Glyph) -> u8 {
   }
 }
 
+// What the first `count` lanes write. Padding writes nothing but its minus.
+spec fn Record.written(self, glyphs: [Glyph], count: Int) -> [u8] {
+  decreases max(count, 0)
+
+  glyph = glyphs.get(count - 1) else return []
+  before = @written(glyphs, count - 1)
+  if @has_minus(glyphs, count - 1) { return before + "-" }
+  if @is_padding(glyphs, count - 1) { before } else { before + [@character(glyph)] }
+}
+
 type Strip {
   // The character in each lane, or 0 if it shows a nibble.
   fixed: Vector = [0; vector_size],
@@ -224,7 +234,7 @@ fn Strip.push(edit self, glyph: Glyph) {
 
 fn Glyph.is_high_half(self) -> Bool { self is :nibble(at) | :leading(at, _) and at % 2 == 0 }
 
-fn with_lane(mask: u64, lane: StripSize, is_set: Bool) -> u64 {
+inline fn with_lane(mask: u64, lane: StripSize, is_set: Bool) -> u64 {
   claim every k in 0..64 {
     has_bit(result, k) == (has_bit(mask, k) or is_set and k == lane)
   }
@@ -278,7 +288,13 @@ pub fn RowPlan.write(
     match step {
       :strip(strip) => {
         strip.fill(edit drafts.strips, records, members, negative_signs)
-        strip.copy_runs(edit drafts.text, edit drafts.ends, drafts.strips, members)
+        strip.copy_runs(
+          edit drafts.text,
+          edit drafts.ends,
+          drafts.strips,
+          members,
+          proof_only(members.map(member => record_of(records, member, negative_signs))),
+        )
       }
       :text(text) => text.write(edit drafts.text, edit drafts.ends, records, members, page)
       :wide_amount(picture, at) => for member in members {
@@ -330,11 +346,30 @@ simd fn Strip.fill(
   members: [Member],
   negative_signs: [u8; 16],
 ) {
-  for member in members {
-    (text, run_starts) = @show(records, member, negative_signs)
-    store(edit strips.texts, Int(member) * vector_size, text)
-    strips.run_starts[member] = run_starts
+  claim every member in members {
+    strips.has(member, record_of(records, member, negative_signs), @glyphs)
   }
+
+  for done, member in members {
+    invariant every i in 0..done {
+      strips.has(members[i], record_of(records, members[i], negative_signs), @glyphs)
+    }
+
+    (text, run_starts) = @show(records, member, negative_signs)
+    strips.put(member, text, run_starts)
+  }
+}
+
+inline fn Strips.put(edit self, member: Member, text: Vector, run_starts: u64) {
+  claim @text_of(member) == text, @run_starts[member] == run_starts
+  claim every other: Member {
+    other == member
+      or (@text_of(other) == (old self).text_of(other)
+        and @run_starts[other] == (old @run_starts)[other])
+  }
+
+  store(edit @texts, Int(member) * vector_size, text)
+  @run_starts[member] = run_starts
 }
 
 // Returns each lane's character, and a mask of the lanes where a run starts.
@@ -401,26 +436,76 @@ simd fn Strip.copy_runs(
   edit ends: [Size; group_size],
   strips: Strips,
   members: [Member],
+  shown: ProofOnly<List<Record>>,
 ) {
-  // Each run ends where the next amount's lanes start.
-  all_run_ends = @minuses | (u64(1) << @size)
-  for member in members {
-    text = strips.texts[Int(member) * vector_size..(Int(member) + 2) * vector_size]
-    var run_starts = strips.run_starts[member], run_ends = all_run_ends
-    var at = put_short(edit out, ends[member], text, 0, masks.first_set_bit(run_ends))
-    while run_starts != 0 {
-      run_ends = masks.clear_first_set_bit(run_ends)
-      from = masks.first_set_bit(run_starts)
-      at = put_short(edit out, at, text, from, masks.first_set_bit(run_ends))
-      run_starts = masks.clear_first_set_bit(run_starts)
-    }
+  require ((@minuses | @leading) <<% 1) >> @size == 0
+  proved require shown.size == members.size,
+    every i, member in members { strips.has(member, shown[i], @glyphs) }
 
-    ends[member] = at
+  proof last_bits_are_clear(@minuses, @leading, @size)
+  for i, member in members {
+    text = strips.texts[Int(member) * vector_size..(Int(member) + 2) * vector_size]
+    ends[member] =
+      @copy_runs_of(edit out, ends[member], text, strips.run_starts[member], proof_only(shown[i]))
   }
+}
+
+// Writes one record's strip at `out[start]`, and returns the position after it.
+inline fn Strip.copy_runs_of(
+  self,
+  edit out: [u8],
+  start: Size,
+  text: [u8],
+  all_run_starts: u64,
+  record: ProofOnly<Record>,
+) -> Int {
+  proved require @is_whole()
+  proved require text.size >= vector_size,
+    record.is_shown(@glyphs, text[..vector_size], all_run_starts)
+  claim is_added(old out, start, out, result, record.written(@glyphs, @size))
+
+  // Each run ends where the next amount's lanes start.
+  var run_starts = all_run_starts, run_ends = with_lane(@minuses, @size, true)
+  proof first_run_is_written(
+    self,
+    record,
+    text[..vector_size],
+    all_run_starts,
+    run_ends,
+    masks.first_set_bit(run_ends),
+  )
+  var at = put_short(edit out, start, text, 0, masks.first_set_bit(run_ends))
+  spec var done = masks.first_set_bit(run_ends)
+  while run_starts != 0 {
+    invariant @are_runs_from(record, done, run_starts, run_ends),
+      done == masks.first_set_bit(run_ends)
+    invariant is_added(old out, start, out, at, record.written(@glyphs, done))
+
+    (later_starts, later_ends) =
+      (masks.clear_first_set_bit(run_starts), masks.clear_first_set_bit(run_ends))
+    (from, to) = (masks.first_set_bit(run_starts), masks.first_set_bit(later_ends))
+    proof next_run_is_found(
+      self, record, done, run_starts, run_ends, from, to, later_starts, later_ends,
+    )
+    proof run_is_written(record, @glyphs, text[..vector_size], all_run_starts, done, from, to)
+    at = put_short(edit out, at, text, from, to)
+    (run_starts, run_ends) = (later_starts, later_ends)
+    spec done = to
+  }
+
+  proof no_run_is_left(self, record, done, run_ends)
+  at
+}
+
+// `after[..end]` is `before[..start]` and then `added`.
+spec fn is_added(before: [u8], start: Int, after: [u8], end: Int, added: [u8]) -> Bool {
+  0 <= start <= before.size and 0 <= end <= after.size and after[..end] == before[..start] + added
 }
 
 // Copies `text[from..to]`, which is at most a vector, and returns the position after it.
 inline fn put_short(edit out: [u8], at: Int, text: [u8], from: Int, to: Int) -> Int {
+  claim if from <= to <= from + vector_size { is_added(old out, at, out, result, text[from..to]) }
+
   out[at..at + 32].copy_from(text[from..from + 32])
   if to - from > 32 { out[at + 32..at + 64].copy_from(text[from + 32..from + 64]) }
   at + (to - from)

@@ -203,3 +203,165 @@ proof fn lanes_follow_the_masks(
 
   prove every k in -1..64 { has_bit(minuses, k) == record.has_minus(strip.glyphs, k) }
 }
+
+spec fn Strips.text_of(self, member: Member) -> [u8] {
+  @texts[Int(member) * vector_size..(Int(member) + 1) * vector_size]
+}
+
+spec fn Strips.has(self, member: Member, record: Record, glyphs: [Glyph]) -> Bool {
+  record.is_shown(glyphs, @text_of(member), @run_starts[member])
+}
+
+spec fn Strip.ends_run(self, lane: Int) -> Bool {
+  lane == @size or @glyphs.get(lane) is some(:minus(_))
+}
+
+// A run ends at `done`, and the masks have the starts and ends from there on.
+spec fn Strip.are_runs_from(self, record: Record, done: Int, starts: u64, ends: u64) -> Bool {
+  @ends_run(done)
+    and (every k in 0..64 {
+      has_bit(starts, k) == (k >= done and record.starts_run(@glyphs, k))
+    })
+    and every k in 0..64 { has_bit(ends, k) == (k >= done and @ends_run(k)) }
+}
+
+// The lanes `done..from` are dropped, and `from..to` aren't.
+spec fn Record.is_run(self, glyphs: [Glyph], done: Int, from: Int, to: Int) -> Bool {
+  0 <= done <= from <= to <= glyphs.size
+    and every k in done..to { @is_dropped(glyphs, k) == (k < from) }
+}
+
+proof fn run_is_written(
+  record: Record,
+  glyphs: [Glyph],
+  text: [u8],
+  starts: u64,
+  done: Int,
+  from: Int,
+  to: Int,
+) {
+  require record.is_shown(glyphs, text, starts), record.is_run(glyphs, done, from, to)
+  decreases to
+  claim record.written(glyphs, to) == record.written(glyphs, done) + text[from..to]
+
+  if to > done {
+    run_is_written(record, glyphs, text, starts, done, min(from, to - 1), to - 1)
+  }
+}
+
+proof fn amounts_are_apart(strip: Strip, record: Record, lane: Int) {
+  require strip.glyphs.get(lane) is some(:minus(_))
+  claim not record.is_padding(strip.glyphs, lane - 1)
+
+  bits_are_apart(strip.minuses, strip.leading)
+  prove has_bit(strip.minuses, lane)
+  prove not has_bit(strip.minuses, lane - 1), not has_bit(strip.leading, lane - 1)
+}
+
+proof fn bits_are_apart(minuses: u64, leading: u64) {
+  require minuses & ((minuses | leading) <<% 1) == 0
+  claim every k in 0..64 {
+    not (has_bit(minuses, k) and (has_bit(minuses, k - 1) or has_bit(leading, k - 1)))
+  } by bits
+}
+
+// An amount's lanes are dropped until a run starts, and the next amount doesn't come first.
+proof fn padding_is_dropped(strip: Strip, record: Record, done: Int, lane: Int) {
+  require strip.glyphs.get(done) is some(:minus(_)), done <= lane
+  require every k in done..lane { not record.starts_run(strip.glyphs, k) }
+  decreases lane - done
+  claim lane <= strip.size
+  claim every k in done..lane { record.is_dropped(strip.glyphs, k) }
+  claim every k in done + 1..lane + 1 { strip.glyphs.get(k) is not some(:minus(_)) }
+
+  if lane == done { return }
+  padding_is_dropped(strip, record, done, lane - 1)
+  prove lane - 1 == done or record.is_dropped(strip.glyphs, lane - 2)
+  prove record.is_dropped(strip.glyphs, lane - 1)
+  if strip.glyphs.get(lane) is some(:minus(_)) { amounts_are_apart(strip, record, lane) }
+}
+
+// Once its padding has ended, an amount has no more.
+proof fn padding_has_ended(record: Record, glyphs: [Glyph], from: Int, to: Int) {
+  require from >= to or not record.is_padding(glyphs, from)
+  require every k in from..to { glyphs.get(k) is not some(:minus(_)) }
+  decreases max(to - from, 0)
+  claim every k in from..to { not record.is_padding(glyphs, k) }
+
+  if to > from { padding_has_ended(record, glyphs, from, to - 1) }
+}
+
+proof fn first_run_is_written(
+  strip: Strip,
+  record: Record,
+  text: [u8],
+  starts: u64,
+  ends: u64,
+  to: Int,
+) {
+  require record.is_shown(strip.glyphs, text, starts), to == masks.first_set_bit(ends)
+  require every k in 0..64 {
+    has_bit(ends, k) == (has_bit(strip.minuses, k) or k == strip.size)
+  }
+
+  claim strip.are_runs_from(record, to, starts, ends)
+  claim 0 <= to <= text.size, record.written(strip.glyphs, to) == text[..to]
+
+  prove every k in 0..64 { has_bit(ends, k) == strip.ends_run(k) }
+  prove has_bit(ends, strip.size)
+  prove to <= strip.size, strip.ends_run(to)
+
+  padding_has_ended(record, strip.glyphs, -1, to)
+  run_is_written(record, strip.glyphs, text, starts, 0, 0, to)
+}
+
+proof fn next_run_is_found(
+  strip: Strip,
+  record: Record,
+  done: Int,
+  starts: u64,
+  ends: u64,
+  from: Int,
+  to: Int,
+  later_starts: u64,
+  later_ends: u64,
+) {
+  require strip.is_whole(), strip.are_runs_from(record, done, starts, ends)
+  require has_bit(starts, from), every k in 0..from { not has_bit(starts, k) }
+  require every k in 0..64 {
+    has_bit(later_starts, k) == (has_bit(starts, k) and k != from)
+  }
+
+  require every k in 0..64 { has_bit(later_ends, k) == (has_bit(ends, k) and k != done) }
+  require to == 64 or has_bit(later_ends, to), every k in 0..to { not has_bit(later_ends, k) }
+  claim record.is_run(strip.glyphs, done, from, to)
+  claim strip.are_runs_from(record, to, later_starts, later_ends)
+
+  prove done <= from < strip.size, record.starts_run(strip.glyphs, from)
+
+  padding_is_dropped(strip, record, done, from)
+  prove has_bit(later_ends, strip.size)
+  prove from < to <= strip.size, strip.ends_run(to)
+  prove every k in from + 1..to { not strip.ends_run(k) }
+  padding_has_ended(record, strip.glyphs, from + 1, to)
+  prove every k in from..to { not record.is_dropped(strip.glyphs, k) }
+  prove every k in from + 1..to { not record.starts_run(strip.glyphs, k) }
+}
+
+proof fn no_run_is_left(strip: Strip, record: Record, done: Int, ends: u64) {
+  require strip.are_runs_from(record, done, 0, ends)
+  claim done == strip.size
+
+  zero_has_no_bits()
+  if done != strip.size { padding_is_dropped(strip, record, done, 64) }
+}
+
+// It doesn't end in the middle of an amount's padding.
+spec fn Strip.is_whole(self) -> Bool {
+  @glyphs.get(@size - 1) is not some(:minus(_)) | some(:leading(_, _))
+}
+
+proof fn last_bits_are_clear(minuses: u64, leading: u64, size: StripSize) {
+  require ((minuses | leading) <<% 1) >> size == 0
+  claim not has_bit(minuses, size - 1) and not has_bit(leading, size - 1) by bits
+}
