@@ -40,6 +40,10 @@ pub fn Picture.max_cell_size(self) -> Size {
   1 + max(Int(@digits - @places), 1) + Int(@places > 0) + @places
 }
 
+// How far a digit is from the end of a cell that has all its places. Digits count up from the last,
+// which is digit 0 and is at a distance of 1.
+pub fn Picture.distance_of(self, digit: u16) -> Size { Int(digit) + 1 + Int(0 < @places <= digit) }
+
 // Writes the amount whose digits end at `spread[sign_at]`. Both buffers need slack.
 pub inline fn Picture.write_cell(
   self,

@@ -5,12 +5,12 @@
 // they're checked together, and two more put their digits in the record.
 import masks
 import ./amounts { Picture }
-import ./buffers { Lanes, Vector, first_lanes, load, store_lanes, vector_size }
+import ./buffers { Lane, Lanes, Vector, first_lanes, load, store_lanes, vector_size }
 import ./cells
 import ./code_page { CodePage }
 import ./groups { Member, Members, group_size }
 import ./layout { Layout, RecordType, SignCodes, type_column }
-import ./nibbles
+import ./nibbles { Nibble }
 
 // A strip's last lane is always 0, and its last comma has to be in the same vector of text.
 const max_strip_size = vector_size - 1
@@ -29,24 +29,46 @@ pub type ReadingPlan { template: List<u8>, steps: List<Step> }
 type Step = commas(Commas) | strip(Strip) | text(Cell) | hex(Cell)
 type Cell { commas: Commas, at: u16, size: u16 }
 
-// Each amount has a lane for its sign, and then one for each character of its widest form.
-type Strip {
-  // For each lane: how many amounts come after its own, how many commas come before that, and how
-  // far the lane's character is from the cell's end.
-  later_amounts: [LaterAmounts; vector_size] = [0; vector_size],
+// An amount in a strip. It has `lane` for its sign, and then one for each character of its widest
+// form.
+type Amount { cell: Cell, picture: Picture, positive: Nibble, negative: Nibble, lane: Size }
+  where cell.size == picture.packed_size(), lane + picture.max_cell_size() <= max_strip_size
+
+// How one lane is read.
+type Rule {
+  // How many commas come before the cell, and how far the lane's character is from the cell's end.
+  commas_before: Lane = 0,
+  distance: Distance = vector_size,
+  // A lane's value is its character less `lowest`, and mustn't be above `highest`.
+  lowest: u8 = 0,
+  highest: u8 = 0,
+  // These spoil the value of a lane that has to get a character, and of one that mustn't.
+  if_absent: u8 = 0,
+  if_present: u8 = 0,
+  // The size of a minus, which is 0 in an unsigned amount.
+  minus_size: MinusSize = 0,
+  // The sign codes, in their amount's first lane.
+  positive: u8 = 0,
+  negative: u8 = 0,
+}
+
+// The rules of all the lanes, with a vector for each field.
+type Rules {
   commas_before: Lanes = [0; vector_size],
   distance: [Distance; vector_size] = [vector_size; vector_size],
-  // A lane's value is its character less `lowest`, and mustn't be above `highest`.
   lowest: Vector = [0; vector_size],
   highest: Vector = [0; vector_size],
-  // These spoil the value of a lane that has to get a character, and of one that mustn't.
   if_absent: Vector = [0; vector_size],
   if_present: Vector = [0; vector_size],
-  // The size of a minus, which is 0 in an unsigned amount.
   minus_size: [MinusSize; vector_size] = [0; vector_size],
-  // The sign codes, in their amounts' first lanes.
   positive: Vector = [0; vector_size],
   negative: Vector = [0; vector_size],
+}
+
+type Strip {
+  rules: Rules = Rules {},
+  // For each lane, how many amounts come after its own.
+  later_amounts: [LaterAmounts; vector_size] = [0; vector_size],
   // For each of the record's bytes from `at` on, the lanes that have its halves.
   high_halves: Lanes = [max_strip_size; vector_size],
   low_halves: Lanes = [max_strip_size; vector_size],
@@ -85,7 +107,9 @@ pub fn ReadingPlan.new(layout: Layout, record: RecordType) -> ReadingPlan? {
           plan.steps.push(:strip(strip))
         }
 
-        if edit plan.steps.last() is some(:strip(strip)) { strip.add(cell, picture, layout.signs) }
+        if edit plan.steps.last() is some(:strip(strip)) {
+          strip.add(Amount(cell, picture, layout.signs, strip.size))
+        }
       }
     }
   }
@@ -113,42 +137,103 @@ fn Strip.has_room_for(self, cell: Cell, picture: Picture) -> Bool {
     and Int(cell.at) + cell.size <= Int(@at) + vector_size
 }
 
-fn Strip.add(edit self, cell: Cell, picture: Picture, signs: SignCodes) {
-  (sign_lane, end) = (@size, @size + picture.max_cell_size())
-  point = end - picture.places - Int(picture.places > 0)
-  for lane in 0..sign_lane { @later_amounts[lane] += 1 }
-  for lane in sign_lane..end {
-    @commas_before[lane] = u8(cell.commas)
-    @distance[lane] = u8(end - lane)
-    @lowest[lane] = if lane == point { '.' } else { '0' }
-    @minus_size[lane] = u8(picture.is_signed)
-    if lane >= point - 1 { @if_absent[lane] = spoiled }
+fn Amount.new(cell: Cell, picture: Picture, signs: SignCodes, lane: Size) -> Amount {
+  if picture.is_signed {
+    Amount { cell, picture, positive: signs.positive[0], negative: signs.negative[0], lane }
+  } else {
+    Amount { cell, picture, positive: signs.unsigned[0], negative: 0, lane }
   }
-
-  @if_present[sign_lane] = spoiled
-  @positive[sign_lane] = if picture.is_signed { signs.positive[0] } else { signs.unsigned[0] }
-  if picture.is_signed { @negative[sign_lane] = signs.negative[0] }
-
-  // The nibbles are placed from the last to the first.
-  first_byte = Int(cell.at - @at)
-  var nibble_at = 2 * (first_byte + cell.size) - 1
-  @place(nibble_at, sign_lane)
-  for lane in reverse point - (picture.digits - picture.places)..end {
-    if lane == point { continue }
-    @highest[lane] = 9
-    nibble_at -= 1
-    @place(nibble_at, lane)
-  }
-
-  @filled |= first_lanes(cell.size) << first_byte
-  @size = end
-  @amounts += 1
-  @commas += cell.commas
 }
 
-fn Strip.place(edit self, nibble_at: Size, lane: Size) {
-  edit halves = if nibble_at % 2 == 0 { @high_halves } else { @low_halves }
-  halves[nibble_at / 2] = u8(lane)
+fn Amount.end(self) -> Size { @lane + @picture.max_cell_size() }
+
+fn Amount.rule(self, lane: Int) -> Rule {
+  if not @lane <= lane < @end() { return Rule {} }
+  (distance, places, is_sign) = (@end() - lane, Int(@picture.places), lane == @lane)
+  is_point = places > 0 and distance == places + 1
+  is_digit = not is_point and distance < @picture.distance_of(@picture.digits)
+  Rule {
+    commas_before: u8(@cell.commas),
+    distance: u8(distance),
+    lowest: if is_point { '.' } else { '0' },
+    highest: if is_digit { 9 } else { 0 },
+    if_absent: if distance <= @picture.distance_of(@picture.places) { spoiled } else { 0 },
+    if_present: if is_sign { spoiled } else { 0 },
+    minus_size: u8(@picture.is_signed),
+    positive: if is_sign { @positive } else { 0 },
+    negative: if is_sign { @negative } else { 0 },
+  }
+}
+
+// The lane that has the field's nibble at `position`.
+fn Amount.lane_of(self, position: Size) -> Lane {
+  digit = 2 * Int(@cell.size) - 2 - position
+  if digit < 0 { return u8(@lane) }
+  if digit < @picture.digits {
+    u8(@end() - @picture.distance_of(u16(digit)))
+  } else {
+    max_strip_size
+  }
+}
+
+inline fn Rules.get(self, lane: masks.Lane64) -> Rule {
+  Rule {
+    commas_before: @commas_before[lane],
+    distance: @distance[lane],
+    lowest: @lowest[lane],
+    highest: @highest[lane],
+    if_absent: @if_absent[lane],
+    if_present: @if_present[lane],
+    minus_size: @minus_size[lane],
+    positive: @positive[lane],
+    negative: @negative[lane],
+  }
+}
+
+fn Rules.set(edit self, lane: masks.Lane64, rule: Rule) {
+  @commas_before[lane] = rule.commas_before
+  @distance[lane] = rule.distance
+  @lowest[lane] = rule.lowest
+  @highest[lane] = rule.highest
+  @if_absent[lane] = rule.if_absent
+  @if_present[lane] = rule.if_present
+  @minus_size[lane] = rule.minus_size
+  @positive[lane] = rule.positive
+  @negative[lane] = rule.negative
+}
+
+fn Rules.add(edit self, amount: Amount) {
+  for lane in amount.lane..amount.end() { @set(lane, amount.rule(lane)) }
+}
+
+// The amount's field starts at the strip's byte `first`.
+fn Amount.place(self, first: Size, edit high_halves: Lanes, edit low_halves: Lanes) {
+  for at in 0..Int(@cell.size) {
+    high_halves[first + at] = @lane_of(2 * at)
+    low_halves[first + at] = @lane_of(2 * at + 1)
+  }
+}
+
+// Adds `size` bytes from `first` on to a mask.
+fn with_bytes(filled: u64, first: Size, size: Size) -> u64 {
+  require first < vector_size, first + size <= vector_size
+
+  added = first_lanes(size) <<% first
+  if filled & added != 0 { panic("fields don't overlap") }
+  filled | added
+}
+
+fn Strip.add(edit self, amount: Amount) {
+  require amount.lane == @size
+
+  first = Int(amount.cell.at - @at)
+  @filled = with_bytes(@filled, first, amount.cell.size)
+  amount.place(first, edit @high_halves, edit @low_halves)
+  @rules.add(amount)
+  for lane in 0..amount.lane { @later_amounts[lane] += 1 }
+  @size = amount.end()
+  @amounts += 1
+  @commas += amount.cell.commas
 }
 
 // A group's lines. Each has a comma in place of its ending, and `text` has slack.
@@ -239,30 +324,49 @@ simd fn Strip.read(
   members.retain(member => {
     ends = cursors.cell_ends[member].le_bytes()
     text = load(lines, cursors.at[member] - ends[0])
-    var values: Vector = [0; vector_size], signs: Vector = [0; vector_size]
-    for k in 0..vector_size {
-      start = (ends[@later_amounts[k] + 1] & 63) + @commas_before[k]
-      end = ends[@later_amounts[k]]
-      minus_size = if text[Int(start & 63)] == '-' { @minus_size[k] } else { 0 }
-      is_present = start + minus_size + @distance[k] <= end
-
-      // Subtracting wraps, so that a character below the lowest is above the highest too.
-      value = (text[Int((end -% @distance[k]) & 63)] -% @lowest[k]) | @if_present[k]
-      (absent, positive, negative) = (@if_absent[k], @positive[k], @negative[k])
-      values[k] = if is_present { value } else { absent }
-      signs[k] = if minus_size == 0 { positive } else { negative }
-    }
-
-    if masks.bitmask_x64(k => values[k] > @highest[k]) != 0 { return false }
-    var halves: Vector = [0; vector_size], bytes: Vector = [0; vector_size]
-    for k in 0..vector_size { halves[k] = values[k] | signs[k] }
-    for k in 0..vector_size {
-      bytes[k] = (halves[@high_halves[k]] <<% 4) | halves[@low_halves[k]]
-    }
-
-    store_lanes(edit records, Int(member) * length + @at, bytes, @filled)
-    true
+    @pack(text, ends, edit records, Int(member) * length)
   })
+}
+
+// Packs one row's amounts into the record at `records[start]`, or returns false. `ends` says where
+// their cells end in `text`, from the last to the first.
+inline fn Strip.pack(self, text: Vector, ends: [u8; 8], edit records: [u8], start: Size) -> Bool {
+  (values, signs) = @line_up(text, ends)
+  if masks.bitmask_x64(k => values[k] > @rules.highest[k]) != 0 { return false }
+  store_lanes(edit records, start + @at, @join_halves(values, signs), @filled)
+  true
+}
+
+// Returns each lane's value, and its sign code.
+inline fn Strip.line_up(self, text: Vector, ends: [u8; 8]) -> (Vector, Vector) {
+  var values: Vector = [0; vector_size], signs: Vector = [0; vector_size]
+  for k in 0..vector_size {
+    later = @later_amounts[k]
+    (values[k], signs[k]) = @rules.get(k).read(text, ends[later + 1] & 63, ends[later] & 63)
+  }
+
+  (values, signs)
+}
+
+// The cell's commas start at `text[after]`.
+inline fn Rule.read(self, text: Vector, after: Lane, end: Lane) -> (u8, u8) {
+  start = after + @commas_before
+  minus_size = if text[Int(start & 63)] == '-' { @minus_size } else { 0 }
+  is_present = start + minus_size + @distance <= end
+
+  // Subtracting wraps, so that a character below the lowest is above the highest too.
+  value = (text[Int((end -% @distance) & 63)] -% @lowest) | @if_present
+  (if is_present { value } else { @if_absent }, if minus_size == 0 { @positive } else { @negative })
+}
+
+inline fn Strip.join_halves(self, values: Vector, signs: Vector) -> Vector {
+  var halves: Vector = [0; vector_size], bytes: Vector = [0; vector_size]
+  for k in 0..vector_size { halves[k] = values[k] | signs[k] }
+  for k in 0..vector_size {
+    bytes[k] = (halves[@high_halves[k]] <<% 4) | halves[@low_halves[k]]
+  }
+
+  bytes
 }
 
 simd fn Cell.read_text(
