@@ -44,6 +44,27 @@ pub fn Picture.max_cell_size(self) -> Size {
 // which is digit 0 and is at a distance of 1.
 pub fn Picture.distance_of(self, digit: u16) -> Size { Int(digit) + 1 + Int(0 < @places <= digit) }
 
+// `text[from..to]` is an amount with no sign, as `unpack` writes one. It has a digit before the
+// point and all its places, and no digit but a zero that the field has no room for.
+pub spec fn Picture.is_usual(self, text: [u8], from: Int, to: Int) -> Bool {
+  point = to - @places - Int(@places > 0)
+  0 <= from < point and to <= text.size and every at in from..to {
+    if at == point {
+      text[at] == '.'
+    } else if at < point - (@digits - @places) {
+      text[at] == '0'
+    } else {
+      '0' <= text[at] <= '9'
+    }
+  }
+}
+
+// The value of such an amount's digit, which is 0 if the amount is too short to have it.
+pub spec fn Picture.digit_in(self, text: [u8], from: Int, to: Int, digit: Int) -> Int {
+  at = to - 1 - digit - Int(0 < @places <= digit)
+  if at < from { 0 } else { (text.get(at) else 0) - '0' }
+}
+
 // Writes the amount whose digits end at `spread[sign_at]`. Both buffers need slack.
 pub inline fn Picture.write_cell(
   self,

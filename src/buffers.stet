@@ -33,6 +33,11 @@ pub inline fn store(edit bytes: [u8], at: Int, vector: Vector) {
 
 // Stores only the lanes that are in the mask.
 pub inline fn store_lanes(edit bytes: [u8], at: Int, vector: Vector, lanes: u64) {
+  claim 0 <= at <= bytes.size - vector_size
+  claim every i in 0..bytes.size {
+    bytes[i] == if has_bit(lanes, i - at) { vector[i - at] } else { (old bytes)[i] }
+  }
+
   edit target = bytes[at..at + vector_size]
   for k in 0..vector_size {
     target[k] = if (lanes >> k) & 1 != 0 { vector[k] } else { target[k] }
@@ -41,6 +46,8 @@ pub inline fn store_lanes(edit bytes: [u8], at: Int, vector: Vector, lanes: u64)
 
 // A mask of a vector's first lanes.
 pub inline fn first_lanes(count: Size) -> u64 {
+  claim every k in 0..vector_size { has_bit(result, k) == (k < count) }
+
   if count < vector_size { (u64(1) << count) - 1 } else { u64.max_value() }
 }
 

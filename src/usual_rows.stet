@@ -3,6 +3,8 @@
 //
 // Amounts are read in strips. One shuffle lines up several of them at their full widths, where
 // they're checked together, and two more put their digits in the record.
+part proofs/usual_rows
+
 import masks
 import ./amounts { Picture }
 import ./buffers { Lane, Lanes, Vector, first_lanes, load, store_lanes, vector_size }
@@ -10,7 +12,7 @@ import ./cells
 import ./code_page { CodePage }
 import ./groups { Member, Members, group_size }
 import ./layout { Layout, RecordType, SignCodes, type_column }
-import ./nibbles { Nibble }
+import ./nibbles { Nibble, nibble_of }
 
 // A strip's last lane is always 0, and its last comma has to be in the same vector of text.
 const max_strip_size = vector_size - 1
@@ -33,6 +35,19 @@ type Cell { commas: Commas, at: u16, size: u16 }
 // form.
 type Amount { cell: Cell, picture: Picture, positive: Nibble, negative: Nibble, lane: Size }
   where cell.size == picture.packed_size(), lane + picture.max_cell_size() <= max_strip_size
+
+// The cell `text[start..end]` is an amount in the usual form, and the field at `bytes[at]` has each
+// of its digits, and the code for its sign.
+spec fn Amount.is_packed(self, text: [u8], start: Int, end: Int, bytes: [u8], at: Int) -> Bool {
+  is_negative = @picture.is_signed and text.get(start) == '-'
+  from = start + Int(is_negative)
+  sign_at = 2 * @cell.size - 1
+  @picture.is_usual(text, from, end)
+    and nibble_of(bytes, at, sign_at) == (if is_negative { @negative } else { @positive })
+    and every position in 0..sign_at {
+      nibble_of(bytes, at, position) == @picture.digit_in(text, from, end, sign_at - 1 - position)
+    }
+}
 
 // How one lane is read.
 type Rule {
@@ -78,7 +93,17 @@ type Strip {
   size: Size = 0,
   amounts: Int where 0 <= it <= max_amounts = 0,
   commas: Size = 0,
+  placed: ProofOnly<List<Amount>> = proof_only([]),
 }
+  claim @placed.size == @amounts, @rules.get(max_strip_size) == Rule {}
+  claim every amount in @placed { amount.end() <= @size and amount.has_rules(@rules) }
+  claim every i, amount in @placed { amount.is_followed_by(@later_amounts, @amounts - 1 - i) }
+  claim every amount in @placed {
+    amount.is_placed(amount.cell.at - @at, @high_halves, @low_halves)
+  }
+  claim every k in 0..vector_size {
+    has_bit(@filled, k) == any amount in @placed { amount.has_byte(@at + k) }
+  }
 
 // A lane that no amount uses is too far away to get a character.
 type Distance = u8 where it <= vector_size
@@ -138,6 +163,13 @@ fn Strip.has_room_for(self, cell: Cell, picture: Picture) -> Bool {
 }
 
 fn Amount.new(cell: Cell, picture: Picture, signs: SignCodes, lane: Size) -> Amount {
+  claim result.cell == cell, result.picture == picture
+  claim if picture.is_signed {
+    signs.positive.first() == result.positive and signs.negative.first() == result.negative
+  } else {
+    signs.unsigned.first() == result.positive
+  }
+
   if picture.is_signed {
     Amount { cell, picture, positive: signs.positive[0], negative: signs.negative[0], lane }
   } else {
@@ -191,6 +223,10 @@ inline fn Rules.get(self, lane: masks.Lane64) -> Rule {
 }
 
 fn Rules.set(edit self, lane: masks.Lane64, rule: Rule) {
+  claim every k in 0..vector_size {
+    @get(k) == if k == lane { rule } else { (old self).get(k) }
+  }
+
   @commas_before[lane] = rule.commas_before
   @distance[lane] = rule.distance
   @lowest[lane] = rule.lowest
@@ -203,12 +239,40 @@ fn Rules.set(edit self, lane: masks.Lane64, rule: Rule) {
 }
 
 fn Rules.add(edit self, amount: Amount) {
-  for lane in amount.lane..amount.end() { @set(lane, amount.rule(lane)) }
+  claim every k in 0..vector_size {
+    @get(k) == if amount.lane <= k < amount.end() { amount.rule(k) } else { (old self).get(k) }
+  }
+
+  for lane in amount.lane..amount.end() {
+    invariant every k in 0..vector_size {
+      @get(k) == if amount.lane <= k < lane { amount.rule(k) } else { (old self).get(k) }
+    }
+
+    @set(lane, amount.rule(lane))
+  }
+}
+
+fn Amount.follow(self, edit later_amounts: [LaterAmounts; vector_size]) {
+  claim every k in 0..@lane { later_amounts[k] == (old later_amounts)[k] + 1 }
+  claim @is_followed_by(later_amounts, 0)
+
+  for lane in 0..@end() {
+    later_amounts[lane] = if lane < @lane { later_amounts[lane] + 1 } else { 0 }
+  }
 }
 
 // The amount's field starts at the strip's byte `first`.
 fn Amount.place(self, first: Size, edit high_halves: Lanes, edit low_halves: Lanes) {
+  claim @is_placed(first, high_halves, low_halves)
+  claim every k in 0..vector_size {
+    first <= k < first + @cell.size
+      or (high_halves[k] == (old high_halves)[k] and low_halves[k] == (old low_halves)[k])
+  }
+
   for at in 0..Int(@cell.size) {
+    invariant at == 0 or first + at <= vector_size
+    invariant every k in first..first + at { @has_halves(k - first, high_halves[k], low_halves[k]) }
+
     high_halves[first + at] = @lane_of(2 * at)
     low_halves[first + at] = @lane_of(2 * at + 1)
   }
@@ -217,23 +281,31 @@ fn Amount.place(self, first: Size, edit high_halves: Lanes, edit low_halves: Lan
 // Adds `size` bytes from `first` on to a mask.
 fn with_bytes(filled: u64, first: Size, size: Size) -> u64 {
   require first < vector_size, first + size <= vector_size
+  claim every k in first..first + size { not has_bit(filled, k) }
+  claim every k in 0..vector_size {
+    has_bit(result, k) == (has_bit(filled, k) or first <= k < first + size)
+  }
 
   added = first_lanes(size) <<% first
   if filled & added != 0 { panic("fields don't overlap") }
+  prove every k in 0..64 { has_bit(added, k) == (first <= k < first + size) } by bits
+  prove every k in 0..64 { not (has_bit(added, k) and has_bit(filled, k)) } by bits
   filled | added
 }
 
 fn Strip.add(edit self, amount: Amount) {
   require amount.lane == @size
+  claim @placed == old @placed + [amount]
 
   first = Int(amount.cell.at - @at)
   @filled = with_bytes(@filled, first, amount.cell.size)
   amount.place(first, edit @high_halves, edit @low_halves)
   @rules.add(amount)
-  for lane in 0..amount.lane { @later_amounts[lane] += 1 }
+  amount.follow(edit @later_amounts)
   @size = amount.end()
   @amounts += 1
   @commas += amount.cell.commas
+  @placed = proof_only(@placed + [amount])
 }
 
 // A group's lines. Each has a comma in place of its ending, and `text` has slack.
@@ -331,16 +403,57 @@ simd fn Strip.read(
 // Packs one row's amounts into the record at `records[start]`, or returns false. `ends` says where
 // their cells end in `text`, from the last to the first.
 inline fn Strip.pack(self, text: Vector, ends: [u8; 8], edit records: [u8], start: Size) -> Bool {
+  claim if result {
+    every i, amount in @placed {
+      amount.is_packed(
+        text,
+        @cell_end(ends, i - 1) + amount.cell.commas,
+        @cell_end(ends, i),
+        records,
+        start + amount.cell.at,
+      )
+    }
+  }
+
+  // No other field or record is touched.
+  claim every at in 0..records.size {
+    records[at] == (old records)[at]
+      or (result and any amount in @placed { amount.has_byte(at - start) })
+  }
+
   (values, signs) = @line_up(text, ends)
   if masks.bitmask_x64(k => values[k] > @rules.highest[k]) != 0 { return false }
-  store_lanes(edit records, start + @at, @join_halves(values, signs), @filled)
+  bytes = @join_halves(values, signs)
+  store_lanes(edit records, start + @at, bytes, @filled)
+  prove every k in 0..vector_size { values[k] <= @rules.highest[k] }
+  prove every i, amount in @placed {
+    amount.is_packed(
+      text,
+      @cell_end(ends, i - 1) + amount.cell.commas,
+      @cell_end(ends, i),
+      records,
+      start + amount.cell.at,
+    )
+  } by {
+    amount_is_packed(self, i, text, ends, values, signs, bytes, records, start)
+  }
+
   true
+}
+
+// Where the cell of amount `index` ends. For -1, that's where the strip's first comma is.
+spec fn Strip.cell_end(self, ends: [u8; 8], index: Int) -> Lane {
+  (ends.get(@amounts - 1 - index) else 0) & 63
 }
 
 // Returns each lane's value, and its sign code.
 inline fn Strip.line_up(self, text: Vector, ends: [u8; 8]) -> (Vector, Vector) {
+  claim @is_lined_up(text, ends, result.0, result.1, vector_size)
+
   var values: Vector = [0; vector_size], signs: Vector = [0; vector_size]
   for k in 0..vector_size {
+    invariant @is_lined_up(text, ends, values, signs, k)
+
     later = @later_amounts[k]
     (values[k], signs[k]) = @rules.get(k).read(text, ends[later + 1] & 63, ends[later] & 63)
   }
@@ -360,6 +473,8 @@ inline fn Rule.read(self, text: Vector, after: Lane, end: Lane) -> (u8, u8) {
 }
 
 inline fn Strip.join_halves(self, values: Vector, signs: Vector) -> Vector {
+  claim @is_joined(values, signs, result)
+
   var halves: Vector = [0; vector_size], bytes: Vector = [0; vector_size]
   for k in 0..vector_size { halves[k] = values[k] | signs[k] }
   for k in 0..vector_size {
