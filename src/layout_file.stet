@@ -12,7 +12,14 @@ const name_characters = ascii_set_where(c => c is 'a'..='z' | 'A'..='Z' | '0'..=
 pub data LayoutError { line: Size, message: Text }
 
 // A record type whose lines are still being read. `size` is that of its fields so far.
-type Draft { line: Size, record: RecordType, size: Size = 0, type_at: Size = 0 }
+type Draft {
+  line: Size,
+  name: Text,
+  code: List<u8> = [],
+  fields: List<Field> = [],
+  size: Size = 0,
+  type_at: Size = 0,
+}
 
 type Parser {
   line: Size = 0,
@@ -135,19 +142,19 @@ fn Parser.current(self) -> Size {
 
 fn Parser.add_record(edit self, name: Str) {
   @check_name(name)
-  if @drafts.any(draft => draft.record.name == name) { fail @error("{name} is given twice") }
-  @drafts.push(Draft { line: @line, record: RecordType { name, code: [], fields: [] } })
+  if @drafts.any(draft => draft.name == name) { fail @error("{name} is given twice") }
+  @drafts.push(Draft { line: @line, name })
 }
 
 fn Parser.add_type_field(edit self, code: [u8]) {
   index = @current()
-  if not @drafts[index].record.code.is_empty() { fail @error("a record has only one type field") }
-  if @drafts.first_where(draft => draft.record.code == code) is some(other) {
-    fail @error("{other.record.name} has the same type code")
+  if not @drafts[index].code.is_empty() { fail @error("a record has only one type field") }
+  if @drafts.first_where(draft => draft.code == code) is some(other) {
+    fail @error("{other.name} has the same type code")
   }
 
   edit draft = @drafts[index]
-  draft.record.code = code
+  draft.code = code
   draft.type_at = draft.size
   draft.size += code.size
 }
@@ -155,7 +162,7 @@ fn Parser.add_type_field(edit self, code: [u8]) {
 fn Parser.add_field(edit self, name: Str, size: Size, kind: Kind, is_totaled: Bool = false) {
   index = @current()
   @check_name(name)
-  if fixed_columns.has(name) or @drafts[index].record.fields.any(field => field.name == name) {
+  if fixed_columns.has(name) or @drafts[index].fields.any(field => field.name == name) {
     fail @error("the name {name} is taken")
   }
 
@@ -163,7 +170,7 @@ fn Parser.add_field(edit self, name: Str, size: Size, kind: Kind, is_totaled: Bo
   if column == @columns.size { @columns.push(name) }
 
   edit draft = @drafts[index]
-  draft.record.fields.push(Field { name, at: draft.size, size, kind, is_totaled, column })
+  draft.fields.push(Field { name, at: draft.size, size, kind, is_totaled, column })
   draft.size += size
 }
 
@@ -171,23 +178,24 @@ fn Parser.finish(self) -> Layout {
   length = @length else fail @error("the layout has no length")
   page = @page else fail @error("the layout has no encoding")
   first = @drafts.first() else fail @error("the layout has no record")
-  (type_at, type_size) = (first.type_at, first.record.code.size)
+  (type_at, type_size) = (first.type_at, first.code.size)
 
   for draft in @drafts {
     if draft.size != length {
       fail draft.error("adds up to {draft.size}, but the length is {length}")
     }
 
-    if @drafts.size > 1 and draft.record.code.is_empty() { fail draft.error("needs a type field") }
-    if (draft.type_at, draft.record.code.size) != (type_at, type_size) {
-      fail draft.error("needs its type field in the same bytes as {first.record.name}")
+    if @drafts.size > 1 and draft.code.is_empty() { fail draft.error("needs a type field") }
+    if (draft.type_at, draft.code.size) != (type_at, type_size) {
+      fail draft.error("needs its type field in the same bytes as {first.name}")
     }
   }
 
-  types = @drafts.map(draft => draft.record)
+  types =
+    @drafts.map(draft => RecordType { name: draft.name, code: draft.code, fields: draft.fields })
   Layout { length, page, signs: @signs, type_at, type_size, types, columns: @columns }
 }
 
 fn Draft.error(self, problem: Str) -> LayoutError {
-  LayoutError { line: @line, message: "{@record.name} {problem}" }
+  LayoutError { line: @line, message: "{@name} {problem}" }
 }
