@@ -59,14 +59,22 @@ pub simd fn spread(packed: [u8], edit digits: [u8]) {
 pub simd fn repack(digits: [u8], edit packed: [u8]) -> Bool {
   require digits.size == 2 * packed.size, packed.size % block_size == 0
   claim result == every i in 0..packed.size { is_digit_pair(digits, i) }
+  claim if result {
+    every i in 0..packed.size { packed[i] == (old packed)[i] | packed_pair(digits, i) }
+  }
 
   for at in 0..packed.size by block_size {
+    invariant is_repacked(digits, old packed, packed, at)
+
     var largest = [u8(0); block_size]
     for k in 0..block_size {
+      invariant is_repacked(digits, old packed, packed, at + k)
+
       // Subtracting wraps, so that a character below '0' is above 9 too.
       high = digits[2 * (at + k)] -% '0'
       low = digits[2 * (at + k) + 1] -% '0'
       largest[k] = max(high, low)
+      prove if is_digit_pair(digits, at + k) { (high <<% 4) | low == packed_pair(digits, at + k) }
       packed[at + k] |= (high <<% 4) | low
     }
 
@@ -78,6 +86,10 @@ pub simd fn repack(digits: [u8], edit packed: [u8]) -> Bool {
 
 spec fn is_digit_pair(digits: [u8], i: Int) -> Bool {
   digits[2 * i].is_digit() and digits[2 * i + 1].is_digit()
+}
+
+spec fn packed_pair(digits: [u8], i: Int) -> u8 {
+  u8((16 * (digits[2 * i] - '0') + (digits[2 * i + 1] - '0')).clamp(0, 255))
 }
 
 // Undoes `spread`, for hex digits of either case. Returns false if they aren't two for each byte.

@@ -1,4 +1,4 @@
-// How a Checker's tables stand for its rules.
+// How a Checker's tables stand for its rules, and how far repacking has got.
 part of nibbles
 
 // The bits of the expectations that a value breaks.
@@ -113,4 +113,15 @@ proof fn filter_twice<T: Exact>(
 
 proof fn parts_cover_the_rules(checker: Checker, bytes: [u8], start: Int) {
   claim checker.passes(checker.parts.size, bytes, start) == checker.rules.is_sound(bytes, start)
+}
+
+// The first `count` bytes have had their digits merged in, and the rest are as they were.
+spec fn is_repacked(digits: [u8], before: [u8], after: [u8], count: Int) -> Bool {
+  after.size == before.size and digits.size == 2 * after.size and every i in 0..after.size {
+    if i >= count {
+      after[i] == before[i]
+    } else {
+      not is_digit_pair(digits, i) or after[i] == before[i] | packed_pair(digits, i)
+    }
+  }
 }
