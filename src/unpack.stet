@@ -4,6 +4,7 @@ part proofs/unpack
 import codec
 import ./batches { Batch, Fault, Outcome, Position }
 import ./buffers { slack }
+import ./counters { Counter, counter_digits }
 import ./groups { Members, Records, group_size }
 import ./layout { Field, Layout, RecordType, SignCodes }
 import ./lookup { Lookup }
@@ -245,39 +246,4 @@ fn nibble_fault(record: RecordType, bytes: [u8], nibble_at: Size, offset: Size) 
     field: field.name,
     detail: "{Char(nibbles.hex_digit(value))} in the {half} half of the byte at offset {offset + at}",
   }
-}
-
-const counter_digits = 20  // Enough for any Size.
-
-// A record's number. All but its last two digits are kept as text, which seldom changes.
-type Counter { hundreds: Size, text: [u8; 32], size: u8, rest: Int where 0 <= it < 100 }
-
-fn Counter.new(number: Size) -> Counter {
-  hundreds = number / 100
-  size = if hundreds == 0 { 0 } else { hundreds.ilog10() + 1 }
-  var text = [u8(0); 32], unwritten = hundreds
-  for at in reverse 0..size {
-    text[at] = '0' + u8(unwritten % 10)
-    unwritten /= 10
-  }
-
-  Counter { hundreds, text, size: u8(size), rest: number % 100 }
-}
-
-const digit_pairs: [u8] = List.filled_by(100, i => i.zero_pad(2)).join("").into_bytes()
-
-// Returns the size of what it wrote. `out` needs slack.
-inline fn Counter.write(self, edit out: [u8]) -> Size {
-  if @size == 0 and @rest < 10 {
-    out[0] = '0' + u8(@rest)
-    return 1
-  }
-
-  out[..32].copy_from(@text)
-  out.store_le16(@size, digit_pairs.load_le16(2 * @rest))
-  Int(@size) + 2
-}
-
-inline fn Counter.advance(edit self) {
-  if @rest < 99 { @rest += 1 } else { self = Counter(100 * (@hundreds + 1)) }
 }
