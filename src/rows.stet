@@ -261,15 +261,25 @@ pub fn Drafts.make_room(edit self, rows: Size) { @text.grow_to(rows * @room, 0) 
 
 pub inline fn Drafts.start(edit self, position: Member) { @ends[position] = position * @room }
 
+pub spec fn Drafts.row(self, position: Int) -> [u8] {
+  (start, end) = (position * @room, @ends.get(position) else 0)
+  if 0 <= start <= end <= @text.size { @text[start..end] } else { [] }
+}
+
 // Copies a row, and returns its size, which is 0 if it wasn't written. `out` needs as much room as
 // the draft has.
-pub inline fn Drafts.copy_row(self, position: Member, edit out: [u8]) -> Int {
+pub inline fn Drafts.copy_row(self, position: Member, edit out: [u8]) -> Size {
+  claim result <= out.size, out[..result] == @row(position)
+
   start = position * @room
-  size = @ends[position] - start
+  size: Size = @ends[position] - start
 
   // Most rows need no more than this, so the loop is seldom mispredicted.
   out[..2 * vector_size].copy_from(@text[start..start + 2 * vector_size])
   for done in 2 * vector_size..size by vector_size {
+    invariant done <= out.size, start + done <= @text.size
+    invariant every i in 0..done { out[i] == @text[start + i] }
+
     store(edit out, done, load(@text, start + done))
   }
 

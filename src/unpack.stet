@@ -2,10 +2,10 @@
 part proofs/unpack
 
 import codec
-import ./batches { Batch, Fault, Outcome, Position }
+import ./batches { Batch, Fault, Line, Outcome, Position, listed }
 import ./buffers { slack }
 import ./counters { Counter, counter_digits }
-import ./groups { Members, Records, group_size }
+import ./groups { Member, Members, Records, group_size }
 import ./layout { Field, Layout, RecordType, SignCodes }
 import ./lookup { Lookup }
 import ./nibbles { Checker, Expected, Rules }
@@ -87,46 +87,157 @@ pub fn Unpacker.new_scratch(self) -> Scratch {
   Scratch { members_by_type: List.filled(@plans.size, Members()), drafts: Drafts(@max_row_size) }
 }
 
+// Since `before`, each of these records has been counted once and has added its one line. `rows` is
+// all of records.csv that's in the outcome, and `old_rows` is what that was.
+spec fn has_gained(
+  before: Outcome,
+  old_rows: [u8],
+  after: Outcome,
+  rows: [u8],
+  lines: [Line],
+  first: Int,
+) -> Bool {
+  rows == old_rows + listed(lines, first, true)
+    and after.rejects == before.rejects + listed(lines, first, false)
+    and after.converted == before.converted + lines.count(line => line.is_row)
+    and after.count() == before.count() + lines.size
+}
+
 // Adds the batch's results to `outcome`. The batch is spoiled.
 pub fn Unpacker.convert(self, edit batch: Batch, edit scratch: Scratch, edit outcome: Outcome) {
   // Every record is counted once, even a last one that's cut short.
   claim outcome.count() == old outcome.count() + (old batch.bytes.size).ceil_div(@layout.length)
 
   size = batch.bytes.size
+  batch.bytes.grow_by(slack, 0)
+  _ = @write_lines(batch.bytes, size, batch.start, edit scratch, edit outcome)
+}
+
+// The records are the first `size` bytes of `packed`.
+fn Unpacker.write_lines(
+  self,
+  packed: [u8],
+  size: Size,
+  start: Position,
+  edit scratch: Scratch,
+  edit outcome: Outcome,
+) -> ProofOnly<List<Line>> {
+  // Every record gets one line, under its own number and in order, and nothing else is written.
+  claim result.size == size.ceil_div(@layout.length)
+  claim has_gained(old outcome, old outcome.records, outcome, outcome.records, result, start.number)
+
   length = @layout.length
   whole = size / length
-  batch.bytes.grow_by(slack, 0)
-  packed = batch.bytes[..]
   scratch.drafts.make_room(min(whole, group_size))
 
-  var written: Size = outcome.records.size
-  for first in 0..whole by group_size {
-    invariant outcome.count() == old outcome.count() + min(first, whole)
+  spec var lines: List<Line> = []
+  var written: Size = outcome.records.size, first: Size = 0
+  while first < whole {
+    invariant lines.size == first <= whole, written <= outcome.records.size
+    invariant has_gained(
+      old outcome,
+      old outcome.records,
+      outcome,
+      outcome.records[..written],
+      lines,
+      start.number,
+    )
 
     count = min(whole - first, group_size)
     records = Records { bytes: packed[first * length..], length: u16(length) }
     @draft_rows(edit scratch, edit outcome.totals, records, count)
-
-    var done: Size = 0
-    while done < count {
-      invariant done <= count, outcome.count() == old outcome.count() + first + done
-
-      number = batch.start.number + first + done
-      sound = @copy_rows(edit outcome.records, edit written, scratch.drafts, done, count, number)
-      outcome.converted += sound
-      done += sound
-      if done < count {
-        @reject(edit outcome, batch.start, packed, first + done, length)
-        done += 1
-      }
-    }
-  }
-
-  if size % length > 0 {
-    @reject(edit outcome, batch.start, packed, whole, size % length)
+    added = @write_group(
+      edit outcome,
+      edit written,
+      scratch.drafts,
+      records.bytes,
+      count,
+      @after(start, first),
+    )
+    proof batches.lists_join(lines, added, start.number)
+    spec lines = lines + added
+    first += count
   }
 
   outcome.records.truncate(written)
+  if size % length > 0 {
+    cut = @reject(edit outcome, start, packed, whole, size % length)
+    spec lines = lines + [cut]
+  }
+
+  proof_only(lines)
+}
+
+fn Unpacker.after(self, start: Position, records: Size) -> Position {
+  Position { number: start.number + records, offset: start.offset + records * @layout.length }
+}
+
+// Adds each record's draft to `outcome.records[..written]`, or rejects it if it has none.
+fn Unpacker.write_group(
+  self,
+  edit outcome: Outcome,
+  edit written: Size,
+  drafts: Drafts,
+  packed: [u8],
+  count: Size,
+  start: Position,
+) -> ProofOnly<List<Line>> {
+  proved require written <= outcome.records.size
+  claim result.size == count, are_drafted(result, drafts, 0), written <= outcome.records.size
+  claim has_gained(
+    old outcome,
+    (old outcome.records)[..old written],
+    outcome,
+    outcome.records[..written],
+    result,
+    start.number,
+  )
+
+  spec var lines: List<Line> = []
+  var done: Size = 0
+  while done < count {
+    invariant lines.size == done <= count,
+      are_drafted(lines, drafts, 0),
+      written <= outcome.records.size
+    invariant has_gained(
+      old outcome,
+      (old outcome.records)[..old written],
+      outcome,
+      outcome.records[..written],
+      lines,
+      start.number,
+    )
+
+    (sound, copied) =
+      @copy_rows(edit outcome.records, edit written, drafts, done, count, start.number + done)
+    proof batches.lists_join(lines, copied, start.number)
+    spec lines = lines + copied
+    outcome.converted += sound
+    done += sound
+    prove has_gained(
+      old outcome,
+      (old outcome.records)[..old written],
+      outcome,
+      outcome.records[..written],
+      lines,
+      start.number,
+    )
+    if done < count {
+      line = @reject(edit outcome, start, packed, done, @layout.length)
+      spec lines = lines + [line]
+      done += 1
+    }
+  }
+
+  proof_only(lines)
+}
+
+// A record's line is its draft, unless that's empty. The first is at `from` in its group.
+spec fn are_drafted(lines: [Line], drafts: Drafts, from: Int) -> Bool {
+  every i, line in lines {
+    draft = drafts.row(from + i)
+    if draft.size > 0 { line.is_row and line.cells == draft } else { not line.is_row }
+  }
 }
 
 // Drafts and adds up the sound records of a group, and leaves the others' rows empty.
@@ -176,26 +287,56 @@ simd fn Unpacker.copy_rows(
   from: Size,
   to: Size,
   number: Size,
-) -> Size {
+) -> (Size, ProofOnly<List<Line>>) {
   require from <= to <= group_size
-  claim result <= to - from
+  proved require written <= rows.size
+  claim result.0 <= to - from, from + result.0 == to or drafts.row(from + result.0).size == 0
+  claim result.1.size == result.0, are_drafted(result.1, drafts, from)
+  claim written <= rows.size,
+    are_all_rows((old rows)[..old written], rows[..written], result.1, number)
 
+  spec var lines: List<Line> = []
   var counter = Counter(number), at = written
   for position in from..to {
+    invariant lines.size == position - from,
+      are_drafted(lines, drafts, from),
+      counter.value() == number + lines.size
+    invariant at <= rows.size, are_all_rows((old rows)[..old written], rows[..at], lines, number)
+
     buffers.make_room(edit rows, at, counter_digits + @max_row_size + slack)
-    row_at = at + counter.write(edit rows[at..])
-    size = drafts.copy_row(u8(position), edit rows[row_at..])
-    if size == 0 {
+    end = copy_row(edit rows, at, counter, drafts, u8(position)) else {
       written = at
-      return position - from
+      return (position - from, proof_only(lines))
     }
 
-    at = row_at + size
+    spec lines = lines + [Line { is_row: true, cells: drafts.row(position) }]
+    at = end
     counter.advance()
   }
 
   written = at
-  to - from
+  (to - from, proof_only(lines))
+}
+
+// Writes a number and a draft at `out[at]`, and returns where they end, or none if it's empty.
+inline fn copy_row(
+  edit out: [u8],
+  at: Size,
+  counter: Counter,
+  drafts: Drafts,
+  position: Member,
+) -> Size? {
+  claim at <= out.size,
+    out[..at] == (old out)[..at],
+    (result is none) == (drafts.row(position).size == 0)
+  claim if result is some(end) {
+    end <= out.size
+      and out[..end] == (old out)[..at] + signed_decimal(counter.value()) + drafts.row(position)
+  }
+
+  row_at = at + counter.write(edit out[at..])
+  size = drafts.copy_row(position, edit out[row_at..])
+  if size == 0 { none } else { row_at + size }
 }
 
 // Sets aside the batch's record `index`, which has `size` bytes.
@@ -206,14 +347,20 @@ fn Unpacker.reject(
   packed: [u8],
   index: Size,
   size: Size,
-) {
-  claim outcome.count() == old outcome.count() + 1
+) -> ProofOnly<Line> {
+  claim outcome.count() == old outcome.count() + 1, outcome.converted == old outcome.converted
+  claim not result.is_row, outcome.records == old outcome.records
+  claim outcome.rejects == old outcome.rejects + signed_decimal(start.number + index) + result.cells
 
   at = index * @layout.length
-  position = Position { number: start.number + index, offset: start.offset + at }
+  position = @after(start, index)
   var raw = List.filled(2 * size, u8(0))
   nibbles.spread(packed[at..at + size], edit raw)
-  outcome.reject(position, @fault_of(packed[at..], size, position.offset), raw.utf8_lossy())
+  (fault, raw_cell) = (@fault_of(packed[at..], size, position.offset), raw.utf8_lossy())
+  outcome.reject(position, fault, raw_cell)
+  proof_only(
+    Line { is_row: false, cells: batches.reject_cells(start.offset + at, fault, raw_cell) }
+  )
 }
 
 // The record is the first `size` of `bytes`, and is at `offset` in its file.

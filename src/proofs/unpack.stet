@@ -1,4 +1,4 @@
-// How a type's rules for its nibbles stand for its fields.
+// How a type's rules for its nibbles stand for its fields, and what copying rows does.
 part of unpack
 
 spec fn is_packed_in(field: Field, position: Int) -> Bool {
@@ -63,4 +63,10 @@ proof fn field_agrees(rules: Rules, field: Field, signs: SignCodes, bytes: [u8],
   prove if field.kind is :packed(_) and holds_in_field(rules, field, bytes, start) {
     rules.holds_at(bytes, start, sign_at)
   }
+}
+
+spec fn are_all_rows(before: [u8], after: [u8], lines: [Line], first: Int) -> Bool {
+  after == before + listed(lines, first, true)
+    and listed(lines, first, false).size == 0
+    and lines.count(line => line.is_row) == lines.size
 }
