@@ -1,5 +1,7 @@
 // From rows of CSV to packed records. Most rows are packed by src/usual_rows.stet, and the ones
 // that it gives up on are read cell by cell here.
+part proofs/pack
+
 import masks
 import ./amounts { AmountFault }
 import ./batches { Batch, Fault, Outcome, Position, Reason }
@@ -75,8 +77,21 @@ pub fn Packer.new_scratch(self) -> Scratch {
   }
 }
 
+spec fn newlines_in(text: [u8]) -> Int { text.count(byte => byte == '\n') }
+
+spec fn lines_in(text: [u8]) -> Int {
+  newlines_in(text) + Int(text.last() is some(last) and last != '\n')
+}
+
 // Adds the batch's results to `outcome`. The batch is spoiled.
 pub fn Packer.convert(self, edit batch: Batch, edit scratch: Scratch, edit outcome: Outcome) {
+  // Every line is counted once, even a last one that's cut short, and each that's converted adds a
+  // record's worth of bytes.
+  claim outcome.count() == old outcome.count() + lines_in(old batch.bytes)
+  claim outcome.records.size
+    == old outcome.records.size + (outcome.converted - old outcome.converted) * @layout.length
+
+  spec input = batch.bytes
   size = batch.bytes.size
   length = @layout.length
   batch.bytes.grow_by(slack, 0)
@@ -84,10 +99,21 @@ pub fn Packer.convert(self, edit batch: Batch, edit scratch: Scratch, edit outco
   var written = outcome.records.size, records = replace(edit outcome.records, [])
   var number = batch.start.number, from: Size = 0
   loop {
+    invariant from <= size <= text.size, from == 0 or input[from - 1] == '\n'
+    invariant every at in from..size { text[at] == input[at] }
+    invariant outcome.count() == old outcome.count() + newlines_in(input[..from])
+    invariant written <= records.size
+    invariant written
+      == old outcome.records.size + (outcome.converted - old outcome.converted) * length
+
     scratch.group.find_lines(text, from, size, (max_group_bytes / length).clamp(1, group_size))
     count = scratch.group.count
-    if count == 0 { break }
+    if count == 0 {
+      proof no_line_ends(input, from, size)
+      break
+    }
 
+    proof lines_are_counted(input, text, scratch.group.starts, count, size)
     buffers.make_room(edit records, written, count * length)
     start = Position { number, offset: batch.start.offset }
     converted = @pack_group(edit text, start, edit scratch, edit records[written..], edit outcome)
@@ -118,6 +144,13 @@ fn Packer.pack_group(
   edit out: [u8],
   edit outcome: Outcome,
 ) -> Size {
+  spec count = old scratch.group.count
+  spec starts = old scratch.group.starts
+  proved require are_rising(starts, count)
+  claim result + outcome.rejected == count + old outcome.rejected, result <= count
+  claim outcome.converted == old outcome.converted, scratch.group.starts == starts
+  claim every at in starts[count]..text.size { text[at] == (old text)[at] }
+
   length = @layout.length
   edit group = scratch.group
   @sort_by_type(edit group, edit text)
@@ -125,6 +158,8 @@ fn Packer.pack_group(
 
   var rejects = List<Member>()
   for member in left.all() {
+    invariant outcome.rejected == old outcome.rejected + rejects.size
+
     line = Span { from: group.starts[member], to: group.ends[member] }
     type_index = @pack_row(text, line, edit scratch.row, edit scratch.record) catch fault {
       position = Position { number: start.number + member, offset: start.offset + line.from }
@@ -148,33 +183,92 @@ fn Packer.pack_group(
   group.count - rejects.size
 }
 
+spec fn has_no_newline(text: [u8], from: Int, to: Int) -> Bool {
+  0 <= from and to <= text.size and every at in from..to { text[at] != '\n' }
+}
+
+// Each of the first `count` starts is followed by one whole line, and then by the next start.
+spec fn are_lines(text: [u8], starts: [Size], count: Int) -> Bool {
+  0 <= count < starts.size and every i in 0..count {
+    starts[i] < starts[i + 1] <= text.size
+      and text[starts[i + 1] - 1] == '\n'
+      and has_no_newline(text, starts[i], starts[i + 1] - 1)
+  }
+}
+
 // Finds where up to `most` whole lines of `text[from..to]` start.
 simd fn Group.find_lines(edit self, text: [u8], from: Size, to: Size, most: Size) {
   require most <= group_size
+  proved require from <= to <= text.size
+  claim @starts[0] == from, @starts[@count] <= to, are_lines(text, @starts, @count)
+  claim @count == most or has_no_newline(text, @starts[@count], to)
 
   var at = from, count = 0
   @starts[0] = from
   while at < to and count < most {
-    block = load(text, at)
-    var newlines = masks.bitmask_x64(k => block[k] == '\n') & first_lanes(to - at)
+    invariant @starts[0] == from, are_all_lines(text, @starts, count, min(at, to))
 
-    // A start is stored even if there's none, since a branch would be hard to predict.
-    loop {
-      @starts[count + 1] = at + masks.first_set_bit(newlines) + 1
-      count += Int(newlines != 0)
-      newlines = masks.clear_first_set_bit(newlines)
-      if newlines == 0 { break }
-    }
-
+    count = add_starts(edit @starts, count, text, at, to)
     at += vector_size
   }
 
+  proof lines_rise(text, @starts, count)
   @count = min(count, most)
+}
+
+// Adds the lines that end in the vector at `text[at]` to the `known` ones, and returns the count.
+inline fn add_starts(edit starts: [Size], known: Int, text: [u8], at: Size, to: Size) -> Int {
+  proved require at < to <= text.size, are_all_lines(text, starts, known, at)
+  claim starts[0] == (old starts)[0], are_all_lines(text, starts, result, min(at + vector_size, to))
+
+  block = load(text, at)
+  (in_block, in_text) = (masks.bitmask_x64(k => block[k] == '\n'), first_lanes(to - at))
+  var newlines = in_block & in_text, count = known
+  prove every k in 0..64 {
+    has_bit(newlines, k) == (has_bit(in_block, k) and has_bit(in_text, k))
+  } by bits
+
+  proof zero_has_no_bits()
+  spec var seen = at
+
+  // A start is stored even if there's none, since a branch would be hard to predict.
+  loop {
+    invariant at <= seen <= min(at + vector_size, to), starts[0] == (old starts)[0]
+    invariant are_all_lines(text, starts, count, seen)
+    invariant every k in 0..64 {
+      has_bit(newlines, k) == (seen <= at + k < to and text[at + k] == '\n')
+    }
+
+    next = at + masks.first_set_bit(newlines) + 1
+    prove every i in seen..min(next - 1, to) { not has_bit(newlines, i - at) and text[i] != '\n' }
+    starts[count + 1] = next
+    count += Int(newlines != 0)
+    spec seen = if newlines != 0 { next } else { seen }
+    prove are_all_lines(text, starts, count, seen)
+    newlines = masks.clear_first_set_bit(newlines)
+    prove every k in 0..64 {
+      has_bit(newlines, k) == (seen <= at + k < to and text[at + k] == '\n')
+    }
+
+    if newlines == 0 {
+      prove every i in seen..min(at + vector_size, to) {
+        not has_bit(newlines, i - at) and text[i] != '\n'
+      }
+
+      return count
+    }
+  }
 }
 
 // Puts a comma in place of each line's ending, and sorts the lines whose first two cells are plain.
 simd fn Packer.sort_by_type(self, edit group: Group, edit text: [u8]) {
+  proved require are_rising(group.starts, group.count)
+  claim group.count == old group.count, group.starts == old group.starts
+  claim every at in group.starts[group.count]..text.size { text[at] == (old text)[at] }
+
   for member in 0..group.count {
+    invariant every at in group.starts[group.count]..text.size { text[at] == (old text)[at] }
+
     (start, newline) = (group.starts[member], group.starts[member + 1] - 1)
     end = newline - Int(newline > start and text[newline - 1] == '\r')
     group.ends[member] = end
