@@ -34,7 +34,12 @@ pub type Writer {
   pub readonly written: Size = 0,
   block_size: Size,
   rest: List<u8> = [],
+  // All that has been sent to the disk.
+  sent: ProofOnly<List<u8>> = proof_only([]),
 } where block_size > 0
+  claim @sent.size == @written
+
+pub spec fn Writer.contents(self) -> [u8] { @sent + @rest }
 
 pub fn Writer.new(draft: Draft, block_size: Size = block_bytes) -> Writer {
   require block_size > 0
@@ -43,6 +48,9 @@ pub fn Writer.new(draft: Draft, block_size: Size = block_bytes) -> Writer {
 }
 
 pub fn Writer.add(edit self, bytes: [u8]) {
+  claim if succeeds { @contents() == (old self).contents() + bytes }
+  claim never uses files except [Writer.write]
+
   var unused = bytes
   if not @rest.is_empty() {
     unused = bytes[min(@block_size - @rest.size, bytes.size)..]
@@ -57,9 +65,15 @@ pub fn Writer.add(edit self, bytes: [u8]) {
 }
 
 // Nothing can be added after this.
-pub fn Writer.finish(take self) { @write_rest() }
+pub fn Writer.finish(take self) {
+  claim if succeeds { Writer.write_rest returned _ }
+
+  @write_rest()
+}
 
 fn Writer.write_rest(edit self) {
+  claim if succeeds { @sent == (old self).contents() and @rest.is_empty() }
+
   var bytes = replace(edit @rest, [])
   @write(bytes)
   bytes.clear()
@@ -67,7 +81,18 @@ fn Writer.write_rest(edit self) {
 }
 
 fn Writer.write(edit self, bytes: [u8]) {
+  claim before Disk.write_at(file, at, given) {
+    file == old @draft.file and at == old @sent.size and given == bytes
+  }
+
+  claim if succeeds {
+    @sent == old @sent + bytes and (bytes.is_empty() or Disk.write_at returned :done)
+  }
+
+  claim @rest == old @rest
+
   if bytes.is_empty() { return }
   if Disk.write_at(@draft.file, @written, bytes) is :failed(reason) { fail @draft.error(reason) }
   @written += bytes.size
+  @sent = proof_only(@sent + bytes)
 }

@@ -54,12 +54,19 @@ type Reading = batch(index: Size, Source, spare: Piece) | all_read
 
 // Returns none if the core has to wait.
 fn State.start_reading(edit self) -> Reading? {
+  // Only one core has the source, and its batch gets the next index.
+  claim if result is some(:batch(index, _, _)) { index == @batches_read and @source is none }
+  claim @batches_read == old @batches_read, (result is some(:all_read)) == @is_all_read
+
   if @is_all_read { return :all_read }
   if @batches_read - @batches_written >= @most_ahead { return none }
   :batch(@batches_read, try @source.take(), @spares.pop() else Piece {})
 }
 
 fn State.stop_reading(edit self, take source: Source, found_batch: Bool) {
+  claim @batches_read == old @batches_read + Int(found_batch)
+  claim @is_all_read == (old @is_all_read or not found_batch)
+
   if found_batch {
     @source = source
     @batches_read += 1
@@ -70,14 +77,32 @@ fn State.stop_reading(edit self, take source: Source, found_batch: Bool) {
   }
 }
 
+// Of the pieces that were ready, only the one whose turn it is can have been given out to be
+// written, and that one isn't ready any more. `was_ready` is the piece that had this index.
+spec fn State.accounts_for(self, index: Size, was_ready: Piece?, given: (Sink, Piece)?) -> Bool {
+  if given is some((_, piece)) and index == @batches_written {
+    was_ready == piece and not @ready.has(index)
+  } else {
+    was_ready == @ready.get(index)
+  }
+}
+
 // Returns the sink and a piece, if it's now up to this core to write that.
 fn State.hand_in(edit self, index: Size, take piece: Piece) -> (Sink, Piece)? {
+  claim @batches_written == old @batches_written
+  claim every other: Size {
+    @accounts_for(other, if other == index { old piece } else { (old @ready).get(other) }, result)
+  }
+
   @ready[index] = piece
   @next_to_write(try @sink.take())
 }
 
 // Returns the sink again, if the next piece is ready too.
 fn State.wrote(edit self, take sink: Sink, take piece: Piece) -> (Sink, Piece)? {
+  claim @batches_written == old @batches_written + 1
+  claim every index: Size { @accounts_for(index, (old @ready).get(index), result) }
+
   @spares.push(piece)
   @batches_written += 1
   may_read.wake_one()
@@ -87,6 +112,9 @@ fn State.wrote(edit self, take sink: Sink, take piece: Piece) -> (Sink, Piece)? 
 }
 
 fn State.next_to_write(edit self, take sink: Sink) -> (Sink, Piece)? {
+  claim every index: Size { @accounts_for(index, (old @ready).get(index), result) }
+  claim (result is not none) == (old @ready).has(@batches_written)
+
   if @ready.swap_remove(@batches_written) is some(piece) { return (sink, piece) }
   @sink = sink
   none
@@ -178,12 +206,23 @@ fn write_ready(index: Size, take converted: Piece) {
   var next = Turns.hand_in(index, converted)
   while next.take() is some((taken, ready)) {
     var sink = taken, piece = ready
-    sink.records.add(piece.records)
-    sink.rejects.add(piece.rejects)
-    piece.records.clear()
-    piece.rejects.clear()
+    sink.add(edit piece)
     next = Turns.wrote(sink, piece)
   }
+}
+
+// Empties the piece, so that it can be used again.
+fn Sink.add(edit self, edit piece: Piece) {
+  claim if succeeds {
+    @records.contents() == (old @records).contents() + old piece.records
+      and @rejects.contents() == (old @rejects).contents() + old piece.rejects
+      and piece == Piece {}
+  }
+
+  @records.add(piece.records)
+  @rejects.add(piece.rejects)
+  piece.records.clear()
+  piece.rejects.clear()
 }
 
 // The wait is canceled when another core fails.
