@@ -46,6 +46,26 @@ pub fn Input.read_first_line(edit self) -> List<u8>? {
   }
 }
 
+spec fn Input.name(self) -> Str {
+  match self {
+    :stream(reader, _) => reader.name
+    :file(opened, _) => opened.file.name
+  }
+}
+
+// All the reads so far have agreed with `contents`, and nothing stops the next ones short of its
+// end.
+spec fn Input.holds(self, contents: [u8]) -> Bool {
+  io.holds(@name(), contents) and @reaches(contents.size)
+}
+
+spec fn Input.reaches(self, size: Int) -> Bool {
+  match self {
+    :stream(reader, _) => size <= reader.end
+    :file(opened, _) => size == opened.stat.size
+  }
+}
+
 fn Input.position(self) -> Size {
   match self {
     :stream(reader, _) => reader.position()
@@ -56,35 +76,91 @@ fn Input.position(self) -> Size {
 // Reads into `bytes[from..wanted]`, and cuts the list off after what it read. That's only short
 // at the input's end, where it fails if the file has changed since it was opened.
 fn Input.fill(edit self, edit bytes: List<u8>, from: Size, wanted: Size) {
-  match edit self {
-    :stream(reader, origin) => {
-      bytes.truncate(from)
-      while bytes.size < wanted and reader.fill(1) > 0 {
-        piece = reader.buffered().first_items(wanted - bytes.size)
-        bytes.extend(piece)
-        reader.skip(piece.size)
-      }
-
-      if bytes.size < wanted and origin is some(opened) { opened.check_unchanged() }
-    }
-    :file(opened, at) => {
-      size = min(wanted - from, max(opened.stat.size - at, 0))
-      bytes.reserve(max(from + size + slack - bytes.size, 0))
-      bytes.grow_to(from + size, 0)
-      bytes.truncate(from + size)
-
-      // A file that has shrunk mustn't pass for a shorter one.
-      if opened.file.read_at(at, edit bytes[from..]) < size { fail opened.file.error(:busy) }
-      at += size
-      if bytes.size < wanted { opened.check_unchanged() }
+  proved require from <= bytes.size, from < wanted
+  claim @name() == (old self).name(), every size: Int { @reaches(size) == (old self).reaches(size) }
+  claim every contents: List<u8> {
+    if succeeds and @holds(contents) and (old self).position() <= contents.size {
+      is_filled(contents, (old self).position(), @position(), (old bytes)[..from], bytes, wanted)
     }
   }
+
+  match edit self {
+    :stream(reader, _) => fill_from_stream(edit reader, edit bytes, from, wanted)
+    :file(opened, at) => at += opened.fill(at, edit bytes, from, wanted)
+  }
+
+  if bytes.size < wanted and self is :file(opened, _) | :stream(_, some(opened)) {
+    opened.check_unchanged()
+  }
+}
+
+spec fn is_filled(
+  contents: [u8],
+  start: Int,
+  end: Int,
+  kept: [u8],
+  bytes: [u8],
+  wanted: Int,
+) -> Bool {
+  0 <= start <= end <= contents.size
+    and bytes == kept + contents[start..end]
+    and bytes.size <= wanted
+    and (bytes.size == wanted or end == contents.size)
+}
+
+fn fill_from_stream(edit reader: io.Reader, edit bytes: List<u8>, from: Size, wanted: Size) {
+  spec start = (old reader).position()
+  proved require from <= bytes.size, from < wanted
+  claim reader.name == old reader.name, reader.end == old reader.end
+  claim every contents: List<u8> {
+    if succeeds and io.holds(reader.name, contents) and start <= contents.size <= reader.end {
+      is_filled(contents, start, reader.position(), (old bytes)[..from], bytes, wanted)
+    }
+  }
+
+  bytes.truncate(from)
+  while bytes.size < wanted and reader.fill(1) > 0 {
+    invariant reader.name == old reader.name, reader.end == old reader.end, bytes.size <= wanted
+    invariant every contents: List<u8> {
+      if io.holds(reader.name, contents) and start <= contents.size <= reader.end {
+        is_filled(contents, start, reader.position(), (old bytes)[..from], bytes, bytes.size)
+      }
+    }
+
+    piece = reader.buffered().first_items(wanted - bytes.size)
+    bytes.extend(piece)
+    reader.skip(piece.size)
+  }
+}
+
+// Returns how much it read.
+fn Opened.fill(self, at: Size, edit bytes: List<u8>, from: Size, wanted: Size) -> Size {
+  proved require from <= bytes.size, from < wanted
+  claim every contents: List<u8> {
+    if succeeds
+        and io.holds(@file.name, contents)
+        and at <= contents.size
+        and contents.size == @stat.size {
+      is_filled(contents, at, at + result, (old bytes)[..from], bytes, wanted)
+    }
+  }
+
+  size = min(wanted - from, max(@stat.size - at, 0))
+  bytes.reserve(max(from + size + slack - bytes.size, 0))
+  bytes.grow_to(from + size, 0)
+  bytes.truncate(from + size)
+
+  // A file that has shrunk mustn't pass for a shorter one.
+  if @file.read_at(at, edit bytes[from..]) < size { fail @file.error(:busy) }
+  size
 }
 
 // `rest` is the start of a line that the last batch had no room for.
 type Unit = record(length: Size) | line(rest: List<u8>)
 
 pub type Source { input: Input, unit: Unit, target_bytes: Size, next_at: Position }
+  claim @target_bytes > 0,
+    @unit is not :record(length) or (length > 0 and @target_bytes % length == 0)
 
 pub fn records(take input: Input, length: Size, target_bytes: Size = batch_bytes) -> Source {
   require length > 0, target_bytes > 0
@@ -101,8 +177,48 @@ pub fn lines(take input: Input, target_bytes: Size = batch_bytes) -> Source {
   Source { input, unit: :line([]), target_bytes, next_at }
 }
 
+// The next batch starts at `next_at`, and what has been read beyond that is in `rest`.
+spec fn Source.is_in_step(self, contents: [u8]) -> Bool {
+  (from, to) = (@next_at.offset, @input.position())
+  from <= to <= contents.size and match @unit {
+    :record(_) => from == to
+    :line(rest) => rest == contents[from..to]
+  }
+}
+
+spec fn Source.is_whole(self, bytes: [u8]) -> Bool {
+  match @unit {
+    :record(length) => length > 0 and bytes.size > 0 and bytes.size % length == 0
+    :line(_) => bytes.last() == '\n'
+  }
+}
+
+spec fn Source.count_in(self, bytes: [u8]) -> Int {
+  match @unit {
+    :record(length) => bytes.size.ceil_div(max(length, 1))
+    :line(_) => bytes.count(byte => byte == '\n')
+  }
+}
+
 // Puts the next batch in place of the one before. It's empty at the input's end.
 pub fn Source.read(edit self, edit batch: Batch) {
+  spec start = old @next_at
+  claim never uses files except [files.read]
+  claim batch.start == start
+  claim if succeeds {
+    @next_at.offset == start.offset + batch.bytes.size
+      and @next_at.number == start.number + @count_in(batch.bytes)
+  }
+
+  // Each batch is the input's next bytes, and only the last one can be empty or cut short.
+  claim every contents: List<u8> {
+    if succeeds and @input.holds(contents) and (old self).is_in_step(contents) {
+      @is_in_step(contents)
+        and batch.bytes == contents[start.offset..@next_at.offset]
+        and (@is_whole(batch.bytes) or @next_at.offset == contents.size)
+    }
+  }
+
   batch.start = @next_at
   match edit @unit {
     :record(length) => {
@@ -125,11 +241,29 @@ fn Input.fill_whole_lines(
   edit rest: List<u8>,
   target_bytes: Size,
 ) {
+  spec start = (old self).position() - old rest.size
+  proved require target_bytes > 0
+  claim every contents: List<u8> {
+    if succeeds and @holds(contents) and appears_at(contents, old rest, start) {
+      start <= @position() <= contents.size
+        and bytes + rest == contents[start..@position()]
+        and (bytes.last() == '\n' or start + bytes.size == contents.size)
+    }
+  }
+
   var from = rest.size
   bytes.grow_to(from, 0)
   bytes[..from].copy_from(rest)
   rest.clear()
   loop {
+    invariant from <= bytes.size, rest.size == 0
+    invariant every contents: List<u8> {
+      if @holds(contents) and appears_at(contents, old rest, start) {
+        start + from == @position() <= contents.size
+          and bytes[..from] == contents[start..start + from]
+      }
+    }
+
     wanted = from + target_bytes
     @fill(edit bytes, from, wanted)
     if bytes.size < wanted { return }
