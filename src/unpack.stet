@@ -249,14 +249,53 @@ fn Unpacker.draft_rows(
   count: Size,
 ) {
   @sort_by_type(edit scratch.members_by_type, edit scratch.drafts, records, count)
-  for type_index, plan in @plans {
-    edit members = scratch.members_by_type[type_index]
+  for type_index, edit members in scratch.members_by_type {
     if members.all().is_empty() { continue }
-    plan.checker.keep_sound(records, edit members)
-    plan.row.write(edit scratch.drafts, records, members.all(), @layout.page, @negative_signs)
-    @adder.add(edit totals, type_index, records, members)
+    @draft_type(type_index, records, edit members, edit scratch.drafts, edit totals)
     members.clear()
   }
+}
+
+fn Unpacker.draft_type(
+  self,
+  type_index: Size,
+  records: Records,
+  edit members: Members,
+  edit drafts: Drafts,
+  edit totals: Totals,
+) {
+  spec sound = (old members).all().filter(
+    member => @layout.types[type_index].is_sound(
+      @layout.signs,
+      records.bytes,
+      records.start(member),
+    )
+  )
+  require type_index < @layout.types.size
+
+  // The records that are drafted, and those that are added up, are exactly the sound ones.
+  claim before RowPlan.write(records: source, members: drafted) {
+    source == records and drafted == sound
+  }
+
+  claim before Adder.add(type_index: index, records: source, members: added) {
+    index == type_index and source == records and added.all() == sound
+  }
+
+  claim RowPlan.write.calls.size == 1, Adder.add.calls.size == 1
+
+  plan = @plans[type_index]
+  prove every member in members.all() {
+    plan.checker.rules.is_sound(records.bytes, records.start(member))
+      == @layout.types[type_index].is_sound(@layout.signs, records.bytes, records.start(member))
+  } by {
+    @checks_the_layout(type_index, records.bytes, records.start(member))
+  }
+
+  plan.checker.keep_sound(records, edit members)
+  prove members.all() == sound
+  plan.row.write(edit drafts, records, members.all(), @layout.page, @negative_signs)
+  @adder.add(edit totals, type_index, records, members)
 }
 
 simd fn Unpacker.sort_by_type(
