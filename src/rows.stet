@@ -88,6 +88,28 @@ spec fn Record.written(self, glyphs: [Glyph], count: Int) -> [u8] {
   if @is_padding(glyphs, count - 1) { before } else { before + [@character(glyph)] }
 }
 
+spec fn Record.digits(self, from: Int, to: Int) -> [u8] {
+  range_list(from, to).map(at => hex_digit(@nibble(at)))
+}
+
+// The first nibble from `from` on that isn't 0, or else `last`.
+spec fn Record.first_shown(self, from: Int, last: Int) -> Int {
+  decreases max(last - from, 0)
+  claim from <= result <= max(from, last), result >= last or @nibble(result) != 0
+  claim every at in from..result { @nibble(at) == 0 }
+
+  if from >= last or @nibble(from) != 0 { from } else { @first_shown(from + 1, last) }
+}
+
+// An amount's cell in records.csv.
+spec fn Record.amount(self, picture: Picture, sign_at: Int) -> [u8] {
+  (first, point) = (sign_at - picture.digits, sign_at - picture.places)
+  sign: [u8] = if @negative_signs[Int(@nibble(sign_at))] != 0 { "-" } else { "" }
+  whole: [u8] = if first == point { "0" } else { @digits(@first_shown(first, point - 1), point) }
+  fraction: [u8] = if point == sign_at { "" } else { "." + @digits(point, sign_at) }
+  sign + whole + fraction
+}
+
 type Strip {
   // The character in each lane, or 0 if it shows a nibble.
   fixed: Vector = [0; vector_size],
@@ -192,16 +214,58 @@ fn Planner.add_amount(edit self, field: Field, picture: Picture) {
   }
 
   @make_room(lanes, field.at, field.at + field.size)
-  for glyph in glyphs_of(picture, field.sign_at()) { @strip.push(glyph) }
+  @strip.push_amount(picture, field.sign_at())
+}
+
+fn Strip.push_amount(edit self, picture: Picture, sign_at: Size) {
+  claim (old @glyphs).is_prefix_of(@glyphs), @size == old @size + picture.max_cell_size()
+  claim has_amount(@glyphs, old @size, picture, sign_at)
+
+  glyphs = glyphs_of(picture, sign_at)
+  for done, glyph in glyphs {
+    invariant @glyphs == old @glyphs + glyphs[..done]
+
+    @push(glyph)
+  }
+}
+
+// Whatever else is in its strip, an amount's lanes write its sign, its digits and its point.
+proof fn amount_is_written(
+  record: Record,
+  glyphs: [Glyph],
+  lane: Int,
+  picture: Picture,
+  sign_at: Int,
+) {
+  require has_amount(glyphs, lane, picture, sign_at)
+  claim record.written(glyphs, lane + picture.max_cell_size())
+    == record.written(glyphs, lane) + record.amount(picture, sign_at)
+
+  whole_part_is_written(record, glyphs, lane, picture, sign_at)
+  if picture.places > 0 { fraction_is_written(record, glyphs, lane, picture, sign_at) }
 }
 
 fn glyphs_of(picture: Picture, sign_at: Size) -> List<Glyph> {
+  claim result.size == picture.max_cell_size(), has_amount(result, 0, picture, sign_at)
+
   (first, point) = (sign_at - picture.digits, sign_at - picture.places)
   var glyphs: List<Glyph> = [:minus(sign_at)]
-  for at in first..point - 1 { glyphs.push(:leading(at, sign_at)) }
+  for at in first..point - 1 {
+    invariant glyphs.size == 1 + at - first,
+      every i, glyph in glyphs { glyph.is_in_amount(i, picture, sign_at) }
+
+    glyphs.push(:leading(at, sign_at))
+  }
+
   glyphs.push(if first == point { :fixed('0') } else { :nibble(point - 1) })
   if picture.places > 0 { glyphs.push(:fixed('.')) }
-  for at in point..sign_at { glyphs.push(:nibble(at)) }
+  for at in point..sign_at {
+    invariant glyphs.size == picture.max_cell_size() - (sign_at - at)
+    invariant every i, glyph in glyphs { glyph.is_in_amount(i, picture, sign_at) }
+
+    glyphs.push(:nibble(at))
+  }
+
   glyphs
 }
 

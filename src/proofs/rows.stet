@@ -365,3 +365,123 @@ proof fn last_bits_are_clear(minuses: u64, leading: u64, size: StripSize) {
   require ((minuses | leading) <<% 1) >> size == 0
   claim not has_bit(minuses, size - 1) and not has_bit(leading, size - 1) by bits
 }
+
+// The glyph belongs at `index` among an amount's.
+spec fn Glyph.is_in_amount(self, index: Int, picture: Picture, sign_at: Int) -> Bool {
+  whole = picture.digits - picture.places
+  units = max(whole, 1)
+  match self {
+    :minus(sign) => index == 0 and sign == sign_at
+    :leading(at, sign) =>
+      0 < index < units and sign == sign_at and at == sign_at - picture.digits + index - 1
+    :fixed(character) => (index == units and whole == 0 and character == '0')
+      or (index == units + 1 and character == '.')
+    :nibble(at) => if index == units {
+      whole > 0 and at == sign_at - picture.places - 1
+    } else {
+      index > units + 1 and at == sign_at - picture.places + index - units - 2
+    }
+  }
+}
+
+spec fn has_amount(glyphs: [Glyph], lane: Int, picture: Picture, sign_at: Int) -> Bool {
+  0 <= lane <= glyphs.size - picture.max_cell_size()
+    and every k in lane..lane + picture.max_cell_size() {
+      glyphs[k].is_in_amount(k - lane, picture, sign_at)
+    }
+}
+
+// The minus and the first `zeros` digits are padding, and all but the last of those write nothing.
+proof fn zeros_are_padding(
+  record: Record,
+  glyphs: [Glyph],
+  lane: Int,
+  picture: Picture,
+  sign_at: Int,
+  zeros: Int,
+) {
+  spec first = sign_at - picture.digits
+
+  require has_amount(glyphs, lane, picture, sign_at),
+    0 <= zeros < max(picture.digits - picture.places, 1)
+  require every at in first..first + zeros { record.nibble(at) == 0 }
+  decreases zeros
+
+  claim record.is_padding(glyphs, lane + zeros)
+  claim record.written(glyphs, lane + zeros) == record.written(glyphs, lane)
+
+  prove glyphs[lane + zeros].is_in_amount(zeros, picture, sign_at)
+  if zeros > 0 {
+    zeros_are_padding(record, glyphs, lane, picture, sign_at, zeros - 1)
+  }
+}
+
+// The nibbles `from..to` are in the lanes from `lane` on, and the first isn't padding.
+proof fn digits_are_written(record: Record, glyphs: [Glyph], lane: Int, from: Int, to: Int) {
+  spec end = lane + to - from
+
+  require 0 <= lane < end <= glyphs.size, not record.is_padding(glyphs, lane)
+  require every k in lane..end {
+    glyphs[k] is :nibble(at) | :leading(at, _) and at == from + k - lane
+  }
+
+  decreases to - from
+
+  claim not record.is_padding(glyphs, end - 1)
+  claim record.written(glyphs, end) == record.written(glyphs, lane) + record.digits(from, to)
+
+  if to > from + 1 { digits_are_written(record, glyphs, lane, from, to - 1) }
+  prove record.character(glyphs[end - 1]) == hex_digit(record.nibble(to - 1))
+  prove record.digits(from, to) == record.digits(from, to - 1) + [hex_digit(record.nibble(to - 1))]
+}
+
+proof fn whole_part_is_written(
+  record: Record,
+  glyphs: [Glyph],
+  lane: Int,
+  picture: Picture,
+  sign_at: Int,
+) {
+  spec (first, point) = (sign_at - picture.digits, sign_at - picture.places)
+  spec shown = record.first_shown(first, point - 1)
+  spec sign = if record.negative_signs[Int(record.nibble(sign_at))] != 0 {
+    "-".bytes
+  } else {
+    "".bytes
+  }
+
+  spec whole = if first == point { "0".bytes } else { record.digits(shown, point) }
+
+  require has_amount(glyphs, lane, picture, sign_at)
+
+  claim record.written(glyphs, lane + 1 + max(point - first, 1))
+    == record.written(glyphs, lane) + sign + whole
+
+  zeros = shown - first
+  zeros_are_padding(record, glyphs, lane, picture, sign_at, zeros)
+  prove glyphs[lane + zeros].is_in_amount(zeros, picture, sign_at)
+  prove glyphs[lane + zeros + 1].is_in_amount(zeros + 1, picture, sign_at)
+  prove not record.is_padding(glyphs, lane + zeros + 1)
+  prove record.written(glyphs, lane + zeros + 1) == record.written(glyphs, lane) + sign
+  if first < point {
+    digits_are_written(record, glyphs, lane + zeros + 1, shown, point)
+  }
+}
+
+proof fn fraction_is_written(
+  record: Record,
+  glyphs: [Glyph],
+  lane: Int,
+  picture: Picture,
+  sign_at: Int,
+) {
+  spec point_lane = lane + 1 + max(picture.digits - picture.places, 1)
+
+  require has_amount(glyphs, lane, picture, sign_at), picture.places > 0
+
+  claim record.written(glyphs, lane + picture.max_cell_size())
+    == record.written(glyphs, point_lane) + "." + record.digits(sign_at - picture.places, sign_at)
+
+  prove glyphs[point_lane] == :fixed('.'), glyphs[point_lane + 1] is :nibble(_)
+  digits_are_written(record, glyphs, point_lane + 1, sign_at - picture.places, sign_at)
+}
