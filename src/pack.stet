@@ -320,12 +320,36 @@ fn Packer.pack_usual_rows(self, edit group: Group, text: [u8], edit out: [u8]) -
   left
 }
 
-// Moves records down, over the places of the rejects, which are in order.
+// The records before the byte `end`, but for the rejects.
+spec fn without(records: [u8], length: Size, rejects: [Member], end: Int) -> [u8] {
+  last = rejects.last() else return records.slice(0, end) else []
+  without(records, length, rejects[..rejects.size - 1], last * length)
+    + (records.slice(last * length + length, end) else [])
+}
+
+// Moves records down, over the places of the rejects.
 fn close_gaps(edit records: [u8], length: Size, rejects: [Member]) {
+  spec kept = without(old records, length, rejects, old records.size)
+  claim kept.is_prefix_of(records), kept.size == records.size - rejects.size * length
+
+  first = rejects.first() else return
+  var size = Int(first) * length
   for i, member in rejects {
-    from = (Int(member) + 1) * length
+    spec next = if i < rejects.size { rejects[i] * length } else { records.size }
+
+    invariant size == next - i * length, 0 <= size <= next
+    invariant if next <= records.size {
+      records[..size] == without(old records, length, rejects[..i], next)
+    }
+
+    invariant every at in next..records.size { records[at] == (old records)[at] }
+
+    from = Int(member) * length + length
     to = if i + 1 < rejects.size { rejects[i + 1] * length } else { records.size }
-    records.copy_items(from, (member - i) * length, to - from)
+    spec before = records
+    records.copy_items(from, size, to - from)
+    prove records[..size + to - from] == before[..size] + (old records)[from..to]
+    size += to - from
   }
 }
 
