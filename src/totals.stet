@@ -66,6 +66,7 @@ type Window {
 }
 
 type Amount { field: Field, places: Size, first_limb: Size }
+  claim @field.kind is :packed(picture) and @places == picture.places
 
 fn Amount.limb_count(self) -> Size { @field.size.ceil_div(8) }
 
@@ -149,12 +150,17 @@ pub fn Adder.new(layout: Layout) -> Adder {
   }
 }
 
+spec fn is_amount(field: Field) -> Bool { field.is_totaled and field.kind is :packed(_) }
+
 fn Plan.new(record: RecordType) -> Plan {
+  claim result.amounts.map(amount => amount.field) == record.fields.filter(is_amount)
+
   var amounts = List<Amount>(), limbs = List<Limb>()
   for done, field in record.fields {
     spec end = if done == 0 { 0 } else { record.fields[done - 1].at + record.fields[done - 1].size }
 
     invariant are_in_order(limbs), every limb in limbs { limb.end() <= end }
+    invariant amounts.map(amount => amount.field) == record.fields[..done].filter(is_amount)
     invariant every amount in amounts { amount.has_its(limbs, amount.limb_count()) }
 
     if field.is_totaled and field.kind is :packed(picture) {
@@ -239,6 +245,10 @@ fn Window.push(edit self, limb: Limb) {
 }
 
 pub fn Adder.zero(self) -> Totals {
+  claim every tally in result.tallies {
+    tally.records == 0 and every sums in tally.sums { sums.positive == 0 and sums.negative == 0 }
+  }
+
   Totals {
     tallies: @plans.map(plan => Tally { records: 0, sums: List.filled(plan.limbs.size, Sums {}) }),
   }
