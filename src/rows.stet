@@ -219,7 +219,14 @@ fn Planner.add_amount(edit self, field: Field, picture: Picture) {
 
 fn Strip.push_amount(edit self, picture: Picture, sign_at: Size) {
   claim (old @glyphs).is_prefix_of(@glyphs), @size == old @size + picture.max_cell_size()
-  claim has_amount(@glyphs, old @size, picture, sign_at)
+
+  // Whatever comes after them, the new lanes write the amount's sign, its digits and its point.
+  claim every record: Record {
+    every later: List<Glyph> {
+      record.written(@glyphs + later, @size)
+        == record.written(@glyphs + later, old @size) + record.amount(picture, sign_at)
+    }
+  }
 
   glyphs = glyphs_of(picture, sign_at)
   for done, glyph in glyphs {
@@ -227,22 +234,8 @@ fn Strip.push_amount(edit self, picture: Picture, sign_at: Size) {
 
     @push(glyph)
   }
-}
 
-// Whatever else is in its strip, an amount's lanes write its sign, its digits and its point.
-proof fn amount_is_written(
-  record: Record,
-  glyphs: [Glyph],
-  lane: Int,
-  picture: Picture,
-  sign_at: Int,
-) {
-  require has_amount(glyphs, lane, picture, sign_at)
-  claim record.written(glyphs, lane + picture.max_cell_size())
-    == record.written(glyphs, lane) + record.amount(picture, sign_at)
-
-  whole_part_is_written(record, glyphs, lane, picture, sign_at)
-  if picture.places > 0 { fraction_is_written(record, glyphs, lane, picture, sign_at) }
+  proof amount_is_always_written(@glyphs, old @size, picture, sign_at)
 }
 
 fn glyphs_of(picture: Picture, sign_at: Size) -> List<Glyph> {

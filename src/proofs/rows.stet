@@ -485,3 +485,46 @@ proof fn fraction_is_written(
   prove glyphs[point_lane] == :fixed('.'), glyphs[point_lane + 1] is :nibble(_)
   digits_are_written(record, glyphs, point_lane + 1, sign_at - picture.places, sign_at)
 }
+
+proof fn amount_is_written(
+  record: Record,
+  glyphs: [Glyph],
+  lane: Int,
+  picture: Picture,
+  sign_at: Int,
+) {
+  require has_amount(glyphs, lane, picture, sign_at)
+  claim record.written(glyphs, lane + picture.max_cell_size())
+    == record.written(glyphs, lane) + record.amount(picture, sign_at)
+
+  whole_part_is_written(record, glyphs, lane, picture, sign_at)
+  if picture.places > 0 { fraction_is_written(record, glyphs, lane, picture, sign_at) }
+}
+
+proof fn later_glyphs_change_nothing(
+  record: Record,
+  glyphs: [Glyph],
+  lane: Int,
+  picture: Picture,
+  sign_at: Int,
+) {
+  require has_amount(glyphs, lane, picture, sign_at)
+  claim every later: List<Glyph> {
+    record.written(glyphs + later, lane + picture.max_cell_size())
+      == record.written(glyphs + later, lane) + record.amount(picture, sign_at)
+  } by {
+    amount_is_written(record, glyphs + later, lane, picture, sign_at)
+  }
+}
+
+proof fn amount_is_always_written(glyphs: [Glyph], lane: Int, picture: Picture, sign_at: Int) {
+  require has_amount(glyphs, lane, picture, sign_at)
+  claim every record: Record {
+    every later: List<Glyph> {
+      record.written(glyphs + later, lane + picture.max_cell_size())
+        == record.written(glyphs + later, lane) + record.amount(picture, sign_at)
+    }
+  } by {
+    later_glyphs_change_nothing(record, glyphs, lane, picture, sign_at)
+  }
+}
