@@ -330,6 +330,7 @@ pub inline fn Drafts.copy_row(self, position: Member, edit out: [u8]) -> Size {
 
   start = position * @room
   size: Size = @ends[position] - start
+  if size > @room - 2 * slack { panic("a row never reaches into the next one's draft") }
 
   // Most rows need no more than this, so the loop is seldom mispredicted.
   out[..2 * vector_size].copy_from(@text[start..start + 2 * vector_size])
