@@ -44,9 +44,6 @@ pub inline fn Counter.write(self, edit out: [u8]) -> Size {
   }
 
   (tens, units) = ('0' + u8(@rest) / 10, '0' + u8(@rest) % 10)
-  prove digits_of(@value()) == digits_of(@hundreds) + [tens, units] by {
-    unfold digits_of(@value()) 2
-  }
 
   out[..32].copy_from(@text)
   out[@size] = tens

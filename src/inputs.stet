@@ -120,7 +120,6 @@ fn fill_from_stream(edit reader: io.Reader, edit bytes: List<u8>, from: Size, wa
 
   bytes.truncate(from)
   while bytes.size < wanted and reader.fill(1) > 0 {
-    invariant reader.name == old reader.name, reader.end == old reader.end, bytes.size <= wanted
     invariant every contents: List<u8> {
       if io.holds(reader.name, contents) and start <= contents.size <= reader.end {
         is_filled(contents, start, reader.position(), (old bytes)[..from], bytes, bytes.size)
@@ -256,7 +255,6 @@ fn Input.fill_whole_lines(
   bytes[..from].copy_from(rest)
   rest.clear()
   loop {
-    invariant from <= bytes.size, rest.size == 0
     invariant every contents: List<u8> {
       if @holds(contents) and appears_at(contents, old rest, start) {
         start + from == @position() <= contents.size

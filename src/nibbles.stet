@@ -68,8 +68,6 @@ pub simd fn repack(digits: [u8], edit packed: [u8]) -> Bool {
 
     var largest = [u8(0); block_size]
     for k in 0..block_size {
-      invariant is_repacked(digits, old packed, packed, at + k)
-
       // Subtracting wraps, so that a character below '0' is above 9 too.
       high = digits[2 * (at + k)] -% '0'
       low = digits[2 * (at + k) + 1] -% '0'
@@ -163,8 +161,6 @@ pub fn Checker.new(
 
   var broken_by = [u8(0); 16]
   for value in 0..16 {
-    invariant every done in 0..value { broken_by[done] == 17 * rules.broken_bits(u8(done)) }
-
     var broken: u8 = 0
     if value > 9 { broken |= Expected.digit.bit }
     if value > 0 { broken |= Expected.zero.bit }
@@ -202,9 +198,6 @@ pub simd fn Checker.keep_sound(self, records: Records, edit members: Members) {
 
     spec before = members.all()
     members.retain(member => @is_part_sound(part, records.bytes, records.offset(member, 0)))
-    prove every member in before {
-      @is_part_sound(part, records.bytes, records.offset(member, 0)) returns _
-    }
 
     proof filter_twice(
       (old members).all(),

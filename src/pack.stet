@@ -102,9 +102,6 @@ pub fn Packer.convert(self, edit batch: Batch, edit scratch: Scratch, edit outco
     invariant from <= size <= text.size, from == 0 or input[from - 1] == '\n'
     invariant every at in from..size { text[at] == input[at] }
     invariant outcome.count() == old outcome.count() + newlines_in(input[..from])
-    invariant written <= records.size
-    invariant written
-      == old outcome.records.size + (outcome.converted - old outcome.converted) * length
 
     scratch.group.find_lines(text, from, size, (max_group_bytes / length).clamp(1, group_size))
     count = scratch.group.count
@@ -158,8 +155,6 @@ fn Packer.pack_group(
 
   var rejects = List<Member>()
   for member in left.all() {
-    invariant outcome.rejected == old outcome.rejected + rejects.size
-
     line = Span { from: group.starts[member], to: group.ends[member] }
     type_index = @pack_row(text, line, edit scratch.row, edit scratch.record) catch fault {
       position = Position { number: start.number + member, offset: start.offset + line.from }
@@ -206,13 +201,10 @@ simd fn Group.find_lines(edit self, text: [u8], from: Size, to: Size, most: Size
   var at = from, count = 0
   @starts[0] = from
   while at < to and count < most {
-    invariant @starts[0] == from, are_all_lines(text, @starts, count, min(at, to))
-
     count = add_starts(edit @starts, count, text, at, to)
     at += vector_size
   }
 
-  proof lines_rise(text, @starts, count)
   @count = min(count, most)
 }
 
@@ -224,11 +216,7 @@ inline fn add_starts(edit starts: [Size], known: Int, text: [u8], at: Size, to: 
   block = load(text, at)
   (in_block, in_text) = (masks.bitmask_x64(k => block[k] == '\n'), first_lanes(to - at))
   var newlines = in_block & in_text, count = known
-  prove every k in 0..64 {
-    has_bit(newlines, k) == (has_bit(in_block, k) and has_bit(in_text, k))
-  } by bits
 
-  proof zero_has_no_bits()
   spec var seen = at
 
   // A start is stored even if there's none, since a branch would be hard to predict.
@@ -240,23 +228,12 @@ inline fn add_starts(edit starts: [Size], known: Int, text: [u8], at: Size, to: 
     }
 
     next = at + masks.first_set_bit(newlines) + 1
-    prove every i in seen..min(next - 1, to) { not has_bit(newlines, i - at) and text[i] != '\n' }
     starts[count + 1] = next
     count += Int(newlines != 0)
     spec seen = if newlines != 0 { next } else { seen }
-    prove are_all_lines(text, starts, count, seen)
     newlines = masks.clear_first_set_bit(newlines)
-    prove every k in 0..64 {
-      has_bit(newlines, k) == (seen <= at + k < to and text[at + k] == '\n')
-    }
 
-    if newlines == 0 {
-      prove every i in seen..min(at + vector_size, to) {
-        not has_bit(newlines, i - at) and text[i] != '\n'
-      }
-
-      return count
-    }
+    if newlines == 0 { return count }
   }
 }
 
@@ -267,8 +244,6 @@ simd fn Packer.sort_by_type(self, edit group: Group, edit text: [u8]) {
   claim every at in group.starts[group.count]..text.size { text[at] == (old text)[at] }
 
   for member in 0..group.count {
-    invariant every at in group.starts[group.count]..text.size { text[at] == (old text)[at] }
-
     (start, newline) = (group.starts[member], group.starts[member + 1] - 1)
     end = newline - Int(newline > start and text[newline - 1] == '\r')
     group.ends[member] = end
@@ -346,9 +321,7 @@ fn close_gaps(edit records: [u8], length: Size, rejects: [Member]) {
 
     from = Int(member) * length + length
     to = if i + 1 < rejects.size { rejects[i + 1] * length } else { records.size }
-    spec before = records
     records.copy_items(from, size, to - from)
-    prove records[..size + to - from] == before[..size] + (old records)[from..to]
     size += to - from
   }
 }

@@ -252,12 +252,7 @@ fn glyphs_of(picture: Picture, sign_at: Size) -> List<Glyph> {
 
   glyphs.push(if first == point { :fixed('0') } else { :nibble(point - 1) })
   if picture.places > 0 { glyphs.push(:fixed('.')) }
-  for at in point..sign_at {
-    invariant glyphs.size == picture.max_cell_size() - (sign_at - at)
-    invariant every i, glyph in glyphs { glyph.is_in_amount(i, picture, sign_at) }
-
-    glyphs.push(:nibble(at))
-  }
+  for at in point..sign_at { glyphs.push(:nibble(at)) }
 
   glyphs
 }
@@ -296,7 +291,6 @@ inline fn with_lane(mask: u64, lane: StripSize, is_set: Bool) -> u64 {
     has_bit(result, k) == (has_bit(mask, k) or is_set and k == lane)
   }
 
-  proof set_bit_if(mask, lane, is_set)
   mask | (if is_set { u64(1) <<% lane } else { 0 })
 }
 
@@ -418,11 +412,7 @@ simd fn Strip.fill(
     strips.has(member, record_of(records, member, negative_signs), @glyphs)
   }
 
-  for done, member in members {
-    invariant every i in 0..done {
-      strips.has(members[i], record_of(records, members[i], negative_signs), @glyphs)
-    }
-
+  for member in members {
     (text, run_starts) = @show(records, member, negative_signs)
     strips.put(member, text, run_starts)
   }
@@ -452,9 +442,9 @@ inline fn Strip.show(
 
   bytes = load(records.bytes, records.offset(member, @at else 0))
   spread = @spread(bytes)
-  prove every k in 0..@size { spread[k] == record.character(@glyphs[k]) } by {
-    lane_is_its_own(self, record, bytes, k)
-  }
+
+  // Each digit is its own half byte's.
+  prove every k in 0..@size { spread[k] == record.character(@glyphs[k]) }
 
   not_zeros = masks.bitmask_x64(k => spread[k] != '0')
   negatives = masks.bitmask_x64(k => negative_signs[Int(bytes[@signs[k]] & 15)] != 0)
@@ -545,6 +535,7 @@ inline fn Strip.copy_runs_of(
   var at = put_short(edit out, start, text, 0, masks.first_set_bit(run_ends))
   spec var done = masks.first_set_bit(run_ends)
   while run_starts != 0 {
+    // The masks have just the runs that are still to be copied.
     invariant @are_runs_from(record, done, run_starts, run_ends),
       done == masks.first_set_bit(run_ends)
     invariant is_added(old out, start, out, at, record.written(@glyphs, done))

@@ -160,8 +160,6 @@ fn Plan.new(record: RecordType) -> Plan {
     spec end = if done == 0 { 0 } else { record.fields[done - 1].at + record.fields[done - 1].size }
 
     invariant are_in_order(limbs), every limb in limbs { limb.end() <= end }
-    invariant amounts.map(amount => amount.field) == record.fields[..done].filter(is_amount)
-    invariant every amount in amounts { amount.has_its(limbs, amount.limb_count()) }
 
     if field.is_totaled and field.kind is :packed(picture) {
       amount = Amount { field, places: picture.places, first_limb: limbs.size }
@@ -179,15 +177,7 @@ fn Amount.push_limbs(self, edit limbs: List<Limb>) {
   claim (old limbs).is_prefix_of(limbs), @has_its(limbs, @limb_count())
   claim are_in_order(limbs), every limb in limbs { limb.end() <= @field.at + @field.size }
 
-  for index in 0..@limb_count() {
-    invariant are_in_order(limbs),
-      every limb in limbs { limb.end() <= @field.at + min(8 * index, @field.size) }
-    invariant (old limbs).is_prefix_of(limbs),
-      limbs.size == @first_limb + index,
-      @has_its(limbs, index)
-
-    limbs.push(Limb(@field, index))
-  }
+  for index in 0..@limb_count() { limbs.push(Limb(@field, index)) }
 }
 
 fn windows_for(limbs: [Limb]) -> List<Window> {
@@ -196,8 +186,6 @@ fn windows_for(limbs: [Limb]) -> List<Window> {
 
   var windows = List<Window>(), from: Size = 0
   while from < limbs.size {
-    invariant from <= limbs.size, are_windows_of(windows, limbs, from)
-
     window = Window(limbs, from)
     from = window.to
     windows.push(window)
@@ -213,8 +201,6 @@ fn Window.new(limbs: [Limb], from: Size) -> Window {
 
   var window = Window { at: limbs[from].at, signs_at: limbs[from].sign_byte, from, to: from }
   while window.to < limbs.size and window.has_room_for(limbs[window.to]) {
-    invariant window.from == from, window.has_its(limbs)
-
     window.push(limbs[window.to])
   }
 
@@ -232,11 +218,6 @@ fn Window.push(edit self, limb: Limb) {
   }
 
   for at in Int(limb.at)..limb.at + limb.size() {
-    invariant every done in Int(limb.at)..at { @has_byte(done, limb.sign_byte) }
-    invariant every k in 0..min(limb.at - @at, vector_size) {
-      @digit_bits[k] == (old @digit_bits)[k] and @sign_lanes[k] == (old @sign_lanes)[k]
-    }
-
     @digit_bits[at - @at] = if at == limb.sign_byte { 0xf0 } else { 0xff }
     @sign_lanes[at - @at] = u8(limb.sign_byte - @signs_at)
   }
@@ -317,8 +298,6 @@ inline fn Window.add(
 
   columns = @add_columns(records, members, negative_signs)
   for i in @from..@to {
-    invariant added.went_to(old sums, sums, limbs, @from, i)
-
     proof columns_join_up(self, added, columns, limbs[i])
     sums[i].add(columns.join(Int(limbs[i].at - @at), limbs[i].digits))
   }
@@ -343,17 +322,14 @@ simd fn Window.add_columns(
   for i, member in members {
     // This takes the overflow guards off the sums.
     invariant every k in 0..vector_size { negative[k] <= all[k] <= 165 * i }
+
+    // Each column has the digits of the records so far, under their signs.
     invariant @has_added(added, i, all, negative)
 
     bytes = load(records.bytes, records.offset(member, @at))
     signs = load(records.bytes, records.offset(member, @signs_at))
     var pairs: Vector = [0; vector_size], negatives: Vector = [0; vector_size]
     for k in 0..vector_size {
-      invariant every j in 0..k {
-        pairs[j] == pair_value(bytes[j] & digit_bits[j])
-          and negatives[j] == pairs[j] & is_negative[Int(signs[sign_lanes[j]] & 15)]
-      }
-
       pairs[k] = pair_value(bytes[k] & digit_bits[k])
       negatives[k] = pairs[k] & is_negative[Int(signs[sign_lanes[k]] & 15)]
     }
@@ -361,8 +337,6 @@ simd fn Window.add_columns(
     prove every k in 0..vector_size {
       negatives[k] == @term(added, member, k, true)
         and pairs[k] - negatives[k] == @term(added, member, k, false)
-    } by {
-      lane_has_its_term(self, added, member, k, bytes[k], signs[sign_lanes[k]])
     }
 
     for k in 0..vector_size {
@@ -403,16 +377,7 @@ pub fn Totals.merge(edit self, other: Totals) {
   claim @tallies.size == old @tallies.size, other.tallies.size <= @tallies.size
   claim every i, tally in other.tallies { @tallies[i].is_sum_of((old @tallies)[i], tally) }
 
-  for i, tally in other.tallies {
-    invariant @tallies.size == old @tallies.size, i <= @tallies.size
-    invariant every done in 0..i {
-      @tallies[done].is_sum_of((old @tallies)[done], other.tallies[done])
-    }
-
-    invariant every later in i..@tallies.size { @tallies[later] == (old @tallies)[later] }
-
-    @tallies[i].merge(tally)
-  }
+  for i, tally in other.tallies { @tallies[i].merge(tally) }
 }
 
 spec fn Tally.is_sum_of(self, first: Tally, second: Tally) -> Bool {
@@ -474,8 +439,6 @@ fn Amount.magnitude(self, sums: [Sums], is_negative: Bool) -> big.Integer {
 
   var total = big.Integer.from_int(0)
   for index in 0..@limb_count() {
-    invariant total.value() == @total_of_limbs(sums, index, is_negative)
-
     sum = big.Integer.from_i128(sums[@first_limb + index].of_sign(is_negative))
     total = total.mul_int(10.pow(Limb(@field, index).digits)).add(sum)
   }
@@ -488,8 +451,6 @@ fn with_point(units: big.Integer, places: Size) -> Text {
 
   unpadded = units.magnitude.decimal()
   digits = "0".repeat(max(places + 1 - unpadded.size, 0)) + unpadded
-  prove units.magnitude.value() == units.value().abs(), units.negative == (units.value() < 0)
-  prove digits == zero_padded(units.value().abs(), places + 1)
   point = digits.size - places
   text = if places > 0 { "{digits[..point]}.{digits[point..]}" } else { digits }
   if units.negative { "-{text}" } else { text }

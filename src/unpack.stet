@@ -44,14 +44,6 @@ pub proof fn Unpacker.checks_the_layout(self, type_index: Size, bytes: [u8], sta
   require type_index < @layout.types.size
   claim @plans[type_index].checker.rules.is_sound(bytes, start)
     == @layout.types[type_index].is_sound(@layout.signs, bytes, start)
-
-  rules_agree(
-    @plans[type_index].checker.rules,
-    @layout.types[type_index],
-    @layout.signs,
-    bytes,
-    start,
-  )
 }
 
 pub fn Unpacker.new(layout: Layout) -> Unpacker {
@@ -67,9 +59,7 @@ fn expected_nibbles(record: RecordType, length: Size) -> List<Expected> {
 
   proof record.fields_are_apart()
   var expected = List.filled(2 * length, Expected.anything)
-  for done, field in record.fields {
-    invariant is_expected_by(expected, record.fields, done)
-
+  for field in record.fields {
     :packed(picture) = field.kind else continue
     sign_at = field.sign_at()
     expected[2 * field.at..sign_at - picture.digits].fill(:zero)
@@ -134,14 +124,6 @@ fn Unpacker.write_lines(
   var written: Size = outcome.records.size, first: Size = 0
   while first < whole {
     invariant lines.size == first <= whole, written <= outcome.records.size
-    invariant has_gained(
-      old outcome,
-      old outcome.records,
-      outcome,
-      outcome.records[..written],
-      lines,
-      start.number,
-    )
 
     count = min(whole - first, group_size)
     records = Records { bytes: packed[first * length..], length: u16(length) }
@@ -199,14 +181,6 @@ fn Unpacker.write_group(
     invariant lines.size == done <= count,
       are_drafted(lines, drafts, 0),
       written <= outcome.records.size
-    invariant has_gained(
-      old outcome,
-      (old outcome.records)[..old written],
-      outcome,
-      outcome.records[..written],
-      lines,
-      start.number,
-    )
 
     (sound, copied) =
       @copy_rows(edit outcome.records, edit written, drafts, done, count, start.number + done)
@@ -214,14 +188,6 @@ fn Unpacker.write_group(
     spec lines = lines + copied
     outcome.converted += sound
     done += sound
-    prove has_gained(
-      old outcome,
-      (old outcome.records)[..old written],
-      outcome,
-      outcome.records[..written],
-      lines,
-      start.number,
-    )
     if done < count {
       line = @reject(edit outcome, start, packed, done, @layout.length)
       spec lines = lines + [line]
@@ -288,12 +254,9 @@ fn Unpacker.draft_type(
   prove every member in members.all() {
     plan.checker.rules.is_sound(records.bytes, records.start(member))
       == @layout.types[type_index].is_sound(@layout.signs, records.bytes, records.start(member))
-  } by {
-    @checks_the_layout(type_index, records.bytes, records.start(member))
   }
 
   plan.checker.keep_sound(records, edit members)
-  prove members.all() == sound
   plan.row.write(edit drafts, records, members.all(), @layout.page, @negative_signs)
   @adder.add(edit totals, type_index, records, members)
 }

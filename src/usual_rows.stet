@@ -270,9 +270,6 @@ fn Amount.place(self, first: Size, edit high_halves: Lanes, edit low_halves: Lan
   }
 
   for at in 0..Int(@cell.size) {
-    invariant at == 0 or first + at <= vector_size
-    invariant every k in first..first + at { @has_halves(k - first, high_halves[k], low_halves[k]) }
-
     high_halves[first + at] = @lane_of(2 * at)
     low_halves[first + at] = @lane_of(2 * at + 1)
   }
@@ -288,8 +285,6 @@ fn with_bytes(filled: u64, first: Size, size: Size) -> u64 {
 
   added = first_lanes(size) <<% first
   if filled & added != 0 { panic("fields don't overlap") }
-  prove every k in 0..64 { has_bit(added, k) == (first <= k < first + size) } by bits
-  prove every k in 0..64 { not (has_bit(added, k) and has_bit(filled, k)) } by bits
   filled | added
 }
 
@@ -425,7 +420,6 @@ inline fn Strip.pack(self, text: Vector, ends: [u8; 8], edit records: [u8], star
   if masks.bitmask_x64(k => values[k] > @rules.highest[k]) != 0 { return false }
   bytes = @join_halves(values, signs)
   store_lanes(edit records, start + @at, bytes, @filled)
-  prove every k in 0..vector_size { values[k] <= @rules.highest[k] }
   prove every i, amount in @placed {
     amount.is_packed(
       text,
@@ -452,8 +446,6 @@ inline fn Strip.line_up(self, text: Vector, ends: [u8; 8]) -> (Vector, Vector) {
 
   var values: Vector = [0; vector_size], signs: Vector = [0; vector_size]
   for k in 0..vector_size {
-    invariant @is_lined_up(text, ends, values, signs, k)
-
     later = @later_amounts[k]
     (values[k], signs[k]) = @rules.get(k).read(text, ends[later + 1] & 63, ends[later] & 63)
   }

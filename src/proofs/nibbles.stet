@@ -50,16 +50,6 @@ spec fn Rules.is_verdict(self, broken: u8, bytes: [u8], start: Int, at: Int) -> 
     and (broken == 0) == @holds_in_byte(bytes, start, at)
 }
 
-proof fn bit_is_checked(rules: Rules, expected: Expected, value: Nibble) {
-  claim (rules.broken_bits(value) & expected.bit == 0) == rules.allows(expected, value) by {
-    cases expected,
-      value > 9,
-      value > 0,
-      rules.signed_codes.has(value),
-      rules.unsigned_codes.has(value)
-  }
-}
-
 proof fn halves_are_apart(
   high: u8,
   low: u8,
@@ -87,9 +77,6 @@ proof fn lane_is_checked(checker: Checker, bytes: [u8], start: Int, at: Int, byt
   (high, low) = (byte >> 4, byte & 15)
   first = rules.expected.get(2 * at) else :anything
   second = rules.expected.get(2 * at + 1) else :anything
-  prove nibble_of(bytes, start, 2 * at) == high, nibble_of(bytes, start, 2 * at + 1) == low
-  bit_is_checked(rules, first, high)
-  bit_is_checked(rules, second, low)
   halves_are_apart(
     checker.broken_by[Int(high)],
     checker.broken_by[Int(low)],

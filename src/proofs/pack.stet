@@ -12,14 +12,6 @@ spec fn are_rising(starts: [Size], count: Int) -> Bool {
   0 <= count < starts.size and every i in 0..count { starts[i] <= starts[count] }
 }
 
-proof fn lines_rise(text: [u8], starts: [Size], count: Int) {
-  require are_lines(text, starts, count)
-  decreases count
-  claim are_rising(starts, count)
-
-  if count > 0 { lines_rise(text, starts, count - 1) }
-}
-
 proof fn no_line_ends(text: [u8], from: Int, to: Int) {
   require from <= to, has_no_newline(text, from, to)
   decreases to - from

@@ -42,19 +42,6 @@ spec fn Strip.has_loaded(self, record: Record, bytes: Vector) -> Bool {
   }
 }
 
-proof fn lane_is_its_own(strip: Strip, record: Record, bytes: Vector, k: masks.Lane64) {
-  require k < strip.size, strip.has_loaded(record, bytes)
-  claim strip.character_in(bytes, k) == record.character(strip.glyphs[k])
-
-  if strip.glyphs[k] is :nibble(at) | :leading(at, _) {
-    byte = bytes[strip.sources[k]]
-    prove record.bytes.get(record.start + at / 2) == byte
-    prove has_bit(strip.high_halves, k) == (at % 2 == 0)
-    prove record.nibble(at) == if (strip.high_halves >> k) & 1 != 0 { byte >> 4 } else { byte & 15 }
-    prove hex_digits[Int(record.nibble(at))] == hex_digit(record.nibble(at))
-  }
-}
-
 // The lanes that the subtraction borrows from, and the minuses where it starts.
 spec fn padding_mask(shown: u64, minuses: u64) -> u64 {
   minuses | (~shown & (shown -% (minuses <<% 1)))
@@ -194,14 +181,6 @@ proof fn lanes_follow_the_masks(
   prove every k in -1..65 { has_bit(padding, k) == record.is_padding(strip.glyphs, k) } by {
     mask_is_the_padding(strip, record, not_zeros, padding, k)
   }
-
-  prove every k in 0..strip.size {
-    if record.is_padding(strip.glyphs, k) {
-      has_bit(negatives, k) == record.is_negative(strip.glyphs[k])
-    }
-  }
-
-  prove every k in -1..64 { has_bit(minuses, k) == record.has_minus(strip.glyphs, k) }
 }
 
 spec fn Strips.text_of(self, member: Member) -> [u8] {
@@ -249,22 +228,6 @@ proof fn run_is_written(
   }
 }
 
-proof fn amounts_are_apart(strip: Strip, record: Record, lane: Int) {
-  require strip.glyphs.get(lane) is some(:minus(_))
-  claim not record.is_padding(strip.glyphs, lane - 1)
-
-  bits_are_apart(strip.minuses, strip.leading)
-  prove has_bit(strip.minuses, lane)
-  prove not has_bit(strip.minuses, lane - 1), not has_bit(strip.leading, lane - 1)
-}
-
-proof fn bits_are_apart(minuses: u64, leading: u64) {
-  require minuses & ((minuses | leading) <<% 1) == 0
-  claim every k in 0..64 {
-    not (has_bit(minuses, k) and (has_bit(minuses, k - 1) or has_bit(leading, k - 1)))
-  } by bits
-}
-
 // An amount's lanes are dropped until a run starts, and the next amount doesn't come first.
 proof fn padding_is_dropped(strip: Strip, record: Record, done: Int, lane: Int) {
   require strip.glyphs.get(done) is some(:minus(_)), done <= lane
@@ -277,8 +240,6 @@ proof fn padding_is_dropped(strip: Strip, record: Record, done: Int, lane: Int) 
   if lane == done { return }
   padding_is_dropped(strip, record, done, lane - 1)
   prove lane - 1 == done or record.is_dropped(strip.glyphs, lane - 2)
-  prove record.is_dropped(strip.glyphs, lane - 1)
-  if strip.glyphs.get(lane) is some(:minus(_)) { amounts_are_apart(strip, record, lane) }
 }
 
 // Once its padding has ended, an amount has no more.
@@ -307,9 +268,7 @@ proof fn first_run_is_written(
   claim strip.are_runs_from(record, to, starts, ends)
   claim 0 <= to <= text.size, record.written(strip.glyphs, to) == text[..to]
 
-  prove every k in 0..64 { has_bit(ends, k) == strip.ends_run(k) }
   prove has_bit(ends, strip.size)
-  prove to <= strip.size, strip.ends_run(to)
 
   padding_has_ended(record, strip.glyphs, -1, to)
   run_is_written(record, strip.glyphs, text, starts, 0, 0, to)
@@ -337,22 +296,17 @@ proof fn next_run_is_found(
   claim record.is_run(strip.glyphs, done, from, to)
   claim strip.are_runs_from(record, to, later_starts, later_ends)
 
-  prove done <= from < strip.size, record.starts_run(strip.glyphs, from)
-
   padding_is_dropped(strip, record, done, from)
   prove has_bit(later_ends, strip.size)
   prove from < to <= strip.size, strip.ends_run(to)
   prove every k in from + 1..to { not strip.ends_run(k) }
   padding_has_ended(record, strip.glyphs, from + 1, to)
-  prove every k in from..to { not record.is_dropped(strip.glyphs, k) }
-  prove every k in from + 1..to { not record.starts_run(strip.glyphs, k) }
 }
 
 proof fn no_run_is_left(strip: Strip, record: Record, done: Int, ends: u64) {
   require strip.are_runs_from(record, done, 0, ends)
   claim done == strip.size
 
-  zero_has_no_bits()
   if done != strip.size { padding_is_dropped(strip, record, done, 64) }
 }
 
@@ -410,7 +364,6 @@ proof fn zeros_are_padding(
   claim record.is_padding(glyphs, lane + zeros)
   claim record.written(glyphs, lane + zeros) == record.written(glyphs, lane)
 
-  prove glyphs[lane + zeros].is_in_amount(zeros, picture, sign_at)
   if zeros > 0 {
     zeros_are_padding(record, glyphs, lane, picture, sign_at, zeros - 1)
   }
@@ -431,8 +384,6 @@ proof fn digits_are_written(record: Record, glyphs: [Glyph], lane: Int, from: In
   claim record.written(glyphs, end) == record.written(glyphs, lane) + record.digits(from, to)
 
   if to > from + 1 { digits_are_written(record, glyphs, lane, from, to - 1) }
-  prove record.character(glyphs[end - 1]) == hex_digit(record.nibble(to - 1))
-  prove record.digits(from, to) == record.digits(from, to - 1) + [hex_digit(record.nibble(to - 1))]
 }
 
 proof fn whole_part_is_written(
@@ -459,10 +410,6 @@ proof fn whole_part_is_written(
 
   zeros = shown - first
   zeros_are_padding(record, glyphs, lane, picture, sign_at, zeros)
-  prove glyphs[lane + zeros].is_in_amount(zeros, picture, sign_at)
-  prove glyphs[lane + zeros + 1].is_in_amount(zeros + 1, picture, sign_at)
-  prove not record.is_padding(glyphs, lane + zeros + 1)
-  prove record.written(glyphs, lane + zeros + 1) == record.written(glyphs, lane) + sign
   if first < point {
     digits_are_written(record, glyphs, lane + zeros + 1, shown, point)
   }
@@ -482,7 +429,6 @@ proof fn fraction_is_written(
   claim record.written(glyphs, lane + picture.max_cell_size())
     == record.written(glyphs, point_lane) + "." + record.digits(sign_at - picture.places, sign_at)
 
-  prove glyphs[point_lane] == :fixed('.'), glyphs[point_lane + 1] is :nibble(_)
   digits_are_written(record, glyphs, point_lane + 1, sign_at - picture.places, sign_at)
 }
 

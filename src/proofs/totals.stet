@@ -71,34 +71,6 @@ spec fn Window.has_added(
   }
 }
 
-proof fn lane_has_its_term(
-  window: Window,
-  added: Addends,
-  member: Int,
-  lane: Int,
-  byte: u8,
-  sign_byte: u8,
-) {
-  spec pair = pair_value(byte & window.digit_bits[lane])
-  spec negative = pair & added.negative_signs[Int(sign_byte & 15)]
-
-  require 0 <= lane < vector_size, are_masks(added.negative_signs)
-  require added.bytes.get(member * added.length + window.at + lane) == byte
-  require added.bytes.get(member * added.length + window.signs_at + window.sign_lanes[lane])
-    == sign_byte
-
-  claim negative == window.term(added, member, lane, true)
-  claim pair - negative == window.term(added, member, lane, false)
-
-  prove nibble_of(
-    added.bytes,
-    member * added.length,
-    2 * (window.signs_at + window.sign_lanes[lane]) + 1,
-  ) == sign_byte & 15
-  unfold window.term(added, member, lane, true)
-  unfold window.term(added, member, lane, false)
-}
-
 spec fn in_hundreds(columns: [u16], from: Int, to: Int) -> Int {
   decreases max(to - from, 0)
 
@@ -188,22 +160,7 @@ proof fn column_is_a_sum(
   prove every member in added.members {
     window.term(added, member, lane, is_negative)
       == factor * added.term(member, 2 * at, to, sign_byte, is_negative)
-  } by {
-    unfold window.term(added, member, lane, is_negative)
-    unfold decimal_value(added.bytes, member * added.length, 2 * at, to) 3
   }
-
-  prove every n in 0..=count {
-    window.column(added, n, lane, is_negative)
-      == added.members[..n].sum(member => window.term(added, member, lane, is_negative))
-  }
-
-  sum_scaled(
-    added.members,
-    factor,
-    member => added.term(member, 2 * at, to, sign_byte, is_negative),
-    member => window.term(added, member, lane, is_negative),
-  )
 }
 
 // The columns of a limb's bytes before `end`, which is at most its sign's byte.
@@ -300,10 +257,5 @@ proof fn limbs_join_up(
     from + amount.digits_in(count - 1),
     from + amount.digits_in(count),
   )
-  prove 2 * limbs[at].at == middle,
-    middle + limbs[at].digits == to,
-    limbs[at].sign_byte == sign_byte
-  prove sum_at(after, at, is_negative)
-    == sum_at(before, at, is_negative) + added.sum(middle, to, sign_byte, is_negative)
   sum_splits(added, from, middle, to, sign_byte, is_negative)
 }

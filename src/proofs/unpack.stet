@@ -33,38 +33,6 @@ spec fn are_rules_of(rules: Rules, record: RecordType, signs: SignCodes) -> Bool
     and rules.unsigned_codes == signs.unsigned
 }
 
-proof fn rules_agree(rules: Rules, record: RecordType, signs: SignCodes, bytes: [u8], start: Int) {
-  require are_rules_of(rules, record, signs)
-  claim rules.is_sound(bytes, start) == record.is_sound(signs, bytes, start)
-
-  prove every field in record.fields {
-    field.is_sound(signs, bytes, start) == holds_in_field(rules, field, bytes, start)
-  } by {
-    field_agrees(rules, field, signs, bytes, start)
-  }
-}
-
-spec fn holds_in_field(rules: Rules, field: Field, bytes: [u8], start: Int) -> Bool {
-  field.kind is not :packed(_) or every position in 2 * field.at..2 * (field.at + field.size) {
-    rules.holds_at(bytes, start, position)
-  }
-}
-
-proof fn field_agrees(rules: Rules, field: Field, signs: SignCodes, bytes: [u8], start: Int) {
-  require rules.signed_codes == signs.positive + signs.negative,
-    rules.unsigned_codes == signs.unsigned
-  require every position in 2 * field.at..2 * (field.at + field.size) {
-    field.kind is not :packed(_) or rules.expected.get(position) == expected_in(field, position)
-  }
-
-  claim field.is_sound(signs, bytes, start) == holds_in_field(rules, field, bytes, start)
-
-  sign_at = 2 * (field.at + field.size) - 1
-  prove if field.kind is :packed(_) and holds_in_field(rules, field, bytes, start) {
-    rules.holds_at(bytes, start, sign_at)
-  }
-}
-
 spec fn are_all_rows(before: [u8], after: [u8], lines: [Line], first: Int) -> Bool {
   after == before + listed(lines, first, true)
     and listed(lines, first, false).size == 0

@@ -77,31 +77,6 @@ spec fn Amount.has_passed(
   }
 }
 
-// What a lane in range says about the cell, without the wrapping and the masks.
-proof fn rule_has_passed(rule: Rule, text: Vector, after: Lane, end: Lane, value: u8, sign: u8) {
-  spec start = after + rule.commas_before
-  spec is_negative = rule.minus_size == 1 and text.get(start) == '-'
-  spec at = end - rule.distance
-
-  require rule.gives(text, after, end, value, sign), value <= 9, rule.distance > 0
-  require rule.if_present is 0 | usual_rows.spoiled,
-    rule.if_absent is 0 | usual_rows.spoiled,
-    rule.lowest <= '0'
-
-  claim if at >= start + Int(is_negative) {
-    rule.if_present == 0 and text[at] == rule.lowest + value
-  } else {
-    rule.if_absent == 0 and value == 0
-  }
-
-  claim if start < vector_size {
-    sign == if is_negative { rule.negative } else { rule.positive }
-  }
-
-  prove if at >= 0 { (end -% rule.distance) & 63 == at }
-  prove if start < vector_size { u8(start) & 63 == start }
-}
-
 proof fn lane_has_passed(
   amount: Amount,
   text: Vector,
@@ -130,8 +105,6 @@ proof fn lane_has_passed(
   claim if after + amount.cell.commas < vector_size {
     signs[k] == if k == amount.lane { code } else { 0 }
   }
-
-  rule_has_passed(amount.rule(k), text, after, end, values[k], signs[k])
 }
 
 proof fn cell_is_usual(
@@ -150,7 +123,6 @@ proof fn cell_is_usual(
   claim amount.picture.is_usual(text, from, end)
   claim end - amount.picture.max_cell_size() < from < point
 
-  lane_has_passed(amount, text, after, end, values, signs, amount.lane)
   lane_has_passed(amount, text, after, end, values, signs, amount.end() - (end - point) - 1)
   prove every at in from..Int(end) {
     if at == point {
@@ -192,11 +164,6 @@ proof fn lane_has_its_nibble(
   claim values[k] | signs[k] == amount.nibble(text, after, end, position), values[k] | signs[k] < 16
 
   cell_is_usual(amount, text, after, end, values, signs)
-  if k != max_strip_size { lane_has_passed(amount, text, after, end, values, signs, k) }
-  prove values[k] == 0 or signs[k] == 0
-  prove values[k] + signs[k] == amount.nibble(text, after, end, position) by {
-    cases position == 2 * amount.cell.size - 1, k == max_strip_size
-  }
 }
 
 proof fn halves_join(high: u8, low: u8) {
@@ -226,7 +193,6 @@ proof fn nibble_is_stored(
   claim nibbles.half_of(bytes[k], position) == amount.nibble(text, after, end, position)
 
   (high, low) = (strip.high_halves[k], strip.low_halves[k])
-  prove amount.has_halves(position / 2, high, low)
   lane_has_its_nibble(amount, text, after, end, values, signs, 2 * (position / 2))
   lane_has_its_nibble(amount, text, after, end, values, signs, 2 * (position / 2) + 1)
   halves_join(values[high] | signs[high], values[low] | signs[low])
@@ -256,16 +222,11 @@ proof fn amount_is_packed(
 
   claim amount.is_packed(text, after + amount.cell.commas, end, records, start + amount.cell.at)
 
-  prove amount.has_passed(text, after, end, values, signs)
-  prove values[max_strip_size] == 0, signs[max_strip_size] == 0
   cell_is_usual(amount, text, after, end, values, signs)
-  prove amount.is_placed(amount.cell.at - strip.at, strip.high_halves, strip.low_halves)
   prove every position in 0..2 * amount.cell.size {
     nibble_of(records, start + amount.cell.at, position)
       == amount.nibble(text, after, end, position)
   } by {
-    prove amount.has_byte(amount.cell.at + position / 2)
-    prove has_bit(strip.filled, amount.cell.at - strip.at + position / 2)
     nibble_is_stored(strip, amount, text, after, end, values, signs, bytes, position)
   }
 }
