@@ -8,6 +8,8 @@
   the readable records back into packed ones, with its own rejects and totals.
 - **Must packing give back the very same bytes?** It gives back the same values. Where a sign has
   several codes it writes the first, and it writes filler as blanks.
+- **What if the input is still being written?** Its later records would be neither converted nor
+  rejected, so the run fails (see the last rule below). It doesn't wait for them or read on.
 
 ## Rules that must always hold
 1. Every record that I put in comes out exactly once, as converted or as rejected.

@@ -93,21 +93,69 @@ its first fault. The last column has the whole record in hex, or the whole line 
 
 ## What's proved, and what's tested
 
-Proved, for every input:
-- In each batch that `unpack` converts, the counts of converted and rejected records add up to the
-  number of records. That each also gets its line in a file is only tested.
-- Each byte of two packed digits is turned into its exact value for the totals. Finding the bytes
-  and their signs, adding them up and printing the sums are only tested.
-- totals.csv is saved only after the records and the rejects have been synced and given their
-  names. That they're whole by then is only tested.
-- In a reject's hex, and in an amount of more than about 60 digits, spreading gives each half byte's
-  own digit. Other amounts are spread by vector code that's only tested.
-- In a row that `pack` reads cell by cell, repacking accepts its characters exactly when they're all
-  digits. The bytes that it makes are only tested, and so is the check of rows in the usual form.
+The proofs are about one stage at a time, and hold for every input to that stage. No claim covers a
+whole run from file to file. The rules are numbered as in [NOTES.md](NOTES.md).
 
-All the rest is tested, including which records are rejected, the readable amounts and the round
-trip. The tests compare both commands with a plain version on generated layouts and damaged records,
-`pack`'s two ways of reading a row with each other, and the built program with Python's integers and
-code pages. They also simulate failing disks, power cuts, cores that overtake each other and two
-runs at once. No file from a real mainframe has been tried. An index or a sum that isn't proved safe
-is checked at run time, and would stop the run rather than give a wrong amount.
+**1. Every record comes out once.** It's proved that:
+- Each batch is the next bytes of an input that doesn't change, and only the last can end inside a
+  record or a line (`Source.read`).
+- `unpack` adds one row or one reject for each record of a batch, in order and under that record's
+  own number (`Unpacker.write_lines`). A row is exactly what was drafted for its record.
+- `pack` finds each line of a batch, counts it once as converted or rejected, and adds a record's
+  worth of bytes for each that's converted (`Packer.convert`). Closing the gaps that rejects leave
+  keeps the other records, in order.
+- A converted batch is only given out to be written in its turn, and then is no longer waiting
+  (`State.hand_in`, `State.wrote`). What's added to a file goes to the disk in order (`Writer.add`).
+
+Only tested: where the first batch starts, the loop in which each core takes these steps, that a
+row or a reject takes just one line, which lines `pack` lists as rejects, and that a run fails if its
+input grows, shrinks or is overwritten.
+
+**2. Only sound records are converted.** It's proved that, of a type's records, `unpack` drafts and
+adds up exactly those whose packed fields have the digits and a sign that the layout allows
+(`Unpacker.draft_type`). The search for a fault finds one in just the others, and it's the first
+wrong half byte (`Checker.first_fault`).
+
+Only tested: reading the layout file, finding a record's type, that a record which wasn't drafted
+has an empty draft, a reject's reason and field, and that `pack` accepts every sound row.
+
+**3. Amounts keep their digits, sign and point.** For amounts of up to about 60 digits, it's proved
+that:
+- `unpack`'s vector code writes each half byte's own digit, the minus and the point, and drops only
+  leading zeros (`Strip.push_amount`, `Strip.copy_runs_of`).
+- `pack`'s vector code only packs a cell that's all digits, but for its minus and its point, and
+  that fits. The field then has exactly those digits and that sign's code, and no byte outside the
+  amounts changes (`Strip.pack`).
+
+For wider amounts and a reject's hex, it's proved that spreading gives each half byte's own digit.
+For a row that `pack` reads cell by cell, it's proved that repacking accepts its characters exactly
+when they're all digits, and puts each in its own half byte.
+
+Only tested: which cell of a row belongs to which field, and where it starts and ends; that a row's
+other cells and the other rows leave an amount alone; and the sign, the point and the zeros of wider
+amounts, and of those that are read cell by cell.
+
+**4. Totals are exact.** It's proved that each amount field has a total for each sign, whose sums
+start at zero. Adding records makes it grow by exactly the amounts that have that sign, at any
+width (`Adder.add`). The cores' sums are merged exactly, and the three figures are printed with all
+their digits (`Amount.figures`). That `unpack` adds up just the sound records is under rule 2.
+
+Only tested: that `pack` adds up just the records that it converts, that each core's sums are merged
+once, and the names and counts beside the figures.
+
+**5. Packing undoes unpacking.** This is only tested, and so are text and hex fields.
+
+**6. An unfinished run never looks finished.** It's proved that totals.csv is saved only after the
+records and the rejects have been synced and given their names. That they're whole by then is only
+tested, and so is that no file is replaced.
+
+**The tests** compare both commands with plain versions, on damaged records and edited rows. Their
+generated layouts have every encoding, any sign codes, up to 40 types, and a type field of up to 20
+bytes anywhere in the record, or none. They also compare `pack`'s two ways of reading a row with each
+other, and the built program with Python's integers and code pages. And they simulate failing disks,
+power cuts, cores that overtake each other and two runs at once. No file from a real mainframe has
+been tried.
+
+**Checked at run time:** that a type's fields don't overlap, that a row fits the room for its draft,
+that every batch that was read has been written, and each index or sum that isn't proved safe. A
+check that failed would stop the run rather than give a wrong amount.
