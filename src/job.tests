@@ -54,3 +54,25 @@ test "rows that are added during a run aren't passed over in silence" {
   expect pack_file(billing(), input, "out") fails io.Error { reason: :changed, .. }
   expect io.list_names("out").is_empty()
 }
+
+// Does something else in place of converting the input's one batch.
+fn run_around(meanwhile: concurrent fn()) -> Counts {
+  io.save("in", from_hex(invoice))
+  run(
+    Files { folder: "out", records_name: "records.csv", records_header: "", rejects_header: "" },
+    Adder(billing()),
+    inputs.records(inputs.open("in"), 32),
+    () => 0,
+    (edit _batch, edit _scratch, edit _outcome) => meanwhile(),
+  )
+}
+
+test "a file that's put in the folder during a run is never replaced" {
+  name = each("records.csv", "rejects.csv", "totals.csv")
+  expect run_around(() => io.save("out/{name}", "mine") catch _ {
+    panic("the disk works")
+  }) fails io.Error { reason: :exists, .. }
+
+  expect io.read_text("out/{name}") == "mine"
+  expect name == "totals.csv" or not io.exists("out/totals.csv")
+}
