@@ -1,5 +1,6 @@
 // packdec converts files of packed decimal records to CSV, and back.
 import cli
+import file_changes
 import io
 import system
 import ./inputs
@@ -22,6 +23,24 @@ Files is cli.Cli { layout as "LAYOUT", input as "INPUT", folder as "FOLDER" }
 
 const exit_rejects = 1
 const exit_failed = 2
+
+// No file is ever replaced. There are just two ways to save one, and both need its name to be free
+// at the moment that the file gets it.
+claim before file_changes.with_uncommitted_file_in(_, _, options, _) {
+  options.overwrite is :nothing
+}
+
+claim never uses files except [
+  files.read,
+  io.make_folders,
+  io.lock,
+  io.save_new,
+  io.Folder.open_to_edit,
+  file_changes.with_uncommitted_file_in,
+  file_changes.PendingFile.commit,
+  Disk.write_at,
+  Disk.sync,
+]
 
 fn convert(command: Command) -> Counts {
   files = match command {
