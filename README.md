@@ -145,9 +145,14 @@ once, and the names and counts beside the figures.
 
 **5. Packing undoes unpacking.** This is only tested, and so are text and hex fields.
 
-**6. An unfinished run never looks finished.** It's proved that totals.csv is saved only after the
-records and the rejects have been synced and given their names. That they're whole by then is only
-tested, and so is that no file is replaced.
+**6. No file is replaced, and an unfinished run never looks finished.** It's proved that:
+- Every file is saved in a way that fails if its name is taken, even by a file that appears during
+  the run, and nothing else changes a file (the claims in src/main.stet).
+- totals.csv is saved only after the records and the rejects have been synced and given their names
+  (`job.run`).
+
+Only tested: that the records and the rejects are whole by then. On a disk with neither hard links
+nor a rename that refuses to replace, a name is checked just before it's taken, and not in one step.
 
 **The tests** compare both commands with plain versions, on damaged records and edited rows. Their
 generated layouts have every encoding, any sign codes, up to 40 types, and a type field of up to 20

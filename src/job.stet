@@ -93,6 +93,8 @@ fn run<Scratch: Owned>(
 
   io.make_folders(files.folder)
   _lock = io.lock("{files.folder}/")
+
+  // Each save would refuse a name that's taken, but only after the work.
   for name in [totals_name, rejects_name, files.records_name] {
     path = files.path(name)
     if io.exists(path) { fail io.error(path, :exists) }

@@ -67,12 +67,14 @@ fn run_around(meanwhile: concurrent fn()) -> Counts {
   )
 }
 
+// As another program would. `io.save` takes turns with the run's own saves.
+fn put_mine(path: Path) {
+  io.create_new(path, none).add("mine") catch _ { panic("the name is still free") }
+}
+
 test "a file that's put in the folder during a run is never replaced" {
   name = each("records.csv", "rejects.csv", "totals.csv")
-  expect run_around(() => io.save("out/{name}", "mine") catch _ {
-    panic("the disk works")
-  }) fails io.Error { reason: :exists, .. }
-
+  expect run_around(() => put_mine("out/{name}")) fails io.Error { reason: :exists, .. }
   expect io.read_text("out/{name}") == "mine"
   expect name == "totals.csv" or not io.exists("out/totals.csv")
 }

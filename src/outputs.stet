@@ -9,12 +9,14 @@ const block_bytes = 1 << 17
 // A file that doesn't have its name yet. Any core may use it.
 pub type Draft { file: FileId, name: Text }
 
-// The file only gets its name once `fill` has returned and it's all on the disk.
+// The file only gets its name once `fill` has returned and it's all on the disk. It fails if
+// anything else has the name by then.
 pub fn save<T: Owned>(folder: Path, name: Str, fill: fn(Draft) -> T fails io.Error) -> T {
   claim if succeeds { PendingFile.commit returned _ }
 
   opened = io.Folder.open_to_edit(folder)
-  file_changes.with_uncommitted_file_in(opened, name, SaveOptions { mode: 0o666 }, pending => {
+  options = SaveOptions { mode: 0o666, overwrite: :nothing }
+  file_changes.with_uncommitted_file_in(opened, name, options, pending => {
     filled = fill(Draft { file: pending.file, name: opened.error(name, :other).path })
     pending.commit()
     filled
