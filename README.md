@@ -148,8 +148,8 @@ once, and the names and counts beside the figures.
 **6. No file is replaced, and an unfinished run never looks finished.** It's proved that:
 - Every file is saved in a way that fails if its name is taken, even by a file that appears during
   the run, and nothing else changes a file (the claims in src/main.stet).
-- totals.csv is saved only after the records and the rejects have been synced and given their names
-  (`job.run`).
+- totals.csv is saved only after the records and the rejects have been synced and given their names,
+  and a run that succeeds has saved it (`job.run`).
 
 Only tested: that the records and the rejects are whole by then. On a disk with neither hard links
 nor a rename that refuses to replace, a name is checked just before it's taken, and not in one step.

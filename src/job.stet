@@ -1,6 +1,7 @@
 // Runs a conversion, and saves its three files.
 import cores
 import csv
+import file_changes
 import io
 import ./batches { Batch, Outcome }
 import ./inputs { Input, Source }
@@ -18,6 +19,7 @@ pub data Counts { converted: Size = 0, rejected: Size = 0 }
 
 // What differs between the two directions' files.
 type Files { folder: Path, records_name: Text, records_header: Text, rejects_header: Text }
+  where records_name != totals_name
 
 fn Files.path(self, name: Str) -> Path { "{@folder}/{name}" }
 
@@ -90,6 +92,11 @@ fn run<Scratch: Owned>(
     outputs.save(folder: files.folder, name: rejects_name) returned _
       and outputs.save(folder: files.folder, name: files.records_name) returned _
   }
+
+  // They're saved in no other way, and a run that succeeds has saved them.
+  claim before outputs.save(name: saved) { saved != totals_name }
+  claim never uses file_changes.with_uncommitted_file_in except [outputs.save]
+  claim if succeeds { io.save_new returned _ }
 
   io.make_folders(files.folder)
   _lock = io.lock("{files.folder}/")

@@ -42,6 +42,9 @@ claim never uses files except [
   Disk.sync,
 ]
 
+// Nothing is saved outside `job.run`, whose claims say in what order.
+claim never uses files except [files.read, job.run]
+
 fn convert(command: Command) -> Counts {
   files = match command {
     :unpack(named) | :pack(named) => named
