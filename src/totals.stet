@@ -144,6 +144,11 @@ pub fn Adder.new(layout: Layout) -> Adder {
     (result.negative_signs[code] != 0) == layout.signs.negative.has(u8(code))
   }
 
+  claim result.plans.size == layout.types.size
+  claim every i, record in layout.types {
+    result.plans[i].fields() == record.fields.filter(is_amount)
+  }
+
   Adder {
     plans: layout.types.map(record => Plan(record)),
     negative_signs: layout.signs.negative_table(),
@@ -152,8 +157,10 @@ pub fn Adder.new(layout: Layout) -> Adder {
 
 spec fn is_amount(field: Field) -> Bool { field.is_totaled and field.kind is :packed(_) }
 
+spec fn Plan.fields(self) -> List<Field> { @amounts.map(amount => amount.field) }
+
 fn Plan.new(record: RecordType) -> Plan {
-  claim result.amounts.map(amount => amount.field) == record.fields.filter(is_amount)
+  claim result.fields() == record.fields.filter(is_amount)
 
   var amounts = List<Amount>(), limbs = List<Limb>()
   for done, field in record.fields {
@@ -226,6 +233,8 @@ fn Window.push(edit self, limb: Limb) {
 }
 
 pub fn Adder.zero(self) -> Totals {
+  claim result.tallies.size == @plans.size
+  claim every i, plan in @plans { result.tallies[i].sums.size == plan.limbs.size }
   claim every tally in result.tallies {
     tally.records == 0 and every sums in tally.sums { sums.positive == 0 and sums.negative == 0 }
   }

@@ -24,6 +24,9 @@ pub type Unpacker {
   claim every i in 0..min(@plans.size, @layout.types.size) {
     are_rules_of(@plans[i].checker.rules, @layout.types[i], @layout.signs)
   }
+  claim every code in 0..16 {
+    (@negative_signs[code] != 0) == @layout.signs.negative.has(u8(code))
+  }
 
 // All that can be worked out ahead for one record type.
 type Plan { checker: Checker, row: RowPlan }
@@ -248,6 +251,7 @@ fn Unpacker.draft_type(
     index == type_index and source == records and added.all() == sound
   }
 
+  claim before RowPlan.write(negative_signs: signs) { signs == @negative_signs }
   claim RowPlan.write.calls.size == 1, Adder.add.calls.size == 1
 
   plan = @plans[type_index]
