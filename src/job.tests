@@ -78,3 +78,10 @@ test "a file that's put in the folder during a run is never replaced" {
   expect io.read_text("out/{name}") == "mine"
   expect name == "totals.csv" or not io.exists("out/totals.csv")
 }
+
+test "a file that isn't CSV is refused without reading it all" {
+  io.save("in", from_hex(invoice).repeat(each(1 << 11, 1 << 15)))
+  expect pack_file(billing(), inputs.open("in"), "out") fails WrongHeader { .. }
+  sizes = Disk.read_at_yielding.calls.map(call => if call.result is :ok(size) { size } else { 0 })
+  expect 0 < sizes.sum() <= 1 << 14
+}
