@@ -33,13 +33,14 @@ pub fn open(path: Path?) -> Input {
   :stream(reader, Opened { file, stat })
 }
 
-// Drops the line's ending, and a byte-order mark.
-pub fn Input.read_first_line(edit self) -> List<u8>? {
+// Drops the line's ending, and a byte-order mark. Fails with :too_large if they and the line take
+// more than `max_bytes`.
+pub fn Input.read_first_line(edit self, max_bytes: Size) -> List<u8>? {
   match edit self {
-    :stream(reader, _) => reader.read_line()
+    :stream(reader, _) => reader.read_line(max_bytes)
     :file(opened, at) => {
       var reader = opened.file.reader()
-      line = reader.read_line()
+      line = reader.read_line(max_bytes)
       at = reader.position()
       line
     }

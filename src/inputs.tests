@@ -47,7 +47,7 @@ test "batches of lines cover the input once, and cut none" (
 ) {
   text = "header\n" + sizes.map(size => "a".repeat(size % 20)).join("\n")
   var input = input_of(text, is_stream), seen = "header\n"
-  expect input.read_first_line() == "header".bytes
+  expect input.read_first_line(seen.size) == "header".bytes
   for batch in lines(input, target_bytes).all() {
     expect seen.ends_with("\n")
     expect batch.start == Position { number: 1 + seen.count("\n"), offset: seen.size }

@@ -50,7 +50,7 @@ pub data WrongHeader { expected: Text }
 
 pub fn pack_file(layout: Layout, take input: Input, folder: Path) -> Counts {
   // Columns in another order would put amounts in the wrong fields.
-  if not (input.read_first_line() is some(line) and is_header(line, layout)) {
+  if not skip_header(edit input, layout) {
     fail WrongHeader { expected: layout.header().trim_end() }
   }
 
@@ -75,7 +75,13 @@ pub fn pack_file(layout: Layout, take input: Input, folder: Path) -> Counts {
   )
 }
 
-fn is_header(line: [u8], layout: Layout) -> Bool {
+// Returns false if the first line isn't the layout's header. It stops where the longest way of
+// writing that would end, since a packed file may have no line ending at all.
+fn skip_header(edit input: Input, layout: Layout) -> Bool {
+  quoted = layout.columns.map(column => "\"{column}\"").join(",")
+  longest = "\u{feff}{quoted}\r\n".size
+  first = input.read_first_line(longest) catch io.Error { reason: :too_large, .. } { none }
+  line = first else return false
   rows = csv.rows(line.utf8_lossy(), ',') catch _ { return false }
   rows == [layout.columns]
 }

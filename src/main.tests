@@ -90,6 +90,14 @@ test "pack gives a reject's line and offset, counting the header" with scenarios
   })
 }
 
+test "pack accepts the header in its longest form" with scenarios {
+  longest = "\u{feff}\"{header.trim_end().replace(",", `","`)}\"\r\n"
+  with_tool(() => {
+    expect run_command("pack layout - out", input: longest + "1,{invoice_row}\r\n".repeat(2))
+      == CommandResult { stdout: "2 converted, 0 rejected\n" }
+  })
+}
+
 test "pack refuses a file whose columns aren't the layout's" with scenarios {
   input = each("", "\"", rows.replace("net,tax", "tax,net"), "1,{invoice_row}\n")
   with_tool(() => {
