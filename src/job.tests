@@ -1,5 +1,6 @@
 import sim
 import system { FakeDisk }
+import ./layout_file
 import ./samples { billing, from_hex, invoice, invoice_row, payment }
 
 with Fs, Disk, FileInfo, FileControl = FakeDisk.new()
@@ -84,4 +85,17 @@ test "a file that isn't CSV is refused without reading it all" {
   expect pack_file(billing(), inputs.open("in"), "out") fails WrongHeader { .. }
   sizes = Disk.read_at_yielding.calls.map(call => if call.result is :ok(size) { size } else { 0 })
   expect 0 < sizes.sum() <= 1 << 14
+}
+
+// A batch's results are held whole until they're written, and each core has a few batches.
+fn expect_small_batches() {
+  largest = Disk.write_at.calls.map(call => call.args.data.size).max() else panic("a run writes")
+  expect largest <= 3 << 20
+}
+
+test "short rows of long records don't fill the memory" {
+  layout = layout_file.parse("length 32000\nencoding ascii\nrecord r\ntext a 1\nfiller 31999")
+  io.save("in", layout.header() + "1,r,A\n".repeat(200))
+  expect pack_file(layout, inputs.open("in"), "out") == Counts { converted: 200 }
+  expect_small_batches()
 }
