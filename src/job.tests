@@ -99,3 +99,32 @@ test "short rows of long records don't fill the memory" {
   expect pack_file(layout, inputs.open("in"), "out") == Counts { converted: 200 }
   expect_small_batches()
 }
+
+// Records of one hex field and any filler, whose rows have a column for each of up to 250 types.
+fn any_sparse_layout() -> Layout {
+  filler = 1 + Sim.below(sim.one_of([2, 4000, 65_000]))
+  var text = "length {filler + 2}\nencoding ascii\n"
+  for i in 0..1 + Sim.below(sim.one_of([2, 250])) {
+    text.add("record r{i}\ntype hex {i.hex(2)}\nhex f{i} 1\nfiller {filler}\n")
+  }
+
+  layout_file.parse(text)
+}
+
+test "a batch's results are small, however records and rows differ in size" (is_packing: Bool) {
+  set_time_limit(120s)
+  layout = any_sparse_layout()
+  record = concat([[0, 0x1f], " ".repeat(layout.length - 2)])
+  row = "1,r0,1F{",".repeat(layout.types.size - 1)}\n"
+  count = min((4 << 20) / max(record.size, row.size), 20_000)
+  counts = if is_packing {
+    Fs.files["in"] = concat([layout.header(), row.repeat(count)])
+    pack_file(layout, inputs.open("in"), "out")
+  } else {
+    Fs.files["in"] = record.repeat(count)
+    unpack_file(layout, inputs.open("in"), "out")
+  }
+
+  expect counts == Counts { converted: count }
+  expect_small_batches()
+}
