@@ -44,6 +44,9 @@ about half as long again. [slow/load.sh](slow/load.sh) times that load.
 `+5` or a quoted one, takes about three times the work, and so does one whose picture has more than
 about 60 digits, or whose type has a name of more than about 50 letters.
 
+A batch is sized so that its rows or records come to about 2 MB at most, and each core has up to four.
+So long records of very few columns are packed in small batches, at down to a quarter of the speed.
+
 ## Layouts
 
 Start from [example/billing.layout](example/billing.layout). `#` begins a comment. The settings come

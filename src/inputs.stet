@@ -6,6 +6,18 @@ import ./buffers { slack }
 // A batch and its output should stay in a core's cache.
 const batch_bytes = 1 << 16
 
+// A batch's rows or records are held whole until they're written, and a layout can make them
+// thousands of times the size of their input.
+const max_result_bytes = 2 << 20
+
+// The size of a batch, if each record or line that's converted takes at least `least_read` bytes
+// and turns into at most `most_written`.
+pub fn batch_size(least_read: Size, most_written: Size) -> Size {
+  require least_read > 0, most_written > 0
+
+  min(max(max_result_bytes / most_written, 1) * least_read, batch_bytes)
+}
+
 // A large file is read straight into each batch. Anything else goes through a reader's buffer.
 pub type Input = file(Opened, at: Size) | stream(io.Reader, Opened?)
 
@@ -162,7 +174,7 @@ pub type Source { input: Input, unit: Unit, target_bytes: Size, next_at: Positio
   claim @target_bytes > 0,
     @unit is not :record(length) or (length > 0 and @target_bytes % length == 0)
 
-pub fn records(take input: Input, length: Size, target_bytes: Size = batch_bytes) -> Source {
+pub fn records(take input: Input, length: Size, target_bytes: Size) -> Source {
   require length > 0, target_bytes > 0
 
   next_at = Position { number: 1, offset: 0 }
@@ -170,7 +182,7 @@ pub fn records(take input: Input, length: Size, target_bytes: Size = batch_bytes
 }
 
 // The header has already been read.
-pub fn lines(take input: Input, target_bytes: Size = batch_bytes) -> Source {
+pub fn lines(take input: Input, target_bytes: Size) -> Source {
   require target_bytes > 0
 
   next_at = Position { number: 2, offset: input.position() }

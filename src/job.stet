@@ -32,7 +32,8 @@ pub fn unpack_file(layout: Layout, take input: Input, folder: Path) -> Counts {
     rejects_header: batches.rejects_header("record"),
   }
 
-  source = inputs.records(input, layout.length)
+  batch_size = inputs.batch_size(layout.length, unpacker.max_line_size())
+  source = inputs.records(input, layout.length, batch_size)
   run(
     files,
     unpacker.adder,
@@ -62,10 +63,12 @@ pub fn pack_file(layout: Layout, take input: Input, folder: Path) -> Counts {
     rejects_header: batches.rejects_header("line"),
   }
 
+  // Each of a row's cells ends in a comma or a newline.
+  batch_size = inputs.batch_size(layout.columns.size, layout.length)
   run(
     files,
     packer.adder,
-    inputs.lines(input),
+    inputs.lines(input, batch_size),
     () => packer.new_scratch(),
     (edit batch, edit scratch, edit outcome) => packer.convert(
       edit batch,

@@ -62,7 +62,7 @@ fn run_around(meanwhile: concurrent fn()) -> Counts {
   run(
     Files { folder: "out", records_name: "records.csv", records_header: "", rejects_header: "" },
     Adder(billing()),
-    inputs.records(inputs.open("in"), 32),
+    inputs.records(inputs.open("in"), 32, 32),
     () => 0,
     (edit _batch, edit _scratch, edit _outcome) => meanwhile(),
   )

@@ -57,6 +57,9 @@ pub fn Unpacker.new(layout: Layout) -> Unpacker {
   Unpacker { layout, adder: Adder(layout), codes, plans, negative_signs, max_row_size }
 }
 
+// The most that a record adds to records.csv.
+pub inline fn Unpacker.max_line_size(self) -> Size { counter_digits + @max_row_size }
+
 fn expected_nibbles(record: RecordType, length: Size) -> List<Expected> {
   claim is_expected_by(result, record.fields, record.fields.size)
 
@@ -309,7 +312,7 @@ simd fn Unpacker.copy_rows(
       counter.value() == number + lines.size
     invariant at <= rows.size, are_all_rows((old rows)[..old written], rows[..at], lines, number)
 
-    buffers.make_room(edit rows, at, counter_digits + @max_row_size + slack)
+    buffers.make_room(edit rows, at, @max_line_size() + slack)
     end = copy_row(edit rows, at, counter, drafts, u8(position)) else {
       written = at
       return (position - from, proof_only(lines))
