@@ -43,3 +43,9 @@ diff readable/totals.csv packed/totals.csv
 for record in 0 1 3; do
   dd if="$example/billing.dat" bs=32 skip=$record count=1 2> /dev/null
 done | cmp - packed/records.dat
+
+# The exit code is about the saved files, even if the summary can't be printed.
+without_output() { "$@" >&-; }
+expect_exit 0 without_output "$PROGRAM" pack "$example/billing.layout" readable/records.csv unseen
+grep -q 'summary' err
+diff -r packed unseen
