@@ -70,6 +70,10 @@ fn main() -> u8 {
     return io.report(exit_failed, "packdec: {system.unquoted_line(message)}")
   }
 
-  Console.print("{converted} converted, {rejected} rejected")
-  if rejected > 0 { exit_rejects } else { 0 }
+  exit_code: u8 = if rejected > 0 { exit_rejects } else { 0 }
+  io.write_stdout("{converted} converted, {rejected} rejected\n") catch e {
+    return io.report(exit_code, "packdec: the files are saved, but the summary was lost: {e}")
+  }
+
+  exit_code
 }
