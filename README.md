@@ -44,8 +44,9 @@ about half as long again. [slow/load.sh](slow/load.sh) times that load.
 `+5` or a quoted one, takes about three times the work, and so does one whose picture has more than
 about 60 digits, or whose type has a name of more than about 50 letters.
 
-A batch is sized so that its rows or records come to about 2 MB at most, and each core has up to four.
-So long records of very few columns are packed in small batches, at down to a quarter of the speed.
+A batch is sized so that its rows or records come to about 2 MB at most, and each core has up to
+four. So long records of very few columns are packed in small batches, at down to a quarter of the
+speed.
 
 ## Layouts
 
@@ -120,7 +121,7 @@ adds up exactly those whose packed fields have the digits and a sign that the la
 wrong half byte (`Checker.first_fault`).
 
 Only tested: reading the layout file, finding a record's type, that a record which wasn't drafted
-has an empty draft, a reject's reason and field, and that `pack` accepts every sound row.
+has an empty draft, a reject's offset, reason and field, and that `pack` accepts every sound row.
 
 **3. Amounts keep their digits, sign and point.** For amounts of up to about 60 digits, it's proved
 that:
@@ -135,8 +136,9 @@ For a row that `pack` reads cell by cell, it's proved that repacking accepts its
 when they're all digits, and puts each in its own half byte.
 
 Only tested: which cell of a row belongs to which field, and where it starts and ends; that a row's
-other cells and the other rows leave an amount alone; and the sign, the point and the zeros of wider
-amounts, and of those that are read cell by cell.
+other cells and the other rows leave an amount alone; that a row which `pack`'s vector code refuses
+is read again cell by cell; and the sign, the point and the zeros of wider amounts, and of those
+that are read cell by cell.
 
 **4. Totals are exact.** It's proved that each amount field has a total for each sign, whose sums
 start at zero. Adding records makes it grow by exactly the amounts that have that sign, at any
