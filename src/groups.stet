@@ -49,11 +49,9 @@ pub inline fn Members.retain(edit self, is_kept: fn(Member) -> Bool) {
 // A claim can only say that a closure returned by way of a function.
 inline fn asks(is_kept: fn(Member) -> Bool, member: Member) -> Bool { is_kept(member) }
 
-// A group's packed records, one after another and with slack after the last.
-pub data Records { bytes: [u8], length: u16 }
+// A group's packed records, and where each starts. `bytes` has slack after the last.
+pub data Records { bytes: [u8], starts: [Size] }
 
-pub spec fn Records.start(self, position: Int) -> Int { position * @length }
+pub spec fn Records.start(self, position: Int) -> Int { @starts.get(position) else 0 }
 
-pub inline fn Records.offset(self, position: Member, at: u16) -> Size {
-  Int(position) * @length + at
-}
+pub inline fn Records.offset(self, position: Member, at: u16) -> Size { @starts[position] + at }

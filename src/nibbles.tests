@@ -43,7 +43,7 @@ fn first_fault_in(nibbles: [(Expected, Nibble)]) -> Size? {
 
   var members = Members()
   members.add(0)
-  checker.keep_sound(Records { bytes, length: u16(nibbles.size / 2) }, edit members)
+  checker.keep_sound(Records { bytes, starts: [0] }, edit members)
   expect members.all().is_empty() == (fault is not none)
   fault
 }

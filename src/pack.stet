@@ -23,6 +23,8 @@ pub type Packer {
   pub readonly adder: Adder,
   names: Lookup,
   plans: List<RecordPlan>,
+  // Where each line of a group has its record, until the gaps are closed.
+  places: List<Size>,
   // Spells out a rejected line, which may not be UTF-8.
   ascii: CodePage,
 }
@@ -50,7 +52,8 @@ type BadHex {}
 pub fn Packer.new(layout: Layout) -> Packer {
   plans = layout.types.map(record => RecordPlan(layout, record))
   names = Lookup(layout.types.map(record => copy record.name.bytes))
-  Packer { layout, adder: Adder(layout), names, plans, ascii: CodePage(:ascii) }
+  places = List.filled_by(group_size, member => Size(member * layout.length))
+  Packer { layout, adder: Adder(layout), names, plans, places, ascii: CodePage(:ascii) }
 }
 
 fn RecordPlan.new(layout: Layout, record: RecordType) -> RecordPlan {
@@ -167,7 +170,7 @@ fn Packer.pack_group(
     group.members_by_type[type_index].add(member)
   }
 
-  records = Records { bytes: out, length: u16(length) }
+  records = Records { bytes: out, starts: @places }
   for type_index, edit members in group.members_by_type {
     if members.all().is_empty() { continue }
     @adder.add(edit outcome.totals, type_index, records, members)

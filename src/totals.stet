@@ -13,29 +13,30 @@ import ./layout { Field, Layout, RecordType }
 import ./nibbles { decimal_value, nibble_of }
 
 // Some records of one type, which are to be added up.
-spec data Addends { bytes: List<u8>, length: Int, members: List<Member>, negative_signs: [u8; 16] }
+spec data Addends { bytes: List<u8>, starts: List<Int>, negative_signs: [u8; 16] }
 
 spec fn addends(records: Records, members: [Member], negative_signs: [u8; 16]) -> Addends {
-  Addends { bytes: records.bytes, length: records.length, members, negative_signs }
+  starts = members.map(member => records.start(member))
+  Addends { bytes: records.bytes, starts, negative_signs }
 }
 
 // The number in a record's nibbles `from..to`, or 0 if the record has the other sign.
 spec fn Addends.term(
   self,
-  member: Int,
+  start: Int,
   from: Int,
   to: Int,
   sign_byte: Int,
   is_negative: Bool,
 ) -> Int {
-  sign = nibble_of(@bytes, member * @length, 2 * sign_byte + 1)
+  sign = nibble_of(@bytes, start, 2 * sign_byte + 1)
   if (@negative_signs[Int(sign)] != 0) != is_negative { return 0 }
-  decimal_value(@bytes, member * @length, from, to)
+  decimal_value(@bytes, start, from, to)
 }
 
 spec fn Addends.sum(self, from: Int, to: Int, sign_byte: Int, is_negative: Bool) -> Int {
   opaque
-  @members.sum(member => @term(member, from, to, sign_byte, is_negative))
+  @starts.sum(start => @term(start, from, to, sign_byte, is_negative))
 }
 
 // `at` and `sign_byte` are positions in a record.
@@ -344,8 +345,8 @@ simd fn Window.add_columns(
     }
 
     prove every k in 0..vector_size {
-      negatives[k] == @term(added, member, k, true)
-        and pairs[k] - negatives[k] == @term(added, member, k, false)
+      negatives[k] == @term(added, records.start(member), k, true)
+        and pairs[k] - negatives[k] == @term(added, records.start(member), k, false)
     }
 
     for k in 0..vector_size {

@@ -12,7 +12,8 @@ fn total(picture: Str, records: [Text]) -> Text {
     bytes = codec.from_hex(group.join("") + "99".repeat(buffers.slack)) else panic("hex")
     var batch = adder.zero(), members = Members()
     for position in 0..group.size { members.add(u8(position)) }
-    adder.add(edit batch, 0, Records { bytes, length: u16(length) }, members)
+    starts = List.filled_by(group.size, position => Size(position * length))
+    adder.add(edit batch, 0, Records { bytes, starts }, members)
     totals.merge(batch)
   }
 

@@ -122,51 +122,61 @@ fn Unpacker.write_lines(
   claim result.size == size.ceil_div(@layout.length)
   claim has_gained(old outcome, old outcome.records, outcome, outcome.records, result, start.number)
 
-  length = @layout.length
-  whole = size / length
-  scratch.drafts.make_room(min(whole, group_size))
-
   spec var lines: List<Line> = []
-  var written: Size = outcome.records.size, first: Size = 0
-  while first < whole {
-    invariant lines.size == first <= whole, written <= outcome.records.size
+  var starts = [Size(0); group_size + 1]
+  var written: Size = outcome.records.size, number = start.number, from: Size = 0
+  loop {
+    invariant number == start.number + lines.size, written <= outcome.records.size
 
-    count = min(whole - first, group_size)
-    records = Records { bytes: packed[first * length..], length: u16(length) }
+    count = @find_records(edit starts, packed[..size], from)
+    if count == 0 { break }
+
+    records = Records { bytes: packed, starts }
+    scratch.drafts.make_room(count)
     @draft_rows(edit scratch, edit outcome.totals, records, count)
-    added = @write_group(
-      edit outcome,
-      edit written,
-      scratch.drafts,
-      records.bytes,
-      count,
-      @after(start, first),
-    )
+    added = @write_group(edit outcome, edit written, scratch.drafts, records, count, Position {
+      number,
+      offset: start.offset,
+    })
+
     proof batches.lists_join(lines, added, start.number)
     spec lines = lines + added
-    first += count
+    number += count
+    from = starts[count]
   }
 
   outcome.records.truncate(written)
-  if size % length > 0 {
-    cut = @reject(edit outcome, start, packed, whole, size % length)
+  if from < size {
+    position = Position { number, offset: start.offset + from }
+    cut = reject(edit outcome, position, @incomplete(packed[from..size]), packed[from..size])
     spec lines = lines + [cut]
   }
 
   proof_only(lines)
 }
 
-fn Unpacker.after(self, start: Position, records: Size) -> Position {
-  Position { number: start.number + records, offset: start.offset + records * @layout.length }
+// Finds where a group of whole records starts, from `from` on, and returns how many it has. The
+// start after those is where the last one ends.
+fn Unpacker.find_records(
+  self,
+  edit starts: [Size; group_size + 1],
+  packed: [u8],
+  from: Size,
+) -> Size {
+  length = @layout.length
+  count = min((packed.size - from) / length, group_size)
+  for i in 0..=count { starts[i] = from + i * length }
+  count
 }
 
-// Adds each record's draft to `outcome.records[..written]`, or rejects it if it has none.
+// Adds each record's draft to `outcome.records[..written]`, or rejects it if it has none. `start`
+// has the number of the first, and the offset of `records.bytes`.
 fn Unpacker.write_group(
   self,
   edit outcome: Outcome,
   edit written: Size,
   drafts: Drafts,
-  packed: [u8],
+  records: Records,
   count: Size,
   start: Position,
 ) -> ProofOnly<List<Line>> {
@@ -195,7 +205,10 @@ fn Unpacker.write_group(
     outcome.converted += sound
     done += sound
     if done < count {
-      line = @reject(edit outcome, start, packed, done, @layout.length)
+      (from, to) = (records.starts[done], records.starts[done + 1])
+      position = Position { number: start.number + done, offset: start.offset + from }
+      fault = @fault_of(records.bytes[from..], position.offset)
+      line = reject(edit outcome, position, fault, records.bytes[from..to])
       spec lines = lines + [line]
       done += 1
     }
@@ -348,36 +361,30 @@ inline fn copy_row(
   if size == 0 { none } else { row_at + size }
 }
 
-// Sets aside the batch's record `index`, which has `size` bytes.
-fn Unpacker.reject(
-  self,
+fn reject(
   edit outcome: Outcome,
-  start: Position,
-  packed: [u8],
-  index: Size,
-  size: Size,
+  position: Position,
+  fault: Fault,
+  record: [u8],
 ) -> ProofOnly<Line> {
   claim outcome.count() == old outcome.count() + 1, outcome.converted == old outcome.converted
   claim not result.is_row, outcome.records == old outcome.records
-  claim outcome.rejects == old outcome.rejects + signed_decimal(start.number + index) + result.cells
+  claim outcome.rejects == old outcome.rejects + signed_decimal(position.number) + result.cells
 
-  at = index * @layout.length
-  position = @after(start, index)
-  var raw = List.filled(2 * size, u8(0))
-  nibbles.spread(packed[at..at + size], edit raw)
-  (fault, raw_cell) = (@fault_of(packed[at..], size, position.offset), raw.utf8_lossy())
+  var raw = List.filled(2 * record.size, u8(0))
+  nibbles.spread(record, edit raw)
+  raw_cell = raw.utf8_lossy()
   outcome.reject(position, fault, raw_cell)
-  proof_only(
-    Line { is_row: false, cells: batches.reject_cells(start.offset + at, fault, raw_cell) }
-  )
+  proof_only(Line { is_row: false, cells: batches.reject_cells(position.offset, fault, raw_cell) })
 }
 
-// The record is the first `size` of `bytes`, and is at `offset` in its file.
-fn Unpacker.fault_of(self, bytes: [u8], size: Size, offset: Size) -> Fault {
-  if size < @layout.length {
-    return Fault { reason: :incomplete, detail: "only {size} of {@layout.length} bytes" }
-  }
+// `rest` is what the input has of its last record.
+fn Unpacker.incomplete(self, rest: [u8]) -> Fault {
+  Fault { reason: :incomplete, detail: "only {rest.size} of {@layout.length} bytes" }
+}
 
+// The record is at the start of `bytes`, and is at `offset` in its file.
+fn Unpacker.fault_of(self, bytes: [u8], offset: Size) -> Fault {
   type_index = @codes.find(bytes, @layout.type_at, @layout.type_size) else {
     code = bytes[@layout.type_at..@layout.type_at + @layout.type_size]
     detail = "the type field holds {codec.hex(code).upper_ascii()} in hex"

@@ -40,10 +40,9 @@ spec fn are_windows_of(windows: [Window], limbs: [Limb], count: Int) -> Bool {
 }
 
 // What a record adds to a lane's column.
-spec fn Window.term(self, added: Addends, member: Int, lane: Int, is_negative: Bool) -> Int {
+spec fn Window.term(self, added: Addends, start: Int, lane: Int, is_negative: Bool) -> Int {
   opaque
   if not 0 <= lane < vector_size { return 0 }
-  start = member * added.length
   sign = nibble_of(added.bytes, start, 2 * (@signs_at + @sign_lanes[lane]) + 1)
   if (added.negative_signs[Int(sign)] != 0) != is_negative { return 0 }
   digits = (added.bytes.get(start + @at + lane) else 0) & @digit_bits[lane]
@@ -53,9 +52,9 @@ spec fn Window.term(self, added: Addends, member: Int, lane: Int, is_negative: B
 spec fn Window.column(self, added: Addends, count: Int, lane: Int, is_negative: Bool) -> Int {
   decreases max(count, 0)
 
-  if not 0 < count <= added.members.size { return 0 }
+  if not 0 < count <= added.starts.size { return 0 }
   @column(added, count - 1, lane, is_negative)
-    + @term(added, added.members[count - 1], lane, is_negative)
+    + @term(added, added.starts[count - 1], lane, is_negative)
 }
 
 spec fn Window.has_added(
@@ -123,20 +122,20 @@ proof fn sum_splits(
     == added.sum(from, middle, sign_byte, is_negative) * weight
       + added.sum(middle, to, sign_byte, is_negative)
 
-  prove every member in added.members {
-    added.term(member, from, to, sign_byte, is_negative)
-      == added.term(member, from, middle, sign_byte, is_negative) * weight
-        + added.term(member, middle, to, sign_byte, is_negative)
+  prove every start in added.starts {
+    added.term(start, from, to, sign_byte, is_negative)
+      == added.term(start, from, middle, sign_byte, is_negative) * weight
+        + added.term(start, middle, to, sign_byte, is_negative)
   } by {
-    value_splits(added.bytes, member * added.length, from, middle, to)
+    value_splits(added.bytes, start, from, middle, to)
   }
 
   sum_is_linear(
-    added.members,
+    added.starts,
     weight,
-    member => added.term(member, from, middle, sign_byte, is_negative),
-    member => added.term(member, middle, to, sign_byte, is_negative),
-    member => added.term(member, from, to, sign_byte, is_negative),
+    start => added.term(start, from, middle, sign_byte, is_negative),
+    start => added.term(start, middle, to, sign_byte, is_negative),
+    start => added.term(start, from, to, sign_byte, is_negative),
   )
 }
 
@@ -148,7 +147,7 @@ proof fn column_is_a_sum(
   sign_byte: Int,
   is_negative: Bool,
 ) {
-  spec (lane, count) = (at - window.at, added.members.size)
+  spec (lane, count) = (at - window.at, added.starts.size)
   spec factor = if at == sign_byte { 10 } else { 1 }
   spec to = if at == sign_byte { 2 * at + 1 } else { 2 * at + 2 }
 
@@ -157,9 +156,9 @@ proof fn column_is_a_sum(
   claim window.column(added, count, lane, is_negative)
     == factor * added.sum(2 * at, to, sign_byte, is_negative)
 
-  prove every member in added.members {
-    window.term(added, member, lane, is_negative)
-      == factor * added.term(member, 2 * at, to, sign_byte, is_negative)
+  prove every start in added.starts {
+    window.term(added, start, lane, is_negative)
+      == factor * added.term(start, 2 * at, to, sign_byte, is_negative)
   }
 }
 
@@ -174,7 +173,7 @@ proof fn whole_bytes_join_up(
   spec negative = added.sum(2 * limb.at, 2 * end, limb.sign_byte, true)
 
   require window.has(limb), limb.at <= end <= limb.at + limb.digits / 2
-  require window.has_added(added, added.members.size, columns.all, columns.negative)
+  require window.has_added(added, added.starts.size, columns.all, columns.negative)
   decreases end
 
   claim in_hundreds(columns.negative, limb.at - window.at, end - window.at) == negative
@@ -191,7 +190,7 @@ proof fn whole_bytes_join_up(
 
 proof fn columns_join_up(window: Window, added: Addends, columns: Columns, limb: Limb) {
   require window.has(limb),
-    window.has_added(added, added.members.size, columns.all, columns.negative)
+    window.has_added(added, added.starts.size, columns.all, columns.negative)
   claim joined(columns.negative, limb.at - window.at, limb.digits) == added.sum_of(limb, true)
   claim joined(columns.all, limb.at - window.at, limb.digits)
     == added.sum_of(limb, true) + added.sum_of(limb, false)
