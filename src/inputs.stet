@@ -2,6 +2,7 @@
 import io
 import ./batches { Batch, Position }
 import ./buffers { slack }
+import ./prefixes
 
 // A batch and its output should stay in a core's cache.
 const batch_bytes = 1 << 16
@@ -167,8 +168,8 @@ fn Opened.fill(self, at: Size, edit bytes: List<u8>, from: Size, wanted: Size) -
   size
 }
 
-// `rest` is the start of a line that the last batch had no room for.
-type Unit = record(length: Size) | line(rest: List<u8>)
+// `rest` is the start of a record or a line that the last batch had no room for.
+type Unit = record(length: Size) | prefixed(rest: List<u8>) | line(rest: List<u8>)
 
 pub type Source { input: Input, unit: Unit, target_bytes: Size, next_at: Position }
   claim @target_bytes > 0,
@@ -179,6 +180,12 @@ pub fn records(take input: Input, length: Size, target_bytes: Size) -> Source {
 
   next_at = Position { number: 1, offset: 0 }
   Source { input, unit: :record(length), target_bytes: target_bytes.round_up(length), next_at }
+}
+
+pub fn prefixed_records(take input: Input, target_bytes: Size) -> Source {
+  require target_bytes > 0
+
+  Source { input, unit: :prefixed([]), target_bytes, next_at: Position { number: 1, offset: 0 } }
 }
 
 // The header has already been read.
@@ -194,13 +201,14 @@ spec fn Source.is_in_step(self, contents: [u8]) -> Bool {
   (from, to) = (@next_at.offset, @input.position())
   from <= to <= contents.size and match @unit {
     :record(_) => from == to
-    :line(rest) => rest == contents[from..to]
+    :prefixed(rest) | :line(rest) => rest == contents[from..to]
   }
 }
 
 spec fn Source.is_whole(self, bytes: [u8]) -> Bool {
   match @unit {
     :record(length) => length > 0 and bytes.size > 0 and bytes.size % length == 0
+    :prefixed(_) => bytes.size > 0 and prefixes.whole_end(bytes, 0) == bytes.size
     :line(_) => bytes.last() == '\n'
   }
 }
@@ -208,6 +216,7 @@ spec fn Source.is_whole(self, bytes: [u8]) -> Bool {
 spec fn Source.count_in(self, bytes: [u8]) -> Int {
   match @unit {
     :record(length) => bytes.size.ceil_div(max(length, 1))
+    :prefixed(_) => prefixes.count_from(bytes, 0)
     :line(_) => bytes.count(byte => byte == '\n')
   }
 }
@@ -237,6 +246,11 @@ pub fn Source.read(edit self, edit batch: Batch) {
       @input.fill(edit batch.bytes, 0, @target_bytes)
       @next_at.number += batch.bytes.size.ceil_div(length)
     }
+    :prefixed(rest) => {
+      count =
+        @input.fill_whole_records(edit batch.bytes, edit rest, @target_bytes, batch.start.offset)
+      @next_at.number += count
+    }
     :line(rest) => {
       @input.fill_whole_lines(edit batch.bytes, edit rest, @target_bytes)
       @next_at.number += count_newlines(batch.bytes)
@@ -244,6 +258,58 @@ pub fn Source.read(edit self, edit batch: Batch) {
   }
 
   @next_at.offset += batch.bytes.size
+}
+
+// Moves `rest` to the start of `bytes`, and returns its size.
+fn start_with(edit bytes: List<u8>, edit rest: List<u8>) -> Size {
+  size = rest.size
+  bytes.grow_to(size, 0)
+  bytes[..size].copy_from(rest)
+  rest.clear()
+  size
+}
+
+// It reads on until a record ends, and returns how many there are. The first is at `offset`.
+fn Input.fill_whole_records(
+  edit self,
+  edit bytes: List<u8>,
+  edit rest: List<u8>,
+  target_bytes: Size,
+  offset: Size,
+) -> Size {
+  spec start = (old self).position() - old rest.size
+  proved require target_bytes > 0
+  claim if succeeds { result == prefixes.count_from(bytes, 0) }
+  claim every contents: List<u8> {
+    if succeeds and @holds(contents) and appears_at(contents, old rest, start) {
+      start <= @position() <= contents.size
+        and bytes + rest == contents[start..@position()]
+        and (0 < bytes.size == prefixes.whole_end(bytes, 0) or start + bytes.size == contents.size)
+    }
+  }
+
+  var from = start_with(edit bytes, edit rest)
+  loop {
+    invariant every contents: List<u8> {
+      if @holds(contents) and appears_at(contents, old rest, start) {
+        start + from == @position() <= contents.size
+          and bytes[..from] == contents[start..start + from]
+      }
+    }
+
+    // Once its length is known, a long record takes just one more read.
+    wanted = max(from + target_bytes, prefixes.read(bytes[..from], 0) else 0)
+    @fill(edit bytes, from, wanted)
+    (count, end) = prefixes.find_whole(bytes, offset)
+    if bytes.size < wanted { return count + Int(end < bytes.size) }
+    if count > 0 {
+      rest.extend(bytes[end..])
+      bytes.truncate(end)
+      return count
+    }
+
+    from = wanted
+  }
 }
 
 // It reads on until a line ends.
@@ -263,10 +329,7 @@ fn Input.fill_whole_lines(
     }
   }
 
-  var from = rest.size
-  bytes.grow_to(from, 0)
-  bytes[..from].copy_from(rest)
-  rest.clear()
+  var from = start_with(edit bytes, edit rest)
   loop {
     invariant every contents: List<u8> {
       if @holds(contents) and appears_at(contents, old rest, start) {

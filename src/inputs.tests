@@ -1,3 +1,4 @@
+import sim
 import system { FakeDisk }
 import tasks
 
@@ -38,6 +39,40 @@ test "batches of records cover the input once, and cut none" (
   }
 
   expect seen == input
+}
+
+// A record with this many bytes after its prefix, which look like prefixes too.
+fn prefixed(size: Int) -> List<u8> {
+  concat([
+    [u8((size + 4) / 256), u8((size + 4) % 256), 0, 0],
+    List.filled_by(size, i => if i % 4 == 1 { u8(4) } else { 0 }),
+  ])
+}
+
+test "batches of prefixed records cover the input once, and cut none but the last" (
+  sizes: List<u16>,
+  target_bytes: Small,
+  is_cut: Bool,
+  is_stream: Bool,
+) {
+  whole = sizes.map(size => prefixed(size % 300))
+  var input = whole.flatten(), seen = List<u8>()
+  if is_cut { input.truncate(Sim.below(input.size + 1)) }
+  for batch in prefixed_records(input_of(input, is_stream), target_bytes * sim.one_of([1, 100]))
+      .all() {
+    expect batch.start.offset == seen.size
+    expect seen == whole[..batch.start.number - 1].flatten()
+    seen.extend(batch.bytes)
+  }
+
+  expect seen == input
+}
+
+test "the first broken prefix fails the run, even at the very end" {
+  broken: List<u8> = each([0, 0, 0, 0], [0, 3, 0, 0], [0, 4, 1, 0], [255, 255, 0, 1])
+  bytes = concat([prefixed(0), prefixed(300), broken, List.filled(each(0, 9), u8(0))])
+  source = prefixed_records(input_of(bytes, is_stream: each(false, true)), each(1, 7, 1000))
+  expect source.all() fails prefixes.BrokenPrefix { offset: 308, .. }
 }
 
 test "batches of lines cover the input once, and cut none" (

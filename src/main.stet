@@ -6,6 +6,7 @@ import system
 import ./inputs
 import ./job { Counts, WrongHeader }
 import ./layout_file { LayoutError }
+import ./prefixes { BrokenPrefix }
 
 // Converts packed decimal records, and sets aside those that can't be trusted.
 type Command =
@@ -64,6 +65,7 @@ fn main() -> u8 {
     message = match failure {
       LayoutError(e) => "line {e.line} of the layout: {e.message}"
       WrongHeader(e) => "the input's first line has to be {e.expected}"
+      BrokenPrefix(e) => "the record prefix at offset {e.offset} is broken: it's {e.hex} in hex"
       io.Error(e) => "{e}"
     }
 

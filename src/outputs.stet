@@ -11,7 +11,7 @@ pub type Draft { file: FileId, name: Text }
 
 // The file only gets its name once `fill` has returned and it's all on the disk. It fails if
 // anything else has the name by then.
-pub fn save<T: Owned>(folder: Path, name: Str, fill: fn(Draft) -> T fails io.Error) -> T {
+pub fn save<T: Owned, E>(folder: Path, name: Str, fill: fn(Draft) -> T fails E) -> T {
   claim if succeeds { PendingFile.commit returned _ }
 
   opened = io.Folder.open_to_edit(folder)
