@@ -12,6 +12,7 @@ pub type Reason =
   | bad_digit
   | unknown_sign
   | unknown_type
+  | wrong_length
   | incomplete
   | bad_row
   | bad_character

@@ -60,7 +60,7 @@ fn is_code_character(character: Char) -> Bool { character is '$'..='~' | 'À'..=
 
 // Fills each list up to the size of the longest, and returns that.
 fn fill_up(edit lists: [List<PlainField>]) -> Int {
-  sizes = lists.map(fields => fields.sum(field => field.shape.size()))
+  sizes = lists.map(fields => plain.size_of(fields))
   longest = sizes.max() else panic("there's a type")
   for i, size in sizes {
     if size < longest {
@@ -92,7 +92,8 @@ pub fn any_layout() -> PlainLayout {
   }
 
   type_at = fill_up(edit before)
-  length = type_at + codes[0].size + fill_up(edit after)
+  is_variable = each(false, true)
+  length: Int? = if is_variable { none } else { type_at + codes[0].size + fill_up(edit after) }
   stem = "t".repeat(sim.one_of([1, 1, 1, 15, 50, 70]))
   type_field = PlainField { name: "", shape: :code(codes[0].size) }
   types = List.filled_by(count, i => PlainType {
@@ -106,7 +107,8 @@ pub fn any_layout() -> PlainLayout {
 
 pub fn parsed(model: PlainLayout) -> Layout {
   Signs { positive, negative, unsigned } = model.signs
-  var text = "length {model.length}\nencoding {model.encoding}\n"
+  length = model.length.map(bytes => "{bytes}") else "variable"
+  var text = "length {length}\nencoding {model.encoding}\n"
   text.add(
     "positive {spaced(positive)}\nnegative {spaced(negative)}\nunsigned {spaced(unsigned)}\n"
   )
@@ -143,8 +145,9 @@ fn layout_line(field: PlainField, code: [u8], page: [Char]) -> Text {
 // Sound records, with blank filler.
 pub fn any_records(model: PlainLayout, count: Int) -> List<u8> {
   page = plain.characters_of(model.encoding)
-  var bytes = List<u8>()
+  var records = List<u8>()
   for _ in 0..count {
+    var bytes = List<u8>()
     kind = model.types[Sim.below(model.types.size)]
     for field in kind.fields {
       bytes.append(match field.shape {
@@ -155,9 +158,28 @@ pub fn any_records(model: PlainLayout, count: Int) -> List<u8> {
         :packed(digits) => any_amount(digits, model.signs)
       })
     }
+
+    records.append(model.with_prefix(bytes))
   }
 
-  bytes
+  records
+}
+
+// Puts each byte somewhere. A variable record may get longer or shorter, and its prefix says so.
+fn damaged(model: PlainLayout, input: [u8], damage: [u8]) -> List<u8> {
+  var records = model.split(input).map(record => copy model.without_prefix(record))
+  for byte in damage {
+    edit record = records[Sim.below(records.size)]
+    if model.length is none and (record.is_empty() or Sim.below(3) == 0) {
+      size = sim.one_of([0, Sim.below(record.size + 1), max(record.size - 1, 0), record.size + 1])
+      record.truncate(size)
+      record.grow_to(size, byte)
+    } else {
+      record[Sim.below(record.size)] = byte
+    }
+  }
+
+  records.flat_map(record => model.with_prefix(record))
 }
 
 fn any_text(size: Int, page: [Char]) -> List<u8> {
@@ -195,8 +217,7 @@ fn results_of(layout: Layout, outcome: Outcome) -> Results {
 test "unpacking matches the plain version" (count: u8, damage: List<u8>, is_cut: Bool) {
   model = any_layout()
   layout = parsed(model)
-  var input = any_records(model, 1 + count % 12)
-  for byte in damage { input[Sim.below(input.size)] = byte }
+  var input = damaged(model, any_records(model, 1 + count % 12), damage)
   if is_cut { input.truncate(Sim.below(input.size)) }
 
   expect results_of(layout, unpack_batch(Unpacker(layout), batch_of(input))) == model.unpack(input)
@@ -209,15 +230,15 @@ test "batches of several groups that share their buffers match the plain version
   model = any_layout()
   layout = parsed(model)
   count = 2 * group_size + 20
-  var input = List.filled(count / 6, any_records(model, 6)).flatten()
-  for byte in damage { input[Sim.below(input.size)] = byte }
+  input = damaged(model, List.filled(count / 6, any_records(model, 6)).flatten(), damage)
+  records = model.split(input)
 
   unpacker = Unpacker(layout)
   var scratch = unpacker.new_scratch(), outcome = Outcome { totals: unpacker.adder.zero() }
   cut = Sim.below(count)
   for (from, to) in [(0, cut), (cut, count)] {
-    start = Position { number: 1 + from, offset: from * model.length }
-    var batch = Batch { start, bytes: input[start.offset..to * model.length] }
+    start = Position { number: 1 + from, offset: records[..from].sum(record => record.size) }
+    var batch = Batch { start, bytes: records[from..to].flatten() }
     unpacker.convert(edit batch, edit scratch, edit outcome)
   }
 
@@ -310,6 +331,6 @@ test "packing matches the plain version, however the rows are edited" (edits: u8
   (records, rejects) = model.pack(text)
   expect csv.rows(outcome.rejects, ',').map(row => copy row[..4]) == rejects
   expect outcome.records == records
-  expect (outcome.converted, outcome.rejected) == (records.size / model.length, rejects.size)
+  expect (outcome.converted, outcome.rejected) == (model.split(records).size, rejects.size)
   expect totals_of(layout, outcome) == model.unpack(records).totals
 }

@@ -55,3 +55,8 @@ pub data Records { bytes: [u8], starts: [Size] }
 pub spec fn Records.start(self, position: Int) -> Int { @starts.get(position) else 0 }
 
 pub inline fn Records.offset(self, position: Member, at: u16) -> Size { @starts[position] + at }
+
+// Only for records that follow each other, with a start after the last.
+pub inline fn Records.size_of(self, position: Member) -> Int {
+  @starts[Int(position) + 1] - @starts[position]
+}

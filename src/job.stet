@@ -32,8 +32,13 @@ pub fn unpack_file(layout: Layout, take input: Input, folder: Path) -> Counts {
     rejects_header: batches.rejects_header("record"),
   }
 
-  batch_size = inputs.batch_size(layout.length, unpacker.max_line_size())
-  source = inputs.records(input, layout.length, batch_size)
+  source = if layout.is_variable {
+    sizes = unpacker.extremes().map(((record, line)) => inputs.batch_size(record, line))
+    inputs.prefixed_records(input, sizes.min() else panic("a layout has a record"))
+  } else {
+    inputs.records(input, layout.length, inputs.batch_size(layout.length, unpacker.max_line_size()))
+  }
+
   run(
     files,
     unpacker.adder,

@@ -2,6 +2,7 @@
 import ./amounts { Picture }
 import ./code_page { CodePage }
 import ./nibbles { Nibble, nibble_of }
+import ./prefixes
 
 // The first code of each list is the one that packing writes.
 pub data SignCodes {
@@ -47,8 +48,8 @@ pub spec fn Field.is_sound(self, signs: SignCodes, bytes: [u8], start: Int) -> B
 }
 
 // `code` is what the type field holds. `fields` are in the order of their bytes, and leave out the
-// type field and filler.
-pub data RecordType { name: Text, code: List<u8>, fields: List<Field> }
+// type field and filler. `size` and the fields' positions count any prefix.
+pub data RecordType { name: Text, code: List<u8>, size: Size, fields: List<Field> }
   where every i in 1..fields.size { fields[i - 1].at + fields[i - 1].size <= fields[i].at }
 
 pub proof fn RecordType.fields_are_apart(self) {
@@ -65,9 +66,11 @@ pub spec fn RecordType.is_sound(self, signs: SignCodes, bytes: [u8], start: Int)
 pub const fixed_columns: List<Text> = ["record", "type"]
 pub const type_column = 1
 
-// A layout that has no type field has one record type, and a `type_size` of 0.
+// A layout that has no type field has one record type, and a `type_size` of 0. If it's variable,
+// each record starts with a prefix, and `length` is that of the longest.
 pub data Layout {
   length: Size,
+  is_variable: Bool,
   page: CodePage,
   signs: SignCodes,
   type_at: Size,
@@ -75,5 +78,13 @@ pub data Layout {
   types: List<RecordType>,
   columns: List<Text>,
 } where length > 0
+
+// A record with its type code, and blanks elsewhere.
+pub fn Layout.blank_record(self, record: RecordType) -> List<u8> {
+  var bytes = List.filled(record.size, @page.blank)
+  if @is_variable { prefixes.write(edit bytes) }
+  bytes[@type_at..@type_at + @type_size].copy_from(record.code)
+  bytes
+}
 
 pub fn Layout.header(self) -> Text { @columns.join(",") + "\n" }

@@ -5,26 +5,30 @@ import ./amounts { Picture }
 import ./code_page { CodePage, Encoding }
 import ./layout { Field, Kind, Layout, RecordType, SignCodes, fixed_columns }
 import ./nibbles { Nibble }
+import ./prefixes { prefix_size }
 
 const max_length = 65_535  // Twice what a mainframe allows for a record of fixed length.
 const name_characters = ascii_set_where(c => c is 'a'..='z' | 'A'..='Z' | '0'..='9' | '-' | '_')
 
 pub data LayoutError { line: Size, message: Text }
 
-// A record type whose lines are still being read. `size` is that of its fields so far.
+// A record type whose lines are still being read. `size` is that of any prefix and its fields so
+// far.
 type Draft {
   line: Size,
   name: Text,
   code: List<u8> = [],
   fields: List<Field> = [],
-  size: Size = 0,
+  size: Size,
   type_at: Size = 0,
 }
+
+type Length = fixed(Size) | variable
 
 type Parser {
   line: Size = 0,
   settings_seen: List<Text> = [],
-  length: Size? = none,
+  length: Length? = none,
   page: CodePage? = none,
   signs: SignCodes = SignCodes {},
   drafts: List<Draft> = [],
@@ -67,7 +71,7 @@ fn Parser.add_line(edit self, words: [Str]) {
 }
 
 table usage(keyword: Str) -> Str {
-  "length"                               => "length BYTES"
+  "length"                               => "length BYTES, or length variable"
   "encoding"                             => "encoding NAME"
   "positive" or "negative" or "unsigned" => "one or more sign codes"
   "record"                               => "record NAME"
@@ -85,7 +89,8 @@ fn Parser.add_setting(edit self, words: [Str]) {
   @settings_seen.push(keyword)
 
   match words {
-    ["length", size] => @length = @read_size(size)
+    ["length", "variable"] => @length = :variable
+    ["length", size] => @length = :fixed(@read_size(size))
     ["encoding", name] => {
       known = Encoding.all.map(encoding => encoding.name).join(", ")
       @page = CodePage(Encoding.from_name(name) else fail @error("the encodings are {known}"))
@@ -143,7 +148,11 @@ fn Parser.current(self) -> Size {
 fn Parser.add_record(edit self, name: Str) {
   @check_name(name)
   if @drafts.any(draft => draft.name == name) { fail @error("{name} is given twice") }
-  @drafts.push(Draft { line: @line, name })
+  @drafts.push(Draft {
+    line: @line,
+    name,
+    size: if @length == :variable { prefix_size } else { 0 },
+  })
 }
 
 fn Parser.add_type_field(edit self, code: [u8]) {
@@ -181,19 +190,43 @@ fn Parser.finish(self) -> Layout {
   (type_at, type_size) = (first.type_at, first.code.size)
 
   for draft in @drafts {
-    if draft.size != length {
-      fail draft.error("adds up to {draft.size}, but the length is {length}")
-    }
-
+    draft.check_size(length)
     if @drafts.size > 1 and draft.code.is_empty() { fail draft.error("needs a type field") }
     if (draft.type_at, draft.code.size) != (type_at, type_size) {
       fail draft.error("needs its type field in the same bytes as {first.name}")
     }
   }
 
-  types =
-    @drafts.map(draft => RecordType { name: draft.name, code: draft.code, fields: draft.fields })
-  Layout { length, page, signs: @signs, type_at, type_size, types, columns: @columns }
+  types = @drafts.map(draft => RecordType {
+    name: draft.name,
+    code: draft.code,
+    size: draft.size,
+    fields: draft.fields,
+  })
+
+  longest = types.map(record => record.size).max() else panic("there's a first record")
+  Layout {
+    length: longest,
+    is_variable: length is :variable,
+    page,
+    signs: @signs,
+    type_at,
+    type_size,
+    types,
+    columns: @columns,
+  }
+}
+
+fn Draft.check_size(self, length: Length) {
+  match length {
+    :fixed(size) => if @size != size { fail @error("adds up to {@size}, but the length is {size}") }
+    :variable => {
+      (size, most) = (@size - prefix_size, max_length - prefix_size)
+      if not 1 <= size <= most {
+        fail @error("adds up to {size}, which isn't from 1 to {most}")
+      }
+    }
+  }
 }
 
 fn Draft.error(self, problem: Str) -> LayoutError {

@@ -29,7 +29,7 @@ test "wrong settings are refused" {
   expect refusal("length 0") == "1: 0 isn't a count of bytes from 1 to 65535"
   expect refusal("length 65536") == "1: 65536 isn't a count of bytes from 1 to 65535"
   expect refusal("length 1;length 1") == "2: length is given twice"
-  expect refusal("length") == "1: expected length BYTES"
+  expect refusal("length") == "1: expected length BYTES, or length variable"
   expect refusal("size 1") == "1: expected a setting, a record or a field"
   expect refusal("record a;length 1") == "2: length has to come before the first record"
   expect refusal("encoding utf8")
@@ -66,4 +66,15 @@ test "records have to fill the length, and be told apart by one type field" {
   expect refusal("{start};type text AA;record b;filler 2") == "5: b needs a type field"
   expect refusal("{start};type text A;filler 1;record b;filler 1;type text B")
     == "6: b needs its type field in the same bytes as a"
+}
+
+test "in a variable layout each type has its own size, after the prefix" {
+  start = "length variable;encoding ascii;record a"
+  parsed = parse("{start};type text A;text n 2;record b;type text B".replace(";", "\n"))
+  expect (parsed.length, parsed.type_at, parsed.types[0].fields[0].at) == (7, 4, 5)
+  expect parsed.types.map(record => record.size) == [7, 5]
+
+  expect refusal("{start};filler {each(1, 65_531)}") == "accepted"
+  expect refusal(start) == "3: a adds up to 0, which isn't from 1 to 65531"
+  expect refusal("{start};filler 65532") == "3: a adds up to 65532, which isn't from 1 to 65531"
 }

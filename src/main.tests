@@ -112,3 +112,19 @@ test "two runs into one folder don't mix their files" with scenarios {
     check_concurrent("unpack layout in out", "pack layout rows out")
   })
 }
+
+test "variable records go there and back, but for one that ends inside its prefix" with scenarios {
+  with_tool(() => {
+    settings = "length variable\nencoding ascii\npositive C\nnegative D"
+    write_file("layout", "{settings}\nrecord entry\namount net S9(3)V99\n")
+    write_file("in", from_hex("00070000 00125D 0007"))
+    expect run_command("unpack layout in out")
+      == CommandResult { exit_code: 1, stdout: "1 converted, 1 rejected\n" }
+    expect read_file("out/records.csv") == "record,type,net\n1,entry,-1.25\n"
+    expect read_file("out/rejects.csv")
+      == "record,offset,reason,field,detail,raw\n2,7,incomplete,,only 2 of the prefix's 4 bytes,0007\n"
+
+    expect run_command("pack layout out/records.csv back").exit_code == 0
+    expect read_file_bytes("back/records.dat") == from_hex("00070000 00125D")
+  })
+}

@@ -57,10 +57,9 @@ pub fn Packer.new(layout: Layout) -> Packer {
 }
 
 fn RecordPlan.new(layout: Layout, record: RecordType) -> RecordPlan {
-  var template = List.filled(layout.length, layout.page.blank)
-  template[layout.type_at..layout.type_at + layout.type_size].copy_from(record.code)
+  var template = layout.blank_record(record)
   for field in record.fields { template[field.at..field.at + field.size].fill(0) }
-  template.grow_to(layout.length.round_up(nibbles.block_size), 0)
+  template.grow_to(template.size.round_up(nibbles.block_size), 0)
 
   used = Set.of(record.fields.map(field => field.column))
   var unused_columns = List<Size>()
@@ -91,8 +90,9 @@ pub fn Packer.convert(self, edit batch: Batch, edit scratch: Scratch, edit outco
   // Every line is counted once, even a last one that's cut short, and each that's converted adds a
   // record's worth of bytes.
   claim outcome.count() == old outcome.count() + lines_in(old batch.bytes)
-  claim outcome.records.size
-    == old outcome.records.size + (outcome.converted - old outcome.converted) * @layout.length
+  claim @layout.is_variable
+    or outcome.records.size
+      == old outcome.records.size + (outcome.converted - old outcome.converted) * @layout.length
 
   spec input = batch.bytes
   size = batch.bytes.size
@@ -116,9 +116,10 @@ pub fn Packer.convert(self, edit batch: Batch, edit scratch: Scratch, edit outco
     proof lines_are_counted(input, text, scratch.group.starts, count, size)
     buffers.make_room(edit records, written, count * length)
     start = Position { number, offset: batch.start.offset }
-    converted = @pack_group(edit text, start, edit scratch, edit records[written..], edit outcome)
+    (converted, added) =
+      @pack_group(edit text, start, edit scratch, edit records[written..], edit outcome)
     outcome.converted += converted
-    written += converted * length
+    written += added
     number += count
     from = scratch.group.starts[count]
   }
@@ -134,8 +135,8 @@ pub fn Packer.convert(self, edit batch: Batch, edit scratch: Scratch, edit outco
   outcome.records = records
 }
 
-// Puts the group's records at the start of `out`, and returns how many there are. `start` has the
-// number of its first line, and the offset of `text`.
+// Puts the group's records at the start of `out`, and returns how many there are and their size.
+// `start` has the number of its first line, and the offset of `text`.
 fn Packer.pack_group(
   self,
   edit text: [u8],
@@ -143,11 +144,12 @@ fn Packer.pack_group(
   edit scratch: Scratch,
   edit out: [u8],
   edit outcome: Outcome,
-) -> Size {
+) -> (Size, Size) {
   spec count = old scratch.group.count
   spec starts = old scratch.group.starts
   proved require are_rising(starts, count)
-  claim result + outcome.rejected == count + old outcome.rejected, result <= count
+  claim result.0 + outcome.rejected == count + old outcome.rejected, result.0 <= count
+  claim @layout.is_variable or result.1 == result.0 * @layout.length
   claim outcome.converted == old outcome.converted, scratch.group.starts == starts
   claim every at in starts[count]..text.size { text[at] == (old text)[at] }
 
@@ -159,14 +161,14 @@ fn Packer.pack_group(
   var rejects = List<Member>()
   for member in left.all() {
     line = Span { from: group.starts[member], to: group.ends[member] }
-    type_index = @pack_row(text, line, edit scratch.row, edit scratch.record) catch fault {
+    (type_index, size) = @pack_row(text, line, edit scratch.row, edit scratch.record) catch fault {
       position = Position { number: start.number + member, offset: start.offset + line.from }
       outcome.reject(position, fault, @ascii.spell(text[line.from..line.to]))
       rejects.push(member)
       continue
     }
 
-    out.chunk(member, length).copy_from(scratch.record[..length])
+    out.chunk(member, length)[..size].copy_from(scratch.record[..size])
     group.members_by_type[type_index].add(member)
   }
 
@@ -177,8 +179,14 @@ fn Packer.pack_group(
     members.clear()
   }
 
-  close_gaps(edit out[..group.count * length], length, rejects)
-  group.count - rejects.size
+  converted = group.count - rejects.size
+  edit places = out[..group.count * length]
+  if @layout.is_variable {
+    return (converted, join_prefixed(edit places, length, rejects))
+  }
+
+  close_gaps(edit places, length, rejects)
+  (converted, converted * length)
 }
 
 spec fn has_no_newline(text: [u8], from: Int, to: Int) -> Bool {
@@ -329,25 +337,43 @@ fn close_gaps(edit records: [u8], length: Size, rejects: [Member]) {
   }
 }
 
-// Fills `record`, and returns the index of its type.
+// Moves each record down to the end of the one before, and returns where the last one ends. Each
+// starts in a place of `length` bytes, and is as long as its prefix says.
+fn join_prefixed(edit places: [u8], length: Size, rejects: [Member]) -> Size {
+  var is_rejected = [false; group_size], end: Size = 0
+  for member in rejects { is_rejected[member] = true }
+  for member in 0..places.size / length {
+    if is_rejected[member] { continue }
+    size = Int(places.load_be16(member * length))
+    places.copy_items(member * length, end, size)
+    end += size
+  }
+
+  end
+}
+
+// Fills the start of `room` with a record, and returns the index of its type, and its size.
 simd fn Packer.pack_row(
   self,
   text: [u8],
   line: Span,
   edit scratch: RowScratch,
-  edit record: [u8],
-) -> Size {
+  edit room: [u8],
+) -> (Size, Size) {
   if not cells.split(text, line.from, line.to, edit scratch.cells) {
     fail Fault { reason: :bad_row, detail: "a quote is out of place" }
   }
 
   type_index = @check_row(text, scratch.cells)
   fields = @layout.types[type_index].fields
-  record.copy_from(@plans[type_index].template)
-  scratch.spread.fill('0')
+  template = @plans[type_index].template
+  edit record = room[..template.size]
+  edit spread = scratch.spread[..2 * template.size + slack]
+  record.copy_from(template)
+  spread.fill('0')
   for field in fields {
-    @read_cell(field, text, scratch.cells[field.column], edit scratch.spread, edit record) catch e {
-      check_digits(fields, scratch.spread)  // An earlier field's fault comes first.
+    @read_cell(field, text, scratch.cells[field.column], edit spread, edit record) catch e {
+      check_digits(fields, spread)  // An earlier field's fault comes first.
       (reason, detail) = match e {
         AmountFault(fault) => explain_amount(fault)
         TextFault(fault) => explain_text(fault)
@@ -358,12 +384,12 @@ simd fn Packer.pack_row(
     }
   }
 
-  if not nibbles.repack(scratch.spread[..2 * record.size], edit record) {
-    check_digits(fields, scratch.spread)
+  if not nibbles.repack(spread[..2 * record.size], edit record) {
+    check_digits(fields, spread)
     panic("repack only refuses what isn't a digit")
   }
 
-  type_index
+  (type_index, @layout.types[type_index].size)
 }
 
 // Returns the index of the row's type, if it has the cells of one.

@@ -13,8 +13,9 @@ pub data PlainType { name: Text, code: List<u8>, fields: List<PlainField> }
 // Sign codes, as hex digits.
 pub data Signs { positive: Text, negative: Text, unsigned: Text }
 
+// `length` is none if it's variable. `type_at` doesn't count a prefix.
 pub data PlainLayout {
-  length: Int,
+  length: Int?,
   encoding: Text,
   signs: Signs,
   type_at: Int,
@@ -56,12 +57,41 @@ fn PlainLayout.columns(self) -> List<Text> {
   columns
 }
 
+// Each record with any prefix. The last may be cut short, but no prefix is broken.
+pub fn PlainLayout.split(self, input: [u8]) -> List<List<u8>> {
+  var records = List<List<u8>>(), rest = input
+  while not rest.is_empty() {
+    record = rest.first_items(@length_of(rest))
+    records.push(record)
+    rest = rest[record.size..]
+  }
+
+  records
+}
+
+fn PlainLayout.length_of(self, record: [u8]) -> Int {
+  if @length is some(length) { return length }
+  if record.size < 4 { 4 } else { 256 * Int(record[0]) + record[1] }
+}
+
+pub fn PlainLayout.with_prefix(self, fields: [u8]) -> List<u8> {
+  if @length is not none { return fields }
+  concat([[u8((fields.size + 4) / 256), u8((fields.size + 4) % 256), 0, 0], fields])
+}
+
+pub fn PlainLayout.without_prefix(self, record: [u8]) -> [u8] {
+  if @length is none { record[4..] } else { record }
+}
+
+pub fn size_of(fields: [PlainField]) -> Int { fields.sum(field => field.shape.size()) }
+
 pub fn PlainLayout.unpack(self, input: [u8]) -> Results {
   (columns, page) = (@columns(), characters_of(@encoding))
-  var converted = List<Map<Text, Text>>(), rejects = List<List<Text>>()
-  for index, record in input.chunks(@length).list() {
+  var converted = List<Map<Text, Text>>(), rejects = List<List<Text>>(), end = 0
+  for index, record in @split(input) {
+    end += record.size
     var cells = @read_record(record, page) catch e {
-      rejects.push(["{index + 1}", "{index * @length}", e.reason, e.field])
+      rejects.push(["{index + 1}", "{end - record.size}", e.reason, e.field])
       continue
     }
 
@@ -73,10 +103,13 @@ pub fn PlainLayout.unpack(self, input: [u8]) -> Results {
   Results { rows, rejects, totals: @add_up(converted) }
 }
 
-fn PlainLayout.read_record(self, record: [u8], page: [Char]) -> Map<Text, Text> {
-  if record.size < @length { fail Untrusted { reason: "incomplete" } }
+fn PlainLayout.read_record(self, whole: [u8], page: [Char]) -> Map<Text, Text> {
+  if whole.size < @length_of(whole) { fail Untrusted { reason: "incomplete" } }
+  record = @without_prefix(whole)
+  if record.size < @type_at + @types[0].code.size { fail Untrusted { reason: "wrong_length" } }
   kind = @types.first_where(kind => record[@type_at..].starts_with(kind.code))
     else fail Untrusted { reason: "unknown_type" }
+  if record.size != size_of(kind.fields) { fail Untrusted { reason: "wrong_length" } }
   var cells = Map<Text, Text>(), at = 0
   cells["type"] = kind.name
   for field in kind.fields {
@@ -197,7 +230,7 @@ fn PlainLayout.pack_line(
     })
   }
 
-  record
+  @with_prefix(record)
 }
 
 fn pack_text(cell: Str, size: Int, page: [Char], field: Str) -> List<u8> {

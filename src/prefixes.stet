@@ -45,6 +45,14 @@ pub inline fn read(bytes: [u8], at: Size) -> Size? {
   if length >= prefix_size and bytes.be16(at + 2) == 0 { Int(length) } else { none }
 }
 
+// Writes the prefix of a record that's all of `record`.
+pub inline fn write(edit record: [u8]) {
+  claim is_whole(record, 0), length_at(record, 0) == record.size
+
+  length = u16(record.size)
+  record[..prefix_size].copy_from([u8(length / 256), u8(length % 256), 0, 0])
+}
+
 // Where the record at `at` ends, if it's whole.
 pub inline fn end_of(bytes: [u8], at: Size) -> Size? {
   claim result == if is_whole(bytes, at) { at + length_at(bytes, at) } else { none }

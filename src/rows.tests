@@ -21,7 +21,7 @@ test "the widest rows fit their drafts, and leave the next ones alone" (pick: u8
   model = any_layout()
   layout = parsed(model)
   index = pick % model.types.size
-  input = List.filled(3, widest_record(model, model.types[index])).flatten()
+  input = List.filled(3, model.with_prefix(widest_record(model, model.types[index]))).flatten()
   text = unpack_batch(Unpacker(layout), batch_of(input)).records.utf8_lossy()
   expect csv.rows(text, ',') == model.unpack(input).rows
   expect text.size / 3 - "1".size <= RowPlan(layout, layout.types[index]).max_size

@@ -9,8 +9,12 @@ import ./groups { Member, Members, Records, group_size }
 import ./layout { Field, Layout, RecordType, SignCodes }
 import ./lookup { Lookup }
 import ./nibbles { Checker, Expected, Rules }
+import ./prefixes { prefix_size }
 import ./rows { Drafts, RowPlan }
 import ./totals { Adder, Totals }
+
+// Each record of a group has room for the layout's longest row, however short it is itself.
+const max_draft_bytes = 2 << 20
 
 pub type Unpacker {
   layout: Layout,
@@ -36,7 +40,7 @@ fn Plan.new(layout: Layout, record: RecordType) -> Plan {
 
   signed_codes = layout.signs.positive + layout.signs.negative
   Plan {
-    checker: Checker(expected_nibbles(record, layout.length), signed_codes, layout.signs.unsigned),
+    checker: Checker(expected_nibbles(record, record.size), signed_codes, layout.signs.unsigned),
     row: RowPlan(layout, record),
   }
 }
@@ -59,6 +63,11 @@ pub fn Unpacker.new(layout: Layout) -> Unpacker {
 
 // The most that a record adds to records.csv.
 pub inline fn Unpacker.max_line_size(self) -> Size { counter_digits + @max_row_size }
+
+// The size of each type's record, and the most that it adds to records.csv.
+pub fn Unpacker.extremes(self) -> List<(Size, Size)> {
+  List.filled_by(@plans.size, i => (@layout.types[i].size, counter_digits + @plans[i].row.max_size))
+}
 
 fn expected_nibbles(record: RecordType, length: Size) -> List<Expected> {
   claim is_expected_by(result, record.fields, record.fields.size)
@@ -99,10 +108,19 @@ spec fn has_gained(
     and after.count() == before.count() + lines.size
 }
 
+// The records in some bytes, counting a last one that's cut short.
+spec fn Unpacker.count_in(self, bytes: [u8]) -> Int {
+  if @layout.is_variable {
+    prefixes.count_from(bytes, 0)
+  } else {
+    bytes.size.ceil_div(@layout.length)
+  }
+}
+
 // Adds the batch's results to `outcome`. The batch is spoiled.
 pub fn Unpacker.convert(self, edit batch: Batch, edit scratch: Scratch, edit outcome: Outcome) {
   // Every record is counted once, even a last one that's cut short.
-  claim outcome.count() == old outcome.count() + (old batch.bytes.size).ceil_div(@layout.length)
+  claim outcome.count() == old outcome.count() + @count_in(old batch.bytes)
 
   size = batch.bytes.size
   batch.bytes.grow_by(slack, 0)
@@ -119,7 +137,7 @@ fn Unpacker.write_lines(
   edit outcome: Outcome,
 ) -> ProofOnly<List<Line>> {
   // Every record gets one line, under its own number and in order, and nothing else is written.
-  claim result.size == size.ceil_div(@layout.length)
+  claim result.size == @count_in(packed[..size])
   claim has_gained(old outcome, old outcome.records, outcome, outcome.records, result, start.number)
 
   spec var lines: List<Line> = []
@@ -163,10 +181,22 @@ fn Unpacker.find_records(
   packed: [u8],
   from: Size,
 ) -> Size {
-  length = @layout.length
-  count = min((packed.size - from) / length, group_size)
-  for i in 0..=count { starts[i] = from + i * length }
-  count
+  if not @layout.is_variable {
+    length = @layout.length
+    count = min((packed.size - from) / length, group_size)
+    for i in 0..=count { starts[i] = from + i * length }
+    return count
+  }
+
+  most = (max_draft_bytes / @max_line_size()).clamp(1, group_size)
+  var at = from
+  starts[0] = from
+  for count in 0..most {
+    at = prefixes.end_of(packed, at) else return count
+    starts[count + 1] = at
+  }
+
+  most
 }
 
 // Adds each record's draft to `outcome.records[..written]`, or rejects it if it has none. `start`
@@ -207,7 +237,7 @@ fn Unpacker.write_group(
     if done < count {
       (from, to) = (records.starts[done], records.starts[done + 1])
       position = Position { number: start.number + done, offset: start.offset + from }
-      fault = @fault_of(records.bytes[from..], position.offset)
+      fault = @fault_of(records.bytes[from..], to - from, position.offset)
       line = reject(edit outcome, position, fault, records.bytes[from..to])
       spec lines = lines + [line]
       done += 1
@@ -276,9 +306,17 @@ fn Unpacker.draft_type(
       == @layout.types[type_index].is_sound(@layout.signs, records.bytes, records.start(member))
   }
 
+  if @layout.is_variable {
+    keep_right_lengths(@layout.types[type_index], records, edit members)
+  }
+
   plan.checker.keep_sound(records, edit members)
   plan.row.write(edit drafts, records, members.all(), @layout.page, @negative_signs)
   @adder.add(edit totals, type_index, records, members)
+}
+
+fn keep_right_lengths(record: RecordType, records: Records, edit members: Members) {
+  members.retain(member => records.size_of(member) == record.size)
 }
 
 simd fn Unpacker.sort_by_type(
@@ -293,6 +331,7 @@ simd fn Unpacker.sort_by_type(
   (type_at, type_size) = (u16(@layout.type_at), @layout.type_size)
   for position in 0..count {
     drafts.start(u8(position))
+    if records.size_of(u8(position)) < type_at + type_size { continue }
     type_index =
       @codes.find(records.bytes, records.offset(u8(position), type_at), type_size) else continue
     members_by_type[type_index].add(u8(position))
@@ -380,19 +419,34 @@ fn reject(
 
 // `rest` is what the input has of its last record.
 fn Unpacker.incomplete(self, rest: [u8]) -> Fault {
-  Fault { reason: :incomplete, detail: "only {rest.size} of {@layout.length} bytes" }
+  length: Size? = if @layout.is_variable { prefixes.read(rest, 0) } else { @layout.length }
+  detail = match length {
+    some(whole) => "only {rest.size} of {whole} bytes"
+    none => "only {rest.size} of the prefix's {prefix_size} bytes"
+  }
+
+  Fault { reason: :incomplete, detail }
 }
 
-// The record is at the start of `bytes`, and is at `offset` in its file.
-fn Unpacker.fault_of(self, bytes: [u8], offset: Size) -> Fault {
+// The record is the first `size` of `bytes`, and is at `offset` in its file.
+fn Unpacker.fault_of(self, bytes: [u8], size: Size, offset: Size) -> Fault {
+  if size < @layout.type_at + @layout.type_size {
+    return Fault { reason: :wrong_length, detail: "its {size} bytes are too few to hold its type" }
+  }
+
   type_index = @codes.find(bytes, @layout.type_at, @layout.type_size) else {
     code = bytes[@layout.type_at..@layout.type_at + @layout.type_size]
     detail = "the type field holds {codec.hex(code).upper_ascii()} in hex"
     return Fault { reason: :unknown_type, detail }
   }
 
+  record = @layout.types[type_index]
+  if size != record.size {
+    return Fault { reason: :wrong_length, detail: "it has {size} bytes and not {record.size}" }
+  }
+
   nibble_at = @plans[type_index].checker.first_fault(bytes) else panic("a reject has a fault")
-  nibble_fault(@layout.types[type_index], bytes, nibble_at, offset)
+  nibble_fault(record, bytes, nibble_at, offset)
 }
 
 fn nibble_fault(record: RecordType, bytes: [u8], nibble_at: Size, offset: Size) -> Fault {

@@ -24,8 +24,8 @@ type LaterAmounts = u8 where it < max_amounts
 const max_commas = 16
 type Commas = Int where 0 <= it <= max_commas
 
-// `template` has the type code, and blanks elsewhere.
-pub type ReadingPlan { template: List<u8>, steps: List<Step> }
+// `template` is a blank record. Each line has a place of `length` bytes for its own.
+pub type ReadingPlan { template: List<u8>, length: u16, steps: List<Step> }
 
 // Each step starts at the comma after a cell, and reads some commas before any cell of its own.
 type Step = commas(Commas) | strip(Strip) | text(Cell) | hex(Cell)
@@ -114,10 +114,8 @@ const spoiled = 0xff
 
 // Returns none if the type has an amount that's too wide for a strip.
 pub fn ReadingPlan.new(layout: Layout, record: RecordType) -> ReadingPlan? {
-  var template = List.filled(layout.length, layout.page.blank)
-  template[layout.type_at..layout.type_at + layout.type_size].copy_from(record.code)
-
-  var plan = ReadingPlan { template, steps: [] }, column = type_column
+  template = layout.blank_record(record)
+  var plan = ReadingPlan { template, length: u16(layout.length), steps: [] }, column = type_column
   for field in record.fields.sorted_by(field => field.column) {
     commas = plan.skip_commas(field.column - column)
     column = field.column
@@ -325,8 +323,11 @@ pub fn ReadingPlan.read(
   edit records: [u8],
   page: CodePage,
 ) {
-  length = u16(@template.size)
-  for member in members.all() { records.chunk(member, length).copy_from(@template) }
+  length = @length
+  for member in members.all() {
+    records.chunk(member, length)[..@template.size].copy_from(@template)
+  }
+
   for step in @steps {
     match step {
       :commas(count) => read_commas(count, lines, edit cursors, edit members)
