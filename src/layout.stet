@@ -47,15 +47,54 @@ pub spec fn Field.is_sound(self, signs: SignCodes, bytes: [u8], start: Int) -> B
   }
 }
 
-// `code` is what the type field holds. `fields` are in the order of their bytes, and leave out the
-// type field and filler. `size` and the fields' positions count any prefix.
-pub data RecordType { name: Text, code: List<u8>, size: Size, fields: List<Field> }
-  where every i in 1..fields.size { fields[i - 1].at + fields[i - 1].size <= fields[i].at }
+// These are in the order of their bytes, and leave out the type field and filler.
+pub type Fields = List<Field>
+  where every i in 1..it.size { it[i - 1].at + it[i - 1].size <= it[i].at }
 
-pub proof fn RecordType.fields_are_apart(self) {
-  claim every j in 0..@fields.size {
-    every i in 0..j { @fields[i].at + @fields[i].size <= @fields[j].at }
+pub proof fn fields_are_apart(fields: Fields) {
+  claim every j in 0..fields.size {
+    every i in 0..j { fields[i].at + fields[i].size <= fields[j].at }
   }
+}
+
+// What follows a `repeat` line, which README.md calls a group. It occurs up to `most` times, in
+// `size` bytes each, and its fields' positions count from the start of an occurrence. `columns` has
+// those of the first occurrence's fields, then the second's, and so on.
+pub data Repeat { count: Field, most: u16, size: Size, fields: Fields, columns: List<Size> }
+
+// The fields of an occurrence, with its own columns and their names. The first has the index 0.
+pub fn Repeat.occurrence(self, index: Size) -> List<Field> {
+  List.filled_by(@fields.size, i => Field {
+    ..@fields[i],
+    name: column_name(@fields[i].name, index),
+    column: @columns[index * @fields.size + i],
+  })
+}
+
+pub fn column_name(field: Str, occurrence: Size) -> Text { "{field}.{occurrence + 1}" }
+
+// `code` is what the type field holds. `size` and `fields` stop where any `repeat` starts. The size
+// and the fields' positions count any prefix.
+pub data RecordType { name: Text, code: List<u8>, size: Size, fields: Fields, repeat: Repeat? }
+
+// The size of a record with this many occurrences, which is also where the next would start.
+pub inline fn RecordType.size_with(self, count: Size) -> Size {
+  if @repeat is some(repeat) { @size + count * repeat.size } else { @size }
+}
+
+pub fn RecordType.max_size(self) -> Size { @size_with(@repeat?.most else 0) }
+
+// The fields of a record that has every occurrence, at their positions in it.
+pub fn RecordType.all_fields(self) -> List<Field> {
+  repeat = @repeat else return @fields
+  var fields: List<Field> = copy @fields
+  for index in 0..Int(repeat.most) {
+    for field in repeat.occurrence(index) {
+      fields.push(Field { ..field, at: @size_with(index) + field.at })
+    }
+  }
+
+  fields
 }
 
 pub spec fn RecordType.is_sound(self, signs: SignCodes, bytes: [u8], start: Int) -> Bool {

@@ -3,17 +3,18 @@
 import codec
 import ./amounts { Picture }
 import ./code_page { CodePage, Encoding }
-import ./layout { Field, Kind, Layout, RecordType, SignCodes, fixed_columns }
+import ./layout { Field, Kind, Layout, RecordType, Repeat, SignCodes, column_name, fixed_columns }
 import ./nibbles { Nibble }
 import ./prefixes { prefix_size }
 
 const max_length = 65_535  // Twice what a mainframe allows for a record of fixed length.
 const name_characters = ascii_set_where(c => c is 'a'..='z' | 'A'..='Z' | '0'..='9' | '-' | '_')
+const sign_or_point = ascii_set("SsVv")
 
 pub data LayoutError { line: Size, message: Text }
 
 // A record type whose lines are still being read. `size` is that of any prefix and its fields so
-// far.
+// far, up to any `repeat`.
 type Draft {
   line: Size,
   name: Text,
@@ -21,6 +22,9 @@ type Draft {
   fields: List<Field> = [],
   size: Size,
   type_at: Size = 0,
+  // The names of the fields that could be a count.
+  counts: List<Text> = [],
+  repeat: Repeat? = none,
 }
 
 type Length = fixed(Size) | variable
@@ -32,11 +36,12 @@ type Parser {
   page: CodePage? = none,
   signs: SignCodes = SignCodes {},
   drafts: List<Draft> = [],
-  columns: List<Text> = fixed_columns,
+  columns: Map<Text, Size> = Map(),
 }
 
 pub fn parse(text: Str) -> Layout {
   var parser = Parser {}
+  for name in fixed_columns { _ = parser.column_of(name) }
   for line in text.trim_prefix("\u{feff}").lines() {
     parser.line += 1
     parser.add_line(line.cut('#').0.words().list())
@@ -61,11 +66,15 @@ fn Parser.add_line(edit self, words: [Str]) {
       picture = Picture.parse(text) else fail @error("{text} isn't a picture such as S9(7)V99")
       @check_sign_codes(picture)
       @add_field(name, picture.packed_size(), :packed(picture), is_totaled: words[0] == "amount")
+      if words[0] == "number" and text.find_in(sign_or_point) is none {
+        @drafts[@current()].counts.push(name)
+      }
     }
     ["filler", size] => {
       bytes = @read_size(size)
-      @drafts[@current()].size += bytes
+      @drafts[@current()].grow(bytes)
     }
+    ["repeat", count, most] => @add_repeat(count, most)
     [keyword, ..] => fail @error("expected {usage(keyword)}")
   }
 }
@@ -79,6 +88,7 @@ table usage(keyword: Str) -> Str {
   "text" or "hex"                        => "a name and a count of bytes"
   "amount" or "number"                   => "a name and a picture"
   "filler"                               => "filler BYTES"
+  "repeat"                               => "repeat COUNT MOST"
   else                                   => "a setting, a record or a field"
 }
 
@@ -146,6 +156,7 @@ fn Parser.current(self) -> Size {
 }
 
 fn Parser.add_record(edit self, name: Str) {
+  @end_record()
   @check_name(name)
   if @drafts.any(draft => draft.name == name) { fail @error("{name} is given twice") }
   @drafts.push(Draft {
@@ -158,6 +169,7 @@ fn Parser.add_record(edit self, name: Str) {
 fn Parser.add_type_field(edit self, code: [u8]) {
   index = @current()
   if not @drafts[index].code.is_empty() { fail @error("a record has only one type field") }
+  if @drafts[index].repeat is not none { fail @error("the type field can't be repeated") }
   if @drafts.first_where(draft => draft.code == code) is some(other) {
     fail @error("{other.name} has the same type code")
   }
@@ -171,19 +183,54 @@ fn Parser.add_type_field(edit self, code: [u8]) {
 fn Parser.add_field(edit self, name: Str, size: Size, kind: Kind, is_totaled: Bool = false) {
   index = @current()
   @check_name(name)
-  if fixed_columns.has(name) or @drafts[index].fields.any(field => field.name == name) {
-    fail @error("the name {name} is taken")
+  if fixed_columns.has(name) or @drafts[index].has(name) { fail @error("the name {name} is taken") }
+
+  column = @column_of(if @drafts[index].repeat is none { copy name } else { column_name(name, 0) })
+  edit draft = @drafts[index]
+  field = Field { name, at: draft.repeat?.size else draft.size, size, kind, is_totaled, column }
+  if edit draft.repeat is some(repeat) {
+    repeat.fields.push(field)
+  } else {
+    draft.fields.push(field)
   }
 
-  column = @columns.find(name) else @columns.size
-  if column == @columns.size { @columns.push(name) }
-
-  edit draft = @drafts[index]
-  draft.fields.push(Field { name, at: draft.size, size, kind, is_totaled, column })
-  draft.size += size
+  draft.grow(size)
 }
 
-fn Parser.finish(self) -> Layout {
+fn Parser.add_repeat(edit self, name: Str, most_word: Str) {
+  index = @current()
+  draft = @drafts[index]
+  if @length != :variable { fail @error("repeat needs length variable") }
+  if draft.repeat is not none { fail @error("a record has only one repeat") }
+  count = draft.fields.first_where(field => field.name == name and draft.counts.has(name))
+    else fail @error("{name} isn't an earlier number of this record with no S or V")
+  if most_word.parse_digits(10) is not some(most) or not 1 <= most <= max_length {
+    fail @error("{most_word} isn't a count of occurrences from 1 to {max_length}")
+  }
+
+  repeat = Repeat { count, most: u16(most), size: 0, fields: [], columns: [] }
+  @drafts[index].repeat = repeat
+}
+
+// Gives each occurrence of the last record its columns, once they're known not to be too many.
+fn Parser.end_record(edit self) {
+  draft = @drafts.last() else return
+  repeat = draft.repeat else return
+  if repeat.size == 0 { fail draft.error("needs a field after its repeat") }
+  draft.check_size(:variable)
+
+  var columns = List<Size>()
+  for index in 0..Int(repeat.most) {
+    for field in repeat.fields { columns.push(@column_of(column_name(field.name, index))) }
+  }
+
+  @drafts[@current()].repeat = Repeat { ..repeat, columns }
+}
+
+fn Parser.column_of(edit self, name: Str) -> Size { @columns.get_or_insert(name, @columns.size) }
+
+fn Parser.finish(edit self) -> Layout {
+  @end_record()
   length = @length else fail @error("the layout has no length")
   page = @page else fail @error("the layout has no encoding")
   first = @drafts.first() else fail @error("the layout has no record")
@@ -202,9 +249,10 @@ fn Parser.finish(self) -> Layout {
     code: draft.code,
     size: draft.size,
     fields: draft.fields,
+    repeat: draft.repeat,
   })
 
-  longest = types.map(record => record.size).max() else panic("there's a first record")
+  longest = types.map(record => record.max_size()).max() else panic("there's a first record")
   Layout {
     length: longest,
     is_variable: length is :variable,
@@ -213,15 +261,25 @@ fn Parser.finish(self) -> Layout {
     type_at,
     type_size,
     types,
-    columns: @columns,
+    columns: @columns.keys(),
   }
+}
+
+fn Draft.has(self, name: Str) -> Bool {
+  @fields.any(field => field.name == name)
+    or (@repeat is some(repeat) and repeat.fields.any(field => field.name == name))
+}
+
+fn Draft.grow(edit self, bytes: Size) {
+  if edit @repeat is some(repeat) { repeat.size += bytes } else { @size += bytes }
 }
 
 fn Draft.check_size(self, length: Length) {
   match length {
     :fixed(size) => if @size != size { fail @error("adds up to {@size}, but the length is {size}") }
     :variable => {
-      (size, most) = (@size - prefix_size, max_length - prefix_size)
+      repeated = @repeat.map(repeat => repeat.most * repeat.size) else 0
+      (size, most) = (@size + repeated - prefix_size, max_length - prefix_size)
       if not 1 <= size <= most {
         fail @error("adds up to {size}, which isn't from 1 to {most}")
       }

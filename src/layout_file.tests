@@ -78,3 +78,44 @@ test "in a variable layout each type has its own size, after the prefix" {
   expect refusal(start) == "3: a adds up to 0, which isn't from 1 to 65531"
   expect refusal("{start};filler 65532") == "3: a adds up to 65532, which isn't from 1 to 65531"
 }
+
+const counted = "length variable;encoding ascii;positive C;negative D;unsigned F;record a"
+
+test "each occurrence has its own columns, which types share by name" {
+  first = "type text A;number n 9;repeat n 2;text x 1;filler 2;hex y 1"
+  second = "record b;type text B;text x 1;number m 99;repeat m 3;text z 5;text y 1"
+  parsed = parse("{counted};{first};{second}".replace(";", "\n"))
+  expect parsed.header() == "record,type,n,x.1,y.1,x.2,y.2,x,m,z.1,z.2,z.3,y.3\n"
+  expect parsed.types[0].all_fields().map(field => "{field.name} {field.at} {field.column}")
+    == ["n 5 2", "x.1 6 3", "y.1 9 4", "x.2 10 5", "y.2 13 6"]
+  expect parsed.types[1].all_fields().map(field => field.column) == [7, 8, 9, 4, 10, 6, 11, 12]
+  expect parsed.length == 4 + 4 + 3 * 6
+}
+
+test "a count is an earlier number of its record, with no S or V" {
+  count = each("number n S9", "number n 9V9", "number n 9v", "amount n 9", "text n 1", "number m 9")
+  expect refusal("{counted};{count};repeat n 2;filler 1")
+    == "8: n isn't an earlier number of this record with no S or V"
+  expect refusal("{counted};number n 9;record b;repeat n 2;number n 9")
+    == "9: n isn't an earlier number of this record with no S or V"
+}
+
+test "any other use of repeat is refused" {
+  start = "{counted};number n 9"
+  expect refusal("length variable;repeat n 2") == "2: a field has to come after a record line"
+  expect refusal("{start.replace("variable", "3")};repeat n 2") == "8: repeat needs length variable"
+  expect refusal("{start};repeat n") == "8: expected repeat COUNT MOST"
+  expect refusal("{start};repeat n 0") == "8: 0 isn't a count of occurrences from 1 to 65535"
+  expect refusal("{start};repeat n 2{each("", ";record b")}")
+    == "6: a needs a field after its repeat"
+  expect refusal("{start};repeat n 2;filler 1;repeat n 2") == "10: a record has only one repeat"
+  expect refusal("{start};repeat n 2;type text A") == "9: the type field can't be repeated"
+  expect refusal("{start};repeat n 2;text n 1") == "9: the name n is taken"
+  expect refusal("{start};repeat n 2;text x 1;hex x 1") == "10: the name x is taken"
+}
+
+test "a type's size has its group at its most" {
+  expect refusal("{counted};number n 9;repeat n 32765;filler 2") == "accepted"
+  expect refusal("{counted};number n 99;repeat n 32765;filler 2")
+    == "6: a adds up to 65532, which isn't from 1 to 65531"
+}

@@ -72,7 +72,7 @@ pub fn Unpacker.extremes(self) -> List<(Size, Size)> {
 fn expected_nibbles(record: RecordType, length: Size) -> List<Expected> {
   claim is_expected_by(result, record.fields, record.fields.size)
 
-  proof record.fields_are_apart()
+  proof layout.fields_are_apart(record.fields)
   var expected = List.filled(2 * length, Expected.anything)
   for field in record.fields {
     :packed(picture) = field.kind else continue
