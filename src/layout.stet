@@ -1,7 +1,7 @@
 // What a file's records look like. src/layout_file.stet reads this from the user's description.
 import ./amounts { Picture }
 import ./code_page { CodePage }
-import ./nibbles { Nibble, nibble_of }
+import ./nibbles { Nibble, decimal_value, nibble_of }
 import ./prefixes
 
 // The first code of each list is the one that packing writes.
@@ -61,6 +61,29 @@ pub proof fn fields_are_apart(fields: Fields) {
 // `size` bytes each, and its fields' positions count from the start of an occurrence. `columns` has
 // those of the first occurrence's fields, then the second's, and so on.
 pub data Repeat { count: Field, most: u16, size: Size, fields: Fields, columns: List<Size> }
+
+// The number in the count field of the record that starts at `bytes[start]`.
+pub spec fn Repeat.count_at(self, bytes: [u8], start: Int) -> Int {
+  decimal_value(bytes, start, 2 * @count.at, 2 * (@count.at + @count.size) - 1)
+}
+
+// Returns none if the count is above `most`. It doesn't check the count's digits or its sign.
+pub inline fn Repeat.read_count(self, bytes: [u8], start: Size) -> u16? {
+  claim (result is none) == (@count_at(bytes, start) > @most)
+  claim if result is some(count) { count == @count_at(bytes, start) }
+
+  // A count may have any number of digits, so it stops growing once it's too large.
+  var count = 0
+  for position in 2 * @count.at..@count.sign_at() {
+    invariant count == min(decimal_value(bytes, start, 2 * @count.at, position), @most + 1)
+
+    byte = bytes[start + position / 2]
+    count =
+      min(10 * count + (if position % 2 == 0 { byte / 16 } else { byte % 16 }), Int(@most) + 1)
+  }
+
+  if count <= @most { u16(count) } else { none }
+}
 
 // The fields of an occurrence, with its own columns and their names. The first has the index 0.
 pub fn Repeat.occurrence(self, index: Size) -> List<Field> {

@@ -9,7 +9,7 @@ part proofs/totals
 import big
 import ./buffers { Lanes, Vector, load, vector_size }
 import ./groups { Member, Members, Records, group_size }
-import ./layout { Field, Layout, RecordType }
+import ./layout { Field, Fields, Layout, RecordType, Repeat }
 import ./nibbles { decimal_value, nibble_of }
 
 // Some records of one type, which are to be added up.
@@ -71,19 +71,22 @@ type Amount { field: Field, places: Size, first_limb: Size }
 
 fn Amount.limb_count(self) -> Size { @field.size.ceil_div(8) }
 
-// Where one type's amounts are.
-type Plan { name: Text, amounts: List<Amount>, limbs: List<Limb>, windows: List<Window> }
+// Where the amounts are in a record, or in an occurrence.
+type Plan { amounts: List<Amount>, limbs: List<Limb>, windows: List<Window> }
   claim are_windows_of(@windows, @limbs, @limbs.size)
   claim every amount in @amounts { amount.has_its(@limbs, amount.limb_count()) }
 
-pub type Adder { plans: List<Plan>, negative_signs: [u8; 16] }
+// Occurrences are added up as if each were a record, so they all share their sums.
+type TypePlan { record: RecordType, once: Plan, repeated: Plan }
+
+pub type Adder { plans: List<TypePlan>, negative_signs: [u8; 16] }
   claim are_masks(@negative_signs)
 
 // Only the Adder that made these can add to them or report them.
 pub type Totals { tallies: List<Tally> }
 
-// One type's count of records, and the sums of each of its limbs.
-type Tally { records: Size, sums: List<Sums> }
+// One type's count of records, and the sums of each limb of its two plans.
+type Tally { records: Size, once: List<Sums>, repeated: List<Sums> }
 type Sums { positive: i128 = 0, negative: i128 = 0 }
 
 fn Sums.of_sign(self, is_negative: Bool) -> i128 {
@@ -147,11 +150,17 @@ pub fn Adder.new(layout: Layout) -> Adder {
 
   claim result.plans.size == layout.types.size
   claim every i, record in layout.types {
-    result.plans[i].fields() == record.fields.filter(is_amount)
+    result.plans[i].record == record
+      and result.plans[i].once.fields() == record.fields.filter(is_amount)
+      and result.plans[i].repeated.fields() == repeated_fields(record).filter(is_amount)
   }
 
   Adder {
-    plans: layout.types.map(record => Plan(record)),
+    plans: layout.types.map(record => TypePlan {
+      record,
+      once: Plan(record.fields),
+      repeated: Plan(repeated_fields(record)),
+    }),
     negative_signs: layout.signs.negative_table(),
   }
 }
@@ -160,12 +169,16 @@ spec fn is_amount(field: Field) -> Bool { field.is_totaled and field.kind is :pa
 
 spec fn Plan.fields(self) -> List<Field> { @amounts.map(amount => amount.field) }
 
-fn Plan.new(record: RecordType) -> Plan {
-  claim result.fields() == record.fields.filter(is_amount)
+fn repeated_fields(record: RecordType) -> Fields {
+  if record.repeat is some(repeat) { repeat.fields } else { [] }
+}
+
+fn Plan.new(fields: Fields) -> Plan {
+  claim result.fields() == fields.filter(is_amount)
 
   var amounts = List<Amount>(), limbs = List<Limb>()
-  for done, field in record.fields {
-    spec end = if done == 0 { 0 } else { record.fields[done - 1].at + record.fields[done - 1].size }
+  for done, field in fields {
+    spec end = if done == 0 { 0 } else { fields[done - 1].at + fields[done - 1].size }
 
     invariant are_in_order(limbs), every limb in limbs { limb.end() <= end }
 
@@ -176,7 +189,7 @@ fn Plan.new(record: RecordType) -> Plan {
     }
   }
 
-  Plan { name: record.name, amounts, limbs, windows: windows_for(limbs) }
+  Plan { amounts, limbs, windows: windows_for(limbs) }
 }
 
 fn Amount.push_limbs(self, edit limbs: List<Limb>) {
@@ -235,17 +248,38 @@ fn Window.push(edit self, limb: Limb) {
 
 pub fn Adder.zero(self) -> Totals {
   claim result.tallies.size == @plans.size
-  claim every i, plan in @plans { result.tallies[i].sums.size == plan.limbs.size }
-  claim every tally in result.tallies {
-    tally.records == 0 and every sums in tally.sums { sums.positive == 0 and sums.negative == 0 }
+  claim every i, plan in @plans {
+    result.tallies[i].records == 0
+      and plan.once.is_zero(result.tallies[i].once)
+      and plan.repeated.is_zero(result.tallies[i].repeated)
   }
 
   Totals {
-    tallies: @plans.map(plan => Tally { records: 0, sums: List.filled(plan.limbs.size, Sums {}) }),
+    tallies: @plans.map(plan => Tally {
+      records: 0,
+      once: plan.once.zero(),
+      repeated: plan.repeated.zero(),
+    }),
   }
 }
 
-// Adds records of one type, whose digits and signs have been checked.
+spec fn Plan.is_zero(self, sums: [Sums]) -> Bool {
+  sums.size == @limbs.size and every sum in sums { sum.positive == 0 and sum.negative == 0 }
+}
+
+fn Plan.zero(self) -> List<Sums> { List.filled(@limbs.size, Sums {}) }
+
+// Where each occurrence that its record's count calls for starts, for each of the members.
+spec fn occurrences(record: RecordType, records: Records, members: [Member]) -> [Int] {
+  repeat = record.repeat else return []
+  last = members.last() else return []
+  start = records.start(last)
+  occurrences(record, records, members[..members.size - 1])
+    + range_list(0, repeat.count_at(records.bytes, start))
+      .map(index => start + record.size + index * repeat.size)
+}
+
+// Adds records of one type, whose digits, signs and lengths have been checked.
 pub fn Adder.add(self, edit totals: Totals, type_index: Size, records: Records, members: Members) {
   spec added = addends(records, members.all(), @negative_signs)
   spec before = old totals.tallies
@@ -255,15 +289,72 @@ pub fn Adder.add(self, edit totals: Totals, type_index: Size, records: Records, 
   }
 
   claim totals.tallies[type_index].records == before[type_index].records + members.all().size
-  claim every amount in @plans[type_index].amounts {
-    every is_negative: Bool {
-      amount.has_grown(before[type_index].sums, totals.tallies[type_index].sums, added, is_negative)
-    }
-  }
+  claim @plans[type_index].once.has_grown(
+    before[type_index].once,
+    totals.tallies[type_index].once,
+    added,
+  )
+
+  // A repeated amount's total gains each occurrence once, and nothing beyond a record's count.
+  claim @plans[type_index].repeated.has_grown(
+    before[type_index].repeated,
+    totals.tallies[type_index].repeated,
+    Addends { ..added, starts: occurrences(@plans[type_index].record, records, members.all()) },
+  ) or @plans[type_index].record.repeat is none
 
   edit tally = totals.tallies[type_index]
   tally.records += members.all().size
-  @plans[type_index].add(edit tally.sums, records, members.all(), @negative_signs)
+  plan = @plans[type_index]
+  plan.once.add(edit tally.once, records, members.all(), @negative_signs)
+  if plan.record.repeat is some(repeat) {
+    starts = find_occurrences(plan.record, repeat, records, members.all())
+    plan.repeated.add_all(edit tally.repeated, records.bytes, starts, @negative_signs)
+  }
+}
+
+spec fn Plan.has_grown(self, before: [Sums], after: [Sums], added: Addends) -> Bool {
+  every amount in @amounts {
+    every is_negative: Bool { amount.has_grown(before, after, added, is_negative) }
+  }
+}
+
+fn find_occurrences(
+  record: RecordType,
+  repeat: Repeat,
+  records: Records,
+  members: [Member],
+) -> List<Size> {
+  proved require record.repeat == repeat
+  claim result == occurrences(record, records, members)
+
+  var starts = List<Size>()
+  for done, member in members {
+    invariant starts == occurrences(record, records, members[..done])
+
+    start = records.offset(member, 0)
+    count = repeat.read_count(records.bytes, start) else panic("the count has been checked")
+    for index in 0..Int(count) { starts.push(start + record.size + index * repeat.size) }
+  }
+
+  starts
+}
+
+const whole_group: List<Member> = List.filled_by(group_size, position => Member(position))
+
+// Adds what's at each of the starts, a group at a time.
+fn Plan.add_all(self, edit sums: [Sums], bytes: [u8], starts: [Size], negative_signs: [u8; 16]) {
+  proved require are_masks(negative_signs)
+  claim @has_grown(old sums, sums, Addends { bytes, starts, negative_signs })
+
+  var done: Size = 0
+  while done < starts.size {
+    invariant done <= starts.size,
+      @has_grown(old sums, sums, Addends { bytes, starts: starts[..done], negative_signs })
+
+    count = min(starts.size - done, group_size)
+    @add(edit sums, Records { bytes, starts: starts[done..] }, whole_group[..count], negative_signs)
+    done += count
+  }
 }
 
 fn Plan.add(
@@ -276,9 +367,7 @@ fn Plan.add(
   spec added = addends(records, members, negative_signs)
   proved require are_masks(negative_signs)
   claim added.went_to(old sums, sums, @limbs, 0, @limbs.size)
-  claim every amount in @amounts {
-    every is_negative: Bool { amount.has_grown(old sums, sums, added, is_negative) }
-  }
+  claim @has_grown(old sums, sums, added)
 
   for done, window in @windows {
     invariant added.went_to(old sums, sums, @limbs, 0, limbs_in(@windows, done))
@@ -392,32 +481,39 @@ pub fn Totals.merge(edit self, other: Totals) {
 
 spec fn Tally.is_sum_of(self, first: Tally, second: Tally) -> Bool {
   @records == first.records + second.records
-    and @sums.size == first.sums.size
-    and second.sums.size <= @sums.size
-    and every i, sums in second.sums {
-      @sums[i].positive == first.sums[i].positive + sums.positive
-        and @sums[i].negative == first.sums[i].negative + sums.negative
-    }
+    and are_sums_of(@once, first.once, second.once)
+    and are_sums_of(@repeated, first.repeated, second.repeated)
+}
+
+spec fn are_sums_of(merged: [Sums], first: [Sums], second: [Sums]) -> Bool {
+  merged.size == first.size and second.size <= merged.size and every i, sums in second {
+    merged[i].positive == first[i].positive + sums.positive
+      and merged[i].negative == first[i].negative + sums.negative
+  }
 }
 
 fn Tally.merge(edit self, other: Tally) {
   claim @is_sum_of(old self, other)
 
   @records += other.records
-  for i, sums in other.sums { @sums[i].add(sums) }
+  for i, sums in other.once { @once[i].add(sums) }
+  for i, sums in other.repeated { @repeated[i].add(sums) }
 }
 
 // The contents of totals.csv.
 pub fn Adder.report(self, totals: Totals) -> Text {
   var report = "type,field,records,positive,negative,net\n"
   for i, plan in @plans {
-    tally = totals.tallies[i]
-    for amount in plan.amounts {
-      report.add("{plan.name},{amount.field.name},{tally.records},{amount.figures(tally.sums)}\n")
-    }
+    (name, tally) = (plan.record.name, totals.tallies[i])
+    report.add(plan.once.report(name, tally.records, tally.once))
+    report.add(plan.repeated.report(name, tally.records, tally.repeated))
   }
 
   report
+}
+
+fn Plan.report(self, name: Str, records: Size, sums: [Sums]) -> Text {
+  @amounts.map(amount => "{name},{amount.field.name},{records},{amount.figures(sums)}\n").join("")
 }
 
 // A number of units, with all its digits and at least one before the point.

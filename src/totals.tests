@@ -36,3 +36,26 @@ test "a total may outgrow its field, and any machine word" {
   sum = "9".repeat(63) + "0.00"
   expect total("S9(61)V99", List.filled(1000, "9".repeat(63) + "D")) == "1000,0.00,-{sum},-{sum}"
 }
+
+test "a repeated amount has one total, of just the occurrences that each count calls for" {
+  start = "length variable\nencoding ascii\npositive C\nnegative D\nunsigned F\nrecord a"
+  adder =
+    Adder(layout_file.parse("{start}\namount fee S9\nnumber n 999\nrepeat n 300\namount x S9V99"))
+
+  // Each record is followed by an occurrence that isn't its own.
+  var bytes = List<u8>(), starts = List<Size>(), members = Members(), totals = adder.zero()
+  for position, count in [2, 0, 300, group_size] {
+    members.add(u8(position))
+    starts.push(bytes.size)
+    occurrences = List.filled_by(count + 1, index => if index == 1 { "500D" } else { "001C" })
+    bytes.append(
+      codec.from_hex("000000001C{count.zero_pad(3)}F{occurrences.join("")}") else panic("hex")
+    )
+  }
+
+  bytes.grow_by(buffers.slack, 0x99)
+  var batch = adder.zero()
+  adder.add(edit batch, 0, Records { bytes, starts }, members)
+  totals.merge(batch)
+  expect adder.report(totals).lines()[1..] == ["a,fee,4,4,0,4", "a,x,4,4.27,-15.00,-10.73"]
+}
