@@ -1,5 +1,6 @@
 // What goes into a conversion in either direction, and what comes out. Batches don't depend on each
 // other, so they can be converted on several cores.
+import ./layout { Repeat }
 import ./totals { Totals }
 
 // Where a record or a line starts. Numbers count from 1, and offsets are bytes from 0.
@@ -12,6 +13,7 @@ pub type Reason =
   | bad_digit
   | unknown_sign
   | unknown_type
+  | bad_count
   | wrong_length
   | incomplete
   | bad_row
@@ -21,6 +23,10 @@ pub type Reason =
 // Why a record can't be trusted. `field` is empty if no one field is to blame. `detail` is written
 // unquoted, so it has no commas, quotes or text from the input.
 pub data Fault { reason: Reason, field: Text = "", detail: Text }
+
+pub fn bad_count(repeat: Repeat) -> Fault {
+  Fault { reason: :bad_count, field: repeat.count.name, detail: "it's above {repeat.most}" }
+}
 
 // `records` and `rejects` are the next pieces of those two files.
 pub data Outcome {

@@ -46,6 +46,23 @@ pub inline fn Members.retain(edit self, is_kept: fn(Member) -> Bool) {
   @count = kept
 }
 
+// Removes the members that match, and returns them.
+pub inline fn Members.remove_where(edit self, matches: fn(Member) -> Bool) -> Members {
+  var removed = Members(), kept = 0
+  for i in 0..@count {
+    // Each goes in both lists, since a branch would be hard to predict.
+    position = @positions[i]
+    is_removed = matches(position)
+    removed.positions[removed.count] = position
+    removed.count += Int(is_removed)
+    @positions[kept] = position
+    kept += Int(not is_removed)
+  }
+
+  @count = kept
+  removed
+}
+
 // A claim can only say that a closure returned by way of a function.
 inline fn asks(is_kept: fn(Member) -> Bool, member: Member) -> Bool { is_kept(member) }
 

@@ -57,6 +57,10 @@ pub proof fn fields_are_apart(fields: Fields) {
   }
 }
 
+pub spec fn are_sound(fields: [Field], signs: SignCodes, bytes: [u8], start: Int) -> Bool {
+  every field in fields { field.is_sound(signs, bytes, start) }
+}
+
 // What follows a `repeat` line, which README.md calls a group. It occurs up to `most` times, in
 // `size` bytes each, and its fields' positions count from the start of an occurrence. `columns` has
 // those of the first occurrence's fields, then the second's, and so on.
@@ -105,7 +109,13 @@ pub inline fn RecordType.size_with(self, count: Size) -> Size {
   if @repeat is some(repeat) { @size + count * repeat.size } else { @size }
 }
 
-pub fn RecordType.max_size(self) -> Size { @size_with(@repeat?.most else 0) }
+pub fn RecordType.repeated_fields(self) -> Fields {
+  if @repeat is some(repeat) { repeat.fields } else { [] }
+}
+
+pub fn RecordType.most(self) -> Size { @repeat?.most else 0 }
+
+pub fn RecordType.max_size(self) -> Size { @size_with(@most()) }
 
 // The fields of a record that has every occurrence, at their positions in it.
 pub fn RecordType.all_fields(self) -> List<Field> {
@@ -120,8 +130,24 @@ pub fn RecordType.all_fields(self) -> List<Field> {
   fields
 }
 
-pub spec fn RecordType.is_sound(self, signs: SignCodes, bytes: [u8], start: Int) -> Bool {
-  every field in @fields { field.is_sound(signs, bytes, start) }
+// The record's count is within its limit, and it has just the bytes that its type and count call
+// for.
+pub spec fn RecordType.has_length(self, bytes: [u8], start: Int, size: Int) -> Bool {
+  repeat = @repeat else return size == @size
+  count = repeat.count_at(bytes, start)
+  count <= repeat.most and size == @size + count * repeat.size
+}
+
+pub spec fn RecordType.has_sound_occurrences(
+  self,
+  signs: SignCodes,
+  bytes: [u8],
+  start: Int,
+) -> Bool {
+  repeat = @repeat else return true
+  every index in 0..repeat.count_at(bytes, start) {
+    are_sound(repeat.fields, signs, bytes, start + @size + index * repeat.size)
+  }
 }
 
 // Every row starts with these. The fields' columns follow, and fields of one name share a column.
@@ -140,6 +166,14 @@ pub data Layout {
   types: List<RecordType>,
   columns: List<Text>,
 } where length > 0
+
+// The `size` bytes from `start` on are a record of this type that can be trusted.
+pub spec fn Layout.is_sound(self, record: RecordType, bytes: [u8], start: Int, size: Int) -> Bool {
+  are_sound(record.fields, @signs, bytes, start)
+    and (not @is_variable
+      or (record.has_length(bytes, start, size)
+        and record.has_sound_occurrences(@signs, bytes, start)))
+}
 
 // A record with its type code, and blanks elsewhere.
 pub fn Layout.blank_record(self, record: RecordType) -> List<u8> {

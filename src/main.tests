@@ -128,3 +128,119 @@ test "variable records go there and back, but for one that ends inside its prefi
     expect read_file_bytes("back/records.dat") == from_hex("00070000 00125D")
   })
 }
+
+const charges_layout = """
+  length variable
+  encoding ascii
+  positive C
+  negative D
+  unsigned F
+  record invoice
+  type text I
+  text customer 4
+  number lines 9
+  repeat lines 3
+  text code 1
+  amount charge S9(3)V99
+  record payment
+  type text P
+  text customer 4
+  amount paid S9(3)V99
+  """
+
+const charges = "00120000 49 41434D45 2F 41 12345C 42 00125D"
+  + "000C0000 50 41434D45 50001C"
+  + "000A0000 49 4C454520 0F"
+  + "00160000 49 4B494D20 3F 41 77777C 42 10010C 43 00070C"
+
+const charges_header =
+  "record,type,customer,lines,code.1,charge.1,code.2,charge.2,code.3,charge.3,paid\n"
+
+const charges_rows = """
+  1,invoice,ACME,2,A,123.45,B,-1.25,,,
+  2,payment,ACME,,,,,,,,500.01
+  3,invoice,LEE,0,,,,,,,
+  4,invoice,KIM,3,A,777.77,B,100.10,C,0.70,
+
+  """
+
+const charges_totals = """
+  type,field,records,positive,negative,net
+  invoice,charge,3,1002.02,-1.25,1000.77
+  payment,paid,1,500.01,0.00,500.01
+
+  """
+
+fn with_charges(scene: fn()) {
+  scenarios.run(main, autostart: false, files: [("layout", charges_layout)], scene)
+}
+
+fn has_saved_nothing() -> Bool {
+  ["records.csv", "rejects.csv", "totals.csv"].all(name => read_file("out/{name}") is none)
+}
+
+test "each occurrence has its own columns, and they share a total" with scenarios {
+  with_charges(() => {
+    write_file("in", from_hex(charges))
+    expect run_command("unpack layout in out")
+      == CommandResult { stdout: "4 converted, 0 rejected\n" }
+    expect read_file("out/records.csv") == charges_header + charges_rows
+    expect read_file("out/totals.csv") == charges_totals
+  })
+}
+
+test "a record's type is checked first, then its count, its length and its fields" with scenarios {
+  input = "000C0000 50 41434D45 50001C"
+    + "000D0000 50 41434D45 50001C 20"
+    + "000E0000 49 41434D45 4F 41 12345C"
+    + "000E0000 49 41434D45 2F 41 1A345C"
+    + "00120000 49 41434D45 2F 41 12345C 42 001257"
+    + "00040000"
+    + "00070000 58595A"
+    + "000A0000 49 41434D45 2C"
+    + "000E0000 49 41434D45 1F 41 00125D"
+    + "000C0000 50 41434D45 5000"
+  with_charges(() => {
+    expect run_command("unpack layout - out", input: from_hex(input))
+      == CommandResult { exit_code: 1, stdout: "2 converted, 8 rejected\n" }
+    expect read_file("out/records.csv")
+      == charges_header + "1,payment,ACME,,,,,,,,500.01\n9,invoice,ACME,1,A,-1.25,,,,,\n"
+    expect read_file("out/totals.csv")
+      == charges_totals.replace("3,1002.02,-1.25,1000.77", "1,0.00,-1.25,-1.25")
+    expect read_file("out/rejects.csv") == """
+      record,offset,reason,field,detail,raw
+      2,12,wrong_length,,it has 13 bytes and not 12,000D00005041434D4550001C20
+      3,25,bad_count,lines,it's above 3,000E00004941434D454F4112345C
+      4,39,wrong_length,,it has 14 bytes and not 18,000E00004941434D452F411A345C
+      5,53,unknown_sign,charge.2,7 in the low half of the byte at offset 70,001200004941434D452F4112345C42001257
+      6,71,wrong_length,,its 4 bytes are too few to hold its type,00040000
+      7,75,unknown_type,,the type field holds 58 in hex,0007000058595A
+      8,82,unknown_sign,lines,C in the low half of the byte at offset 91,000A00004941434D452C
+      10,106,incomplete,,only 11 of 12 bytes,000C00005041434D455000
+
+      """
+  })
+}
+
+test "a broken prefix fails the run, which names the first and saves nothing" with scenarios {
+  paid = "50 41434D45 50001C"
+  with_charges(() => {
+    write_file("in", from_hex("000C0000 {paid} 000C0000 {paid} 000C0100 {paid} 00020000"))
+    expect run_command("unpack layout in out")
+      == failed("the record prefix at offset 24 is broken: it's 000C0100 in hex")
+    expect has_saved_nothing()
+  })
+}
+
+test "a group needs a variable layout and an unsigned count" with scenarios {
+  with_charges(() => {
+    write_file("fixed", charges_layout.replace("variable", "10"))
+    expect run_command("unpack fixed - out")
+      == failed("line 10 of the layout: repeat needs length variable")
+    write_file("signed", charges_layout.replace("lines 9", "lines S9"))
+    expect run_command("unpack signed - out") == failed(
+      "line 10 of the layout: lines isn't an earlier number of this record with no S or V"
+    )
+    expect has_saved_nothing()
+  })
+}

@@ -227,6 +227,20 @@ inline fn Checker.is_part_sound(self, part: Part, bytes: [u8], start: Size) -> B
   masks.bitmask_x64(k => broken[k] != 0) == 0
 }
 
+// The record starts at `bytes[start]`, and needs slack.
+pub inline fn Checker.is_sound(self, bytes: [u8], start: Size) -> Bool {
+  claim result == @rules.is_sound(bytes, start)
+
+  for done, part in @parts {
+    invariant @passes(done, bytes, start)
+
+    if not @is_part_sound(part, bytes, start) { return false }
+  }
+
+  proof parts_cover_the_rules(self, bytes, start)
+  true
+}
+
 // Returns the position of the first nibble that isn't as expected. `record` needs slack.
 pub simd fn Checker.first_fault(self, record: [u8]) -> Size? {
   claim (result is none) == @rules.is_sound(record, 0)

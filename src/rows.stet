@@ -10,14 +10,18 @@ import ./amounts { Picture }
 import ./buffers { Lane, Lanes, Vector, first_lanes, load, slack, store, vector_size }
 import ./code_page { CodePage }
 import ./groups { Member, Members, Records, group_size }
-import ./layout { Field, Layout, RecordType, type_column }
+import ./layout { Field, Layout, RecordType }
 import ./nibbles { Nibble, hex_digit, nibble_of }
+import ./sections { Run }
 
 // The last lane is left empty, so that a mask can mark where the strip ends.
 const max_strip_size = vector_size - 1
 type StripSize = Int where 0 <= it <= max_strip_size
 
-pub type RowPlan { steps: List<Step>, pub readonly max_size: Size }
+pub type RowPlan { stages: List<Stage> }
+
+// The steps for one section, which are taken for each occurrence if it's a run.
+type Stage { steps: List<Step>, run: Run? }
 
 type Step = strip(Strip) | text(TextCell) | wide_amount(Picture, at: u16)
 
@@ -57,22 +61,32 @@ type Strip {
 type Planner { steps: List<Step> = [], strip: Strip = Strip {} }
 
 pub fn RowPlan.new(layout: Layout, record: RecordType) -> RowPlan {
-  var planner = Planner {}, column = type_column
-  planner.add_fixed(",{record.name}")
-  for field in record.fields.sorted_by(field => field.column) {
-    planner.add_fixed(",".repeat(field.column - column))
-    column = field.column
-    match field.kind {
-      :text => planner.add_text(field)
-      :hex => planner.add_hex(field)
-      :packed(picture) => planner.add_amount(field, picture)
+  all = sections.of(layout, record)
+  var stages = List<Stage>()
+  for index, section in all {
+    var planner = Planner {}
+    if index == 0 { planner.add_fixed(",{record.name}") }
+    for cell in section.cells {
+      planner.add_fixed(",".repeat(cell.commas))
+      match cell.field.kind {
+        :text => planner.add_text(cell.field)
+        :hex => planner.add_hex(cell.field)
+        :packed(picture) => planner.add_amount(cell.field, picture)
+      }
     }
+
+    if index == all.size - 1 { planner.add_fixed("{",".repeat(section.commas_after)}\n") }
+    planner.end_strip()
+    stages.push(Stage { steps: planner.steps, run: section.run })
   }
 
-  planner.add_fixed("{",".repeat(layout.columns.size - 1 - column)}\n")
-  planner.end_strip()
-  max_size = record.name.size + layout.columns.size + record.fields.sum(max_cell_size)
-  RowPlan { steps: planner.steps, max_size }
+  RowPlan { stages }
+}
+
+// The size of the longest row that has `count` occurrences, without its number.
+pub fn max_size(layout: Layout, record: RecordType, count: Size) -> Size {
+  occurrence = record.repeat.map(repeat => repeat.fields.sum(max_cell_size)) else 0
+  record.name.size + layout.columns.size + record.fields.sum(max_cell_size) + count * occurrence
 }
 
 fn max_cell_size(field: Field) -> Int {
@@ -234,7 +248,48 @@ pub inline fn Drafts.copy_row(self, position: Member, edit out: [u8]) -> Size {
   size
 }
 
+// Each member's length has to be the one that its count calls for.
 pub fn RowPlan.write(
+  self,
+  edit drafts: Drafts,
+  records: Records,
+  members: Members,
+  page: CodePage,
+  negative_signs: [u8; 16],
+) {
+  for stage in @stages {
+    run = stage.run else {
+      stage.write(edit drafts, records, members.all(), page, negative_signs)
+      continue
+    }
+
+    var left = members
+    for index in 0..run.occurrences {
+      at = run.start_of(index)
+      ended = left.remove_where(member => records.size_of(member) <= at)
+      write_commas(edit drafts.text, edit drafts.ends, ended.all(), run.commas_from(index))
+      if left.all().is_empty() { break }
+
+      occurrences = Records { bytes: records.bytes[at..], starts: records.starts }
+      stage.write(edit drafts, occurrences, left.all(), page, negative_signs)
+    }
+  }
+}
+
+simd fn write_commas(
+  edit out: [u8],
+  edit ends: [Size; group_size],
+  members: [Member],
+  count: Size,
+) {
+  for member in members {
+    start = ends[member]
+    for at in start..start + count by vector_size { store(edit out, at, [','; vector_size]) }
+    ends[member] = start + count
+  }
+}
+
+fn Stage.write(
   self,
   edit drafts: Drafts,
   records: Records,

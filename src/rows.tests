@@ -24,5 +24,6 @@ test "the widest rows fit their drafts, and leave the next ones alone" (pick: u8
   input = List.filled(3, model.with_prefix(widest_record(model, model.types[index]))).flatten()
   text = unpack_batch(Unpacker(layout), batch_of(input)).records.utf8_lossy()
   expect csv.rows(text, ',') == model.unpack(input).rows
-  expect text.size / 3 - "1".size <= RowPlan(layout, layout.types[index]).max_size
+  expect text.size / 3 - "1".size
+    <= max_size(layout, layout.types[index], layout.types[index].most())
 }

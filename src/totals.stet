@@ -152,14 +152,14 @@ pub fn Adder.new(layout: Layout) -> Adder {
   claim every i, record in layout.types {
     result.plans[i].record == record
       and result.plans[i].once.fields() == record.fields.filter(is_amount)
-      and result.plans[i].repeated.fields() == repeated_fields(record).filter(is_amount)
+      and result.plans[i].repeated.fields() == record.repeated_fields().filter(is_amount)
   }
 
   Adder {
     plans: layout.types.map(record => TypePlan {
       record,
       once: Plan(record.fields),
-      repeated: Plan(repeated_fields(record)),
+      repeated: Plan(record.repeated_fields()),
     }),
     negative_signs: layout.signs.negative_table(),
   }
@@ -168,10 +168,6 @@ pub fn Adder.new(layout: Layout) -> Adder {
 spec fn is_amount(field: Field) -> Bool { field.is_totaled and field.kind is :packed(_) }
 
 spec fn Plan.fields(self) -> List<Field> { @amounts.map(amount => amount.field) }
-
-fn repeated_fields(record: RecordType) -> Fields {
-  if record.repeat is some(repeat) { repeat.fields } else { [] }
-}
 
 fn Plan.new(fields: Fields) -> Plan {
   claim result.fields() == fields.filter(is_amount)

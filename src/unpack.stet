@@ -6,7 +6,7 @@ import ./batches { Batch, Fault, Line, Outcome, Position, listed }
 import ./buffers { slack }
 import ./counters { Counter, counter_digits }
 import ./groups { Member, Members, Records, group_size }
-import ./layout { Field, Layout, RecordType, SignCodes }
+import ./layout { Field, Fields, Layout, RecordType, SignCodes, are_sound }
 import ./lookup { Lookup }
 import ./nibbles { Checker, Expected, Rules }
 import ./prefixes { prefix_size }
@@ -26,55 +26,75 @@ pub type Unpacker {
 }
   claim @plans.size == @layout.types.size
   claim every i in 0..min(@plans.size, @layout.types.size) {
-    are_rules_of(@plans[i].checker.rules, @layout.types[i], @layout.signs)
+    @plans[i].checks(@layout.types[i], @layout.signs)
   }
   claim every code in 0..16 {
     (@negative_signs[code] != 0) == @layout.signs.negative.has(u8(code))
   }
 
-// All that can be worked out ahead for one record type.
-type Plan { checker: Checker, row: RowPlan }
+// All that can be worked out ahead for one record type. `checker` is for the fields before any
+// `repeat`. If there's none, the other two have nothing to check.
+type Plan { checker: Checker, count: Checker, occurrence: Checker, row: RowPlan }
 
 fn Plan.new(layout: Layout, record: RecordType) -> Plan {
-  claim are_rules_of(result.checker.rules, record, layout.signs)
+  claim result.checks(record, layout.signs)
 
-  signed_codes = layout.signs.positive + layout.signs.negative
+  count: Fields = if record.repeat is some(repeat) { [repeat.count] } else { [] }
   Plan {
-    checker: Checker(expected_nibbles(record, record.size), signed_codes, layout.signs.unsigned),
+    checker: checker_for(record.fields, layout.signs),
+    count: checker_for(count, layout.signs),
+    occurrence: checker_for(record.repeated_fields(), layout.signs),
     row: RowPlan(layout, record),
   }
 }
 
-// A type's checker passes just the records whose fields have the digits and signs of their
-// pictures.
+fn checker_for(fields: Fields, signs: SignCodes) -> Checker {
+  claim are_rules_of(result.rules, fields, signs)
+
+  Checker(expected_nibbles(fields), signs.positive + signs.negative, signs.unsigned)
+}
+
+// A type's checkers pass just the records and occurrences whose fields have the digits and signs of
+// their pictures.
 pub proof fn Unpacker.checks_the_layout(self, type_index: Size, bytes: [u8], start: Int) {
   require type_index < @layout.types.size
   claim @plans[type_index].checker.rules.is_sound(bytes, start)
-    == @layout.types[type_index].is_sound(@layout.signs, bytes, start)
+    == are_sound(@layout.types[type_index].fields, @layout.signs, bytes, start)
+  claim @plans[type_index].occurrence.rules.is_sound(bytes, start)
+    == are_sound(@layout.types[type_index].repeated_fields(), @layout.signs, bytes, start)
 }
 
 pub fn Unpacker.new(layout: Layout) -> Unpacker {
   plans = layout.types.map(record => Plan(layout, record))
   codes = Lookup(layout.types.map(record => record.code))
   negative_signs = layout.signs.negative_table()
-  max_row_size = plans.map(plan => plan.row.max_size).max() else panic("a layout has a record")
+  row_sizes = layout.types.map(record => rows.max_size(layout, record, record.most()))
+  max_row_size = row_sizes.max() else panic("a layout has a record")
   Unpacker { layout, adder: Adder(layout), codes, plans, negative_signs, max_row_size }
 }
 
 // The most that a record adds to records.csv.
 pub inline fn Unpacker.max_line_size(self) -> Size { counter_digits + @max_row_size }
 
-// The size of each type's record, and the most that it adds to records.csv.
+// The sizes of each type's shortest and longest records, and the most that they add to records.csv.
 pub fn Unpacker.extremes(self) -> List<(Size, Size)> {
-  List.filled_by(@plans.size, i => (@layout.types[i].size, counter_digits + @plans[i].row.max_size))
+  var sizes = List<(Size, Size)>()
+  for record in @layout.types {
+    for count in [0, record.most()] {
+      sizes.push((record.size_with(count), counter_digits + rows.max_size(@layout, record, count)))
+    }
+  }
+
+  sizes
 }
 
-fn expected_nibbles(record: RecordType, length: Size) -> List<Expected> {
-  claim is_expected_by(result, record.fields, record.fields.size)
+fn expected_nibbles(fields: Fields) -> List<Expected> {
+  claim is_expected_by(result, fields, fields.size)
 
-  proof layout.fields_are_apart(record.fields)
-  var expected = List.filled(2 * length, Expected.anything)
-  for field in record.fields {
+  proof layout.fields_are_apart(fields)
+  size = fields.last().map(last => last.at + last.size) else 0
+  var expected = List.filled(2 * size, Expected.anything)
+  for field in fields {
     :packed(picture) = field.kind else continue
     sign_at = field.sign_at()
     expected[2 * field.at..sign_at - picture.digits].fill(:zero)
@@ -280,17 +300,18 @@ fn Unpacker.draft_type(
   edit totals: Totals,
 ) {
   spec sound = (old members).all().filter(
-    member => @layout.types[type_index].is_sound(
-      @layout.signs,
+    member => @layout.is_sound(
+      @layout.types[type_index],
       records.bytes,
       records.start(member),
+      records.start(member + 1) - records.start(member),
     )
   )
   require type_index < @layout.types.size
 
   // The records that are drafted, and those that are added up, are exactly the sound ones.
   claim before RowPlan.write(records: source, members: drafted) {
-    source == records and drafted == sound
+    source == records and drafted.all() == sound
   }
 
   claim before Adder.add(type_index: index, records: source, members: added) {
@@ -302,21 +323,40 @@ fn Unpacker.draft_type(
 
   plan = @plans[type_index]
   prove every member in members.all() {
-    plan.checker.rules.is_sound(records.bytes, records.start(member))
-      == @layout.types[type_index].is_sound(@layout.signs, records.bytes, records.start(member))
+    plan.checker.rules.is_sound(records.bytes, records.start(member)) == are_sound(
+      @layout.types[type_index].fields,
+      @layout.signs,
+      records.bytes,
+      records.start(member),
+    )
   }
 
   if @layout.is_variable {
-    keep_right_lengths(@layout.types[type_index], records, edit members)
+    plan.keep_whole(@layout.types[type_index], records, edit members)
   }
 
   plan.checker.keep_sound(records, edit members)
-  plan.row.write(edit drafts, records, members.all(), @layout.page, @negative_signs)
+  plan.row.write(edit drafts, records, members, @layout.page, @negative_signs)
   @adder.add(edit totals, type_index, records, members)
 }
 
-fn keep_right_lengths(record: RecordType, records: Records, edit members: Members) {
-  members.retain(member => records.size_of(member) == record.size)
+// Removes the members that have the wrong count or length, or a fault in an occurrence.
+simd fn Plan.keep_whole(self, record: RecordType, records: Records, edit members: Members) {
+  members.retain(
+    member => @is_whole(record, records.bytes, records.offset(member, 0), records.size_of(member))
+  )
+}
+
+inline fn Plan.is_whole(self, record: RecordType, bytes: [u8], start: Size, size: Int) -> Bool {
+  repeat = record.repeat else return size == record.size
+  if size < record.size { return false }
+  count = repeat.read_count(bytes, start) else return false
+  if size != record.size_with(count) { return false }
+  for index in 0..Int(count) {
+    if not @occurrence.is_sound(bytes, start + record.size + index * repeat.size) { return false }
+  }
+
+  true
 }
 
 simd fn Unpacker.sort_by_type(
@@ -440,18 +480,43 @@ fn Unpacker.fault_of(self, bytes: [u8], size: Size, offset: Size) -> Fault {
     return Fault { reason: :unknown_type, detail }
   }
 
-  record = @layout.types[type_index]
-  if size != record.size {
-    return Fault { reason: :wrong_length, detail: "it has {size} bytes and not {record.size}" }
-  }
-
-  nibble_at = @plans[type_index].checker.first_fault(bytes) else panic("a reject has a fault")
-  nibble_fault(record, bytes, nibble_at, offset)
+  @plans[type_index].fault_of(@layout.types[type_index], bytes, size, offset)
 }
 
-fn nibble_fault(record: RecordType, bytes: [u8], nibble_at: Size, offset: Size) -> Fault {
+fn Plan.fault_of(self, record: RecordType, bytes: [u8], size: Size, offset: Size) -> Fault {
+  var count: Size = 0
+  if record.repeat is some(repeat) {
+    if size < repeat.count.at + repeat.count.size {
+      return Fault {
+        reason: :wrong_length,
+        detail: "its {size} bytes are too few to hold its count",
+      }
+    }
+
+    if nibble_fault(@count, record.fields, bytes, offset) is some(fault) { return fault }
+    count = repeat.read_count(bytes, 0) else return batches.bad_count(repeat)
+  }
+
+  expected = record.size_with(count)
+  if size != expected {
+    return Fault { reason: :wrong_length, detail: "it has {size} bytes and not {expected}" }
+  }
+
+  if nibble_fault(@checker, record.fields, bytes, offset) is some(fault) { return fault }
+  fields = record.repeated_fields()
+  for index in 0..count {
+    at = record.size_with(index)
+    fault = nibble_fault(@occurrence, fields, bytes[at..], offset + at) else continue
+    return Fault { ..fault, field: layout.column_name(fault.field, index) }
+  }
+
+  panic("a reject has a fault")
+}
+
+fn nibble_fault(checker: Checker, fields: [Field], bytes: [u8], offset: Size) -> Fault? {
+  nibble_at = try checker.first_fault(bytes)
   at = nibble_at / 2
-  field = record.fields.last_where(field => field.at <= at) else panic("only fields are checked")
+  field = fields.last_where(field => field.at <= at) else panic("only fields are checked")
   (half, value) = if nibble_at % 2 == 0 {
     ("high", bytes[at] >> 4)
   } else {

@@ -27,10 +27,15 @@ spec fn is_expected_by(expected: [Expected], fields: [Field], count: Int) -> Boo
     }
 }
 
-spec fn are_rules_of(rules: Rules, record: RecordType, signs: SignCodes) -> Bool {
-  is_expected_by(rules.expected, record.fields, record.fields.size)
+spec fn are_rules_of(rules: Rules, fields: [Field], signs: SignCodes) -> Bool {
+  is_expected_by(rules.expected, fields, fields.size)
     and rules.signed_codes == signs.positive + signs.negative
     and rules.unsigned_codes == signs.unsigned
+}
+
+spec fn Plan.checks(self, record: RecordType, signs: SignCodes) -> Bool {
+  are_rules_of(@checker.rules, record.fields, signs)
+    and are_rules_of(@occurrence.rules, record.repeated_fields(), signs)
 }
 
 spec fn are_all_rows(before: [u8], after: [u8], lines: [Line], first: Int) -> Bool {
