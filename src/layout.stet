@@ -175,9 +175,9 @@ pub spec fn Layout.is_sound(self, record: RecordType, bytes: [u8], start: Int, s
         and record.has_sound_occurrences(@signs, bytes, start)))
 }
 
-// A record with its type code, and blanks elsewhere.
+// A record with every occurrence, which has its type code, and blanks elsewhere.
 pub fn Layout.blank_record(self, record: RecordType) -> List<u8> {
-  var bytes = List.filled(record.size, @page.blank)
+  var bytes = List.filled(record.max_size(), @page.blank)
   if @is_variable { prefixes.write(edit bytes) }
   bytes[@type_at..@type_at + @type_size].copy_from(record.code)
   bytes

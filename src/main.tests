@@ -1,4 +1,5 @@
 // These tests run the real main on a simulated machine.
+import csv
 import server/scenarios {
   CommandResult, check_concurrent, read_file, read_file_bytes, run_command, write_file,
 }
@@ -175,6 +176,12 @@ fn with_charges(scene: fn()) {
   scenarios.run(main, autostart: false, files: [("layout", charges_layout)], scene)
 }
 
+// Each reject's number, reason and field.
+fn rejected() -> List<Text> {
+  listed = read_file("out/rejects.csv") else panic("the run has finished")
+  csv.rows(listed, ',')[1..].map(row => "{row[0]} {row[2]} {row[3]}")
+}
+
 fn has_saved_nothing() -> Bool {
   ["records.csv", "rejects.csv", "totals.csv"].all(name => read_file("out/{name}") is none)
 }
@@ -186,6 +193,11 @@ test "each occurrence has its own columns, and they share a total" with scenario
       == CommandResult { stdout: "4 converted, 0 rejected\n" }
     expect read_file("out/records.csv") == charges_header + charges_rows
     expect read_file("out/totals.csv") == charges_totals
+
+    expect run_command("pack layout out/records.csv back")
+      == CommandResult { stdout: "4 converted, 0 rejected\n" }
+    expect read_file_bytes("back/records.dat") == from_hex(charges)
+    expect read_file("back/totals.csv") == charges_totals
   })
 }
 
@@ -219,6 +231,49 @@ test "a record's type is checked first, then its count, its length and its field
       10,106,incomplete,,only 11 of 12 bytes,000C00005041434D455000
 
       """
+  })
+}
+
+test "pack writes as many occurrences as the count says, and no value may lie beyond"
+    with scenarios {
+  input = """
+    1,invoice,ACME,+01,A,-1.25,,,,,
+    2,invoice,ACME,4,A,1,B,2,C,3,
+    3,invoice,ACME,1,A,1,,2,,,
+    4,invoice,ACME,2,A,1,B,,,,
+    5,invoice,ACME,1,A,1.005,,,,,
+    6,invoice,LEE,0,,,,,,,
+
+    """
+  with_charges(() => {
+    expect run_command("pack layout - out", input: charges_header + input)
+      == CommandResult { exit_code: 1, stdout: "2 converted, 4 rejected\n" }
+    expect read_file_bytes("out/records.dat")
+      == from_hex("000E00004941434D451F4100125D 000A0000494C4545200F")
+    expect rejected() == [
+      "3 bad_count lines",
+      "4 bad_row charge.2",
+      "5 bad_digit charge.2",
+      "6 does_not_fit charge.1",
+    ]
+  })
+}
+
+table Count | cell: Str                  | reason: Str {
+  too_wide  | "10"                       | "bad_count"
+  huge      | "+099999999999999999999.0" | "bad_count"
+  fraction  | "4.5"                      | "does_not_fit"
+  negative  | "-4"                       | "unknown_sign"
+  empty     | ""                         | "bad_digit"
+  letter    | "1O"                       | "bad_digit"
+}
+
+test "a row's count is read before its other fields" with scenarios {
+  count = each(Count.all)
+  with_charges(() => {
+    input = "{charges_header}1,invoice,TOO LONG,{count.cell},A,x,,,,,\n"
+    expect run_command("pack layout - out", input: input).exit_code == 1
+    expect rejected() == ["2 {count.reason} lines"]
   })
 }
 

@@ -9,9 +9,10 @@ import ./buffers { first_lanes, load, slack, vector_size }
 import ./cells { Span }
 import ./code_page { CodePage, TextFault }
 import ./groups { Member, Members, Records, group_size }
-import ./layout { Field, Layout, RecordType, fixed_columns, type_column }
+import ./layout { Field, Layout, RecordType, Repeat, fixed_columns, type_column }
 import ./lookup { Lookup }
 import ./nibbles
+import ./prefixes
 import ./totals { Adder }
 import ./usual_rows { Cursors, Lines, ReadingPlan }
 
@@ -30,7 +31,13 @@ pub type Packer {
 }
 
 // `template` has the type code, blanks in the filler and zeros elsewhere, up to a whole block.
-type RecordPlan { template: List<u8>, unused_columns: List<Size>, usual: ReadingPlan? }
+// Both it and `fields` have every occurrence.
+type RecordPlan {
+  template: List<u8>,
+  fields: List<Field>,
+  unused_columns: List<Size>,
+  usual: ReadingPlan?,
+}
 
 // Buffers that each row uses in turn.
 type RowScratch { cells: List<Span>, spread: List<u8> }
@@ -58,16 +65,18 @@ pub fn Packer.new(layout: Layout) -> Packer {
 
 fn RecordPlan.new(layout: Layout, record: RecordType) -> RecordPlan {
   var template = layout.blank_record(record)
-  for field in record.fields { template[field.at..field.at + field.size].fill(0) }
+  fields = record.all_fields()
+  for field in fields { template[field.at..field.at + field.size].fill(0) }
   template.grow_to(template.size.round_up(nibbles.block_size), 0)
 
-  used = Set.of(record.fields.map(field => field.column))
+  used = Set.of(fields.map(field => field.column))
   var unused_columns = List<Size>()
   for column in fixed_columns.size..layout.columns.size {
     if not used.has(column) { unused_columns.push(column) }
   }
 
-  RecordPlan { template, unused_columns, usual: ReadingPlan(layout, record) }
+  usual = if record.repeat is none { ReadingPlan(layout, record) } else { none }
+  RecordPlan { template, fields, unused_columns, usual }
 }
 
 pub fn Packer.new_scratch(self) -> Scratch {
@@ -365,11 +374,76 @@ simd fn Packer.pack_row(
   }
 
   type_index = @check_row(text, scratch.cells)
-  fields = @layout.types[type_index].fields
-  template = @plans[type_index].template
-  edit record = room[..template.size]
-  edit spread = scratch.spread[..2 * template.size + slack]
-  record.copy_from(template)
+  (record, plan) = (@layout.types[type_index], @plans[type_index])
+  var size = record.size, used = record.fields.size
+  if record.repeat is some(repeat) {
+    count = @read_count(repeat, plan.template, text, edit scratch, edit room)
+    size = record.size_with(count)
+    used += count * repeat.fields.size
+    check_beyond_count(plan.fields[used..], scratch.cells)
+  }
+
+  @pack_fields(plan.fields[..used], plan.template, size, text, edit scratch, edit room)
+  if record.repeat is not none { prefixes.write(edit room[..size]) }
+  (type_index, size)
+}
+
+fn Packer.read_count(
+  self,
+  repeat: Repeat,
+  template: [u8],
+  text: [u8],
+  edit scratch: RowScratch,
+  edit room: [u8],
+) -> Size {
+  field = repeat.count
+  @pack_fields(
+    [field],
+    template,
+    field.at + field.size,
+    text,
+    edit scratch,
+    edit room,
+  ) catch fault {
+    // A count that's too large is a bad one, even if its picture can't hold it either.
+    cell = scratch.cells[field.column]
+    is_bad =
+      fault.reason is :does_not_fit and is_whole_and_above(text[cell.from..cell.to], repeat.most)
+    fail if is_bad { batches.bad_count(repeat) } else { fault }
+  }
+
+  repeat.read_count(room, 0) else fail batches.bad_count(repeat)
+}
+
+// `number` is a cell such as +012.00, of any length.
+fn is_whole_and_above(number: [u8], most: u16) -> Bool {
+  (whole, fraction) = number.cut('.')
+  if whole.starts_with("-") or (fraction else []).any(digit => digit != '0') { return false }
+  whole.to_int() is not some(value) or value > most
+}
+
+fn check_beyond_count(fields: [Field], row: [Span]) {
+  for field in fields {
+    if row[field.column].from != row[field.column].to {
+      fail Fault { reason: :bad_row, field: field.name, detail: "it's beyond the record's count" }
+    }
+  }
+}
+
+// Fills the first `size` bytes of `room`, which have these fields.
+inline fn Packer.pack_fields(
+  self,
+  fields: [Field],
+  template: [u8],
+  size: Size,
+  text: [u8],
+  edit scratch: RowScratch,
+  edit room: [u8],
+) {
+  padded_size = size.round_up(nibbles.block_size)
+  edit record = room[..padded_size]
+  edit spread = scratch.spread[..2 * padded_size + slack]
+  record.copy_from(template[..padded_size])
   spread.fill('0')
   for field in fields {
     @read_cell(field, text, scratch.cells[field.column], edit spread, edit record) catch e {
@@ -388,8 +462,6 @@ simd fn Packer.pack_row(
     check_digits(fields, spread)
     panic("repack only refuses what isn't a digit")
   }
-
-  (type_index, @layout.types[type_index].size)
 }
 
 // Returns the index of the row's type, if it has the cells of one.
