@@ -7,7 +7,7 @@ import ./groups { group_size }
 import ./layout { Layout }
 import ./layout_file
 import ./pack { Packer }
-import ./plain { Digits, PlainField, PlainLayout, PlainType, Results, Shape, Signs }
+import ./plain { Digits, Group, PlainField, PlainLayout, PlainType, Results, Shape, Signs }
 import ./samples { from_hex, pack_batch, unpack_batch }
 import ./totals { Adder }
 import ./unpack { Unpacker }
@@ -72,6 +72,17 @@ fn fill_up(edit lists: [List<PlainField>]) -> Int {
   longest
 }
 
+// Its fields may have names that other types repeat too, or that they have only once.
+fn any_group(unused: [Text], most: Int) -> Group {
+  var names: List<Text> = ["g0", "g1", "g2", unused[0]]
+  fields = List.filled_by(1 + Sim.below(3), _ => PlainField {
+    name: names.remove(Sim.below(names.size)),
+    shape: any_shape(),
+  })
+
+  Group { count: sim.one_of(["n0", "n1"]), most, fields }
+}
+
 // Types share some names, and have them in different orders.
 pub fn any_layout() -> PlainLayout {
   encoding = sim.one_of(["ascii", "latin1", "cp037", "cp273", "cp500", "cp1140"])
@@ -81,6 +92,8 @@ pub fn any_layout() -> PlainLayout {
 
   // The fields of each type that come before its type field, and those that come after it.
   var before = List.filled(count, List<PlainField>()), after = copy before
+  var groups = List<Group?>.filled(count, none)
+  is_variable = each(false, true)
   for index in 0..count {
     var unused = List.filled_by(names, i => "f{i}")
     reach = sim.one_of([1, names])
@@ -89,10 +102,28 @@ pub fn any_layout() -> PlainLayout {
       edit fields = if Sim.below(2) == 0 { before[index] } else { after[index] }
       fields.push(PlainField { name, shape: any_shape() })
     }
+
+    if is_variable and Sim.below(4) > 0 {
+      group =
+        any_group(unused, most: 1 + Sim.below(if count > 3 { 3 } else { sim.one_of([3, 3, 12]) }))
+      digits = Digits {
+        whole: sim.one_of([1, 1, 2, 4, 21]),
+        places: 0,
+        is_signed: false,
+        is_totaled: false,
+      }
+
+      edit fields = if Sim.below(2) == 0 { before[index] } else { after[index] }
+      fields.insert(Sim.below(fields.size + 1), PlainField {
+        name: group.count,
+        shape: :packed(digits),
+      })
+
+      groups[index] = group
+    }
   }
 
   type_at = fill_up(edit before)
-  is_variable = each(false, true)
   length: Int? = if is_variable { none } else { type_at + codes[0].size + fill_up(edit after) }
   stem = "t".repeat(sim.one_of([1, 1, 1, 15, 50, 70]))
   type_field = PlainField { name: "", shape: :code(codes[0].size) }
@@ -100,6 +131,7 @@ pub fn any_layout() -> PlainLayout {
     name: "{stem}{i}",
     code: codes[i],
     fields: before[i] + [type_field] + after[i],
+    group: groups[i],
   })
 
   PlainLayout { length, encoding, signs: any_signs(), type_at, types }
@@ -116,6 +148,9 @@ pub fn parsed(model: PlainLayout) -> Layout {
   for kind in model.types {
     text.add("record {kind.name}\n")
     for field in kind.fields { text.add("{layout_line(field, kind.code, page)}\n") }
+    group = kind.group else continue
+    text.add("repeat {group.count} {group.most}\n")
+    for field in group.fields { text.add("{layout_line(field, [], page)}\n") }
   }
 
   layout_file.parse(text)
@@ -137,7 +172,13 @@ fn layout_line(field: PlainField, code: [u8], page: [Char]) -> Text {
     :packed(digits) => {
       keyword = if digits.is_totaled { "amount" } else { "number" }
       sign = if digits.is_signed { "S" } else { "" }
-      "{keyword} {field.name} {sign}{"9".repeat(digits.whole)}V9({digits.places})"
+      fraction: Text = if digits.places > 0 or digits.is_totaled {
+        "V9({digits.places})"
+      } else {
+        ""
+      }
+
+      "{keyword} {field.name} {sign}{"9".repeat(digits.whole)}{fraction}"
     }
   }
 }
@@ -149,12 +190,15 @@ pub fn any_records(model: PlainLayout, count: Int) -> List<u8> {
   for _ in 0..count {
     var bytes = List<u8>()
     kind = model.types[Sim.below(model.types.size)]
-    for field in kind.fields {
+    occurrences = Sim.below(1 + largest_count(kind))
+    for field in kind.fields_with(occurrences) {
       bytes.append(match field.shape {
         :text(size) => any_text(size, page)
         :hex(size) => List.filled_by(size, _ => u8(Sim.below(256)))
         :filler(size) => List.filled(size, plain.blank_of(page))
         :code(_) => copy kind.code
+        :packed(_) if field.name == kind.group?.count =>
+          packed_count(field, occurrences, model.signs)
         :packed(digits) => any_amount(digits, model.signs)
       })
     }
@@ -163,6 +207,16 @@ pub fn any_records(model: PlainLayout, count: Int) -> List<u8> {
   }
 
   records
+}
+
+// A count's picture may be too narrow for every occurrence.
+pub fn largest_count(kind: PlainType) -> Int {
+  is_narrow = kind.fields.any(field => field.name == kind.group?.count and field.shape.size() == 1)
+  if is_narrow { min(kind.most(), 9) } else { kind.most() }
+}
+
+pub fn packed_count(field: PlainField, count: Int, signs: Signs) -> List<u8> {
+  from_hex("{count}{Char(sim.one_of(signs.unsigned.bytes))}".pad_start(2 * field.shape.size(), '0'))
 }
 
 // Puts each byte somewhere. A variable record may get longer or shorter, and its prefix says so.
@@ -303,8 +357,9 @@ test "an edited line is either rejected, or packed with the amounts that it show
     shown = csv.rows(accepted[i].utf8_lossy(), ',')[0]
     expect row[1] == shown[1]
     kind = model.types.first_where(kind => kind.name == row[1]) else panic("a row has a type")
-    for field in kind.fields {
+    for field in kind.fields_with(kind.most()) {
       if field.shape is :packed(_) and layout.columns.find(field.name) is some(column) {
+        expect row[column].is_empty() == shown[column].is_empty()
         expect without_padding(row[column]) == without_padding(shown[column])
       }
     }
@@ -327,10 +382,42 @@ test "packing matches the plain version, however the rows are edited" (edits: u8
   if is_long { text = List.filled(group_size / 6, rows).flatten() + text }
   if Sim.below(4) == 0 { text = text.replace("\n", "\r\n") }
 
+  expect_plain_packing(model, layout, text)
+}
+
+fn expect_plain_packing(model: PlainLayout, layout: Layout, text: [u8]) {
   outcome = pack_batch(Packer(layout), batch_of(text))
   (records, rejects) = model.pack(text)
   expect csv.rows(outcome.rejects, ',').map(row => copy row[..4]) == rejects
   expect outcome.records == records
   expect (outcome.converted, outcome.rejected) == (model.split(records).size, rejects.size)
   expect totals_of(layout, outcome) == model.unpack(records).totals
+}
+
+fn as_cell(text: Text) -> Text {
+  if text.has(',') or text.has('"') { `"` + text.replace(`"`, `""`) + `"` } else { text }
+}
+
+test "a count that doesn't fit its record or its row is treated as the plain version treats it" (
+  count: u8,
+) {
+  model = any_layout()
+  layout = parsed(model)
+  var records = model.split(any_records(model, 6))
+  var rows =
+    csv.rows(unpack_batch(Unpacker(layout), batch_of(records.flatten())).records.utf8_lossy(), ',')
+  for i, edit row in rows {
+    record =
+      layout.types.first_where(record => record.name == row[1]) else panic("a row has a type")
+    field = (record.repeat else continue).count
+    wrong = Sim.below(2 + count % 14)
+    row[field.column] =
+      sim.one_of(["", "", "", "0", "+"]) + "{wrong}" + sim.one_of(["", "", "", ".0"])
+    records[i][field.at + field.size - 1] =
+      u8(16 * wrong) | (records[i][field.at + field.size - 1] & 15)
+  }
+
+  input = records.flatten()
+  expect results_of(layout, unpack_batch(Unpacker(layout), batch_of(input))) == model.unpack(input)
+  expect_plain_packing(model, layout, rows.map(row => row.map(as_cell).join(",") + "\n").join(""))
 }

@@ -8,7 +8,32 @@ pub data PlainField { name: Text, shape: Shape }
 pub type Shape = text(Int) | hex(Int) | filler(Int) | code(Int) | packed(Digits)
 pub data Digits { whole: Int, places: Int, is_signed: Bool, is_totaled: Bool }
 
-pub data PlainType { name: Text, code: List<u8>, fields: List<PlainField> }
+// `fields` are those before any group.
+pub data PlainType { name: Text, code: List<u8>, fields: List<PlainField>, group: Group? = none }
+pub data Group { count: Text, most: Int, fields: List<PlainField> }
+
+pub fn PlainType.most(self) -> Int { @group?.most else 0 }
+
+// The fields of a record that has this count, under their columns' names.
+pub fn PlainType.fields_with(self, count: Int) -> List<PlainField> {
+  group = @group else return @fields
+  var fields = copy @fields
+  for number in 1..=count {
+    for field in group.fields {
+      fields.push(PlainField { ..field, name: "{field.name}.{number}" })
+    }
+  }
+
+  fields
+}
+
+// The count's field, its digits and its position.
+fn PlainType.find_count(self) -> (Text, Digits, Int)? {
+  group = try @group
+  index = @fields.find_where(field => field.name == group.count) else panic("a count is a field")
+  :packed(digits) = @fields[index].shape else panic("a count is a number")
+  (group.count, digits, size_of(@fields[..index]))
+}
 
 // Sign codes, as hex digits.
 pub data Signs { positive: Text, negative: Text, unsigned: Text }
@@ -50,7 +75,7 @@ data Untrusted { reason: Text, field: Text = "" }
 
 fn PlainLayout.columns(self) -> List<Text> {
   var columns: List<Text> = ["record", "type"]
-  for field in @types.flat_map(kind => kind.fields) {
+  for field in @types.flat_map(kind => kind.fields_with(kind.most())) {
     if field.shape is not :filler(_) | :code(_) { columns.push_unique(field.name) }
   }
 
@@ -106,13 +131,20 @@ pub fn PlainLayout.unpack(self, input: [u8]) -> Results {
 fn PlainLayout.read_record(self, whole: [u8], page: [Char]) -> Map<Text, Text> {
   if whole.size < @length_of(whole) { fail Untrusted { reason: "incomplete" } }
   record = @without_prefix(whole)
-  if record.size < @type_at + @types[0].code.size { fail Untrusted { reason: "wrong_length" } }
-  kind = @types.first_where(kind => record[@type_at..].starts_with(kind.code))
+  code_size = @types[0].code.size
+  code: [u8] = if code_size == 0 {
+    []
+  } else {
+    record.slice(@type_at, @type_at + code_size) else fail Untrusted { reason: "wrong_length" }
+  }
+
+  kind = @types.first_where(kind => kind.code == code)
     else fail Untrusted { reason: "unknown_type" }
-  if record.size != size_of(kind.fields) { fail Untrusted { reason: "wrong_length" } }
+  fields = kind.fields_with(@count_in_record(kind, record))
+  if record.size != size_of(fields) { fail Untrusted { reason: "wrong_length" } }
   var cells = Map<Text, Text>(), at = 0
   cells["type"] = kind.name
-  for field in kind.fields {
+  for field in fields {
     bytes = record[at..at + field.shape.size()]
     at += bytes.size
     cells[field.name] = match field.shape {
@@ -124,6 +156,15 @@ fn PlainLayout.read_record(self, whole: [u8], page: [Char]) -> Map<Text, Text> {
   }
 
   cells
+}
+
+fn PlainLayout.count_in_record(self, kind: PlainType, record: [u8]) -> Int {
+  (field, digits, at) = kind.find_count() else return 0
+  bytes = record.slice(at, at + Shape.packed(digits).size())
+    else fail Untrusted { reason: "wrong_length" }
+  number = @signs.read_amount(codec.hex(bytes).upper_ascii(), digits, field)
+  if number.to_int() is some(count) and count <= kind.most() { return count }
+  fail Untrusted { reason: "bad_count", field }
 }
 
 fn spelled(byte: u8, character: Char) -> Text {
@@ -154,12 +195,11 @@ fn PlainLayout.add_up(self, converted: [Map<Text, Text>]) -> List<List<Text>> {
   var totals = List<List<Text>>()
   for kind in @types {
     records = converted.filter(cells => cells.get("type") == kind.name)
-    for field in kind.fields {
+    for field in kind.fields + (kind.group?.fields else []) {
       :packed(digits) = field.shape else continue
       if not digits.is_totaled { continue }
       var positive = Integer.from_int(0), negative = Integer.from_int(0)
-      for cells in records {
-        cell = cells.get(field.name) else panic("a record has its type's fields")
+      for cell in records.flat_map(cells => cells_named(cells, field.name)) {
         amount = Integer.parse_decimal(cell.replace(".", "")) else panic("an amount is a number")
         if amount.negative {
           negative = negative.add(amount)
@@ -178,6 +218,10 @@ fn PlainLayout.add_up(self, converted: [Map<Text, Text>]) -> List<List<Text>> {
   }
 
   totals
+}
+
+fn cells_named(cells: Map<Text, Text>, field: Str) -> List<Text> {
+  cells.filter_map((column, cell) => if column.cut('.').0 == field { copy cell } else { none })
 }
 
 // Returns the records and the rejects. `text` has no header.
@@ -211,15 +255,26 @@ fn PlainLayout.pack_line(
   cells = rows[0]
   kind = @types.first_where(kind => kind.name == cells[1])
     else fail Untrusted { reason: "unknown_type" }
+  own = kind.fields_with(kind.most())
+    .filter(field => field.shape is not :filler(_))
+    .map(field => field.name)
   for i in 2..columns.size {
-    if cells[i] != ""
-        and kind.fields.all(field => field.name != columns[i] or field.shape is :filler(_)) {
+    if cells[i] != "" and not own.has(columns[i]) {
       fail Untrusted { reason: "bad_row", field: columns[i] }
     }
   }
 
+  fields = kind.fields_with(@count_in_row(kind, cells, columns))
+  for name in own {
+    if columns.find(name) is some(column)
+        and cells[column] != ""
+        and fields.all(field => field.name != name) {
+      fail Untrusted { reason: "bad_row", field: name }
+    }
+  }
+
   var record = List<u8>()
-  for field in kind.fields {
+  for field in fields {
     cell: Str = if columns.find(field.name) is some(column) { cells[column] } else { "" }
     record.append(match field.shape {
       :filler(size) => List.filled(size, blank_of(page))
@@ -231,6 +286,22 @@ fn PlainLayout.pack_line(
   }
 
   @with_prefix(record)
+}
+
+fn PlainLayout.count_in_row(self, kind: PlainType, cells: [Text], columns: [Text]) -> Int {
+  (field, digits, _) = kind.find_count() else return 0
+  cell = cells[columns.find(field) else panic("a count has a column")]
+  roomy = Digits { ..digits, whole: cell.size + 1 }
+  number = @signs.pack_amount(cell, roomy, field) catch _ { [] }
+  if not number.is_empty() {
+    hex = codec.hex(number)
+    if hex[..hex.size - 1].to_int() is not some(value) or value > kind.most() {
+      fail Untrusted { reason: "bad_count", field }
+    }
+  }
+
+  _ = @signs.pack_amount(cell, digits, field)
+  cell.cut('.').0.to_int() else panic("the count is a number")
 }
 
 fn pack_text(cell: Str, size: Int, page: [Char], field: Str) -> List<u8> {
