@@ -421,3 +421,18 @@ test "a count that doesn't fit its record or its row is treated as the plain ver
   expect results_of(layout, unpack_batch(Unpacker(layout), batch_of(input))) == model.unpack(input)
   expect_plain_packing(model, layout, rows.map(row => row.map(as_cell).join(",") + "\n").join(""))
 }
+
+test "occurrences may be at the very end of the longest record" {
+  settings = "length variable\nencoding ascii\npositive C\nnegative D\nunsigned F"
+  group = "filler 32761\ntext code 1\nhex flag 1\namount charge S9V9"
+  layout = layout_file.parse("{settings}\nrecord r\nnumber n 9\nrepeat n 2\n{group}")
+  occurrence = concat([" ".repeat(32_761), from_hex("2C FF 015D")])
+  input =
+    concat([from_hex("FFFF0000 2F"), occurrence, occurrence]).repeat(2) + from_hex("00050000 0F")
+
+  readable = unpack_batch(Unpacker(layout), batch_of(input))
+  expect readable.records.starts_with(`1,r,2,",",FF,-1.5,",",FF,-1.5` + "\n2,r,2,")
+  expect readable.records.ends_with("\n3,r,0,,,,,,\n")
+  expect pack_batch(Packer(layout), batch_of(readable.records))
+    == Outcome { ..readable, records: input }
+}

@@ -75,8 +75,7 @@ fn RecordPlan.new(layout: Layout, record: RecordType) -> RecordPlan {
     if not used.has(column) { unused_columns.push(column) }
   }
 
-  usual = if record.repeat is none { ReadingPlan(layout, record) } else { none }
-  RecordPlan { template, fields, unused_columns, usual }
+  RecordPlan { template, fields, unused_columns, usual: ReadingPlan(layout, record) }
 }
 
 pub fn Packer.new_scratch(self) -> Scratch {

@@ -1,6 +1,7 @@
 import csv
 import sim
 import ./generated { any_layout, any_records, batch_of, parsed }
+import ./layout_file
 import ./samples {
   billing, from_hex, invoice, invoice_row, payment, payment_row, pack_batch, unpack_batch,
 }
@@ -78,9 +79,11 @@ test "the plans change nothing, however the rows are edited" (edits: u8) {
 }
 
 test "the plans change nothing, whatever one character of a row becomes" {
-  packer = Packer(billing())
-  row = "1,{each(invoice_row, payment_row)}"
-  change = each("", ",", ",,", "-", ".", "0", "\"", "\r")
+  expect_same_after_each_change(Packer(billing()), "1,{each(invoice_row, payment_row)}")
+}
+
+fn expect_same_after_each_change(packer: Packer, row: Str) {
+  change = each("", ",", ",,", "-", ".", "0", "3", "\"", "\r")
   var text = List<u8>()
   for at in 0..row.size {
     for rest in [at, at + 1] { text.extend("{row[..at]}{change}{row[rest..]}\n") }
@@ -119,4 +122,17 @@ test "rejects anywhere in a group leave no gaps" {
   outcome = packed(text)
   expect outcome.records == packed(sound).records
   expect outcome.rejects.lines().map(line => "{line.cut(',').0}") == rejects.map(i => "{i + 2}")
+}
+
+test "the plans change nothing, whatever one character of a row with occurrences becomes" {
+  settings = "length variable;encoding ascii;positive C;negative D;unsigned F"
+  group = "text code 2;amount charge S9V9;hex flag 1"
+  first = "record a;type text A;text name 4;number n 9;repeat n 3;{group}"
+  second = "record b;type text B;text name 4;number m 99;repeat m 4;{group}"
+  packer = Packer(layout_file.parse("{settings};{first};{second}".replace(";", "\n")))
+
+  // The second type's count comes after most of its occurrences.
+  row = each(`1,a,"L,J",2,A,-1.5,1F,,0.0,00,,,,,,,`, `1,b,"L,J",,"A,",-1.5,1F,,,,,,,1,,,`)
+  expect pack_batch(packer, batch_of("{row}\n")).converted == 1
+  expect_same_after_each_change(packer, row)
 }

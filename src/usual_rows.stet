@@ -11,8 +11,10 @@ import ./buffers { Lane, Lanes, Vector, first_lanes, load, store_lanes, vector_s
 import ./cells
 import ./code_page { CodePage }
 import ./groups { Member, Members, group_size }
-import ./layout { Layout, RecordType, SignCodes, type_column }
+import ./layout { Layout, RecordType, Repeat, SignCodes, type_column }
 import ./nibbles { Nibble, nibble_of }
+import ./prefixes
+import ./sections { Run, Section }
 
 // A strip's last lane is always 0, and its last comma has to be in the same vector of text.
 const max_strip_size = vector_size - 1
@@ -25,7 +27,10 @@ const max_commas = 16
 type Commas = Int where 0 <= it <= max_commas
 
 // `template` is a blank record. Each line has a place of `length` bytes for its own.
-pub type ReadingPlan { template: List<u8>, length: u16, steps: List<Step> }
+pub type ReadingPlan { template: List<u8>, length: u16, record: RecordType, stages: List<Stage> }
+
+// The steps for one section, which are taken for each occurrence if it's a run.
+type Stage { steps: List<Step>, run: Run? }
 
 // Each step starts at the comma after a cell, and reads some commas before any cell of its own.
 type Step = commas(Commas) | strip(Strip) | text(Cell) | hex(Cell)
@@ -114,36 +119,40 @@ const spoiled = 0xff
 
 // Returns none if the type has an amount that's too wide for a strip.
 pub fn ReadingPlan.new(layout: Layout, record: RecordType) -> ReadingPlan? {
-  template = layout.blank_record(record)
-  var plan = ReadingPlan { template, length: u16(layout.length), steps: [] }, column = type_column
-  for field in record.fields.sorted_by(field => field.column) {
-    commas = plan.skip_commas(field.column - column)
-    column = field.column
+  var stages = List<Stage>()
+  for section in sections.of(layout, record) { stages.push(try Stage(section, layout.signs)) }
+  ReadingPlan { template: layout.blank_record(record), length: u16(layout.length), record, stages }
+}
+
+fn Stage.new(section: Section, signs: SignCodes) -> Stage? {
+  var stage = Stage { steps: [], run: section.run }
+  for placed in section.cells {
+    (field, commas) = (placed.field, stage.skip_commas(placed.commas))
     cell = Cell { commas, at: u16(field.at), size: u16(field.size) }
     match field.kind {
-      :text => plan.steps.push(:text(cell))
-      :hex => plan.steps.push(:hex(cell))
+      :text => stage.steps.push(:text(cell))
+      :hex => stage.steps.push(:hex(cell))
       :packed(picture) => {
-        if not (plan.steps.last() is some(:strip(last)) and last.has_room_for(cell, picture)) {
+        if not (stage.steps.last() is some(:strip(last)) and last.has_room_for(cell, picture)) {
           strip = Strip { at: cell.at }
           if not strip.has_room_for(cell, picture) { return none }
-          plan.steps.push(:strip(strip))
+          stage.steps.push(:strip(strip))
         }
 
-        if edit plan.steps.last() is some(:strip(strip)) {
-          strip.add(Amount(cell, picture, layout.signs, strip.size))
+        if edit stage.steps.last() is some(:strip(strip)) {
+          strip.add(Amount(cell, picture, signs, strip.size))
         }
       }
     }
   }
 
-  commas = plan.skip_commas(layout.columns.size - 1 - column)
-  if commas > 0 { plan.steps.push(:commas(commas)) }
-  plan
+  commas = stage.skip_commas(section.commas_after)
+  if commas > 0 { stage.steps.push(:commas(commas)) }
+  stage
 }
 
 // Adds steps for as many of the commas as a cell's step can't read, and returns the rest.
-fn ReadingPlan.skip_commas(edit self, count: Size) -> Commas {
+fn Stage.skip_commas(edit self, count: Size) -> Commas {
   var left = count
   while left > max_commas {
     @steps.push(:commas(max_commas))
@@ -310,6 +319,8 @@ pub type Cursors {
   // The strip's cells in each line. From its lowest byte up, a word says where the last cell ends,
   // then where those before it do, and then has a 0. Those count from where the strip starts.
   cell_ends: [u64; group_size] = [0; group_size],
+  // The size of each line's record, if its type has a count.
+  sizes: [Size; group_size] = [0; group_size],
 }
 
 pub fn Cursors.new() -> Cursors { Cursors {} }
@@ -323,11 +334,117 @@ pub fn ReadingPlan.read(
   edit records: [u8],
   page: CodePage,
 ) {
-  length = @length
+  if @record.repeat is some(repeat) { @guess_sizes(repeat, lines, edit cursors, edit members) }
+
   for member in members.all() {
-    records.chunk(member, length)[..@template.size].copy_from(@template)
+    size = if @record.repeat is none { @template.size } else { cursors.sizes[member] }
+    records.chunk(member, @length)[..size].copy_from(@template[..size])
   }
 
+  for stage in @stages {
+    if stage.run is some(run) {
+      stage.read_run(run, lines, edit cursors, edit members, edit records, @length, page)
+    } else {
+      stage.read(lines, edit cursors, edit members, edit records, @length, page)
+    }
+  }
+
+  members.retain(member => cursors.at[member] == lines.ends[member])
+  if @record.repeat is some(repeat) { @confirm_sizes(repeat, cursors, edit members, edit records) }
+}
+
+// A count's column may come after those of its occurrences, so it's looked up ahead.
+simd fn ReadingPlan.guess_sizes(
+  self,
+  repeat: Repeat,
+  lines: Lines,
+  edit cursors: Cursors,
+  edit members: Members,
+) {
+  members.retain(member => {
+    var count = 0
+    var at = lines.find_cell(member, cursors.at[member], repeat.count.column - type_column)
+      else return false
+    while lines.text[at].is_digit() {
+      count = 10 * count + (lines.text[at] - '0')
+      if count > repeat.most { return false }
+      at += 1
+    }
+
+    cursors.sizes[member] = @record.size + count * repeat.size
+    true
+  })
+}
+
+// Keeps the records whose packed count calls for the size that was guessed, and gives them
+// prefixes.
+fn ReadingPlan.confirm_sizes(
+  self,
+  repeat: Repeat,
+  cursors: Cursors,
+  edit members: Members,
+  edit records: [u8],
+) {
+  members.retain(member => {
+    edit record = records.chunk(member, @length)[..cursors.sizes[member]]
+    prefixes.write(edit record)
+    repeat.read_count(record, 0) is some(count) and @record.size_with(count) == record.size
+  })
+}
+
+fn Stage.read_run(
+  self,
+  run: Run,
+  lines: Lines,
+  edit cursors: Cursors,
+  edit members: Members,
+  edit records: [u8],
+  length: u16,
+  page: CodePage,
+) {
+  var left = replace(edit members, Members())
+  for index in 0..run.occurrences {
+    at = run.start_of(index)
+    ended = left.remove_where(member => cursors.sizes[member] <= at)
+    read_empty_cells(run.commas_from(index), lines, edit cursors, ended.all(), edit members)
+    if left.all().is_empty() { return }
+    @read(lines, edit cursors, edit left, edit records[at..], length, page)
+  }
+
+  for member in left.all() { members.add(member) }
+}
+
+// Adds to `read` each of the members that has `count` commas next.
+simd fn read_empty_cells(
+  count: Size,
+  lines: Lines,
+  edit cursors: Cursors,
+  members: [Member],
+  edit read: Members,
+) {
+  for member in members {
+    (from, to) = (cursors.at[member], cursors.at[member] + count)
+    if to > lines.ends[member] { continue }
+    var others: u64 = 0
+    for at in from..to by vector_size {
+      text = load(lines.text, at)
+      others |= masks.bitmask_x64(k => text[k] != ',') & first_lanes(to - at)
+    }
+
+    cursors.at[member] = to
+    if others == 0 { read.add(member) }
+  }
+}
+
+fn Stage.read(
+  self,
+  lines: Lines,
+  edit cursors: Cursors,
+  edit members: Members,
+  edit records: [u8],
+  length: u16,
+  page: CodePage,
+) {
   for step in @steps {
     match step {
       :commas(count) => read_commas(count, lines, edit cursors, edit members)
@@ -339,8 +456,32 @@ pub fn ReadingPlan.read(
       :hex(cell) => cell.read_hex(lines, edit cursors, edit members, edit records, length)
     }
   }
+}
 
-  members.retain(member => cursors.at[member] == lines.ends[member])
+// Returns where the cell starts that comes `count` cells after the one that ends at `from`.
+inline fn Lines.find_cell(self, member: Member, from: Size, count: Size) -> Size? {
+  var unseen = count, in_quotes: u64 = 0
+  for at in from..@ends[member] by vector_size {
+    text = load(@text, at)
+    in_quotes = quoted_lanes(masks.bitmask_x64(k => text[k] == '"') ^ (in_quotes >> 63))
+    var commas =
+      masks.bitmask_x64(k => text[k] == ',') & ~in_quotes & first_lanes(@ends[member] - at)
+    if unseen <= commas.count_ones() {
+      for _ in 1..unseen { commas = masks.clear_first_set_bit(commas) }
+      return at + masks.first_set_bit(commas) + 1
+    }
+
+    unseen -= commas.count_ones()
+  }
+
+  none
+}
+
+// The lanes that have an odd count of quotes up to them.
+inline fn quoted_lanes(quotes: u64) -> u64 {
+  var odd = quotes
+  for step in 0..6 { odd ^= odd <<% (1 << step) }
+  odd
 }
 
 // Returns where the cell after `count` commas starts.
@@ -507,7 +648,7 @@ simd fn Cell.read_text(
 
   for member in left.all() {
     (cell, end) = cells.first(lines.text, cursors.at[member], lines.ends[member]) else continue
-    edit field = records.chunk(member, length)[@at..Int(@at) + @size]
+    edit field = records[Int(member) * length + @at..][..@size]
     page.read_cell(lines.text[cell.from..cell.to], edit field) catch _ { continue }
     cursors.at[member] = end
     members.add(member)
@@ -529,7 +670,7 @@ fn Cell.read_hex(
     end <= lines.ends[member]
       and nibbles.from_hex(
         lines.text[from..end],
-        edit records.chunk(member, length)[@at..Int(@at) + @size],
+        edit records[Int(member) * length + @at..][..@size],
       )
   })
 }
