@@ -84,12 +84,59 @@ def check_many_records():
     assert rows("many/totals.csv") == totals
 
 
-def check_extract():
-    drawn = extract.any_records(20_000) * 15
+def check_extract(layout):
+    drawn = extract.any_records(layout, 20_000) * 15
     sound = [record for record, is_sound in drawn if is_sound]
-    there_and_back("extract", extract.LAYOUT.read_text(), [record for record, _ in drawn], sound)
+    there_and_back(layout.stem, layout.read_text(), [record for record, _ in drawn], sound)
     rejected = [str(index + 1) for index, (_, is_sound) in enumerate(drawn) if not is_sound]
-    assert [row[0] for row in rows("extract/rejects.csv")] == rejected
+    assert [row[0] for row in rows(f"{layout.stem}/rejects.csv")] == rejected
+
+
+def check_occurrences(most, count):
+    """At a `most` of 32,764, the longest record has 65,535 bytes."""
+    layout = "length variable\nencoding ascii\npositive C\nnegative D\nunsigned F\n"
+    layout += f"record r\nnumber n 9(5)\nrepeat n {most}\namount x S9V99\n"
+    records, sound, readable, rejects, amounts, offset = [], [], [], [], [], 0
+    for index in range(count):
+        values = [rng.randint(-999, 999) for _ in range(rng.choice([0, 1, rng.randrange(most), most]))]
+        text = f"{len(values):05}F" + "".join(packed(value, 3) for value in values)
+        fault = None
+        if values and rng.random() < 0.1:
+            text, *fault = rng.choice([
+                (text[:-2], "wrong_length", ""),
+                (f"{most + 1:05}" + text[5:], "bad_count", "n"),
+                (text[:-1] + "F", "unknown_sign", f"x.{len(values)}"),
+            ])
+        record = extract.prefixed(bytes.fromhex(text))
+        if fault:
+            rejects.append([str(index + 1), str(offset), *fault, record.hex().upper()])
+        else:
+            sound.append(record)
+            amounts += values
+            cells = [shown(value, 2) for value in values] + [""] * (most - len(values))
+            readable.append([str(index + 1), "r", str(len(values))] + cells)
+        records.append(record)
+        offset += len(record)
+
+    name = f"most-{most}"
+    there_and_back(name, layout, records, sound)
+    sums = [sum(v for v in amounts if v > 0), sum(v for v in amounts if v < 0), sum(amounts)]
+    assert rows(f"{name}/records.csv") == readable
+    assert [row[:4] + row[5:] for row in rows(f"{name}/rejects.csv")] == rejects
+    assert rows(f"{name}/totals.csv") == [["r", "x", str(len(sound))] + [shown(s, 2) for s in sums]]
+
+    # A pipe gives the same results.
+    piped = b"".join(records)
+    command = [os.environ["PROGRAM"], "unpack", "layout", "-"]
+    subprocess.run(command + [f"{name}-piped"], input=piped)
+    for file in ["records.csv", "rejects.csv", "totals.csv"]:
+        assert Path(f"{name}-piped/{file}").read_bytes() == Path(f"{name}/{file}").read_bytes()
+
+    # The first broken prefix is named, although other cores are busy or waiting.
+    damaged = piped + b"\0\3\0\0" + piped + b"\0\0\0\0"
+    done = subprocess.run(command + [f"{name}-broken"], input=damaged, capture_output=True)
+    assert done.returncode == 2 and f"offset {offset} ".encode() in done.stderr, done.stderr
+    assert os.listdir(f"{name}-broken") == []
 
 
 def check_widest_amount():
@@ -116,7 +163,10 @@ def check_code_page(encoding):
 
 
 check_many_records()
-check_extract()
+check_extract(extract.LAYOUT)
+check_extract(extract.VARIABLE_LAYOUT)
+check_occurrences(most=5, count=100_000)
+check_occurrences(most=32_764, count=100)
 check_widest_amount()
 for name in ["ascii", "latin1", "cp037", "cp273", "cp500", "cp1140"]:
     check_code_page(name)
