@@ -3,9 +3,10 @@ import io
 import ./batches { Batch, Position }
 import ./buffers { slack }
 import ./prefixes
+import ./scale { Scale }
 
 // A batch and its output should stay in a core's cache.
-const batch_bytes = 1 << 16
+pub const batch_bytes = 1 << 16
 
 // A batch's rows or records are held whole until they're written, and a layout can make them
 // thousands of times the size of their input.
@@ -168,8 +169,9 @@ fn Opened.fill(self, at: Size, edit bytes: List<u8>, from: Size, wanted: Size) -
   size
 }
 
-// `rest` is the start of a record or a line that the last batch had no room for.
-type Unit = record(length: Size) | prefixed(rest: List<u8>) | line(rest: List<u8>)
+// `rest` is the start of a record or a line that the last batch had no room for. With a scale, it
+// may have whole lines too.
+type Unit = record(length: Size) | prefixed(rest: List<u8>) | line(rest: List<u8>, Scale?)
 
 pub type Source { input: Input, unit: Unit, target_bytes: Size, next_at: Position }
   claim @target_bytes > 0,
@@ -188,12 +190,12 @@ pub fn prefixed_records(take input: Input, target_bytes: Size) -> Source {
   Source { input, unit: :prefixed([]), target_bytes, next_at: Position { number: 1, offset: 0 } }
 }
 
-// The header has already been read.
-pub fn lines(take input: Input, target_bytes: Size) -> Source {
+// The header has already been read. A scale ends a batch early if its records would be too large.
+pub fn lines(take input: Input, target_bytes: Size, scale: Scale? = none) -> Source {
   require target_bytes > 0
 
   next_at = Position { number: 2, offset: input.position() }
-  Source { input, unit: :line([]), target_bytes, next_at }
+  Source { input, unit: :line([], scale), target_bytes, next_at }
 }
 
 // The next batch starts at `next_at`, and what has been read beyond that is in `rest`.
@@ -201,7 +203,7 @@ spec fn Source.is_in_step(self, contents: [u8]) -> Bool {
   (from, to) = (@next_at.offset, @input.position())
   from <= to <= contents.size and match @unit {
     :record(_) => from == to
-    :prefixed(rest) | :line(rest) => rest == contents[from..to]
+    :prefixed(rest) | :line(rest, _) => rest == contents[from..to]
   }
 }
 
@@ -209,7 +211,7 @@ spec fn Source.is_whole(self, bytes: [u8]) -> Bool {
   match @unit {
     :record(length) => length > 0 and bytes.size > 0 and bytes.size % length == 0
     :prefixed(_) => bytes.size > 0 and prefixes.whole_end(bytes, 0) == bytes.size
-    :line(_) => bytes.last() == '\n'
+    :line(_, _) => bytes.last() == '\n'
   }
 }
 
@@ -217,7 +219,7 @@ spec fn Source.count_in(self, bytes: [u8]) -> Int {
   match @unit {
     :record(length) => bytes.size.ceil_div(max(length, 1))
     :prefixed(_) => prefixes.count_from(bytes, 0)
-    :line(_) => bytes.count(byte => byte == '\n')
+    :line(_, _) => bytes.count(byte => byte == '\n')
   }
 }
 
@@ -251,8 +253,17 @@ pub fn Source.read(edit self, edit batch: Batch) {
         @input.fill_whole_records(edit batch.bytes, edit rest, @target_bytes, batch.start.offset)
       @next_at.number += count
     }
-    :line(rest) => {
-      @input.fill_whole_lines(edit batch.bytes, edit rest, @target_bytes)
+    :line(rest, scale) => {
+      if scale is not none and rest.has('\n') {
+        batch.bytes.truncate(start_with(edit batch.bytes, edit rest))
+      } else {
+        @input.fill_whole_lines(edit batch.bytes, edit rest, @target_bytes)
+      }
+
+      if scale is some(weighing) {
+        rest = batch.bytes.split_off(weighing.fit(batch.bytes, max_result_bytes)) + rest
+      }
+
       @next_at.number += count_newlines(batch.bytes)
     }
   }

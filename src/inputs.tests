@@ -1,6 +1,7 @@
 import sim
 import system { FakeDisk }
 import tasks
+import ./layout_file
 
 with Fs, Disk, FileInfo, FileControl = FakeDisk.new()
 
@@ -118,4 +119,32 @@ test "a file that's overwritten while it's read fails the run" {
   _ = tasks.sleep(1s)
   io.open_to_write("in").write_at(4, "gh")
   expect records(input, 2, 2).all() fails io.Error { reason: :changed, .. }
+}
+
+test "a scale knows a name that comes just before CR LF" {
+  scale = Scale(layout_file.parse("length variable\nencoding ascii\nrecord long\nfiller 96"))
+  expect scale.fit("1,long\r\n".repeat(3), 200) == 16
+}
+
+test "a scale ends a batch only when its records would be too large, and loses no line" (
+  kinds: List<u8>,
+  is_stream: Bool,
+) {
+  types = "record long\ntype text L\nfiller 65000\nrecord short\ntype text S"
+  scale = Scale(layout_file.parse("length variable\nencoding ascii\n{types}"))
+  forms: List<Text> = ["1,long\n", `"1,","long",` + "\n", "2,short\n", "\n", "3,long\r\n"]
+  text =
+    kinds.map(kind => forms[kind % forms.size].repeat(1 + kind / 8)).join("") + each("", "4,lo")
+  target_bytes = sim.one_of([5, 500, batch_bytes])
+  all = lines(input_of(text, is_stream), target_bytes, scale).all()
+  var seen = ""
+  for batch in all {
+    expect seen.is_empty() or seen.ends_with("\n")
+    expect batch.start == Position { number: 2 + seen.count("\n"), offset: seen.size }
+    expect batch.bytes.utf8_lossy().count("long") * 65_005 <= max_result_bytes
+    seen.add(batch.bytes.utf8_lossy())
+  }
+
+  expect seen == text
+  if target_bytes > text.size { expect all.size <= 2 + text.count("long") / 31 }
 }

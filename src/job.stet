@@ -9,6 +9,7 @@ import ./layout { Layout }
 import ./outputs { Writer }
 import ./pack { Packer }
 import ./pipeline { Sink }
+import ./scale { Scale }
 import ./totals { Adder }
 import ./unpack { Unpacker }
 
@@ -70,10 +71,16 @@ pub fn pack_file(layout: Layout, take input: Input, folder: Path) -> Counts {
 
   // Each of a row's cells ends in a comma or a newline.
   batch_size = inputs.batch_size(layout.columns.size, layout.length)
+  source = if layout.is_variable and batch_size < inputs.batch_bytes / 4 {
+    inputs.lines(input, inputs.batch_bytes, Scale(layout))
+  } else {
+    inputs.lines(input, batch_size)
+  }
+
   run(
     files,
     packer.adder,
-    inputs.lines(input, batch_size),
+    source,
     () => packer.new_scratch(),
     (edit batch, edit scratch, edit outcome) => packer.convert(
       edit batch,

@@ -128,3 +128,15 @@ test "a batch's results are small, however records and rows differ in size" (is_
   expect counts == Counts { converted: count }
   expect_small_batches()
 }
+
+test "a variable layout's batches have small results, whichever of its types they hold" {
+  settings = "length variable\nencoding ascii\nunsigned F"
+  types = "record long\ntype text L\nfiller 32000\nrecord wide\ntype text W\nnumber n 9"
+  layout = layout_file.parse("{settings}\n{types}\n{each("", "repeat n 9000\ntext a 1")}")
+  Fs.files["rows"] =
+    concat([layout.header(), "1,long{",".repeat(layout.columns.size - 2)}\n".repeat(200)])
+  expect pack_file(layout, inputs.open("rows"), "packed") == Counts { converted: 200 }
+  Fs.files["records"] = from_hex("00060000 57 0F").repeat(700)
+  expect unpack_file(layout, inputs.open("records"), "readable") == Counts { converted: 700 }
+  expect_small_batches()
+}

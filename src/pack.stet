@@ -17,7 +17,11 @@ import ./totals { Adder }
 import ./usual_rows { Cursors, Lines, ReadingPlan }
 
 // Room is made for a record for every line of a group, so a group of long records has fewer lines.
-const max_group_bytes = 1 << 17
+// Variable records seldom use all their room, so more of it fits in a cache.
+table max_group_bytes(is_variable: Bool) -> Size {
+  false => 1 << 17
+  true  => 2 << 20
+}
 
 pub type Packer {
   layout: Layout,
@@ -25,7 +29,7 @@ pub type Packer {
   names: Lookup,
   plans: List<RecordPlan>,
   // Where each line of a group has its record, until the gaps are closed.
-  places: List<Size>,
+  place_starts: List<Size>,
   // Spells out a rejected line, which may not be UTF-8.
   ascii: CodePage,
 }
@@ -42,7 +46,8 @@ type RecordPlan {
 // Buffers that each row uses in turn.
 type RowScratch { cells: List<Span>, spread: List<u8> }
 
-pub type Scratch { group: Group, row: RowScratch, record: List<u8> }
+// Fixed records are packed in the outcome itself, and variable ones in `places`.
+pub type Scratch { group: Group, row: RowScratch, record: List<u8>, places: List<u8> }
 
 // Up to `group_size` lines, with where each starts and ends. `starts` also has the next line's,
 // and room for those of a whole vector of newlines.
@@ -59,8 +64,8 @@ type BadHex {}
 pub fn Packer.new(layout: Layout) -> Packer {
   plans = layout.types.map(record => RecordPlan(layout, record))
   names = Lookup(layout.types.map(record => copy record.name.bytes))
-  places = List.filled_by(group_size, member => Size(member * layout.length))
-  Packer { layout, adder: Adder(layout), names, plans, places, ascii: CodePage(:ascii) }
+  place_starts = List.filled_by(group_size, member => Size(member * layout.length))
+  Packer { layout, adder: Adder(layout), names, plans, place_starts, ascii: CodePage(:ascii) }
 }
 
 fn RecordPlan.new(layout: Layout, record: RecordType) -> RecordPlan {
@@ -84,6 +89,7 @@ pub fn Packer.new_scratch(self) -> Scratch {
     group: Group { members_by_type: List.filled(@plans.size, Members()) },
     row: RowScratch { cells: [], spread: List.filled(2 * padded_length + slack, 0) },
     record: List.filled(padded_length, 0),
+    places: [],
   }
 }
 
@@ -108,13 +114,14 @@ pub fn Packer.convert(self, edit batch: Batch, edit scratch: Scratch, edit outco
   batch.bytes.grow_by(slack, 0)
   edit text = batch.bytes[..]
   var written = outcome.records.size, records = replace(edit outcome.records, [])
+  most_lines = (max_group_bytes(@layout.is_variable) / length).clamp(1, group_size)
   var number = batch.start.number, from: Size = 0
   loop {
     invariant from <= size <= text.size, from == 0 or input[from - 1] == '\n'
     invariant every at in from..size { text[at] == input[at] }
     invariant outcome.count() == old outcome.count() + newlines_in(input[..from])
 
-    scratch.group.find_lines(text, from, size, (max_group_bytes / length).clamp(1, group_size))
+    scratch.group.find_lines(text, from, size, most_lines)
     count = scratch.group.count
     if count == 0 {
       proof no_line_ends(input, from, size)
@@ -122,12 +129,23 @@ pub fn Packer.convert(self, edit batch: Batch, edit scratch: Scratch, edit outco
     }
 
     proof lines_are_counted(input, text, scratch.group.starts, count, size)
-    buffers.make_room(edit records, written, count * length)
     start = Position { number, offset: batch.start.offset }
-    (converted, added) =
-      @pack_group(edit text, start, edit scratch, edit records[written..], edit outcome)
-    outcome.converted += converted
-    written += added
+    if @layout.is_variable {
+      var places = replace(edit scratch.places, [])
+      buffers.make_room(edit places, 0, count * length)
+      rejects = @pack_group(edit text, start, edit scratch, edit places, edit outcome)
+      add_prefixed(edit records, places[..count * length], length, rejects)
+      outcome.converted += count - rejects.size
+      written = records.size
+      scratch.places = places
+    } else {
+      buffers.make_room(edit records, written, count * length)
+      rejects = @pack_group(edit text, start, edit scratch, edit records[written..], edit outcome)
+      close_gaps(edit records[written..written + count * length], length, rejects)
+      outcome.converted += count - rejects.size
+      written += (count - rejects.size) * length
+    }
+
     number += count
     from = scratch.group.starts[count]
   }
@@ -143,8 +161,8 @@ pub fn Packer.convert(self, edit batch: Batch, edit scratch: Scratch, edit outco
   outcome.records = records
 }
 
-// Puts the group's records at the start of `out`, and returns how many there are and their size.
-// `start` has the number of its first line, and the offset of `text`.
+// Puts each line's record in its own place in `out`, and returns the lines that it rejected.
+// `start` has the number of the group's first line, and the offset of `text`.
 fn Packer.pack_group(
   self,
   edit text: [u8],
@@ -152,12 +170,11 @@ fn Packer.pack_group(
   edit scratch: Scratch,
   edit out: [u8],
   edit outcome: Outcome,
-) -> (Size, Size) {
+) -> List<Member> {
   spec count = old scratch.group.count
   spec starts = old scratch.group.starts
   proved require are_rising(starts, count)
-  claim result.0 + outcome.rejected == count + old outcome.rejected, result.0 <= count
-  claim @layout.is_variable or result.1 == result.0 * @layout.length
+  claim outcome.rejected == old outcome.rejected + result.size, result.size <= count
   claim outcome.converted == old outcome.converted, scratch.group.starts == starts
   claim every at in starts[count]..text.size { text[at] == (old text)[at] }
 
@@ -180,21 +197,14 @@ fn Packer.pack_group(
     group.members_by_type[type_index].add(member)
   }
 
-  records = Records { bytes: out, starts: @places }
+  records = Records { bytes: out, starts: @place_starts }
   for type_index, edit members in group.members_by_type {
     if members.all().is_empty() { continue }
     @adder.add(edit outcome.totals, type_index, records, members)
     members.clear()
   }
 
-  converted = group.count - rejects.size
-  edit places = out[..group.count * length]
-  if @layout.is_variable {
-    return (converted, join_prefixed(edit places, length, rejects))
-  }
-
-  close_gaps(edit places, length, rejects)
-  (converted, converted * length)
+  rejects
 }
 
 spec fn has_no_newline(text: [u8], from: Int, to: Int) -> Bool {
@@ -345,19 +355,16 @@ fn close_gaps(edit records: [u8], length: Size, rejects: [Member]) {
   }
 }
 
-// Moves each record down to the end of the one before, and returns where the last one ends. Each
-// starts in a place of `length` bytes, and is as long as its prefix says.
-fn join_prefixed(edit places: [u8], length: Size, rejects: [Member]) -> Size {
-  var is_rejected = [false; group_size], end: Size = 0
+// Adds the record from each place of `length` bytes that isn't a reject's, as far as its prefix
+// says.
+fn add_prefixed(edit records: List<u8>, places: [u8], length: Size, rejects: [Member]) {
+  var is_rejected = [false; group_size]
   for member in rejects { is_rejected[member] = true }
   for member in 0..places.size / length {
     if is_rejected[member] { continue }
-    size = Int(places.load_be16(member * length))
-    places.copy_items(member * length, end, size)
-    end += size
+    start = member * length
+    records.extend(places[start..start + places.load_be16(start)])
   }
-
-  end
 }
 
 // Fills the start of `room` with a record, and returns the index of its type, and its size.
