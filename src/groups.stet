@@ -73,6 +73,8 @@ pub spec fn Records.start(self, position: Int) -> Int { @starts.get(position) el
 
 pub inline fn Records.offset(self, position: Member, at: u16) -> Size { @starts[position] + at }
 
+pub spec fn Records.size(self, position: Int) -> Int { @start(position + 1) - @start(position) }
+
 // Only for records that follow each other, with a start after the last.
 pub inline fn Records.size_of(self, position: Member) -> Int {
   @starts[Int(position) + 1] - @starts[position]

@@ -233,6 +233,9 @@ pub fn Source.read(edit self, edit batch: Batch) {
       and @next_at.number == start.number + @count_in(batch.bytes)
   }
 
+  // A broken prefix never passes for a record that's cut short.
+  claim if succeeds and @unit is :prefixed(_) { prefixes.are_unbroken(batch.bytes) }
+
   // Each batch is the input's next bytes, and only the last one can be empty or cut short.
   claim every contents: List<u8> {
     if succeeds and @input.holds(contents) and (old self).is_in_step(contents) {
@@ -290,7 +293,10 @@ fn Input.fill_whole_records(
 ) -> Size {
   spec start = (old self).position() - old rest.size
   proved require target_bytes > 0
-  claim if succeeds { result == prefixes.count_from(bytes, 0) }
+  claim if succeeds {
+    result == prefixes.count_from(bytes, 0) and prefixes.are_unbroken(bytes)
+  }
+
   claim every contents: List<u8> {
     if succeeds and @holds(contents) and appears_at(contents, old rest, start) {
       start <= @position() <= contents.size
@@ -314,6 +320,7 @@ fn Input.fill_whole_records(
     (count, end) = prefixes.find_whole(bytes, offset)
     if bytes.size < wanted { return count + Int(end < bytes.size) }
     if count > 0 {
+      proof prefixes.whole_records_stay(bytes, 0)
       rest.extend(bytes[end..])
       bytes.truncate(end)
       return count

@@ -25,6 +25,7 @@ pub spec fn nibble_of(bytes: [u8], start: Int, position: Int) -> Nibble {
 // The number whose decimal digits are the record's nibbles `from..to`.
 pub spec fn decimal_value(bytes: [u8], start: Int, from: Int, to: Int) -> Int {
   decreases max(to - from, 0)
+  claim result >= 0
 
   if to <= from { return 0 }
   10 * decimal_value(bytes, start, from, to - 1) + nibble_of(bytes, start, to - 1)

@@ -355,12 +355,31 @@ fn close_gaps(edit records: [u8], length: Size, rejects: [Member]) {
   }
 }
 
+// The records in the first `count` places, but for the rejects.
+spec fn prefixed_in(places: [u8], length: Size, rejects: [Member], count: Int) -> [u8] {
+  decreases max(count, 0)
+
+  if count <= 0 { return [] }
+  (before, start) = (prefixed_in(places, length, rejects, count - 1), (count - 1) * length)
+  if count <= group_size and rejects.has(u8(count - 1)) { return before }
+  before + (places.slice(start, start + prefixes.length_at(places, start)) else [])
+}
+
 // Adds the record from each place of `length` bytes that isn't a reject's, as far as its prefix
 // says.
 fn add_prefixed(edit records: List<u8>, places: [u8], length: Size, rejects: [Member]) {
+  claim records == old records + prefixed_in(places, length, rejects, places.size / max(length, 1))
+
   var is_rejected = [false; group_size]
-  for member in rejects { is_rejected[member] = true }
+  for done, member in rejects {
+    invariant every other: Member { is_rejected[other] == rejects[..done].has(other) }
+
+    is_rejected[member] = true
+  }
+
   for member in 0..places.size / length {
+    invariant records == old records + prefixed_in(places, length, rejects, member)
+
     if is_rejected[member] { continue }
     start = member * length
     records.extend(places[start..start + places.load_be16(start)])

@@ -23,6 +23,7 @@ pub spec fn is_whole(bytes: [u8], at: Int) -> Bool {
 // How many whole records follow each other from `at` on.
 pub spec fn whole_count(bytes: [u8], at: Int) -> Int {
   decreases max(bytes.size - at, 0)
+  claim result >= 0
 
   if is_whole(bytes, at) { 1 + whole_count(bytes, at + length_at(bytes, at)) } else { 0 }
 }
@@ -37,6 +38,21 @@ pub spec fn whole_end(bytes: [u8], at: Int) -> Int {
 // The records from `at` on, counting a last one that's cut short.
 pub spec fn count_from(bytes: [u8], at: Int) -> Int {
   whole_count(bytes, at) + Int(whole_end(bytes, at) < bytes.size)
+}
+
+pub spec fn are_unbroken(bytes: [u8]) -> Bool { not is_broken(bytes, whole_end(bytes, 0)) }
+
+// Cutting off what follows the whole records leaves them as they were.
+pub proof fn whole_records_stay(bytes: [u8], at: Int) {
+  spec end = whole_end(bytes, at)
+
+  require 0 <= at <= bytes.size
+  decreases bytes.size - at
+
+  claim at <= end <= bytes.size, (at < end) == (whole_count(bytes, at) > 0)
+  claim whole_end(bytes[..end], at) == end, whole_count(bytes[..end], at) == whole_count(bytes, at)
+
+  if is_whole(bytes, at) { whole_records_stay(bytes, at + length_at(bytes, at)) }
 }
 
 // The length that the prefix at `at` gives, unless it's cut short or broken.

@@ -348,7 +348,19 @@ fn Plan.add_all(self, edit sums: [Sums], bytes: [u8], starts: [Size], negative_s
       @has_grown(old sums, sums, Addends { bytes, starts: starts[..done], negative_signs })
 
     count = min(starts.size - done, group_size)
-    @add(edit sums, Records { bytes, starts: starts[done..] }, whole_group[..count], negative_signs)
+    (records, members) = (Records { bytes, starts: starts[done..] }, whole_group[..count])
+    @add(edit sums, records, members, negative_signs)
+
+    spec earlier = Addends { bytes, starts: starts[..done], negative_signs }
+    spec later = addends(records, members, negative_signs)
+    spec both = Addends { ..earlier, starts: starts[..done + count] }
+    prove later.starts == starts[done..done + count]
+    prove every amount in @amounts {
+      amount.has_grown(old sums, sums, both, false) and amount.has_grown(old sums, sums, both, true)
+    } by {
+      sums_join(earlier, later, both, amount.field)
+    }
+
     done += count
   }
 }

@@ -128,13 +128,20 @@ spec fn has_gained(
     and after.count() == before.count() + lines.size
 }
 
-// The records in some bytes, counting a last one that's cut short.
-spec fn Unpacker.count_in(self, bytes: [u8]) -> Int {
+// The records from `at` on, counting a last one that's cut short.
+spec fn Unpacker.count_from(self, bytes: [u8], at: Int) -> Int {
   if @layout.is_variable {
-    prefixes.count_from(bytes, 0)
+    prefixes.count_from(bytes, at)
   } else {
-    bytes.size.ceil_div(@layout.length)
+    (bytes.size - at).ceil_div(@layout.length)
   }
+}
+
+spec fn Unpacker.count_in(self, bytes: [u8]) -> Int { @count_from(bytes, 0) }
+
+spec fn Unpacker.is_record(self, bytes: [u8], from: Int, to: Int) -> Bool {
+  if not @layout.is_variable { return to - from == @layout.length }
+  prefixes.is_whole(bytes, from) and to - from == prefixes.length_at(bytes, from)
 }
 
 // Adds the batch's results to `outcome`. The batch is spoiled.
@@ -156,6 +163,8 @@ fn Unpacker.write_lines(
   edit scratch: Scratch,
   edit outcome: Outcome,
 ) -> ProofOnly<List<Line>> {
+  proved require size <= packed.size
+
   // Every record gets one line, under its own number and in order, and nothing else is written.
   claim result.size == @count_in(packed[..size])
   claim has_gained(old outcome, old outcome.records, outcome, outcome.records, result, start.number)
@@ -165,6 +174,8 @@ fn Unpacker.write_lines(
   var written: Size = outcome.records.size, number = start.number, from: Size = 0
   loop {
     invariant number == start.number + lines.size, written <= outcome.records.size
+    invariant from <= size,
+      lines.size + @count_from(packed[..size], from) == @count_in(packed[..size])
 
     count = @find_records(edit starts, packed[..size], from)
     if count == 0 { break }
@@ -201,6 +212,14 @@ fn Unpacker.find_records(
   packed: [u8],
   from: Size,
 ) -> Size {
+  proved require from <= packed.size
+
+  // Each record starts where the one before ends, so that no byte is skipped or read twice.
+  claim result <= group_size, starts[0] == from, starts[result] <= packed.size
+  claim every i in 0..result { @is_record(packed, starts[i], starts[i + 1]) }
+  claim @count_from(packed, from) == result + @count_from(packed, starts[result])
+  claim result > 0 or @count_from(packed, from) == Int(from < packed.size)
+
   if not @layout.is_variable {
     length = @layout.length
     count = min((packed.size - from) / length, group_size)
@@ -212,6 +231,10 @@ fn Unpacker.find_records(
   var at = from
   starts[0] = from
   for count in 0..most {
+    invariant starts[0] == from, starts[count] == at <= packed.size
+    invariant every i in 0..count { @is_record(packed, starts[i], starts[i + 1]) }
+    invariant @count_from(packed, from) == count + @count_from(packed, at)
+
     at = prefixes.end_of(packed, at) else return count
     starts[count + 1] = at
   }
@@ -304,7 +327,7 @@ fn Unpacker.draft_type(
       @layout.types[type_index],
       records.bytes,
       records.start(member),
-      records.start(member + 1) - records.start(member),
+      records.size(member),
     )
   )
   require type_index < @layout.types.size
@@ -333,6 +356,7 @@ fn Unpacker.draft_type(
 
   if @layout.is_variable {
     plan.keep_whole(@layout.types[type_index], records, edit members)
+    proof whole_and_sound(plan, @layout.types[type_index], @layout, records, (old members).all())
   }
 
   plan.checker.keep_sound(records, edit members)
@@ -342,17 +366,33 @@ fn Unpacker.draft_type(
 
 // Removes the members that have the wrong count or length, or a fault in an occurrence.
 simd fn Plan.keep_whole(self, record: RecordType, records: Records, edit members: Members) {
+  claim members.all() == (old members).all().filter(
+    member => @passes_whole(record, records.bytes, records.start(member), records.size(member))
+  )
+
   members.retain(
     member => @is_whole(record, records.bytes, records.offset(member, 0), records.size_of(member))
+  )
+
+  proof filter_same(
+    (old members).all(),
+    member => @is_whole(record, records.bytes, records.offset(member, 0), records.size_of(member)),
+    member => @passes_whole(record, records.bytes, records.start(member), records.size(member)),
   )
 }
 
 inline fn Plan.is_whole(self, record: RecordType, bytes: [u8], start: Size, size: Int) -> Bool {
+  claim result == @passes_whole(record, bytes, start, size)
+
   repeat = record.repeat else return size == record.size
   if size < record.size { return false }
   count = repeat.read_count(bytes, start) else return false
   if size != record.size_with(count) { return false }
   for index in 0..Int(count) {
+    invariant every earlier in 0..index {
+      @occurrence.rules.is_sound(bytes, start + record.size + earlier * repeat.size)
+    }
+
     if not @occurrence.is_sound(bytes, start + record.size + index * repeat.size) { return false }
   }
 

@@ -88,7 +88,7 @@ proof fn lane_is_checked(checker: Checker, bytes: [u8], start: Int, at: Int, byt
   )
 }
 
-proof fn filter_twice<T: Exact>(
+pub proof fn filter_twice<T: Exact>(
   items: [T],
   first: fn(T) -> Bool,
   second: fn(T) -> Bool,

@@ -258,3 +258,16 @@ proof fn limbs_join_up(
   )
   sum_splits(added, from, middle, to, sign_byte, is_negative)
 }
+
+proof fn sums_join(earlier: Addends, later: Addends, both: Addends, field: Field) {
+  spec (from, last) = (2 * field.at, field.at + field.size - 1)
+
+  require later == Addends { ..earlier, starts: later.starts }
+  require both == Addends { ..earlier, starts: earlier.starts + later.starts }
+
+  claim every is_negative: Bool {
+    both.sum(from, 2 * last + 1, last, is_negative)
+      == earlier.sum(from, 2 * last + 1, last, is_negative)
+        + later.sum(from, 2 * last + 1, last, is_negative)
+  }
+}

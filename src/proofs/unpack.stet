@@ -38,6 +38,50 @@ spec fn Plan.checks(self, record: RecordType, signs: SignCodes) -> Bool {
     and are_rules_of(@occurrence.rules, record.repeated_fields(), signs)
 }
 
+// The record has the right length, and each of its occurrences passes their checker.
+spec fn Plan.passes_whole(self, record: RecordType, bytes: [u8], start: Int, size: Int) -> Bool {
+  repeat = record.repeat else return size == record.size
+  record.has_length(bytes, start, size) and every index in 0..repeat.count_at(bytes, start) {
+    @occurrence.rules.is_sound(bytes, start + record.size + index * repeat.size)
+  }
+}
+
+// The two checks of a variable record, one after the other, keep just the sound ones.
+proof fn whole_and_sound(
+  plan: Plan,
+  record: RecordType,
+  within: Layout,
+  records: Records,
+  members: [Member],
+) {
+  spec bytes = records.bytes
+
+  require within.is_variable, plan.checks(record, within.signs)
+
+  claim members
+      .filter(
+        member => plan.passes_whole(record, bytes, records.start(member), records.size(member))
+      )
+      .filter(member => plan.checker.rules.is_sound(bytes, records.start(member)))
+    == members.filter(
+      member => within.is_sound(record, bytes, records.start(member), records.size(member))
+    )
+
+  prove every start: Int {
+    plan.checker.rules.is_sound(bytes, start)
+        == are_sound(record.fields, within.signs, bytes, start)
+      and plan.occurrence.rules.is_sound(bytes, start)
+        == are_sound(record.repeated_fields(), within.signs, bytes, start)
+  }
+
+  nibbles.filter_twice(
+    members,
+    member => plan.passes_whole(record, bytes, records.start(member), records.size(member)),
+    member => plan.checker.rules.is_sound(bytes, records.start(member)),
+    member => within.is_sound(record, bytes, records.start(member), records.size(member)),
+  )
+}
+
 spec fn are_all_rows(before: [u8], after: [u8], lines: [Line], first: Int) -> Bool {
   after == before + listed(lines, first, true)
     and listed(lines, first, false).size == 0
