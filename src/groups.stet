@@ -32,6 +32,7 @@ pub inline fn Members.retain(edit self, is_kept: fn(Member) -> Bool) {
 
   var kept = 0
   for i in 0..@count {
+    // The list starts with the members that have been kept so far.
     invariant @positions[..kept] == (old @positions)[..i].filter(is_kept)
     invariant every earlier in 0..i { asks(is_kept, (old @positions)[earlier]) returns _ }
     invariant every later in i..group_size { @positions[later] == (old @positions)[later] }

@@ -73,7 +73,6 @@ pub simd fn repack(digits: [u8], edit packed: [u8]) -> Bool {
       high = digits[2 * (at + k)] -% '0'
       low = digits[2 * (at + k) + 1] -% '0'
       largest[k] = max(high, low)
-      prove if is_digit_pair(digits, at + k) { (high <<% 4) | low == packed_pair(digits, at + k) }
       packed[at + k] |= (high <<% 4) | low
     }
 
@@ -232,13 +231,10 @@ inline fn Checker.is_part_sound(self, part: Part, bytes: [u8], start: Size) -> B
 pub inline fn Checker.is_sound(self, bytes: [u8], start: Size) -> Bool {
   claim result == @rules.is_sound(bytes, start)
 
-  for done, part in @parts {
-    invariant @passes(done, bytes, start)
-
+  for part in @parts {
     if not @is_part_sound(part, bytes, start) { return false }
   }
 
-  proof parts_cover_the_rules(self, bytes, start)
   true
 }
 

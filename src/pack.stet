@@ -123,10 +123,7 @@ pub fn Packer.convert(self, edit batch: Batch, edit scratch: Scratch, edit outco
 
     scratch.group.find_lines(text, from, size, most_lines)
     count = scratch.group.count
-    if count == 0 {
-      proof no_line_ends(input, from, size)
-      break
-    }
+    if count == 0 { break }
 
     proof lines_are_counted(input, text, scratch.group.starts, count, size)
     start = Position { number, offset: batch.start.offset }

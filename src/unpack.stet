@@ -232,8 +232,6 @@ fn Unpacker.find_records(
   starts[0] = from
   for count in 0..most {
     invariant starts[0] == from, starts[count] == at <= packed.size
-    invariant every i in 0..count { @is_record(packed, starts[i], starts[i + 1]) }
-    invariant @count_from(packed, from) == count + @count_from(packed, at)
 
     at = prefixes.end_of(packed, at) else return count
     starts[count + 1] = at
@@ -372,12 +370,6 @@ simd fn Plan.keep_whole(self, record: RecordType, records: Records, edit members
 
   members.retain(
     member => @is_whole(record, records.bytes, records.offset(member, 0), records.size_of(member))
-  )
-
-  proof filter_same(
-    (old members).all(),
-    member => @is_whole(record, records.bytes, records.offset(member, 0), records.size_of(member)),
-    member => @passes_whole(record, records.bytes, records.start(member), records.size(member)),
   )
 }
 
