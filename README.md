@@ -11,6 +11,13 @@ INPUT may be `-` for standard input. FOLDER is made if it's missing, and mustn't
 yet. totals.csv is saved last, so a folder without it is from a run that didn't finish. The exit
 code is 0 if every record was converted, 1 if some were rejected, and 2 if the run failed.
 
+Take care:
+- A stream that's cut between records looks whole, and gets totals. So check the count of records if
+  the input comes from a pipe, or from standard input that something else has already read from.
+- A run that's stopped leaves hidden `.saving~` files in its folder, with the records so far.
+  Running the same command again removes them.
+- Text isn't escaped for spreadsheets, which would take a cell such as `=A1` for a formula.
+
 ## Try it
 
     $ stet build -o tmp/packdec
@@ -40,13 +47,17 @@ On four cores with AVX-512, ten million records of 200 bytes (2 GB) take about 1
 and 1.5 to pack, including the wait for the disk, in under 6 MB of memory. With only AVX2 they take
 about half as long again. [slow/load.sh](slow/load.sh) times that load.
 
+It also times 2 GB of variable records, which take about 1.7 seconds to unpack and 1.4 to pack, in
+under 10 MB, with more than twice as much CSV. Each occurrence takes a vector of its own, so a group
+of just one short amount takes about three times as long as the same amounts in a fixed record.
+
 `pack` is quickest on rows as `unpack` writes them. A row with an amount in another form, such as
 `+5` or a quoted one, takes about three times the work, and so does one whose picture has more than
 about 60 digits, or whose type has a name of more than about 50 letters.
 
 A batch is sized so that its rows or records come to about 2 MB at most, and each core has up to
-four. So long records of very few columns are packed in small batches, at down to a quarter of the
-speed.
+four. So long fixed records of very few columns are packed in small batches, at down to a quarter of
+the speed.
 
 ## Layouts
 
@@ -56,6 +67,7 @@ first, and none has a default. A list of sign codes can be left out if no pictur
 | Setting | Meaning |
 |-|-|
 | `length 32` | The bytes in every record, up to 65,535. Nothing comes between records. |
+| `length variable` | Each record starts with its own length (RECFM=V). See below. |
 | `encoding cp037` | Of the text: `ascii`, `latin1`, or EBCDIC `cp037`, `cp273`, `cp500` or `cp1140`. |
 | `positive C F`, `negative D` | The sign codes that a picture with an `S` accepts. |
 | `unsigned F` | The codes that a picture with no `S` accepts. |
@@ -71,29 +83,59 @@ Each `record NAME` is followed by its fields in order, which have to add up to t
 | `filler 8` | 8 bytes that are left out. |
 | `type text I`, `type hex 001C` | The type field, and the value that selects this record. If there are several records, each needs one, in the same bytes. |
 
+### Records of varying length
+
+With `length variable`, each record starts with a prefix of four bytes: its length, counting those
+four, in two bytes with the high one first, and then two zero bytes. The prefix isn't a field. Each
+type's fields add up to its own size, from 1 to 65,531 bytes, with any group at its most.
+
+    record invoice
+      type    text      I
+      number  lines     9
+      repeat  lines     3
+      text    code      1
+      amount  charge    S9(3)V99
+
+A record may have one line `repeat COUNT MOST` (OCCURS DEPENDING ON). The fields after it, at least
+one and never the type field, are a group. It occurs as often as the field COUNT says, from zero to
+MOST times. COUNT is an earlier `number` of that record with no `S` or `V`, and MOST is at least 1.
+
+A prefix with a length under 4, or whose last two bytes aren't zero, is broken. The run then fails,
+saves nothing, and gives the offset of the first. Block prefixes and spanned records aren't read.
+After a reject, `unpack` goes on where its prefix says that it ends, so a damaged length can take
+its neighbors into one reject.
+
 ## Results
 
 **records.csv** has a line for each converted record, with its number in the input and its type.
 Fields of one name share a column, and other types' columns are empty. Text loses its trailing
 blanks. A byte with no printable character is written as `\x00`, and a backslash as `\\`.
+Each occurrence has its own columns, such as `code.1,charge.1,code.2,charge.2`, up to MOST. Those
+beyond the count are empty.
 
 **records.dat** is what `pack` makes from such a file. It has the original bytes, except that each
 sign is the first code of its list, and filler is blank. To keep filler, declare it as `hex`.
 
-**totals.csv** adds up the converted records, for each amount field of each type.
+**totals.csv** adds up the converted records, for each amount field of each type. A repeated amount
+has one line for all its occurrences, whose `records` still counts records.
 
-**rejects.csv** gives each reject's number from 1 (for `pack`, its line), its byte offset from 0, and
-its first fault. The last column has the whole record in hex, or the whole line as escaped ASCII.
+**rejects.csv** gives each reject's number from 1 (for `pack`, its line), its byte offset from 0,
+and its first fault. The last column has the whole record in hex, or the whole line as escaped
+ASCII. Offsets, lengths and hex include any prefix. `unpack` checks a record's type first, then its
+count, its length, and its other fields in order. A fault in a group names its column, such as
+`charge.2`.
 
 | Reason | In `unpack` | In `pack` |
 |-|-|-|
 | `bad_digit` | A digit above 9, or more digits than the picture has | A cell that isn't a number, or isn't hex |
 | `unknown_sign` | A code that the picture doesn't accept | A minus in an unsigned field |
 | `unknown_type` | No record has that type code | No record has that name |
-| `incomplete` | The file ends inside the record | The last line has no line ending |
+| `bad_count` | The count is above MOST | The same |
+| `wrong_length` | The record is too short to hold its type or count, or isn't as long as they call for | |
+| `incomplete` | The file ends inside the record or its prefix | The last line has no line ending |
 | `does_not_fit` | | A value that would have to be rounded or cut |
 | `bad_character` | | A wrong escape, or a character that the encoding lacks |
-| `bad_row` | | A stray quote, the wrong count of cells, or a value in another type's column |
+| `bad_row` | | A stray quote, the wrong count of cells, or a value in another type's column or beyond the count |
 
 ## What's proved, and what's tested
 
@@ -103,25 +145,33 @@ whole run from file to file. The rules are numbered as in [NOTES.md](NOTES.md).
 **1. Every record comes out once.** It's proved that:
 - Each batch is the next bytes of an input that doesn't change, and only the last can end inside a
   record or a line (`Source.read`).
+- In a variable file, no batch has a broken prefix where a record should start, and the search for
+  records fails at the first one (`prefixes.find_whole`). Each record that `unpack` finds starts
+  where the one before it in its group ends, and is as long as its prefix says
+  (`Unpacker.find_records`).
 - `unpack` adds one row or one reject for each record of a batch, in order and under that record's
   own number (`Unpacker.write_lines`). A row is exactly what was drafted for its record.
-- `pack` finds each line of a batch, counts it once as converted or rejected, and adds a record's
-  worth of bytes for each that's converted (`Packer.convert`). Closing the gaps that rejects leave
-  keeps the other records, in order.
+- `pack` finds each line of a batch, and counts it once as converted or rejected. In a fixed layout
+  it adds a record's worth of bytes for each that's converted (`Packer.convert`), and closing the
+  gaps that rejects leave keeps the other records, in order. In a variable one, it copies out each
+  record that isn't a reject in order, as far as its prefix says (`add_prefixed`).
 - A converted batch is only given out to be written in its turn, and then is no longer waiting
   (`State.hand_in`, `State.wrote`). What's added to a file goes to the disk in order (`Writer.add`).
 
-Only tested: where the first batch starts, the loop in which each core takes these steps, that a
-row or a reject takes just one line, which lines `pack` lists as rejects, and that a run fails if its
-input grows, shrinks or is overwritten.
+Only tested: where the first batch starts, that a reject's hex is its whole record, the offset in
+the message about a broken prefix, the loop in which each core takes these steps, that a row or a
+reject takes just one line, which lines `pack` lists as rejects, and that a run fails if its input
+grows, shrinks or is overwritten.
 
 **2. Only sound records are converted.** It's proved that, of a type's records, `unpack` drafts and
-adds up exactly those whose packed fields have the digits and a sign that the layout allows
-(`Unpacker.draft_type`). The search for a fault finds one in just the others, and it's the first
-wrong half byte (`Checker.first_fault`).
+adds up exactly those whose packed fields have the digits and a sign that the layout allows, in each
+occurrence too. In a variable layout they also need a count of at most MOST, and exactly the length
+that their type and count call for (`Unpacker.draft_type`). A search of some fields for a fault
+finds one just when they have one, and it's the first wrong half byte (`Checker.first_fault`).
 
 Only tested: reading the layout file, finding a record's type, that a record which wasn't drafted
-has an empty draft, a reject's offset, reason and field, and that `pack` accepts every sound row.
+has an empty draft, a reject's offset, reason and field, that `pack` accepts every sound row, and
+that the records it writes have the lengths that their counts call for.
 
 **3. Amounts keep their digits, sign and point.** For amounts of up to about 60 digits, it's proved
 that:
@@ -135,14 +185,15 @@ For wider amounts and a reject's hex, it's proved that spreading gives each half
 For a row that `pack` reads cell by cell, it's proved that repacking accepts its characters exactly
 when they're all digits, and puts each in its own half byte.
 
-Only tested: which cell of a row belongs to which field, and where it starts and ends; that a row's
-other cells and the other rows leave an amount alone; that a row which `pack`'s vector code refuses
-is read again cell by cell; and the sign, the point and the zeros of wider amounts, and of those
-that are read cell by cell.
+Only tested: which cell of a row belongs to which field and occurrence, and where it starts and
+ends; that a row's other cells and the other rows leave an amount alone; that a row which `pack`'s
+vector code refuses is read again cell by cell; and the sign, the point and the zeros of wider
+amounts, and of those that are read cell by cell.
 
 **4. Totals are exact.** It's proved that each amount field has a total for each sign, whose sums
 start at zero. Adding records makes it grow by exactly the amounts that have that sign, at any
-width (`Adder.add`). The cores' sums are merged exactly, and the three figures are printed with all
+width. A repeated amount's total gains each occurrence up to its record's count once, and no other
+(`Adder.add`). The cores' sums are merged exactly, and the three figures are printed with all
 their digits (`Amount.figures`). That `unpack` adds up just the sound records is under rule 2.
 
 Only tested: that `pack` adds up just the records that it converts, that each core's sums are merged
@@ -160,8 +211,9 @@ Only tested: that the records and the rejects are whole by then. On a disk with 
 nor a rename that refuses to replace, a name is checked just before it's taken, and not in one step.
 
 **The tests** compare both commands with plain versions, on damaged records and edited rows. Their
-generated layouts have every encoding, any sign codes, up to 40 types, and a type field of up to 20
-bytes anywhere in the record, or none. They also compare `pack`'s two ways of reading a row with each
+generated layouts are fixed or variable, with groups whose columns the types share in any order.
+They have every encoding, any sign codes, up to 40 types, and a type field of up to 20 bytes
+anywhere in the record, or none. They also compare `pack`'s two ways of reading a row with each
 other, and the built program with Python's integers and code pages. And they simulate failing disks,
 power cuts, cores that overtake each other and two runs at once. No file from a real mainframe has
 been tried.
