@@ -126,8 +126,11 @@ test "a scale knows a name that comes just before CR LF" {
   expect scale.fit("1,long\r\n".repeat(3), 200) == 16
 }
 
+// Each is a form of line and up to 32 copies of it, so they're enough for many batches.
+type Kinds = List<u8> where it.size <= 60
+
 test "a scale ends a batch only when its records would be too large, and loses no line" (
-  kinds: List<u8>,
+  kinds: Kinds,
   is_stream: Bool,
 ) {
   types = "record long\ntype text L\nfiller 65000\nrecord short\ntype text S"
