@@ -3,18 +3,19 @@
 ## Open questions about the spec
 - **In `pack`, what's a count that's above MOST and too wide for its picture as well?** It's
   `bad_count`, since the ticket makes no exception. It could have been `does_not_fit`.
-- **Which of a row's faults does `pack` report?** The order is only given for `unpack`, so it follows
-  that: the row's cells and its type, then the count, a value beyond the count, and the other fields.
+- **Which of a row's faults does `pack` report?** The order is only given for `unpack`, so it
+  follows that: the row's cells and its type, then the count, a value beyond the count, and the
+  other fields.
 
 ## Rules that must always hold
 1. Every record that I put in comes out exactly once, as converted or as rejected. Every byte of a
    variable file belongs to exactly one record, or else the run fails.
-2. A record with a bad digit, an unknown sign, an unknown type or a bad count is never converted, and
-   I'm told where it is and why. A converted record has exactly the length that its type and count
-   call for. A sound record is never set aside, unless a damaged length before it takes it in.
+2. A record with a bad digit, an unknown sign, an unknown type or a bad count is never converted,
+   and I'm told where it is and why. A converted record has exactly the length that its type and
+   count call for. A sound record is never set aside, unless a damaged length before it takes it in.
 3. Every amount keeps its exact digits, sign and decimal point. Nothing is rounded or cut to fit.
-4. Each control total is the exact sum of the converted records' amounts, however large it gets, with
-   each occurrence once. A rejected record adds nothing to it.
+4. Each control total is the exact sum of the converted records' amounts, however large it gets,
+   with each occurrence once. A rejected record adds nothing to it.
 5. Packing what was unpacked gives me the same lengths, values and totals, but not always the same
    bytes.
 6. A run never replaces a file of mine, and a run that didn't finish never looks as if it had.
@@ -26,8 +27,8 @@
   rejected unless the layout lists that code. If it does, blanks are read as digits such as 40404.
 - An empty cell in `pack` is never taken for zero.
 - Names have only ASCII letters, digits, `-` and `_`. No field may be called `record` or `type`.
-- A field in a group can't have the name of another field of its record. Filler counts as a field, so
-  a group may have nothing else.
+- A field in a group can't have the name of another field of its record. Filler counts as a field,
+  so a group may have nothing else.
 - MOST may be more than the count's picture can hold.
 - A count with a bad digit or an unknown sign is rejected for that, whatever the record's length.
 - A broken prefix fails the run even if it's the input's last four bytes. Fewer than four are

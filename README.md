@@ -131,7 +131,7 @@ count, its length, and its other fields in order. A fault in a group names its c
 | `unknown_sign` | A code that the picture doesn't accept | A minus in an unsigned field |
 | `unknown_type` | No record has that type code | No record has that name |
 | `bad_count` | The count is above MOST | The same |
-| `wrong_length` | The record is too short to hold its type or count, or isn't as long as they call for | |
+| `wrong_length` | The record is too short to hold its type or count, or isn't exactly as long as they call for | |
 | `incomplete` | The file ends inside the record or its prefix | The last line has no line ending |
 | `does_not_fit` | | A value that would have to be rounded or cut |
 | `bad_character` | | A wrong escape, or a character that the encoding lacks |
