@@ -1,11 +1,12 @@
 # Notes
 
 ## Open questions about the spec
-- **In `pack`, what's a count that's above MOST and too wide for its picture as well?** It's
-  `bad_count`, since the ticket makes no exception. It could have been `does_not_fit`.
-- **Which of a row's faults does `pack` report?** The order is only given for `unpack`, so it
-  follows that: the row's cells and its type, then the count, a value beyond the count, and the
-  other fields.
+- **What does an unset count mean?** Any `number` may be optional, so a `repeat`'s count may be too.
+  Unset, it calls for no occurrences. A record that has some anyway is `wrong_length`, and such a row
+  is `bad_row`. It could have been a layout error, or worked out from the record's length.
+- **What should `pack` write for a value whose bytes would read as unset?** That only happens in an
+  optional field whose first sign code is 0: to zero, and to digits such as 40404. To keep rules 3
+  and 5, it takes the list's first other code. If there's none, the row is `does_not_fit`.
 
 ## Rules that must always hold
 1. Every record that I put in comes out exactly once, as converted or as rejected. Every byte of a
@@ -13,19 +14,23 @@
 2. A record with a bad digit, an unknown sign, an unknown type or a bad count is never converted,
    and I'm told where it is and why. A converted record has exactly the length that its type and
    count call for. A sound record is never set aside, unless a damaged length before it takes it in.
+   An unset optional field has no digits or sign to be wrong, so it never sets a record aside.
 3. Every amount keeps its exact digits, sign and decimal point. Nothing is rounded or cut to fit.
 4. Each control total is the exact sum of the converted records' amounts, however large it gets,
-   with each occurrence once. A rejected record adds nothing to it.
+   with each occurrence once. A rejected record adds nothing to it, and nor does an unset field.
 5. Packing what was unpacked gives me the same lengths, values and totals, but not always the same
    bytes.
 6. A run never replaces a file of mine, and a run that didn't finish never looks as if it had.
+7. A layout without `optional` gets the same answers, as quickly, as if there were no such word.
 
 ## Other rules
 - A negative zero is written as `-0.00`, and is packed with a negative sign again. A total of zero
   has no sign.
-- A packed field that's all blanks or all zero bytes ends in the sign code 0, so its record is
-  rejected unless the layout lists that code. If it does, blanks are read as digits such as 40404.
-- An empty cell in `pack` is never taken for zero.
+- An optional field that's all blanks or all zero bytes is unset, even if the layout lists the sign
+  code 0. Any other packed field like that ends in that code, so its record is rejected unless the
+  layout lists it. If it does, blanks are read as digits such as 40404.
+- An empty cell in `pack` is never packed as zero. It's blanks if its field is optional.
+- A field is optional for its own type alone, even if other types share its column.
 - Names have only ASCII letters, digits, `-` and `_`. No field may be called `record` or `type`.
 - A field in a group can't have the name of another field of its record. Filler counts as a field,
   so a group may have nothing else.
@@ -33,6 +38,9 @@
 - A count with a bad digit or an unknown sign is rejected for that, whatever the record's length.
 - A broken prefix fails the run even if it's the input's last four bytes. Fewer than four are
   `incomplete`, whatever they hold.
+- In `pack`, a count above MOST is `bad_count`, even if it's too wide for its picture as well.
+- `pack` reports a row's first fault in this order: the row's cells and its type, then the count, a
+  value beyond the count, and the other fields.
 - In `pack`, a `bad_row` for a value beyond the count names that value's column.
 - `pack` lists a rejected line whole, so holding a huge one can take 20 times its size in memory.
 - `pack` stops with exit code 2 unless the header has the layout's columns in the layout's order.
