@@ -2,6 +2,7 @@
 import ./amounts { Picture }
 import ./code_page { CodePage }
 import ./nibbles { Nibble, decimal_value, nibble_of }
+import ./optionals { Optional }
 import ./prefixes
 
 // The first code of each list is the one that packing writes.
@@ -24,9 +25,21 @@ pub fn SignCodes.negative_table(self) -> [u8; 16] {
 
 pub type Kind = text | hex | packed(Picture)
 
-// `column` is the field's position in a row of the readable file, counting from 0.
-pub data Field { name: Text, at: Size, size: Size, kind: Kind, is_totaled: Bool, column: Size }
-  where kind is not :packed(picture) or size == picture.packed_size()
+// `column` is the field's position in a row of the readable file, counting from 0. Only an optional
+// field has a `blank`, which is its encoding's.
+pub data Field {
+  name: Text,
+  at: Size,
+  size: Size,
+  kind: Kind,
+  is_totaled: Bool,
+  blank: u8?,
+  column: Size,
+} where kind is not :packed(picture) or size == picture.packed_size()
+
+pub inline fn Field.optional(self) -> Optional? {
+  Optional { at: @at, size: @size, blank: try @blank }
+}
 
 // The position of a packed field's sign among its record's nibbles.
 pub fn Field.sign_at(self) -> Size { 2 * (@at + @size) - 1 }

@@ -62,10 +62,12 @@ fn Parser.add_line(edit self, words: [Str]) {
       @add_type_field(codec.from_hex(code) else fail @error("{code} isn't whole bytes in hex"))
     ["text", name, size] => @add_field(name, @read_size(size), :text)
     ["hex", name, size] => @add_field(name, @read_size(size), :hex)
-    ["amount" | "number", name, text] => {
+    ["amount" | "number", name, text] | ["amount" | "number", name, text, "optional"] => {
       picture = Picture.parse(text) else fail @error("{text} isn't a picture such as S9(7)V99")
       @check_sign_codes(picture)
-      @add_field(name, picture.packed_size(), :packed(picture), is_totaled: words[0] == "amount")
+      is_totaled = words[0] == "amount"
+      blank: u8? = if words.size == 4 { @encode(" ")[0] } else { none }
+      @add_field(name, picture.packed_size(), :packed(picture), is_totaled, blank)
       if words[0] == "number" and text.find_in(sign_or_point) is none {
         @drafts[@current()].counts.push(name)
       }
@@ -86,7 +88,7 @@ table usage(keyword: Str) -> Str {
   "record"                               => "record NAME"
   "type"                                 => "type text CODE, or type hex CODE"
   "text" or "hex"                        => "a name and a count of bytes"
-  "amount" or "number"                   => "a name and a picture"
+  "amount" or "number"                   => "a name, a picture and perhaps the word optional"
   "filler"                               => "filler BYTES"
   "repeat"                               => "repeat COUNT MOST"
   else                                   => "a setting, a record or a field"
@@ -180,14 +182,22 @@ fn Parser.add_type_field(edit self, code: [u8]) {
   draft.size += code.size
 }
 
-fn Parser.add_field(edit self, name: Str, size: Size, kind: Kind, is_totaled: Bool = false) {
+fn Parser.add_field(
+  edit self,
+  name: Str,
+  size: Size,
+  kind: Kind,
+  is_totaled: Bool = false,
+  blank: u8? = none,
+) {
   index = @current()
   @check_name(name)
   if fixed_columns.has(name) or @drafts[index].has(name) { fail @error("the name {name} is taken") }
 
   column = @column_of(if @drafts[index].repeat is none { copy name } else { column_name(name, 0) })
   edit draft = @drafts[index]
-  field = Field { name, at: draft.repeat?.size else draft.size, size, kind, is_totaled, column }
+  at = draft.repeat?.size else draft.size
+  field = Field { name, at, size, kind, is_totaled, blank, column }
   if edit draft.repeat is some(repeat) {
     repeat.fields.push(field)
   } else {

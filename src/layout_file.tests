@@ -119,3 +119,28 @@ test "a type's size has its group at its most" {
   expect refusal("{counted};number n 99;repeat n 32765;filler 2")
     == "6: a adds up to 65532, which isn't from 1 to 65531"
 }
+
+test "an amount or a number may be optional, in a group too" {
+  (encoding, blank) = each(("ascii", 0x20), ("latin1", 0x20), ("cp273", 0x40))
+  fields = "amount optional S9;number m 9 optional;number n 9;repeat n 2;amount x S9 optional # tax"
+  parsed = parse("{counted.replace("ascii", encoding)};{fields}".replace(";", "\n"))
+  expect parsed.types[0].all_fields()
+      .filter_map(field => field.optional())
+      .map(optional => (optional.at, Int(optional.blank)))
+    == [(5, blank), (7, blank), (8, blank)]
+}
+
+test "no other line may end with optional" {
+  line = each("text x 1", "hex x 1", "filler 1", "type text A", "repeat n 2", "record b")
+  expect refusal("{counted};number n 9;{line} optional") == "8: expected {usage(line.cut(' ').0)}"
+  expect refusal("length 1 optional") == "1: expected length BYTES, or length variable"
+  expect refusal("encoding ascii optional") == "1: expected encoding NAME"
+  expect refusal("positive C optional") == "1: optional isn't one hex digit"
+}
+
+test "only the word optional may follow a picture" {
+  expect refusal("{counted};amount x S9 {each("Optional", "unset", "optional optional")}")
+    == "7: expected a name, a picture and perhaps the word optional"
+  expect refusal("{counted};amount x optional") == "7: optional isn't a picture such as S9(7)V99"
+  expect refusal("unsigned F;record a;number n 9 optional") == "3: the encoding has to come first"
+}
