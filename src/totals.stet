@@ -11,6 +11,7 @@ import ./buffers { Lanes, Vector, load, vector_size }
 import ./groups { Member, Members, Records, group_size }
 import ./layout { Field, Fields, Layout, RecordType, Repeat }
 import ./nibbles { decimal_value, nibble_of }
+import ./optionals { Optional }
 
 // Some records of one type, which are to be added up.
 spec data Addends { bytes: List<u8>, starts: List<Int>, negative_signs: [u8; 16] }
@@ -18,6 +19,12 @@ spec data Addends { bytes: List<u8>, starts: List<Int>, negative_signs: [u8; 16]
 spec fn addends(records: Records, members: [Member], negative_signs: [u8; 16]) -> Addends {
   starts = members.map(member => records.start(member))
   Addends { bytes: records.bytes, starts, negative_signs }
+}
+
+// Leaves out the records in which a field is unset, if it's optional.
+spec fn Addends.where_set(self, optional: Optional?) -> Addends {
+  field = optional else return self
+  Addends { ..self, starts: @starts.filter(start => not field.is_unset_in(@bytes, start)) }
 }
 
 // The number in a record's nibbles `from..to`, or 0 if the record has the other sign.
@@ -39,8 +46,9 @@ spec fn Addends.sum(self, from: Int, to: Int, sign_byte: Int, is_negative: Bool)
   @starts.sum(start => @term(start, from, to, sign_byte, is_negative))
 }
 
-// `at` and `sign_byte` are positions in a record.
-type Limb { at: u16, digits: LimbDigits, sign_byte: u16 }
+// `at` and `sign_byte` are positions in a record. `optional` is the limb's field, if it may be
+// unset.
+type Limb { at: u16, digits: LimbDigits, sign_byte: u16, optional: Optional? }
   where if digits % 2 == 1 { at + digits / 2 == sign_byte } else { at + digits / 2 <= sign_byte }
 
 type LimbDigits = Int where 1 <= it <= 16
@@ -50,13 +58,16 @@ fn Limb.new(field: Field, index: Size) -> Limb {
     at: u16(field.at + 8 * index),
     digits: min(2 * field.size - 1 - 16 * index, 16),
     sign_byte: u16(field.at + field.size - 1),
+    optional: field.optional(),
   }
 }
 
 fn Limb.size(self) -> Size { (@digits + 1) / 2 }
 
-// The limbs `from..to`, which are in one vector of a record, and whose signs are in another.
+// The limbs `from..to`, which are in one vector of a record, and whose signs are in another. An
+// optional amount has windows of its own, which skip the records where it's unset.
 type Window {
+  optional: Optional?,
   at: u16,
   signs_at: u16,
   from: Size,
@@ -93,8 +104,8 @@ fn Sums.of_sign(self, is_negative: Bool) -> i128 {
   if is_negative { @negative } else { @positive }
 }
 
-// Each of the limbs `from..to` has had its exact value in every record added to the sum for that
-// record's sign, and no other sum has changed.
+// Each of the limbs `from..to` has had its exact value in every record where it's set added to the
+// sum for that record's sign, and no other sum has changed.
 spec fn Addends.went_to(
   self,
   before: [Sums],
@@ -108,8 +119,9 @@ spec fn Addends.went_to(
     and (to <= from or to <= after.size)
     and every i in 0..after.size {
       if from <= i < to {
-        after[i].positive == before[i].positive + @sum_of(limbs[i], false)
-          and after[i].negative == before[i].negative + @sum_of(limbs[i], true)
+        set = @where_set(limbs[i].optional)
+        after[i].positive == before[i].positive + set.sum_of(limbs[i], false)
+          and after[i].negative == before[i].negative + set.sum_of(limbs[i], true)
       } else {
         after[i] == before[i]
       }
@@ -130,7 +142,7 @@ spec fn Amount.total(self, sums: [Sums], is_negative: Bool) -> Int {
   @total_of_limbs(sums, @limb_count(), is_negative)
 }
 
-// The total has grown by the whole amount of each record that has that sign.
+// The total has grown by the whole amount of each record where it's set and has that sign.
 spec fn Amount.has_grown(
   self,
   before: [Sums],
@@ -139,8 +151,9 @@ spec fn Amount.has_grown(
   is_negative: Bool,
 ) -> Bool {
   last = @field.at + @field.size - 1
+  set = added.where_set(@field.optional())
   @total(after, is_negative)
-    == @total(before, is_negative) + added.sum(2 * @field.at, 2 * last + 1, last, is_negative)
+    == @total(before, is_negative) + set.sum(2 * @field.at, 2 * last + 1, last, is_negative)
 }
 
 pub fn Adder.new(layout: Layout) -> Adder {
@@ -216,7 +229,15 @@ fn Window.new(limbs: [Limb], from: Size) -> Window {
   proved require are_in_order(limbs)
   claim result.from == from, result.has_its(limbs)
 
-  var window = Window { at: limbs[from].at, signs_at: limbs[from].sign_byte, from, to: from }
+  first = limbs[from]
+  var window = Window {
+    optional: first.optional,
+    at: first.at,
+    signs_at: first.sign_byte,
+    from,
+    to: from,
+  }
+
   while window.to < limbs.size and window.has_room_for(limbs[window.to]) {
     window.push(limbs[window.to])
   }
@@ -225,7 +246,9 @@ fn Window.new(limbs: [Limb], from: Size) -> Window {
 }
 
 fn Window.has_room_for(self, limb: Limb) -> Bool {
-  limb.at + limb.size() - @at <= vector_size and limb.sign_byte - @signs_at < vector_size
+  limb.optional == @optional
+    and limb.at + limb.size() - @at <= vector_size
+    and limb.sign_byte - @signs_at < vector_size
 }
 
 fn Window.push(edit self, limb: Limb) {
@@ -380,7 +403,12 @@ fn Plan.add(
   for done, window in @windows {
     invariant added.went_to(old sums, sums, @limbs, 0, limbs_in(@windows, done))
 
-    window.add(edit sums, @limbs, records, members, negative_signs)
+    if window.optional is some(optional) {
+      set = optional.set_among(records, members)
+      window.add(edit sums, @limbs, records, set.all(), negative_signs)
+    } else {
+      window.add(edit sums, @limbs, records, members, negative_signs)
+    }
   }
 
   prove every amount in @amounts {

@@ -59,3 +59,11 @@ test "a repeated amount has one total, of just the occurrences that each count c
   totals.merge(batch)
   expect adder.report(totals).lines()[1..] == ["a,fee,4,4,0,4", "a,x,4,4.27,-15.00,-10.73"]
 }
+
+test "an unset amount adds nothing, but its record counts" {
+  expect total("S9V99 optional", ["2020", "010C", "0000", "202D", "2020"]) == "5,0.10,-2.02,-1.92"
+
+  // Only the whole of a wide amount can be unset.
+  (blanks, digits) = ("20".repeat(100), "20".repeat(99) + "2")
+  expect total("S9(199) optional", [blanks, digits + "C", blanks]) == "3,{digits},0,{digits}"
+}
