@@ -41,12 +41,18 @@ pub inline fn Field.optional(self) -> Optional? {
   Optional { at: @at, size: @size, blank: try @blank }
 }
 
+pub spec fn Field.is_unset(self, bytes: [u8], start: Int) -> Bool {
+  @optional() is some(optional) and optional.is_unset_in(bytes, start)
+}
+
 // The position of a packed field's sign among its record's nibbles.
 pub fn Field.sign_at(self) -> Size { 2 * (@at + @size) - 1 }
 
 // A packed field has digits, with zeros in front of those of its picture, and then a known sign.
+// Or else it's optional, and unset.
 pub spec fn Field.is_sound(self, signs: SignCodes, bytes: [u8], start: Int) -> Bool {
   :packed(picture) = @kind else return true
+  if @is_unset(bytes, start) { return true }
   sign_at = 2 * (@at + @size) - 1
   sign = nibble_of(bytes, start, sign_at)
   is_known = if picture.is_signed {

@@ -299,3 +299,109 @@ test "a group needs a variable layout and an unsigned count" with scenarios {
     expect has_saved_nothing()
   })
 }
+
+const tax_layout = """
+  length 12
+  encoding ascii
+  positive C F
+  negative D
+  unsigned F
+  record invoice
+  text customer 4
+  number due 9(3) optional
+  amount net S9(3)V9(2)
+  amount tax S9(3)V9(2) optional
+  """
+
+const tax_header = "record,type,customer,due,net,tax\n"
+
+const optional_charges_layout = """
+  length variable
+  encoding ascii
+  positive C F
+  negative D
+  unsigned F
+  record invoice
+  number lines 9(1)
+  repeat lines 3
+  text code 1
+  amount charge S9(3)V9(2) optional
+  """
+
+fn with_layout(layout: Str, scene: fn()) {
+  scenarios.run(main, autostart: false, files: [("layout", layout)], scene)
+}
+
+// The lines of a file, after its header.
+fn lines_of(path: Str) -> List<Text> {
+  text = read_file(path) else panic("the run has finished")
+  text.lines()[1..].map(line => "{line}")
+}
+
+test "an unset field has an empty cell, and adds nothing to the totals" with scenarios {
+  input = "41434D45 031F 10000C 02000C 4C454520 120F 05025D 202020"
+    + "4B494D20 0000 00700C 000000 524F5920 2020 00100C 00000C"
+  with_layout(tax_layout, () => {
+    expect run_command("unpack layout - out", input: from_hex(input))
+      == CommandResult { stdout: "4 converted, 0 rejected\n" }
+    expect read_file("out/records.csv") == tax_header + """
+      1,invoice,ACME,31,100.00,20.00
+      2,invoice,LEE,120,-50.25,
+      3,invoice,KIM,,7.00,
+      4,invoice,ROY,,1.00,0.00
+
+      """
+    expect lines_of("out/totals.csv")
+      == ["invoice,net,4,108.00,-50.25,57.75", "invoice,tax,4,20.00,0.00,20.00"]
+  })
+}
+
+test "anything else in an optional field is checked, and so are the other fields" with scenarios {
+  input = "41434D45 031F 202020 02000C 4C454520 031F 10000C 200020"
+    + "4B494D20 031F 10000C 404040 524F5920 2020 1A000C 202020"
+    + "414E4E20 0020 10000C 02000C 424F4220 2020 10000C 20202C"
+  with_layout(tax_layout, () => {
+    expect run_command("unpack layout - out", input: from_hex(input))
+      == CommandResult { exit_code: 1, stdout: "1 converted, 5 rejected\n" }
+    expect lines_of("out/records.csv") == ["6,invoice,BOB,,100.00,202.02"]
+    expect lines_of("out/rejects.csv").map(line => line.split(',').list()[..4].join(",")) == [
+      "1,0,unknown_sign,net",
+      "2,12,unknown_sign,tax",
+      "3,24,unknown_sign,tax",
+      "4,36,bad_digit,net",
+      "5,48,unknown_sign,due",
+    ]
+  })
+}
+
+test "in EBCDIC an unset field has that encoding's blanks" with scenarios {
+  settings = "length 4\nencoding cp037\npositive C F\nnegative D\nunsigned F"
+  fields = "amount fee S9(3)V9(2) optional\nnumber days 9(1) optional"
+  with_layout("{settings}\nrecord entry\n{fields}", () => {
+    expect run_command(
+      "unpack layout - out",
+      input: from_hex("40404040 12345D00 2020201F 40404C3F"),
+    ) == CommandResult { exit_code: 1, stdout: "3 converted, 1 rejected\n" }
+    expect lines_of("out/records.csv") == ["1,entry,,", "2,entry,-123.45,", "4,entry,404.04,3"]
+    expect rejected() == ["3 unknown_sign fee"]
+    expect lines_of("out/totals.csv") == ["entry,fee,3,404.04,-123.45,280.59"]
+  })
+}
+
+test "each occurrence of an optional field may be unset" with scenarios {
+  input = "00110000 3F 41 12345C 42 202020 43 00125D 00090000 1F 44 000000"
+  with_layout(optional_charges_layout, () => {
+    expect run_command("unpack layout - out", input: from_hex(input))
+      == CommandResult { stdout: "2 converted, 0 rejected\n" }
+    expect lines_of("out/records.csv") == ["1,invoice,3,A,123.45,B,,C,-1.25", "2,invoice,1,D,,,,,"]
+    expect lines_of("out/totals.csv") == ["invoice,charge,2,123.45,-1.25,122.20"]
+  })
+}
+
+test "a text field can't be optional" with scenarios {
+  with_layout(tax_layout.replace("customer 4", "customer 4 optional"), () => {
+    expect run_command("unpack layout - out")
+      == failed("line 7 of the layout: expected a name and a count of bytes")
+    expect has_saved_nothing()
+  })
+}

@@ -7,6 +7,7 @@ part proofs/nibbles
 import masks
 import ./buffers { Vector, load, vector_size }
 import ./groups { Members, Records }
+import ./optionals { Optional }
 
 pub const block_size = 32
 
@@ -111,9 +112,10 @@ pub table Expected | bit: Nibble {
   unsigned_code    | 8
 }
 
-// What each nibble of a record has to be.
+// What each nibble of a record has to be, unless it's in one of the `optionals` and that's unset.
 pub spec data Rules {
   expected: List<Expected>,
+  optionals: List<Optional>,
   signed_codes: List<Nibble>,
   unsigned_codes: List<Nibble>,
 }
@@ -128,8 +130,17 @@ pub spec fn Rules.allows(self, expected: Expected, value: Nibble) -> Bool {
   }
 }
 
-pub spec fn Rules.holds_at(self, bytes: [u8], start: Int, position: Int) -> Bool {
+spec fn Rules.is_as_expected(self, bytes: [u8], start: Int, position: Int) -> Bool {
   @allows(@expected.get(position) else :anything, nibble_of(bytes, start, position))
+}
+
+// The record's byte `at` is in a field that's unset.
+spec fn is_excused(optionals: [Optional], bytes: [u8], start: Int, at: Int) -> Bool {
+  any optional in optionals { optional.has_byte(at) and optional.is_unset_in(bytes, start) }
+}
+
+pub spec fn Rules.holds_at(self, bytes: [u8], start: Int, position: Int) -> Bool {
+  @is_as_expected(bytes, start, position) or is_excused(@optionals, bytes, start, position / 2)
 }
 
 pub spec fn Rules.is_sound(self, bytes: [u8], start: Int) -> Bool {
@@ -147,15 +158,17 @@ pub type Checker {
   claim every value in 0..16 { @broken_by[value] == 17 * @rules.broken_bits(u8(value)) }
   claim @rules.expected.size % 2 == 0, @rules.are_in(@parts, @rules.expected.size / 2)
 
-// For each byte from `at` on, the bits of what its two nibbles have to be.
-type Part { rules: Vector, at: u16 }
+// For each byte from `at` on, the bits of what its two nibbles have to be. `optionals` are
+// those that have any of these bytes.
+type Part { rules: Vector, at: u16, optionals: List<Optional> }
 
 pub fn Checker.new(
   expected: [Expected],
+  optionals: [Optional],
   signed_codes: [Nibble],
   unsigned_codes: [Nibble],
 ) -> Checker {
-  spec rules = Rules { expected, signed_codes, unsigned_codes }
+  spec rules = Rules { expected, optionals, signed_codes, unsigned_codes }
   require expected.size % 2 == 0
   claim result.rules == rules
 
@@ -177,7 +190,8 @@ pub fn Checker.new(
     prove rule == rules.bits_at(at)
     if rule == 0 { continue }
     if not (parts.last() is some(last) and at - last.at < vector_size) {
-      parts.push(Part { rules: [0; vector_size], at: u16(at) })
+      within = optionals.filter(optional => optional.lanes(at) != 0)
+      parts.push(Part { rules: [0; vector_size], at: u16(at), optionals: within })
     }
 
     edit part = parts[parts.size - 1]
@@ -223,8 +237,22 @@ pub simd fn Checker.keep_sound(self, records: Records, edit members: Members) {
 inline fn Checker.is_part_sound(self, part: Part, bytes: [u8], start: Size) -> Bool {
   claim if @parts.has(part) { result == @rules.holds_in(part, bytes, start) }
 
-  broken = @broken_rules(part, bytes, start)
-  masks.bitmask_x64(k => broken[k] != 0) == 0
+  part.faults(@broken_rules(part, bytes, start), bytes, start) == 0
+}
+
+// A mask of the lanes that have broken a rule, and aren't in a field that's unset.
+inline fn Part.faults(self, broken: Vector, bytes: [u8], start: Size) -> u64 {
+  claim every k in 0..vector_size {
+    has_bit(result, k) == (broken[k] != 0 and not is_excused(@optionals, bytes, start, @at + k))
+  }
+
+  var faults = masks.bitmask_x64(k => broken[k] != 0)
+  if faults == 0 { return 0 }
+  for optional in @optionals {
+    if optional.is_unset(bytes, start) { faults &= ~optional.lanes(@at) }
+  }
+
+  faults
 }
 
 // The record starts at `bytes[start]`, and needs slack.
@@ -250,7 +278,7 @@ pub simd fn Checker.first_fault(self, record: [u8]) -> Size? {
     invariant @passes(done, record, 0)
 
     broken = @broken_rules(part, record, 0)
-    lane = masks.bitmask_x64(k => broken[k] != 0).trailing_zeros()
+    lane = part.faults(broken, record, 0).trailing_zeros()
     if lane < vector_size { return 2 * (part.at + lane) + Int(broken[lane] <= 0x0f) }
   }
 

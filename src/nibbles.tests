@@ -35,8 +35,8 @@ fn plain_allows(expected: Expected, value: Nibble) -> Bool {
   }
 }
 
-fn first_fault_in(nibbles: [(Expected, Nibble)]) -> Size? {
-  checker = Checker.new(nibbles.map(nibble => nibble.0), [0xc, 0xd], [0xf])
+fn first_fault_in(nibbles: [(Expected, Nibble)], optionals: [Optional] = []) -> Size? {
+  checker = Checker.new(nibbles.map(nibble => nibble.0), optionals, [0xc, 0xd], [0xf])
   var bytes = List.filled_by(nibbles.size / 2, i => nibbles[2 * i].1 * 16 + nibbles[2 * i + 1].1)
   bytes.grow_by(vector_size, 0xee)  // What follows a record mustn't count against it.
   fault = checker.first_fault(bytes)
@@ -63,4 +63,27 @@ test "the first of several faults is found" (drawn: List<(Expected, Nibble)>) {
   nibbles = drawn[..drawn.size / 2 * 2]
   expect first_fault_in(nibbles)
     == nibbles.find_where(((expected, value)) => not plain_allows(expected, value))
+}
+
+test "an unset field has no faults, and hides none of its neighbors'" {
+  (at, size) = (each(1, 62, 64), each(1, 3, 70))
+  optional = Optional { at, size, blank: 0x40 }
+  var unset = List<(Expected, Nibble)>.filled(2 * (at + size + 1), (:digit, 9))
+  for position in 2 * at..2 * (at + size) {
+    unset[position] = (:signed_code, if position % 2 == 0 { 4 } else { 0 })
+  }
+
+  expect first_fault_in(unset, [optional]) is none
+
+  // A change inside the field makes it one that's set, so all of it is checked.
+  sign_at = 2 * (at + size) - 1
+  for (changed, fault) in [
+    (2 * at - 1, 2 * at - 1),
+    (sign_at, 2 * at),
+    (sign_at + 1, sign_at + 1),
+  ] {
+    var nibbles = copy unset
+    nibbles[changed].1 = 0xa
+    expect first_fault_in(nibbles, [optional]) == fault
+  }
 }

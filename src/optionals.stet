@@ -1,8 +1,11 @@
 // Tells whether a packed field that may be left unset has been.
+import ./buffers { first_lanes, vector_size }
 import ./groups { Member, Members, Records }
 
 // Where such a field is in its record, and the blank of its encoding.
 pub data Optional { at: Size, size: Size, blank: u8 }
+
+pub spec fn Optional.has_byte(self, at: Int) -> Bool { @at <= at < @at + @size }
 
 // The field has only blanks, or only zero bytes, in the record that starts at `bytes[start]`.
 pub spec fn Optional.is_unset_in(self, bytes: [u8], start: Int) -> Bool {
@@ -17,6 +20,13 @@ pub inline fn Optional.is_unset(self, bytes: [u8], start: Size) -> Bool {
   field = bytes[start + @at..start + @at + @size]
   last = field[@size - 1]
   (last == @blank or last == 0) and field.all(byte => byte == last)
+}
+
+// A mask of the field's bytes, in a vector of its record that starts at the byte `first`.
+pub inline fn Optional.lanes(self, first: Size) -> u64 {
+  claim every k in 0..vector_size { has_bit(result, k) == @has_byte(first + k) }
+
+  first_lanes(max(@at + @size - first, 0)) & ~first_lanes(max(@at - first, 0))
 }
 
 // The members whose records have something in the field.

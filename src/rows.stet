@@ -12,6 +12,7 @@ import ./code_page { CodePage }
 import ./groups { Member, Members, Records, group_size }
 import ./layout { Field, Layout, RecordType }
 import ./nibbles { Nibble, hex_digit, nibble_of }
+import ./optionals { Optional }
 import ./sections { Run }
 
 // The last lane is left empty, so that a mask can mark where the strip ends.
@@ -23,7 +24,13 @@ pub type RowPlan { stages: List<Stage> }
 // The steps for one section, which are taken for each occurrence if it's a run.
 type Stage { steps: List<Step>, run: Run? }
 
-type Step = strip(Strip) | text(TextCell) | wide_amount(Picture, at: u16)
+type Step =
+  | strip(Strip)
+  | text(TextCell)
+  | wide_amount(Picture, at: u16)
+  | commas(Size)
+  // The steps for an optional amount's cell, which the records where it's unset don't take.
+  | if_set(Optional, List<Step>)
 
 // A text field, and the commas that come before it.
 type TextCell { commas: Int where 0 <= it <= max_commas, at: u16, size: u16 }
@@ -71,6 +78,8 @@ pub fn RowPlan.new(layout: Layout, record: RecordType) -> RowPlan {
       match cell.field.kind {
         :text => planner.add_text(cell.field)
         :hex => planner.add_hex(cell.field)
+        :packed(picture) if cell.field.optional() is some(optional) =>
+          planner.add_optional(optional, cell.field, picture)
         :packed(picture) => planner.add_amount(cell.field, picture)
       }
     }
@@ -115,14 +124,19 @@ fn Planner.add_fixed(edit self, text: Str) {
   }
 }
 
-fn Planner.add_text(edit self, field: Field) {
-  // Commas alone aren't worth a strip.
+// Commas alone aren't worth a strip, so if that's all it has, this returns their count instead.
+fn Planner.end_strip_or_take_commas(edit self) -> Size {
   var commas = 0
   if @strip.size <= max_commas and @strip.fixed[..@strip.size].all(character => character == ',') {
     commas = replace(edit @strip, Strip {}).size
   }
 
   @end_strip()
+  commas
+}
+
+fn Planner.add_text(edit self, field: Field) {
+  commas = @end_strip_or_take_commas()
   @steps.push(:text(TextCell { commas, at: u16(field.at), size: u16(field.size) }))
 }
 
@@ -144,6 +158,16 @@ fn Planner.add_amount(edit self, field: Field, picture: Picture) {
 
   @make_room(lanes, field.at, field.at + field.size)
   @strip.push_amount(picture, field.sign_at())
+}
+
+fn Planner.add_optional(edit self, optional: Optional, field: Field, picture: Picture) {
+  commas = @end_strip_or_take_commas()
+  if commas > 0 { @steps.push(:commas(commas)) }
+
+  var alone = Planner {}
+  alone.add_amount(field, picture)
+  alone.end_strip()
+  @steps.push(:if_set(optional, alone.steps))
 }
 
 fn Strip.push_amount(edit self, picture: Picture, sign_at: Size) {
@@ -259,7 +283,7 @@ pub fn RowPlan.write(
 ) {
   for stage in @stages {
     run = stage.run else {
-      stage.write(edit drafts, records, members.all(), page, negative_signs)
+      take_steps(stage.steps, edit drafts, records, members.all(), page, negative_signs)
       continue
     }
 
@@ -271,7 +295,7 @@ pub fn RowPlan.write(
       if left.all().is_empty() { break }
 
       occurrences = Records { bytes: records.bytes[at..], starts: records.starts }
-      stage.write(edit drafts, occurrences, left.all(), page, negative_signs)
+      take_steps(stage.steps, edit drafts, occurrences, left.all(), page, negative_signs)
     }
   }
 }
@@ -289,15 +313,15 @@ simd fn write_commas(
   }
 }
 
-fn Stage.write(
-  self,
+fn take_steps(
+  steps: [Step],
   edit drafts: Drafts,
   records: Records,
   members: [Member],
   page: CodePage,
   negative_signs: [u8; 16],
 ) {
-  for step in @steps {
+  for step in steps {
     match step {
       :strip(strip) => {
         strip.fill(edit drafts.strips, records, members, negative_signs)
@@ -314,6 +338,11 @@ fn Stage.write(
         field = records.bytes[records.offset(member, at)..]
         edit end = drafts.ends[member]
         end = write_wide_amount(edit drafts.text, end, picture, field, negative_signs)
+      }
+      :commas(count) => write_commas(edit drafts.text, edit drafts.ends, members, count)
+      :if_set(optional, own) => {
+        set = optional.set_among(records, members)
+        take_steps(own, edit drafts, records, set.all(), page, negative_signs)
       }
     }
   }

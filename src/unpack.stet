@@ -51,11 +51,12 @@ fn Plan.new(layout: Layout, record: RecordType) -> Plan {
 fn checker_for(fields: Fields, signs: SignCodes) -> Checker {
   claim are_rules_of(result.rules, fields, signs)
 
-  Checker(expected_nibbles(fields), signs.positive + signs.negative, signs.unsigned)
+  optionals = fields.filter_map(field => field.optional())
+  Checker(expected_nibbles(fields), optionals, signs.positive + signs.negative, signs.unsigned)
 }
 
 // A type's checkers pass just the records and occurrences whose fields have the digits and signs of
-// their pictures.
+// their pictures, or are unset.
 pub proof fn Unpacker.checks_the_layout(self, type_index: Size, bytes: [u8], start: Int) {
   require type_index < @layout.types.size
   claim @plans[type_index].checker.rules.is_sound(bytes, start)
