@@ -353,6 +353,13 @@ test "an unset field has an empty cell, and adds nothing to the totals" with sce
       """
     expect lines_of("out/totals.csv")
       == ["invoice,net,4,108.00,-50.25,57.75", "invoice,tax,4,20.00,0.00,20.00"]
+
+    // Zero bytes come back as blanks.
+    expect run_command("pack layout out/records.csv back")
+      == CommandResult { stdout: "4 converted, 0 rejected\n" }
+    expect read_file_bytes("back/records.dat")
+      == from_hex(input.replace("0000 00700C 000000", "2020 00700C 202020"))
+    expect read_file("back/totals.csv") == read_file("out/totals.csv")
   })
 }
 
@@ -395,6 +402,29 @@ test "each occurrence of an optional field may be unset" with scenarios {
       == CommandResult { stdout: "2 converted, 0 rejected\n" }
     expect lines_of("out/records.csv") == ["1,invoice,3,A,123.45,B,,C,-1.25", "2,invoice,1,D,,,,,"]
     expect lines_of("out/totals.csv") == ["invoice,charge,2,123.45,-1.25,122.20"]
+
+    expect run_command("pack layout out/records.csv back")
+      == CommandResult { stdout: "2 converted, 0 rejected\n" }
+    expect read_file_bytes("back/records.dat")
+      == from_hex("001100003F4112345C422020204300125D 000900001F44202020")
+    expect read_file("back/totals.csv") == read_file("out/totals.csv")
+  })
+}
+
+test "pack takes an empty cell in an optional field alone, and a space isn't empty" with scenarios {
+  input = """
+    1,invoice,ACME,,1.50,""
+    2,invoice,LEE,31,,0.30
+    3,invoice,KIM,31,2,{" "}
+    4,invoice,ROY,0,2,0
+
+    """
+  with_layout(tax_layout, () => {
+    expect run_command("pack layout - out", input: tax_header + input)
+      == CommandResult { exit_code: 1, stdout: "2 converted, 2 rejected\n" }
+    expect read_file_bytes("out/records.dat")
+      == from_hex("41434D45202000150C202020 524F5920000F00200C00000C")
+    expect rejected() == ["3 bad_digit net", "4 bad_digit tax"]
   })
 }
 

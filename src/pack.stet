@@ -517,6 +517,11 @@ inline fn Packer.read_cell(
   edit record: [u8],
 ) {
   end = field.at + field.size
+  if cell.from == cell.to and field.blank is some(blank) {
+    record[field.at..end].fill(blank)
+    return
+  }
+
   match field.kind {
     :text => @layout.page.read_cell(text[cell.from..cell.to], edit record[field.at..end])
     :hex => if not nibbles.from_hex(text[cell.from..cell.to], edit record[field.at..end]) {
