@@ -85,8 +85,10 @@ pub spec fn are_sound(fields: [Field], signs: SignCodes, bytes: [u8], start: Int
 // those of the first occurrence's fields, then the second's, and so on.
 pub data Repeat { count: Field, most: u16, size: Size, fields: Fields, columns: List<Size> }
 
-// The number in the count field of the record that starts at `bytes[start]`.
+// The number in the count field of the record that starts at `bytes[start]`. One that's unset calls
+// for no occurrences.
 pub spec fn Repeat.count_at(self, bytes: [u8], start: Int) -> Int {
+  if @count.is_unset(bytes, start) { return 0 }
   decimal_value(bytes, start, 2 * @count.at, 2 * (@count.at + @count.size) - 1)
 }
 
@@ -94,6 +96,8 @@ pub spec fn Repeat.count_at(self, bytes: [u8], start: Int) -> Int {
 pub inline fn Repeat.read_count(self, bytes: [u8], start: Size) -> u16? {
   claim (result is none) == (@count_at(bytes, start) > @most)
   claim if result is some(count) { count == @count_at(bytes, start) }
+
+  if @count.optional() is some(optional) and optional.is_unset(bytes, start) { return 0 }
 
   // A count may have any number of digits, so it stops growing once it's too large.
   var count = 0

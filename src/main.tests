@@ -428,6 +428,25 @@ test "pack takes an empty cell in an optional field alone, and a space isn't emp
   })
 }
 
+test "an unset count calls for no occurrences" with scenarios {
+  input = "00050000 20 00050000 00 00050000 0F 00090000 20 41 12345C 00090000 1F 41 00125D"
+  with_layout(optional_charges_layout.replace("9(1)", "9(1) optional"), () => {
+    expect run_command("unpack layout - out", input: from_hex(input)).exit_code == 1
+    expect lines_of("out/records.csv")
+      == ["1,invoice,,,,,,,", "2,invoice,,,,,,,", "3,invoice,0,,,,,,", "5,invoice,1,A,-1.25,,,,"]
+    expect rejected() == ["4 wrong_length "]
+    expect lines_of("out/totals.csv") == ["invoice,charge,4,0.00,-1.25,-1.25"]
+
+    readable = read_file("out/records.csv") else panic("the run has finished")
+    expect run_command("pack layout - back", input: "{readable}6,invoice,,A,1.00,,,,\n").exit_code
+      == 1
+    expect read_file_bytes("back/records.dat")
+      == from_hex("00050000 20 00050000 20 00050000 0F 00090000 1F 41 00125D")
+    expect lines_of("back/rejects.csv")[0].contains(",bad_row,code.1,")
+    expect read_file("back/totals.csv") == read_file("out/totals.csv")
+  })
+}
+
 test "a text field can't be optional" with scenarios {
   with_layout(tax_layout.replace("customer 4", "customer 4 optional"), () => {
     expect run_command("unpack layout - out")
