@@ -5,7 +5,7 @@ import ./nibbles { Nibble, decimal_value, nibble_of }
 import ./optionals { Optional }
 import ./prefixes
 
-// The first code of each list is the one that packing writes.
+// The first code of each list is the one that packing writes, unless a value would then look unset.
 pub data SignCodes {
   positive: List<Nibble> = [],
   negative: List<Nibble> = [],
@@ -21,6 +21,11 @@ pub fn SignCodes.negative_table(self) -> [u8; 16] {
   var masks = [u8(0); 16]
   for code in @negative { masks[Int(code)] = 0xff }
   masks
+}
+
+pub fn SignCodes.other_than_zero(self, picture: Picture, is_negative: Bool) -> Nibble? {
+  codes = if is_negative { @negative } else if picture.is_signed { @positive } else { @unsigned }
+  codes.first_where(code => code != 0)
 }
 
 pub type Kind = text | hex | packed(Picture)

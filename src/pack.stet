@@ -12,6 +12,7 @@ import ./groups { Member, Members, Records, group_size }
 import ./layout { Field, Layout, RecordType, Repeat, fixed_columns, type_column }
 import ./lookup { Lookup }
 import ./nibbles
+import ./optionals { Optional }
 import ./prefixes
 import ./totals { Adder }
 import ./usual_rows { Cursors, Lines, ReadingPlan }
@@ -60,6 +61,7 @@ type Group {
 }
 
 type BadHex {}
+type LooksUnset {}
 
 pub fn Packer.new(layout: Layout) -> Packer {
   plans = layout.types.map(record => RecordPlan(layout, record))
@@ -474,6 +476,7 @@ inline fn Packer.pack_fields(
         AmountFault(fault) => explain_amount(fault)
         TextFault(fault) => explain_text(fault)
         BadHex(_) => (Reason.bad_digit, "it isn't two hex digits for each byte")
+        LooksUnset(_) => (Reason.does_not_fit, "with the sign code 0 it would be read as unset")
       }
 
       fail Fault { reason, field: field.name, detail }
@@ -535,8 +538,22 @@ inline fn Packer.read_cell(
       } else {
         signs.unsigned[0]
       }
+
+      // Blanks and zero bytes end in the code 0, so a value mustn't take that if it would be lost.
+      if record[end - 1] == 0
+          and field.optional() is some(optional)
+          and looks_unset(optional, spread) {
+        record[end - 1] = signs.other_than_zero(picture, is_negative) else fail LooksUnset {}
+      }
     }
   }
+}
+
+// Whether the field would be unset, if it had these digits and the sign code 0.
+fn looks_unset(optional: Optional, spread: [u8]) -> Bool {
+  var bytes = List.filled(optional.size, u8(0))
+  nibbles.from_hex(spread[2 * optional.at..][..2 * optional.size], edit bytes)
+    and Optional { ..optional, at: 0 }.is_unset(bytes, 0)
 }
 
 // Blames the first field that has put anything but digits in `spread`.

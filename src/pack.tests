@@ -136,3 +136,35 @@ test "the plans change nothing, whatever one character of a row with occurrences
   expect pack_batch(packer, batch_of("{row}\n")).converted == 1
   expect_same_after_each_change(packer, row)
 }
+
+table Lookalike | signs: Str                | picture: Str | cell: Str | hex: Str {
+  zero          | "positive 0 C;negative D" | "S9(3)V99"   | "0.00"    | "00000C"
+  blanks        | "positive 0 C;negative D" | "S9(3)V99"   | "404.04"  | "40404C"
+  minus_zero    | "positive C;negative 0 B" | "S9(3)V99"   | "-0.00"   | "00000B"
+  unsigned      | "unsigned 0 0 F"          | "9(5)"       | "40404"   | "40404F"
+  other_digits  | "positive 0 C;negative D" | "S9(3)V99"   | "202.02"  | "202020"
+  other_sign    | "positive 0 C;negative D" | "S9(3)V99"   | "-404.04" | "40404D"
+}
+
+fn optional_layout(signs: Str, picture: Str) -> Layout {
+  fields = "amount x {picture} optional;text name 1"
+  layout_file.parse("length 4;encoding cp037;{signs};record r;{fields}".replace(";", "\n"))
+}
+
+test "a value never takes a sign code with which it would be read as unset" {
+  value = each(Lookalike.all)
+  layout = optional_layout(value.signs, value.picture)
+  input = from_hex("{value.hex}C1 404040C1")
+  readable = unpack_batch(Unpacker(layout), batch_of(input))
+  expect readable.records == "1,r,{value.cell},A\n2,r,,A\n".bytes
+  expect pack_batch(Packer(layout), batch_of(readable.records))
+    == Outcome { ..readable, records: input }
+}
+
+test "a value doesn't fit if it would be read as unset with its only sign code" {
+  packer = Packer(optional_layout("unsigned 0", "9(5)"))
+  outcome = pack_batch(packer, batch_of("1,r,0,A\n2,r,40404,too long\n3,r,4040A,A\n4,r,1,A\n"))
+  expect outcome.records == from_hex("000010C1")
+  expect csv.rows(outcome.rejects, ',').map(row => "{row[2]} {row[3]}")
+    == ["does_not_fit x", "does_not_fit x", "bad_digit x"]
+}

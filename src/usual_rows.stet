@@ -117,7 +117,8 @@ type MinusSize = u8 where it <= 1
 
 const spoiled = 0xff
 
-// Returns none if the type has an amount that's too wide for a strip.
+// Returns none if the type has an amount that's too wide for a strip, or that could look unset once
+// it's packed.
 pub fn ReadingPlan.new(layout: Layout, record: RecordType) -> ReadingPlan? {
   var stages = List<Stage>()
   for section in sections.of(layout, record) { stages.push(try Stage(section, layout.signs)) }
@@ -133,6 +134,7 @@ fn Stage.new(section: Section, signs: SignCodes) -> Stage? {
       :text => stage.steps.push(:text(cell))
       :hex => stage.steps.push(:hex(cell))
       :packed(picture) => {
+        if field.optional() is not none and writes_code_zero(signs, picture) { return none }
         if not (stage.steps.last() is some(:strip(last)) and last.has_room_for(cell, picture)) {
           strip = Strip { at: cell.at }
           if not strip.has_room_for(cell, picture) { return none }
@@ -149,6 +151,11 @@ fn Stage.new(section: Section, signs: SignCodes) -> Stage? {
   commas = stage.skip_commas(section.commas_after)
   if commas > 0 { stage.steps.push(:commas(commas)) }
   stage
+}
+
+fn writes_code_zero(signs: SignCodes, picture: Picture) -> Bool {
+  if not picture.is_signed { return signs.unsigned[0] == 0 }
+  signs.positive[0] == 0 or signs.negative[0] == 0
 }
 
 // Adds steps for as many of the commas as a cell's step can't read, and returns the rest.
