@@ -168,3 +168,14 @@ test "a value doesn't fit if it would be read as unset with its only sign code" 
   expect csv.rows(outcome.rejects, ',').map(row => "{row[2]} {row[3]}")
     == ["does_not_fit x", "does_not_fit x", "bad_digit x"]
 }
+
+test "the plans change nothing, whatever one character of a row with unset fields becomes" {
+  settings = "length variable;encoding ascii;positive C;negative D;unsigned F;record a"
+  once = "amount fee S9 optional;amount net S9;number due 9 optional;number n 9 optional"
+  group = "amount tax S9V9 optional;amount tip 9 optional"
+  packer = Packer(layout_file.parse("{settings};{once};repeat n 2;{group}".replace(";", "\n")))
+
+  row = each("1,a,,5,,2,,3,-1.5,", "1,a,-4,5,7,,,,,", "1,a,,0,,1,,,,")
+  expect pack_batch(packer, batch_of("{row}\n")).converted == 1
+  expect_same_after_each_change(packer, row)
+}

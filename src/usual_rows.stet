@@ -33,7 +33,8 @@ pub type ReadingPlan { template: List<u8>, length: u16, record: RecordType, stag
 type Stage { steps: List<Step>, run: Run? }
 
 // Each step starts at the comma after a cell, and reads some commas before any cell of its own.
-type Step = commas(Commas) | strip(Strip) | text(Cell) | hex(Cell)
+// An optional amount has a strip of its own.
+type Step = commas(Commas) | strip(Strip) | optional(Commas, Strip) | text(Cell) | hex(Cell)
 type Cell { commas: Commas, at: u16, size: u16 }
 
 // An amount in a strip. It has `lane` for its sign, and then one for each character of its widest
@@ -133,8 +134,13 @@ fn Stage.new(section: Section, signs: SignCodes) -> Stage? {
     match field.kind {
       :text => stage.steps.push(:text(cell))
       :hex => stage.steps.push(:hex(cell))
+      :packed(picture) if field.optional() is not none => {
+        var strip = Strip { at: cell.at }
+        if not strip.has_room_for(cell, picture) or writes_code_zero(signs, picture) { return none }
+        strip.add(Amount(cell, picture, signs, 0))
+        stage.steps.push(:optional(commas, strip))
+      }
       :packed(picture) => {
-        if field.optional() is not none and writes_code_zero(signs, picture) { return none }
         if not (stage.steps.last() is some(:strip(last)) and last.has_room_for(cell, picture)) {
           strip = Strip { at: cell.at }
           if not strip.has_room_for(cell, picture) { return none }
@@ -459,6 +465,13 @@ fn Stage.read(
         strip.find_cells(lines, edit cursors, edit members)
         strip.read(lines.text, cursors, edit members, edit records, length)
       }
+      :optional(commas, strip) => {
+        // The template has blanks for the fields that are unset.
+        unset = take_empty_cells(commas, lines, edit cursors, edit members)
+        strip.find_cells(lines, edit cursors, edit members)
+        strip.read(lines.text, cursors, edit members, edit records, length)
+        for member in unset.all() { members.add(member) }
+      }
       :text(cell) => cell.read_text(lines, edit cursors, edit members, edit records, length, page)
       :hex(cell) => cell.read_hex(lines, edit cursors, edit members, edit records, length)
     }
@@ -505,12 +518,28 @@ simd fn read_commas(count: Commas, lines: Lines, edit cursors: Cursors, edit mem
   })
 }
 
+// Removes and returns the members that have an empty cell after `count` commas, and reads those.
+simd fn take_empty_cells(
+  count: Commas,
+  lines: Lines,
+  edit cursors: Cursors,
+  edit members: Members,
+) -> Members {
+  empty = members.remove_where(
+    member => lines.after_commas(member, cursors.at[member], count) is some(from)
+      and lines.text[from] == ','
+  )
+
+  for member in empty.all() { cursors.at[member] += count }
+  empty
+}
+
 simd fn Strip.find_cells(self, lines: Lines, edit cursors: Cursors, edit members: Members) {
   members.retain(member => {
     text = load(lines.text, cursors.at[member])
     commas = masks.bitmask_x64(k => text[k] == ',')
 
-    // An amount is never empty, so each ends at the first of a run of commas.
+    // A strip's amount is never empty, so each ends at the first of a run of commas.
     var unseen = commas & ~((commas <<% 1) | 1), ends: u64 = 0, wanted = first_lanes(@amounts)
     while wanted != 0 {
       ends = (ends <<% 8) | u64(masks.first_set_bit(unseen))
