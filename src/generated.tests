@@ -12,7 +12,7 @@ import ./samples { from_hex, pack_batch, unpack_batch }
 import ./totals { Adder }
 import ./unpack { Unpacker }
 
-fn any_shape() -> Shape {
+fn any_shape(has_optionals: Bool) -> Shape {
   size = 1 + Sim.below(sim.one_of([20, 20, 140]))
   count = 1 + Sim.below(sim.one_of([4, 4, 18, 18, 40, 70]))
   places = Sim.below(count + 1)
@@ -21,6 +21,7 @@ fn any_shape() -> Shape {
     places,
     is_signed: Sim.below(3) > 0,
     is_totaled: Sim.below(4) > 0,
+    is_optional: has_optionals and Sim.below(2) == 0,
   }
 
   match Sim.below(7) {
@@ -73,11 +74,11 @@ fn fill_up(edit lists: [List<PlainField>]) -> Int {
 }
 
 // Its fields may have names that other types repeat too, or that they have only once.
-fn any_group(unused: [Text], most: Int) -> Group {
+fn any_group(unused: [Text], most: Int, has_optionals: Bool) -> Group {
   var names: List<Text> = ["g0", "g1", "g2", unused[0]]
   fields = List.filled_by(1 + Sim.below(3), _ => PlainField {
     name: names.remove(Sim.below(names.size)),
-    shape: any_shape(),
+    shape: any_shape(has_optionals),
   })
 
   Group { count: sim.one_of(["n0", "n1"]), most, fields }
@@ -94,23 +95,25 @@ pub fn any_layout() -> PlainLayout {
   var before = List.filled(count, List<PlainField>()), after = copy before
   var groups = List<Group?>.filled(count, none)
   is_variable = each(false, true)
+  has_optionals = each(false, true)
   for index in 0..count {
     var unused = List.filled_by(names, i => "f{i}")
     reach = sim.one_of([1, names])
     for _ in 0..1 + Sim.below(names - 1) {
       name = unused.remove(Sim.below(min(reach, unused.size)))
       edit fields = if Sim.below(2) == 0 { before[index] } else { after[index] }
-      fields.push(PlainField { name, shape: any_shape() })
+      fields.push(PlainField { name, shape: any_shape(has_optionals) })
     }
 
     if is_variable and Sim.below(4) > 0 {
-      group =
-        any_group(unused, most: 1 + Sim.below(if count > 3 { 3 } else { sim.one_of([3, 3, 12]) }))
+      most = 1 + Sim.below(if count > 3 { 3 } else { sim.one_of([3, 3, 12]) })
+      group = any_group(unused, most, has_optionals)
       digits = Digits {
         whole: sim.one_of([1, 1, 2, 4, 21]),
         places: 0,
         is_signed: false,
         is_totaled: false,
+        is_optional: has_optionals and Sim.below(2) == 0,
       }
 
       edit fields = if Sim.below(2) == 0 { before[index] } else { after[index] }
@@ -178,28 +181,28 @@ fn layout_line(field: PlainField, code: [u8], page: [Char]) -> Text {
         ""
       }
 
-      "{keyword} {field.name} {sign}{"9".repeat(digits.whole)}{fraction}"
+      ending = if digits.is_optional { " optional" } else { "" }
+      "{keyword} {field.name} {sign}{"9".repeat(digits.whole)}{fraction}{ending}"
     }
   }
 }
 
-// Sound records, with blank filler.
+// Sound records, with blank filler. Their unset fields have blanks or zero bytes.
 pub fn any_records(model: PlainLayout, count: Int) -> List<u8> {
   page = plain.characters_of(model.encoding)
   var records = List<u8>()
   for _ in 0..count {
     var bytes = List<u8>()
     kind = model.types[Sim.below(model.types.size)]
-    occurrences = Sim.below(1 + largest_count(kind))
+    (occurrences, count_field) = any_count(kind, model.signs, page)
     for field in kind.fields_with(occurrences) {
       bytes.append(match field.shape {
         :text(size) => any_text(size, page)
         :hex(size) => List.filled_by(size, _ => u8(Sim.below(256)))
         :filler(size) => List.filled(size, plain.blank_of(page))
         :code(_) => copy kind.code
-        :packed(_) if field.name == kind.group?.count =>
-          packed_count(field, occurrences, model.signs)
-        :packed(digits) => any_amount(digits, model.signs)
+        :packed(_) if field.name == kind.group?.count => copy count_field
+        :packed(digits) => maybe_unset(digits, page) else any_amount(digits, model.signs)
       })
     }
 
@@ -207,6 +210,20 @@ pub fn any_records(model: PlainLayout, count: Int) -> List<u8> {
   }
 
   records
+}
+
+fn maybe_unset(digits: Digits, page: [Char]) -> List<u8>? {
+  if not digits.is_optional or Sim.below(3) > 0 { return none }
+  List.filled(Shape.packed(digits).size(), sim.one_of([0, plain.blank_of(page)]))
+}
+
+// A count of occurrences, and the bytes of its field. With the sign code 0, those may be blanks.
+fn any_count(kind: PlainType, signs: Signs, page: [Char]) -> (Int, List<u8>) {
+  field = kind.fields.first_where(field => field.name == kind.group?.count) else return (0, [])
+  :packed(digits) = field.shape else panic("a count is a number")
+  count = Sim.below(1 + largest_count(kind))
+  bytes = maybe_unset(digits, page) else packed_count(field, count, signs)
+  (if plain.is_unset(bytes, digits, page) { 0 } else { count }, bytes)
 }
 
 // A count's picture may be too narrow for every occurrence.
@@ -305,7 +322,36 @@ test "packing undoes unpacking" (count: u8) {
   input = any_records(with_first_signs(model), count % 12)
   readable = unpack_batch(Unpacker(layout), batch_of(input))
   expect pack_batch(Packer(layout), batch_of(readable.records))
-    == Outcome { ..readable, records: input }
+    == Outcome { ..readable, records: with_unset_as_blanks(model, input) }
+}
+
+fn with_unset_as_blanks(model: PlainLayout, input: [u8]) -> List<u8> {
+  page = plain.characters_of(model.encoding)
+  model.split(input).flat_map(record => {
+    var bytes = copy model.without_prefix(record), at = 0
+    kind = model.types.first_where(kind => bytes[model.type_at..].starts_with(kind.code))
+      else panic("a sound record has a type")
+    for field in kind.fields_with(kind.most()) {
+      if at == bytes.size { break }
+      edit own = bytes[at..at + field.shape.size()]
+      at += own.size
+      if field.shape is :packed(digits) and plain.is_unset(own, digits, page) {
+        own.fill(plain.blank_of(page))
+      }
+    }
+
+    model.with_prefix(bytes)
+  })
+}
+
+test "no sound record is set aside, and a round trip keeps its values with any signs" (count: u8) {
+  model = any_layout()
+  layout = parsed(model)
+  readable = unpack_batch(Unpacker(layout), batch_of(any_records(model, count % 12)))
+  expect (readable.converted, readable.rejected) == (count % 12, 0)
+
+  again = pack_batch(Packer(layout), batch_of(readable.records)).records
+  expect unpack_batch(Unpacker(layout), batch_of(again)) == readable
 }
 
 test "fields may be at the very end of the longest record" {

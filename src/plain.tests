@@ -6,7 +6,14 @@ import csv
 
 pub data PlainField { name: Text, shape: Shape }
 pub type Shape = text(Int) | hex(Int) | filler(Int) | code(Int) | packed(Digits)
-pub data Digits { whole: Int, places: Int, is_signed: Bool, is_totaled: Bool }
+
+pub data Digits {
+  whole: Int,
+  places: Int,
+  is_signed: Bool,
+  is_totaled: Bool,
+  is_optional: Bool = false,
+}
 
 // `fields` are those before any group.
 pub data PlainType { name: Text, code: List<u8>, fields: List<PlainField>, group: Group? = none }
@@ -140,7 +147,7 @@ fn PlainLayout.read_record(self, whole: [u8], page: [Char]) -> Map<Text, Text> {
 
   kind = @types.first_where(kind => kind.code == code)
     else fail Untrusted { reason: "unknown_type" }
-  fields = kind.fields_with(@count_in_record(kind, record))
+  fields = kind.fields_with(@count_in_record(kind, record, page))
   if record.size != size_of(fields) { fail Untrusted { reason: "wrong_length" } }
   var cells = Map<Text, Text>(), at = 0
   cells["type"] = kind.name
@@ -151,6 +158,7 @@ fn PlainLayout.read_record(self, whole: [u8], page: [Char]) -> Map<Text, Text> {
       :filler(_) | :code(_) => continue
       :text(_) => bytes.map(byte => spelled(byte, page[byte])).join("").trim_end_chars(" ")
       :hex(_) => codec.hex(bytes).upper_ascii()
+      :packed(digits) if is_unset(bytes, digits, page) => ""
       :packed(digits) => @signs.read_amount(codec.hex(bytes).upper_ascii(), digits, field.name)
     }
   }
@@ -158,10 +166,15 @@ fn PlainLayout.read_record(self, whole: [u8], page: [Char]) -> Map<Text, Text> {
   cells
 }
 
-fn PlainLayout.count_in_record(self, kind: PlainType, record: [u8]) -> Int {
+pub fn is_unset(bytes: [u8], digits: Digits, page: [Char]) -> Bool {
+  digits.is_optional and (bytes.all(byte => page[byte] == ' ') or bytes.all(byte => byte == 0))
+}
+
+fn PlainLayout.count_in_record(self, kind: PlainType, record: [u8], page: [Char]) -> Int {
   (field, digits, at) = kind.find_count() else return 0
   bytes = record.slice(at, at + Shape.packed(digits).size())
     else fail Untrusted { reason: "wrong_length" }
+  if is_unset(bytes, digits, page) { return 0 }
   number = @signs.read_amount(codec.hex(bytes).upper_ascii(), digits, field)
   if number.to_int() is some(count) and count <= kind.most() { return count }
   fail Untrusted { reason: "bad_count", field }
@@ -200,6 +213,7 @@ fn PlainLayout.add_up(self, converted: [Map<Text, Text>]) -> List<List<Text>> {
       if not digits.is_totaled { continue }
       var positive = Integer.from_int(0), negative = Integer.from_int(0)
       for cell in records.flat_map(cells => cells_named(cells, field.name)) {
+        if cell == "" { continue }
         amount = Integer.parse_decimal(cell.replace(".", "")) else panic("an amount is a number")
         if amount.negative {
           negative = negative.add(amount)
@@ -264,7 +278,7 @@ fn PlainLayout.pack_line(
     }
   }
 
-  fields = kind.fields_with(@count_in_row(kind, cells, columns))
+  fields = kind.fields_with(@count_in_row(kind, cells, columns, page))
   for name in own {
     if columns.find(name) is some(column)
         and cells[column] != ""
@@ -281,18 +295,25 @@ fn PlainLayout.pack_line(
       :code(_) => copy kind.code
       :text(size) => pack_text(cell, size, page, field.name)
       :hex(size) => pack_hex(cell, size, field.name)
-      :packed(digits) => @signs.pack_amount(cell, digits, field.name)
+      :packed(digits) => @signs.pack_amount(cell, digits, page, field.name)
     })
   }
 
   @with_prefix(record)
 }
 
-fn PlainLayout.count_in_row(self, kind: PlainType, cells: [Text], columns: [Text]) -> Int {
+fn PlainLayout.count_in_row(
+  self,
+  kind: PlainType,
+  cells: [Text],
+  columns: [Text],
+  page: [Char],
+) -> Int {
   (field, digits, _) = kind.find_count() else return 0
   cell = cells[columns.find(field) else panic("a count has a column")]
-  roomy = Digits { ..digits, whole: cell.size + 1 }
-  number = @signs.pack_amount(cell, roomy, field) catch _ { [] }
+  if cell == "" and digits.is_optional { return 0 }
+  roomy = Digits { ..digits, whole: cell.size + 1, is_optional: false }
+  number = @signs.pack_amount(cell, roomy, page, field) catch _ { [] }
   if not number.is_empty() {
     hex = codec.hex(number)
     if hex[..hex.size - 1].to_int() is not some(value) or value > kind.most() {
@@ -300,7 +321,7 @@ fn PlainLayout.count_in_row(self, kind: PlainType, cells: [Text], columns: [Text
     }
   }
 
-  _ = @signs.pack_amount(cell, digits, field)
+  _ = @signs.pack_amount(cell, digits, page, field)
   cell.cut('.').0.to_int() else panic("the count is a number")
 }
 
@@ -330,7 +351,10 @@ fn pack_hex(cell: Str, size: Int, field: Str) -> List<u8> {
   fail Untrusted { reason: "bad_digit", field }
 }
 
-fn Signs.pack_amount(self, cell: Str, shape: Digits, field: Str) -> List<u8> {
+fn Signs.pack_amount(self, cell: Str, shape: Digits, page: [Char], field: Str) -> List<u8> {
+  size = Shape.packed(shape).size()
+  if cell == "" and shape.is_optional { return List.filled(size, blank_of(page)) }
+
   is_negative = cell.starts_with("-")
   (before, after) = cell.trim_prefix(if is_negative { "-" } else { "+" }).cut('.')
   for part in [before, after else "0"] {
@@ -346,7 +370,11 @@ fn Signs.pack_amount(self, cell: Str, shape: Digits, field: Str) -> List<u8> {
 
   if is_negative and not shape.is_signed { fail Untrusted { reason: "unknown_sign", field } }
   codes = if is_negative { @negative } else if shape.is_signed { @positive } else { @unsigned }
-  size = Shape.packed(shape).size()
-  hex = "{whole}{fraction.pad_end(shape.places, '0')}{codes[..1]}"
-  pack_hex(hex.pad_start(2 * size, '0'), size, field)
+  for code in codes.chars {
+    hex = "{whole}{fraction.pad_end(shape.places, '0')}{code}"
+    bytes = pack_hex(hex.pad_start(2 * size, '0'), size, field)
+    if not is_unset(bytes, shape, page) { return bytes }
+  }
+
+  fail Untrusted { reason: "does_not_fit", field }
 }

@@ -1,3 +1,5 @@
+import ./generated { batch_of }
+import ./layout_file
 import ./samples { billing, from_hex, invoice, invoice_row, payment, payment_row, unpack_batch }
 
 fn unpacked(hex: Str, start: Position = Position { number: 1, offset: 0 }) -> Outcome {
@@ -31,4 +33,13 @@ test "positions carry on from the batch's start, past a reject" {
   outcome = unpacked(invoice + "00".repeat(32) + payment, Position { number: 998, offset: 31_904 })
   expect outcome.records.utf8_lossy() == "998,{invoice_row}\n1000,{payment_row}\n"
   expect outcome.rejects.starts_with("999,31936,unknown_type,")
+}
+
+test "a blank count is unset, even where it could be a digit and the sign code 0" {
+  settings = "length variable;encoding cp037;unsigned 0;record r"
+  text = "{settings};number n 9 optional;repeat n 4;text code 1".replace(";", "\n")
+  bytes = from_hex("00050000 40 00090000 40 C1C2C3C4")
+  outcome = unpack_batch(Unpacker(layout_file.parse(text)), batch_of(bytes))
+  expect outcome.records == "1,r,,,,,\n".bytes
+  expect outcome.rejects.starts_with("2,5,wrong_length,,it has 9 bytes and not 5,")
 }
