@@ -26,13 +26,14 @@ def rows(path):
         return list(csv.reader(file))[1:]
 
 
-def there_and_back(name, layout, records, sound):
-    """Unpacks the records into the folder `name`. Packing has to give back the sound ones."""
+def there_and_back(name, layout, records, sound, repacked=None):
+    """Unpacks the records into the folder `name`. Packing has to give back the sound ones, or
+    `repacked` if their bytes change."""
     Path("layout").write_text(layout)
     Path("input").write_bytes(b"".join(records))
     run("unpack", "layout", "input", name, 0 if sound == records else 1)
     run("pack", "layout", f"{name}/records.csv", f"{name}-back", 0)
-    assert Path(f"{name}-back/records.dat").read_bytes() == b"".join(sound)
+    assert Path(f"{name}-back/records.dat").read_bytes() == b"".join(repacked or sound)
     assert rows(f"{name}-back/totals.csv") == rows(f"{name}/totals.csv")
 
 
@@ -139,6 +140,49 @@ def check_occurrences(most, count):
     assert os.listdir(f"{name}-broken") == []
 
 
+def check_unset(name, widths, count, is_repeated=False):
+    """Every amount is optional. They're fields of these widths, or else occurrences of the first."""
+    length = "variable" if is_repeated else sum(digits // 2 + 1 for digits in widths)
+    layout = f"length {length}\nencoding cp037\npositive C\nnegative D\nunsigned F\nrecord r\n"
+    if is_repeated:
+        layout += f"number n 9(5)\nrepeat n {len(widths)}\n"
+    for i, digits in enumerate(widths[:1] if is_repeated else widths):
+        layout += f"amount f{i} S9({digits}) optional\n"
+
+    def record_of(fields):
+        text = "".join(fields)
+        if is_repeated:
+            return extract.prefixed(bytes.fromhex(f"{len(widths):05}F{text}"))
+        return bytes.fromhex(text)
+
+    records, sound, repacked, readable, amounts = [], [], [], [], []
+    for index in range(count):
+        limits = [10 ** min(digits, 99) for digits in widths]
+        values = [rng.choice([None, rng.randrange(1 - limit, limit)]) for limit in limits]
+        blanks = ["40" * (d // 2 + 1) if v is None else packed(v, d) for v, d in zip(values, widths)]
+        fields = [f.replace("4", rng.choice("04")) if v is None else f for v, f in zip(values, blanks)]
+        if rng.random() < 0.05:
+            fields[-1] = "00" + "40" * (widths[-1] // 2)
+        else:
+            sound.append(record_of(fields))
+            repacked.append(record_of(blanks))
+            amounts.append(values)
+            cells = ["" if value is None else str(value) for value in values]
+            readable.append([str(index + 1), "r"] + [str(len(widths))] * is_repeated + cells)
+        records.append(record_of(fields))
+
+    totals = []
+    columns = [[v for values in amounts for v in values]] if is_repeated else zip(*amounts)
+    for i, column in enumerate(columns):
+        given = [v for v in column if v is not None]
+        sums = [sum(v for v in given if v > 0), sum(v for v in given if v < 0), sum(given)]
+        totals.append(["r", f"f{i}", str(len(sound))] + [str(s) for s in sums])
+
+    there_and_back(name, layout, records, sound, repacked)
+    assert rows(f"{name}/records.csv") == readable
+    assert rows(f"{name}/totals.csv") == totals
+
+
 def check_widest_amount():
     layout = "length 65535\nencoding ascii\npositive C\nnegative D\n"
     layout += "record r\namount a S9(65535)\namount b S9(65533)\n"
@@ -167,6 +211,9 @@ check_extract(extract.LAYOUT)
 check_extract(extract.VARIABLE_LAYOUT)
 check_occurrences(most=5, count=100_000)
 check_occurrences(most=32_764, count=100)
+check_unset("unset", [1, 8, 17, 31, 45, 5], count=60_000)
+check_unset("unset-widest", [65_535, 65_533], count=100)
+check_unset("unset-repeated", [3] * 32_764, count=30, is_repeated=True)
 check_widest_amount()
 for name in ["ascii", "latin1", "cp037", "cp273", "cp500", "cp1140"]:
     check_code_page(name)
