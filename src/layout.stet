@@ -43,6 +43,9 @@ pub data Field {
 } where kind is not :packed(picture) or size == picture.packed_size()
 
 pub inline fn Field.optional(self) -> Optional? {
+  claim result?.blank == @blank
+  claim if result is some(optional) { optional.at == @at and optional.size == @size }
+
   Optional { at: @at, size: @size, blank: try @blank }
 }
 
@@ -68,6 +71,16 @@ pub spec fn Field.is_sound(self, signs: SignCodes, bytes: [u8], start: Int) -> B
 
   is_known and every position in 2 * @at..sign_at {
     nibble_of(bytes, start, position) <= if position < sign_at - picture.digits { 0 } else { 9 }
+  }
+}
+
+// Unless the layout lists the sign code 0, making a field optional loses none of its values: what's
+// unset would otherwise have been rejected. Every encoding's blank ends in 0.
+pub proof fn Field.loses_no_value(self, signs: SignCodes, bytes: [u8], start: Int) {
+  require @kind is :packed(_), @blank is some(0x20 | 0x40)
+  require not (signs.positive + signs.negative + signs.unsigned).has(0)
+  claim if Field { ..self, blank: none }.is_sound(signs, bytes, start) {
+    @is_sound(signs, bytes, start) and not @is_unset(bytes, start)
   }
 }
 

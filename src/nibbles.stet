@@ -135,7 +135,7 @@ spec fn Rules.is_as_expected(self, bytes: [u8], start: Int, position: Int) -> Bo
 }
 
 // The record's byte `at` is in a field that's unset.
-spec fn is_excused(optionals: [Optional], bytes: [u8], start: Int, at: Int) -> Bool {
+pub spec fn is_excused(optionals: [Optional], bytes: [u8], start: Int, at: Int) -> Bool {
   any optional in optionals { optional.has_byte(at) and optional.is_unset_in(bytes, start) }
 }
 
@@ -190,7 +190,7 @@ pub fn Checker.new(
     prove rule == rules.bits_at(at)
     if rule == 0 { continue }
     if not (parts.last() is some(last) and at - last.at < vector_size) {
-      within = optionals.filter(optional => optional.lanes(at) != 0)
+      within = optionals.filter(optional => optional.meets(at))
       parts.push(Part { rules: [0; vector_size], at: u16(at), optionals: within })
     }
 

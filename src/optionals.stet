@@ -22,7 +22,10 @@ pub inline fn Optional.is_unset(self, bytes: [u8], start: Size) -> Bool {
   (last == @blank or last == 0) and field.all(byte => byte == last)
 }
 
-// A mask of the field's bytes, in a vector of its record that starts at the byte `first`.
+// The field has a byte in the vector of its record that starts at the byte `first`.
+pub fn Optional.meets(self, first: Size) -> Bool { first - @size < @at < first + vector_size }
+
+// A mask of its bytes in that vector.
 pub inline fn Optional.lanes(self, first: Size) -> u64 {
   claim every k in 0..vector_size { has_bit(result, k) == @has_byte(first + k) }
 

@@ -252,6 +252,7 @@ fn Window.has_room_for(self, limb: Limb) -> Bool {
 }
 
 fn Window.push(edit self, limb: Limb) {
+  proved require limb.optional == @optional
   claim @has(limb), @from == old @from, @to == old @to + 1
   claim every earlier: Limb {
     if (old self).has(earlier) and earlier.end() <= limb.at { @has(earlier) }
@@ -403,12 +404,7 @@ fn Plan.add(
   for done, window in @windows {
     invariant added.went_to(old sums, sums, @limbs, 0, limbs_in(@windows, done))
 
-    if window.optional is some(optional) {
-      set = optional.set_among(records, members)
-      window.add(edit sums, @limbs, records, set.all(), negative_signs)
-    } else {
-      window.add(edit sums, @limbs, records, members, negative_signs)
-    }
+    window.add(edit sums, @limbs, records, members, negative_signs)
   }
 
   prove every amount in @amounts {
@@ -431,9 +427,16 @@ inline fn Window.add(
   proved require are_masks(negative_signs), @has_its(limbs)
   claim added.went_to(old sums, sums, limbs, @from, @to)
 
-  columns = @add_columns(records, members, negative_signs)
+  columns = if @optional is some(optional) {
+    set = optional.set_among(records, members)
+    proof set_members_are_set(optional, records, members, negative_signs)
+    @add_columns(records, set.all(), negative_signs)
+  } else {
+    @add_columns(records, members, negative_signs)
+  }
+
   for i in @from..@to {
-    proof columns_join_up(self, added, columns, limbs[i])
+    proof columns_join_up(self, added.where_set(@optional), columns, limbs[i])
     sums[i].add(columns.join(Int(limbs[i].at - @at), limbs[i].digits))
   }
 }

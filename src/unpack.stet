@@ -63,6 +63,10 @@ pub proof fn Unpacker.checks_the_layout(self, type_index: Size, bytes: [u8], sta
     == are_sound(@layout.types[type_index].fields, @layout.signs, bytes, start)
   claim @plans[type_index].occurrence.rules.is_sound(bytes, start)
     == are_sound(@layout.types[type_index].repeated_fields(), @layout.signs, bytes, start)
+
+  (plan, record) = (@plans[type_index], @layout.types[type_index])
+  rules_pass_the_sound(plan.checker.rules, record.fields, @layout.signs, bytes, start)
+  rules_pass_the_sound(plan.occurrence.rules, record.repeated_fields(), @layout.signs, bytes, start)
 }
 
 pub fn Unpacker.new(layout: Layout) -> Unpacker {
@@ -351,6 +355,8 @@ fn Unpacker.draft_type(
       records.bytes,
       records.start(member),
     )
+  } by {
+    @checks_the_layout(type_index, records.bytes, records.start(member))
   }
 
   if @layout.is_variable {

@@ -16,6 +16,11 @@ spec fn Rules.bits_at(self, at: Int) -> u8 {
   16 * (@expected.get(2 * at) else :anything).bit + (@expected.get(2 * at + 1) else :anything).bit
 }
 
+// The part has each optional field that has one of its bytes.
+spec fn Rules.has_optionals(self, part: Part) -> Bool {
+  part.optionals == @optionals.filter(optional => optional.meets(part.at))
+}
+
 // The parts are in order, and have the rules of all the bytes before `end` and no others.
 spec fn Rules.are_in(self, parts: [Part], end: Int) -> Bool {
   (every part in parts { part.at < end })
@@ -27,6 +32,7 @@ spec fn Rules.are_in(self, parts: [Part], end: Int) -> Bool {
         part.rules[k] == if part.at + k < end { @bits_at(part.at + k) } else { 0 }
       }
     })
+    and (every part in parts { @has_optionals(part) })
     and every at in 0..end {
       @bits_at(at) == 0 or any part in parts { part.at <= at < part.at + vector_size }
     }
@@ -46,8 +52,9 @@ spec fn Checker.passes(self, count: Int, bytes: [u8], start: Int) -> Bool {
 }
 
 spec fn Rules.is_verdict(self, broken: u8, bytes: [u8], start: Int, at: Int) -> Bool {
-  (broken <= 0x0f) == @holds_at(bytes, start, 2 * at)
-    and (broken == 0) == @holds_in_byte(bytes, start, at)
+  (broken <= 0x0f) == @is_as_expected(bytes, start, 2 * at)
+    and (broken == 0)
+      == (@is_as_expected(bytes, start, 2 * at) and @is_as_expected(bytes, start, 2 * at + 1))
 }
 
 proof fn halves_are_apart(

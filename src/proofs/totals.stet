@@ -21,7 +21,8 @@ spec fn Window.has_byte(self, at: Int, sign_byte: Int) -> Bool {
 }
 
 spec fn Window.has(self, limb: Limb) -> Bool {
-  every at in Int(limb.at)..limb.end() { @has_byte(at, limb.sign_byte) }
+  limb.optional == @optional
+    and every at in Int(limb.at)..limb.end() { @has_byte(at, limb.sign_byte) }
 }
 
 spec fn Window.has_its(self, limbs: [Limb]) -> Bool {
@@ -36,6 +37,25 @@ spec fn limbs_in(windows: [Window], count: Int) -> Int {
 spec fn are_windows_of(windows: [Window], limbs: [Limb], count: Int) -> Bool {
   limbs_in(windows, windows.size) == count and every i in 0..windows.size {
     windows[i].from == limbs_in(windows, i) and windows[i].has_its(limbs)
+  }
+}
+
+proof fn set_members_are_set(
+  optional: Optional,
+  records: Records,
+  members: [Member],
+  negative_signs: [u8; 16],
+) {
+  spec set =
+    members.filter(member => not optional.is_unset_in(records.bytes, records.start(member)))
+
+  decreases members.size
+
+  claim addends(records, set, negative_signs)
+    == addends(records, members, negative_signs).where_set(optional)
+
+  if members.size > 0 {
+    set_members_are_set(optional, records, members[..members.size - 1], negative_signs)
   }
 }
 
@@ -213,6 +233,7 @@ spec fn Amount.has_its(self, limbs: [Limb], count: Int) -> Bool {
     limb.at == @field.at + 8 * index
       and limb.digits == @digits_in(index + 1) - 16 * index
       and limb.sign_byte == @field.at + @field.size - 1
+      and limb.optional == @field.optional()
   }
 }
 
@@ -239,6 +260,7 @@ proof fn limbs_join_up(
   is_negative: Bool,
 ) {
   spec (from, sign_byte) = (2 * amount.field.at, amount.field.at + amount.field.size - 1)
+  spec set = added.where_set(amount.field.optional())
 
   require count >= 0,
     amount.has_its(limbs, count),
@@ -247,7 +269,7 @@ proof fn limbs_join_up(
 
   claim amount.total_of_limbs(after, count, is_negative)
     == amount.total_of_limbs(before, count, is_negative)
-      + added.sum(from, from + amount.digits_in(count), sign_byte, is_negative)
+      + set.sum(from, from + amount.digits_in(count), sign_byte, is_negative)
 
   if count == 0 { return }
   limbs_join_up(amount, limbs, before, after, added, count - 1, is_negative)
@@ -256,18 +278,19 @@ proof fn limbs_join_up(
     from + amount.digits_in(count - 1),
     from + amount.digits_in(count),
   )
-  sum_splits(added, from, middle, to, sign_byte, is_negative)
+  sum_splits(set, from, middle, to, sign_byte, is_negative)
 }
 
 proof fn sums_join(earlier: Addends, later: Addends, both: Addends, field: Field) {
   spec (from, last) = (2 * field.at, field.at + field.size - 1)
+  spec optional = field.optional()
 
   require later == Addends { ..earlier, starts: later.starts }
   require both == Addends { ..earlier, starts: earlier.starts + later.starts }
 
   claim every is_negative: Bool {
-    both.sum(from, 2 * last + 1, last, is_negative)
-      == earlier.sum(from, 2 * last + 1, last, is_negative)
-        + later.sum(from, 2 * last + 1, last, is_negative)
+    both.where_set(optional).sum(from, 2 * last + 1, last, is_negative)
+      == earlier.where_set(optional).sum(from, 2 * last + 1, last, is_negative)
+        + later.where_set(optional).sum(from, 2 * last + 1, last, is_negative)
   }
 }

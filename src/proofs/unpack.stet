@@ -29,8 +29,44 @@ spec fn is_expected_by(expected: [Expected], fields: [Field], count: Int) -> Boo
 
 spec fn are_rules_of(rules: Rules, fields: [Field], signs: SignCodes) -> Bool {
   is_expected_by(rules.expected, fields, fields.size)
+    and rules.optionals == fields.filter_map(field => field.optional())
     and rules.signed_codes == signs.positive + signs.negative
     and rules.unsigned_codes == signs.unsigned
+}
+
+// Fields don't overlap, so one that's unset excuses its own bytes and no other field's.
+proof fn only_its_own_bytes_are_excused(fields: Fields, index: Int, bytes: [u8], start: Int) {
+  spec field = fields[index]
+  spec optionals = fields.filter_map(each_field => each_field.optional())
+
+  require 0 <= index < fields.size
+
+  claim every at in field.at..field.at + field.size {
+    nibbles.is_excused(optionals, bytes, start, at) == field.is_unset(bytes, start)
+  }
+
+  layout.fields_are_apart(fields)
+}
+
+proof fn rules_pass_the_sound(
+  rules: Rules,
+  fields: Fields,
+  signs: SignCodes,
+  bytes: [u8],
+  start: Int,
+) {
+  require are_rules_of(rules, fields, signs)
+  claim rules.is_sound(bytes, start) == are_sound(fields, signs, bytes, start)
+
+  prove every i, field in fields {
+    field.is_sound(signs, bytes, start)
+      == (field.kind is not :packed(_)
+        or every position in 2 * field.at..2 * (field.at + field.size) {
+          rules.holds_at(bytes, start, position)
+        })
+  } by {
+    only_its_own_bytes_are_excused(fields, i, bytes, start)
+  }
 }
 
 spec fn Plan.checks(self, record: RecordType, signs: SignCodes) -> Bool {
@@ -72,6 +108,15 @@ proof fn whole_and_sound(
         == are_sound(record.fields, within.signs, bytes, start)
       and plan.occurrence.rules.is_sound(bytes, start)
         == are_sound(record.repeated_fields(), within.signs, bytes, start)
+  } by {
+    rules_pass_the_sound(plan.checker.rules, record.fields, within.signs, bytes, start)
+    rules_pass_the_sound(
+      plan.occurrence.rules,
+      record.repeated_fields(),
+      within.signs,
+      bytes,
+      start,
+    )
   }
 
   nibbles.filter_twice(
