@@ -141,13 +141,16 @@ def check_occurrences(most, count):
 
 
 def check_unset(name, widths, count, is_repeated=False):
-    """Every amount is optional. They're fields of these widths, or else occurrences of the first."""
+    """The amounts are optional fields of these widths, or else occurrences of the first."""
     length = "variable" if is_repeated else sum(digits // 2 + 1 for digits in widths)
     layout = f"length {length}\nencoding cp037\npositive C\nnegative D\nunsigned F\nrecord r\n"
     if is_repeated:
         layout += f"number n 9(5)\nrepeat n {len(widths)}\n"
     for i, digits in enumerate(widths[:1] if is_repeated else widths):
         layout += f"amount f{i} S9({digits}) optional\n"
+
+    def field_of(value, digits, filling):
+        return filling * (digits // 2 + 1) if value is None else packed(value, digits)
 
     def record_of(fields):
         text = "".join(fields)
@@ -159,13 +162,12 @@ def check_unset(name, widths, count, is_repeated=False):
     for index in range(count):
         limits = [10 ** min(digits, 99) for digits in widths]
         values = [rng.choice([None, rng.randrange(1 - limit, limit)]) for limit in limits]
-        blanks = ["40" * (d // 2 + 1) if v is None else packed(v, d) for v, d in zip(values, widths)]
-        fields = [f.replace("4", rng.choice("04")) if v is None else f for v, f in zip(values, blanks)]
+        fields = [field_of(v, d, rng.choice(["00", "40"])) for v, d in zip(values, widths)]
         if rng.random() < 0.05:
             fields[-1] = "00" + "40" * (widths[-1] // 2)
         else:
             sound.append(record_of(fields))
-            repacked.append(record_of(blanks))
+            repacked.append(record_of(field_of(v, d, "40") for v, d in zip(values, widths)))
             amounts.append(values)
             cells = ["" if value is None else str(value) for value in values]
             readable.append([str(index + 1), "r"] + [str(len(widths))] * is_repeated + cells)
