@@ -66,6 +66,8 @@ pub proof fn Unpacker.checks_the_layout(self, type_index: Size, bytes: [u8], sta
 
   (plan, record) = (@plans[type_index], @layout.types[type_index])
   rules_pass_the_sound(plan.checker.rules, record.fields, @layout.signs, bytes, start)
+
+  // An occurrence is checked in just the same way.
   rules_pass_the_sound(plan.occurrence.rules, record.repeated_fields(), @layout.signs, bytes, start)
 }
 
@@ -348,16 +350,6 @@ fn Unpacker.draft_type(
   claim RowPlan.write.calls.size == 1, Adder.add.calls.size == 1
 
   plan = @plans[type_index]
-  prove every member in members.all() {
-    plan.checker.rules.is_sound(records.bytes, records.start(member)) == are_sound(
-      @layout.types[type_index].fields,
-      @layout.signs,
-      records.bytes,
-      records.start(member),
-    )
-  } by {
-    @checks_the_layout(type_index, records.bytes, records.start(member))
-  }
 
   if @layout.is_variable {
     plan.keep_whole(@layout.types[type_index], records, edit members)

@@ -44,8 +44,6 @@ proof fn only_its_own_bytes_are_excused(fields: Fields, index: Int, bytes: [u8],
   claim every at in field.at..field.at + field.size {
     nibbles.is_excused(optionals, bytes, start, at) == field.is_unset(bytes, start)
   }
-
-  layout.fields_are_apart(fields)
 }
 
 proof fn rules_pass_the_sound(
@@ -110,13 +108,6 @@ proof fn whole_and_sound(
         == are_sound(record.repeated_fields(), within.signs, bytes, start)
   } by {
     rules_pass_the_sound(plan.checker.rules, record.fields, within.signs, bytes, start)
-    rules_pass_the_sound(
-      plan.occurrence.rules,
-      record.repeated_fields(),
-      within.signs,
-      bytes,
-      start,
-    )
   }
 
   nibbles.filter_twice(
