@@ -2,8 +2,8 @@
 
 ## Open questions about the spec
 - **What does an unset count mean?** Any `number` may be optional, so a `repeat`'s count may be too.
-  Unset, it calls for no occurrences. A record that has some anyway is `wrong_length`, and such a row
-  is `bad_row`. It could have been a layout error, or worked out from the record's length.
+  Unset, it calls for no occurrences. A record that has some anyway is `wrong_length`, and such a
+  row is `bad_row`. It could have been a layout error, or worked out from the record's length.
 - **What should `pack` write for a value whose bytes would read as unset?** That only happens in an
   optional field whose first sign code is 0: to zero, and to digits such as 40404. To keep rules 3
   and 5, it takes the list's first other code. If there's none, the row is `does_not_fit`.

@@ -55,6 +55,10 @@ of just one short amount takes about three times as long as the same amounts in 
 `+5` or a quoted one, takes about three times the work, and so does one whose picture has more than
 about 60 digits, or whose type has a name of more than about 50 letters.
 
+An optional field takes a vector of its own too. With every amount optional and nearly a third of
+them unset, those two loads take up to 1.7 times as long to unpack, and 1.4 times to pack. If such a
+field's first sign code is 0, `pack` reads its type's rows the slower way.
+
 A batch is sized so that its rows or records come to about 2 MB at most, and each core has up to
 four. So long fixed records of very few columns are packed in small batches, at down to a quarter of
 the speed.
@@ -78,10 +82,23 @@ Each `record NAME` is followed by its fields in order, which have to add up to t
 |-|-|
 | `amount NAME S9(7)V99` | Packed decimal, with control totals. `S` means signed, and `V` is the point. Up to 65,535 digits. |
 | `number NAME 9(8)` | The same with no totals, for a date or an account number. |
+| `amount NAME S9(7)V99 optional` | An `amount` or a `number` that may be left unset. See below. |
 | `text NAME 12` | 12 bytes of text. |
 | `hex NAME 4` | 4 bytes of anything else, kept as hex digits. |
 | `filler 8` | 8 bytes that are left out. |
 | `type text I`, `type hex 001C` | The type field, and the value that selects this record. If there are several records, each needs one, in the same bytes. |
+
+### Fields that may be unset
+
+An `amount` or `number` line may end with `optional`, in a group too. No other line may. The field
+is unset if all its bytes are the encoding's blank (hex 20, or 40 in EBCDIC), or all are zero bytes,
+even if 0 is a sign code. Its cell is then empty and it adds nothing to the totals, whose `records`
+still counts its record. Anything else, such as a mix of the two, is checked like any packed field.
+A group's count that's unset calls for no occurrences.
+
+`pack` writes an empty cell in an optional field as blanks, whether it's quoted or not. So **zero
+bytes come back as blanks.** A cell with a space isn't empty, and an empty cell in any other packed
+field is `bad_digit`.
 
 ### Records of varying length
 
@@ -114,7 +131,9 @@ Each occurrence has its own columns, such as `code.1,charge.1,code.2,charge.2`, 
 beyond the count are empty.
 
 **records.dat** is what `pack` makes from such a file. It has the original bytes, except that each
-sign is the first code of its list, and filler is blank. To keep filler, declare it as `hex`.
+sign is the first code of its list, and filler and unset fields are blank. To keep filler, declare
+it as `hex`. If a first code of 0 would make an optional field's value look unset, as it would
+zero's, that value takes the list's first other code.
 
 **totals.csv** adds up the converted records, for each amount field of each type. A repeated amount
 has one line for all its occurrences, whose `records` still counts records.
@@ -133,7 +152,7 @@ count, its length, and its other fields in order. A fault in a group names its c
 | `bad_count` | The count is above MOST | The same |
 | `wrong_length` | The record is too short to hold its type or count, or isn't exactly as long as they call for | |
 | `incomplete` | The file ends inside the record or its prefix | The last line has no line ending |
-| `does_not_fit` | | A value that would have to be rounded or cut |
+| `does_not_fit` | | A value that would have to be rounded or cut, or would look unset because 0 is its only sign code |
 | `bad_character` | | A wrong escape, or a character that the encoding lacks |
 | `bad_row` | | A stray quote, the wrong count of cells, or a value in another type's column or beyond the count |
 
@@ -164,14 +183,17 @@ reject takes just one line, which lines `pack` lists as rejects, and that a run 
 grows, shrinks or is overwritten.
 
 **2. Only sound records are converted.** It's proved that, of a type's records, `unpack` drafts and
-adds up exactly those whose packed fields have the digits and a sign that the layout allows, in each
-occurrence too. In a variable layout they also need a count of at most MOST, and exactly the length
-that their type and count call for (`Unpacker.draft_type`). A search of some fields for a fault
-finds one just when they have one, and it's the first wrong half byte (`Checker.first_fault`).
+adds up exactly those whose packed fields have the digits and a sign that the layout allows, or are
+optional and unset, in each occurrence too. In a variable layout they also need a count of at most
+MOST, and exactly the length that their type and count call for (`Unpacker.draft_type`). A search of
+some fields for a fault finds one just when they have one, and it's the first wrong half byte
+outside the unset fields (`Checker.first_fault`). Unless the layout lists the sign code 0, a field
+that would be sound without `optional` is never taken for unset (`Field.loses_no_value`).
 
-Only tested: reading the layout file, finding a record's type, that a record which wasn't drafted
-has an empty draft, a reject's offset, reason and field, that `pack` accepts every sound row, and
-that the records it writes have the lengths that their counts call for.
+Only tested: reading the layout file, including which blank an optional field gets, finding a
+record's type, that a record which wasn't drafted has an empty draft, a reject's offset, reason and
+field, that `pack` accepts every sound row, and that the records it writes have the lengths that
+their counts call for.
 
 **3. Amounts keep their digits, sign and point.** For amounts of up to about 60 digits, it's proved
 that:
@@ -188,13 +210,16 @@ when they're all digits, and puts each in its own half byte.
 Only tested: which cell of a row belongs to which field and occurrence, and where it starts and
 ends; that a row's other cells and the other rows leave an amount alone; that a row which `pack`'s
 vector code refuses is read again cell by cell; and the sign, the point and the zeros of wider
-amounts, and of those that are read cell by cell.
+amounts, and of those that are read cell by cell. It's also only tested that an optional field's
+cell is empty just when it's unset, that `pack` writes blanks for it, and that no value is packed so
+that it looks unset.
 
 **4. Totals are exact.** It's proved that each amount field has a total for each sign, whose sums
 start at zero. Adding records makes it grow by exactly the amounts that have that sign, at any
-width. A repeated amount's total gains each occurrence up to its record's count once, and no other
-(`Adder.add`). The cores' sums are merged exactly, and the three figures are printed with all
-their digits (`Amount.figures`). That `unpack` adds up just the sound records is under rule 2.
+width, and by nothing for a field that's unset. A repeated amount's total gains each occurrence up
+to its record's count once, and no other (`Adder.add`). The cores' sums are merged exactly, and the
+three figures are printed with all their digits (`Amount.figures`). That `unpack` adds up just the
+sound records is under rule 2.
 
 Only tested: that `pack` adds up just the records that it converts, that each core's sums are merged
 once, and the names and counts beside the figures.
@@ -212,11 +237,11 @@ nor a rename that refuses to replace, a name is checked just before it's taken, 
 
 **The tests** compare both commands with plain versions, on damaged records and edited rows. Their
 generated layouts are fixed or variable, with groups whose columns the types share in any order.
-They have every encoding, any sign codes, up to 40 types, and a type field of up to 20 bytes
-anywhere in the record, or none. They also compare `pack`'s two ways of reading a row with each
-other, and the built program with Python's integers and code pages. And they simulate failing disks,
-power cuts, cores that overtake each other and two runs at once. No file from a real mainframe has
-been tried.
+They have every encoding, any sign codes, optional fields or none, up to 40 types, and a type field
+of up to 20 bytes anywhere in the record, or none. They also compare `pack`'s two ways of reading a
+row with each other, and the built program with Python's integers and code pages. And they simulate
+failing disks, power cuts, cores that overtake each other and two runs at once. No file from a real
+mainframe has been tried.
 
 **Checked at run time:** that a type's fields don't overlap, that a row fits the room for its draft,
 that every batch that was read has been written, and each index or sum that isn't proved safe. A
