@@ -159,81 +159,85 @@ count, its length, and its other fields in order. A fault in a group names its c
 ## What's proved, and what's tested
 
 The proofs are about one stage at a time, and hold for every input to that stage. No claim covers a
-whole run from file to file. The rules are numbered as in [NOTES.md](NOTES.md).
+whole run from file to file, so it's only tested that each stage is given the right records, and
+just once. Reading the layout file is only tested too, including which blank an optional field gets.
+The rules are numbered as in [NOTES.md](NOTES.md).
 
-**1. Every record comes out once.** It's proved that:
-- Each batch is the next bytes of an input that doesn't change, and only the last can end inside a
-  record or a line (`Source.read`).
-- In a variable file, no batch has a broken prefix where a record should start, and the search for
-  records fails at the first one (`prefixes.find_whole`). Each record that `unpack` finds starts
-  where the one before it in its group ends, and is as long as its prefix says
-  (`Unpacker.find_records`).
-- `unpack` adds one row or one reject for each record of a batch, in order and under that record's
-  own number (`Unpacker.write_lines`). A row is exactly what was drafted for its record.
-- `pack` finds each line of a batch, and counts it once as converted or rejected. In a fixed layout
-  it adds a record's worth of bytes for each that's converted (`Packer.convert`), and closing the
-  gaps that rejects leave keeps the other records, in order. In a variable one, it copies out each
-  record that isn't a reject in order, as far as its prefix says (`add_prefixed`).
-- A converted batch is only given out to be written in its turn, and then is no longer waiting
-  (`State.hand_in`, `State.wrote`). What's added to a file goes to the disk in order (`Writer.add`).
+**1. Every record comes out once.** The input is read in batches. It's proved that:
+- If the input doesn't change, each batch starts where the one before ended, and only the last can
+  end inside a record or a line (`Source.read`).
+- In a variable file, the first broken prefix is an error, and never passes for a record
+  (`prefixes.find_whole`). `unpack` finds records up to 128 at a time, each as long as its prefix
+  says, with no gaps between them (`Unpacker.find_records`).
+- `unpack` writes one row or one reject for each record of a batch, in order and under that record's
+  own number (`Unpacker.write_lines`).
+- `pack` counts each line of a batch once, as converted or rejected. In a fixed layout it writes a
+  record's worth of bytes for each that's converted (`Packer.convert`). Leaving out the rejects
+  keeps the other records whole and in order (`close_gaps`, `add_prefixed`).
+- Each batch's results are given out to be written once, in their turn (`State.hand_in`,
+  `State.wrote`). What's added to a file goes to the disk in order (`Writer.add`).
 
 Only tested: where the first batch starts, that a reject's hex is its whole record, the offset in
-the message about a broken prefix, the loop in which each core takes these steps, that a row or a
-reject takes just one line, which lines `pack` lists as rejects, and that a run fails if its input
-grows, shrinks or is overwritten.
+the message about a broken prefix, that a row or a reject takes just one line, and that a run fails
+if its input grows, shrinks or is overwritten.
 
-**2. Only sound records are converted.** It's proved that, of a type's records, `unpack` drafts and
-adds up exactly those whose packed fields have the digits and a sign that the layout allows, or are
-optional and unset, in each occurrence too. In a variable layout they also need a count of at most
-MOST, and exactly the length that their type and count call for (`Unpacker.draft_type`). A search of
-some fields for a fault finds one just when they have one, and it's the first wrong half byte
-outside the unset fields (`Checker.first_fault`). Unless the layout lists the sign code 0, a field
-that would be sound without `optional` is never taken for unset (`Field.loses_no_value`).
+**2. Only sound records are converted.** This is proved for `unpack` alone, once a record's type has
+been found:
+- It makes a row of a record, and adds it up, exactly when the record is sound
+  (`Unpacker.draft_type`). That means that each packed field, in each occurrence too, has digits and
+  a sign that the layout allows, or is optional and unset. A variable record also needs a count of
+  at most MOST, and exactly the length that its type and count call for.
+- A search of some fields for a fault finds their first wrong half byte, if they have one outside
+  the unset fields (`Checker.first_fault`).
+- Unless the layout lists the sign code 0, a field that would be sound without `optional` is never
+  taken for unset (`Field.loses_no_value`).
 
-Only tested: reading the layout file, including which blank an optional field gets, finding a
-record's type, that a record which wasn't drafted has an empty draft, a reject's offset, reason and
-field, that `pack` accepts every sound row, and that the records it writes have the lengths that
-their counts call for.
+Only tested: finding a record's type, that a record for which no row was made is listed as a reject,
+and a reject's offset, reason and field. For `pack`, it's only tested that it accepts the sound rows
+and rejects the others, and that its records have the lengths that their counts call for.
 
 **3. Amounts keep their digits, sign and point.** For amounts of up to about 60 digits, it's proved
 that:
-- `unpack`'s vector code writes each half byte's own digit, the minus and the point, and drops only
-  leading zeros (`Strip.push_amount`, `Strip.copy_runs_of`).
-- `pack`'s vector code only packs a cell that's all digits, but for its minus and its point, and
-  that fits. The field then has exactly those digits and that sign's code, and no byte outside the
-  amounts changes (`Strip.pack`).
+- `unpack` writes an amount's own digits, minus and point, and drops only leading zeros
+  (`Strip.push_amount`, `Strip.copy_runs_of`).
+- `pack`'s quick way of reading a row only takes an amount that's all digits, but for its minus and
+  its point, and that fits. The field gets exactly those digits and that sign's code, and no byte
+  outside the amounts changes (`Strip.pack`).
 
-For wider amounts and a reject's hex, it's proved that spreading gives each half byte's own digit.
-For a row that `pack` reads cell by cell, it's proved that repacking accepts its characters exactly
-when they're all digits, and puts each in its own half byte.
+Wider amounts go a slower way. So does the whole of any row that `pack`'s quick way doesn't take,
+such as one with `+5`, a quoted amount or an amount that doesn't fit. There it's only proved that
+half bytes and digits are turned into each other correctly (`nibbles.spread`, `nibbles.repack`). The
+sign, the point and the zeros are only tested. So **it's only tested that `pack` rejects an amount
+that doesn't fit,** and never rounds or cuts it.
 
-Only tested: which cell of a row belongs to which field and occurrence, and where it starts and
-ends; that a row's other cells and the other rows leave an amount alone; that a row which `pack`'s
-vector code refuses is read again cell by cell; and the sign, the point and the zeros of wider
-amounts, and of those that are read cell by cell. It's also only tested that an optional field's
-cell is empty just when it's unset, that `pack` writes blanks for it, and that no value is packed so
-that it looks unset.
+Also only tested: which cell of a row belongs to which field and occurrence, and where it starts and
+ends; that other cells and rows leave an amount alone; that an optional field's cell is empty just
+when it's unset; that `pack` writes blanks for it; and that no value is packed so that it looks
+unset.
 
-**4. Totals are exact.** It's proved that each amount field has a total for each sign, whose sums
-start at zero. Adding records makes it grow by exactly the amounts that have that sign, at any
-width, and by nothing for a field that's unset. A repeated amount's total gains each occurrence up
-to its record's count once, and no other (`Adder.add`). The cores' sums are merged exactly, and the
-three figures are printed with all their digits (`Amount.figures`). That `unpack` adds up just the
-sound records is under rule 2.
+**4. Totals are exact.** It's proved that:
+- Each amount field has a total for each sign, which starts at zero (`Adder.new`, `Adder.zero`).
+- Adding records makes a total grow by exactly their amounts of that sign, at any width. An unset
+  field adds nothing, and a repeated one adds each occurrence up to its count once (`Adder.add`).
+- Two cores' sums are merged exactly (`Totals.merge`), and a total's three figures are printed with
+  all their digits (`Amount.figures`).
 
-Only tested: that `pack` adds up just the records that it converts, that each core's sums are merged
-once, and the names and counts beside the figures.
+Only tested: that `pack` adds up just the records that it converts, that no record or core's sums
+are counted twice or left out, and that each line of totals.csv has its own field's name, count and
+sums.
 
 **5. Packing undoes unpacking.** This is only tested, and so are text and hex fields.
 
 **6. No file is replaced, and an unfinished run never looks finished.** It's proved that:
 - Every file is saved in a way that fails if its name is taken, even by a file that appears during
-  the run, and nothing else changes a file (the claims in src/main.stet).
-- totals.csv is saved only after the records and the rejects have been synced and given their names,
-  and a run that succeeds has saved it (`job.run`).
+  the run, and no other file of yours is changed (the claims in src/main.stet).
+- The totals are saved only after the records and the rejects are on the disk under their names, and
+  a run that succeeds has saved them (`job.run`).
 
-Only tested: that the records and the rejects are whole by then. On a disk with neither hard links
-nor a rename that refuses to replace, a name is checked just before it's taken, and not in one step.
+Only tested: that the records and the rejects are whole by then. It isn't proved that the totals go
+in the same folder as they do. **If FOLDER is moved or replaced during a run, the totals can end up
+beside another run's records** ([REVIEWS.md](REVIEWS.md)). On a disk with neither hard links nor a
+rename that refuses to replace, a name is checked just before it's taken, and not in one step.
 
 **The tests** compare both commands with plain versions, on damaged records and edited rows. Their
 generated layouts are fixed or variable, with groups whose columns the types share in any order.
@@ -243,6 +247,6 @@ row with each other, and the built program with Python's integers and code pages
 failing disks, power cuts, cores that overtake each other and two runs at once. No file from a real
 mainframe has been tried.
 
-**Checked at run time:** that a type's fields don't overlap, that a row fits the room for its draft,
+**Checked at run time:** that a type's fields don't overlap, that a row fits the room made for it,
 that every batch that was read has been written, and each index or sum that isn't proved safe. A
 check that failed would stop the run rather than give a wrong amount.
