@@ -67,3 +67,65 @@ TICKET.md, README.md or NOTES.md allows each of these. I tried them, and they co
 - `optional` on other kinds of line, and in the wrong place.
 
 Not tried: a real mainframe file, or a processor without AVX-512.
+
+## 2027-01-07, a second review, at f5f621b
+
+The code is the same as above, and the bug above is still there. I looked where that review didn't,
+and found two small bugs. No record was lost, and no amount or sum was wrong.
+
+### Bug: a FOLDER that ends in `/.` is refused
+
+    mkdir tmp/out
+    tmp/main unpack example/billing.layout example/billing.dat tmp/out/.
+
+**The right answer:** `3 converted, 3 rejected`, with the three files in tmp/out. That's an ordinary
+name for the folder, as in `cp x out/.`, or a script's `"$PWD/$dir"` where `dir` is `.`. The names
+`.`, `tmp/out/` and `tmp/out/./` all work.
+
+**What it did:** it saved nothing and exited with 2, with a message that doesn't say which of the
+three paths is meant:
+
+    packdec: "(an invalid path, such as one with a name that's empty, . or .., or contains a slash)": the path or the operation is invalid
+
+`pack` does the same, and so do `../.` and `"$PWD/."`. A missing folder is made first, and left empty.
+
+### Bug: long fixed records are packed more slowly than README.md says
+
+The layout is `length 32756`, with `amount a S9(3)V99` and `hex t 32753`. Unpack 15,000 sound records
+(491 MB), and pack the rows.
+
+**The right answer:** at worst "a quarter of the speed", by README.md. The same rows take 0.55 s to
+pack with `length variable`, so that's about 2.2 s.
+
+**What it did:** it took 3.7 s, a seventh of the speed. With `length 65535`, as many bytes took 6.2 s.
+The results were right, and the wait is only seconds, so it may be enough to correct README.md.
+
+### For the owner to decide
+
+1. **`pack`'s memory grows with the types times the columns,** and README.md gives no limit. With 250
+   types of 100 amounts each, all with their own names, it takes 410 MB. With 1,000 types of 50 it
+   takes 3.1 GB, even for an input that's only a header, where `unpack` takes 230 MB.
+2. **A run that fails while saving can't just be run again.** If the disk fills at totals.csv, the
+   other two files stay, and the next run refuses to replace them. They have to be removed by hand.
+3. **`flock out packdec unpack … out` waits for its own lock,** since the program locks the folder
+   too. It says that it's waiting after 10 s.
+4. **In `cp273`, the byte BC is `‾` (U+203E),** as in Python. iconv and ICU both have `¯` (U+00AF).
+   All the other printable bytes of the four EBCDIC pages agree with both.
+
+### What else I tried, without finding a bug
+
+- A new Python model, on 5,900 random layouts, 1.1 million records and 2 million rows. Each went
+  through the usual build, one with `--no-avx512`, and a release. Most rows were damaged byte by byte,
+  with moved commas, stray quotes, CRs, zero bytes and broken UTF-8. All three files agreed, including
+  the `detail` of `unpack`'s rejects.
+- System calls made to fail in turn, by strace: a full disk, failed reads, syncs, renames and locks,
+  and no threads. Each run gave the right files or failed, and no totals were beside a partial file.
+- Inputs of over 4 GiB, fixed and variable, in both directions, with rejects at the end.
+- 400 runs that were stopped and continued at random, on two to four cores. INT, TERM, HUP and QUIT
+  just before a pipe's end. A pipe that doesn't block, and a socket that's reset.
+- Odd pictures and type codes, a layout with CR LF and tabs, and one of 65,535 fields (8 s). Odd
+  headers, and two CSV files joined. Some 40 ways of naming FOLDER, a link at a `.saving~` name, and
+  such a file removed during a run.
+
+Not tried: the `detail` of `pack`'s rejects, a real mainframe file, a network disk, or a processor
+without AVX2.
