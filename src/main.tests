@@ -1,7 +1,8 @@
 // These tests run the real main on a simulated machine.
 import csv
 import server/scenarios {
-  CommandResult, check_concurrent, read_file, read_file_bytes, run_command, write_file,
+  CommandResult, check_concurrent, main_host, read_file, read_file_bytes, run_command,
+  start_command, write_file,
 }
 import ./samples { billing_text, from_hex, invoice, invoice_row, payment, payment_row }
 
@@ -111,6 +112,27 @@ test "two runs into one folder don't mix their files" with scenarios {
   with_tool(() => {
     write_file("rows", rows)
     check_concurrent("unpack layout in out", "pack layout rows out")
+  })
+}
+
+test "a run whose folder is renamed doesn't give its totals to the next run" with scenarios {
+  with_tool(() => {
+    first = start_command("unpack layout - out")
+    first.type_bytes(from_hex(invoice + "00".repeat(32) + payment))
+    scenarios.wait(1s)
+    main_host().run_function(() => io.rename("out", "old"))
+    second = start_command("unpack layout - out")
+    second.type_bytes(from_hex(invoice))
+    scenarios.wait(1s)
+
+    first.close_input()
+    expect first.wait_for_exit(1s) == 1
+    second.close_input()
+    expect second.wait_for_exit(1s) == 0
+    expect read_file("old/records.csv") == rows
+    expect read_file("old/totals.csv") == totals
+    expect read_file("out/records.csv") == "{header}1,{invoice_row}\n"
+    expect read_file("out/totals.csv") == totals.replace("1,0.00,-0.05,-0.05", "0,0.00,0.00,0.00")
   })
 }
 

@@ -49,3 +49,30 @@ without_output() { "$@" >&-; }
 expect_exit 0 without_output "$PROGRAM" pack "$example/billing.layout" readable/records.csv unseen
 grep -q 'summary' err
 diff -r packed unseen
+
+# Packs from a pipe into a folder, and runs a command once that has begun writing there.
+pack_around() {
+  {
+    cat readable/records.csv
+    for _ in $(seq 600); do
+      if ls -A "$1" 2> /dev/null | grep -q records.dat; then break; fi
+      sleep 0.1
+    done
+    eval "$2"
+  } | "$PROGRAM" pack "$example/billing.layout" - "$1"
+}
+
+# All three files go in the folder where the run began, whatever its name leads to by the end.
+expect_exit 0 pack_around renamed 'mv renamed old; mkdir renamed'
+diff -r packed old
+rmdir renamed
+
+mkdir first second
+ln -s first link
+expect_exit 0 pack_around link 'ln -sfn second link'
+diff -r packed first
+rmdir second
+
+expect_exit 2 pack_around removed 'rm -r removed; mkdir removed'
+grep -q removed err
+rmdir removed
