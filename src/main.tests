@@ -476,3 +476,50 @@ test "a text field can't be optional" with scenarios {
     expect has_saved_nothing()
   })
 }
+
+const net_layout = """
+  length 7
+  encoding ascii
+  positive C F
+  negative D
+  unsigned F
+  record invoice
+  text customer 4
+  amount net S9(3)V99
+  """
+
+const nets = "41434D45 10000C 4C454520 1A000C 4B494D20 05025D"
+
+test "a FOLDER means the same with any ending of dots and slashes, new or not" with scenarios {
+  (folder, ending) = (each("out", "a/new", "."), each("", "/", "/.", "/./", "//.", "/./."))
+  with_layout(net_layout, () => {
+    write_file("in", from_hex(nets))
+    write_file("out/note.txt", "mine\n")
+    expect run_command("unpack layout in {folder}{ending}")
+      == CommandResult { exit_code: 1, stdout: "2 converted, 1 rejected\n" }
+    expect lines_of("{folder}/records.csv") == ["1,invoice,ACME,100.00", "3,invoice,KIM,-50.25"]
+    expect lines_of("{folder}/totals.csv") == ["invoice,net,2,100.00,-50.25,49.75"]
+    expect read_file("out/note.txt") == "mine\n"
+
+    expect run_command("pack layout {folder}/records.csv back/new{ending}")
+      == CommandResult { stdout: "2 converted, 0 rejected\n" }
+    expect run_command("pack layout {folder}/records.csv back/new")
+      == failed(`"back/new/totals.csv": it already exists`)
+    expect read_file_bytes("back/new/records.dat") == from_hex("41434D4510000C 4B494D2005025D")
+    expect read_file("back/new/totals.csv") == read_file("{folder}/totals.csv")
+  })
+}
+
+test "a FOLDER that can't be used is named, and left as it was" with scenarios {
+  (folder, ending) = (each("note.txt", "note.txt/below", "out"), each("", "/", "/."))
+  with_layout(net_layout, () => {
+    write_file("note.txt", "mine\n")
+    write_file("out/totals.csv", "mine\n")
+    ended = run_command("unpack layout - {folder}{ending}", input: from_hex(nets))
+    expect ended.exit_code == 2 and ended.stdout.is_empty()
+    expect ended.stderr.starts_with("packdec: \"{folder}")
+    expect folder != "out" or ended.stderr.ends_with("/totals.csv\": it already exists\n")
+    expect read_file("note.txt") == "mine\n" and read_file("out/totals.csv") == "mine\n"
+    expect read_file("out/records.csv") is none and read_file("out/rejects.csv") is none
+  })
+}
