@@ -119,6 +119,19 @@ fn run<Scratch: Owned>(
   claim never uses file_changes.with_uncommitted_file_in except [outputs.save]
   claim if succeeds { io.save_new returned _ }
 
+  // A path can lead to another folder each time that it's followed, so that's done just once.
+  claim io.Folder.open_or_create.calls.size <= 1
+  claim never uses files except [
+    files.read,
+    io.Folder.open_or_create,
+    io.Folder.lock,
+    io.Folder.save_new,
+    file_changes.with_uncommitted_file_in,
+    file_changes.PendingFile.commit,
+    Disk.write_at,
+    Disk.sync,
+  ]
+
   io.make_folders(files.folder)
   _lock = io.lock("{files.folder}/")
 

@@ -1,5 +1,7 @@
 // These tests run the real main on a simulated machine.
 import csv
+import file_details
+import sim
 import server/scenarios {
   CommandResult, check_concurrent, main_host, read_file, read_file_bytes, run_command,
   start_command, write_file,
@@ -133,6 +135,70 @@ test "a run whose folder is renamed doesn't give its totals to the next run" wit
     expect read_file("old/totals.csv") == totals
     expect read_file("out/records.csv") == "{header}1,{invoice_row}\n"
     expect read_file("out/totals.csv") == totals.replace("1,0.00,-0.05,-0.05", "0,0.00,0.00,0.00")
+  })
+}
+
+const both_commands: List<Text> = ["unpack layout in", "pack layout rows"]
+
+// More than either command makes on these small inputs.
+const most_operations = 120
+
+// The name and the contents of everything in a folder, even what's hidden.
+fn contents_of(folder: Path) -> List<(Text, List<u8>)> {
+  main_host()
+    .run_function(() => io.list_names(folder).map(name => (copy name, io.read("{folder}/{name}"))))
+}
+
+// Ways for the name `out` to come to mean a new folder. The one that it meant is then `old`, if
+// it's anywhere.
+type Switch = renamed | relinked | removed
+
+fn Switch.prepare(self) {
+  if self is not :relinked { return io.make_folders("out") }
+  io.make_folders("old")
+  file_details.make_symlink("old", "out")
+}
+
+fn Switch.make(self) {
+  match self {
+    :renamed => io.rename("out", "old")
+    :relinked => io.remove("out")
+    :removed => io.remove_tree("out")
+  }
+
+  io.make_folders("out")
+}
+
+test "whenever FOLDER comes to mean another folder, a run's files stay together" with scenarios {
+  (command, switch) = (each(both_commands), each(Switch.all))
+  operation = each(1..=most_operations)
+  with_tool(() => {
+    write_file("rows", rows)
+    undisturbed = run_command("{command} whole")
+    whole = contents_of("whole")
+    main_host().run_function(() => switch.prepare())
+    (ended, found) = sim.pause_at_file_operation(
+      operation,
+      1m,
+      () => run_command("{command} out"),
+      _ => main_host().run_function(() => {
+        names = io.list_names("out")
+        switch.make()
+        names
+      }),
+    )
+
+    names = found else return
+    expect operation < most_operations
+    if not contents_of("out").is_empty() {
+      // It hadn't begun to write.
+      expect names.is_empty() and ended == undisturbed and contents_of("out") == whole
+      expect switch is :removed or contents_of("old").is_empty()
+    } else if switch is :removed {
+      expect names.has("totals.csv") or (ended.exit_code == 2 and ended.stderr.contains("out"))
+    } else {
+      expect ended == undisturbed and contents_of("old") == whole
+    }
   })
 }
 
