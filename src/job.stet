@@ -22,8 +22,6 @@ pub data Counts { converted: Size = 0, rejected: Size = 0 }
 type Files { folder: Path, records_name: Text, records_header: Text, rejects_header: Text }
   where records_name != totals_name
 
-fn Files.path(self, name: Str) -> Path { "{@folder}/{name}" }
-
 pub fn unpack_file(layout: Layout, take input: Input, folder: Path) -> Counts {
   unpacker = Unpacker(layout)
   files = Files {
@@ -109,15 +107,15 @@ fn run<Scratch: Owned>(
   convert: concurrent fn(edit Batch, edit Scratch, edit Outcome),
 ) -> Counts {
   // The totals come last, since they're the sign that a run finished.
-  claim before io.save_new(_, _, _) {
-    outputs.save(folder: files.folder, name: rejects_name) returned _
-      and outputs.save(folder: files.folder, name: files.records_name) returned _
+  claim before io.Folder.save_new(_, _, _) {
+    outputs.save(name: rejects_name) returned _
+      and outputs.save(name: files.records_name) returned _
   }
 
   // They're saved in no other way, and a run that succeeds has saved them.
   claim before outputs.save(name: saved) { saved != totals_name }
   claim never uses file_changes.with_uncommitted_file_in except [outputs.save]
-  claim if succeeds { io.save_new returned _ }
+  claim if succeeds { io.Folder.save_new returned _ }
 
   // A path can lead to another folder each time that it's followed, so that's done just once.
   claim io.Folder.open_or_create.calls.size <= 1
@@ -132,18 +130,17 @@ fn run<Scratch: Owned>(
     Disk.sync,
   ]
 
-  io.make_folders(files.folder)
-  _lock = io.lock("{files.folder}/")
+  folder = io.Folder.open_or_create(files.folder)
+  _lock = folder.lock()
 
   // Each save would refuse a name that's taken, but only after the work.
   for name in [totals_name, rejects_name, files.records_name] {
-    path = files.path(name)
-    if io.exists(path) { fail io.error(path, :exists) }
+    if folder.exists(name) { fail folder.error(name, :exists) }
   }
 
   var unread: Source? = source
-  outcome = outputs.save(files.folder, rejects_name, rejects => {
-    outputs.save(files.folder, files.records_name, records => {
+  outcome = outputs.save(folder, rejects_name, rejects => {
+    outputs.save(folder, files.records_name, records => {
       var sink = Sink { records: Writer(records), rejects: Writer(rejects) }
       sink.records.add(files.records_header)
       sink.rejects.add(files.rejects_header)
@@ -153,6 +150,6 @@ fn run<Scratch: Owned>(
     })
   })
 
-  io.save_new(files.path(totals_name), adder.report(outcome.totals))
+  folder.save_new(totals_name, adder.report(outcome.totals))
   Counts { converted: outcome.converted, rejected: outcome.rejected }
 }

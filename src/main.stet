@@ -33,10 +33,9 @@ claim before file_changes.with_uncommitted_file_in(_, _, options, _) {
 
 claim never uses files except [
   files.read,
-  io.make_folders,
-  io.lock,
-  io.save_new,
-  io.Folder.open_to_edit,
+  io.Folder.open_or_create,
+  io.Folder.lock,
+  io.Folder.save_new,
   file_changes.with_uncommitted_file_in,
   file_changes.PendingFile.commit,
   Disk.write_at,

@@ -11,13 +11,12 @@ pub type Draft { file: FileId, name: Text }
 
 // The file only gets its name once `fill` has returned and it's all on the disk. It fails if
 // anything else has the name by then.
-pub fn save<T: Owned, E>(folder: Path, name: Str, fill: fn(Draft) -> T fails E) -> T {
+pub fn save<T: Owned, E>(folder: io.Folder, name: Str, fill: fn(Draft) -> T fails E) -> T {
   claim if succeeds { PendingFile.commit returned _ }
 
-  opened = io.Folder.open_to_edit(folder)
   options = SaveOptions { mode: 0o666, overwrite: :nothing }
-  file_changes.with_uncommitted_file_in(opened, name, options, pending => {
-    filled = fill(Draft { file: pending.file, name: opened.error(name, :other).path })
+  file_changes.with_uncommitted_file_in(folder, name, options, pending => {
+    filled = fill(Draft { file: pending.file, name: folder.name_of(name) })
     pending.commit()
     filled
   })

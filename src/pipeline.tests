@@ -11,17 +11,17 @@ with Fs, Disk, FileInfo, FileControl = FakeDisk.new()
 fn prepare(unpacker: Unpacker) -> Outcome {
   bytes = from_hex((invoice + "00".repeat(32) + payment).repeat(6) + "C9")
   io.save("in", bytes)
-  io.make_folders("out")
   unpack_batch(unpacker, Batch { start: Position { number: 1, offset: 0 }, bytes })
 }
 
 // Unpacks a record at a time on three cores, and returns the outcome with what was saved.
 fn run_on_cores(unpacker: Unpacker) -> Outcome {
+  folder = io.Folder.open_or_create("out")
   outcome = outputs.save(
-    "out",
+    folder,
     "rejects",
     rejects => outputs.save(
-      "out",
+      folder,
       "records",
       records => run(
         inputs.records(inputs.open("in"), 32, 32),
