@@ -96,7 +96,7 @@ test "batches of lines cover the input once, and cut none" (
 test "a file that shrinks while it's read fails the run" {
   input = input_of("abcdef", is_stream: each(false, true))
   io.open_to_write("in").resize(4)
-  expect records(input, 2, 2).all() fails io.Error { reason: :busy, .. }
+  expect records(input, 2, 2).all() fails io.Error { reason: :changed, .. }
 }
 
 test "a file that grows while it's read fails the run" {
