@@ -202,6 +202,38 @@ test "whenever FOLDER comes to mean another folder, a run's files stay together"
   })
 }
 
+test "whenever an input is cut or grows, it's converted whole or called changed" with scenarios {
+  set_time_limit(120s)
+  (command, is_large, halves) = (each("unpack", "pack"), each(false, true), each(0, 1, 3))
+  operation = each(1..=most_operations)
+  count = if is_large { inputs.batch_bytes / 30 } else { 4 }
+  input = if command == "pack" {
+    concat([header, "1,{invoice_row}\n".repeat(count)])
+  } else {
+    from_hex(invoice).repeat(count)
+  }
+
+  with_tool(() => {
+    write_file("in", input)
+    (ended, resized) = sim.pause_at_file_operation(
+      operation,
+      1m,
+      () => run_command("{command} layout in out"),
+      _ => main_host().run_function(() => io.open_to_write("in").resize(input.size * halves / 2)),
+    )
+
+    if resized is none { return }
+    expect operation < most_operations
+    if ended == failed(`"in": it has changed since it was read`) {
+      expect has_saved_nothing()
+    } else if ended != CommandResult { stdout: "{count} converted, 0 rejected\n" } {
+      // It has to have changed before the run looked at it, just after reading the layout.
+      expect operation <= 3
+      expect ended == run_command("{command} layout in again")
+    }
+  })
+}
+
 test "variable records go there and back, but for one that ends inside its prefix" with scenarios {
   with_tool(() => {
     settings = "length variable\nencoding ascii\npositive C\nnegative D"
