@@ -31,6 +31,16 @@ fn Opened.check_unchanged(self) {
   if (now.size, now.modified) != (@stat.size, @stat.modified) { fail @file.error(:changed) }
 }
 
+pub fn Input.check_unchanged(self) {
+  if self is :file(opened, _) | :stream(_, some(opened)) { opened.check_unchanged() }
+}
+
+// A reader calls a file busy if it has been cut. So a change is looked for before a read is blamed.
+fn Input.blame(self, take error: io.Error) -> io.Error {
+  @check_unchanged()
+  error
+}
+
 // Opens standard input if there's no path.
 pub fn open(path: Path?) -> Input {
   file = match path {
@@ -51,10 +61,10 @@ pub fn open(path: Path?) -> Input {
 // more than `max_bytes`.
 pub fn Input.read_first_line(edit self, max_bytes: Size) -> List<u8>? {
   match edit self {
-    :stream(reader, _) => reader.read_line(max_bytes)
+    :stream(reader, _) => reader.read_line(max_bytes) catch e { fail @blame(e) }
     :file(opened, at) => {
       var reader = opened.file.reader()
-      line = reader.read_line(max_bytes)
+      line = reader.read_line(max_bytes) catch e { fail @blame(e) }
       at = reader.position()
       line
     }
@@ -100,13 +110,13 @@ fn Input.fill(edit self, edit bytes: List<u8>, from: Size, wanted: Size) {
   }
 
   match edit self {
-    :stream(reader, _) => fill_from_stream(edit reader, edit bytes, from, wanted)
+    :stream(reader, _) => fill_from_stream(edit reader, edit bytes, from, wanted) catch e {
+      fail @blame(e)
+    }
     :file(opened, at) => at += opened.fill(at, edit bytes, from, wanted)
   }
 
-  if bytes.size < wanted and self is :file(opened, _) | :stream(_, some(opened)) {
-    opened.check_unchanged()
-  }
+  if bytes.size < wanted { @check_unchanged() }
 }
 
 spec fn is_filled(
@@ -165,7 +175,7 @@ fn Opened.fill(self, at: Size, edit bytes: List<u8>, from: Size, wanted: Size) -
   bytes.truncate(from + size)
 
   // A file that has shrunk mustn't pass for a shorter one.
-  if @file.read_at(at, edit bytes[from..]) < size { fail @file.error(:busy) }
+  if @file.read_at(at, edit bytes[from..]) < size { fail @file.error(:changed) }
   size
 }
 

@@ -56,6 +56,7 @@ pub data WrongHeader { expected: Text }
 pub fn pack_file(layout: Layout, take input: Input, folder: Path) -> Counts {
   // Columns in another order would put amounts in the wrong fields.
   if not skip_header(edit input, layout) {
+    input.check_unchanged()  // The header may have been cut off since the file was opened.
     fail WrongHeader { expected: layout.header().trim_end() }
   }
 
