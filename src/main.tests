@@ -621,3 +621,18 @@ test "a FOLDER that can't be used is named, and left as it was" with scenarios {
     expect read_file("out/records.csv") is none and read_file("out/rejects.csv") is none
   })
 }
+
+test "a run that has no room for its totals can be run again" with scenarios {
+  amounts = List.filled_by(300, i => "amount a{i} S9\n").join("")
+  with_layout("length 300\nencoding ascii\npositive C\nnegative D\nrecord r\n{amounts}", () => {
+    write_file("in", from_hex("1C").repeat(300))
+    main_host().edit_disk(disk => { disk.max_file_size = 3 << 10 })
+    ended = run_command("unpack layout in out")
+    expect ended.exit_code == 2 and ended.stderr.contains("totals.csv")
+    expect has_saved_nothing()
+
+    main_host().edit_disk(disk => { disk.max_file_size = 1 << 20 })
+    expect run_command("unpack layout in out")
+      == CommandResult { stdout: "1 converted, 0 rejected\n" }
+  })
+}
