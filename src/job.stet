@@ -118,6 +118,9 @@ fn run<Scratch: Owned>(
   claim never uses file_changes.with_uncommitted_file_in except [outputs.save]
   claim if succeeds { io.Folder.save_new returned _ }
 
+  // No file gets its name while there's still something to write.
+  claim before Disk.write_at(_, _, _) { file_changes.PendingFile.commit never called }
+
   // A path can lead to another folder each time that it's followed, so that's done just once.
   claim io.Folder.open_or_create.calls.size <= 1
   claim never uses files except [

@@ -40,6 +40,39 @@ test "whenever the power fails, there are totals only beside whole results" {
   if changes is 0 | 30 { expect succeeded == (changes == 30) }
 }
 
+// With few records the totals are the largest file. Otherwise it's the records or the rejects.
+type Few = Int where 0 <= it <= 12
+
+test "whichever file there's no room for, none appears" (
+  sound: Few,
+  damaged: Few,
+  is_packing: Bool,
+  is_limit_per_file: Bool,
+) {
+  Fs.files["in"] = if is_packing {
+    concat([billing().header(), "1,{invoice_row}\n".repeat(sound), "2\n".repeat(damaged)])
+  } else {
+    from_hex(invoice.repeat(sound) + "00".repeat(32 * damaged))
+  }
+
+  convert_into("whole", is_packing)
+  sizes = io.list("whole").map(entry => entry.stat.size)
+  needed = if is_limit_per_file { sizes.max() else panic("there are files") } else { sizes.sum() }
+  room = sim.one_of([needed - 1, Sim.below(needed)])
+  if is_limit_per_file { Fs.max_file_size = room } else { Fs.free_bytes = room }
+  expect convert_into("out", is_packing) fails io.Error { reason: :too_large | :full, .. }
+  expect io.list_names("out").is_empty()
+}
+
+fn convert_into(folder: Path, is_packing: Bool) {
+  input = inputs.open("in")
+  _ = if is_packing {
+    pack_file(billing(), input, folder)
+  } else {
+    unpack_file(billing(), input, folder)
+  }
+}
+
 test "records that are added during a run aren't passed over in silence" {
   io.save("in", from_hex(invoice.repeat(each(1, 3000))))
   input = inputs.open("in")
