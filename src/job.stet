@@ -108,15 +108,15 @@ fn run<Scratch: Owned>(
   convert: concurrent fn(edit Batch, edit Scratch, edit Outcome),
 ) -> Counts {
   // The totals come last, since they're the sign that a run finished.
-  claim before io.Folder.save_new(_, _, _) {
-    outputs.save(name: rejects_name) returned _
-      and outputs.save(name: files.records_name) returned _
+  claim before outputs.commit(_name: named) {
+    named != totals_name
+      or (outputs.commit(_name: rejects_name) returned _
+        and outputs.commit(_name: files.records_name) returned _)
   }
 
-  // They're saved in no other way, and a run that succeeds has saved them.
-  claim before outputs.save(name: saved) { saved != totals_name }
-  claim never uses file_changes.with_uncommitted_file_in except [outputs.save]
-  claim if succeeds { io.Folder.save_new returned _ }
+  // No file gets its name in any other way, and a run that succeeds has saved them.
+  claim never uses file_changes.PendingFile.commit except [outputs.commit]
+  claim if succeeds { outputs.commit(_name: totals_name) returned _ }
 
   // No file gets its name while there's still something to write.
   claim before Disk.write_at(_, _, _) { file_changes.PendingFile.commit never called }
@@ -127,7 +127,6 @@ fn run<Scratch: Owned>(
     files.read,
     io.Folder.open_or_create,
     io.Folder.lock,
-    io.Folder.save_new,
     file_changes.with_uncommitted_file_in,
     file_changes.PendingFile.commit,
     Disk.write_at,
@@ -142,18 +141,23 @@ fn run<Scratch: Owned>(
     if folder.exists(name) { fail folder.error(name, :exists) }
   }
 
+  // The files get their names from the inside out, so all three are finished in the middle.
   var unread: Source? = source
-  outcome = outputs.save(folder, rejects_name, rejects => {
-    outputs.save(folder, files.records_name, records => {
-      var sink = Sink { records: Writer(records), rejects: Writer(rejects) }
-      sink.records.add(files.records_header)
-      sink.rejects.add(files.rejects_header)
-      input = unread.take() else panic("a save fills its file only once")
-      empty = Outcome { totals: adder.zero() }
-      pipeline.run(input, sink, cores.count(), empty, new_scratch, convert)
+  outputs.save(folder, totals_name, totals => {
+    outputs.save(folder, rejects_name, rejects => {
+      outputs.save(folder, files.records_name, records => {
+        var sink = Sink { records: Writer(records), rejects: Writer(rejects) }
+        sink.records.add(files.records_header)
+        sink.rejects.add(files.rejects_header)
+        input = unread.take() else panic("a save fills its file only once")
+        empty = Outcome { totals: adder.zero() }
+        outcome = pipeline.run(input, sink, cores.count(), empty, new_scratch, convert)
+
+        var report = Writer(totals)
+        report.add(adder.report(outcome.totals))
+        report.finish()
+        Counts { converted: outcome.converted, rejected: outcome.rejected }
+      })
     })
   })
-
-  folder.save_new(totals_name, adder.report(outcome.totals))
-  Counts { converted: outcome.converted, rejected: outcome.rejected }
 }

@@ -73,6 +73,14 @@ fn convert_into(folder: Path, is_packing: Bool) {
   }
 }
 
+test "if any of the three files fails to reach the disk, none appears" {
+  io.save("in", from_hex(invoice))
+  for _ in 0..each(0..3) { Disk.sync.answer_next(:done) }
+  Disk.sync.answer_next(:failed(:full))
+  expect convert_into("out", is_packing: false) fails io.Error { reason: :full, .. }
+  expect io.list_names("out").is_empty()
+}
+
 test "records that are added during a run aren't passed over in silence" {
   io.save("in", from_hex(invoice.repeat(each(1, 3000))))
   input = inputs.open("in")

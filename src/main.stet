@@ -25,8 +25,8 @@ Files is cli.Cli { layout as "LAYOUT", input as "INPUT", folder as "FOLDER" }
 const exit_rejects = 1
 const exit_failed = 2
 
-// No file is ever replaced. There are just two ways to save one, and both need its name to be free
-// at the moment that the file gets it.
+// No file is ever replaced. There's just one way to save one, which needs its name to be free at
+// the moment that the file gets it.
 claim before file_changes.with_uncommitted_file_in(_, _, options, _) {
   options.overwrite is :nothing
 }
@@ -35,7 +35,6 @@ claim never uses files except [
   files.read,
   io.Folder.open_or_create,
   io.Folder.lock,
-  io.Folder.save_new,
   file_changes.with_uncommitted_file_in,
   file_changes.PendingFile.commit,
   Disk.write_at,

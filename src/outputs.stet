@@ -17,16 +17,23 @@ pub fn save<T: Owned, E>(folder: io.Folder, name: Str, fill: fn(Draft) -> T fail
   options = SaveOptions { mode: 0o666, overwrite: :nothing }
   file_changes.with_uncommitted_file_in(folder, name, options, pending => {
     filled = fill(Draft { file: pending.file, name: folder.name_of(name) })
-    pending.commit()
+    commit(pending, name)
     filled
   })
 }
 
+// Claims use `_name` to tell a run's files apart.
+fn commit(pending: PendingFile, _name: Str) {
+  claim if succeeds { PendingFile.commit returned _ }
+
+  pending.commit()
+}
+
 pub fn Draft.error(self, reason: FsError) -> io.Error { io.Error { path: @name, reason } }
 
-// Returns once what has been written so far is on the disk.
-pub fn Draft.sync(self) {
-  if Disk.sync(@file, false) is :failed(reason) { fail @error(reason) }
+// Returns once what has been written so far is on the disk. `whole` includes the file's times.
+pub fn Draft.sync(self, whole: Bool = false) {
+  if Disk.sync(@file, whole) is :failed(reason) { fail @error(reason) }
 }
 
 // `written` is a whole number of blocks, and `rest` is less than one.
@@ -65,11 +72,12 @@ pub fn Writer.add(edit self, bytes: [u8]) {
   @rest.extend(unused[whole..])
 }
 
-// Nothing can be added after this.
+// Nothing can be added after this. It syncs, since a disk may only then find that it has no room.
 pub fn Writer.finish(take self) {
-  claim if succeeds { Writer.write_rest returned _ }
+  claim if succeeds { Writer.write_rest returned _ and Disk.sync returned :done }
 
   @write_rest()
+  @draft.sync(whole: true)
 }
 
 fn Writer.write_rest(edit self) {
