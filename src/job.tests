@@ -141,6 +141,22 @@ test "short rows of long records don't fill the memory" {
   expect_small_batches()
 }
 
+const amount_and_rest = "encoding ascii\npositive C\nnegative D\nrecord r\namount a S9(3)V99"
+
+// Each read and each batch has a cost of its own, so the speed depends on there being few.
+fn expect_large_reads(input_size: Size) {
+  expect Disk.read_at_yielding.calls.size <= 10 + input_size / (inputs.batch_bytes / 4)
+}
+
+test "long rows of long records are read in large pieces" {
+  length = each(32_756, 65_535)
+  layout = layout_file.parse("length {length}\n{amount_and_rest}\nhex t {length - 3}")
+  rows = layout.header() + "1,r,1.25,{"1F".repeat(length - 3)}\n".repeat(8)
+  Fs.files["in"] = concat([rows])
+  expect pack_file(layout, inputs.open("in"), "out") == Counts { converted: 8 }
+  expect_large_reads(rows.size)
+}
+
 // Records of one hex field and any filler, whose rows have a column for each of up to 250 types.
 fn any_sparse_layout() -> Layout {
   filler = 1 + Sim.below(sim.one_of([2, 4000, 65_000]))
