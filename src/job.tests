@@ -157,6 +157,28 @@ test "long rows of long records are read in large pieces" {
   expect_large_reads(rows.size)
 }
 
+test "pack reads large pieces and holds small results, whatever a record's rest is" (
+  is_variable: Bool,
+) {
+  set_time_limit(120s)
+  rest = 1 + Sim.below(sim.one_of([300, 4000, 65_528]))
+  filled = Sim.below(sim.one_of([1, rest]) + 1)
+  (field, cell) = match Sim.below(3) {
+    0 => ("filler {rest}", "")
+    1 => ("hex t {rest}", ",{"1F".repeat(rest)}")
+    else => ("text t {rest}", ",{"A".repeat(filled)}")
+  }
+
+  length = if is_variable { "variable" } else { "{rest + 3}" }
+  layout = layout_file.parse("length {length}\n{amount_and_rest}\n{field}")
+  count = min((4 << 20) / rest, 4000)
+  rows = layout.header() + "1,r,1.25{cell}\n".repeat(count)
+  Fs.files["in"] = concat([rows])
+  expect pack_file(layout, inputs.open("in"), "out") == Counts { converted: count }
+  expect_large_reads(rows.size)
+  expect_small_batches()
+}
+
 // Records of one hex field and any filler, whose rows have a column for each of up to 250 types.
 fn any_sparse_layout() -> Layout {
   filler = 1 + Sim.below(sim.one_of([2, 4000, 65_000]))
