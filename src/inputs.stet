@@ -12,6 +12,11 @@ pub const batch_bytes = 1 << 16
 // thousands of times the size of their input.
 const max_result_bytes = 2 << 20
 
+// Fixed records take all that they weigh, so every batch of short rows would reach that limit.
+fn most_weight(scale: Scale) -> Size {
+  if scale.is_exact { 1 << 19 } else { max_result_bytes }
+}
+
 // The size of a batch, if each record or line that's converted takes at least `least_read` bytes
 // and turns into at most `most_written`.
 pub fn batch_size(least_read: Size, most_written: Size) -> Size {
@@ -180,8 +185,12 @@ fn Opened.fill(self, at: Size, edit bytes: List<u8>, from: Size, wanted: Size) -
 }
 
 // `rest` is the start of a record or a line that the last batch had no room for. With a scale, it
-// may have whole lines too.
-type Unit = record(length: Size) | prefixed(rest: List<u8>) | line(rest: List<u8>, Scale?)
+// may have whole lines too. Batches have had the first `used` bytes of those, which saves moving
+// the others each time.
+type Unit =
+  | record(length: Size)
+  | prefixed(rest: List<u8>)
+  | line(rest: List<u8>, used: Size, Scale?)
 
 pub type Source { input: Input, unit: Unit, target_bytes: Size, next_at: Position }
   claim @target_bytes > 0,
@@ -205,7 +214,7 @@ pub fn lines(take input: Input, target_bytes: Size, scale: Scale? = none) -> Sou
   require target_bytes > 0
 
   next_at = Position { number: 2, offset: input.position() }
-  Source { input, unit: :line([], scale), target_bytes, next_at }
+  Source { input, unit: :line([], 0, scale), target_bytes, next_at }
 }
 
 // The next batch starts at `next_at`, and what has been read beyond that is in `rest`.
@@ -213,7 +222,8 @@ spec fn Source.is_in_step(self, contents: [u8]) -> Bool {
   (from, to) = (@next_at.offset, @input.position())
   from <= to <= contents.size and match @unit {
     :record(_) => from == to
-    :prefixed(rest) | :line(rest, _) => rest == contents[from..to]
+    :prefixed(rest) => rest == contents[from..to]
+    :line(rest, used, _) => used <= rest.size and rest[used..] == contents[from..to]
   }
 }
 
@@ -221,7 +231,7 @@ spec fn Source.is_whole(self, bytes: [u8]) -> Bool {
   match @unit {
     :record(length) => length > 0 and bytes.size > 0 and bytes.size % length == 0
     :prefixed(_) => bytes.size > 0 and prefixes.whole_end(bytes, 0) == bytes.size
-    :line(_, _) => bytes.last() == '\n'
+    :line(_, _, _) => bytes.last() == '\n'
   }
 }
 
@@ -229,7 +239,7 @@ spec fn Source.count_in(self, bytes: [u8]) -> Int {
   match @unit {
     :record(length) => bytes.size.ceil_div(max(length, 1))
     :prefixed(_) => prefixes.count_from(bytes, 0)
-    :line(_, _) => bytes.count(byte => byte == '\n')
+    :line(_, _, _) => bytes.count(byte => byte == '\n')
   }
 }
 
@@ -266,15 +276,19 @@ pub fn Source.read(edit self, edit batch: Batch) {
         @input.fill_whole_records(edit batch.bytes, edit rest, @target_bytes, batch.start.offset)
       @next_at.number += count
     }
-    :line(rest, scale) => {
-      if scale is not none and rest.has('\n') {
-        batch.bytes.truncate(start_with(edit batch.bytes, edit rest))
+    :line(rest, used, scale) => {
+      if scale is some(weighing) and rest[used..].has('\n') {
+        size = weighing.fit(rest[used..], most_weight(weighing))
+        batch.bytes.clear()
+        batch.bytes.extend(rest[used..used + size])
+        used += size
       } else {
+        rest.remove_range(0, used)
+        used = 0
         @input.fill_whole_lines(edit batch.bytes, edit rest, @target_bytes)
-      }
-
-      if scale is some(weighing) {
-        rest = batch.bytes.split_off(weighing.fit(batch.bytes, max_result_bytes)) + rest
+        if scale is some(weighing) {
+          rest = batch.bytes.split_off(weighing.fit(batch.bytes, most_weight(weighing))) + rest
+        }
       }
 
       @next_at.number += count_newlines(batch.bytes)

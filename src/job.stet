@@ -68,9 +68,10 @@ pub fn pack_file(layout: Layout, take input: Input, folder: Path) -> Counts {
     rejects_header: batches.rejects_header("line"),
   }
 
-  // Each of a row's cells ends in a comma or a newline.
+  // Each of a row's cells ends in a comma or a newline. Rows are often far longer than that, so
+  // where it would call for small reads, they're weighed instead.
   batch_size = inputs.batch_size(layout.columns.size, layout.length)
-  source = if layout.is_variable and batch_size < inputs.batch_bytes / 4 {
+  source = if batch_size < inputs.batch_bytes / 4 {
     inputs.lines(input, inputs.batch_bytes, Scale(layout))
   } else {
     inputs.lines(input, batch_size)

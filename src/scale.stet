@@ -1,17 +1,18 @@
-// Weighs rows by the records that they could turn into, before they're packed. Without that, one
-// long type would make every batch of a variable layout small, however seldom it's used.
+// Weighs rows by the records that they could turn into, before they're packed. Without that, a long
+// type would make every batch small, however long its rows are and however seldom it's used.
 import ./buffers { slack }
 import ./cells
 import ./layout { Layout }
 import ./lookup { Lookup }
 
-// `sizes` has the longest record of each type.
-pub type Scale { names: Lookup, sizes: List<Size> }
+// `sizes` has the longest record of each type. If it's exact, no record is shorter.
+pub type Scale { names: Lookup, sizes: List<Size>, pub readonly is_exact: Bool }
 
 pub fn Scale.new(layout: Layout) -> Scale {
   Scale {
     names: Lookup(layout.types.map(record => copy record.name.bytes)),
     sizes: layout.types.map(record => record.max_size()),
+    is_exact: not layout.is_variable,
   }
 }
 

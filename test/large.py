@@ -193,6 +193,20 @@ def check_widest_amount():
     assert rows("widest/totals.csv")[0][5] == "9" * 65535 + "00"
 
 
+def check_long_records(length, count):
+    """The rest of each is kept, or else left out. Long and short rows of text come in runs."""
+    rest = length - 3
+    for kind in ["hex t", "text t", "filler"]:
+        layout = f"length {length}\nencoding ascii\npositive C\nnegative D\n"
+        layout += f"record r\namount a S9(3)V99\n{kind} {rest}\n"
+        records = []
+        for index in range(count):
+            filled = 0 if kind == "filler" or index % 100 < 70 else rng.randint(1, rest)
+            amount = bytes.fromhex(packed(rng.randint(-99999, 99999), 5))
+            records.append(amount + (b"A" * filled).ljust(rest))
+        there_and_back(f"long-{length}-{kind.split()[0]}", layout, records, records)
+
+
 def spelled(byte, encoding):
     character = bytes([byte]).decode(encoding, "ignore")
     if not character or unicodedata.category(character) == "Cc":
@@ -217,5 +231,7 @@ check_unset("unset", [1, 8, 17, 31, 45, 5], count=60_000)
 check_unset("unset-widest", [65_535, 65_533], count=100)
 check_unset("unset-repeated", [3] * 32_764, count=30, is_repeated=True)
 check_widest_amount()
+check_long_records(1000, count=20_000)
+check_long_records(65_535, count=300)
 for name in ["ascii", "latin1", "cp037", "cp273", "cp500", "cp1140"]:
     check_code_page(name)
