@@ -567,6 +567,29 @@ test "an unset count calls for no occurrences" with scenarios {
   })
 }
 
+test "a record with an unset count and an occurrence has the wrong length" with scenarios {
+  settings = "length variable\nencoding ascii\npositive C\nnegative D\nunsigned F"
+  fields = "number lines 9 optional\nrepeat lines 2\namount fee S9"
+  with_layout("{settings}\nrecord entry\n{fields}", () => {
+    write_file("in", from_hex("00050000 20 00060000 20 1C 00060000 1F 2C"))
+    expect run_command("unpack layout in out")
+      == CommandResult { exit_code: 1, stdout: "2 converted, 1 rejected\n" }
+    expect lines_of("out/records.csv") == ["1,entry,,,", "3,entry,1,2,"]
+    expect rejected() == ["2 wrong_length "]
+  })
+}
+
+test "only a value that would look unset takes another sign code than 0" with scenarios {
+  settings = "length 3\nencoding ascii\npositive 0 C\nnegative D"
+  with_layout("{settings}\nrecord entry\namount fee S9(3)V99 optional", () => {
+    write_file("in", "record,type,fee\n1,entry,0.00\n2,entry,1.50\n3,entry,1000.00\n")
+    expect run_command("pack layout in out")
+      == CommandResult { exit_code: 1, stdout: "2 converted, 1 rejected\n" }
+    expect read_file_bytes("out/records.dat") == from_hex("00000C 001500")
+    expect rejected() == ["4 does_not_fit fee"]
+  })
+}
+
 test "a text field can't be optional" with scenarios {
   with_layout(tax_layout.replace("customer 4", "customer 4 optional"), () => {
     expect run_command("unpack layout - out")
