@@ -1,12 +1,7 @@
 # Notes
 
 ## Open questions about the spec
-- **What does an unset count mean?** Any `number` may be optional, so a `repeat`'s count may be too.
-  Unset, it calls for no occurrences. A record that has some anyway is `wrong_length`, and such a
-  row is `bad_row`. It could have been a layout error, or worked out from the record's length.
-- **What should `pack` write for a value whose bytes would read as unset?** That only happens in an
-  optional field whose first sign code is 0: to zero, and to digits such as 40404. To keep rules 3
-  and 5, it takes the list's first other code. If there's none, the row is `does_not_fit`.
+None.
 
 ## Rules that must always hold
 1. Every record that I put in comes out exactly once, as converted or as rejected. Every byte of a
@@ -20,7 +15,8 @@
    with each occurrence once. A rejected record adds nothing to it, and nor does an unset field.
 5. Packing what was unpacked gives me the same lengths, values and totals, but not always the same
    bytes.
-6. A run never replaces a file of mine, and a run that didn't finish never looks as if it had.
+6. A run never replaces or removes a file of mine, and a run that didn't finish never looks as if it
+   had. Its totals are only ever saved beside the records that they add up, and after them.
 7. A layout without `optional` gets the same answers, as quickly, as if there were no such word.
 
 ## Other rules
@@ -48,10 +44,15 @@
 - `pack` accepts CR LF, a byte-order mark, quotes around any cell, a `+`, and extra or missing zeros
   at either end of an amount. A point needs a digit on both sides.
 - To `pack`, each line is one record. So a blank line is a reject, and no cell can span lines.
-- A second run into the same folder waits for the first, and then refuses to replace its files.
+- A FOLDER such as `out/.` means `out`. If it can't be used, the message names it.
+- A second run into the same folder waits for the first, and then refuses to replace its files. It
+  keeps to the folder that it waited for, even if that has moved meanwhile.
 - If a file takes one of a run's three names while it's going, the run fails with exit code 2. It
   saves no totals, but may have saved its other files.
+- If the disk fails in the very last step, once totals.csv has its name, the exit code is 2 although
+  all three files are whole.
 - A run that can't print its summary says so on standard error, and keeps its exit code.
 - A run fails with exit code 2, and saves nothing, if its input file's size or modification time
-  changes between its being opened and its last record being read. Standard input only counts as a
-  file if it's opened just for reading, and nothing has read from it yet.
+  changes between its being opened and its last record being read. Whether it was cut or grew, the
+  message is "it has changed since it was read". Standard input only counts as a file if it's opened
+  just for reading, and nothing has read from it yet.

@@ -11,11 +11,17 @@ INPUT may be `-` for standard input. FOLDER is made if it's missing, and mustn't
 yet. totals.csv is saved last, so a folder without it is from a run that didn't finish. The exit
 code is 0 if every record was converted, 1 if some were rejected, and 2 if the run failed.
 
+All three files go in the folder where the run began writing, even if that's moved, or FOLDER is a
+link that's pointed elsewhere. If the folder is removed, the run fails. If any of the files can't be
+written in full, none appears, so you can make room and run the command again.
+
 Take care:
 - A stream that's cut between records looks whole, and gets totals. So check the count of records if
   the input comes from a pipe, or from standard input that something else has already read from.
 - A run that's stopped leaves hidden `.saving~` files in its folder, with the records so far.
   Running the same command again removes them.
+- A run that's killed, or fails just as its finished files take their names, may leave the records
+  and the rejects. Remove those before you run it again.
 - Text isn't escaped for spreadsheets, which would take a cell such as `=A1` for a formula.
 
 ## Try it
@@ -60,8 +66,9 @@ them unset, those two loads take up to 1.7 times as long to unpack, and 1.4 time
 field's first sign code is 0, `pack` reads its type's rows the slower way.
 
 A batch is sized so that its rows or records come to about 2 MB at most, and each core has up to
-four. So long fixed records of very few columns are packed in small batches, at down to a quarter of
-the speed.
+four. Where that makes batches small, `pack` may go at down to a quarter of the speed. Long fixed
+records pack about as quickly as variable ones: 500 MB of them, kept as `hex`, take 0.6 seconds. They
+need under 20 MB of memory, with `filler` too.
 
 ## Layouts
 
@@ -231,21 +238,24 @@ sums.
 **6. No file is replaced, and an unfinished run never looks finished.** It's proved that:
 - Every file is saved in a way that fails if its name is taken, even by a file that appears during
   the run, and no other file of yours is changed (the claims in src/main.stet).
-- The totals are saved only after the records and the rejects are on the disk under their names, and
-  a run that succeeds has saved them (`job.run`).
+- A run opens FOLDER for saving just once, and never saves a file by its path (`job.run`).
+- Nothing more is written once any file has begun to take its name. The totals take theirs only
+  after the records and the rejects are on the disk under theirs, and a run that succeeds has saved
+  them (`job.run`).
 
-Only tested: that the records and the rejects are whole by then. It isn't proved that the totals go
-in the same folder as they do. **If FOLDER is moved or replaced during a run, the totals can end up
-beside another run's records** ([REVIEWS.md](REVIEWS.md)). On a disk with neither hard links nor a
-rename that refuses to replace, a name is checked just before it's taken, and not in one step.
+Only tested: that all three files are whole and on the disk before the first gets its name, that a
+run which fails sooner leaves none, and that they end up side by side, or nowhere if the folder is
+removed. On a disk with neither hard links nor a rename that refuses to replace, a name is checked
+just before it's taken, and not in one step.
 
 **The tests** compare both commands with plain versions, on damaged records and edited rows. Their
 generated layouts are fixed or variable, with groups whose columns the types share in any order.
 They have every encoding, any sign codes, optional fields or none, up to 40 types, and a type field
 of up to 20 bytes anywhere in the record, or none. They also compare `pack`'s two ways of reading a
 row with each other, and the built program with Python's integers and code pages. And they simulate
-failing disks, power cuts, cores that overtake each other and two runs at once. No file from a real
-mainframe has been tried.
+failing and full disks, power cuts, cores that overtake each other, two runs at once, and a folder
+that's moved or an input that's cut at each step of a run. No file from a real mainframe has
+been tried.
 
 **Checked at run time:** that a type's fields don't overlap, that a row fits the room made for it,
 that every batch that was read has been written, and each index or sum that isn't proved safe. A

@@ -1,5 +1,7 @@
 # Reviews
 
+The three bugs below have since been fixed, and a run that has no room can now be run again.
+
 ## 2027-01-07, at 9d88cd6
 
 One bug, in where the totals are saved. No record was lost, and no amount or sum was wrong.
