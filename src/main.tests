@@ -170,6 +170,7 @@ fn Switch.make(self) {
 }
 
 test "whenever FOLDER comes to mean another folder, a run's files stay together" with scenarios {
+  set_time_limit(120s)
   (command, switch) = (each(both_commands), each(Switch.all))
   operation = each(1..=most_operations)
   with_tool(() => {
