@@ -67,8 +67,8 @@ field's first sign code is 0, `pack` reads its type's rows the slower way.
 
 A batch is sized so that its rows or records come to about 2 MB at most, and each core has up to
 four. Where that makes batches small, `pack` may go at down to a quarter of the speed. Long fixed
-records pack about as quickly as variable ones: 500 MB of them, kept as `hex`, take 0.6 seconds. They
-need under 20 MB of memory, with `filler` too.
+records pack about as quickly as variable ones: 500 MB of them, kept as `hex`, take 0.6 seconds.
+They need under 20 MB of memory, with `filler` too.
 
 ## Layouts
 
