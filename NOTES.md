@@ -1,8 +1,5 @@
 # Notes
 
-## Open questions about the spec
-None.
-
 ## Rules that must always hold
 1. Every record that I put in comes out exactly once, as converted or as rejected. Every byte of a
    variable file belongs to exactly one record, or else the run fails.
@@ -17,33 +14,37 @@ None.
    bytes.
 6. A run never replaces or removes a file of mine, and a run that didn't finish never looks as if it
    had. Its totals are only ever saved beside the records that they add up, and after them.
-7. A layout without `optional` gets the same answers, as quickly, as if there were no such word.
 
 ## Other rules
+
+### Layouts
+- Names have only ASCII letters, digits, `-` and `_`. No field may be called `record` or `type`, or
+  have the name of another field of its record, even if just one of the two is in a group.
+- A group may have nothing but filler, and its MOST may be more than its count's picture can hold.
+- A field is optional for its own type alone, even if other types share its column.
+
+### Records
 - A negative zero is written as `-0.00`, and is packed with a negative sign again. A total of zero
   has no sign.
-- An optional field that's all blanks or all zero bytes is unset, even if the layout lists the sign
-  code 0. Any other packed field like that ends in that code, so its record is rejected unless the
-  layout lists it. If it does, blanks are read as digits such as 40404.
-- An empty cell in `pack` is never packed as zero. It's blanks if its field is optional.
-- A field is optional for its own type alone, even if other types share its column.
-- Names have only ASCII letters, digits, `-` and `_`. No field may be called `record` or `type`.
-- A field in a group can't have the name of another field of its record. Filler counts as a field,
-  so a group may have nothing else.
-- MOST may be more than the count's picture can hold.
-- A count with a bad digit or an unknown sign is rejected for that, whatever the record's length.
+- A packed field that isn't optional, and is all blanks or all zero bytes, ends in the sign code 0.
+  So its record is rejected unless the layout lists that code. If it does, blanks are read as digits
+  such as 40404.
 - A broken prefix fails the run even if it's the input's last four bytes. Fewer than four are
   `incomplete`, whatever they hold.
-- In `pack`, a count above MOST is `bad_count`, even if it's too wide for its picture as well.
-- `pack` reports a row's first fault in this order: the row's cells and its type, then the count, a
-  value beyond the count, and the other fields.
-- In `pack`, a `bad_row` for a value beyond the count names that value's column.
-- `pack` lists a rejected line whole, so holding a huge one can take 20 times its size in memory.
-- `pack` stops with exit code 2 unless the header has the layout's columns in the layout's order.
-- `pack` writes records in the order of their lines, and ignores the `record` column.
-- `pack` accepts CR LF, a byte-order mark, quotes around any cell, a `+`, and extra or missing zeros
-  at either end of an amount. A point needs a digit on both sides.
-- To `pack`, each line is one record. So a blank line is a reject, and no cell can span lines.
+
+### What `pack` reads
+- It stops with exit code 2 unless the header has the layout's columns in the layout's order.
+- Each later line is one record, so a blank line is a reject, and no cell can span lines. Records
+  are written in the order of their lines, and the `record` column is ignored.
+- It accepts CR LF, a byte-order mark, quotes around any cell, a `+`, and extra or missing zeros at
+  either end of an amount. A point needs a digit on both sides.
+- It reports a row's first fault in this order: the row's cells and its type, then the count, a
+  value beyond the count, and the other fields. A count above MOST is `bad_count`, even if it's too
+  wide for its picture as well. The `bad_row` for a value beyond the count names that value's
+  column.
+- Listing a huge rejected line can take 20 times its size in memory.
+
+### Files and folders
 - A FOLDER such as `out/.` means `out`. If it can't be used, the message names it.
 - A second run into the same folder waits for the first, and then refuses to replace its files. It
   keeps to the folder that it waited for, even if that has moved meanwhile.
