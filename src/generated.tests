@@ -8,7 +8,7 @@ import ./layout { Layout }
 import ./layout_file
 import ./pack { Packer }
 import ./plain { Digits, Group, PlainField, PlainLayout, PlainType, Results, Shape, Signs }
-import ./samples { from_hex, pack_batch, unpack_batch }
+import ./samples { from_hex, layout_of, pack_batch, unpack_batch, variable_ascii }
 import ./totals { Adder }
 import ./unpack { Unpacker }
 
@@ -469,9 +469,8 @@ test "a count that doesn't fit its record or its row is treated as the plain ver
 }
 
 test "occurrences may be at the very end of the longest record" {
-  settings = "length variable\nencoding ascii\npositive C\nnegative D\nunsigned F"
-  group = "filler 32761\ntext code 1\nhex flag 1\namount charge S9V9"
-  layout = layout_file.parse("{settings}\nrecord r\nnumber n 9\nrepeat n 2\n{group}")
+  group = "filler 32761;text code 1;hex flag 1;amount charge S9V9"
+  layout = layout_of("{variable_ascii};record r;number n 9;repeat n 2;{group}")
   occurrence = concat([" ".repeat(32_761), from_hex("2C FF 015D")])
   input =
     concat([from_hex("FFFF0000 2F"), occurrence, occurrence]).repeat(2) + from_hex("00050000 0F")

@@ -1,7 +1,7 @@
 import sim
 import system { FakeDisk }
 import tasks
-import ./layout_file
+import ./samples { layout_of }
 
 with Fs, Disk, FileInfo, FileControl = FakeDisk.new()
 
@@ -122,7 +122,7 @@ test "a file that's overwritten while it's read fails the run" {
 }
 
 test "a scale knows a name that comes just before CR LF" {
-  scale = Scale(layout_file.parse("length variable\nencoding ascii\nrecord long\nfiller 96"))
+  scale = Scale(layout_of("length variable;encoding ascii;record long;filler 96"))
   expect scale.fit("1,long\r\n".repeat(3), 200) == 16
 }
 
@@ -133,8 +133,8 @@ test "a scale ends a batch only when its records would be too large, and loses n
   kinds: Kinds,
   is_stream: Bool,
 ) {
-  types = "record long\ntype text L\nfiller 65000\nrecord short\ntype text S"
-  scale = Scale(layout_file.parse("length variable\nencoding ascii\n{types}"))
+  types = "record long;type text L;filler 65000;record short;type text S"
+  scale = Scale(layout_of("length variable;encoding ascii;{types}"))
   forms: List<Text> = ["1,long\n", `"1,","long",` + "\n", "2,short\n", "\n", "3,long\r\n"]
   text =
     kinds.map(kind => forms[kind % forms.size].repeat(1 + kind / 8)).join("") + each("", "4,lo")

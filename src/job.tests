@@ -1,7 +1,6 @@
 import sim
 import system { FakeDisk }
-import ./layout_file
-import ./samples { billing, from_hex, invoice, invoice_row, payment }
+import ./samples { billing, from_hex, invoice, invoice_row, layout_of, payment, signed_ascii }
 
 with Fs, Disk, FileInfo, FileControl = FakeDisk.new()
 
@@ -135,13 +134,13 @@ fn expect_small_batches() {
 }
 
 test "short rows of long records don't fill the memory" {
-  layout = layout_file.parse("length 32000\nencoding ascii\nrecord r\ntext a 1\nfiller 31999")
+  layout = layout_of("length 32000;encoding ascii;record r;text a 1;filler 31999")
   io.save("in", layout.header() + "1,r,A\n".repeat(200))
   expect pack_file(layout, inputs.open("in"), "out") == Counts { converted: 200 }
   expect_small_batches()
 }
 
-const amount_and_rest = "encoding ascii\npositive C\nnegative D\nrecord r\namount a S9(3)V99"
+const amount_and_rest = "{signed_ascii};record r;amount a S9(3)V99"
 
 // Each read and each batch has a cost of its own, so the speed depends on there being few.
 fn expect_large_reads(input_size: Size) {
@@ -150,7 +149,7 @@ fn expect_large_reads(input_size: Size) {
 
 test "long rows of long records are read in large pieces" {
   length = each(32_756, 65_535)
-  layout = layout_file.parse("length {length}\n{amount_and_rest}\nhex t {length - 3}")
+  layout = layout_of("length {length};{amount_and_rest};hex t {length - 3}")
   rows = layout.header() + "1,r,1.25,{"1F".repeat(length - 3)}\n".repeat(8)
   Fs.files["in"] = concat([rows])
   expect pack_file(layout, inputs.open("in"), "out") == Counts { converted: 8 }
@@ -170,7 +169,7 @@ test "pack reads large pieces and holds small results, whatever a record's rest 
   }
 
   length = if is_variable { "variable" } else { "{rest + 3}" }
-  layout = layout_file.parse("length {length}\n{amount_and_rest}\n{field}")
+  layout = layout_of("length {length};{amount_and_rest};{field}")
   count = min((4 << 20) / rest, 4000)
   rows = layout.header() + "1,r,1.25{cell}\n".repeat(count)
   Fs.files["in"] = concat([rows])
@@ -182,12 +181,12 @@ test "pack reads large pieces and holds small results, whatever a record's rest 
 // Records of one hex field and any filler, whose rows have a column for each of up to 250 types.
 fn any_sparse_layout() -> Layout {
   filler = 1 + Sim.below(sim.one_of([2, 4000, 65_000]))
-  var text = "length {filler + 2}\nencoding ascii\n"
+  var text = "length {filler + 2};encoding ascii"
   for i in 0..1 + Sim.below(sim.one_of([2, 250])) {
-    text.add("record r{i}\ntype hex {i.hex(2)}\nhex f{i} 1\nfiller {filler}\n")
+    text.add(";record r{i};type hex {i.hex(2)};hex f{i} 1;filler {filler}")
   }
 
-  layout_file.parse(text)
+  layout_of(text)
 }
 
 test "a batch's results are small, however records and rows differ in size" (is_packing: Bool) {
@@ -209,9 +208,9 @@ test "a batch's results are small, however records and rows differ in size" (is_
 }
 
 test "a variable layout's batches have small results, whichever of its types they hold" {
-  settings = "length variable\nencoding ascii\nunsigned F"
-  types = "record long\ntype text L\nfiller 32000\nrecord wide\ntype text W\nnumber n 9"
-  layout = layout_file.parse("{settings}\n{types}\n{each("", "repeat n 9000\ntext a 1")}")
+  settings = "length variable;encoding ascii;unsigned F"
+  types = "record long;type text L;filler 32000;record wide;type text W;number n 9"
+  layout = layout_of("{settings};{types};{each("", "repeat n 9000;text a 1")}")
   Fs.files["rows"] =
     concat([layout.header(), "1,long{",".repeat(layout.columns.size - 2)}\n".repeat(200)])
   expect pack_file(layout, inputs.open("rows"), "packed") == Counts { converted: 200 }

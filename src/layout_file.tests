@@ -1,7 +1,7 @@
-const billing: Str = embed "../example/billing.layout"
+import ./samples { billing, layout_of, variable_ascii }
 
 test "fields follow each other, and those of one name share a column" {
-  parsed = parse(billing)
+  parsed = billing()
   expect parsed.header() == "record,type,customer,date,net,tax,flags,paid\n"
   expect (parsed.length, parsed.type_at, parsed.type_size) == (32, 0, 1)
   expect parsed.signs == SignCodes { positive: [0xc, 0xf], negative: [0xd], unsigned: [0xf] }
@@ -16,9 +16,8 @@ test "a type field can be anywhere, and in hex" {
   expect parsed.types[0].code == [0x00, 0x1c]
 }
 
-// Takes lines that are divided by semicolons.
 fn refusal(lines: Str) -> Text {
-  _ = parse(lines.replace(";", "\n")) catch e { return "{e.line}: {e.message}" }
+  _ = layout_of(lines) catch e { return "{e.line}: {e.message}" }
   "accepted"
 }
 
@@ -70,7 +69,7 @@ test "records have to fill the length, and be told apart by one type field" {
 
 test "in a variable layout each type has its own size, after the prefix" {
   start = "length variable;encoding ascii;record a"
-  parsed = parse("{start};type text A;text n 2;record b;type text B".replace(";", "\n"))
+  parsed = layout_of("{start};type text A;text n 2;record b;type text B")
   expect (parsed.length, parsed.type_at, parsed.types[0].fields[0].at) == (7, 4, 5)
   expect parsed.types.map(record => record.size) == [7, 5]
 
@@ -79,12 +78,12 @@ test "in a variable layout each type has its own size, after the prefix" {
   expect refusal("{start};filler 65532") == "3: a adds up to 65532, which isn't from 1 to 65531"
 }
 
-const counted = "length variable;encoding ascii;positive C;negative D;unsigned F;record a"
+const counted = "{variable_ascii};record a"
 
 test "each occurrence has its own columns, which types share by name" {
   first = "type text A;number n 9;repeat n 2;text x 1;filler 2;hex y 1"
   second = "record b;type text B;text x 1;number m 99;repeat m 3;text z 5;text y 1"
-  parsed = parse("{counted};{first};{second}".replace(";", "\n"))
+  parsed = layout_of("{counted};{first};{second}")
   expect parsed.header() == "record,type,n,x.1,y.1,x.2,y.2,x,m,z.1,z.2,z.3,y.3\n"
   expect parsed.types[0].all_fields().map(field => "{field.name} {field.at} {field.column}")
     == ["n 5 2", "x.1 6 3", "y.1 9 4", "x.2 10 5", "y.2 13 6"]
@@ -123,7 +122,7 @@ test "a type's size has its group at its most" {
 test "an amount or a number may be optional, in a group too" {
   (encoding, blank) = each(("ascii", 0x20), ("latin1", 0x20), ("cp273", 0x40))
   fields = "amount optional S9;number m 9 optional;number n 9;repeat n 2;amount x S9 optional # tax"
-  parsed = parse("{counted.replace("ascii", encoding)};{fields}".replace(";", "\n"))
+  parsed = layout_of("{counted.replace("ascii", encoding)};{fields}")
   expect parsed.types[0].all_fields()
       .filter_map(field => field.optional())
       .map(optional => (optional.at, Int(optional.blank)))

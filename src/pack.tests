@@ -1,9 +1,9 @@
 import csv
 import sim
 import ./generated { any_layout, any_records, batch_of, parsed }
-import ./layout_file
 import ./samples {
-  billing, from_hex, invoice, invoice_row, payment, payment_row, pack_batch, unpack_batch,
+  billing, from_hex, invoice, invoice_row, layout_of, payment, payment_row, pack_batch,
+  unpack_batch, variable_ascii,
 }
 import ./unpack { Unpacker }
 
@@ -125,11 +125,10 @@ test "rejects anywhere in a group leave no gaps" {
 }
 
 test "the plans change nothing, whatever one character of a row with occurrences becomes" {
-  settings = "length variable;encoding ascii;positive C;negative D;unsigned F"
   group = "text code 2;amount charge S9V9;hex flag 1"
   first = "record a;type text A;text name 4;number n 9;repeat n 3;{group}"
   second = "record b;type text B;text name 4;number m 99;repeat m 4;{group}"
-  packer = Packer(layout_file.parse("{settings};{first};{second}".replace(";", "\n")))
+  packer = Packer(layout_of("{variable_ascii};{first};{second}"))
 
   // The second type's count comes after most of its occurrences.
   row = each(`1,a,"L,J",2,A,-1.5,1F,,0.0,00,,,,,,,`, `1,b,"L,J",,"A,",-1.5,1F,,,,,,,1,,,`)
@@ -148,7 +147,7 @@ table Lookalike | signs: Str                | picture: Str | cell: Str | hex: St
 
 fn optional_layout(signs: Str, picture: Str) -> Layout {
   fields = "amount x {picture} optional;text name 1"
-  layout_file.parse("length 4;encoding cp037;{signs};record r;{fields}".replace(";", "\n"))
+  layout_of("length 4;encoding cp037;{signs};record r;{fields}")
 }
 
 test "a value never takes a sign code with which it would be read as unset" {
@@ -170,10 +169,9 @@ test "a value doesn't fit if it would be read as unset with its only sign code" 
 }
 
 test "the plans change nothing, whatever one character of a row with unset fields becomes" {
-  settings = "length variable;encoding ascii;positive C;negative D;unsigned F;record a"
   once = "amount fee S9 optional;amount net S9;number due 9 optional;number n 9 optional"
   group = "amount tax S9V9 optional;amount tip 9 optional"
-  packer = Packer(layout_file.parse("{settings};{once};repeat n 2;{group}".replace(";", "\n")))
+  packer = Packer(layout_of("{variable_ascii};record a;{once};repeat n 2;{group}"))
 
   row = each("1,a,,5,,2,,3,-1.5,", "1,a,-4,5,7,,,,,", "1,a,,0,,1,,,,")
   expect pack_batch(packer, batch_of("{row}\n")).converted == 1

@@ -1,10 +1,19 @@
-// Records of the example layout, written out by hand.
+// What the tests share: a short way to write a layout, and records of the example layout.
 import codec
 import ./batches { Batch, Outcome }
 import ./layout { Layout }
 import ./layout_file
 import ./pack { Packer }
 import ./unpack { Unpacker }
+
+// The tests put semicolons between a layout's lines.
+pub fn layout_text(lines: Str) -> Text { lines.replace(";", "\n") }
+
+pub fn layout_of(lines: Str) -> Layout { layout_file.parse(layout_text(lines)) }
+
+// The settings that most of them use.
+pub const signed_ascii = "encoding ascii;positive C;negative D"
+pub const variable_ascii = "length variable;{signed_ascii};unsigned F"
 
 pub const billing_text: Str = embed "../example/billing.layout"
 

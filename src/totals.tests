@@ -1,12 +1,12 @@
 import codec
 import ./buffers
-import ./layout_file
+import ./samples { layout_of, variable_ascii }
 
 // Totals one field, with each group in a batch of its own, and returns the figures of its row.
 fn total(picture: Str, records: [Text]) -> Text {
   length = records[0].size / 2
-  start = "length {length}\nencoding ascii\npositive C F\nnegative D B"
-  adder = Adder(layout_file.parse("{start}\nrecord a\namount n {picture}"))
+  start = "length {length};encoding ascii;positive C F;negative D B"
+  adder = Adder(layout_of("{start};record a;amount n {picture}"))
   var totals = adder.zero()
   for group in records.chunks(each(1, group_size)) {
     bytes = codec.from_hex(group.join("") + "99".repeat(buffers.slack)) else panic("hex")
@@ -38,9 +38,8 @@ test "a total may outgrow its field, and any machine word" {
 }
 
 test "a repeated amount has one total, of just the occurrences that each count calls for" {
-  start = "length variable\nencoding ascii\npositive C\nnegative D\nunsigned F\nrecord a"
-  adder =
-    Adder(layout_file.parse("{start}\namount fee S9\nnumber n 999\nrepeat n 300\namount x S9V99"))
+  fields = "amount fee S9;number n 999;repeat n 300;amount x S9V99"
+  adder = Adder(layout_of("{variable_ascii};record a;{fields}"))
 
   // Each record is followed by an occurrence that isn't its own.
   var bytes = List<u8>(), starts = List<Size>(), members = Members(), totals = adder.zero()

@@ -1,6 +1,7 @@
 import ./generated { batch_of }
-import ./layout_file
-import ./samples { billing, from_hex, invoice, invoice_row, payment, payment_row, unpack_batch }
+import ./samples {
+  billing, from_hex, invoice, invoice_row, layout_of, payment, payment_row, unpack_batch,
+}
 
 fn unpacked(hex: Str, start: Position = Position { number: 1, offset: 0 }) -> Outcome {
   unpack_batch(Unpacker(billing()), Batch { start, bytes: from_hex(hex) })
@@ -37,9 +38,9 @@ test "positions carry on from the batch's start, past a reject" {
 
 test "a blank count is unset, even where it could be a digit and the sign code 0" {
   settings = "length variable;encoding cp037;unsigned 0;record r"
-  text = "{settings};number n 9 optional;repeat n 4;text code 1".replace(";", "\n")
+  layout = layout_of("{settings};number n 9 optional;repeat n 4;text code 1")
   bytes = from_hex("00050000 40 00090000 40 C1C2C3C4")
-  outcome = unpack_batch(Unpacker(layout_file.parse(text)), batch_of(bytes))
+  outcome = unpack_batch(Unpacker(layout), batch_of(bytes))
   expect outcome.records == "1,r,,,,,\n".bytes
   expect outcome.rejects.starts_with("2,5,wrong_length,,it has 9 bytes and not 5,")
 }
