@@ -253,6 +253,24 @@ fn damaged(model: PlainLayout, input: [u8], damage: [u8]) -> List<u8> {
   records.flat_map(record => model.with_prefix(record))
 }
 
+// The rows of a few sound records, as `unpack` writes them.
+pub fn any_rows(model: PlainLayout, layout: Layout) -> List<u8> {
+  unpack_batch(Unpacker(layout), batch_of(any_records(model, 6))).records
+}
+
+// Each edit puts some of the alphabet's bytes in place of one byte or none. It takes one of
+// `sizes`.
+pub fn edited(rows: [u8], edits: u8, alphabet: Str, sizes: [Int] = [0, 1, 2]) -> List<u8> {
+  var text = copy rows
+  for _ in 0..edits % 12 {
+    at = Sim.below(text.size)
+    inserted = List.filled_by(sim.one_of(sizes), _ => sim.one_of(alphabet.bytes))
+    text.replace_range(at, at + Sim.below(2), inserted)
+  }
+
+  text
+}
+
 fn any_text(size: Int, page: [Char]) -> List<u8> {
   alphabet = sim.one_of(["a ", "ax4 ,\"\\\né€"]).char_list()
   List.filled_by(size, _ => plain.byte_of(page, sim.one_of(alphabet)) else u8(Sim.below(256)))
@@ -384,11 +402,7 @@ fn without_padding(amount: Str) -> Text {
 test "an edited line is either rejected, or packed with the amounts that it shows" (edits: u8) {
   model = any_layout()
   layout = parsed(model)
-  var text = unpack_batch(Unpacker(layout), batch_of(any_records(model, 6))).records
-  for _ in 0..edits % 12 {
-    at = Sim.below(text.size)
-    text.replace_range(at, at + Sim.below(2), [sim.one_of("00099.-+,\" e\n".bytes)])
-  }
+  text = edited(any_rows(model, layout), edits, "00099.-+,\" e\n", sizes: [1])
 
   outcome = pack_batch(Packer(layout), batch_of(text))
   var accepted = text.lines()
@@ -416,13 +430,8 @@ test "packing matches the plain version, however the rows are edited" (edits: u8
   set_time_limit(120s)
   model = any_layout()
   layout = parsed(model)
-  rows = unpack_batch(Unpacker(layout), batch_of(any_records(model, 6))).records
-  var text = copy rows
-  for _ in 0..edits % 12 {
-    at = Sim.below(text.size)
-    inserted = List.filled_by(Sim.below(3), _ => sim.one_of("0009.-+,\"\\x /:\né".bytes))
-    text.replace_range(at, at + Sim.below(2), inserted)
-  }
+  rows = any_rows(model, layout)
+  var text = edited(rows, edits, "0009.-+,\"\\x /:\né")
 
   // The edited rows then lie on both sides of a group's end.
   if is_long { text = List.filled(group_size / 6, rows).flatten() + text }

@@ -1,6 +1,5 @@
 import csv
-import sim
-import ./generated { any_layout, any_records, batch_of, parsed }
+import ./generated { any_layout, any_records, any_rows, batch_of, edited, parsed }
 import ./samples {
   billing, from_hex, invoice, invoice_row, layout_of, payment, payment_row, pack_batch,
   unpack_batch, variable_ascii,
@@ -67,12 +66,7 @@ fn Packer.without_plans(self) -> Packer {
 test "the plans change nothing, however the rows are edited" (edits: u8) {
   model = any_layout()
   layout = parsed(model)
-  var text = unpack_batch(Unpacker(layout), batch_of(any_records(model, 6))).records
-  for _ in 0..edits % 12 {
-    at = Sim.below(text.size)
-    inserted = List.filled_by(Sim.below(3), _ => sim.one_of("009.-+,,,\"\\ /:\r\né".bytes))
-    text.replace_range(at, at + Sim.below(2), inserted)
-  }
+  text = edited(any_rows(model, layout), edits, "009.-+,,,\"\\ /:\r\né")
 
   packer = Packer(layout)
   expect pack_batch(packer, batch_of(text)) == pack_batch(packer.without_plans(), batch_of(text))
