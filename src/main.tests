@@ -6,7 +6,12 @@ import server/scenarios {
   CommandResult, check_concurrent, main_host, read_file, read_file_bytes, run_command,
   start_command, write_file,
 }
-import ./samples { billing_text, from_hex, invoice, invoice_row, payment, payment_row }
+import ./samples {
+  billing_text, from_hex, invoice, invoice_row, layout_text, payment, payment_row, signed_ascii,
+  variable_ascii,
+}
+
+const billing_records = from_hex(invoice + "00".repeat(32) + payment)
 
 const header = "record,type,customer,date,net,tax,flags,paid\n"
 const rows = "{header}1,{invoice_row}\n3,{payment_row}\n"
@@ -22,9 +27,10 @@ const totals = """
 
   """
 
-fn with_tool(scene: fn()) {
-  scenarios.run(main, autostart: false, files: [("layout", billing_text)], () => {
-    write_file("in", from_hex(invoice + "00".repeat(32) + payment))
+// Starts a machine that has the file `layout`, and the file `in` if there's an input.
+fn with_layout(layout: Str, input: List<u8>? = none, scene: fn()) {
+  scenarios.run(main, autostart: false, files: [("layout", layout_text(layout))], () => {
+    if input is some(bytes) { write_file("in", bytes) }
     scene()
   })
 }
@@ -34,7 +40,7 @@ fn failed(message: Str) -> CommandResult {
 }
 
 test "unpack writes the records, the rejects and the totals" with scenarios {
-  with_tool(() => {
+  with_layout(billing_text, billing_records, () => {
     expect run_command("unpack layout in out")
       == CommandResult { exit_code: 1, stdout: "2 converted, 1 rejected\n" }
     expect read_file("out/records.csv") == rows
@@ -44,7 +50,7 @@ test "unpack writes the records, the rejects and the totals" with scenarios {
 }
 
 test "a run with no rejects exits with 0, even if its input is empty" with scenarios {
-  with_tool(() => {
+  with_layout(billing_text, () => {
     expect run_command("unpack layout - one", input: from_hex(invoice))
       == CommandResult { stdout: "1 converted, 0 rejected\n" }
     expect run_command("unpack layout - empty")
@@ -56,7 +62,7 @@ test "a run with no rejects exits with 0, even if its input is empty" with scena
 
 test "a file that's already there is never replaced" with scenarios {
   path = each("out/records.csv", "out/rejects.csv", "out/totals.csv")
-  with_tool(() => {
+  with_layout(billing_text, billing_records, () => {
     write_file(path, "mine")
     expect run_command("unpack layout in out") == failed("\"{path}\": it already exists")
     expect read_file(path) == "mine"
@@ -64,7 +70,7 @@ test "a file that's already there is never replaced" with scenarios {
 }
 
 test "a wrong layout or a missing input stops the run" with scenarios {
-  with_tool(() => {
+  with_layout(billing_text, billing_records, () => {
     write_file("wrong", billing_text.replace("filler  4", "filler  5"))
     expect run_command("unpack wrong in out")
       == failed("line 8 of the layout: invoice adds up to 33, but the length is 32")
@@ -74,7 +80,7 @@ test "a wrong layout or a missing input stops the run" with scenarios {
 }
 
 test "pack gives back the converted records, with the same totals" with scenarios {
-  with_tool(() => {
+  with_layout(billing_text, () => {
     write_file("rows", each("", "\u{feff}") + rows.replace("\n", each("\n", "\r\n")))
     expect run_command("pack layout rows out")
       == CommandResult { stdout: "2 converted, 0 rejected\n" }
@@ -85,7 +91,7 @@ test "pack gives back the converted records, with the same totals" with scenario
 
 test "pack gives a reject's line and offset, counting the header" with scenarios {
   start = each("", "\u{feff}") + rows
-  with_tool(() => {
+  with_layout(billing_text, () => {
     expect run_command("pack layout - out", input: "{start}4,refund,,,,,,\n")
       == CommandResult { exit_code: 1, stdout: "2 converted, 1 rejected\n" }
     expect read_file("out/rejects.csv")
@@ -96,7 +102,7 @@ test "pack gives a reject's line and offset, counting the header" with scenarios
 
 test "pack accepts the header in its longest form" with scenarios {
   longest = "\u{feff}\"{header.trim_end().replace(",", `","`)}\"\r\n"
-  with_tool(() => {
+  with_layout(billing_text, () => {
     expect run_command("pack layout - out", input: longest + "1,{invoice_row}\r\n".repeat(2))
       == CommandResult { stdout: "2 converted, 0 rejected\n" }
   })
@@ -104,23 +110,23 @@ test "pack accepts the header in its longest form" with scenarios {
 
 test "pack refuses a file whose columns aren't the layout's" with scenarios {
   input = each("", "\"", rows.replace("net,tax", "tax,net"), "1,{invoice_row}\n")
-  with_tool(() => {
+  with_layout(billing_text, () => {
     expect run_command("pack layout - out", input: input)
       == failed("the input's first line has to be {header.trim_end()}")
   })
 }
 
 test "two runs into one folder don't mix their files" with scenarios {
-  with_tool(() => {
+  with_layout(billing_text, billing_records, () => {
     write_file("rows", rows)
     check_concurrent("unpack layout in out", "pack layout rows out")
   })
 }
 
 test "a run whose folder is renamed doesn't give its totals to the next run" with scenarios {
-  with_tool(() => {
+  with_layout(billing_text, () => {
     first = start_command("unpack layout - out")
-    first.type_bytes(from_hex(invoice + "00".repeat(32) + payment))
+    first.type_bytes(billing_records)
     scenarios.wait(1s)
     main_host().run_function(() => io.rename("out", "old"))
     second = start_command("unpack layout - out")
@@ -173,7 +179,7 @@ test "whenever FOLDER comes to mean another folder, a run's files stay together"
   set_time_limit(120s)
   (command, switch) = (each(both_commands), each(Switch.all))
   operation = each(1..=most_operations)
-  with_tool(() => {
+  with_layout(billing_text, billing_records, () => {
     write_file("rows", rows)
     undisturbed = run_command("{command} whole")
     whole = contents_of("whole")
@@ -214,8 +220,7 @@ test "whenever an input is cut or grows, it's converted whole or called changed"
     from_hex(invoice).repeat(count)
   }
 
-  with_tool(() => {
-    write_file("in", input)
+  with_layout(billing_text, input, () => {
     (ended, resized) = sim.pause_at_file_operation(
       operation,
       1m,
@@ -236,9 +241,7 @@ test "whenever an input is cut or grows, it's converted whole or called changed"
 }
 
 test "variable records go there and back, but for one that ends inside its prefix" with scenarios {
-  with_tool(() => {
-    settings = "length variable\nencoding ascii\npositive C\nnegative D"
-    write_file("layout", "{settings}\nrecord entry\namount net S9(3)V99\n")
+  with_layout("length variable;{signed_ascii};record entry;amount net S9(3)V99", () => {
     write_file("in", from_hex("00070000 00125D 0007"))
     expect run_command("unpack layout in out")
       == CommandResult { exit_code: 1, stdout: "1 converted, 1 rejected\n" }
@@ -251,24 +254,9 @@ test "variable records go there and back, but for one that ends inside its prefi
   })
 }
 
-const charges_layout = """
-  length variable
-  encoding ascii
-  positive C
-  negative D
-  unsigned F
-  record invoice
-  type text I
-  text customer 4
-  number lines 9
-  repeat lines 3
-  text code 1
-  amount charge S9(3)V99
-  record payment
-  type text P
-  text customer 4
-  amount paid S9(3)V99
-  """
+const charges_layout = "{variable_ascii};record invoice;type text I;text customer 4;"
+  + "number lines 9;repeat lines 3;text code 1;amount charge S9(3)V99;"
+  + "record payment;type text P;text customer 4;amount paid S9(3)V99"
 
 const charges = "00120000 49 41434D45 2F 41 12345C 42 00125D"
   + "000C0000 50 41434D45 50001C"
@@ -293,10 +281,6 @@ const charges_totals = """
 
   """
 
-fn with_charges(scene: fn()) {
-  scenarios.run(main, autostart: false, files: [("layout", charges_layout)], scene)
-}
-
 // Each reject's number, reason and field.
 fn rejected() -> List<Text> {
   listed = read_file("out/rejects.csv") else panic("the run has finished")
@@ -308,7 +292,7 @@ fn has_saved_nothing() -> Bool {
 }
 
 test "each occurrence has its own columns, and they share a total" with scenarios {
-  with_charges(() => {
+  with_layout(charges_layout, () => {
     write_file("in", from_hex(charges))
     expect run_command("unpack layout in out")
       == CommandResult { stdout: "4 converted, 0 rejected\n" }
@@ -333,7 +317,7 @@ test "a record's type is checked first, then its count, its length and its field
     + "000A0000 49 41434D45 2C"
     + "000E0000 49 41434D45 1F 41 00125D"
     + "000C0000 50 41434D45 5000"
-  with_charges(() => {
+  with_layout(charges_layout, () => {
     expect run_command("unpack layout - out", input: from_hex(input))
       == CommandResult { exit_code: 1, stdout: "2 converted, 8 rejected\n" }
     expect read_file("out/records.csv")
@@ -366,7 +350,7 @@ test "pack writes as many occurrences as the count says, and no value may lie be
     6,invoice,LEE,0,,,,,,,
 
     """
-  with_charges(() => {
+  with_layout(charges_layout, () => {
     expect run_command("pack layout - out", input: charges_header + input)
       == CommandResult { exit_code: 1, stdout: "2 converted, 4 rejected\n" }
     expect read_file_bytes("out/records.dat")
@@ -391,7 +375,7 @@ table Count | cell: Str                  | reason: Str {
 
 test "a row's count is read before its other fields" with scenarios {
   count = each(Count.all)
-  with_charges(() => {
+  with_layout(charges_layout, () => {
     input = "{charges_header}1,invoice,TOO LONG,{count.cell},A,x,,,,,\n"
     expect run_command("pack layout - out", input: input).exit_code == 1
     expect rejected() == ["2 {count.reason} lines"]
@@ -400,7 +384,7 @@ test "a row's count is read before its other fields" with scenarios {
 
 test "a broken prefix fails the run, which names the first and saves nothing" with scenarios {
   paid = "50 41434D45 50001C"
-  with_charges(() => {
+  with_layout(charges_layout, () => {
     write_file("in", from_hex("000C0000 {paid} 000C0000 {paid} 000C0100 {paid} 00020000"))
     expect run_command("unpack layout in out")
       == failed("the record prefix at offset 24 is broken: it's 000C0100 in hex")
@@ -409,11 +393,11 @@ test "a broken prefix fails the run, which names the first and saves nothing" wi
 }
 
 test "a group needs a variable layout and an unsigned count" with scenarios {
-  with_charges(() => {
-    write_file("fixed", charges_layout.replace("variable", "10"))
+  with_layout(charges_layout, () => {
+    write_file("fixed", layout_text(charges_layout.replace("variable", "10")))
     expect run_command("unpack fixed - out")
       == failed("line 10 of the layout: repeat needs length variable")
-    write_file("signed", charges_layout.replace("lines 9", "lines S9"))
+    write_file("signed", layout_text(charges_layout.replace("lines 9", "lines S9")))
     expect run_command("unpack signed - out") == failed(
       "line 10 of the layout: lines isn't an earlier number of this record with no S or V"
     )
@@ -421,37 +405,15 @@ test "a group needs a variable layout and an unsigned count" with scenarios {
   })
 }
 
-const tax_layout = """
-  length 12
-  encoding ascii
-  positive C F
-  negative D
-  unsigned F
-  record invoice
-  text customer 4
-  number due 9(3) optional
-  amount net S9(3)V9(2)
-  amount tax S9(3)V9(2) optional
-  """
+const invoice_start = "encoding ascii;positive C F;negative D;unsigned F;record invoice"
+
+const tax_layout = "length 12;{invoice_start};text customer 4;number due 9(3) optional;"
+  + "amount net S9(3)V9(2);amount tax S9(3)V9(2) optional"
 
 const tax_header = "record,type,customer,due,net,tax\n"
 
-const optional_charges_layout = """
-  length variable
-  encoding ascii
-  positive C F
-  negative D
-  unsigned F
-  record invoice
-  number lines 9(1)
-  repeat lines 3
-  text code 1
-  amount charge S9(3)V9(2) optional
-  """
-
-fn with_layout(layout: Str, scene: fn()) {
-  scenarios.run(main, autostart: false, files: [("layout", layout)], scene)
-}
+const optional_charges_layout = "length variable;{invoice_start};number lines 9(1);"
+  + "repeat lines 3;text code 1;amount charge S9(3)V9(2) optional"
 
 // The lines of a file, after its header.
 fn lines_of(path: Str) -> List<Text> {
@@ -503,9 +465,9 @@ test "anything else in an optional field is checked, and so are the other fields
 }
 
 test "in EBCDIC an unset field has that encoding's blanks" with scenarios {
-  settings = "length 4\nencoding cp037\npositive C F\nnegative D\nunsigned F"
-  fields = "amount fee S9(3)V9(2) optional\nnumber days 9(1) optional"
-  with_layout("{settings}\nrecord entry\n{fields}", () => {
+  settings = "length 4;encoding cp037;positive C F;negative D;unsigned F"
+  fields = "amount fee S9(3)V9(2) optional;number days 9(1) optional"
+  with_layout("{settings};record entry;{fields}", () => {
     expect run_command(
       "unpack layout - out",
       input: from_hex("40404040 12345D00 2020201F 40404C3F"),
@@ -569,9 +531,8 @@ test "an unset count calls for no occurrences" with scenarios {
 }
 
 test "a record with an unset count and an occurrence has the wrong length" with scenarios {
-  settings = "length variable\nencoding ascii\npositive C\nnegative D\nunsigned F"
-  fields = "number lines 9 optional\nrepeat lines 2\namount fee S9"
-  with_layout("{settings}\nrecord entry\n{fields}", () => {
+  fields = "number lines 9 optional;repeat lines 2;amount fee S9"
+  with_layout("{variable_ascii};record entry;{fields}", () => {
     write_file("in", from_hex("00050000 20 00060000 20 1C 00060000 1F 2C"))
     expect run_command("unpack layout in out")
       == CommandResult { exit_code: 1, stdout: "2 converted, 1 rejected\n" }
@@ -581,8 +542,8 @@ test "a record with an unset count and an occurrence has the wrong length" with 
 }
 
 test "only a value that would look unset takes another sign code than 0" with scenarios {
-  settings = "length 3\nencoding ascii\npositive 0 C\nnegative D"
-  with_layout("{settings}\nrecord entry\namount fee S9(3)V99 optional", () => {
+  settings = "length 3;encoding ascii;positive 0 C;negative D"
+  with_layout("{settings};record entry;amount fee S9(3)V99 optional", () => {
     write_file("in", "record,type,fee\n1,entry,0.00\n2,entry,1.50\n3,entry,1000.00\n")
     expect run_command("pack layout in out")
       == CommandResult { exit_code: 1, stdout: "2 converted, 1 rejected\n" }
@@ -599,16 +560,7 @@ test "a text field can't be optional" with scenarios {
   })
 }
 
-const net_layout = """
-  length 7
-  encoding ascii
-  positive C F
-  negative D
-  unsigned F
-  record invoice
-  text customer 4
-  amount net S9(3)V99
-  """
+const net_layout = "length 7;{invoice_start};text customer 4;amount net S9(3)V99"
 
 const nets = "41434D45 10000C 4C454520 1A000C 4B494D20 05025D"
 
@@ -647,8 +599,8 @@ test "a FOLDER that can't be used is named, and left as it was" with scenarios {
 }
 
 test "a run that has no room for its totals can be run again" with scenarios {
-  amounts = List.filled_by(300, i => "amount a{i} S9\n").join("")
-  with_layout("length 300\nencoding ascii\npositive C\nnegative D\nrecord r\n{amounts}", () => {
+  amounts = List.filled_by(300, i => "amount a{i} S9").join(";")
+  with_layout("length 300;{signed_ascii};record r;{amounts}", () => {
     write_file("in", from_hex("1C").repeat(300))
     main_host().edit_disk(disk => { disk.max_file_size = 3 << 10 })
     ended = run_command("unpack layout in out")
