@@ -287,8 +287,9 @@ fn rejected() -> List<Text> {
   csv.rows(listed, ',')[1..].map(row => "{row[0]} {row[2]} {row[3]}")
 }
 
+// The folder `out` has no file of either command's, not even a hidden one.
 fn has_saved_nothing() -> Bool {
-  ["records.csv", "rejects.csv", "totals.csv"].all(name => read_file("out/{name}") is none)
+  main_host().run_function(() => not io.exists("out") or io.list_names("out").is_empty())
 }
 
 test "each occurrence has its own columns, and they share a total" with scenarios {
