@@ -613,3 +613,89 @@ test "a run that has no room for its totals can be run again" with scenarios {
       == CommandResult { stdout: "1 converted, 0 rejected\n" }
   })
 }
+
+const refunds_layout = "length 12;encoding ascii;positive C F;negative D B;unsigned F;"
+  + "record invoice;text customer 4;type hex 001C;amount net S9(2)V99;hex flags 1;filler 2;"
+  + "record refund;text customer 4;type hex 002C;amount back SV9(3);filler 4"
+
+const refunds_header = "record,type,customer,net,flags,back"
+
+const refunds = "412C2242 001C 01234F 7F 7879"
+  + "5C002020 002C 000B 7A7A7A7A"
+  + "4C454520 001C 11234C 00 2020"
+  + "4B494D20 003C 01234C 00 2020"
+  + "524F5920 001C 01234D 00 2020"
+  + "414E4E"
+
+test "a round trip keeps the values, but not the filler or the choice of sign codes"
+    with scenarios {
+  with_layout(refunds_layout, from_hex(refunds), () => {
+    expect run_command("unpack layout in out")
+      == CommandResult { exit_code: 1, stdout: "3 converted, 3 rejected\n" }
+    expect lines_of("out/records.csv")
+      == [`1,invoice,"A,""B",12.34,7F,`, `2,refund,\\\x00,,,-0.000`, "5,invoice,ROY,-12.34,00,"]
+    expect rejected() == ["3 bad_digit net", "4 unknown_type ", "6 incomplete "]
+    expect lines_of("out/totals.csv")
+      == ["invoice,net,2,12.34,-12.34,0.00", "refund,back,1,0.000,0.000,0.000"]
+
+    expect run_command("pack layout out/records.csv back")
+      == CommandResult { stdout: "3 converted, 0 rejected\n" }
+    expect read_file_bytes("back/records.dat")
+      == from_hex("412C2242001C01234C7F2020 5C002020002C000D20202020 524F5920001C01234D002020")
+    expect read_file("back/totals.csv") == read_file("out/totals.csv")
+  })
+}
+
+test "pack takes a row in any form that it accepts, and lists each other line" with scenarios {
+  input = "\u{feff}{refunds_header}\r\n"
+    + `"9","invoice","ACME","+007.5","7f",""`
+    + "\r\n\r\n,invoice,LEE,.5,00,\r\n,invoice,Lé,1,00,\r\n,invoice,KIM,1,00,0.5\r\n"
+    + ",refund,ROY,,,1.0\r\n,credit,ANN,1,00,\r\n,refund,BOB,,,0.5"
+  with_layout(refunds_layout, () => {
+    expect run_command("pack layout - out", input: input)
+      == CommandResult { exit_code: 1, stdout: "1 converted, 7 rejected\n" }
+    expect read_file_bytes("out/records.dat") == from_hex("41434D45001C00750C7F2020")
+    expect rejected() == [
+      "3 bad_row ",
+      "4 bad_digit net",
+      "5 bad_character customer",
+      "6 bad_row back",
+      "7 does_not_fit back",
+      "8 unknown_type ",
+      "9 incomplete ",
+    ]
+  })
+}
+
+test "nothing is saved if the columns are out of order, or a type is too short" with scenarios {
+  with_layout(refunds_layout, from_hex(refunds), () => {
+    write_file("rows", "record,type,customer,back,flags,net\n1,invoice,ACME,,00,0.50\n")
+    expect run_command("pack layout rows out")
+      == failed("the input's first line has to be {refunds_header}")
+    write_file("short", layout_text(refunds_layout.replace("filler 4", "filler 3")))
+    expect run_command("unpack short in out")
+      == failed("line 12 of the layout: refund adds up to 11, but the length is 12")
+    expect has_saved_nothing()
+  })
+}
+
+test "an empty file has totals of zero, each with its own places" with scenarios {
+  with_layout(refunds_layout, from_hex(""), () => {
+    expect run_command("unpack layout in out")
+      == CommandResult { stdout: "0 converted, 0 rejected\n" }
+    expect lines_of("out/records.csv").is_empty() and rejected().is_empty()
+    expect lines_of("out/totals.csv")
+      == ["invoice,net,0,0.00,0.00,0.00", "refund,back,0,0.000,0.000,0.000"]
+  })
+}
+
+test "amounts of 71 digits are written and added up exactly" with scenarios {
+  layout = "length 36;{signed_ascii};record entry;amount sum S9(69)V99"
+  (amount, sum) = ("{"7".repeat(69)}.77", "1{"5".repeat(69)}.54")
+  with_layout(layout, from_hex("{"7".repeat(71)}C".repeat(2)), () => {
+    expect run_command("unpack layout in out")
+      == CommandResult { stdout: "2 converted, 0 rejected\n" }
+    expect lines_of("out/records.csv") == ["1,entry,{amount}", "2,entry,{amount}"]
+    expect lines_of("out/totals.csv") == ["entry,sum,2,{sum},0.00,{sum}"]
+  })
+}
