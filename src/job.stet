@@ -18,13 +18,13 @@ const totals_name = "totals.csv"
 
 pub data Counts { converted: Size = 0, rejected: Size = 0 }
 
-// What differs between the two directions' files.
-type Files { folder: Path, records_name: Text, records_header: Text, rejects_header: Text }
+// Where the results go, and what differs between the two commands' files.
+type Destination { folder: Path, records_name: Text, records_header: Text, rejects_header: Text }
   where records_name != totals_name
 
 pub fn unpack_file(layout: Layout, take input: Input, folder: Path) -> Counts {
   unpacker = Unpacker(layout)
-  files = Files {
+  destination = Destination {
     folder,
     records_name: "records.csv",
     records_header: layout.header(),
@@ -39,7 +39,7 @@ pub fn unpack_file(layout: Layout, take input: Input, folder: Path) -> Counts {
   }
 
   run(
-    files,
+    destination,
     unpacker.adder,
     source,
     () => unpacker.new_scratch(),
@@ -61,7 +61,7 @@ pub fn pack_file(layout: Layout, take input: Input, folder: Path) -> Counts {
   }
 
   packer = Packer(layout)
-  files = Files {
+  destination = Destination {
     folder,
     records_name: "records.dat",
     records_header: "",
@@ -78,7 +78,7 @@ pub fn pack_file(layout: Layout, take input: Input, folder: Path) -> Counts {
   }
 
   run(
-    files,
+    destination,
     packer.adder,
     source,
     () => packer.new_scratch(),
@@ -102,7 +102,7 @@ fn skip_header(edit input: Input, layout: Layout) -> Bool {
 }
 
 fn run<Scratch: Owned>(
-  files: Files,
+  destination: Destination,
   adder: Adder,
   take source: Source,
   new_scratch: concurrent fn() -> Scratch,
@@ -112,7 +112,7 @@ fn run<Scratch: Owned>(
   claim before outputs.commit(_name: named) {
     named != totals_name
       or (outputs.commit(_name: rejects_name) returned _
-        and outputs.commit(_name: files.records_name) returned _)
+        and outputs.commit(_name: destination.records_name) returned _)
   }
 
   // No file gets its name in any other way, and a run that succeeds has saved them.
@@ -134,11 +134,11 @@ fn run<Scratch: Owned>(
     Disk.sync,
   ]
 
-  folder = io.Folder.open_or_create(files.folder)
+  folder = io.Folder.open_or_create(destination.folder)
   _lock = folder.lock()
 
   // Each save would refuse a name that's taken, but only after the work.
-  for name in [totals_name, rejects_name, files.records_name] {
+  for name in [totals_name, rejects_name, destination.records_name] {
     if folder.exists(name) { fail folder.error(name, :exists) }
   }
 
@@ -146,10 +146,10 @@ fn run<Scratch: Owned>(
   var unread: Source? = source
   outputs.save(folder, totals_name, totals => {
     outputs.save(folder, rejects_name, rejects => {
-      outputs.save(folder, files.records_name, records => {
+      outputs.save(folder, destination.records_name, records => {
         var sink = Sink { records: Writer(records), rejects: Writer(rejects) }
-        sink.records.add(files.records_header)
-        sink.rejects.add(files.rejects_header)
+        sink.records.add(destination.records_header)
+        sink.rejects.add(destination.rejects_header)
         input = unread.take() else panic("a save fills its file only once")
         empty = Outcome { totals: adder.zero() }
         outcome = pipeline.run(input, sink, cores.count(), empty, new_scratch, convert)

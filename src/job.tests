@@ -100,7 +100,12 @@ test "rows that are added during a run aren't passed over in silence" {
 fn run_around(meanwhile: concurrent fn()) -> Counts {
   io.save("in", from_hex(invoice))
   run(
-    Files { folder: "out", records_name: "records.csv", records_header: "", rejects_header: "" },
+    Destination {
+      folder: "out",
+      records_name: "records.csv",
+      records_header: "",
+      rejects_header: "",
+    },
     Adder(billing()),
     inputs.records(inputs.open("in"), 32, 32),
     () => 0,

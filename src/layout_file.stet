@@ -15,7 +15,7 @@ pub data LayoutError { line: Size, message: Text }
 
 // A record type whose lines are still being read. `size` is that of any prefix and its fields so
 // far, up to any `repeat`.
-type Draft {
+type PartialType {
   line: Size,
   name: Text,
   code: List<u8> = [],
@@ -35,7 +35,7 @@ type Parser {
   length: Length? = none,
   page: CodePage? = none,
   signs: SignCodes = SignCodes {},
-  drafts: List<Draft> = [],
+  types: List<PartialType> = [],
   columns: Map<Text, Size> = Map(),
 }
 
@@ -69,12 +69,12 @@ fn Parser.add_line(edit self, words: [Str]) {
       blank: u8? = if words.size == 4 { @encode(" ")[0] } else { none }
       @add_field(name, picture.packed_size(), :packed(picture), is_totaled, blank)
       if words[0] == "number" and text.find_in(sign_or_point) is none {
-        @drafts[@current()].counts.push(name)
+        @types[@current()].counts.push(name)
       }
     }
     ["filler", size] => {
       bytes = @read_size(size)
-      @drafts[@current()].grow(bytes)
+      @types[@current()].grow(bytes)
     }
     ["repeat", count, most] => @add_repeat(count, most)
     [keyword, ..] => fail @error("expected {usage(keyword)}")
@@ -96,7 +96,7 @@ table usage(keyword: Str) -> Str {
 
 fn Parser.add_setting(edit self, words: [Str]) {
   keyword = words[0]
-  if not @drafts.is_empty() { fail @error("{keyword} has to come before the first record") }
+  if not @types.is_empty() { fail @error("{keyword} has to come before the first record") }
   if @settings_seen.has(keyword) { fail @error("{keyword} is given twice") }
   @settings_seen.push(keyword)
 
@@ -154,14 +154,14 @@ fn Parser.check_sign_codes(self, picture: Picture) {
 }
 
 fn Parser.current(self) -> Size {
-  Size.of(@drafts.size - 1) else fail @error("a field has to come after a record line")
+  Size.of(@types.size - 1) else fail @error("a field has to come after a record line")
 }
 
 fn Parser.add_record(edit self, name: Str) {
   @end_record()
   @check_name(name)
-  if @drafts.any(draft => draft.name == name) { fail @error("{name} is given twice") }
-  @drafts.push(Draft {
+  if @types.any(record => record.name == name) { fail @error("{name} is given twice") }
+  @types.push(PartialType {
     line: @line,
     name,
     size: if @length == :variable { prefix_size } else { 0 },
@@ -170,16 +170,16 @@ fn Parser.add_record(edit self, name: Str) {
 
 fn Parser.add_type_field(edit self, code: [u8]) {
   index = @current()
-  if not @drafts[index].code.is_empty() { fail @error("a record has only one type field") }
-  if @drafts[index].repeat is not none { fail @error("the type field can't be repeated") }
-  if @drafts.first_where(draft => draft.code == code) is some(other) {
+  if not @types[index].code.is_empty() { fail @error("a record has only one type field") }
+  if @types[index].repeat is not none { fail @error("the type field can't be repeated") }
+  if @types.first_where(record => record.code == code) is some(other) {
     fail @error("{other.name} has the same type code")
   }
 
-  edit draft = @drafts[index]
-  draft.code = code
-  draft.type_at = draft.size
-  draft.size += code.size
+  edit record = @types[index]
+  record.code = code
+  record.type_at = record.size
+  record.size += code.size
 }
 
 fn Parser.add_field(
@@ -192,49 +192,49 @@ fn Parser.add_field(
 ) {
   index = @current()
   @check_name(name)
-  if fixed_columns.has(name) or @drafts[index].has(name) { fail @error("the name {name} is taken") }
+  if fixed_columns.has(name) or @types[index].has(name) { fail @error("the name {name} is taken") }
 
-  column = @column_of(if @drafts[index].repeat is none { copy name } else { column_name(name, 0) })
-  edit draft = @drafts[index]
-  at = draft.repeat?.size else draft.size
+  column = @column_of(if @types[index].repeat is none { copy name } else { column_name(name, 0) })
+  edit record = @types[index]
+  at = record.repeat?.size else record.size
   field = Field { name, at, size, kind, is_totaled, blank, column }
-  if edit draft.repeat is some(repeat) {
+  if edit record.repeat is some(repeat) {
     repeat.fields.push(field)
   } else {
-    draft.fields.push(field)
+    record.fields.push(field)
   }
 
-  draft.grow(size)
+  record.grow(size)
 }
 
 fn Parser.add_repeat(edit self, name: Str, most_word: Str) {
   index = @current()
-  draft = @drafts[index]
+  record = @types[index]
   if @length != :variable { fail @error("repeat needs length variable") }
-  if draft.repeat is not none { fail @error("a record has only one repeat") }
-  count = draft.fields.first_where(field => field.name == name and draft.counts.has(name))
+  if record.repeat is not none { fail @error("a record has only one repeat") }
+  count = record.fields.first_where(field => field.name == name and record.counts.has(name))
     else fail @error("{name} isn't an earlier number of this record with no S or V")
   if most_word.parse_digits(10) is not some(most) or not 1 <= most <= max_length {
     fail @error("{most_word} isn't a count of occurrences from 1 to {max_length}")
   }
 
   repeat = Repeat { count, most: u16(most), size: 0, fields: [], columns: [] }
-  @drafts[index].repeat = repeat
+  @types[index].repeat = repeat
 }
 
 // Gives each occurrence of the last record its columns, once they're known not to be too many.
 fn Parser.end_record(edit self) {
-  draft = @drafts.last() else return
-  repeat = draft.repeat else return
-  if repeat.size == 0 { fail draft.error("needs a field after its repeat") }
-  draft.check_size(:variable)
+  record = @types.last() else return
+  repeat = record.repeat else return
+  if repeat.size == 0 { fail record.error("needs a field after its repeat") }
+  record.check_size(:variable)
 
   var columns = List<Size>()
   for index in 0..Int(repeat.most) {
     for field in repeat.fields { columns.push(@column_of(column_name(field.name, index))) }
   }
 
-  @drafts[@current()].repeat = Repeat { ..repeat, columns }
+  @types[@current()].repeat = Repeat { ..repeat, columns }
 }
 
 fn Parser.column_of(edit self, name: Str) -> Size { @columns.get_or_insert(name, @columns.size) }
@@ -243,23 +243,23 @@ fn Parser.finish(edit self) -> Layout {
   @end_record()
   length = @length else fail @error("the layout has no length")
   page = @page else fail @error("the layout has no encoding")
-  first = @drafts.first() else fail @error("the layout has no record")
+  first = @types.first() else fail @error("the layout has no record")
   (type_at, type_size) = (first.type_at, first.code.size)
 
-  for draft in @drafts {
-    draft.check_size(length)
-    if @drafts.size > 1 and draft.code.is_empty() { fail draft.error("needs a type field") }
-    if (draft.type_at, draft.code.size) != (type_at, type_size) {
-      fail draft.error("needs its type field in the same bytes as {first.name}")
+  for record in @types {
+    record.check_size(length)
+    if @types.size > 1 and record.code.is_empty() { fail record.error("needs a type field") }
+    if (record.type_at, record.code.size) != (type_at, type_size) {
+      fail record.error("needs its type field in the same bytes as {first.name}")
     }
   }
 
-  types = @drafts.map(draft => RecordType {
-    name: draft.name,
-    code: draft.code,
-    size: draft.size,
-    fields: draft.fields,
-    repeat: draft.repeat,
+  types = @types.map(record => RecordType {
+    name: record.name,
+    code: record.code,
+    size: record.size,
+    fields: record.fields,
+    repeat: record.repeat,
   })
 
   longest = types.map(record => record.max_size()).max() else panic("there's a first record")
@@ -275,16 +275,16 @@ fn Parser.finish(edit self) -> Layout {
   }
 }
 
-fn Draft.has(self, name: Str) -> Bool {
+fn PartialType.has(self, name: Str) -> Bool {
   @fields.any(field => field.name == name)
     or (@repeat is some(repeat) and repeat.fields.any(field => field.name == name))
 }
 
-fn Draft.grow(edit self, bytes: Size) {
+fn PartialType.grow(edit self, bytes: Size) {
   if edit @repeat is some(repeat) { repeat.size += bytes } else { @size += bytes }
 }
 
-fn Draft.check_size(self, length: Length) {
+fn PartialType.check_size(self, length: Length) {
   match length {
     :fixed(size) => if @size != size { fail @error("adds up to {@size}, but the length is {size}") }
     :variable => {
@@ -297,6 +297,6 @@ fn Draft.check_size(self, length: Length) {
   }
 }
 
-fn Draft.error(self, problem: Str) -> LayoutError {
+fn PartialType.error(self, problem: Str) -> LayoutError {
   LayoutError { line: @line, message: "{@name} {problem}" }
 }

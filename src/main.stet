@@ -10,17 +10,17 @@ import ./prefixes { BrokenPrefix }
 
 // Converts packed decimal records, and sets aside those that can't be trusted.
 type Command =
-  | unpack(Files)  // turn packed records into records.csv, rejects.csv and totals.csv
-  | pack(Files)    // turn a records.csv into records.dat, rejects.csv and totals.csv
+  | unpack(Operands)  // turn packed records into records.csv, rejects.csv and totals.csv
+  | pack(Operands)    // turn a records.csv into records.dat, rejects.csv and totals.csv
 
-data Files {
+data Operands {
   layout: cli.File,       // describes the records
   input: cli.FileOrDash,  // the file to convert, or - for standard input
   folder: cli.File,       // where the results go
 }
 
 Command is cli.Cli
-Files is cli.Cli { layout as "LAYOUT", input as "INPUT", folder as "FOLDER" }
+Operands is cli.Cli { layout as "LAYOUT", input as "INPUT", folder as "FOLDER" }
 
 const exit_rejects = 1
 const exit_failed = 2
@@ -45,15 +45,15 @@ claim never uses files except [
 claim never uses files except [files.read, job.run]
 
 fn convert(command: Command) -> Counts {
-  files = match command {
+  operands = match command {
     :unpack(named) | :pack(named) => named
   }
 
-  layout = layout_file.parse(io.read_text(files.layout.path()))
-  input = inputs.open(files.input.path())
+  layout = layout_file.parse(io.read_text(operands.layout.path()))
+  input = inputs.open(operands.input.path())
   match command {
-    :unpack(_) => job.unpack_file(layout, input, files.folder.path())
-    :pack(_) => job.pack_file(layout, input, files.folder.path())
+    :unpack(_) => job.unpack_file(layout, input, operands.folder.path())
+    :pack(_) => job.pack_file(layout, input, operands.folder.path())
   }
 }
 

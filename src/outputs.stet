@@ -7,16 +7,16 @@ import system { FileId, FsError }
 const block_bytes = 1 << 17
 
 // A file that doesn't have its name yet. Any core may use it.
-pub type Draft { file: FileId, name: Text }
+pub type UnsavedFile { file: FileId, name: Text }
 
 // The file only gets its name once `fill` has returned and it's all on the disk. It fails if
 // anything else has the name by then.
-pub fn save<T: Owned, E>(folder: io.Folder, name: Str, fill: fn(Draft) -> T fails E) -> T {
+pub fn save<T: Owned, E>(folder: io.Folder, name: Str, fill: fn(UnsavedFile) -> T fails E) -> T {
   claim if succeeds { PendingFile.commit returned _ }
 
   options = SaveOptions { mode: 0o666, overwrite: :nothing }
   file_changes.with_uncommitted_file_in(folder, name, options, pending => {
-    filled = fill(Draft { file: pending.file, name: folder.name_of(name) })
+    filled = fill(UnsavedFile { file: pending.file, name: folder.name_of(name) })
     commit(pending, name)
     filled
   })
@@ -29,16 +29,16 @@ fn commit(pending: PendingFile, _name: Str) {
   pending.commit()
 }
 
-pub fn Draft.error(self, reason: FsError) -> io.Error { io.Error { path: @name, reason } }
+pub fn UnsavedFile.error(self, reason: FsError) -> io.Error { io.Error { path: @name, reason } }
 
 // Returns once what has been written so far is on the disk. `whole` includes the file's times.
-pub fn Draft.sync(self, whole: Bool = false) {
+pub fn UnsavedFile.sync(self, whole: Bool = false) {
   if Disk.sync(@file, whole) is :failed(reason) { fail @error(reason) }
 }
 
 // `written` is a whole number of blocks, and `rest` is less than one.
 pub type Writer {
-  pub readonly draft: Draft,
+  pub readonly unsaved: UnsavedFile,
   pub readonly written: Size = 0,
   block_size: Size,
   rest: List<u8> = [],
@@ -49,10 +49,10 @@ pub type Writer {
 
 pub spec fn Writer.contents(self) -> [u8] { @sent + @rest }
 
-pub fn Writer.new(draft: Draft, block_size: Size = block_bytes) -> Writer {
+pub fn Writer.new(unsaved: UnsavedFile, block_size: Size = block_bytes) -> Writer {
   require block_size > 0
 
-  Writer { draft, block_size }
+  Writer { unsaved, block_size }
 }
 
 pub fn Writer.add(edit self, bytes: [u8]) {
@@ -77,7 +77,7 @@ pub fn Writer.finish(take self) {
   claim if succeeds { Writer.write_rest returned _ and Disk.sync returned :done }
 
   @write_rest()
-  @draft.sync(whole: true)
+  @unsaved.sync(whole: true)
 }
 
 fn Writer.write_rest(edit self) {
@@ -91,7 +91,7 @@ fn Writer.write_rest(edit self) {
 
 fn Writer.write(edit self, bytes: [u8]) {
   claim before Disk.write_at(file, at, given) {
-    file == old @draft.file and at == old @sent.size and given == bytes
+    file == old @unsaved.file and at == old @sent.size and given == bytes
   }
 
   claim if succeeds {
@@ -101,7 +101,10 @@ fn Writer.write(edit self, bytes: [u8]) {
   claim @rest == old @rest
 
   if bytes.is_empty() { return }
-  if Disk.write_at(@draft.file, @written, bytes) is :failed(reason) { fail @draft.error(reason) }
+  if Disk.write_at(@unsaved.file, @written, bytes) is :failed(reason) {
+    fail @unsaved.error(reason)
+  }
+
   @written += bytes.size
   @sent = proof_only(@sent + bytes)
 }

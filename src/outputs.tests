@@ -5,8 +5,8 @@ with Fs, Disk, FileInfo, FileControl = FakeDisk.new()
 type Small = Int where 1 <= it <= 9
 
 fn saved(pieces: [List<u8>], block_size: Size) -> List<u8> {
-  save(io.Folder.open_or_create("out"), "file", draft => {
-    var writer = Writer(draft, block_size)
+  save(io.Folder.open_or_create("out"), "file", unsaved => {
+    var writer = Writer(unsaved, block_size)
     for piece in pieces { writer.add(piece) }
     writer.finish()
   })

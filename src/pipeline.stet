@@ -7,7 +7,7 @@ import cores
 import tasks
 import ./batches { Batch, Outcome, Position }
 import ./inputs { Source }
-import ./outputs { Draft, Writer }
+import ./outputs { UnsavedFile, Writer }
 
 // How many batches may have been read and not yet written, for each core. This bounds the memory.
 const batches_per_core = 4
@@ -156,7 +156,7 @@ pub fn run<Scratch: Owned>(
   require core_count > 0, sync_bytes > 0
 
   working = min(core_count, cores.most_threads)
-  records = copy sink.records.draft
+  records = copy sink.records.unsaved
   most_ahead = batches_per_core * working
   with Turns = State { source, sink, most_ahead, sync_bytes, working, outcome: empty } {
     cores.each(working + 1, core => if core < working {
@@ -178,7 +178,7 @@ pub fn run<Scratch: Owned>(
   }
 }
 
-fn work(records: Draft, take outcome: Outcome, convert: fn(edit Batch, edit Outcome)) {
+fn work(records: UnsavedFile, take outcome: Outcome, convert: fn(edit Batch, edit Outcome)) {
   var batch = Batch { start: Position { number: 0, offset: 0 }, bytes: [] }
   loop {
     :batch(index, taken, spare) =
@@ -226,7 +226,11 @@ fn Sink.add(edit self, edit piece: Piece) {
 }
 
 // The wait is canceled when another core fails.
-fn wait_for<T: Owned>(notify: tasks.Notify, records: Draft, pick: nonblocking fn() -> T?) -> T {
+fn wait_for<T: Owned>(
+  notify: tasks.Notify,
+  records: UnsavedFile,
+  pick: nonblocking fn() -> T?,
+) -> T {
   :ok(item) = take notify.wait_for_item(pick) else fail records.error(:canceled)
   item
 }
