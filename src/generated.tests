@@ -3,7 +3,7 @@ import codec
 import csv
 import sim
 import ./batches { Batch, Outcome, Position }
-import ./groups { group_size }
+import ./bundles { bundle_size }
 import ./layout { Layout }
 import ./layout_file
 import ./pack { Packer }
@@ -312,13 +312,13 @@ test "unpacking matches the plain version" (count: u8, damage: List<u8>, is_cut:
   expect results_of(layout, unpack_batch(Unpacker(layout), batch_of(input))) == model.unpack(input)
 }
 
-test "batches of several groups that share their buffers match the plain version" (
+test "batches of several bundles that share their buffers match the plain version" (
   damage: List<u8>,
 ) {
   set_time_limit(120s)
   model = any_layout()
   layout = parsed(model)
-  count = 2 * group_size + 20
+  count = 2 * bundle_size + 20
   input = damaged(model, List.filled(count / 6, any_records(model, 6)).flatten(), damage)
   records = model.split(input)
 
@@ -433,8 +433,8 @@ test "packing matches the plain version, however the rows are edited" (edits: u8
   rows = any_rows(model, layout)
   var text = edited(rows, edits, "0009.-+,\"\\x /:\né")
 
-  // The edited rows then lie on both sides of a group's end.
-  if is_long { text = List.filled(group_size / 6, rows).flatten() + text }
+  // The edited rows then lie on both sides of a bundle's end.
+  if is_long { text = List.filled(bundle_size / 6, rows).flatten() + text }
   if Sim.below(4) == 0 { text = text.replace("\n", "\r\n") }
 
   expect_plain_packing(model, layout, text)

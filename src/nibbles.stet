@@ -6,7 +6,7 @@ part proofs/nibbles
 
 import masks
 import ./buffers { Vector, load, vector_size }
-import ./groups { Members, Records }
+import ./bundles { Members, Records }
 import ./optionals { Optional }
 
 pub const block_size = 32

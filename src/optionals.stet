@@ -1,6 +1,6 @@
 // Tells whether a packed field that may be left unset has been.
 import ./buffers { first_lanes, vector_size }
-import ./groups { Member, Members, Records }
+import ./bundles { Member, Members, Records }
 
 // Where such a field is in its record, and the blank of its encoding.
 pub data Optional { at: Size, size: Size, blank: u8 }

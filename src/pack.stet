@@ -8,7 +8,7 @@ import ./batches { Batch, Fault, Outcome, Position, Reason }
 import ./buffers { first_lanes, load, slack, vector_size }
 import ./cells { Span }
 import ./code_page { CodePage, TextFault }
-import ./groups { Member, Members, Records, group_size }
+import ./bundles { Member, Members, Records, bundle_size }
 import ./layout { Field, Layout, RecordType, Repeat, fixed_columns, type_column }
 import ./lookup { Lookup }
 import ./nibbles
@@ -17,9 +17,9 @@ import ./prefixes
 import ./totals { Adder }
 import ./usual_rows { Cursors, Lines, ReadingPlan }
 
-// Room is made for a record for every line of a group, so a group of long records has fewer lines.
-// Variable records seldom use all their room, so more of it fits in a cache.
-table max_group_bytes(is_variable: Bool) -> Size {
+// Room is made for a record for every line of a bundle, so a bundle of long records has fewer
+// lines. Variable records seldom use all their room, so more of it fits in a cache.
+table max_bundle_bytes(is_variable: Bool) -> Size {
   false => 1 << 17
   true  => 2 << 20
 }
@@ -29,7 +29,7 @@ pub type Packer {
   pub readonly adder: Adder,
   names: Lookup,
   plans: List<RecordPlan>,
-  // Where each line of a group has its record, until the gaps are closed.
+  // Where each line of a bundle has its record, until the gaps are closed.
   place_starts: List<Size>,
   // Spells out a rejected line, which may not be UTF-8.
   ascii: CodePage,
@@ -48,14 +48,14 @@ type RecordPlan {
 type RowScratch { cells: List<Span>, spread: List<u8> }
 
 // Fixed records are packed in the outcome itself, and variable ones in `places`.
-pub type Scratch { group: Group, row: RowScratch, record: List<u8>, places: List<u8> }
+pub type Scratch { bundle: Bundle, row: RowScratch, record: List<u8>, places: List<u8> }
 
-// Up to `group_size` lines, with where each starts and ends. `starts` also has the next line's,
+// Up to `bundle_size` lines, with where each starts and ends. `starts` also has the next line's,
 // and room for those of a whole vector of newlines.
-type Group {
-  count: Int where 0 <= it <= group_size = 0,
-  starts: [Size; group_size + vector_size + 1] = [0; group_size + vector_size + 1],
-  ends: [Size; group_size] = [0; group_size],
+type Bundle {
+  count: Int where 0 <= it <= bundle_size = 0,
+  starts: [Size; bundle_size + vector_size + 1] = [0; bundle_size + vector_size + 1],
+  ends: [Size; bundle_size] = [0; bundle_size],
   cursors: Cursors = Cursors(),
   members_by_type: List<Members>,
 }
@@ -66,7 +66,7 @@ type LooksUnset {}
 pub fn Packer.new(layout: Layout) -> Packer {
   plans = layout.types.map(record => RecordPlan(layout, record))
   names = Lookup(layout.types.map(record => copy record.name.bytes))
-  place_starts = List.filled_by(group_size, member => Size(member * layout.length))
+  place_starts = List.filled_by(bundle_size, member => Size(member * layout.length))
   Packer { layout, adder: Adder(layout), names, plans, place_starts, ascii: CodePage(:ascii) }
 }
 
@@ -88,7 +88,7 @@ fn RecordPlan.new(layout: Layout, record: RecordType) -> RecordPlan {
 pub fn Packer.new_scratch(self) -> Scratch {
   padded_length = @layout.length.round_up(nibbles.block_size)
   Scratch {
-    group: Group { members_by_type: List.filled(@plans.size, Members()) },
+    bundle: Bundle { members_by_type: List.filled(@plans.size, Members()) },
     row: RowScratch { cells: [], spread: List.filled(2 * padded_length + slack, 0) },
     record: List.filled(padded_length, 0),
     places: [],
@@ -116,37 +116,37 @@ pub fn Packer.convert(self, edit batch: Batch, edit scratch: Scratch, edit outco
   batch.bytes.grow_by(slack, 0)
   edit text = batch.bytes[..]
   var written = outcome.records.size, records = replace(edit outcome.records, [])
-  most_lines = (max_group_bytes(@layout.is_variable) / length).clamp(1, group_size)
+  most_lines = (max_bundle_bytes(@layout.is_variable) / length).clamp(1, bundle_size)
   var number = batch.start.number, from: Size = 0
   loop {
     invariant from <= size <= text.size, from == 0 or input[from - 1] == '\n'
     invariant every at in from..size { text[at] == input[at] }
     invariant outcome.count() == old outcome.count() + newlines_in(input[..from])
 
-    scratch.group.find_lines(text, from, size, most_lines)
-    count = scratch.group.count
+    scratch.bundle.find_lines(text, from, size, most_lines)
+    count = scratch.bundle.count
     if count == 0 { break }
 
-    proof lines_are_counted(input, text, scratch.group.starts, count, size)
+    proof lines_are_counted(input, text, scratch.bundle.starts, count, size)
     start = Position { number, offset: batch.start.offset }
     if @layout.is_variable {
       var places = replace(edit scratch.places, [])
       buffers.make_room(edit places, 0, count * length)
-      rejects = @pack_group(edit text, start, edit scratch, edit places, edit outcome)
+      rejects = @pack_bundle(edit text, start, edit scratch, edit places, edit outcome)
       add_prefixed(edit records, places[..count * length], length, rejects)
       outcome.converted += count - rejects.size
       written = records.size
       scratch.places = places
     } else {
       buffers.make_room(edit records, written, count * length)
-      rejects = @pack_group(edit text, start, edit scratch, edit records[written..], edit outcome)
+      rejects = @pack_bundle(edit text, start, edit scratch, edit records[written..], edit outcome)
       close_gaps(edit records[written..written + count * length], length, rejects)
       outcome.converted += count - rejects.size
       written += (count - rejects.size) * length
     }
 
     number += count
-    from = scratch.group.starts[count]
+    from = scratch.bundle.starts[count]
   }
 
   // What's left of "12.34" in a file that was cut off would look like a sound amount.
@@ -161,8 +161,8 @@ pub fn Packer.convert(self, edit batch: Batch, edit scratch: Scratch, edit outco
 }
 
 // Puts each line's record in its own place in `out`, and returns the lines that it rejected.
-// `start` has the number of the group's first line, and the offset of `text`.
-fn Packer.pack_group(
+// `start` has the number of the bundle's first line, and the offset of `text`.
+fn Packer.pack_bundle(
   self,
   edit text: [u8],
   start: Position,
@@ -170,21 +170,21 @@ fn Packer.pack_group(
   edit out: [u8],
   edit outcome: Outcome,
 ) -> List<Member> {
-  spec count = old scratch.group.count
-  spec starts = old scratch.group.starts
+  spec count = old scratch.bundle.count
+  spec starts = old scratch.bundle.starts
   proved require are_rising(starts, count)
   claim outcome.rejected == old outcome.rejected + result.size, result.size <= count
-  claim outcome.converted == old outcome.converted, scratch.group.starts == starts
+  claim outcome.converted == old outcome.converted, scratch.bundle.starts == starts
   claim every at in starts[count]..text.size { text[at] == (old text)[at] }
 
   length = @layout.length
-  edit group = scratch.group
-  @sort_by_type(edit group, edit text)
-  left = @pack_usual_rows(edit group, text, edit out)
+  edit bundle = scratch.bundle
+  @sort_by_type(edit bundle, edit text)
+  left = @pack_usual_rows(edit bundle, text, edit out)
 
   var rejects = List<Member>()
   for member in left.all() {
-    line = Span { from: group.starts[member], to: group.ends[member] }
+    line = Span { from: bundle.starts[member], to: bundle.ends[member] }
     (type_index, size) = @pack_row(text, line, edit scratch.row, edit scratch.record) catch fault {
       position = Position { number: start.number + member, offset: start.offset + line.from }
       outcome.reject(position, fault, @ascii.spell(text[line.from..line.to]))
@@ -193,11 +193,11 @@ fn Packer.pack_group(
     }
 
     out.chunk(member, length)[..size].copy_from(scratch.record[..size])
-    group.members_by_type[type_index].add(member)
+    bundle.members_by_type[type_index].add(member)
   }
 
   records = Records { bytes: out, starts: @place_starts }
-  for type_index, edit members in group.members_by_type {
+  for type_index, edit members in bundle.members_by_type {
     if members.all().is_empty() { continue }
     @adder.add(edit outcome.totals, type_index, records, members)
     members.clear()
@@ -220,8 +220,8 @@ spec fn are_lines(text: [u8], starts: [Size], count: Int) -> Bool {
 }
 
 // Finds where up to `most` whole lines of `text[from..to]` start.
-simd fn Group.find_lines(edit self, text: [u8], from: Size, to: Size, most: Size) {
-  require most <= group_size
+simd fn Bundle.find_lines(edit self, text: [u8], from: Size, to: Size, most: Size) {
+  require most <= bundle_size
   proved require from <= to <= text.size
   claim @starts[0] == from, @starts[@count] <= to, are_lines(text, @starts, @count)
   claim @count == most or has_no_newline(text, @starts[@count], to)
@@ -266,41 +266,41 @@ inline fn add_starts(edit starts: [Size], known: Int, text: [u8], at: Size, to: 
 }
 
 // Puts a comma in place of each line's ending, and sorts the lines whose first two cells are plain.
-simd fn Packer.sort_by_type(self, edit group: Group, edit text: [u8]) {
-  proved require are_rising(group.starts, group.count)
-  claim group.count == old group.count, group.starts == old group.starts
-  claim every at in group.starts[group.count]..text.size { text[at] == (old text)[at] }
+simd fn Packer.sort_by_type(self, edit bundle: Bundle, edit text: [u8]) {
+  proved require are_rising(bundle.starts, bundle.count)
+  claim bundle.count == old bundle.count, bundle.starts == old bundle.starts
+  claim every at in bundle.starts[bundle.count]..text.size { text[at] == (old text)[at] }
 
-  for member in 0..group.count {
-    (start, newline) = (group.starts[member], group.starts[member + 1] - 1)
+  for member in 0..bundle.count {
+    (start, newline) = (bundle.starts[member], bundle.starts[member + 1] - 1)
     end = newline - Int(newline > start and text[newline - 1] == '\r')
-    group.ends[member] = end
+    bundle.ends[member] = end
     text[end] = ','
   }
 
-  for member in 0..group.count {
-    start = group.starts[member]
+  for member in 0..bundle.count {
+    start = bundle.starts[member]
     block = text[start..start + vector_size]
     marks = masks.bitmask_x64(k => (block[k] == ',') | (block[k] == '"'))
     number_end = masks.first_set_bit(marks)
     name_end = masks.first_set_bit(masks.clear_first_set_bit(marks))
-    if name_end >= vector_size or start + name_end > group.ends[member] { continue }
+    if name_end >= vector_size or start + name_end > bundle.ends[member] { continue }
     if block[number_end] != ',' { continue }
 
     type_index = @names.find(text, start + number_end + 1, name_end - number_end - 1) else continue
-    group.cursors.at[member] = start + name_end
-    group.members_by_type[type_index].add(u8(member))
+    bundle.cursors.at[member] = start + name_end
+    bundle.members_by_type[type_index].add(u8(member))
   }
 }
 
 // Returns the lines that are still to be read, in order.
-fn Packer.pack_usual_rows(self, edit group: Group, text: [u8], edit out: [u8]) -> Members {
+fn Packer.pack_usual_rows(self, edit bundle: Bundle, text: [u8], edit out: [u8]) -> Members {
   var packed = 0
-  lines = Lines { text, ends: group.ends }
-  for type_index, edit members in group.members_by_type {
+  lines = Lines { text, ends: bundle.ends }
+  for type_index, edit members in bundle.members_by_type {
     if members.all().is_empty() { continue }
     if @plans[type_index].usual is some(plan) {
-      plan.read(lines, edit group.cursors, edit members, edit out, @layout.page)
+      plan.read(lines, edit bundle.cursors, edit members, edit out, @layout.page)
     } else {
       members.clear()
     }
@@ -309,14 +309,14 @@ fn Packer.pack_usual_rows(self, edit group: Group, text: [u8], edit out: [u8]) -
   }
 
   var left = Members()
-  if packed == group.count { return left }
+  if packed == bundle.count { return left }
 
-  var is_packed = [false; group_size]
-  for members in group.members_by_type {
+  var is_packed = [false; bundle_size]
+  for members in bundle.members_by_type {
     for member in members.all() { is_packed[member] = true }
   }
 
-  for member in 0..group.count {
+  for member in 0..bundle.count {
     if not is_packed[member] { left.add(u8(member)) }
   }
 
@@ -360,7 +360,7 @@ spec fn prefixed_in(places: [u8], length: Size, rejects: [Member], count: Int) -
 
   if count <= 0 { return [] }
   (before, start) = (prefixed_in(places, length, rejects, count - 1), (count - 1) * length)
-  if count <= group_size and rejects.has(u8(count - 1)) { return before }
+  if count <= bundle_size and rejects.has(u8(count - 1)) { return before }
   before + (places.slice(start, start + prefixes.length_at(places, start)) else [])
 }
 
@@ -369,7 +369,7 @@ spec fn prefixed_in(places: [u8], length: Size, rejects: [Member], count: Int) -
 fn add_prefixed(edit records: List<u8>, places: [u8], length: Size, rejects: [Member]) {
   claim records == old records + prefixed_in(places, length, rejects, places.size / max(length, 1))
 
-  var is_rejected = [false; group_size]
+  var is_rejected = [false; bundle_size]
   for done, member in rejects {
     invariant every other: Member { is_rejected[other] == rejects[..done].has(other) }
 

@@ -95,20 +95,20 @@ test "the plans take every row that unpack writes" (count: u8) {
   size = text.size
   text.grow_by(slack, 0)
 
-  var group = Group { members_by_type: List.filled(layout.types.size, Members()) }
+  var bundle = Bundle { members_by_type: List.filled(layout.types.size, Members()) }
   var out = List.filled(12 * layout.length + slack, u8(0))
-  group.find_lines(text, 0, size, group_size)
-  packer.sort_by_type(edit group, edit text)
+  bundle.find_lines(text, 0, size, bundle_size)
+  packer.sort_by_type(edit bundle, edit text)
 
   // A type's name is only looked for in its line's first vector.
   left = if model.types[0].name.size < vector_size { 0 } else { count % 12 }
-  expect packer.pack_usual_rows(edit group, text, edit out).all().size == left
+  expect packer.pack_usual_rows(edit bundle, text, edit out).all().size == left
 }
 
-test "rejects anywhere in a group leave no gaps" {
-  rejects = [0, 5, 6, 7, group_size - 1, group_size, 2 * group_size]
+test "rejects anywhere in a bundle leave no gaps" {
+  rejects = [0, 5, 6, 7, bundle_size - 1, bundle_size, 2 * bundle_size]
   var text = "", sound = ""
-  for index in 0..=2 * group_size {
+  for index in 0..=2 * bundle_size {
     text.add(if rejects.has(index) { "1,payment\n" } else { "1,payment,,{index},,,,0.00\n" })
     if not rejects.has(index) { sound.add("1,payment,,{index},,,,0.00\n") }
   }

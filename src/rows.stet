@@ -9,7 +9,7 @@ import masks
 import ./amounts { Picture }
 import ./buffers { Lane, Lanes, Vector, first_lanes, load, slack, store, vector_size }
 import ./code_page { CodePage }
-import ./groups { Member, Members, Records, group_size }
+import ./bundles { Member, Members, Records, bundle_size }
 import ./layout { Field, Layout, RecordType }
 import ./nibbles { Nibble, hex_digit, nibble_of }
 import ./optionals { Optional }
@@ -228,18 +228,18 @@ inline fn with_lane(mask: u64, lane: StripSize, is_set: Bool) -> u64 {
   mask | (if is_set { u64(1) <<% lane } else { 0 })
 }
 
-// Where a group's rows are drafted, all but their numbers. Each has `room` bytes of `text`, which
+// Where a bundle's rows are drafted, all but their numbers. Each has `room` bytes of `text`, which
 // includes slack, and `ends` says how far it has got.
-pub type Drafts { text: List<u8>, room: Size, ends: [Size; group_size], strips: Strips }
+pub type Drafts { text: List<u8>, room: Size, ends: [Size; bundle_size], strips: Strips }
 
 // One strip of each member, with a mask of the lanes where its runs start. `texts` has slack.
-type Strips { texts: [u8; (group_size + 1) * vector_size], run_starts: [u64; group_size] }
+type Strips { texts: [u8; (bundle_size + 1) * vector_size], run_starts: [u64; bundle_size] }
 
 pub fn Drafts.new(max_row_size: Size) -> Drafts {
   // With an odd count of cache lines, the rows don't compete for the same places in the cache.
   room = ((max_row_size + 2 * slack).ceil_div(vector_size) | 1) * vector_size
-  strips = Strips { texts: [0; (group_size + 1) * vector_size], run_starts: [0; group_size] }
-  Drafts { text: [], room, ends: [0; group_size], strips }
+  strips = Strips { texts: [0; (bundle_size + 1) * vector_size], run_starts: [0; bundle_size] }
+  Drafts { text: [], room, ends: [0; bundle_size], strips }
 }
 
 pub fn Drafts.make_room(edit self, rows: Size) { @text.grow_to(rows * @room, 0) }
@@ -302,7 +302,7 @@ pub fn RowPlan.write(
 
 simd fn write_commas(
   edit out: [u8],
-  edit ends: [Size; group_size],
+  edit ends: [Size; bundle_size],
   members: [Member],
   count: Size,
 ) {
@@ -351,7 +351,7 @@ fn take_steps(
 simd fn TextCell.write(
   self,
   edit out: [u8],
-  edit ends: [Size; group_size],
+  edit ends: [Size; bundle_size],
   records: Records,
   members: [Member],
   page: CodePage,
@@ -471,7 +471,7 @@ inline fn with_minuses(text: Vector, minuses: u64) -> Vector {
 simd fn Strip.copy_runs(
   self,
   edit out: [u8],
-  edit ends: [Size; group_size],
+  edit ends: [Size; bundle_size],
   strips: Strips,
   members: [Member],
   shown: ProofOnly<List<Record>>,

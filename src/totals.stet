@@ -1,14 +1,14 @@
 // Exact control totals, for amounts of any width.
 //
 // Records of one type are added up as on paper, in columns: each byte's two digits go in a vector
-// lane of their own. After each group of records, the columns are joined into limbs of up to 16
+// lane of their own. After each bundle of records, the columns are joined into limbs of up to 16
 // digits, which have a sum for each sign. A limb is below 2^54, so an i128 holds the sum of 2^73 of
 // them, and no carry is needed until the report.
 part proofs/totals
 
 import big
 import ./buffers { Lanes, Vector, load, vector_size }
-import ./groups { Member, Members, Records, group_size }
+import ./bundles { Member, Members, Records, bundle_size }
 import ./layout { Field, Fields, Layout, RecordType, Repeat }
 import ./nibbles { decimal_value, nibble_of }
 import ./optionals { Optional }
@@ -359,9 +359,9 @@ fn find_occurrences(
   starts
 }
 
-const whole_group: List<Member> = List.filled_by(group_size, position => Member(position))
+const whole_bundle: List<Member> = List.filled_by(bundle_size, position => Member(position))
 
-// Adds what's at each of the starts, a group at a time.
+// Adds what's at each of the starts, a bundle at a time.
 fn Plan.add_all(self, edit sums: [Sums], bytes: [u8], starts: [Size], negative_signs: [u8; 16]) {
   proved require are_masks(negative_signs)
   claim @has_grown(old sums, sums, Addends { bytes, starts, negative_signs })
@@ -371,8 +371,8 @@ fn Plan.add_all(self, edit sums: [Sums], bytes: [u8], starts: [Size], negative_s
     invariant done <= starts.size,
       @has_grown(old sums, sums, Addends { bytes, starts: starts[..done], negative_signs })
 
-    count = min(starts.size - done, group_size)
-    (records, members) = (Records { bytes, starts: starts[done..] }, whole_group[..count])
+    count = min(starts.size - done, bundle_size)
+    (records, members) = (Records { bytes, starts: starts[done..] }, whole_bundle[..count])
     @add(edit sums, records, members, negative_signs)
 
     spec earlier = Addends { bytes, starts: starts[..done], negative_signs }
@@ -451,7 +451,7 @@ simd fn Window.add_columns(
   negative_signs: [u8; 16],
 ) -> Columns {
   spec added = addends(records, members, negative_signs)
-  require members.size <= group_size
+  require members.size <= bundle_size
   proved require are_masks(negative_signs)
   claim @has_added(added, members.size, result.all, result.negative)
 

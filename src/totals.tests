@@ -2,17 +2,17 @@ import codec
 import ./buffers
 import ./samples { layout_of, variable_ascii }
 
-// Totals one field, with each group in a batch of its own, and returns the figures of its row.
+// Totals one field, with each bundle in a batch of its own, and returns the figures of its row.
 fn total(picture: Str, records: [Text]) -> Text {
   length = records[0].size / 2
   start = "length {length};encoding ascii;positive C F;negative D B"
   adder = Adder(layout_of("{start};record a;amount n {picture}"))
   var totals = adder.zero()
-  for group in records.chunks(each(1, group_size)) {
-    bytes = codec.from_hex(group.join("") + "99".repeat(buffers.slack)) else panic("hex")
+  for bundle in records.chunks(each(1, bundle_size)) {
+    bytes = codec.from_hex(bundle.join("") + "99".repeat(buffers.slack)) else panic("hex")
     var batch = adder.zero(), members = Members()
-    for position in 0..group.size { members.add(u8(position)) }
-    starts = List.filled_by(group.size, position => Size(position * length))
+    for position in 0..bundle.size { members.add(u8(position)) }
+    starts = List.filled_by(bundle.size, position => Size(position * length))
     adder.add(edit batch, 0, Records { bytes, starts }, members)
     totals.merge(batch)
   }
@@ -43,7 +43,7 @@ test "a repeated amount has one total, of just the occurrences that each count c
 
   // Each record is followed by an occurrence that isn't its own.
   var bytes = List<u8>(), starts = List<Size>(), members = Members(), totals = adder.zero()
-  for position, count in [2, 0, 300, group_size] {
+  for position, count in [2, 0, 300, bundle_size] {
     members.add(u8(position))
     starts.push(bytes.size)
     occurrences = List.filled_by(count + 1, index => if index == 1 { "500D" } else { "001C" })

@@ -5,7 +5,7 @@ import codec
 import ./batches { Batch, Fault, Line, Outcome, Position, listed }
 import ./buffers { slack }
 import ./counters { Counter, counter_digits }
-import ./groups { Member, Members, Records, group_size }
+import ./bundles { Member, Members, Records, bundle_size }
 import ./layout { Field, Fields, Layout, RecordType, SignCodes, are_sound }
 import ./lookup { Lookup }
 import ./nibbles { Checker, Expected, Rules }
@@ -13,7 +13,7 @@ import ./prefixes { prefix_size }
 import ./rows { Drafts, RowPlan }
 import ./totals { Adder, Totals }
 
-// Each record of a group has room for the layout's longest row, however short it is itself.
+// Each record of a bundle has room for the layout's longest row, however short it is itself.
 const max_draft_bytes = 2 << 20
 
 pub type Unpacker {
@@ -112,7 +112,7 @@ fn expected_nibbles(fields: Fields) -> List<Expected> {
   expected
 }
 
-// Buffers that each group uses in turn.
+// Buffers that each bundle uses in turn.
 pub type Scratch { members_by_type: List<Members>, drafts: Drafts }
 
 pub fn Unpacker.new_scratch(self) -> Scratch {
@@ -177,7 +177,7 @@ fn Unpacker.write_lines(
   claim has_gained(old outcome, old outcome.records, outcome, outcome.records, result, start.number)
 
   spec var lines: List<Line> = []
-  var starts = [Size(0); group_size + 1]
+  var starts = [Size(0); bundle_size + 1]
   var written: Size = outcome.records.size, number = start.number, from: Size = 0
   loop {
     invariant number == start.number + lines.size, written <= outcome.records.size
@@ -190,7 +190,7 @@ fn Unpacker.write_lines(
     records = Records { bytes: packed, starts }
     scratch.drafts.make_room(count)
     @draft_rows(edit scratch, edit outcome.totals, records, count)
-    added = @write_group(edit outcome, edit written, scratch.drafts, records, count, Position {
+    added = @write_bundle(edit outcome, edit written, scratch.drafts, records, count, Position {
       number,
       offset: start.offset,
     })
@@ -211,30 +211,30 @@ fn Unpacker.write_lines(
   proof_only(lines)
 }
 
-// Finds where a group of whole records starts, from `from` on, and returns how many it has. The
+// Finds where a bundle of whole records starts, from `from` on, and returns how many it has. The
 // start after those is where the last one ends.
 fn Unpacker.find_records(
   self,
-  edit starts: [Size; group_size + 1],
+  edit starts: [Size; bundle_size + 1],
   packed: [u8],
   from: Size,
 ) -> Size {
   proved require from <= packed.size
 
   // Each record starts where the one before ends, so that no byte is skipped or read twice.
-  claim result <= group_size, starts[0] == from, starts[result] <= packed.size
+  claim result <= bundle_size, starts[0] == from, starts[result] <= packed.size
   claim every i in 0..result { @is_record(packed, starts[i], starts[i + 1]) }
   claim @count_from(packed, from) == result + @count_from(packed, starts[result])
   claim result > 0 or @count_from(packed, from) == Int(from < packed.size)
 
   if not @layout.is_variable {
     length = @layout.length
-    count = min((packed.size - from) / length, group_size)
+    count = min((packed.size - from) / length, bundle_size)
     for i in 0..=count { starts[i] = from + i * length }
     return count
   }
 
-  most = (max_draft_bytes / @max_line_size()).clamp(1, group_size)
+  most = (max_draft_bytes / @max_line_size()).clamp(1, bundle_size)
   var at = from
   starts[0] = from
   for count in 0..most {
@@ -249,7 +249,7 @@ fn Unpacker.find_records(
 
 // Adds each record's draft to `outcome.records[..written]`, or rejects it if it has none. `start`
 // has the number of the first, and the offset of `records.bytes`.
-fn Unpacker.write_group(
+fn Unpacker.write_bundle(
   self,
   edit outcome: Outcome,
   edit written: Size,
@@ -295,7 +295,7 @@ fn Unpacker.write_group(
   proof_only(lines)
 }
 
-// A record's line is its draft, unless that's empty. The first is at `from` in its group.
+// A record's line is its draft, unless that's empty. The first is at `from` in its bundle.
 spec fn are_drafted(lines: [Line], drafts: Drafts, from: Int) -> Bool {
   every i, line in lines {
     draft = drafts.row(from + i)
@@ -303,7 +303,7 @@ spec fn are_drafted(lines: [Line], drafts: Drafts, from: Int) -> Bool {
   }
 }
 
-// Drafts and adds up the sound records of a group, and leaves the others' rows empty.
+// Drafts and adds up the sound records of a bundle, and leaves the others' rows empty.
 fn Unpacker.draft_rows(
   self,
   edit scratch: Scratch,
@@ -397,7 +397,7 @@ simd fn Unpacker.sort_by_type(
   records: Records,
   count: Size,
 ) {
-  require count <= group_size
+  require count <= bundle_size
 
   (type_at, type_size) = (u16(@layout.type_at), @layout.type_size)
   for position in 0..count {
@@ -420,7 +420,7 @@ simd fn Unpacker.copy_rows(
   to: Size,
   number: Size,
 ) -> (Size, ProofOnly<List<Line>>) {
-  require from <= to <= group_size
+  require from <= to <= bundle_size
   proved require written <= rows.size
   claim result.0 <= to - from, from + result.0 == to or drafts.row(from + result.0).size == 0
   claim result.1.size == result.0, are_drafted(result.1, drafts, from)

@@ -10,7 +10,7 @@ import ./amounts { Picture }
 import ./buffers { Lane, Lanes, Vector, first_lanes, load, store_lanes, vector_size }
 import ./cells
 import ./code_page { CodePage }
-import ./groups { Member, Members, group_size }
+import ./bundles { Member, Members, bundle_size }
 import ./layout { Layout, RecordType, Repeat, SignCodes, type_column }
 import ./nibbles { Nibble, nibble_of }
 import ./prefixes
@@ -323,17 +323,17 @@ fn Strip.add(edit self, amount: Amount) {
   @placed = proof_only(@placed + [amount])
 }
 
-// A group's lines. Each has a comma in place of its ending, and `text` has slack.
+// A bundle's lines. Each has a comma in place of its ending, and `text` has slack.
 pub data Lines { text: [u8], ends: [Size] }
 
 pub type Cursors {
   // How far each line has been read, which is never past its end.
-  pub at: [Size; group_size] = [0; group_size],
+  pub at: [Size; bundle_size] = [0; bundle_size],
   // The strip's cells in each line. From its lowest byte up, a word says where the last cell ends,
   // then where those before it do, and then has a 0. Those count from where the strip starts.
-  cell_ends: [u64; group_size] = [0; group_size],
+  cell_ends: [u64; bundle_size] = [0; bundle_size],
   // The size of each line's record, if its type has a count.
-  sizes: [Size; group_size] = [0; group_size],
+  sizes: [Size; bundle_size] = [0; bundle_size],
 }
 
 pub fn Cursors.new() -> Cursors { Cursors {} }

@@ -1,4 +1,4 @@
-// Why the groups of a batch have each of its lines once.
+// Why the bundles of a batch have each of its lines once.
 part of pack
 
 // They're all the lines that end before `end`.

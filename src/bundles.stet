@@ -1,20 +1,20 @@
-// A batch is converted in groups of records, which are sorted by type. Each step of a type's plan
+// A batch is converted in bundles of records, which are sorted by type. Each step of a type's plan
 // is then one short loop over that type's records, with its constants in registers and no branch on
 // the type.
 
-// A group and what's made from it should stay in a core's first cache.
-pub const group_size = 128
+// A bundle and what's made from it should stay in a core's first cache.
+pub const bundle_size = 128
 
-pub type Member = u8 where it < group_size
+pub type Member = u8 where it < bundle_size
 
-// The positions in their group of one type's records.
-pub type Members { positions: [Member; group_size] = [0; group_size], count: Int = 0 }
-  where 0 <= count <= group_size
+// The positions in their bundle of one type's records.
+pub type Members { positions: [Member; bundle_size] = [0; bundle_size], count: Int = 0 }
+  where 0 <= count <= bundle_size
 
 pub fn Members.new() -> Members { Members {} }
 
 pub inline fn Members.all(self) -> [Member] {
-  claim result.size <= group_size
+  claim result.size <= bundle_size
 
   @positions[..@count]
 }
@@ -35,7 +35,7 @@ pub inline fn Members.retain(edit self, is_kept: fn(Member) -> Bool) {
     // The list starts with the members that have been kept so far.
     invariant @positions[..kept] == (old @positions)[..i].filter(is_kept)
     invariant every earlier in 0..i { asks(is_kept, (old @positions)[earlier]) returns _ }
-    invariant every later in i..group_size { @positions[later] == (old @positions)[later] }
+    invariant every later in i..bundle_size { @positions[later] == (old @positions)[later] }
 
     // With no branch here, each pass would wait to learn where the one before had stored.
     position = @positions[i]
@@ -67,7 +67,7 @@ pub inline fn Members.remove_where(edit self, matches: fn(Member) -> Bool) -> Me
 // A claim can only say that a closure returned by way of a function.
 inline fn asks(is_kept: fn(Member) -> Bool, member: Member) -> Bool { is_kept(member) }
 
-// A group's packed records, and where each starts. `bytes` has slack after the last.
+// A bundle's packed records, and where each starts. `bytes` has slack after the last.
 pub data Records { bytes: [u8], starts: [Size] }
 
 pub spec fn Records.start(self, position: Int) -> Int { @starts.get(position) else 0 }
