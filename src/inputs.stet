@@ -1,29 +1,10 @@
 // Cuts an input into batches, so that a file of any size takes little memory.
 import io
+import ./batch_sizes { batch_bytes }
 import ./batches { Batch, Position }
 import ./buffers { slack }
 import ./prefixes
 import ./scale { Scale }
-
-// A batch and its output should stay in a core's cache.
-pub const batch_bytes = 1 << 16
-
-// A batch's rows or records are held whole until they're written, and a layout can make them
-// thousands of times the size of their input.
-const max_result_bytes = 2 << 20
-
-// Fixed records take all that they weigh, so every batch of short rows would reach that limit.
-fn most_weight(scale: Scale) -> Size {
-  if scale.is_exact { 1 << 19 } else { max_result_bytes }
-}
-
-// The size of a batch, if each record or line that's converted takes at least `least_read` bytes
-// and turns into at most `most_written`.
-pub fn batch_size(least_read: Size, most_written: Size) -> Size {
-  require least_read > 0, most_written > 0
-
-  min(max(max_result_bytes / most_written, 1) * least_read, batch_bytes)
-}
 
 // A large file is read straight into each batch. Anything else goes through a reader's buffer.
 pub type Input = file(Opened, at: Size) | stream(io.Reader, Opened?)
@@ -278,7 +259,7 @@ pub fn Source.read(edit self, edit batch: Batch) {
     }
     :line(rest, used, scale) => {
       if scale is some(weighing) and rest[used..].has('\n') {
-        size = weighing.fit(rest[used..], most_weight(weighing))
+        size = weighing.fit(rest[used..])
         batch.bytes.clear()
         batch.bytes.extend(rest[used..used + size])
         used += size
@@ -287,7 +268,7 @@ pub fn Source.read(edit self, edit batch: Batch) {
         used = 0
         @input.fill_whole_lines(edit batch.bytes, edit rest, @target_bytes)
         if scale is some(weighing) {
-          rest = batch.bytes.split_off(weighing.fit(batch.bytes, most_weight(weighing))) + rest
+          rest = batch.bytes.split_off(weighing.fit(batch.bytes)) + rest
         }
       }
 

@@ -1,6 +1,7 @@
 import sim
 import system { FakeDisk }
 import tasks
+import ./batch_sizes
 import ./samples { layout_of }
 
 with Fs, Disk, FileInfo, FileControl = FakeDisk.new()
@@ -122,8 +123,8 @@ test "a file that's overwritten while it's read fails the run" {
 }
 
 test "a scale knows a name that comes just before CR LF" {
-  scale = Scale(layout_of("length variable;encoding ascii;record long;filler 96"))
-  expect scale.fit("1,long\r\n".repeat(3), 200) == 16
+  scale = Scale(layout_of("length variable;encoding ascii;record long;filler 96"), 200)
+  expect scale.fit("1,long\r\n".repeat(3)) == 16
 }
 
 // Each is a form of line and up to 32 copies of it, so they're enough for many batches.
@@ -134,7 +135,7 @@ test "a scale ends a batch only when its records would be too large, and loses n
   is_stream: Bool,
 ) {
   types = "record long;type text L;filler 65000;record short;type text S"
-  scale = Scale(layout_of("length variable;encoding ascii;{types}"))
+  (_, scale) = batch_sizes.for_pack(layout_of("length variable;encoding ascii;{types}"))
   forms: List<Text> = ["1,long\n", `"1,","long",` + "\n", "2,short\n", "\n", "3,long\r\n"]
   text =
     kinds.map(kind => forms[kind % forms.size].repeat(1 + kind / 8)).join("") + each("", "4,lo")
@@ -144,7 +145,7 @@ test "a scale ends a batch only when its records would be too large, and loses n
   for batch in all {
     expect seen.is_empty() or seen.ends_with("\n")
     expect batch.start == Position { number: 2 + seen.count("\n"), offset: seen.size }
-    expect batch.bytes.utf8_lossy().count("long") * 65_005 <= max_result_bytes
+    expect batch.bytes.utf8_lossy().count("long") * 65_005 <= 2 << 20
     seen.add(batch.bytes.utf8_lossy())
   }
 

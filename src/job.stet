@@ -3,13 +3,13 @@ import cores
 import csv
 import file_changes
 import io
+import ./batch_sizes
 import ./batches { Batch, Outcome }
 import ./inputs { Input, Source }
 import ./layout { Layout }
 import ./outputs { Writer }
 import ./pack { Packer }
 import ./pipeline { Sink }
-import ./scale { Scale }
 import ./totals { Adder }
 import ./unpack { Unpacker }
 
@@ -31,11 +31,11 @@ pub fn unpack_file(layout: Layout, take input: Input, folder: Path) -> Counts {
     rejects_header: batches.rejects_header("record"),
   }
 
+  batch_size = batch_sizes.for_unpack(unpacker)
   source = if layout.is_variable {
-    sizes = unpacker.extremes().map(((record, line)) => inputs.batch_size(record, line))
-    inputs.prefixed_records(input, sizes.min() else panic("a layout has a record"))
+    inputs.prefixed_records(input, batch_size)
   } else {
-    inputs.records(input, layout.length, inputs.batch_size(layout.length, unpacker.max_line_size()))
+    inputs.records(input, layout.length, batch_size)
   }
 
   run(
@@ -68,15 +68,8 @@ pub fn pack_file(layout: Layout, take input: Input, folder: Path) -> Counts {
     rejects_header: batches.rejects_header("line"),
   }
 
-  // Each of a row's cells ends in a comma or a newline. Rows are often far longer than that, so
-  // where it would call for small reads, they're weighed instead.
-  batch_size = inputs.batch_size(layout.columns.size, layout.length)
-  source = if batch_size < inputs.batch_bytes / 4 {
-    inputs.lines(input, inputs.batch_bytes, Scale(layout))
-  } else {
-    inputs.lines(input, batch_size)
-  }
-
+  (read_size, scale) = batch_sizes.for_pack(layout)
+  source = inputs.lines(input, read_size, scale)
   run(
     destination,
     packer.adder,

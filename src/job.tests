@@ -149,7 +149,7 @@ const amount_and_rest = "{signed_ascii};record r;amount a S9(3)V99"
 
 // Each read and each batch has a cost of its own, so the speed depends on there being few.
 fn expect_large_reads(input_size: Size) {
-  expect Disk.read_at_yielding.calls.size <= 10 + input_size / (inputs.batch_bytes / 4)
+  expect Disk.read_at_yielding.calls.size <= 10 + input_size / (batch_sizes.batch_bytes / 4)
 }
 
 test "long rows of long records are read in large pieces" {

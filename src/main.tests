@@ -6,6 +6,7 @@ import server/scenarios {
   CommandResult, check_concurrent, main_host, read_file, read_file_bytes, run_command,
   start_command, write_file,
 }
+import ./batch_sizes { batch_bytes }
 import ./samples {
   billing_text, from_hex, invoice, invoice_row, layout_text, payment, payment_row, signed_ascii,
   variable_ascii,
@@ -202,7 +203,7 @@ test "whenever an input is cut or grows, it's converted whole or called changed"
   set_time_limit(120s)
   (command, is_large, halves) = (each("unpack", "pack"), each(false, true), each(0, 1, 3))
   operation = each(1..=most_operations)
-  count = if is_large { inputs.batch_bytes / 30 } else { 4 }
+  count = if is_large { batch_bytes / 30 } else { 4 }
   input = if command == "pack" {
     concat([header, "1,{invoice_row}\n".repeat(count)])
   } else {

@@ -5,20 +5,20 @@ import ./cells
 import ./layout { Layout }
 import ./lookup { Lookup }
 
-// `sizes` has the longest record of each type. If it's exact, no record is shorter.
-pub type Scale { names: Lookup, sizes: List<Size>, pub readonly is_exact: Bool }
+// `sizes` has the longest record of each type.
+pub type Scale { names: Lookup, sizes: List<Size>, most_bytes: Size }
 
-pub fn Scale.new(layout: Layout) -> Scale {
+pub fn Scale.new(layout: Layout, most_bytes: Size) -> Scale {
   Scale {
     names: Lookup(layout.types.map(record => copy record.name.bytes)),
     sizes: layout.types.map(record => record.max_size()),
-    is_exact: not layout.is_variable,
+    most_bytes,
   }
 }
 
 // Returns the size of the first whole lines whose records come to at most `most_bytes`. That's at
 // least one line, or all of the text if it has no line ending.
-pub simd fn Scale.fit(self, text: [u8], most_bytes: Size) -> Size {
+pub simd fn Scale.fit(self, text: [u8]) -> Size {
   claim result == text.size or (0 < result < text.size and text[result - 1] == '\n')
 
   var from: Size = 0, weight: Size = 0
@@ -26,7 +26,7 @@ pub simd fn Scale.fit(self, text: [u8], most_bytes: Size) -> Size {
     invariant from == 0 or (from <= text.size and text[from - 1] == '\n')
 
     weight += @weigh(text, from, from + size - Int(size > 0 and text[from + size - 1] == '\r'))
-    if weight > most_bytes and from > 0 { break }
+    if weight > @most_bytes and from > 0 { break }
     from += size + 1
   }
 
