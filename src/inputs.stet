@@ -165,13 +165,20 @@ fn Opened.fill(self, at: Size, edit bytes: List<u8>, from: Size, wanted: Size) -
   size
 }
 
-// `rest` is the start of a record or a line that the last batch had no room for. With a scale, it
-// may have whole lines too. Batches have had the first `used` bytes of those, which saves moving
-// the others each time.
+// `rest` is the start of a record or a line that the last batch had no room for.
 type Unit =
   | record(length: Size)
   | prefixed(rest: List<u8>)
-  | line(rest: List<u8>, used: Size, Scale?)
+  | line(rest: List<u8>)
+  | weighed_line(Scale, Backlog)
+
+// What has been read beyond the last batch, which may have whole lines too. Batches have had the
+// first `used` bytes, which saves moving the others each time.
+type Backlog { bytes: List<u8> = [], used: Size = 0 }
+
+spec fn Backlog.has_left(self, expected: [u8]) -> Bool {
+  @used <= @bytes.size and @bytes[@used..] == expected
+}
 
 pub type Source { input: Input, unit: Unit, target_bytes: Size, next_at: Position }
   claim @target_bytes > 0,
@@ -194,17 +201,18 @@ pub fn prefixed_records(take input: Input, target_bytes: Size) -> Source {
 pub fn lines(take input: Input, target_bytes: Size, scale: Scale? = none) -> Source {
   require target_bytes > 0
 
+  unit: Unit = if scale is some(given) { :weighed_line(given, Backlog {}) } else { :line([]) }
   next_at = Position { number: 2, offset: input.position() }
-  Source { input, unit: :line([], 0, scale), target_bytes, next_at }
+  Source { input, unit, target_bytes, next_at }
 }
 
-// The next batch starts at `next_at`, and what has been read beyond that is in `rest`.
+// The next batch starts at `next_at`, and what has been read beyond that is in the unit.
 spec fn Source.is_in_step(self, contents: [u8]) -> Bool {
   (from, to) = (@next_at.offset, @input.position())
   from <= to <= contents.size and match @unit {
     :record(_) => from == to
-    :prefixed(rest) => rest == contents[from..to]
-    :line(rest, used, _) => used <= rest.size and rest[used..] == contents[from..to]
+    :prefixed(rest) | :line(rest) => rest == contents[from..to]
+    :weighed_line(_, backlog) => backlog.has_left(contents[from..to])
   }
 }
 
@@ -212,7 +220,7 @@ spec fn Source.is_whole(self, bytes: [u8]) -> Bool {
   match @unit {
     :record(length) => length > 0 and bytes.size > 0 and bytes.size % length == 0
     :prefixed(_) => bytes.size > 0 and prefixes.whole_end(bytes, 0) == bytes.size
-    :line(_, _, _) => bytes.last() == '\n'
+    :line(_) | :weighed_line(_, _) => bytes.last() == '\n'
   }
 }
 
@@ -220,7 +228,7 @@ spec fn Source.count_in(self, bytes: [u8]) -> Int {
   match @unit {
     :record(length) => bytes.size.ceil_div(max(length, 1))
     :prefixed(_) => prefixes.count_from(bytes, 0)
-    :line(_, _, _) => bytes.count(byte => byte == '\n')
+    :line(_) | :weighed_line(_, _) => bytes.count(byte => byte == '\n')
   }
 }
 
@@ -257,21 +265,12 @@ pub fn Source.read(edit self, edit batch: Batch) {
         @input.fill_whole_records(edit batch.bytes, edit rest, @target_bytes, batch.start.offset)
       @next_at.number += count
     }
-    :line(rest, used, scale) => {
-      if scale is some(weighing) and rest[used..].has('\n') {
-        size = weighing.fit(rest[used..])
-        batch.bytes.clear()
-        batch.bytes.extend(rest[used..used + size])
-        used += size
-      } else {
-        rest.remove_range(0, used)
-        used = 0
-        @input.fill_whole_lines(edit batch.bytes, edit rest, @target_bytes)
-        if scale is some(weighing) {
-          rest = batch.bytes.split_off(weighing.fit(batch.bytes)) + rest
-        }
-      }
-
+    :line(rest) => {
+      @input.fill_whole_lines(edit batch.bytes, edit rest, @target_bytes)
+      @next_at.number += count_newlines(batch.bytes)
+    }
+    :weighed_line(scale, backlog) => {
+      @input.fill_weighed_lines(edit batch.bytes, edit backlog, @target_bytes, scale)
       @next_at.number += count_newlines(batch.bytes)
     }
   }
@@ -372,6 +371,42 @@ fn Input.fill_whole_lines(
 
     from = wanted
   }
+}
+
+// Takes as many whole lines as the scale allows. It only reads once the backlog has none left.
+fn Input.fill_weighed_lines(
+  edit self,
+  edit bytes: List<u8>,
+  edit backlog: Backlog,
+  target_bytes: Size,
+  scale: Scale,
+) {
+  spec start = (old self).position() - (old backlog.bytes.size - old backlog.used)
+  proved require target_bytes > 0
+  claim every contents: List<u8> {
+    if succeeds
+        and @holds(contents)
+        and 0 <= start <= (old self).position() <= contents.size
+        and (old backlog).has_left(contents[start..(old self).position()]) {
+      start + bytes.size <= @position() <= contents.size
+        and bytes == contents[start..start + bytes.size]
+        and backlog.has_left(contents[start + bytes.size..@position()])
+        and (bytes.last() == '\n' or start + bytes.size == contents.size)
+    }
+  }
+
+  left = backlog.bytes[backlog.used..]
+  if left.has('\n') {
+    bytes.clear()
+    bytes.extend(left[..scale.fit(left)])
+    backlog.used += bytes.size
+    return
+  }
+
+  backlog.bytes.remove_range(0, backlog.used)
+  backlog.used = 0
+  @fill_whole_lines(edit bytes, edit backlog.bytes, target_bytes)
+  backlog.bytes = bytes.split_off(scale.fit(bytes)) + backlog.bytes
 }
 
 simd fn count_newlines(bytes: [u8]) -> Size { bytes.count(byte => byte == '\n') }
