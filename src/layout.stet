@@ -30,27 +30,26 @@ pub fn SignCodes.other_than_zero(self, picture: Picture, is_negative: Bool) -> N
 
 pub type Kind = text | hex | packed(Picture)
 
-// `column` is the field's position in a row of the readable file, counting from 0. Only an optional
-// field has a `blank`, which is its encoding's.
+// `column` is the field's position in a row of the readable file, counting from 0. `optional` is
+// none unless the field may be unset.
 pub data Field {
   name: Text,
-  at: Size,
+  at: Size = 0,
   size: Size,
   kind: Kind,
-  is_totaled: Bool,
-  blank: u8?,
-  column: Size,
-} where kind is not :packed(picture) or size == picture.packed_size()
+  is_totaled: Bool = false,
+  optional: Optional? = none,
+  column: Size = 0,
+}
+  where kind is not :packed(picture) or size == picture.packed_size(),
+    optional is not some(given) or (given.at == at and given.size == size)
 
-pub inline fn Field.optional(self) -> Optional? {
-  claim result?.blank == @blank
-  claim if result is some(optional) { optional.at == @at and optional.size == @size }
-
-  Optional { at: @at, size: @size, blank: try @blank }
+pub fn Field.moved_to(self, at: Size) -> Field {
+  Field { ..self, at, optional: @optional.map(optional => Optional { ..optional, at }) }
 }
 
 pub spec fn Field.is_unset(self, bytes: [u8], start: Int) -> Bool {
-  @optional() is some(optional) and optional.is_unset_in(bytes, start)
+  @optional is some(optional) and optional.is_unset_in(bytes, start)
 }
 
 // The position of a packed field's sign among its record's nibbles.
@@ -77,9 +76,9 @@ pub spec fn Field.is_sound(self, signs: SignCodes, bytes: [u8], start: Int) -> B
 // Unless the layout lists the sign code 0, making a field optional loses none of its values: what's
 // unset would otherwise have been rejected. Every encoding's blank ends in 0.
 pub proof fn Field.loses_no_value(self, signs: SignCodes, bytes: [u8], start: Int) {
-  require @kind is :packed(_), @blank is some(0x20 | 0x40)
+  require @kind is :packed(_), @optional?.blank is some(0x20 | 0x40)
   require not (signs.positive + signs.negative + signs.unsigned).has(0)
-  claim if Field { ..self, blank: none }.is_sound(signs, bytes, start) {
+  claim if Field { ..self, optional: none }.is_sound(signs, bytes, start) {
     @is_sound(signs, bytes, start) and not @is_unset(bytes, start)
   }
 }
@@ -115,7 +114,7 @@ pub inline fn Repeat.read_count(self, bytes: [u8], start: Size) -> u16? {
   claim (result is none) == (@count_at(bytes, start) > @most)
   claim if result is some(count) { count == @count_at(bytes, start) }
 
-  if @count.optional() is some(optional) and optional.is_unset(bytes, start) { return 0 }
+  if @count.optional is some(optional) and optional.is_unset(bytes, start) { return 0 }
 
   // A count may have any number of digits, so it stops growing once it's too large.
   var count = 0
@@ -164,7 +163,7 @@ pub fn RecordType.all_fields(self) -> List<Field> {
   var fields: List<Field> = copy @fields
   for index in 0..Int(repeat.most) {
     for field in repeat.occurrence(index) {
-      fields.push(Field { ..field, at: @size_with(index) + field.at })
+      fields.push(field.moved_to(@size_with(index) + field.at))
     }
   }
 

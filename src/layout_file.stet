@@ -3,8 +3,9 @@
 import codec
 import ./amounts { Picture }
 import ./code_page { CodePage, Encoding }
-import ./layout { Field, Kind, Layout, RecordType, Repeat, SignCodes, column_name, fixed_columns }
+import ./layout { Field, Layout, RecordType, Repeat, SignCodes, column_name, fixed_columns }
 import ./nibbles { Nibble }
+import ./optionals { Optional }
 import ./prefixes { prefix_size }
 
 const max_length = 65_535  // Twice what a mainframe allows for a record of fixed length.
@@ -60,18 +61,11 @@ fn Parser.add_line(edit self, words: [Str]) {
     ["type", "text", code] => @add_type_field(@encode(code))
     ["type", "hex", code] =>
       @add_type_field(codec.from_hex(code) else fail @error("{code} isn't whole bytes in hex"))
-    ["text", name, size] => @add_field(name, @read_size(size), :text)
-    ["hex", name, size] => @add_field(name, @read_size(size), :hex)
-    ["amount" | "number", name, text] | ["amount" | "number", name, text, "optional"] => {
-      picture = Picture.parse(text) else fail @error("{text} isn't a picture such as S9(7)V99")
-      @check_sign_codes(picture)
-      is_totaled = words[0] == "amount"
-      blank: u8? = if words.size == 4 { @encode(" ")[0] } else { none }
-      @add_field(name, picture.packed_size(), :packed(picture), is_totaled, blank)
-      if words[0] == "number" and text.find_in(sign_or_point) is none {
-        @types[@current()].counts.push(name)
-      }
-    }
+    ["text", name, size] => @add_field(Field { name, size: @read_size(size), kind: :text })
+    ["hex", name, size] => @add_field(Field { name, size: @read_size(size), kind: :hex })
+    ["amount" | "number", name, picture] => @add_packed(words[0], name, picture, is_optional: false)
+    ["amount" | "number", name, picture, "optional"] =>
+      @add_packed(words[0], name, picture, is_optional: true)
     ["filler", size] => {
       bytes = @read_size(size)
       @types[@current()].grow(bytes)
@@ -182,29 +176,36 @@ fn Parser.add_type_field(edit self, code: [u8]) {
   record.size += code.size
 }
 
-fn Parser.add_field(
-  edit self,
-  name: Str,
-  size: Size,
-  kind: Kind,
-  is_totaled: Bool = false,
-  blank: u8? = none,
-) {
-  index = @current()
+fn Parser.add_packed(edit self, keyword: Str, name: Str, text: Str, is_optional: Bool) {
+  picture = Picture.parse(text) else fail @error("{text} isn't a picture such as S9(7)V99")
+  @check_sign_codes(picture)
+  (size, is_totaled) = (picture.packed_size(), keyword == "amount")
+  optional: Optional? = if is_optional {
+    Optional { at: 0, size, blank: @encode(" ")[0] }
+  } else {
+    none
+  }
+
+  @add_field(Field { name, size, kind: :packed(picture), is_totaled, optional })
+  if not is_totaled and text.find_in(sign_or_point) is none { @types[@current()].counts.push(name) }
+}
+
+// Puts the field after the last one, and gives it a column.
+fn Parser.add_field(edit self, field: Field) {
+  (index, name) = (@current(), field.name[..])
   @check_name(name)
   if fixed_columns.has(name) or @types[index].has(name) { fail @error("the name {name} is taken") }
 
   column = @column_of(if @types[index].repeat is none { copy name } else { column_name(name, 0) })
   edit record = @types[index]
-  at = record.repeat?.size else record.size
-  field = Field { name, at, size, kind, is_totaled, blank, column }
+  placed = Field { ..field.moved_to(record.repeat?.size else record.size), column }
   if edit record.repeat is some(repeat) {
-    repeat.fields.push(field)
+    repeat.fields.push(placed)
   } else {
-    record.fields.push(field)
+    record.fields.push(placed)
   }
 
-  record.grow(size)
+  record.grow(field.size)
 }
 
 fn Parser.add_repeat(edit self, name: Str, most_word: Str) {

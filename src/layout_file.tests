@@ -124,7 +124,7 @@ test "an amount or a number may be optional, in a group too" {
   fields = "amount optional S9;number m 9 optional;number n 9;repeat n 2;amount x S9 optional # tax"
   parsed = layout_of("{counted.replace("ascii", encoding)};{fields}")
   expect parsed.types[0].all_fields()
-      .filter_map(field => field.optional())
+      .filter_map(field => field.optional)
       .map(optional => (optional.at, Int(optional.blank)))
     == [(5, blank), (7, blank), (8, blank)]
 }

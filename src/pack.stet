@@ -520,8 +520,8 @@ inline fn Packer.read_cell(
   edit record: [u8],
 ) {
   end = field.at + field.size
-  if cell.from == cell.to and field.blank is some(blank) {
-    record[field.at..end].fill(blank)
+  if cell.from == cell.to and field.optional is some(optional) {
+    record[field.at..end].fill(optional.blank)
     return
   }
 
@@ -541,7 +541,7 @@ inline fn Packer.read_cell(
 
       // Blanks and zero bytes end in the code 0, so a value mustn't take that if it would be lost.
       if record[end - 1] == 0
-          and field.optional() is some(optional)
+          and field.optional is some(optional)
           and looks_unset(optional, spread) {
         record[end - 1] = signs.other_than_zero(picture, is_negative) else fail LooksUnset {}
       }

@@ -78,7 +78,7 @@ pub fn RowPlan.new(layout: Layout, record: RecordType) -> RowPlan {
       match cell.field.kind {
         :text => planner.add_text(cell.field)
         :hex => planner.add_hex(cell.field)
-        :packed(picture) if cell.field.optional() is some(optional) =>
+        :packed(picture) if cell.field.optional is some(optional) =>
           planner.add_optional(optional, cell.field, picture)
         :packed(picture) => planner.add_amount(cell.field, picture)
       }

@@ -58,7 +58,7 @@ fn Limb.new(field: Field, index: Size) -> Limb {
     at: u16(field.at + 8 * index),
     digits: min(2 * field.size - 1 - 16 * index, 16),
     sign_byte: u16(field.at + field.size - 1),
-    optional: field.optional(),
+    optional: field.optional,
   }
 }
 
@@ -151,7 +151,7 @@ spec fn Amount.has_grown(
   is_negative: Bool,
 ) -> Bool {
   last = @field.at + @field.size - 1
-  set = added.where_set(@field.optional())
+  set = added.where_set(@field.optional)
   @total(after, is_negative)
     == @total(before, is_negative) + set.sum(2 * @field.at, 2 * last + 1, last, is_negative)
 }

@@ -51,7 +51,7 @@ fn Plan.new(layout: Layout, record: RecordType) -> Plan {
 fn checker_for(fields: Fields, signs: SignCodes) -> Checker {
   claim are_rules_of(result.rules, fields, signs)
 
-  optionals = fields.filter_map(field => field.optional())
+  optionals = fields.filter_map(field => field.optional)
   Checker(expected_nibbles(fields), optionals, signs.positive + signs.negative, signs.unsigned)
 }
 

@@ -134,7 +134,7 @@ fn Stage.new(section: Section, signs: SignCodes) -> Stage? {
     match field.kind {
       :text => stage.steps.push(:text(cell))
       :hex => stage.steps.push(:hex(cell))
-      :packed(picture) if field.optional() is not none => {
+      :packed(picture) if field.optional is not none => {
         var strip = Strip { at: cell.at }
         if not strip.has_room_for(cell, picture) or writes_code_zero(signs, picture) { return none }
         strip.add(Amount(cell, picture, signs, 0))

@@ -233,7 +233,7 @@ spec fn Amount.has_its(self, limbs: [Limb], count: Int) -> Bool {
     limb.at == @field.at + 8 * index
       and limb.digits == @digits_in(index + 1) - 16 * index
       and limb.sign_byte == @field.at + @field.size - 1
-      and limb.optional == @field.optional()
+      and limb.optional == @field.optional
   }
 }
 
@@ -260,7 +260,7 @@ proof fn limbs_join_up(
   is_negative: Bool,
 ) {
   spec (from, sign_byte) = (2 * amount.field.at, amount.field.at + amount.field.size - 1)
-  spec set = added.where_set(amount.field.optional())
+  spec set = added.where_set(amount.field.optional)
 
   require count >= 0,
     amount.has_its(limbs, count),
@@ -283,7 +283,7 @@ proof fn limbs_join_up(
 
 proof fn sums_join(earlier: Addends, later: Addends, both: Addends, field: Field) {
   spec (from, last) = (2 * field.at, field.at + field.size - 1)
-  spec optional = field.optional()
+  spec optional = field.optional
 
   require later == Addends { ..earlier, starts: later.starts }
   require both == Addends { ..earlier, starts: earlier.starts + later.starts }

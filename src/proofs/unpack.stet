@@ -29,7 +29,7 @@ spec fn is_expected_by(expected: [Expected], fields: [Field], count: Int) -> Boo
 
 spec fn are_rules_of(rules: Rules, fields: [Field], signs: SignCodes) -> Bool {
   is_expected_by(rules.expected, fields, fields.size)
-    and rules.optionals == fields.filter_map(field => field.optional())
+    and rules.optionals == fields.filter_map(field => field.optional)
     and rules.signed_codes == signs.positive + signs.negative
     and rules.unsigned_codes == signs.unsigned
 }
@@ -37,7 +37,7 @@ spec fn are_rules_of(rules: Rules, fields: [Field], signs: SignCodes) -> Bool {
 // Fields don't overlap, so one that's unset excuses its own bytes and no other field's.
 proof fn only_its_own_bytes_are_excused(fields: Fields, index: Int, bytes: [u8], start: Int) {
   spec field = fields[index]
-  spec optionals = fields.filter_map(each_field => each_field.optional())
+  spec optionals = fields.filter_map(each_field => each_field.optional)
 
   require 0 <= index < fields.size
 
