@@ -33,8 +33,8 @@ pub type ReadingPlan { template: List<u8>, length: u16, record: RecordType, stag
 type Stage { steps: List<Step>, run: Run? }
 
 // Each step starts at the comma after a cell, and reads some commas before any cell of its own.
-// An optional amount has a strip of its own.
-type Step = commas(Commas) | strip(Strip) | optional(Commas, Strip) | text(Cell) | hex(Cell)
+// An optional amount has a strip of its own, which the rows where it's empty skip.
+type Step = commas(Commas) | strip(Strip, is_optional: Bool) | text(Cell) | hex(Cell)
 type Cell { commas: Commas, at: u16, size: u16 }
 
 // An amount in a strip. It has `lane` for its sign, and then one for each character of its widest
@@ -134,22 +134,9 @@ fn Stage.new(section: Section, signs: SignCodes) -> Stage? {
     match field.kind {
       :text => stage.steps.push(:text(cell))
       :hex => stage.steps.push(:hex(cell))
-      :packed(picture) if field.optional is not none => {
-        var strip = Strip { at: cell.at }
-        if not strip.has_room_for(cell, picture) or writes_code_zero(signs, picture) { return none }
-        strip.add(Amount(cell, picture, signs, 0))
-        stage.steps.push(:optional(commas, strip))
-      }
       :packed(picture) => {
-        if not (stage.steps.last() is some(:strip(last)) and last.has_room_for(cell, picture)) {
-          strip = Strip { at: cell.at }
-          if not strip.has_room_for(cell, picture) { return none }
-          stage.steps.push(:strip(strip))
-        }
-
-        if edit stage.steps.last() is some(:strip(strip)) {
-          strip.add(Amount(cell, picture, signs, strip.size))
-        }
+        is_optional = field.optional is not none
+        if not stage.add_amount(cell, picture, signs, is_optional) { return none }
       }
     }
   }
@@ -157,6 +144,25 @@ fn Stage.new(section: Section, signs: SignCodes) -> Stage? {
   commas = stage.skip_commas(section.commas_after)
   if commas > 0 { stage.steps.push(:commas(commas)) }
   stage
+}
+
+// Returns false if no strip can read it.
+fn Stage.add_amount(
+  edit self,
+  cell: Cell,
+  picture: Picture,
+  signs: SignCodes,
+  is_optional: Bool,
+) -> Bool {
+  can_share = not is_optional
+    and @steps.last() is some(:strip(last, false))
+    and last.has_room_for(cell, picture)
+  if not can_share { @steps.push(:strip(Strip { at: cell.at }, is_optional)) }
+
+  some(:strip(strip, _)) = edit @steps.last() else panic("the last step is a strip")
+  if not strip.has_room_for(cell, picture) { return false }
+  strip.add(Amount(cell, picture, signs, strip.size))
+  not (is_optional and writes_code_zero(signs, picture))
 }
 
 fn writes_code_zero(signs: SignCodes, picture: Picture) -> Bool {
@@ -461,13 +467,14 @@ fn Stage.read(
   for step in @steps {
     match step {
       :commas(count) => read_commas(count, lines, edit cursors, edit members)
-      :strip(strip) => {
-        strip.find_cells(lines, edit cursors, edit members)
-        strip.read(lines.text, cursors, edit members, edit records, length)
-      }
-      :optional(commas, strip) => {
+      :strip(strip, is_optional) => {
         // The template has blanks for the fields that are unset.
-        unset = take_empty_cells(commas, lines, edit cursors, edit members)
+        unset = if is_optional {
+          take_empty_cells(strip.commas, lines, edit cursors, edit members)
+        } else {
+          Members()
+        }
+
         strip.find_cells(lines, edit cursors, edit members)
         strip.read(lines.text, cursors, edit members, edit records, length)
         for member in unset.all() { members.add(member) }
