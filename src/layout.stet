@@ -5,7 +5,6 @@ import ./nibbles { Nibble, decimal_value, nibble_of }
 import ./optionals { Optional }
 import ./prefixes
 
-// The first code of each list is the one that packing writes, unless a value would then look unset.
 pub data SignCodes {
   positive: List<Nibble> = [],
   negative: List<Nibble> = [],
@@ -23,9 +22,19 @@ pub fn SignCodes.negative_table(self) -> [u8; 16] {
   masks
 }
 
+// The codes that a value may be packed with.
+inline fn SignCodes.codes_for(self, picture: Picture, is_negative: Bool) -> [Nibble] {
+  if not picture.is_signed { @unsigned } else if is_negative { @negative } else { @positive }
+}
+
+// The code that packing writes, unless an optional field's value would then look unset.
+pub inline fn SignCodes.usual_code(self, picture: Picture, is_negative: Bool) -> Nibble {
+  @codes_for(picture, is_negative)[0]
+}
+
+// The code for such a value. Blanks and zero bytes end in the code 0, so any other will do.
 pub fn SignCodes.other_than_zero(self, picture: Picture, is_negative: Bool) -> Nibble? {
-  codes = if is_negative { @negative } else if picture.is_signed { @positive } else { @unsigned }
-  codes.first_where(code => code != 0)
+  @codes_for(picture, is_negative).first_where(code => code != 0)
 }
 
 pub type Kind = text | hex | packed(Picture)

@@ -533,13 +533,7 @@ inline fn Packer.read_cell(
     :packed(picture) => {
       is_negative = picture.read_cell(text, cell.from, cell.to, edit spread, field.sign_at())
       signs = @layout.signs
-      record[end - 1] = if picture.is_signed {
-        [signs.positive[0], signs.negative[0]][Int(is_negative)]
-      } else {
-        signs.unsigned[0]
-      }
-
-      // Blanks and zero bytes end in the code 0, so a value mustn't take that if it would be lost.
+      record[end - 1] = signs.usual_code(picture, is_negative)
       if record[end - 1] == 0
           and field.optional is some(optional)
           and looks_unset(optional, spread) {

@@ -161,13 +161,12 @@ fn Stage.add_amount(
 
   some(:strip(strip, _)) = edit @steps.last() else panic("the last step is a strip")
   if not strip.has_room_for(cell, picture) { return false }
-  strip.add(Amount(cell, picture, signs, strip.size))
-  not (is_optional and writes_code_zero(signs, picture))
-}
+  amount = Amount(cell, picture, signs, strip.size)
 
-fn writes_code_zero(signs: SignCodes, picture: Picture) -> Bool {
-  if not picture.is_signed { return signs.unsigned[0] == 0 }
-  signs.positive[0] == 0 or signs.negative[0] == 0
+  // With the code 0, some values would look unset, and a strip can't give those another code.
+  if is_optional and (amount.positive == 0 or amount.negative == 0) { return false }
+  strip.add(amount)
+  true
 }
 
 // Adds steps for as many of the commas as a cell's step can't read, and returns the rest.
@@ -196,11 +195,9 @@ fn Amount.new(cell: Cell, picture: Picture, signs: SignCodes, lane: Size) -> Amo
     signs.unsigned.first() == result.positive
   }
 
-  if picture.is_signed {
-    Amount { cell, picture, positive: signs.positive[0], negative: signs.negative[0], lane }
-  } else {
-    Amount { cell, picture, positive: signs.unsigned[0], negative: 0, lane }
-  }
+  positive = signs.usual_code(picture, is_negative: false)
+  negative = signs.usual_code(picture, is_negative: true)
+  Amount { cell, picture, positive, negative, lane }
 }
 
 fn Amount.end(self) -> Size { @lane + @picture.max_cell_size() }
