@@ -1,6 +1,7 @@
 // What a file's records look like. src/layout_file.stet reads this from the user's description.
 import ./amounts { Picture }
 import ./code_page { CodePage }
+import ./lookup { Lookup }
 import ./nibbles { Nibble, decimal_value, nibble_of }
 import ./optionals { Optional }
 import ./prefixes
@@ -231,5 +232,8 @@ pub fn Layout.blank_record(self, record: RecordType) -> List<u8> {
   bytes[@type_at..@type_at + @type_size].copy_from(record.code)
   bytes
 }
+
+// Finds a type's index by its name.
+pub fn Layout.type_names(self) -> Lookup { Lookup(@types.map(record => copy record.name.bytes)) }
 
 pub fn Layout.header(self) -> Text { @columns.join(",") + "\n" }

@@ -59,9 +59,7 @@ test "a blank line, a line that isn't UTF-8 and a last line with no ending are a
 }
 
 // Reads every row cell by cell.
-fn Packer.without_plans(self) -> Packer {
-  Packer { ..self, plans: @plans.map(plan => RecordPlan { ..plan, usual: none }) }
-}
+fn Packer.without_plans(self) -> Packer { Packer { ..self, plans: List.filled(@plans.size, none) } }
 
 test "the plans change nothing, however the rows are edited" (edits: u8) {
   model = any_layout()
@@ -90,7 +88,7 @@ test "the plans take every row that unpack writes" (count: u8) {
   model = any_layout()
   layout = parsed(model)
   packer = Packer(layout)
-  if packer.plans.any(plan => plan.usual is none) { return }
+  if packer.plans.any(plan => plan is none) { return }
   var text = unpack_batch(Unpacker(layout), batch_of(any_records(model, count % 12))).records
   size = text.size
   text.grow_by(slack, 0)

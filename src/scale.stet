@@ -10,7 +10,7 @@ pub type Scale { names: Lookup, sizes: List<Size>, most_bytes: Size }
 
 pub fn Scale.new(layout: Layout, most_bytes: Size) -> Scale {
   Scale {
-    names: Lookup(layout.types.map(record => copy record.name.bytes)),
+    names: layout.type_names(),
     sizes: layout.types.map(record => record.max_size()),
     most_bytes,
   }
