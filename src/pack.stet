@@ -1,15 +1,14 @@
 // From rows of CSV to packed records. Most rows are packed by src/usual_rows.stet, and the ones
 // that it gives up on go to src/cell_reader.stet.
-part proofs/pack
-
 import masks
 import ./batches { Batch, Fault, Outcome, Position }
-import ./buffers { first_lanes, load, slack, vector_size }
+import ./buffers { slack, vector_size }
 import ./cell_reader { CellReader, RowScratch }
 import ./cells { Span }
 import ./code_page { CodePage }
 import ./bundles { Member, Members, Records, bundle_size }
 import ./layout { Layout }
+import ./line_bounds { LineBounds, are_rising, lines_in, newlines_in }
 import ./lookup { Lookup }
 import ./prefixes
 import ./totals { Adder }
@@ -38,12 +37,9 @@ pub type Packer {
 // Fixed records are packed in the outcome itself, and variable ones in `places`.
 pub type Scratch { bundle: Bundle, row: RowScratch, places: List<u8> }
 
-// Up to `bundle_size` lines, with where each starts and ends. `starts` also has the next line's,
-// and room for those of a whole vector of newlines.
+// The lines that are being packed, and how far each has got.
 type Bundle {
-  count: Int where 0 <= it <= bundle_size = 0,
-  starts: [Size; bundle_size + vector_size + 1] = [0; bundle_size + vector_size + 1],
-  ends: [Size; bundle_size] = [0; bundle_size],
+  lines: LineBounds = LineBounds(),
   cursors: Cursors = Cursors(),
   members_by_type: List<Members>,
 }
@@ -62,12 +58,6 @@ pub fn Packer.new_scratch(self) -> Scratch {
     row: @reader.new_scratch(),
     places: [],
   }
-}
-
-spec fn newlines_in(text: [u8]) -> Int { text.count(byte => byte == '\n') }
-
-spec fn lines_in(text: [u8]) -> Int {
-  newlines_in(text) + Int(text.last() is some(last) and last != '\n')
 }
 
 // Adds the batch's results to `outcome`. The batch is spoiled.
@@ -92,11 +82,11 @@ pub fn Packer.convert(self, edit batch: Batch, edit scratch: Scratch, edit outco
     invariant every at in from..size { text[at] == input[at] }
     invariant outcome.count() == old outcome.count() + newlines_in(input[..from])
 
-    scratch.bundle.find_lines(text, from, size, most_lines)
-    count = scratch.bundle.count
+    scratch.bundle.lines.find(text, from, size, most_lines)
+    count = scratch.bundle.lines.count
     if count == 0 { break }
 
-    proof lines_are_counted(input, text, scratch.bundle.starts, count, size)
+    proof line_bounds.lines_are_counted(input, text, scratch.bundle.lines.starts, count, size)
     start = Position { number, offset: batch.start.offset }
     if @layout.is_variable {
       var places = replace(edit scratch.places, [])
@@ -115,7 +105,7 @@ pub fn Packer.convert(self, edit batch: Batch, edit scratch: Scratch, edit outco
     }
 
     number += count
-    from = scratch.bundle.starts[count]
+    from = scratch.bundle.lines.starts[count]
   }
 
   // What's left of "12.34" in a file that was cut off would look like a sound amount.
@@ -139,21 +129,22 @@ fn Packer.pack_bundle(
   edit out: [u8],
   edit outcome: Outcome,
 ) -> List<Member> {
-  spec count = old scratch.bundle.count
-  spec starts = old scratch.bundle.starts
+  spec count = old scratch.bundle.lines.count
+  spec starts = old scratch.bundle.lines.starts
   proved require are_rising(starts, count)
   claim outcome.rejected == old outcome.rejected + result.size, result.size <= count
-  claim outcome.converted == old outcome.converted, scratch.bundle.starts == starts
+  claim outcome.converted == old outcome.converted, scratch.bundle.lines.starts == starts
   claim every at in starts[count]..text.size { text[at] == (old text)[at] }
 
   length = @layout.length
   edit bundle = scratch.bundle
-  @sort_by_type(edit bundle, edit text)
+  bundle.lines.end_with_commas(edit text)
+  @sort_by_type(edit bundle, text)
   left = @pack_usual_rows(edit bundle, text, edit out)
 
   var rejects = List<Member>()
   for member in left.all() {
-    line = Span { from: bundle.starts[member], to: bundle.ends[member] }
+    line = Span { from: bundle.lines.starts[member], to: bundle.lines.ends[member] }
     (type_index, size) = @reader.pack_row(text, line, edit scratch.row) catch fault {
       position = Position { number: start.number + member, offset: start.offset + line.from }
       outcome.reject(position, fault, @ascii.spell(text[line.from..line.to]))
@@ -175,85 +166,15 @@ fn Packer.pack_bundle(
   rejects
 }
 
-spec fn has_no_newline(text: [u8], from: Int, to: Int) -> Bool {
-  0 <= from and to <= text.size and every at in from..to { text[at] != '\n' }
-}
-
-// Each of the first `count` starts is followed by one whole line, and then by the next start.
-spec fn are_lines(text: [u8], starts: [Size], count: Int) -> Bool {
-  0 <= count < starts.size and every i in 0..count {
-    starts[i] < starts[i + 1] <= text.size
-      and text[starts[i + 1] - 1] == '\n'
-      and has_no_newline(text, starts[i], starts[i + 1] - 1)
-  }
-}
-
-// Finds where up to `most` whole lines of `text[from..to]` start.
-simd fn Bundle.find_lines(edit self, text: [u8], from: Size, to: Size, most: Size) {
-  require most <= bundle_size
-  proved require from <= to <= text.size
-  claim @starts[0] == from, @starts[@count] <= to, are_lines(text, @starts, @count)
-  claim @count == most or has_no_newline(text, @starts[@count], to)
-
-  var at = from, count = 0
-  @starts[0] = from
-  while at < to and count < most {
-    count = add_starts(edit @starts, count, text, at, to)
-    at += vector_size
-  }
-
-  @count = min(count, most)
-}
-
-// Adds the lines that end in the vector at `text[at]` to the `known` ones, and returns the count.
-inline fn add_starts(edit starts: [Size], known: Int, text: [u8], at: Size, to: Size) -> Int {
-  proved require at < to <= text.size, are_all_lines(text, starts, known, at)
-  claim starts[0] == (old starts)[0], are_all_lines(text, starts, result, min(at + vector_size, to))
-
-  block = load(text, at)
-  (in_block, in_text) = (masks.bitmask_x64(k => block[k] == '\n'), first_lanes(to - at))
-  var newlines = in_block & in_text, count = known
-
-  spec var seen = at
-
-  // A start is stored even if there's none, since a branch would be hard to predict.
-  loop {
-    invariant at <= seen <= min(at + vector_size, to), starts[0] == (old starts)[0]
-    invariant are_all_lines(text, starts, count, seen)
-    invariant every k in 0..64 {
-      has_bit(newlines, k) == (seen <= at + k < to and text[at + k] == '\n')
-    }
-
-    next = at + masks.first_set_bit(newlines) + 1
-    starts[count + 1] = next
-    count += Int(newlines != 0)
-    spec seen = if newlines != 0 { next } else { seen }
-    newlines = masks.clear_first_set_bit(newlines)
-
-    if newlines == 0 { return count }
-  }
-}
-
-// Puts a comma in place of each line's ending, and sorts the lines whose first two cells are plain.
-simd fn Packer.sort_by_type(self, edit bundle: Bundle, edit text: [u8]) {
-  proved require are_rising(bundle.starts, bundle.count)
-  claim bundle.count == old bundle.count, bundle.starts == old bundle.starts
-  claim every at in bundle.starts[bundle.count]..text.size { text[at] == (old text)[at] }
-
-  for member in 0..bundle.count {
-    (start, newline) = (bundle.starts[member], bundle.starts[member + 1] - 1)
-    end = newline - Int(newline > start and text[newline - 1] == '\r')
-    bundle.ends[member] = end
-    text[end] = ','
-  }
-
-  for member in 0..bundle.count {
-    start = bundle.starts[member]
+// Sorts the lines whose first two cells are plain.
+simd fn Packer.sort_by_type(self, edit bundle: Bundle, text: [u8]) {
+  for member in 0..bundle.lines.count {
+    start = bundle.lines.starts[member]
     block = text[start..start + vector_size]
     marks = masks.bitmask_x64(k => (block[k] == ',') | (block[k] == '"'))
     number_end = masks.first_set_bit(marks)
     name_end = masks.first_set_bit(masks.clear_first_set_bit(marks))
-    if name_end >= vector_size or start + name_end > bundle.ends[member] { continue }
+    if name_end >= vector_size or start + name_end > bundle.lines.ends[member] { continue }
     if block[number_end] != ',' { continue }
 
     type_index = @names.find(text, start + number_end + 1, name_end - number_end - 1) else continue
@@ -265,7 +186,7 @@ simd fn Packer.sort_by_type(self, edit bundle: Bundle, edit text: [u8]) {
 // Returns the lines that are still to be read, in order.
 fn Packer.pack_usual_rows(self, edit bundle: Bundle, text: [u8], edit out: [u8]) -> Members {
   var packed = 0
-  lines = Lines { text, ends: bundle.ends }
+  lines = Lines { text, ends: bundle.lines.ends }
   for type_index, edit members in bundle.members_by_type {
     if members.all().is_empty() { continue }
     if @plans[type_index] is some(plan) {
@@ -278,14 +199,14 @@ fn Packer.pack_usual_rows(self, edit bundle: Bundle, text: [u8], edit out: [u8])
   }
 
   var left = Members()
-  if packed == bundle.count { return left }
+  if packed == bundle.lines.count { return left }
 
   var is_packed = [false; bundle_size]
   for members in bundle.members_by_type {
     for member in members.all() { is_packed[member] = true }
   }
 
-  for member in 0..bundle.count {
+  for member in 0..bundle.lines.count {
     if not is_packed[member] { left.add(u8(member)) }
   }
 

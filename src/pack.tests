@@ -95,8 +95,9 @@ test "the plans take every row that unpack writes" (count: u8) {
 
   var bundle = Bundle { members_by_type: List.filled(layout.types.size, Members()) }
   var out = List.filled(12 * layout.length + slack, u8(0))
-  bundle.find_lines(text, 0, size, bundle_size)
-  packer.sort_by_type(edit bundle, edit text)
+  bundle.lines.find(text, 0, size, bundle_size)
+  bundle.lines.end_with_commas(edit text)
+  packer.sort_by_type(edit bundle, text)
 
   // A type's name is only looked for in its line's first vector.
   left = if model.types[0].name.size < vector_size { 0 } else { count % 12 }

@@ -1,5 +1,5 @@
 // Why the bundles of a batch have each of its lines once.
-part of pack
+part of line_bounds
 
 // They're all the lines that end before `end`.
 spec fn are_all_lines(text: [u8], starts: [Size], count: Int, end: Int) -> Bool {
@@ -8,7 +8,7 @@ spec fn are_all_lines(text: [u8], starts: [Size], count: Int, end: Int) -> Bool 
     and has_no_newline(text, starts[count], end)
 }
 
-spec fn are_rising(starts: [Size], count: Int) -> Bool {
+pub spec fn are_rising(starts: [Size], count: Int) -> Bool {
   0 <= count < starts.size and every i in 0..count { starts[i] <= starts[count] }
 }
 
@@ -21,7 +21,7 @@ proof fn no_line_ends(text: [u8], from: Int, to: Int) {
 }
 
 // `text` is `input`, but for the lines before these, whose endings have been replaced.
-proof fn lines_are_counted(input: [u8], text: [u8], starts: [Size], count: Int, size: Int) {
+pub proof fn lines_are_counted(input: [u8], text: [u8], starts: [Size], count: Int, size: Int) {
   require are_lines(text, starts, count), starts[count] <= size, size <= min(input.size, text.size)
   require every at in starts[0]..size { text[at] == input[at] }
   decreases count
