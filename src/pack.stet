@@ -10,16 +10,9 @@ import ./bundles { Member, Members, Records, bundle_size }
 import ./layout { Layout }
 import ./line_bounds { LineBounds, are_rising, lines_in, newlines_in }
 import ./lookup { Lookup }
-import ./prefixes
+import ./places { Places }
 import ./totals { Adder }
 import ./usual_rows { Cursors, Lines, ReadingPlan }
-
-// Room is made for a record for every line of a bundle, so a bundle of long records has fewer
-// lines. Variable records seldom use all their room, so more of it fits in a cache.
-table max_bundle_bytes(is_variable: Bool) -> Size {
-  false => 1 << 17
-  true  => 2 << 20
-}
 
 pub type Packer {
   layout: Layout,
@@ -34,8 +27,8 @@ pub type Packer {
   ascii: CodePage,
 }
 
-// Fixed records are packed in the outcome itself, and variable ones in `places`.
-pub type Scratch { bundle: Bundle, row: RowScratch, places: List<u8> }
+// Buffers that each batch uses in turn. `spare` is lent to its places.
+pub type Scratch { bundle: Bundle, row: RowScratch, spare: List<u8> }
 
 // The lines that are being packed, and how far each has got.
 type Bundle {
@@ -56,7 +49,7 @@ pub fn Packer.new_scratch(self) -> Scratch {
   Scratch {
     bundle: Bundle { members_by_type: List.filled(@plans.size, Members()) },
     row: @reader.new_scratch(),
-    places: [],
+    spare: [],
   }
 }
 
@@ -71,11 +64,10 @@ pub fn Packer.convert(self, edit batch: Batch, edit scratch: Scratch, edit outco
 
   spec input = batch.bytes
   size = batch.bytes.size
-  length = @layout.length
   batch.bytes.grow_by(slack, 0)
   edit text = batch.bytes[..]
-  var written = outcome.records.size, records = replace(edit outcome.records, [])
-  most_lines = (max_bundle_bytes(@layout.is_variable) / length).clamp(1, bundle_size)
+  var places = Places(@layout, replace(edit outcome.records, []), replace(edit scratch.spare, []))
+  most_lines = places.most_lines()
   var number = batch.start.number, from: Size = 0
   loop {
     invariant from <= size <= text.size, from == 0 or input[from - 1] == '\n'
@@ -88,21 +80,10 @@ pub fn Packer.convert(self, edit batch: Batch, edit scratch: Scratch, edit outco
 
     proof line_bounds.lines_are_counted(input, text, scratch.bundle.lines.starts, count, size)
     start = Position { number, offset: batch.start.offset }
-    if @layout.is_variable {
-      var places = replace(edit scratch.places, [])
-      buffers.make_room(edit places, 0, count * length)
-      rejects = @pack_bundle(edit text, start, edit scratch, edit places, edit outcome)
-      add_prefixed(edit records, places[..count * length], length, rejects)
-      outcome.converted += count - rejects.size
-      written = records.size
-      scratch.places = places
-    } else {
-      buffers.make_room(edit records, written, count * length)
-      rejects = @pack_bundle(edit text, start, edit scratch, edit records[written..], edit outcome)
-      close_gaps(edit records[written..written + count * length], length, rejects)
-      outcome.converted += count - rejects.size
-      written += (count - rejects.size) * length
-    }
+    places.make_room(count)
+    rejects = @pack_bundle(edit text, start, edit scratch, edit places.room(), edit outcome)
+    places.keep(count, rejects)
+    outcome.converted += count - rejects.size
 
     number += count
     from = scratch.bundle.lines.starts[count]
@@ -115,8 +96,7 @@ pub fn Packer.convert(self, edit batch: Batch, edit scratch: Scratch, edit outco
     outcome.reject(position, fault, @ascii.spell(text[from..size - Int(text[size - 1] == '\r')]))
   }
 
-  records.truncate(written)
-  outcome.records = records
+  (outcome.records, scratch.spare) = places.finish()
 }
 
 // Puts each line's record in its own place in `out`, and returns the lines that it rejected.
@@ -211,66 +191,4 @@ fn Packer.pack_usual_rows(self, edit bundle: Bundle, text: [u8], edit out: [u8])
   }
 
   left
-}
-
-// The records before the byte `end`, but for the rejects.
-spec fn without(records: [u8], length: Size, rejects: [Member], end: Int) -> [u8] {
-  last = rejects.last() else return records.slice(0, end) else []
-  without(records, length, rejects[..rejects.size - 1], last * length)
-    + (records.slice(last * length + length, end) else [])
-}
-
-// Moves records down, over the places of the rejects.
-fn close_gaps(edit records: [u8], length: Size, rejects: [Member]) {
-  spec kept = without(old records, length, rejects, old records.size)
-  claim kept.is_prefix_of(records), kept.size == records.size - rejects.size * length
-
-  first = rejects.first() else return
-  var size = Int(first) * length
-  for i, member in rejects {
-    spec next = if i < rejects.size { rejects[i] * length } else { records.size }
-
-    invariant size == next - i * length, 0 <= size <= next
-    invariant if next <= records.size {
-      records[..size] == without(old records, length, rejects[..i], next)
-    }
-
-    invariant every at in next..records.size { records[at] == (old records)[at] }
-
-    from = Int(member) * length + length
-    to = if i + 1 < rejects.size { rejects[i + 1] * length } else { records.size }
-    records.copy_items(from, size, to - from)
-    size += to - from
-  }
-}
-
-// The records in the first `count` places, but for the rejects.
-spec fn prefixed_in(places: [u8], length: Size, rejects: [Member], count: Int) -> [u8] {
-  decreases max(count, 0)
-
-  if count <= 0 { return [] }
-  (before, start) = (prefixed_in(places, length, rejects, count - 1), (count - 1) * length)
-  if count <= bundle_size and rejects.has(u8(count - 1)) { return before }
-  before + (places.slice(start, start + prefixes.length_at(places, start)) else [])
-}
-
-// Adds the record from each place of `length` bytes that isn't a reject's, as far as its prefix
-// says.
-fn add_prefixed(edit records: List<u8>, places: [u8], length: Size, rejects: [Member]) {
-  claim records == old records + prefixed_in(places, length, rejects, places.size / max(length, 1))
-
-  var is_rejected = [false; bundle_size]
-  for done, member in rejects {
-    invariant every other: Member { is_rejected[other] == rejects[..done].has(other) }
-
-    is_rejected[member] = true
-  }
-
-  for member in 0..places.size / length {
-    invariant records == old records + prefixed_in(places, length, rejects, member)
-
-    if is_rejected[member] { continue }
-    start = member * length
-    records.extend(places[start..start + places.load_be16(start)])
-  }
 }
