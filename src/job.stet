@@ -7,7 +7,7 @@ import ./batch_sizes
 import ./batches { Batch, Outcome }
 import ./inputs { Input, Source }
 import ./layout { Layout }
-import ./outputs { Writer }
+import ./outputs { UnsavedFile, Writer }
 import ./pack { Packer }
 import ./pipeline { Sink }
 import ./totals { Adder }
@@ -127,6 +127,28 @@ fn run<Scratch: Owned>(
     Disk.sync,
   ]
 
+  // A closure can't give away what it captures, so this one takes the source out of an optional.
+  var unread: Source? = source
+  save_files(destination, files => {
+    input = unread.take() else panic("the files are filled only once")
+    var sink = Sink { records: Writer(files.records), rejects: Writer(files.rejects) }
+    sink.records.add(destination.records_header)
+    sink.rejects.add(destination.rejects_header)
+    empty = Outcome { totals: adder.zero() }
+    outcome = pipeline.run(input, sink, cores.count(), empty, new_scratch, convert)
+
+    var report = Writer(files.totals)
+    report.add(adder.report(outcome.totals))
+    report.finish()
+    Counts { converted: outcome.converted, rejected: outcome.rejected }
+  })
+}
+
+type UnsavedFiles { records: UnsavedFile, rejects: UnsavedFile, totals: UnsavedFile }
+
+// Once `fill` has finished all three files, the records get their name, then the rejects, and then
+// the totals.
+fn save_files<E>(destination: Destination, fill: fn(UnsavedFiles) -> Counts fails E) -> Counts {
   folder = io.Folder.open_or_create(destination.folder)
   _lock = folder.lock()
 
@@ -135,22 +157,10 @@ fn run<Scratch: Owned>(
     if folder.exists(name) { fail folder.error(name, :exists) }
   }
 
-  // The files get their names from the inside out, so all three are finished in the middle.
-  var unread: Source? = source
   outputs.save(folder, totals_name, totals => {
     outputs.save(folder, rejects_name, rejects => {
       outputs.save(folder, destination.records_name, records => {
-        var sink = Sink { records: Writer(records), rejects: Writer(rejects) }
-        sink.records.add(destination.records_header)
-        sink.rejects.add(destination.rejects_header)
-        input = unread.take() else panic("a save fills its file only once")
-        empty = Outcome { totals: adder.zero() }
-        outcome = pipeline.run(input, sink, cores.count(), empty, new_scratch, convert)
-
-        var report = Writer(totals)
-        report.add(adder.report(outcome.totals))
-        report.finish()
-        Counts { converted: outcome.converted, rejected: outcome.rejected }
+        fill(UnsavedFiles { records, rejects, totals })
       })
     })
   })
