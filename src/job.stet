@@ -115,17 +115,9 @@ fn run<Scratch: Owned>(
   // No file gets its name while there's still something to write.
   claim before Disk.write_at(_, _, _) { file_changes.PendingFile.commit never called }
 
-  // A path can lead to another folder each time that it's followed, so that's done just once.
+  // A path can lead to another folder each time that it's followed, so that's done just once. The
+  // claims in src/main.stet rule out saving a file by its path.
   claim io.Folder.open_or_create.calls.size <= 1
-  claim never uses files except [
-    files.read,
-    io.Folder.open_or_create,
-    io.Folder.lock,
-    file_changes.with_uncommitted_file_in,
-    file_changes.PendingFile.commit,
-    Disk.write_at,
-    Disk.sync,
-  ]
 
   // A closure can't give away what it captures, so this one takes the source out of an optional.
   var unread: Source? = source

@@ -31,6 +31,8 @@ claim before file_changes.with_uncommitted_file_in(_, _, options, _) {
   options.overwrite is :nothing
 }
 
+// These are the only ways that the program uses files. Each save goes through an open folder, and
+// nothing renames or removes a file.
 claim never uses files except [
   files.read,
   io.Folder.open_or_create,
@@ -41,7 +43,7 @@ claim never uses files except [
   Disk.sync,
 ]
 
-// Nothing is saved outside `job.run`, whose claims say in what order.
+// That list says how, and this says where: only in `job.run`, whose claims say in what order.
 claim never uses files except [files.read, job.run]
 
 fn convert(command: Command) -> Counts {
