@@ -3,10 +3,10 @@
 import masks
 import ./batches { Batch, Fault, Outcome, Position }
 import ./buffers { slack, vector_size }
+import ./bundles { Member, Members, Records, bundle_size }
 import ./cell_reader { CellReader, RowScratch }
 import ./cells { Span }
 import ./code_page { CodePage }
-import ./bundles { Member, Members, Records, bundle_size }
 import ./layout { Layout }
 import ./line_bounds { LineBounds, are_rising, lines_in, newlines_in }
 import ./lookup { Lookup }

@@ -8,8 +8,8 @@ part glyphs, proofs/rows
 import masks
 import ./amounts { Picture }
 import ./buffers { Lane, Lanes, Vector, first_lanes, load, slack, store, vector_size }
-import ./code_page { CodePage }
 import ./bundles { Member, Members, Records, bundle_size }
+import ./code_page { CodePage }
 import ./layout { Field, Layout, RecordType }
 import ./nibbles { Nibble, hex_digit, nibble_of }
 import ./optionals { Optional }

@@ -4,8 +4,8 @@ part proofs/unpack
 import codec
 import ./batches { Batch, Fault, Line, Outcome, Position, listed }
 import ./buffers { slack }
-import ./counters { Counter, counter_digits }
 import ./bundles { Member, Members, Records, bundle_size }
+import ./counters { Counter, counter_digits }
 import ./layout { Field, Fields, Layout, RecordType, SignCodes, are_sound }
 import ./lookup { Lookup }
 import ./nibbles { Checker, Expected, Rules }

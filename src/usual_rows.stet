@@ -8,9 +8,9 @@ part proofs/usual_rows
 import masks
 import ./amounts { Picture }
 import ./buffers { Lane, Lanes, Vector, first_lanes, load, store_lanes, vector_size }
+import ./bundles { Member, Members, bundle_size }
 import ./cells
 import ./code_page { CodePage }
-import ./bundles { Member, Members, bundle_size }
 import ./layout { Layout, RecordType, Repeat, SignCodes, type_column }
 import ./nibbles { Nibble, nibble_of }
 import ./prefixes
