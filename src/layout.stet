@@ -30,7 +30,8 @@ inline fn SignCodes.codes_for(self, picture: Picture, is_negative: Bool) -> [Nib
 
 // The code that packing writes, unless an optional field's value would then look unset.
 pub inline fn SignCodes.usual_code(self, picture: Picture, is_negative: Bool) -> Nibble {
-  @codes_for(picture, is_negative)[0]
+  // It looks up both, since a branch on the sign would be hard to predict.
+  [@codes_for(picture, false)[0], @codes_for(picture, true)[0]][Int(is_negative)]
 }
 
 // The code for such a value. Blanks and zero bytes end in the code 0, so any other will do.

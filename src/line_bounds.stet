@@ -81,7 +81,7 @@ inline fn add_starts(edit starts: [Size], known: Int, text: [u8], at: Size, to: 
 }
 
 // Finds where each line ends, and puts a comma in place of its ending, so that every cell has one.
-pub simd fn LineBounds.end_with_commas(edit self, edit text: [u8]) {
+pub fn LineBounds.end_with_commas(edit self, edit text: [u8]) {
   proved require are_rising(@starts, @count)
   claim @count == old @count, @starts == old @starts
   claim every at in @starts[@count]..text.size { text[at] == (old text)[at] }
