@@ -23,7 +23,8 @@ type PartialType {
   fields: List<Field> = [],
   size: Size,
   type_at: Size = 0,
-  // The names of the fields that could be a count.
+  // The names of all its fields, and of those that could be a count.
+  names: Set<Text> = Set(),
   counts: List<Text> = [],
   repeat: Repeat? = none,
 }
@@ -194,7 +195,9 @@ fn Parser.add_packed(edit self, keyword: Str, name: Str, text: Str, is_optional:
 fn Parser.add_field(edit self, field: Field) {
   (index, name) = (@current(), field.name[..])
   @check_name(name)
-  if fixed_columns.has(name) or @types[index].has(name) { fail @error("the name {name} is taken") }
+  if fixed_columns.has(name) or @types[index].names.has(name) {
+    fail @error("the name {name} is taken")
+  }
 
   column = @column_of(if @types[index].repeat is none { copy name } else { column_name(name, 0) })
   edit record = @types[index]
@@ -205,6 +208,7 @@ fn Parser.add_field(edit self, field: Field) {
     record.fields.push(placed)
   }
 
+  record.names.add(name)
   record.grow(field.size)
 }
 
@@ -274,11 +278,6 @@ fn Parser.finish(edit self) -> Layout {
     types,
     columns: @columns.keys(),
   }
-}
-
-fn PartialType.has(self, name: Str) -> Bool {
-  @fields.any(field => field.name == name)
-    or (@repeat is some(repeat) and repeat.fields.any(field => field.name == name))
 }
 
 fn PartialType.grow(edit self, bytes: Size) {
