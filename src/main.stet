@@ -31,8 +31,7 @@ claim before file_changes.with_uncommitted_file_in(_, _, options, _) {
   options.overwrite is :nothing
 }
 
-// These are the only ways that the program uses files. Each save goes through an open folder, and
-// nothing renames or removes a file.
+// These are the only ways that the program uses files. Each save goes through an open folder.
 claim never uses files except [
   files.read,
   io.Folder.open_or_create,
