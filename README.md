@@ -1,30 +1,19 @@
 # packdec
 
-Converts files of packed decimal (COMP-3) records to CSV, and back. It sets aside each record that
-it can't trust, and writes exact control totals. Digits are spread, checked and repacked with SIMD,
-and never pass through floating point.
+packdec turns the record files of an old billing system into CSV that people can read, and turns
+that CSV back into records. Such files often come from a mainframe, and hold their amounts as packed
+decimal (COBOL's COMP-3), with two digits in each byte and the sign in the last half byte.
 
-    packdec unpack LAYOUT INPUT FOLDER    writes records.csv, rejects.csv and totals.csv
-    packdec pack   LAYOUT INPUT FOLDER    writes records.dat, rejects.csv and totals.csv
-
-INPUT may be `-` for standard input. FOLDER is made if it's missing, and mustn't have those files
-yet. totals.csv is saved last, so a folder without it is from a run that didn't finish. The exit
-code is 0 if every record was converted, 1 if some were rejected, and 2 if the run failed.
-
-All three files go in the folder where the run began writing, even if that's moved, or FOLDER is a
-link that's pointed elsewhere. If the folder is removed, the run fails. If any of the files can't be
-written in full, none appears, so you can make room and run the command again.
-
-Take care:
-- A stream that's cut between records looks whole, and gets totals. So check the count of records if
-  the input comes from a pipe, or from standard input that something else has already read from.
-- A run that's stopped leaves hidden `.saving~` files in its folder, with the records so far.
-  Running the same command again removes them.
-- A run that's killed, or fails just as its finished files take their names, may leave the records
-  and the rejects. Remove those before you run it again.
-- Text isn't escaped for spreadsheets, which would take a cell such as `=A1` for a formula.
+It's for a consultant or an engineer who is retiring such a system, and has to show that no record
+or cent was lost on the way. You describe the records in a short layout file. packdec converts each
+record that it can trust, lists the others with their positions and reasons, and adds up each amount
+field, so that you can compare the totals with the old system's. Amounts never pass through floating
+point.
 
 ## Try it
+
+Run these commands in the project's top folder. They build the program, and convert a file of six
+records, three of which are damaged. The last one packs the three sound records again.
 
     $ stet build -o tmp/packdec
     $ tmp/packdec unpack example/billing.layout example/billing.dat tmp/readable
@@ -47,28 +36,42 @@ Take care:
     $ tmp/packdec pack example/billing.layout tmp/readable/records.csv tmp/packed
     3 converted, 0 rejected
 
-## Speed
+## Running it
 
-On four cores with AVX-512, ten million records of 200 bytes (2 GB) take about 1.2 seconds to unpack
-and 1.5 to pack, including the wait for the disk, in under 6 MB of memory. With only AVX2 they take
-about half as long again. [slow/load.sh](slow/load.sh) times that load.
+The main job is `unpack`, which reads packed records. `pack` reads a records.csv, which you may have
+edited, and makes packed records from it.
 
-It also times 2 GB of variable records, which take about 1.7 seconds to unpack and 1.4 to pack, in
-under 10 MB, with more than twice as much CSV. Each occurrence takes a vector of its own, so a group
-of just one short amount takes about three times as long as the same amounts in a fixed record.
+    packdec unpack LAYOUT INPUT FOLDER    writes records.csv, rejects.csv and totals.csv
+    packdec pack   LAYOUT INPUT FOLDER    writes records.dat, rejects.csv and totals.csv
 
-`pack` is quickest on rows as `unpack` writes them. A row with an amount in another form, such as
-`+5` or a quoted one, takes about three times the work, and so does one whose picture has more than
-about 60 digits, or whose type has a name of more than about 50 letters.
+LAYOUT is the file that describes the records. INPUT may be `-` for standard input. FOLDER is made
+if it's missing, and mustn't have those files yet. totals.csv is saved last, so a folder without it
+is from a run that didn't finish. The exit code is 0 if every record was converted, 1 if some were
+rejected, and 2 if the run failed.
 
-An optional field takes a vector of its own too. With every amount optional and nearly a third of
-them unset, those two loads take up to 1.7 times as long to unpack, and 1.4 times to pack. If such a
-field's first sign code is 0, `pack` reads its type's rows the slower way.
+All three files go in the folder where the run began writing, even if that's moved, or FOLDER is a
+link that's pointed elsewhere. If the folder is removed, the run fails. If any of the files can't be
+written in full, none appears, so you can make room and run the command again.
 
-A batch is sized so that its rows or records come to about 2 MB at most, and each core has up to
-four. Where that makes batches small, `pack` may go at down to a quarter of the speed. Long fixed
-records pack about as quickly as variable ones: 500 MB of them, kept as `hex`, take 0.6 seconds.
-They need under 20 MB of memory, with `filler` too.
+## Cautions and limits
+
+Some losses can't be seen in the records themselves, so compare the counts and the totals with the
+old system's.
+- A file that was copied in part, and cut between records, looks whole and gets totals. So does a
+  stream that's cut there, or standard input that something else has already read from.
+- If the layout lists the sign code 0, a real amount in an optional field can be read as unset, and
+  left out of the totals. In EBCDIC, 404.04 with that code is hex 404040, which is three blanks.
+- If a layout has no type field and every packed field is optional, a record that has been wiped to
+  blanks or zero bytes passes as sound.
+
+Take care of these too:
+- Text isn't escaped for spreadsheets, which would take a cell such as `=A1` for a formula.
+- A run that's stopped leaves hidden `.saving~` files in its folder, with the records so far.
+  Running the same command again removes them.
+- A run that's killed, or fails just as its finished files take their names, may leave the records
+  and the rejects. Remove those before you run it again.
+- The memory that `pack` needs grows with the number of types times the number of columns. A layout
+  of 1,000 types, each with 50 amounts of its own, took 3.1 GB.
 
 ## Layouts
 
@@ -163,7 +166,47 @@ count, its length, and its other fields in order. A fault in a group names its c
 | `bad_character` | | A wrong escape, or a character that the encoding lacks |
 | `bad_row` | | A stray quote, the wrong count of cells, or a value in another type's column or beyond the count |
 
+## Speed
+
+Digits are spread, checked and repacked with SIMD, which works on many bytes at once in a vector. On
+four cores with AVX-512, ten million records of 200 bytes (2 GB) take about 1.2 seconds to unpack
+and 1.5 to pack, including the wait for the disk, in under 6 MB of memory. With only AVX2 they take
+about half as long again. [slow/load.sh](slow/load.sh) times that load.
+
+It also times 2 GB of variable records, which take about 1.7 seconds to unpack and 1.4 to pack, in
+under 10 MB, with more than twice as much CSV. Each occurrence takes a vector of its own, so a group
+of just one short amount takes about three times as long as the same amounts in a fixed record.
+
+`pack` is quickest on rows as `unpack` writes them. A row with an amount in another form, such as
+`+5` or a quoted one, takes about three times the work, and so does one whose picture has more than
+about 60 digits, or whose type has a name of more than about 50 letters.
+
+An optional field takes a vector of its own too. With every amount optional and nearly a third of
+them unset, those two loads take up to 1.7 times as long to unpack, and 1.4 times to pack. If such a
+field's first sign code is 0, `pack` reads its type's rows the slower way.
+
+The input is converted in batches. A batch is sized so that its rows or records come to about 2 MB
+at most, and each core has up to four. Where that makes batches small, `pack` may go at down to a
+quarter of the speed. Long fixed records pack about as quickly as variable ones: 500 MB of them,
+kept as `hex`, take 0.6 seconds. They need under 20 MB of memory, with `filler` too.
+
 ## What's proved, and what's tested
+
+In short, the compiler has proved these things, each about one stage of the work:
+- The input is read without gaps, and each record of a batch is counted once, as converted or as
+  rejected.
+- Once `unpack` has found a record's type, it converts the record if it's sound, and never if it
+  isn't.
+- An amount of up to about 60 digits keeps its digits, sign and point when it's unpacked, and when
+  it's packed by the quick way that `pack` has for rows as `unpack` writes them.
+- Amounts are added up exactly, however large the totals get.
+- No file of yours is replaced, and the totals are saved last.
+
+The rest is only tested. That includes how the stages fit together, how the layout is read, text and
+hex fields, wider amounts, which rows `pack` rejects, the reason that's given for a reject, and that
+packing undoes unpacking.
+
+### In detail
 
 The proofs are about one stage at a time, and hold for every input to that stage. No claim covers a
 whole run from file to file, so it's only tested that each stage is given the right records, and
@@ -184,9 +227,9 @@ The rules are numbered as in [NOTES.md](NOTES.md).
 - Each batch's results are given out to be written once, in their turn (`State.hand_in`,
   `State.wrote`). What's added to a file goes to the disk in order (`Writer.add`).
 
-Only tested: where the first batch starts, that a reject's hex is its whole record, the offset in
-the message about a broken prefix, that a row or a reject takes just one line, and that a run fails
-if its input grows, shrinks or is overwritten.
+These are only tested: where the first batch starts, that a reject's hex is its whole record, the
+offset in the message about a broken prefix, that a row or a reject takes just one line, and that a
+run fails if its input grows, shrinks or is overwritten.
 
 **2. Only sound records are converted.** This is proved for `unpack` alone, once a record's type has
 been found:
@@ -199,9 +242,9 @@ been found:
 - Unless the layout lists the sign code 0, a field that would be sound without `optional` is never
   taken for unset (`Field.loses_no_value`).
 
-Only tested: finding a record's type, that a record for which no row was made is listed as a reject,
-and a reject's offset, reason and field. For `pack`, it's only tested that it accepts the sound rows
-and rejects the others, and that its records have the lengths that their counts call for.
+These are only tested: finding a record's type, that a record for which no row was made is listed as
+a reject, and a reject's offset, reason and field. For `pack`, it's only tested that it accepts the
+sound rows and rejects the others, and that its records have the lengths that their counts call for.
 
 **3. Amounts keep their digits, sign and point.** For amounts of up to about 60 digits, it's proved
 that:
@@ -217,10 +260,10 @@ half bytes and digits are turned into each other correctly (`nibbles.spread`, `n
 sign, the point and the zeros are only tested. So **it's only tested that `pack` rejects an amount
 that doesn't fit,** and never rounds or cuts it.
 
-Also only tested: which cell of a row belongs to which field and occurrence, and where it starts and
-ends; that other cells and rows leave an amount alone; that an optional field's cell is empty just
-when it's unset; that `pack` writes blanks for it; and that no value is packed so that it looks
-unset.
+These are only tested too: which cell of a row belongs to which field and occurrence, and where it
+starts and ends; that other cells and rows leave an amount alone; that an optional field's cell is
+empty just when it's unset; that `pack` writes blanks for it; and that no value is packed so that it
+looks unset.
 
 **4. Totals are exact.** It's proved that:
 - Each amount field has a total for each sign, which starts at zero (`Adder.new`, `Adder.zero`).
@@ -229,24 +272,25 @@ unset.
 - Two cores' sums are merged exactly (`Totals.merge`), and a total's three figures are printed with
   all their digits (`Amount.figures`).
 
-Only tested: that `pack` adds up just the records that it converts, that no record or core's sums
-are counted twice or left out, and that each line of totals.csv has its own field's name, count and
-sums.
+These are only tested: that `pack` adds up just the records that it converts, that no record or
+core's sums are counted twice or left out, and that each line of totals.csv has its own field's
+name, count and sums.
 
 **5. Packing undoes unpacking.** This is only tested, and so are text and hex fields.
 
 **6. No file is replaced, and an unfinished run never looks finished.** It's proved that:
 - Every file is saved in a way that fails if its name is taken, even by a file that appears during
   the run, and no other file of yours is changed (the claims in src/main.stet).
-- A run opens FOLDER for saving just once, and never saves a file by its path (`job.run`).
+- A run opens FOLDER for saving just once (`job.run`), and never saves a file by its path (the
+  claims in src/main.stet).
 - Nothing more is written once any file has begun to take its name. The totals take theirs only
   after the records and the rejects are on the disk under theirs, and a run that succeeds has saved
   them (`job.run`).
 
-Only tested: that all three files are whole and on the disk before the first gets its name, that a
-run which fails sooner leaves none, and that they end up side by side, or nowhere if the folder is
-removed. On a disk with neither hard links nor a rename that refuses to replace, a name is checked
-just before it's taken, and not in one step.
+These are only tested: that all three files are whole and on the disk before the first gets its
+name, that a run which fails sooner leaves none, and that they end up side by side, or nowhere if
+the folder is removed. On a disk with neither hard links nor a rename that refuses to replace, a
+name is checked just before it's taken, and not in one step.
 
 **The tests** compare both commands with plain versions, on damaged records and edited rows. Their
 generated layouts are fixed or variable, with groups whose columns the types share in any order.
@@ -257,6 +301,6 @@ failing and full disks, power cuts, cores that overtake each other, two runs at 
 that's moved or an input that's cut at each step of a run. No file from a real mainframe has
 been tried.
 
-**Checked at run time:** that a type's fields don't overlap, that a row fits the room made for it,
-that every batch that was read has been written, and each index or sum that isn't proved safe. A
-check that failed would stop the run rather than give a wrong amount.
+**These are checked at run time:** that a type's fields don't overlap, that a row fits the room made
+for it, that every batch that was read has been written, and each index or sum that isn't proved
+safe. A check that failed would stop the run rather than give a wrong amount.
