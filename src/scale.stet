@@ -23,6 +23,7 @@ pub simd fn Scale.fit(self, text: [u8]) -> Size {
 
   var from: Size = 0, weight: Size = 0
   while text[from..].find('\n') is some(size) {
+    // The lines that have been weighed are whole ones.
     invariant from == 0 or (from <= text.size and text[from - 1] == '\n')
 
     weight += @weigh(text, from, from + size - Int(size > 0 and text[from + size - 1] == '\r'))
